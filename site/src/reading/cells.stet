@@ -1,0 +1,38 @@
+// Reads the three measurements on a row. Whatever is doubtful is none, and never a zero.
+
+// A temperature in tenths of a degree, on whichever scale the log uses. Probes report a fault by a
+// number such as -127 or 999, which is outside this range.
+pub type Tenths = Int where -980 <= it <= 2000
+
+pub type Watts = Int where 0 <= it <= 50_000
+
+pub fn read_temperature(cell: Str) -> Tenths? {
+  text = cell.trim().lower_ascii()
+  degrees = try read_number(text.trim_suffix("c").trim_suffix("f").trim_suffix("°"))
+  Tenths.of(try (degrees * 10.0).round().to_int())
+}
+
+// A unit in the cell wins over the one in the column's heading.
+pub fn read_power(cell: Str, is_in_kilowatts: Bool) -> Watts? {
+  text = cell.trim().lower_ascii()
+  is_large = if text.ends_with("w") { text.ends_with("kw") } else { is_in_kilowatts }
+  number = try read_number(text.trim_suffix("kw").trim_suffix("w"))
+  watts = if is_large { number * 1000.0 } else { number }
+  Watts.of(try watts.round().to_int())
+}
+
+// Returns whether the door is open.
+pub fn read_door(cell: Str) -> Bool? {
+  match cell.trim().lower_ascii() {
+    "open" | "opened" | "ajar" | "o" | "1" | "true" | "yes" | "on" => true
+    "closed" | "close" | "shut" | "c" | "0" | "false" | "no" | "off" => false
+    else => none
+  }
+}
+
+const number_marks = ascii_set("0123456789+-.")
+
+fn read_number(cell: Str) -> F64? {
+  text = cell.trim().replace(",", ".").replace("−", "-")
+  if text.bytes.all(byte => number_marks.has(byte)) { text.to_float() } else { none }
+}
