@@ -1,0 +1,152 @@
+// Works out which columns a log has, and reads one line at a time by them.
+import csv
+import ./cells { Tenths, Watts, read_door, read_power, read_temperature }
+import ./stamps { DateOrder, Stamp, read_stamp }
+
+// A heading has to come within this many lines, and a layout is tried on about as many.
+const lines_to_try = 120
+
+pub data Row { stamp: Stamp, temperature: Tenths, watts: Watts, is_door_open: Bool }
+
+pub table Problem | label: Str {
+  columns         | "not a whole row"
+  time            | "can't read the time"
+  temperature     | "can't read the temperature"
+  power           | "can't read the power"
+  door            | "can't read the door"
+  out_of_order    | "time is out of order"
+}
+
+type Separator = tab | semicolon | comma | bar | spaces
+
+// The time may be spread over two columns, with the date in the first.
+data Columns { count: Size, time: List<Size>, temperature: Size, power: Size, door: Size }
+
+data Heading { line: Size, names: List<Text>, columns: Columns }
+
+pub type Layout { separator: Separator, order: DateOrder, heading: Heading? }
+
+// Chooses the layout that reads the most lines. Dates such as 03/04 read either way, and then the
+// right order is the one that doesn't leap a month at midnight.
+pub fn Layout.guess(lines: [Str]) -> Layout {
+  filled = lines.filter(line => not line.is_blank())
+  var sample = List<Str>()
+  for at in 0..filled.size by filled.size / lines_to_try + 1 { sample.push(filled[at]) }
+
+  var layouts = List<Layout>()
+  for separator in Separator.all {
+    heading = find_heading(lines, separator)
+    for order in DateOrder.all { layouts.push(Layout { separator, order, heading }) }
+  }
+
+  layouts.min_by(layout => layout.misfit(sample)) else panic("there's always a layout to try")
+}
+
+fn Layout.misfit(self, sample: [Str]) -> (Int, Int) {
+  var times = List<Int>()
+  for line in sample {
+    row = @read_row(line) catch _ { continue }
+    times.push(row.stamp.seconds)
+  }
+
+  (sample.size - times.size, (times.max() else 0) - (times.min() else 0))
+}
+
+pub fn Layout.read_row(self, line: Str) -> Row {
+  values = split(line, @separator) else fail Problem.columns
+  columns = @heading?.columns else unnamed_columns(values.size) else fail Problem.columns
+  if values.size != columns.count { fail Problem.columns }
+
+  time = columns.time.map(at => values[at].trim()).join(" ")
+  Row {
+    stamp: read_stamp(time, @order) else fail Problem.time,
+    temperature: read_temperature(values[columns.temperature]) else fail Problem.temperature,
+    watts: read_power(values[columns.power], @is_in_kilowatts()) else fail Problem.power,
+    is_door_open: read_door(values[columns.door]) else fail Problem.door,
+  }
+}
+
+// The heading, and whatever the logger wrote above it, aren't meant to be rows.
+pub fn Layout.is_in_heading(self, line: Size) -> Bool {
+  @heading is some(heading) and line <= heading.line
+}
+
+// The heading of the temperature's column, in lower case.
+pub fn Layout.temperature_name(self) -> Text? {
+  @heading.map(heading => heading.names[heading.columns.temperature])
+}
+
+fn Layout.is_in_kilowatts(self) -> Bool {
+  @heading is some(heading) and heading.names[heading.columns.power].contains("kw")
+}
+
+fn unnamed_columns(count: Size) -> Columns? {
+  match count {
+    4 => Columns { count, time: [0], temperature: 1, power: 2, door: 3 }
+    5 => Columns { count, time: [0, 1], temperature: 2, power: 3, door: 4 }
+    else => none
+  }
+}
+
+fn find_heading(lines: [Str], separator: Separator) -> Heading? {
+  for line in 0..min(lines.size, lines_to_try) {
+    names = split(lines[line].lower_ascii().trim_prefix("# "), separator) else continue
+    if named_columns(names) is some(columns) { return Heading { line, names, columns } }
+  }
+
+  none
+}
+
+fn named_columns(names: [Text]) -> Columns? {
+  date = find_column(names, ["date"])
+  clock = find_column(names, ["time"])
+  time = if date == clock { List.filled(1, try date) } else { [date, clock].filter_map(at => at) }
+
+  Columns {
+    count: names.size,
+    time,
+    temperature: try find_column(names, ["temp", "°"]),
+    power: try find_column(names, ["power", "watt", "draw", "(w)", "(kw)"]),
+    door: try find_column(names, ["door"]),
+  }
+}
+
+fn find_column(names: [Text], clues: [Str]) -> Size? {
+  names.find_where(name => mentions(name, clues) and not mentions(name, ["ambient", "room"]))
+}
+
+fn mentions(name: Str, clues: [Str]) -> Bool { clues.any(clue => name.contains(clue)) }
+
+// Each line is split by itself, so that a stray quote spoils only the row that it's in.
+fn split(line: Str, separator: Separator) -> List<Text>? {
+  text = line.trim_prefix("\u{feff}")
+  mark: csv.Separator = match separator {
+    :tab => '\t'
+    :semicolon => ';'
+    :comma => ','
+    :bar => '|'
+    :spaces => return split_at_spaces(text)
+  }
+
+  var rows = csv.rows(text, mark) catch _ { return none }
+  rows.pop()
+}
+
+fn split_at_spaces(line: Str) -> List<Text> {
+  var values = List<Text>()
+  for word in line.words() {
+    if values.last() is some(previous) and continues(previous.lower_ascii(), word.lower_ascii()) {
+      values[values.size - 1].add(" {word}")
+    } else {
+      values.push(word)
+    }
+  }
+
+  values
+}
+
+// Whether a word belongs to the one before it, as a time does to its date or a unit to its number.
+fn continues(previous: Str, word: Str) -> Bool {
+  if previous == "date" and word == "time" { return true }
+  word.has(':') or word.starts_with("(") or word is "am" | "pm" | "°c" | "°f" | "w" | "kw"
+}

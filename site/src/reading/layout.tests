@@ -1,0 +1,43 @@
+fn last_row(text: Str) -> Row {
+  lines = text.split_inclusive('\n')
+  Layout.guess(lines).read_row(lines[lines.size - 1])
+}
+
+test "the same row is read from each kind of logger" {
+  text = each(
+    "2027-01-04 14:05,4.5,110,open",
+    "\u{feff}2027-01-04 14:05, 4.5, 110, open\r\n",
+    "2027-01-04,14:05,4.5,110,1",
+    "04.01.2027 14:05;4,5;110;open",
+    "2027-01-04 14:05\t4.5\t110\tOPEN",
+    "2027-01-04 14:05 | 4.5 | 110 | open",
+    "2027-01-04  2:05 PM   4.5 °C   110 W   open",
+    `"2027-01-04 14:05","4,5","110","open"`,
+    "Logger 7\nDoor,Power (kW),Room temp,Temp,Time,Date\nopen,0.11,21.0,4.5,14:05,2027-01-04",
+    "Date Time Power (W) Temp Door\n2027-01-04 14:05 110 4.5 open",
+    "Date/Time,Temp,Watts,Door,Note\n2027-01-04 14:05,4.5,110,open,",
+  )
+  stamp = Stamp { seconds: 1_799_071_500, has_date: true }
+  expect last_row(text) == Row { stamp, temperature: 45, watts: 110, is_door_open: true }
+}
+
+test "a date that reads either way is taken so that the days follow each other" {
+  expected = read_stamp("2027-01-05 00:00", :day_first)
+  expect last_row("01/04/2027 23:59,4,2,0\n01/05/2027 00:00,4,2,0").stamp == expected
+  expect last_row("04/01/2027 23:59,4,2,0\n05/01/2027 00:00,4,2,0").stamp == expected
+}
+
+test "a damaged row says what's wrong with it" {
+  good = "14:04,4.5,110,open\n"
+  expect last_row(good + "14:05,4.5,11") fails :columns
+  expect last_row(good + `14:05,"4.5,110,open`) fails :columns
+  expect last_row(good + "14:0,4.5,110,open") fails :time
+  expect last_row(good + "14:05,ERR,110,open") fails :temperature
+  expect last_row(good + "14:05,4.5,,open") fails :power
+  expect last_row(good + "14:05,4.5,110,clo") fails :door
+}
+
+test "a row with a cell too many isn't read askew" {
+  expect last_row("14:04,4,0,0\n14:05,4,5,1,0") fails :time
+  expect last_row("time,temp,power,door\n14:04,4,0,0\n14:05,4,5,1,0") fails :columns
+}
