@@ -119,7 +119,7 @@ fn mentions(name: Str, clues: [Str]) -> Bool { clues.any(clue => name.contains(c
 
 // Each line is split by itself, so that a stray quote spoils only the row that it's in.
 fn split(line: Str, separator: Separator) -> List<Text>? {
-  text = line.trim_prefix("\u{feff}")
+  text = line.trim_prefix("\u{feff}").trim_suffix("\r")
   mark: csv.Separator = match separator {
     :tab => '\t'
     :semicolon => ';'

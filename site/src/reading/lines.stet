@@ -1,0 +1,60 @@
+// Splits the pasted text into lines, and says what each one is. The text itself is only copied.
+import ./layout { Layout, Problem, Row }
+import ./stamps { Stamp, day }
+
+// A note is a line that was never meant as a row: a heading, a blank or a comment.
+pub type Content = row(Row) | note | unreadable(Problem)
+
+pub data Line { text: Text, content: Content }
+
+pub fn read_lines(text: Str, layout: Layout) -> List<Line> {
+  claim result.map(line => line.text).join("\n") == text
+
+  pieces = text.split('\n').list()
+  contents = read_contents(pieces, layout)
+  lines = List.filled_by(pieces.size, at => Line { text: pieces[at], content: contents[at] })
+  prove lines.map(line => line.text) == pieces
+  lines
+}
+
+fn read_contents(pieces: [Str], layout: Layout) -> List<Content> {
+  var contents = List.filled_by(pieces.size, at => read_content(pieces[at], at, layout))
+  reject_stray_times(edit contents)
+  contents
+}
+
+fn read_content(text: Str, line: Size, layout: Layout) -> Content {
+  // A comment needs its space, since a spreadsheet's errors also begin with #.
+  if text.is_blank() or text.starts_with("# ") { return :note }
+
+  row = layout.read_row(text) catch problem {
+    return if layout.is_in_heading(line) { :note } else { :unreadable(problem) }
+  }
+
+  :row(row)
+}
+
+// One wrong digit can put a row years away from its neighbors, while they still follow each other.
+fn reject_stray_times(edit contents: List<Content>) {
+  var rows = List<(Size, Stamp)>()
+  for line, content in contents {
+    if content is :row(row) { rows.push((line, row.stamp)) }
+  }
+
+  var earlier = (rows.first() else return).1
+  for at in 1..rows.size - 1 {
+    (line, stamp) = rows[at]
+    room = seconds_between(earlier, rows[at + 1].1)
+    if room < 0 or 0 <= seconds_between(earlier, stamp) <= room {
+      earlier = stamp
+    } else {
+      contents[line] = :unreadable(:out_of_order)
+    }
+  }
+}
+
+// Without dates, a clock that goes back by more than half a day is taken to have passed midnight.
+pub fn seconds_between(earlier: Stamp, later: Stamp) -> Int {
+  step = later.seconds - earlier.seconds
+  if not earlier.has_date and not later.has_date and step < -day / 2 { step + day } else { step }
+}

@@ -1,0 +1,96 @@
+// A pasted log: its lines as they came, and the readings that were found in them.
+import ./cells { Tenths, Watts }
+import ./layout { Layout }
+import ./lines { Line, read_lines, seconds_between }
+import ./stamps { Stamp, minute }
+
+pub data Reading {
+  line: Size,
+  // The time on the row in seconds, with the midnights added if the log has no dates.
+  clock: Int,
+  temperature: Tenths,
+  watts: Watts,
+  is_door_open: Bool,
+  follows_unreadable: Bool,
+}
+
+// Other files can't change a Log, and nothing here changes one after it's made.
+pub type Log {
+  pub readonly text: Text,
+  pub readonly lines: List<Line>,
+  pub readonly readings: List<Reading>,
+  // The median number of seconds from one reading to the next.
+  pub readonly usual_step: Int,
+  pub readonly layout: Layout,
+}
+  claim @lines.map(line => line.text).join("\n") == @text
+  claim are_taken_from(@readings, @lines)
+
+// The readings are all of the readable rows, in order, with those rows' values. Each one knows
+// whether an unreadable line came between it and the one before.
+pub spec fn are_taken_from(readings: [Reading], lines: [Line]) -> Bool {
+  readings.size == lines.count(line => line.content is :row(_))
+    and every reading in readings { is_on_its_line(reading, lines) }
+    and every at in 1..readings.size { is_next(readings[at - 1], readings[at], lines) }
+}
+
+pub spec fn is_on_its_line(reading: Reading, lines: [Line]) -> Bool {
+  reading.line < lines.size
+    and lines[reading.line].content is :row(row)
+    and row.temperature == reading.temperature
+    and row.watts == reading.watts
+    and row.is_door_open == reading.is_door_open
+}
+
+pub spec fn is_next(earlier: Reading, later: Reading, lines: [Line]) -> Bool {
+  earlier.line < later.line < lines.size
+    and (later.follows_unreadable
+      or every line in earlier.line + 1..later.line { lines[line].content is :note })
+}
+
+pub fn Log.new(text: Str) -> Log {
+  claim result.text == text
+
+  layout = Layout.guess(text.split('\n').list())
+  lines = read_lines(text, layout)
+  readings = collect_readings(lines)
+  Log { text, lines, readings, usual_step: median_step(readings), layout }
+}
+
+pub fn Log.has_dates(self) -> Bool {
+  @readings.first() is some(first)
+    and @lines[first.line].content is :row(row)
+    and row.stamp.has_date
+}
+
+fn collect_readings(lines: [Line]) -> List<Reading> {
+  claim are_taken_from(result, lines)
+
+  var readings = List<Reading>()
+  var latest = Stamp { seconds: 0, has_date: false }, clock = 0, follows_unreadable = false
+  for line in 0..lines.size {
+    match lines[line].content {
+      :note => {}
+      :unreadable(_) => follows_unreadable = true
+      :row(row) => {
+        clock += seconds_between(latest, row.stamp)
+        (temperature, watts, is_door_open) = (row.temperature, row.watts, row.is_door_open)
+        readings.push(Reading { line, clock, temperature, watts, is_door_open, follows_unreadable })
+        latest = row.stamp
+        follows_unreadable = false
+      }
+    }
+  }
+
+  readings
+}
+
+fn median_step(readings: [Reading]) -> Int {
+  var steps = List<Int>()
+  for at in 1..readings.size {
+    step = readings[at].clock - readings[at - 1].clock
+    if step > 0 { steps.push(step) }
+  }
+
+  if steps.is_empty() { minute } else { steps.sorted()[(steps.size - 1) / 2] }
+}

@@ -1,0 +1,39 @@
+fn kinds(text: Str) -> List<Text> {
+  Log(text).lines.map(line => match line.content {
+    :row(_) => "row"
+    :note => "note"
+    :unreadable(problem) => problem.name
+  })
+}
+
+test "headings, blanks and comments are notes, and anything else is unreadable" {
+  text = "Logger 7\r\ntime,temp,power,door\r\n10:00,4,2,0\r\n\r\n# moved it\r\n10:01,4,2,0\r\n#REF!\r\n10:03,4,2,0"
+  expect kinds(text) == ["note", "note", "row", "note", "note", "row", "columns", "row"]
+
+  found = Log(text).readings.map(reading => (reading.line, reading.follows_unreadable))
+  expect found == [(2, false), (5, false), (7, true)]
+}
+
+test "a row with a stray date is unreadable, and spoils none of its neighbors" {
+  stray = each("2072-01-04", "2007-01-04")
+  days = ["2027-01-04", "2027-01-04", stray, "2027-01-04", "2027-01-04"]
+  text = List.filled_by(5, at => "{days[at]} 10:0{at},4,2,0").join("\n")
+  expect kinds(text) == ["row", "row", "out_of_order", "row", "row"]
+}
+
+test "a clock that's set back keeps its rows" {
+  log = Log("01:58,4,2,0\n01:59,4,2,0\n01:00,4,2,0\n01:01,4,2,0")
+  expect log.readings.map(reading => reading.clock) == [7080, 7140, 3600, 3660]
+  expect log.usual_step == 60
+}
+
+test "a log without dates runs on past midnight" {
+  log = Log("23:58,4,2,0\n00:00,4,2,0\n00:02,4,2,0\n03:00,4,2,0")
+  expect log.readings.map(reading => reading.clock) == [86_280, 86_400, 86_520, 97_200]
+  expect log.usual_step == 120 and not log.has_dates()
+}
+
+test "any text can be pasted, and is kept whole" (pieces: List<Text>) {
+  text = pieces.join("\n10:00, 4.0 ,2,shut \r\n")
+  expect Log(text).lines.map(line => line.text).join("\n") == text
+}
