@@ -4,10 +4,13 @@ import ./layout { Layout }
 import ./lines { Line, read_lines, seconds_between }
 import ./stamps { Stamp, minute }
 
+// The time on a row in seconds, with the midnights added if the log has no dates. The range is far
+// wider than any date needs, and tells the prover that two times can always be subtracted.
+pub type ClockTime = Int where -(1 << 50) <= it <= 1 << 50
+
 pub data Reading {
   line: Size,
-  // The time on the row in seconds, with the midnights added if the log has no dates.
-  clock: Int,
+  clock: ClockTime,
   temperature: Tenths,
   watts: Watts,
   is_door_open: Bool,

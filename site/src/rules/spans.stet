@@ -1,0 +1,123 @@
+// Stretches of readings, and the unknown time between them. Whatever is said to have lasted a while
+// is found by `stretches`, which never reaches across unknown time.
+import ../reading/log { Log, Reading }
+
+// The positions of a first and a last reading, both included.
+pub data Span { first: Size, last: Size } where first <= last
+
+pub fn Span.has(self, at: Int) -> Bool { @first <= at <= @last }
+
+pub fn Span.overlaps(self, other: Span) -> Bool { @first <= other.last and other.first <= @last }
+
+pub fn Span.readings(self, log: Log) -> [Reading] { log.readings[@first..@last + 1] }
+
+// Whether the log says what happened between this reading and the next. It doesn't if they're too
+// far apart, if the clock went back, or if there's an unreadable line between them.
+pub fn is_known_after(log: Log, at: Int, longest_step: Int) -> Bool {
+  if at < 0 or at >= log.readings.size - 1 { return false }
+  next = log.readings[at + 1]
+  not next.follows_unreadable and 0 <= next.clock - log.readings[at].clock <= longest_step
+}
+
+pub fn Span.is_unbroken(self, log: Log, longest_step: Int) -> Bool {
+  claim result == every at in @first..@last { is_known_after(log, at, longest_step) }
+
+  for at in @first..@last {
+    if not is_known_after(log, at, longest_step) { return false }
+  }
+
+  true
+}
+
+// The same idea in the technician's terms: no line here is unreadable, and no rows are missing.
+pub spec fn is_fully_logged(log: Log, span: Span, longest_step: Int) -> Bool {
+  span.last < log.readings.size
+    and every line in log.readings[span.first].line..=log.readings[span.last].line {
+      log.lines[line].content is not :unreadable(_)
+    }
+    and every at in span.first..span.last {
+      0 <= log.readings[at + 1].clock - log.readings[at].clock <= longest_step
+    }
+}
+
+pub proof fn unbroken_is_fully_logged(log: Log, span: Span, longest_step: Int) {
+  require span.last < log.readings.size and span.is_unbroken(log, longest_step)
+  claim is_fully_logged(log, span, longest_step)
+  decreases span.last
+
+  if span.first < span.last {
+    unbroken_is_fully_logged(log, Span { first: span.first, last: span.last - 1 }, longest_step)
+  }
+}
+
+// A reading stands for the time until the next one, if that time is known.
+pub fn seconds_after(log: Log, at: Size, longest_step: Int) -> Int {
+  if is_known_after(log, at, longest_step) {
+    log.readings[at + 1].clock - log.readings[at].clock
+  } else {
+    0
+  }
+}
+
+pub fn Span.known_seconds(self, log: Log, longest_step: Int) -> Int {
+  var seconds = 0
+  for at in @first..@last + 1 { seconds += seconds_after(log, at, longest_step) }
+  seconds
+}
+
+// Each gap is given as the readings on either side of it.
+pub fn find_gaps(log: Log, longest_step: Int) -> List<Span> {
+  claim every gap in result {
+    gap.first + 1 == gap.last < log.readings.size
+      and not is_known_after(log, gap.first, longest_step)
+  }
+
+  claim every at in 1..log.readings.size {
+    is_known_after(log, at - 1, longest_step) or result.any(gap => gap.last == at)
+  }
+
+  var gaps = List<Span>()
+  for at in 1..log.readings.size {
+    if not is_known_after(log, at - 1, longest_step) { gaps.push(Span { first: at - 1, last: at }) }
+  }
+
+  gaps
+}
+
+pub spec fn covers(spans: [Span], at: Int) -> Bool {
+  spans.any(span => span.first <= at <= span.last)
+}
+
+// Groups the chosen readings into the longest spans that have no unknown time in them.
+pub fn stretches(log: Log, longest_step: Int, chosen: [Bool]) -> List<Span> {
+  require chosen.size == log.readings.size
+  claim every span in result {
+    span.last < chosen.size
+      and span.is_unbroken(log, longest_step)
+      and every at in span.first..=span.last { chosen[at] }
+  }
+
+  claim every at in 0..chosen.size { not chosen[at] or covers(result, at) }
+
+  var spans = List<Span>(), first: Size = 0
+  for at in 0..chosen.size {
+    invariant first == at or (first < at < chosen.size and chosen[at])
+    invariant every open in first..at { chosen[open] and is_known_after(log, open, longest_step) }
+    invariant every done in 0..first { not chosen[done] or covers(spans, done) }
+
+    if not chosen[at] {
+      first = at + 1
+    } else if not is_known_after(log, at, longest_step) or not chosen[at + 1] {
+      spans.push(Span { first, last: at })
+      first = at + 1
+    }
+  }
+
+  spans
+}
+
+// Finds the span that has a reading, among spans that are in order.
+pub fn span_at(spans: [Span], at: Int) -> Span? {
+  span = try spans.get(spans.partition_point(earlier => earlier.last < at))
+  if span.has(at) { span } else { none }
+}
