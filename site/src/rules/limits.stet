@@ -1,0 +1,104 @@
+// The thresholds, as the technician sets them and as the rules use them.
+import json { Json }
+import ../reading/log { Log }
+import ../reading/stamps { hour, minute }
+
+// However slowly a logger writes, a longer silence than this is unknown time.
+pub const longest_step_ever = 20 * minute
+
+pub type Amount = Decimal(1)
+
+pub table Scale | symbol: Str {
+  celsius       | "°C"
+  fahrenheit    | "°F"
+}
+
+pub table Dial         | start: Amount | least: Amount | most: Amount | step: Amount {
+  warm_celsius         | 6.0           | -30.0         | 20.0         | 0.1
+  warm_fahrenheit      | 43.0          | -22.0         | 68.0         | 0.1
+  margin               | 0.3           | 0.0           | 5.0          | 0.1
+  lead                 | 20.0          | 1.0           | 120.0        | 1.0
+  recovery             | 45.0          | 1.0           | 240.0        | 1.0
+  running              | 50.0          | 5.0           | 1000.0       | 1.0
+  long_run             | 3.0           | 0.5           | 24.0         | 0.1
+  spike                | 300.0         | 20.0          | 4000.0       | 1.0
+  longest_failed_start | 3.0           | 0.1           | 10.0         | 0.1
+  heater_low           | 250.0         | 50.0          | 3000.0       | 1.0
+  heater_high          | 600.0         | 50.0          | 4000.0       | 1.0
+  shortest_defrost     | 10.0          | 2.0           | 60.0         | 1.0
+  defrost_interval     | 14.0          | 2.0           | 96.0         | 0.1
+  step_ratio           | 1.5           | 1.0           | 10.0         | 0.1
+}
+
+pub fn Dial.warm(scale: Scale) -> Dial {
+  match scale {
+    :celsius => :warm_celsius
+    :fahrenheit => :warm_fahrenheit
+  }
+}
+
+// Only the dials that have been moved are kept, by name.
+pub type Thresholds { moved: Map<Text, Amount> = Map() }
+pub Thresholds is Json
+
+pub fn Thresholds.new() -> Thresholds { Thresholds {} }
+
+// What was saved may have been edited by hand, so the range is applied here.
+pub fn Thresholds.get(self, dial: Dial) -> Amount {
+  claim dial.least <= result <= dial.most
+
+  min(max(@moved.get(dial.name) else dial.start, dial.least), dial.most)
+}
+
+pub fn Thresholds.set(edit self, dial: Dial, amount: Amount) { @moved[dial.name] = amount }
+
+pub fn Thresholds.is_moved(self, dial: Dial) -> Bool { @get(dial) != dial.start }
+
+// Temperatures are in tenths of a degree, powers are in watts, and times are in seconds.
+pub data Limits {
+  warm: Int,
+  recovered: Int,
+  lead: Int,
+  recovery: Int,
+  running: Int,
+  long_run: Int,
+  spike: Int,
+  longest_failed_start: Int,
+  heater_low: Int,
+  heater_high: Int,
+  shortest_defrost: Int,
+  defrost_interval: Int,
+  longest_step: Int,
+} where recovered <= warm and longest_step <= longest_step_ever
+
+pub fn Thresholds.limits(self, log: Log, scale: Scale) -> Limits {
+  warm = @times(Dial.warm(scale), 10)
+  Limits {
+    warm,
+    recovered: warm - @times(:margin, 10),
+    lead: @times(:lead, minute),
+    recovery: @times(:recovery, minute),
+    running: @times(:running, 1),
+    long_run: @times(:long_run, hour),
+    spike: @times(:spike, 1),
+    longest_failed_start: @times(:longest_failed_start, minute),
+    heater_low: @times(:heater_low, 1),
+    heater_high: @times(:heater_high, 1),
+    shortest_defrost: @times(:shortest_defrost, minute),
+    defrost_interval: @times(:defrost_interval, hour),
+    longest_step: min(@times(:step_ratio, log.usual_step), longest_step_ever),
+  }
+}
+
+fn Thresholds.times(self, dial: Dial, factor: Int) -> Int { @get(dial).units * factor / 10 }
+
+// Goes by the unit in the heading or the first row. Without one, a fridge that's never below 28
+// degrees is more likely in Fahrenheit than broken from start to finish.
+pub fn Scale.guess(log: Log) -> Scale {
+  first = log.readings.first() else return :celsius
+  name = (log.layout.temperature_name() else "").trim()
+  words = "{name},{log.lines[first.line].text.lower_ascii()}"
+  if ["°f", "(f)", "_f,", " f,", "fahr"].any(clue => words.contains(clue)) { return :fahrenheit }
+  if ["°c", "(c)", "_c,", " c,", "cels"].any(clue => words.contains(clue)) { return :celsius }
+  if log.readings.all(reading => reading.temperature >= 280) { :fahrenheit } else { :celsius }
+}

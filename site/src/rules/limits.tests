@@ -1,0 +1,25 @@
+test "dials become tenths of a degree, watts and seconds" {
+  var thresholds = Thresholds()
+  thresholds.set(:warm_celsius, -15.5)
+  thresholds.set(:longest_failed_start, 0.5)
+  thresholds.set(:running, 99_999.0)
+  log = Log("10:00,4,2,0\n10:02,4,2,0")
+
+  limits = thresholds.limits(log, :celsius)
+  expect (limits.warm, limits.recovered) == (-155, -158)
+  expect (limits.longest_failed_start, limits.defrost_interval) == (30, 50_400)
+  expect (limits.running, limits.longest_step) == (1000, 180)
+  expect thresholds.limits(log, :fahrenheit).warm == 430
+}
+
+test "rows that are always hours apart still have unknown time between them" {
+  expect Thresholds().limits(Log("01:00,4,2,0\n05:00,4,2,0"), :celsius).longest_step == 1200
+}
+
+test "every dial starts within its range" (dial: Dial) { expect not Thresholds().is_moved(dial) }
+
+expect Scale.guess(Log("10:00,4,2,0\n10:01,31,2,0")) == :celsius
+expect Scale.guess(Log("10:00,38,2,0")) == :fahrenheit
+expect Scale.guess(Log("10:00,2°F,2,0")) == :fahrenheit
+expect Scale.guess(Log("time,temp_f,power,door\n10:00,0,2,0")) == :fahrenheit
+expect Scale.guess(Log("time,Temp (C),power,door\n10:00,30,2,0")) == :celsius
