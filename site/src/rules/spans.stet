@@ -11,6 +11,15 @@ pub fn Span.overlaps(self, other: Span) -> Bool { @first <= other.last and other
 
 pub fn Span.readings(self, log: Log) -> [Reading] { log.readings[@first..@last + 1] }
 
+pub fn Span.peak_watts(self, log: Log) -> Int {
+  @readings(log).map(reading => reading.watts).max() else panic("a span is never empty")
+}
+
+// The time from the first reading to the last, whether or not all of it is known.
+pub fn Span.seconds_across(self, log: Log) -> Int {
+  log.readings[@last].clock - log.readings[@first].clock
+}
+
 // Whether the log says what happened between this reading and the next. It doesn't if they're too
 // far apart, if the clock went back, or if there's an unreadable line between them.
 pub fn is_known_after(log: Log, at: Int, longest_step: Int) -> Bool {
@@ -97,6 +106,7 @@ pub fn stretches(log: Log, longest_step: Int, chosen: [Bool]) -> List<Span> {
       and every at in span.first..=span.last { chosen[at] }
   }
 
+  claim every span in result { is_fully_logged(log, span, longest_step) }
   claim every at in 0..chosen.size { not chosen[at] or covers(result, at) }
 
   var spans = List<Span>(), first: Size = 0
@@ -108,7 +118,9 @@ pub fn stretches(log: Log, longest_step: Int, chosen: [Bool]) -> List<Span> {
     if not chosen[at] {
       first = at + 1
     } else if not is_known_after(log, at, longest_step) or not chosen[at + 1] {
-      spans.push(Span { first, last: at })
+      span = Span { first, last: at }
+      proof unbroken_is_fully_logged(log, span, longest_step)
+      spans.push(span)
       first = at + 1
     }
   }

@@ -1,0 +1,110 @@
+// What the machine was doing, judged by its power draw and its door.
+import ../reading/log { Log }
+import ./limits { Limits }
+import ./spans { Span, find_gaps, is_fully_logged, is_known_after, span_at, stretches }
+
+// Each list is in the order of the log.
+pub data Activity {
+  runs: List<Span>,
+  failed_starts: List<Span>,
+  defrosts: List<Span>,
+  // Draws that are too brief to be a run, or that unknown time cuts off too soon to tell.
+  unclear: List<Span>,
+  rests: List<Span>,
+  skipped_defrosts: List<Span>,
+  openings: List<Span>,
+  gaps: List<Span>,
+}
+
+type Draw = run | failed_start | unclear
+
+pub fn find_activity(log: Log, limits: Limits) -> Activity {
+  // Unknown time never passes for a resting compressor.
+  claim every rest in result.rests {
+    is_fully_logged(log, rest, limits.longest_step)
+      and every at in rest.first..=rest.last { log.readings[at].watts < limits.running }
+  }
+
+  // Nor does it pass for a skipped defrost, and no defrost could fit between two of those rows.
+  claim every span in result.skipped_defrosts {
+    is_fully_logged(log, span, min(limits.longest_step, limits.shortest_defrost))
+      and log.readings[span.last].clock - log.readings[span.first].clock > limits.defrost_interval
+  }
+
+  // A spike is only a failed start if the compressor is seen resting just before and just after it.
+  claim every span in result.failed_starts { is_between_rests(log, limits, span) }
+  claim every span in result.runs + result.failed_starts {
+    is_fully_logged(log, span, limits.longest_step)
+      and every at in span.first..=span.last { log.readings[at].watts >= limits.running }
+  }
+
+  claim every span in result.defrosts {
+    is_fully_logged(log, span, limits.longest_step) and every at in span.first..=span.last {
+      limits.heater_low <= log.readings[at].watts <= limits.heater_high
+    }
+  }
+
+  claim every span in result.openings {
+    is_fully_logged(log, span, limits.longest_step)
+      and every at in span.first..=span.last { log.readings[at].is_door_open }
+  }
+
+  (readings, step) = (log.readings[..], limits.longest_step)
+  heating = find_heating(log, limits)
+  is_drawing = List.filled_by(
+    readings.size,
+    at => readings[at].watts >= limits.running and span_at(heating, at) is none,
+  )
+  draws = stretches(log, step, is_drawing)
+  unclear = draws.filter(span => classify(log, limits, span) == :unclear)
+    + heating.filter(span => not is_defrost_length(log, limits, span))
+
+  Activity {
+    runs: draws.filter(span => classify(log, limits, span) == :run),
+    failed_starts: draws.filter(span => classify(log, limits, span) == :failed_start),
+    defrosts: heating.filter(span => is_defrost_length(log, limits, span)),
+    unclear: unclear.sorted_by(span => span.first),
+    rests: stretches(log, step, readings.map(reading => reading.watts < limits.running)),
+    skipped_defrosts: find_skipped_defrosts(log, limits, heating),
+    openings: stretches(log, step, readings.map(reading => reading.is_door_open)),
+    gaps: find_gaps(log, step),
+  }
+}
+
+// Finds the defrosts, and the shorter draws that may be the visible end of one.
+fn find_heating(log: Log, limits: Limits) -> List<Span> {
+  least = max(limits.running, limits.heater_low)
+  is_heating = log.readings.map(reading => least <= reading.watts <= limits.heater_high)
+  stretches(log, limits.longest_step, is_heating)
+    .filter(span => is_defrost_length(log, limits, span) or is_cut_off(log, limits, span))
+}
+
+fn find_skipped_defrosts(log: Log, limits: Limits, heating: [Span]) -> List<Span> {
+  is_unheated = List.filled_by(log.readings.size, at => span_at(heating, at) is none)
+  stretches(log, min(limits.longest_step, limits.shortest_defrost), is_unheated)
+    .filter(span => span.seconds_across(log) > limits.defrost_interval)
+}
+
+fn classify(log: Log, limits: Limits, span: Span) -> Draw {
+  is_short = span.known_seconds(log, limits.longest_step) <= limits.longest_failed_start
+
+  // A slow logger catches a spike in one row, which says nothing of how long it lasted.
+  is_spike = (is_short or span.first == span.last) and span.peak_watts(log) >= limits.spike
+  if is_spike and is_between_rests(log, limits, span) { return :failed_start }
+  if is_short or is_spike { :unclear } else { :run }
+}
+
+fn is_defrost_length(log: Log, limits: Limits, span: Span) -> Bool {
+  span.known_seconds(log, limits.longest_step) >= limits.shortest_defrost
+}
+
+fn is_cut_off(log: Log, limits: Limits, span: Span) -> Bool {
+  not is_known_after(log, Int(span.first) - 1, limits.longest_step)
+    or not is_known_after(log, span.last, limits.longest_step)
+}
+
+fn is_between_rests(log: Log, limits: Limits, span: Span) -> Bool {
+  not is_cut_off(log, limits, span)
+    and log.readings[span.first - 1].watts < limits.running
+    and log.readings[span.last + 1].watts < limits.running
+}

@@ -1,0 +1,95 @@
+import ./limits { Thresholds }
+import ./sketch { Part, ends, garbled, missing, rows, sketch }
+
+fn activity_of(parts: [Part]) -> Activity { activity_in(sketch(parts)) }
+
+fn activity_in(text: Str) -> Activity {
+  log = Log(text)
+  find_activity(log, Thresholds().limits(log, :celsius))
+}
+
+// Keeps one row in fifteen.
+fn logged_slowly(parts: [Part]) -> Text {
+  sketch(parts).lines().chunks(15).map(chunk => chunk[0]).join("\n")
+}
+
+test "a surge that settles is a run, and one that drops out is a failed start" {
+  found = activity_of([
+    rows(5),
+    rows(1, watts: 700),
+    rows(5),
+    rows(1, watts: 500),
+    rows(10, watts: 110),
+    rows(5),
+  ])
+  expect ends(found.failed_starts) == [(5, 5)]
+  expect ends(found.runs) == [(11, 21)]
+  expect ends(found.rests) == [(0, 4), (6, 10), (22, 26)]
+  expect found.defrosts.is_empty() and found.unclear.is_empty()
+}
+
+test "a failed start is at most 3 minutes long, and at least 300 W" {
+  found = activity_of([
+    rows(1),
+    rows(3, watts: 300),
+    rows(1),
+    rows(4, watts: 300),
+    rows(1),
+    rows(3, watts: 299),
+    rows(1),
+  ])
+  expect ends(found.failed_starts) == [(1, 3)]
+  expect ends(found.runs) == [(5, 8)] and ends(found.unclear) == [(10, 12)]
+}
+
+test "a defrost is ten minutes at the heater's power, even straight after a run" {
+  found = activity_of([
+    rows(1),
+    rows(9, watts: 400),
+    rows(1),
+    rows(9, watts: 110),
+    rows(10, watts: 400),
+    rows(1),
+  ])
+  expect ends(found.runs) == [(1, 9), (11, 19)] and ends(found.defrosts) == [(20, 29)]
+}
+
+test "a spike next to unknown time isn't a failed start, since a run may be hidden there" {
+  hole = each(missing(20), garbled(1))
+  found = activity_of([rows(5), rows(1, watts: 700), hole, rows(5), rows(1, watts: 700)])
+  expect found.failed_starts.is_empty() and ends(found.unclear) == [(5, 5), (11, 11)]
+}
+
+test "unknown time is no part of a rest" {
+  hole = each(missing(1), missing(300), garbled(1))
+  expect ends(activity_of([rows(5), hole, rows(5)]).rests) == [(0, 4), (5, 9)]
+}
+
+test "a defrost is skipped after more than 14 hours without one" {
+  expect activity_of([rows(841)]).skipped_defrosts.is_empty()
+  expect ends(activity_of([rows(10, watts: 400), rows(842)]).skipped_defrosts) == [(10, 851)]
+}
+
+test "a defrost isn't called skipped if unknown time could hide it" {
+  hole = each(missing(30), garbled(30))
+  expect activity_of([rows(600), hole, rows(600)]).skipped_defrosts.is_empty()
+  expect activity_of([rows(840), rows(5, watts: 400), hole, rows(1)]).skipped_defrosts.is_empty()
+}
+
+test "a slow logger can show a failed start, but not that a defrost was skipped" {
+  found = activity_in(logged_slowly([rows(30), rows(1, watts: 700), rows(1200)]))
+  expect ends(found.failed_starts) == [(2, 2)]
+  expect found.gaps.is_empty() and found.skipped_defrosts.is_empty()
+}
+
+test "each reading is in exactly one kind of activity" (steps: List<(u8, u8)>) {
+  text = sketch(steps.map(((length, kind)) => match kind % 6 {
+    4 => missing(length % 15)
+    5 => garbled(length % 15)
+    else => rows(length % 15, watts: [2, 110, 400, 700][kind % 6])
+  }))
+
+  found = activity_in(text)
+  spans = found.runs + found.failed_starts + found.defrosts + found.unclear + found.rests
+  for at in 0..Log(text).readings.size { expect spans.count(span => span.has(at)) == 1 }
+}
