@@ -26,6 +26,7 @@ pub table Dial         | start: Amount | least: Amount | most: Amount | step: Am
   heater_low           | 250.0         | 50.0          | 3000.0       | 1.0
   heater_high          | 600.0         | 50.0          | 4000.0       | 1.0
   shortest_defrost     | 10.0          | 2.0           | 60.0         | 1.0
+  longest_defrost      | 60.0          | 10.0          | 240.0        | 1.0
   defrost_interval     | 14.0          | 2.0           | 96.0         | 0.1
   step_ratio           | 1.5           | 1.0           | 10.0         | 0.1
 }
@@ -67,6 +68,7 @@ pub data Limits {
   heater_low: Int,
   heater_high: Int,
   shortest_defrost: Int,
+  longest_defrost: Int,
   defrost_interval: Int,
   longest_step: Int,
 } where recovered <= warm and longest_step <= longest_step_ever
@@ -85,6 +87,7 @@ pub fn Thresholds.limits(self, log: Log, scale: Scale) -> Limits {
     heater_low: @times(:heater_low, 1),
     heater_high: @times(:heater_high, 1),
     shortest_defrost: @times(:shortest_defrost, minute),
+    longest_defrost: @times(:longest_defrost, minute),
     defrost_interval: @times(:defrost_interval, hour),
     longest_step: min(@times(:step_ratio, log.usual_step), longest_step_ever),
   }

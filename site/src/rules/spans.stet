@@ -130,6 +130,8 @@ pub fn stretches(log: Log, longest_step: Int, chosen: [Bool]) -> List<Span> {
 
 // Finds the span that has a reading, among spans that are in order.
 pub fn span_at(spans: [Span], at: Int) -> Span? {
+  claim result is none or covers(spans, at)
+
   span = try spans.get(spans.partition_point(earlier => earlier.last < at))
   if span.has(at) { span } else { none }
 }

@@ -1,0 +1,202 @@
+// Finds the warm spells, and decides which of them are accounted for.
+import ../reading/log { Log }
+import ./limits { Limits }
+import ./spans {
+  Span, covers, is_fully_logged, is_known_after, seconds_after, span_at, unbroken_is_fully_logged,
+}
+
+pub type Cause = door | defrost
+
+// A spell is uncertain if unknown time, or an end of the log, hides what would decide it.
+pub type Verdict = accounted(Cause) | slow(Cause) | no_cause | uncertain
+
+pub data Spell {
+  span: Span,
+  // The readings in which a cause was looked for. They end with the spell's first.
+  lead_up: Span,
+  // The known seconds that it stayed warm with the door shut and no defrost under way.
+  recovery: Int,
+  verdict: Verdict,
+}
+
+pub fn Spell.needs_explaining(self) -> Bool { @verdict is not :accounted(_) }
+
+pub fn find_spells(log: Log, limits: Limits, defrosts: [Span]) -> List<Spell> {
+  // A heater that's stuck on is a fault, and excuses nothing.
+  normal =
+    defrosts.filter(span => span.known_seconds(log, limits.longest_step) <= limits.longest_defrost)
+  warm_spans(log, limits).map(span => judge(log, limits, normal, span))
+}
+
+// A spell begins above the warm limit, and lasts until the fridge is seen to have recovered.
+fn warm_spans(log: Log, limits: Limits) -> List<Span> {
+  // No warm reading is overlooked, and none is counted twice.
+  claim every at in 0..log.readings.size {
+    log.readings[at].temperature <= limits.warm or covers(result, at)
+  }
+
+  claim every at in 1..result.size { result[at - 1].last < result[at].first }
+  claim every span in result { is_spell(log, limits, span) }
+
+  var spans = List<Span>(), first: Size = 0
+  while first < log.readings.size {
+    if log.readings[first].temperature > limits.warm {
+      span = spell_from(log, limits, first)
+      spans.push(span)
+      first = span.last
+    }
+
+    first += 1
+  }
+
+  spans
+}
+
+spec fn is_spell(log: Log, limits: Limits, span: Span) -> Bool {
+  span.last < log.readings.size
+    and log.readings[span.first].temperature > limits.warm
+    and every at in span.first..=span.last { log.readings[at].temperature > limits.recovered }
+    and (span.last + 1 == log.readings.size
+      or log.readings[span.last + 1].temperature <= limits.recovered)
+}
+
+fn spell_from(log: Log, limits: Limits, first: Size) -> Span {
+  require log.readings[first].temperature > limits.warm
+  claim result.first == first and is_spell(log, limits, result)
+
+  var last = first
+  while last + 1 < log.readings.size and log.readings[last + 1].temperature > limits.recovered {
+    last += 1
+  }
+
+  Span { first, last }
+}
+
+fn judge(log: Log, limits: Limits, defrosts: [Span], span: Span) -> Spell {
+  require span.last < log.readings.size
+  claim result.span == span
+
+  // A spell only fades if it follows an open door or a defrost, and recovers promptly.
+  spec fades = result.verdict is :accounted(_)
+  claim if fades {
+    any at in 0..=span.first {
+      (log.readings[at].is_door_open or covers(defrosts, at))
+        and (at == span.first
+          or log.readings[span.first].clock - log.readings[at].clock <= limits.lead)
+    }
+  }
+
+  claim if fades {
+    unexcused_seconds(log, defrosts, span.first, span.last + 1) <= limits.recovery
+  }
+
+  // A fault can't hide in a faded spell's unknown time, since it has none, even at either end.
+  claim if fades {
+    span.first > 0
+      and is_fully_logged(
+        log,
+        Span { first: span.first - 1, last: span.last + 1 },
+        limits.longest_step,
+      )
+  }
+
+  lead_up = lead_up_to(log, limits, span.first)
+  recovery = recovery_seconds(log, limits, defrosts, span)
+  verdict: Verdict = match find_cause(log, defrosts, lead_up) {
+    some(cause) if recovery > limits.recovery => :slow(cause)
+    some(cause) if is_seen_whole(log, limits, span) => :accounted(cause)
+    none if is_known_after(log, Int(lead_up.first) - 1, limits.longest_step) => :no_cause
+    else => :uncertain
+  }
+
+  Spell { span, lead_up, recovery, verdict }
+}
+
+// Goes back as far as a cause may be from its spell, but not through unknown time.
+fn lead_up_to(log: Log, limits: Limits, last: Size) -> Span {
+  claim result.last == last
+  claim every at in result.first..last {
+    log.readings[last].clock - log.readings[at].clock <= limits.lead
+  }
+
+  var first = last
+  while is_known_after(log, Int(first) - 1, limits.longest_step)
+      and log.readings[last].clock - log.readings[first - 1].clock <= limits.lead {
+    first -= 1
+  }
+
+  Span { first, last }
+}
+
+fn find_cause(log: Log, defrosts: [Span], lead_up: Span) -> Cause? {
+  require lead_up.last < log.readings.size
+  claim result is none or any at in lead_up.first..=lead_up.last {
+    log.readings[at].is_door_open or covers(defrosts, at)
+  }
+
+  for at in lead_up.first..=lead_up.last {
+    if span_at(defrosts, at) is not none { return :defrost }
+  }
+
+  for at in lead_up.first..=lead_up.last {
+    if log.readings[at].is_door_open { return :door }
+  }
+
+  none
+}
+
+// All of the unexcused time counts, so a door that opens late in a long spell doesn't hide the
+// rest.
+fn recovery_seconds(log: Log, limits: Limits, defrosts: [Span], span: Span) -> Int {
+  require span.last < log.readings.size
+  spec is_known = every at in span.first..=span.last {
+    is_known_after(log, at, limits.longest_step)
+  }
+
+  claim if is_known {
+    result >= unexcused_seconds(log, defrosts, span.first, span.last + 1)
+  }
+
+  var seconds = 0
+  for at in span.first..=span.last {
+    invariant not is_known or seconds >= unexcused_seconds(log, defrosts, span.first, at)
+
+    if log.readings[at].is_door_open or span_at(defrosts, at) is not none { continue }
+    seconds += seconds_after(log, at, limits.longest_step)
+  }
+
+  seconds
+}
+
+// The time by the clock, from one reading to another, with the door shut and no defrost.
+spec fn unexcused_seconds(log: Log, defrosts: [Span], from: Int, to: Int) -> Int {
+  decreases max(to, 0)
+
+  if not (0 <= from < to < log.readings.size) { return 0 }
+  is_excused = log.readings[to - 1].is_door_open or covers(defrosts, to - 1)
+  step = if is_excused { 0 } else { log.readings[to].clock - log.readings[to - 1].clock }
+  unexcused_seconds(log, defrosts, from, to - 1) + step
+}
+
+// Whether the log runs unbroken from the reading before a spell to the one after it.
+pub fn is_seen_whole(log: Log, limits: Limits, span: Span) -> Bool {
+  claim if result {
+    every at in span.first..=span.last { is_known_after(log, at, limits.longest_step) }
+  }
+
+  claim if result {
+    span.first > 0
+      and is_fully_logged(
+        log,
+        Span { first: span.first - 1, last: span.last + 1 },
+        limits.longest_step,
+      )
+  }
+
+  if span.first == 0 or span.last + 1 >= log.readings.size { return false }
+  around = Span { first: span.first - 1, last: span.last + 1 }
+  if not around.is_unbroken(log, limits.longest_step) { return false }
+
+  proof unbroken_is_fully_logged(log, around, limits.longest_step)
+  true
+}

@@ -1,0 +1,66 @@
+import ./activity { find_activity }
+import ./limits { Thresholds }
+import ./sketch { Part, ends, garbled, missing, rows, sketch }
+
+fn spells_of(parts: [Part]) -> List<Spell> {
+  log = Log(sketch(parts))
+  limits = Thresholds().limits(log, :celsius)
+  find_spells(log, limits, find_activity(log, limits).defrosts)
+}
+
+fn verdicts(parts: [Part]) -> List<Verdict> { spells_of(parts).map(spell => spell.verdict) }
+
+fn warm(minutes: Int) -> Part { rows(minutes, degrees: "8.0") }
+
+fn open(minutes: Int, degrees: Str = "4.0") -> Part {
+  rows(minutes, degrees: degrees, door: "open")
+}
+
+test "a spell starts above 6.0, and ends at 5.7" {
+  parts =
+    ["6.0", "6.1", "5.8", "6.2", "5.7", "6.0", "6.1"].map(degrees => rows(1, degrees: degrees))
+  expect ends(spells_of(parts).map(spell => spell.span)) == [(1, 3), (6, 6)]
+}
+
+test "a spell after an open door fades if it recovers within 45 minutes" {
+  expect verdicts([rows(30), open(2), warm(45), rows(1)]) == [:accounted(:door)]
+  expect verdicts([rows(30), open(2), warm(46), rows(1)]) == [:slow(:door)]
+}
+
+test "a cause has to come at most 20 minutes before the spell" {
+  expect verdicts([rows(30), open(1), rows(19), warm(5), rows(1)]) == [:accounted(:door)]
+  expect verdicts([rows(30), open(1), rows(20), warm(5), rows(1)]) == [:no_cause]
+}
+
+test "a door that opens once it's already warm explains nothing" {
+  expect verdicts([rows(30), warm(1), open(2, "8.0"), warm(5), rows(1)]) == [:no_cause]
+}
+
+test "time with the door open doesn't count against recovery, and doesn't restart it" {
+  spells = spells_of([rows(30), open(90, "8.0"), warm(30), open(5, "8.0"), warm(30), rows(1)])
+  expect spells.map(spell => (spell.verdict, spell.recovery)) == [(:slow(:door), 3600)]
+}
+
+test "a defrost accounts for a spell, unless its heater sticks on" {
+  expect verdicts([rows(30), rows(60, 400, "8.0"), warm(30), rows(1)]) == [:accounted(:defrost)]
+  expect verdicts([rows(30), rows(20, 400), warm(50), rows(1)]) == [:slow(:defrost)]
+  expect verdicts([rows(30), rows(61, 400, "8.0"), warm(30), rows(1)]) == [:no_cause]
+}
+
+test "a spell with unknown time before, in or after it never fades" {
+  hole = each(missing(2), garbled(1))
+  expect verdicts([rows(30), hole, open(2, "8.0"), warm(5), rows(1)]) == [:uncertain]
+  expect verdicts([rows(30), open(2), warm(5), hole, warm(5), rows(1)]) == [:uncertain]
+  expect verdicts([rows(30), open(2), warm(5), hole, rows(1)]) == [:uncertain]
+}
+
+test "a cause isn't ruled out if unknown time could hide it" {
+  expect verdicts([rows(30), missing(5), rows(10), warm(5), rows(1)]) == [:uncertain]
+}
+
+test "a spell at either end of the log is uncertain, unless it's already too long" {
+  expect verdicts([warm(5), rows(30), open(2), warm(5)]) == [:uncertain, :uncertain]
+  expect verdicts([rows(30), open(2), warm(60)]) == [:slow(:door)]
+}
+
+expect verdicts([]).is_empty()
