@@ -5,6 +5,8 @@ import ../reading/log { Log, Reading }
 // The positions of a first and a last reading, both included.
 pub data Span { first: Size, last: Size } where first <= last
 
+pub fn Span.only(at: Size) -> Span { Span { first: at, last: at } }
+
 pub fn Span.has(self, at: Int) -> Bool { @first <= at <= @last }
 
 pub fn Span.overlaps(self, other: Span) -> Bool { @first <= other.last and other.first <= @last }

@@ -1,0 +1,113 @@
+// Everything that's found in a log, with the evidence for each warm spell.
+import ../reading/log { Log }
+import ../reading/stamps { minute }
+import ./activity { Activity, find_activity }
+import ./limits { Limits }
+import ./spans { Span }
+import ./spells { Spell, find_spells }
+
+// Controllers wait a few minutes before they restart, so a shorter rest while warm is no sign.
+const telling_rest = 15 * minute
+
+pub type Sign =
+  | failed_starts(quiet_after: Int)
+  | rested
+  | long_run
+  | skipped_defrost
+  | door_open
+  | defrost
+  | no_cause
+  | unknown_time
+  | log_starts
+  | log_ends
+  | recovered
+
+// Evidence is never just said. It always comes with the readings that show it.
+pub type Evidence { pub readonly sign: Sign, pub readonly spans: List<Span> }
+  claim @spans.size > 0
+
+pub data Account { spell: Spell, evidence: List<Evidence> }
+
+pub data Analysis { activity: Activity, accounts: List<Account> }
+
+pub fn analyze(log: Log, limits: Limits) -> Analysis {
+  activity = find_activity(log, limits)
+  accounts = find_spells(log, limits, activity.defrosts).map(spell => {
+    var evidence = List<Evidence>()
+    add_failed_starts(edit evidence, log, activity, spell.span)
+    if spell.needs_explaining() { add_faults(edit evidence, log, limits, activity, spell.span) }
+    add_circumstances(edit evidence, log, activity, spell)
+    Account { spell, evidence }
+  })
+
+  Analysis { activity, accounts }
+}
+
+fn add(edit evidence: List<Evidence>, sign: Sign, take spans: List<Span>) {
+  if not spans.is_empty() { evidence.push(Evidence { sign, spans }) }
+}
+
+// A fridge takes a while to warm, so the failed starts behind a spell may be well before it.
+fn add_failed_starts(edit evidence: List<Evidence>, log: Log, activity: Activity, warm: Span) {
+  for stall in stalls(activity) {
+    if not stall.overlaps(warm) { continue }
+    spikes = touching(activity.failed_starts, stall)
+    quiet = Span { first: spikes[spikes.size - 1].last, last: stall.last }
+    add(edit evidence, :failed_starts(quiet.seconds_across(log)), spikes)
+  }
+}
+
+// A stall is a chain of rests with failed starts between them, and no run or unknown time.
+fn stalls(activity: Activity) -> List<Span> {
+  var found = List<Span>()
+  for spike in activity.failed_starts {
+    next = activity.rests.partition_point(rest => rest.first < spike.first)
+    (before, after) = (activity.rests[next - 1], activity.rests[next])
+    if found.last() is some(stall) and stall.overlaps(before) {
+      found[found.size - 1] = Span { first: stall.first, last: after.last }
+    } else {
+      found.push(Span { first: before.first, last: after.last })
+    }
+  }
+
+  found
+}
+
+fn add_faults(
+  edit evidence: List<Evidence>,
+  log: Log,
+  limits: Limits,
+  activity: Activity,
+  warm: Span,
+) {
+  step = limits.longest_step
+  rests = touching(activity.rests, warm)
+    .map(rest => Span { first: max(rest.first, warm.first), last: min(rest.last, warm.last) })
+  runs = touching(activity.runs, warm)
+
+  add(edit evidence, :rested, rests.filter(rest => rest.known_seconds(log, step) >= telling_rest))
+  add(edit evidence, :long_run, runs.filter(run => run.known_seconds(log, step) > limits.long_run))
+  add(edit evidence, :skipped_defrost, touching(activity.skipped_defrosts, warm))
+}
+
+fn add_circumstances(edit evidence: List<Evidence>, log: Log, activity: Activity, spell: Spell) {
+  whole = Span { first: spell.lead_up.first, last: spell.span.last }
+  add(edit evidence, :door_open, touching(activity.openings, whole))
+  add(edit evidence, :defrost, touching(activity.defrosts, whole))
+  if spell.verdict == :no_cause { add(edit evidence, :no_cause, [spell.lead_up]) }
+
+  add(edit evidence, :unknown_time, touching(activity.gaps, whole))
+  if whole.first == 0 { add(edit evidence, :log_starts, [spell.lead_up]) }
+
+  if whole.last + 1 < log.readings.size {
+    add(edit evidence, :recovered, [Span.only(whole.last + 1)])
+  } else {
+    add(edit evidence, :log_ends, [Span.only(whole.last)])
+  }
+}
+
+pub fn touching(spans: [Span], other: Span) -> List<Span> {
+  from = spans.partition_point(span => span.last < other.first)
+  to = spans.partition_point(span => span.first <= other.last)
+  spans[from..to]
+}
