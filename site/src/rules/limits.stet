@@ -57,6 +57,7 @@ pub fn Thresholds.is_moved(self, dial: Dial) -> Bool { @get(dial) != dial.start 
 
 // Temperatures are in tenths of a degree, powers are in watts, and times are in seconds.
 pub data Limits {
+  scale: Scale,
   warm: Int,
   recovered: Int,
   lead: Int,
@@ -76,6 +77,7 @@ pub data Limits {
 pub fn Thresholds.limits(self, log: Log, scale: Scale) -> Limits {
   warm = @times(Dial.warm(scale), 10)
   Limits {
+    scale,
     warm,
     recovered: warm - @times(:margin, 10),
     lead: @times(:lead, minute),

@@ -1,0 +1,106 @@
+// Puts the account of a warm spell into words.
+import ../reading/log { Log }
+import ../rules/analysis { Account, Evidence }
+import ../rules/limits { Limits }
+import ../rules/spans { Span }
+import ../rules/spells { Spell, Verdict, is_seen_whole }
+import ./words
+
+pub type Tone = faded | unexplained | uncertain
+
+// A sentence, and the readings that bear it out.
+pub data Remark { text: Text, spans: List<Span> }
+
+pub data Story {
+  span: Span,
+  tone: Tone,
+  title: Text,
+  start: Text,
+  extent: Text,
+  remarks: List<Remark>,
+}
+
+pub fn tell(log: Log, limits: Limits, account: Account) -> Story {
+  spell = account.spell
+  Story {
+    span: spell.span,
+    tone: tone_of(spell.verdict),
+    title: title_of(spell.verdict),
+    start: words.moment(log, spell.span.first),
+    extent: extent_of(log, limits, spell.span),
+    remarks: account.evidence.map(item => Remark {
+      text: describe(log, limits, spell, item),
+      spans: item.spans,
+    }),
+  }
+}
+
+table tone_of(verdict: Verdict) -> Tone {
+  :accounted(_) => :faded
+  :uncertain    => :uncertain
+  else          => :unexplained
+}
+
+table title_of(verdict: Verdict) -> Str {
+  :accounted(:door)    => "After an open door"
+  :accounted(:defrost) => "After a defrost"
+  :slow(:door)         => "Slow to recover from an open door"
+  :slow(:defrost)      => "Slow to recover from a defrost"
+  :no_cause            => "No door or defrost explains it"
+  :uncertain           => "Partly hidden by unknown time"
+}
+
+fn extent_of(log: Log, limits: Limits, span: Span) -> Text {
+  peak =
+    span.readings(log).map(reading => reading.temperature).max() else panic("a span is never empty")
+  length = words.duration(span.known_seconds(log, limits.longest_step))
+  hedge = if is_seen_whole(log, limits, span) { "" } else { "at least " }
+  "{hedge}{length}, up to {words.degrees(peak, limits.scale)}"
+}
+
+fn describe(log: Log, limits: Limits, spell: Spell, evidence: Evidence) -> Text {
+  spans = evidence.spans
+  length = words.duration(spans.sum(span => span.known_seconds(log, limits.longest_step)))
+  how_long = if spans.size == 1 {
+    "for {length}"
+  } else {
+    "{spans.size} times, for {length} in all"
+  }
+
+  match evidence.sign {
+    :failed_starts(quiet_after) => describe_spikes(log, spans, quiet_after)
+    :rested => "While it was warm, the compressor rested {how_long}"
+    :long_run => "The compressor ran without a break {how_long}"
+    :skipped_defrost => "Fully logged, it went without a defrost {how_long}"
+    :door_open => "The door was open {how_long}"
+    :defrost => "The defrost heater was on {how_long}"
+    :no_cause => "No open door or normal defrost in the {words.duration(limits.lead)} before"
+    :unknown_time => "Unknown time: {unknown_length(log, spans)}"
+    :log_starts => "The log doesn't go back far enough to show all that led up to it"
+    :log_ends => "The log ends before it recovers"
+    :recovered => describe_recovery(limits, spell)
+  }
+}
+
+fn describe_spikes(log: Log, spikes: [Span], quiet_after: Int) -> Text {
+  peak = spikes.map(span => span.peak_watts(log)).max() else panic("evidence always has rows")
+  quiet = words.duration(quiet_after)
+  if spikes.size == 1 {
+    return "A short power spike of {peak} W, with no run in the {quiet} after it"
+  }
+
+  "{spikes.size} short power spikes of up to {peak} W, with no run in the {quiet} after them"
+}
+
+fn describe_recovery(limits: Limits, spell: Spell) -> Text {
+  back = "Back to {words.degrees(limits.recovered, limits.scale)} or below"
+  if spell.verdict is :no_cause | :uncertain { return back }
+  "{back} after {words.duration(spell.recovery)} with the door shut and no defrost"
+}
+
+// Nothing says how long passed while a clock was set back.
+pub fn unknown_length(log: Log, gaps: [Span]) -> Text {
+  seconds = gaps.sum(gap => max(gap.seconds_across(log), 0))
+  if gaps.all(gap => gap.seconds_across(log) >= 0) { return words.duration(seconds) }
+  if seconds == 0 { "the clock goes back" } else { "at least {words.duration(seconds)}" }
+}

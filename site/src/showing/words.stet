@@ -1,0 +1,51 @@
+// How times, temperatures and rows are written on the page.
+import time
+import ../reading/log { Log }
+import ../reading/stamps { day, hour, minute }
+import ../rules/limits { Scale }
+import ../rules/spans { Span }
+
+const weekdays = ["Mon", "Tue", "Wed", "Thu", "Fri", "Sat", "Sun"]
+
+pub fn duration(seconds: Int) -> Text {
+  if seconds >= hour {
+    return two_units(seconds / hour, "h", seconds % hour / minute, "min")
+  }
+
+  if seconds >= minute {
+    return two_units(seconds / minute, "min", seconds % minute, "s")
+  }
+
+  "{seconds} s"
+}
+
+fn two_units(large: Int, large_unit: Str, small: Int, small_unit: Str) -> Text {
+  if small == 0 { "{large} {large_unit}" } else { "{large} {large_unit} {small} {small_unit}" }
+}
+
+pub fn degrees(tenths: Int, scale: Scale) -> Text {
+  "{(F64(tenths) / 10.0).to_fixed(1)} {scale.symbol}"
+}
+
+pub fn day_of(log: Log, at: Size) -> Text {
+  number = log.readings[at].clock.floor_div(day)
+  if log.has_dates() and time.DayNumber.of(number) is some(day_number) {
+    date = time.Date.from_day_number(day_number)
+    "{weekdays[date.weekday() - 1]} {date.day} {time.month_names[date.month - 1].first_bytes(3)}"
+  } else {
+    "Day {number + 1}"
+  }
+}
+
+pub fn time_of(log: Log, at: Size) -> Text {
+  seconds = log.readings[at].clock.floor_mod(day)
+  "{(seconds / hour).zero_pad(2)}:{(seconds % hour / minute).zero_pad(2)}"
+}
+
+pub fn moment(log: Log, at: Size) -> Text { "{day_of(log, at)}, {time_of(log, at)}" }
+
+// Rows are numbered as an editor would number the pasted text's lines.
+pub fn rows(log: Log, span: Span) -> Text {
+  (first, last) = (log.readings[span.first].line + 1, log.readings[span.last].line + 1)
+  if first == last { "row {first}" } else { "rows {first}–{last}" }
+}
