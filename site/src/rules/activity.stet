@@ -16,6 +16,30 @@ pub data Activity {
   gaps: List<Span>,
 }
 
+pub table Kind    | label: Str {
+  run             | "Run"
+  rest            | "Rest"
+  failed_start    | "Failed start"
+  defrost         | "Defrost"
+  skipped_defrost | "No defrost"
+  unclear         | "Unclear draw"
+  door            | "Door open"
+  unknown         | "Unknown"
+}
+
+pub fn Activity.spans(self, kind: Kind) -> [Span] {
+  match kind {
+    :run => @runs
+    :rest => @rests
+    :failed_start => @failed_starts
+    :defrost => @defrosts
+    :skipped_defrost => @skipped_defrosts
+    :unclear => @unclear
+    :door => @openings
+    :unknown => @gaps
+  }
+}
+
 type Draw = run | failed_start | unclear
 
 pub fn find_activity(log: Log, limits: Limits) -> Activity {

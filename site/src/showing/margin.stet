@@ -1,0 +1,54 @@
+// Works out what goes beside one line of the log.
+import ../reading/log { Log }
+import ../rules/activity { Activity, Kind }
+import ../rules/limits { Limits }
+import ../rules/spans { Span }
+import ./story { unknown_length }
+import ./words
+
+// Which piece of a bracket is on a line.
+pub type Place = only | top | middle | bottom
+
+pub data Bracket { kind: Kind, span: Span, place: Place }
+
+pub fn reading_on(log: Log, line: Int) -> Size? {
+  at = log.readings.partition_point(reading => reading.line < line)
+  if (try log.readings.get(at)).line == line { at } else { none }
+}
+
+// A blank line or a comment in the middle of a span is inside its bracket too.
+pub fn place_among(log: Log, spans: [Span], line: Int) -> (Size, Place)? {
+  index = spans.partition_point(earlier => log.readings[earlier.last].line < line)
+  span = try spans.get(index)
+  (first, last) = (log.readings[span.first].line, log.readings[span.last].line)
+  if line < first { none } else { (index, place_of(line == first, line == last)) }
+}
+
+table place_of(is_first: Bool, is_last: Bool) -> Place {
+  true  | true  => :only
+  true  | false => :top
+  false | false => :middle
+  false | true  => :bottom
+}
+
+pub fn bracket_on(log: Log, activity: Activity, line: Int) -> Bracket? {
+  for kind in [Kind.run, :defrost, :failed_start, :unclear] {
+    spans = activity.spans(kind)
+    if place_among(log, spans, line) is some((index, place)) {
+      return Bracket { kind, span: spans[index], place }
+    }
+  }
+
+  none
+}
+
+pub fn Bracket.label(self, log: Log, limits: Limits) -> Text {
+  length = words.duration(@span.known_seconds(log, limits.longest_step))
+  if @kind is :run | :defrost { "{@kind.label} {length}" } else { @kind.label }
+}
+
+// Missing rows have no line of their own, so a notice goes above the reading that follows them.
+pub fn gap_notice(log: Log, activity: Activity, at: Size) -> Text? {
+  gap = try activity.gaps.get(activity.gaps.partition_point(earlier => earlier.last < at))
+  if gap.last == at { "Unknown time: {unknown_length(log, [gap])}" } else { none }
+}

@@ -1,0 +1,28 @@
+import ../rules/activity { find_activity }
+import ../rules/limits { Thresholds }
+
+test "a bracket covers just its own lines, and closes at an unreadable one" {
+  log = Log("""
+    10:00,4,2,0
+    10:02,4,110,0
+    # Sounds normal.
+    10:04,4,110,0
+    10:06,4,110,0
+    10:08,4,
+    10:10,4,2,0
+    10:12,4,700,0
+    10:14,4,2,0
+    """)
+  activity = find_activity(log, Thresholds().limits(log, :celsius))
+  brackets = List.filled_by(
+    9,
+    line => bracket_on(log, activity, line).map(found => "{found.kind.name} {found.place.name}")
+      else "",
+  )
+  expect brackets
+    == ["", "run top", "run middle", "run middle", "run bottom", "", "", "failed_start only", ""]
+
+  expect reading_on(log, 5) is none and reading_on(log, 6) == 4
+  expect gap_notice(log, activity, 3) is none
+    and gap_notice(log, activity, 4) == "Unknown time: 4 min"
+}

@@ -1,0 +1,46 @@
+.sheet {
+  container-type: inline-size;
+  display: grid;
+  grid-template: auto minmax(0, 1fr) / minmax(0, 1fr);
+  height: 100%;
+  background: var(--paper);
+}
+
+#rows { overflow: auto; outline-offset: -2px }
+#rows, .heading { scrollbar-gutter: stable }
+
+.line {
+  display: grid;
+  grid-template-columns: 3.2rem 8.2rem 42ch minmax(0, 1fr);
+  column-gap: 10px;
+  font: 12px/18px var(--font-mono, ui-monospace, monospace);
+}
+
+.heading { overflow: hidden; border-bottom: 1px solid var(--border); color: var(--muted-foreground) }
+.heading span { font: 11px/28px var(--font-sans); white-space: nowrap }
+.heading > :nth-child(-n + 2) { text-align: end }
+
+.line[data-tone] { background: color-mix(in srgb, var(--ink) 9%, transparent) }
+.line[data-tone=faded] .pasted, .note .pasted { color: var(--muted-foreground) }
+
+/* Only the pasted text can be selected, so a copy of some rows has none of the markup in it. */
+.line > :not(.pasted), .gap { user-select: none }
+.pasted { white-space: pre-wrap; overflow-wrap: anywhere; tab-size: 4 }
+.row-number { text-align: end; color: var(--muted-foreground); font-size: 11px }
+
+.bracket, .remark { position: relative; color: var(--ink); font: 11px/18px var(--font-sans); white-space: nowrap }
+.bracket { display: flex; justify-content: end; padding-inline-end: 13px }
+.bracket b { font-weight: 600 }
+.remark { padding-inline-start: 14px; overflow: hidden; text-overflow: ellipsis }
+.line:is([data-tone=unexplained], [data-tone=uncertain]) .remark { font-weight: 600 }
+
+[data-place]::before { content: ""; position: absolute; inset-block: 0; width: 7px; border: 0 solid }
+.bracket::before { inset-inline-end: 0; border-inline-start-width: 2px }
+.remark[data-place]::before { inset-inline-start: 0; border-inline-end-width: 2px }
+[data-place=top]::before, [data-place=only]::before { top: 3px; border-top-width: 2px }
+[data-place=bottom]::before, [data-place=only]::before { bottom: 3px; border-bottom-width: 2px }
+
+.gap, .line.unreadable { background: var(--hatching) }
+.unreadable:not([data-tone]) { --ink: var(--unknown) }
+.gap { margin: 0; padding-block: 6px; border-block: 1px dashed var(--unknown); text-align: center; font: 600 11px/18px var(--font-sans) }
+.gap span { padding: 2px 10px; border-radius: 9px; background: var(--paper) }
