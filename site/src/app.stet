@@ -1,20 +1,20 @@
-import icons { Icon }
-import ./samples { Sample }
-import ./session
+import uploads
+import widgets/toasts
+import ./views/bar { Bar }
+import ./views/intake { IntakeDialog }
 import ./views/sheet { Sheet }
 
 view Page() {
-  <div class="app">
-    <header class="bar">
-      <h1><Icon name={icons.refrigerator}/>"Fridge Log Checker"</h1>
-      <div class="segmented" role="group" aria-label="Made-up logs">
-        for sample in Sample.all {
-          <button aria-pressed={session.sample == sample} on.click={session.open_sample(sample)}>
-            {sample.label}
-          </button>
-        }
-      </div>
-    </header>
-    <main class="desk"><Sheet/></main>
+  <div
+    on.paste={
+      if not event.in_text_field and not event.text.is_blank() { intake.take_text(event.text) }
+    }
+  >
+    <uploads.DropZone class="app" on.files={intake.take_files(value)}>
+      <Bar/>
+      <main class="desk"><Sheet/></main>
+    </uploads.DropZone>
+    <IntakeDialog/>
+    <toasts.ToastList/>
   </div>
 }

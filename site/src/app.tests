@@ -1,4 +1,5 @@
 import test_tabs { css, open_tab }
+import ./samples
 
 with test_tabs
 
@@ -6,5 +7,5 @@ test "a sample's rows are shown as they were written" {
   tab = open_tab("/")
   tab.click("Healthy")
   expect tab.texts(css(".pasted"))[..20].join("\n")
-    == Sample.healthy.text().lines()[..20].join("\n")
+    == samples.Sample.healthy.text().lines()[..20].join("\n")
 }

@@ -2,16 +2,12 @@
 import ./reading/log { Log }
 import ./rules/analysis { analyze }
 import ./rules/limits { Scale, Thresholds }
-import ./samples { Sample }
 import ./showing/story { tell }
+import ./source
 
-pub var sample = Sample.start_relay
-
-pub live log = Log(@sample.text())
+pub live log = Log(source.text)
 pub live limits = Thresholds().limits(@log, Scale.guess(@log))
 live analysis = analyze(@log, @limits)
 pub live activity = @analysis.activity
 pub live stories = @analysis.accounts.map(account => tell(@log, @limits, account))
 pub live spell_spans = @stories.map(story => story.span)
-
-pub fn open_sample(chosen: Sample) { @sample = chosen }

@@ -1,0 +1,43 @@
+// Which text is being checked: one of the made-up logs, or the technician's own.
+import json { Json }
+import page { Storage }
+import widgets/toasts
+import ./samples { Sample }
+
+pub data OwnLog { name: Text, text: Text }
+OwnLog is Json
+
+const storage_key = "log"
+
+// This isn't a storage slot, which would swap one tab's log for another's in the middle of a job.
+pub var own: OwnLog? = json.try_decode<OwnLog>(Storage.get(:local, storage_key) else "")
+pub var sample: Sample? = if @own is none { :start_relay } else { none }
+
+pub live text = @sample.map(chosen => chosen.text()) else @own?.text else ""
+
+pub fn show_sample(chosen: Sample) { @sample = chosen }
+
+pub fn show_own() { @sample = none }
+
+pub action open(log: OwnLog) {
+  overlap if running
+
+  earlier = copy @own
+  keep(log)
+  if earlier is some(replaced) and replaced.text != log.text {
+    if await toasts.show_with_button("Your earlier log was replaced.", "Undo") { keep(replaced) }
+  }
+}
+
+fn keep(log: OwnLog) {
+  @own = log
+  @sample = none
+  if Storage.set(:local, storage_key, json.encode(log)) { return }
+
+  // An older log mustn't come back in this one's place.
+  _ = Storage.set(:local, storage_key, none)
+  toasts.show(
+    "This browser couldn't save the log, so it will be gone after a reload.",
+    kind: :warning,
+  )
+}

@@ -1,0 +1,83 @@
+// The ways that a log comes in: pasted anywhere, typed into a dialog, or read from a file.
+import browser
+import uploads
+import widgets/dialog
+import ../reading/log { Log }
+import ../source { OwnLog }
+
+const example = """
+  time,temp,power,door
+  2027-01-04 10:00,4.1,112,closed
+  2027-01-04 10:02,4.3,2,open
+  """
+
+var is_open = false
+var draft = ""
+var problem = ""
+
+pub fn ask_for_log() { @is_open = true }
+
+// Text with no readings never replaces the log that's open, since it's often the wrong clipboard.
+pub fn take_text(text: Str, name: Str = "Your log") {
+  if Log(text).readings.is_empty() {
+    @draft = text
+    refuse("No row could be read. Each needs a time, a temperature, a power draw and a door state.")
+    return
+  }
+
+  source.open(OwnLog { name, text })
+  @draft = ""
+  close()
+}
+
+pub action take_files(files: List<File>) {
+  restart if running
+
+  file = files.first() else return
+  match await Files.read_text(file) {
+    some(text) => take_text(text, Files.name(file))
+    none =>
+      refuse("{Files.name(file)} isn't UTF-8 text. Open it in a spreadsheet, and paste its rows.")
+  }
+}
+
+fn refuse(reason: Str) {
+  @problem = reason
+  @is_open = true
+}
+
+fn close() {
+  @is_open = false
+  @problem = ""
+}
+
+pub view IntakeDialog() {
+  if @is_open {
+    <dialog.Dialog class="intake" aria-label="Paste a log" on.close={close()}>
+      <form on.submit={take_text(copy @draft)}>
+        <h2>"Paste a log"</h2>
+        <p class="muted">
+          "One row to a line: time, temperature, watts and door. With a heading, the columns can "
+          "be in any order. The log stays in this browser."
+        </p>
+        <textarea
+          aria-label="Logger rows"
+          autofocus
+          wrap="off"
+          spellcheck="false"
+          placeholder={example}
+          value={edit @draft}
+          on.input={@problem = ""}
+        ></textarea>
+        if not @problem.is_empty() { <p class="alert danger" role="alert">{@problem}</p> }
+        <footer>
+          <uploads.FileButton multiple={false} on.files={take_files(value)}>
+            "Open a file"
+          </uploads.FileButton>
+          <button type="button" on.click={close()}>"Cancel"</button>
+          <button class="primary" disabled={@draft.is_blank()}>"Check this log"</button>
+        </footer>
+      </form>
+    </dialog.Dialog>
+  }
+}
