@@ -14,6 +14,7 @@
   --alarm: light-dark(#c62f1c, #ff8672);
   --doubt: light-dark(#96620a, #ebb94f);
   --unknown: light-dark(#63707c, #93a1ae);
+  --marker: light-dark(#fff0a3, #4d4213);
   --hatching: repeating-linear-gradient(135deg, #8895a155 0 1px, transparent 1px 6px);
 }
 
@@ -28,6 +29,8 @@
 .app { display: flex; flex-direction: column; height: 100dvh; background: var(--panel) }
 .desk { display: flex; flex: 1; min-height: 0 }
 .desk > :first-child { flex: 1; min-width: 0 }
+.findings { display: flex; flex-direction: column; height: 100% }
+.findings-body { flex: 1; min-height: 0; overflow: auto }
 
 .bar {
   display: flex;

@@ -10,4 +10,5 @@ pub live limits = Thresholds().limits(@log, Scale.guess(@log))
 live analysis = analyze(@log, @limits)
 pub live activity = @analysis.activity
 pub live stories = @analysis.accounts.map(account => tell(@log, @limits, account))
+pub live open_stories = @stories.filter(story => story.tone != :faded)
 pub live spell_spans = @stories.map(story => story.span)

@@ -21,6 +21,7 @@
 .heading > :nth-child(-n + 2) { text-align: end }
 
 .line[data-tone] { background: color-mix(in srgb, var(--ink) 9%, transparent) }
+.line.pointed { background: var(--marker) }
 .line[data-tone=faded] .pasted, .note .pasted { color: var(--muted-foreground) }
 
 /* Only the pasted text can be selected, so a copy of some rows has none of the markup in it. */

@@ -1,4 +1,5 @@
 // The pasted lines, exactly as they came, with the findings in their margins.
+import ../cursor
 import ../reading/lines { Line }
 import ../session
 import ../showing/margin { bracket_on, gap_notice, place_among, reading_on }
@@ -32,6 +33,7 @@ view Row(index: Int, line: Line) {
       class="line"
       data-row={index + 1}
       data-tone={@story?.tone.name}
+      class.pointed={@reading is some(at) and cursor.pointed is some(span) and span.has(at)}
       class.note={line.content is :note}
       class.unreadable={line.content is :unreadable(_)}
     >

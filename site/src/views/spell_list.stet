@@ -1,0 +1,94 @@
+// The warm spells: first those that need explaining, with their evidence, and then the rest.
+import icons { Icon }
+import ../cursor
+import ../session
+import ../showing/story { Remark, Story }
+import ../showing/summary { headline, other_findings }
+import ../showing/words
+
+const links_at_first = 8
+
+pub view Verdict() {
+  live count = session.open_stories.size
+
+  <header class="verdict" class.clear={@count == 0}>
+    <h2 aria-live="polite">{headline(session.stories)}</h2>
+    if @count > 0 {
+      <div class="stepper">
+        <button class="small" aria-keyshortcuts="p" on.click={cursor.go_to_previous()}>
+          <Icon name={icons.arrow_up}/>"Previous"
+        </button>
+        <button class="small" aria-keyshortcuts="n" on.click={cursor.go_to_next()}>
+          <Icon name={icons.arrow_down}/>"Next"
+        </button>
+        if cursor.position is some(at) { <span class="position">"{at + 1} of {@count}"</span> }
+        <small class="muted end wide-only">"or press " <kbd>"P"</kbd> " " <kbd>"N"</kbd></small>
+      </div>
+    }
+  </header>
+}
+
+pub view SpellList() {
+  live faded = session.stories.filter(story => story.tone == :faded)
+  live others = other_findings(session.log, session.activity)
+
+  <div class="spells">
+    for story in session.open_stories key story.span.first { <SpellCard story={story}/> }
+    if not @others.is_empty() {
+      <h3>"In the whole log"</h3>
+      <div class="others"><Remarks remarks={@others}/></div>
+    }
+    if not @faded.is_empty() {
+      <h3>"Accounted for ({@faded.size})"</h3>
+      for story in @faded key story.span.first { <SpellCard story={story}/> }
+    }
+  </div>
+}
+
+view SpellCard(story: Story) {
+  live is_current = cursor.spell == story.span
+
+  <article
+    class="spell"
+    id="spell-{story.span.first}"
+    data-tone={story.tone.name}
+    aria-current={@is_current}
+  >
+    <button class="plain" on.click={cursor.go_to_spell(story.span)}>
+      <strong>{story.title}</strong>
+      <small>"{story.start} · {story.extent}"</small>
+    </button>
+    if story.tone != :faded or @is_current {
+      <Remarks remarks={[Remark { text: "Warm in", spans: [story.span] }] + story.remarks}/>
+    }
+  </article>
+}
+
+view Remarks(remarks: [Remark]) {
+  <ul>
+    for at, remark in remarks key at { <RemarkItem remark={remark}/> }
+  </ul>
+}
+
+view RemarkItem(remark: Remark) {
+  var shows_all = false
+  live shown = if @shows_all { remark.spans.size } else { min(remark.spans.size, links_at_first) }
+
+  <li>
+    {remark.text}
+    for span in remark.spans[..@shown] key span.first {
+      " "
+      <button
+        class="plain rows"
+        class.pointed={cursor.pointed == span}
+        on.click={cursor.point_at(span)}
+      >
+        {words.rows(session.log, span)}
+      </button>
+    }
+    if @shown < remark.spans.size {
+      " "
+      <button class="link" on.click={@shows_all = true}>"{remark.spans.size - @shown} more"</button>
+    }
+  </li>
+}
