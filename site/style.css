@@ -26,6 +26,10 @@
 [data-kind=unclear], [data-tone=uncertain] { --ink: var(--doubt) }
 [data-kind=unknown], [data-kind=rest], [data-tone=faded] { --ink: var(--unknown) }
 
+.curve, .limit { fill: none; vector-effect: non-scaling-stroke }
+.curve { stroke: var(--trace); stroke-width: 1.3; stroke-linecap: round; stroke-linejoin: round }
+.limit { stroke: var(--alarm); stroke-dasharray: 3 3; opacity: 0.55 }
+
 .app { display: flex; flex-direction: column; height: 100dvh; background: var(--panel) }
 .desk { display: flex; flex: 1; min-height: 0 }
 .desk > :first-child { flex: 1; min-width: 0 }

@@ -3,7 +3,7 @@ import ../reading/log { Log }
 import ../rules/activity { Activity, Kind }
 import ../rules/limits { Limits }
 import ../rules/spans { Span }
-import ./story { unknown_length }
+import ./story { Story, Tone, unknown_length }
 import ./words
 
 // Which piece of a bracket is on a line.
@@ -51,4 +51,22 @@ pub fn Bracket.label(self, log: Log, limits: Limits) -> Text {
 pub fn gap_notice(log: Log, activity: Activity, at: Size) -> Text? {
   gap = try activity.gaps.get(activity.gaps.partition_point(earlier => earlier.last < at))
   if gap.last == at { "Unknown time: {unknown_length(log, [gap])}" } else { none }
+}
+
+pub data Annotation { text: Text, tone: Tone, is_title: Bool }
+
+// Each spell is named at its first reading. One that needs explaining also has its evidence written
+// where that begins, if nothing else is there.
+pub fn annotate(stories: [Story]) -> Map<Size, Annotation> {
+  var notes = Map<Size, Annotation>()
+  for story in stories {
+    notes[story.span.first] = Annotation { text: story.title, tone: story.tone, is_title: true }
+    if story.tone == :faded { continue }
+    for remark in story.remarks {
+      note = Annotation { text: remark.text, tone: story.tone, is_title: false }
+      _ = notes.get_or_insert(remark.spans[0].first, note)
+    }
+  }
+
+  notes
 }

@@ -74,7 +74,8 @@ fn describe(log: Log, limits: Limits, spell: Spell, evidence: Evidence) -> Text 
     :skipped_defrost => "Fully logged, it went without a defrost {how_long}"
     :door_open => "The door was open {how_long}"
     :defrost => "The defrost heater was on {how_long}"
-    :no_cause => "No open door or normal defrost in the {words.duration(limits.lead)} before"
+    :no_cause =>
+      "No open door or normal defrost in the {words.duration(limits.lead)} before it got warm"
     :unknown_time => "Unknown time: {unknown_length(log, spans)}"
     :log_starts => "The log doesn't go back far enough to show all that led up to it"
     :log_ends => "The log ends before it recovers"

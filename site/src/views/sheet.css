@@ -11,7 +11,7 @@
 
 .line {
   display: grid;
-  grid-template-columns: 3.2rem 8.2rem 42ch minmax(0, 1fr);
+  grid-template-columns: 2.8rem 7rem min(var(--text-width), 42cqw) 16cqw 6cqw 1.6rem minmax(0, 1fr);
   column-gap: 10px;
   font: 12px/18px var(--font-mono, ui-monospace, monospace);
 }
@@ -32,14 +32,20 @@
 .bracket, .remark { position: relative; color: var(--ink); font: 11px/18px var(--font-sans); white-space: nowrap }
 .bracket { display: flex; justify-content: end; padding-inline-end: 13px }
 .bracket b { font-weight: 600 }
-.remark { padding-inline-start: 14px; overflow: hidden; text-overflow: ellipsis }
-.line:is([data-tone=unexplained], [data-tone=uncertain]) .remark { font-weight: 600 }
+.remark { grid-column: -2; padding-inline-start: 14px; overflow: hidden; text-overflow: ellipsis }
+.remark .title { font-weight: 600 }
 
 [data-place]::before { content: ""; position: absolute; inset-block: 0; width: 7px; border: 0 solid }
 .bracket::before { inset-inline-end: 0; border-inline-start-width: 2px }
 .remark[data-place]::before { inset-inline-start: 0; border-inline-end-width: 2px }
 [data-place=top]::before, [data-place=only]::before { top: 3px; border-top-width: 2px }
 [data-place=bottom]::before, [data-place=only]::before { bottom: 3px; border-bottom-width: 2px }
+
+.line svg { width: 100%; height: 0; min-height: 100%; overflow: visible }
+.draw { fill: var(--ink); opacity: 0.6 }
+.door.open { width: 8px; margin-inline: auto; background: var(--door) }
+.axis { display: flex; justify-content: space-between; gap: 6px; overflow: hidden }
+.axis small { font: inherit; color: var(--alarm) }
 
 .gap, .line.unreadable { background: var(--hatching) }
 .unreadable:not([data-tone]) { --ink: var(--unknown) }

@@ -1,16 +1,38 @@
 // The pasted lines, exactly as they came, with the findings in their margins.
 import ../cursor
 import ../reading/lines { Line }
+import ../rules/activity { Kind }
 import ../session
-import ../showing/margin { bracket_on, gap_notice, place_among, reading_on }
+import ../showing/margin { Bracket, annotate, bracket_on, gap_notice, place_among, reading_on }
+import ../showing/trace
+import ../showing/words
+
+live annotations = annotate(session.stories)
+live limit_position = session.axes.percent_warm(session.limits.warm)
+
+// The text's column is as wide as the widest row. A tab takes up to four places.
+live text_width = session.log.lines
+    .map(line => if line.content is :row(_) {
+      line.text.size + 3 * line.text.count("\t")
+    } else {
+      0
+    })
+    .max()
+  else 0
 
 pub view Sheet() {
-  <section class="sheet" aria-label="The log">
+  <section class="sheet" aria-label="The log" style.--text-width="{max(@text_width + 1, 24)}ch">
     <div class="line heading" aria-hidden="true">
       <span>"Row"</span>
       <span>"Machine"</span>
       <span>"As pasted"</span>
-      <span>"Warm spells"</span>
+      <span class="axis">
+        "Temperature"
+        <small>"limit {words.degrees(session.limits.warm, session.limits.scale)}"</small>
+      </span>
+      <span class="power">"Power"</span>
+      <span class="door">"Door"</span>
+      <span class="spell-heading">"Warm spells"</span>
     </div>
     <div id="rows" tabindex="0" role="group" aria-label="Rows">
       for index, line in session.log.lines key index row_height 18 {
@@ -22,6 +44,7 @@ pub view Sheet() {
 
 view Row(index: Int, line: Line) {
   live reading = reading_on(session.log, index)
+  live bracket = bracket_on(session.log, session.activity, index)
   live spell = place_among(session.log, session.spell_spans, index)
   live story = @spell.map(((at, _)) => session.stories[at])
 
@@ -38,21 +61,43 @@ view Row(index: Int, line: Line) {
       class.unreadable={line.content is :unreadable(_)}
     >
       <span class="row-number">{index + 1}</span>
-      <Machine index={index}/>
+      <Machine found={@bracket}/>
       <span class="pasted">{line.text}</span>
+      if @reading is some(at) { <Trace at={at} kind={@bracket?.kind else :rest}/> }
       <span class="remark" data-place={@spell.map(((_, place)) => place.name)}>
         if line.content is :unreadable(problem) {
           "Unreadable: {problem.label}"
-        } else if @spell is some((_, :top | :only)) and @story is some(story) {
-          {story.title}
+        } else if @reading is some(at) and @annotations.get(at) is some(note) {
+          <span data-tone={note.tone.name} class.title={note.is_title} title={note.text}>
+            {note.text}
+          </span>
         }
       </span>
     </div>
   </div>
 }
 
-view Machine(index: Int) {
-  if bracket_on(session.log, session.activity, index) is some(bracket) {
+view Trace(at: Size, kind: Kind) {
+  reading = session.log.readings[at]
+
+  <svg viewBox="0 0 100 2" preserveAspectRatio="none" aria-hidden="true">
+    <path class="limit" d="M{@limit_position.to_fixed(1)} 0v2"/>
+    <path class="curve" d={trace.slice(session.log, session.limits, session.axes, at)}/>
+  </svg>
+  <svg
+    class="power"
+    data-kind={kind.name}
+    viewBox="0 0 100 2"
+    preserveAspectRatio="none"
+    aria-hidden="true"
+  >
+    <rect class="draw" width={session.axes.percent_power(reading.watts)} height="2"/>
+  </svg>
+  <span class="door" class.open={reading.is_door_open}></span>
+}
+
+view Machine(found: Bracket?) {
+  if found is some(bracket) {
     <span class="bracket" data-kind={bracket.kind.name} data-place={bracket.place.name}>
       if bracket.place is :top | :only { <b>{bracket.label(session.log, session.limits)}</b> }
     </span>

@@ -16,7 +16,7 @@ test "a spell that needs explaining shows its evidence and rows, and the others 
     "Warm in rows 104–133",
     "3 short power spikes of up to 750 W, with no run in the 40 min after them row 83 row 88 row 93",
     "While it was warm, the compressor rested for 30 min rows 104–133",
-    "No open door or normal defrost in the 20 min before rows 84–104",
+    "No open door or normal defrost in the 20 min before it got warm rows 84–104",
     "Back to 5.7 °C or below row 134",
   ]
   expect tab.texts(css(".others li"))
