@@ -5,6 +5,7 @@ import widgets/toasts
 import ./cursor
 import ./views/bar { Bar }
 import ./views/intake { IntakeDialog }
+import ./views/overview { Overview }
 import ./views/sheet { Sheet }
 import ./views/spell_list { SpellList, Verdict }
 
@@ -31,6 +32,7 @@ view Page() {
   >
     <uploads.DropZone class="app" on.files={intake.take_files(value)}>
       <Bar/>
+      <Overview/>
       <main class="desk">
         <Panes panes={desk}>
           view pane(index) {

@@ -2,12 +2,19 @@
 import page
 import ./rules/spans { Span }
 import ./session
+import ./showing/margin { readings_between }
 import ./source
+
+// This matches the line height in sheet.css.
+const row_pixels = 18
 
 // The place is kept as readings, since the spells are renumbered whenever a threshold moves.
 var place: Span? = none
 
 pub var pointed: Span? = none
+
+var lines_in_view = (0, 0)
+pub live in_view = readings_between(session.log, @lines_in_view.0, @lines_in_view.1)
 
 pub live spell =
   @place.map(here => session.spell_spans.first_where(span => span.overlaps(here))) else none
@@ -22,6 +29,7 @@ task start_at_first_spell {
   @pointed = none
   await next_draw()
   Window.scroll("rows", 0, 0)
+  note_top_line(0)
   go_to_next()
 }
 
@@ -37,6 +45,12 @@ pub fn go_to_spell(span: Span) {
   @pointed = none
   scroll_to(span.first)
   Window.scroll_into_view("spell-{span.first}")
+}
+
+pub fn go_to_reading(at: Size) {
+  @place = Span.only(at)
+  @pointed = none
+  scroll_to(at)
 }
 
 pub fn go_to_next() {
@@ -59,7 +73,12 @@ pub fn point_at(span: Span) {
 }
 
 // The row goes just above the middle, since what led up to it matters as much as what follows.
-pub fn scroll_to(reading: Size) {
-  height = page.rect("#rows")?.height else 0.0
-  Window.scroll_to_row("rows", "{session.log.readings[reading].line}", -0.45 * height)
+fn scroll_to(reading: Size) {
+  Window.scroll_to_row("rows", "{session.log.readings[reading].line}", -0.45 * sheet_height())
 }
+
+pub fn note_top_line(line: Int) {
+  @lines_in_view = (line, line + sheet_height().to_int_clamped(0, 100_000) / row_pixels)
+}
+
+fn sheet_height() -> F64 { page.rect("#rows")?.height else 0.0 }

@@ -17,6 +17,10 @@ pub fn Span.peak_watts(self, log: Log) -> Int {
   @readings(log).map(reading => reading.watts).max() else panic("a span is never empty")
 }
 
+pub fn Span.mean_watts(self, log: Log) -> Int {
+  @readings(log).sum(reading => Int(reading.watts)) / @readings(log).size
+}
+
 // The time from the first reading to the last, whether or not all of it is known.
 pub fn Span.seconds_across(self, log: Log) -> Int {
   log.readings[@last].clock - log.readings[@first].clock

@@ -16,6 +16,12 @@ pub fn reading_on(log: Log, line: Int) -> Size? {
   if (try log.readings.get(at)).line == line { at } else { none }
 }
 
+pub fn readings_between(log: Log, first_line: Int, last_line: Int) -> Span? {
+  first = log.readings.partition_point(reading => reading.line < first_line)
+  end = log.readings.partition_point(reading => reading.line <= last_line)
+  if first < end { Span { first, last: end - 1 } } else { none }
+}
+
 // A blank line or a comment in the middle of a span is inside its bracket too.
 pub fn place_among(log: Log, spans: [Span], line: Int) -> (Size, Place)? {
   index = spans.partition_point(earlier => log.readings[earlier.last].line < line)

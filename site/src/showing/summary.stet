@@ -1,7 +1,10 @@
 // What the whole log comes to, in a few sentences.
 import ../reading/log { Log }
-import ../rules/activity { Activity }
+import ../rules/activity { Activity, Kind }
+import ../rules/limits { Limits }
+import ../rules/spans { Span }
 import ./story { Remark, Story, unknown_length }
+import ./words
 
 pub fn headline(stories: [Story]) -> Text {
   open = stories.count(story => story.tone != :faded)
@@ -21,4 +24,32 @@ pub fn other_findings(log: Log, activity: Activity) -> List<Remark> {
     },
     Remark { text: "Unknown time: {unknown_length(log, gaps)}", spans: gaps },
   ].filter(remark => not remark.spans.is_empty())
+}
+
+pub fn coverage(log: Log) -> Text {
+  unreadable = log.lines.count(line => line.content is :unreadable(_))
+  read = "{log.readings.size.with_noun("row", "rows")} read, {unreadable} unreadable"
+  if log.readings.is_empty() { return read }
+  "{words.moment(log, 0)} to {words.moment(log, log.readings.size - 1)} · {read}"
+}
+
+pub fn tallies(log: Log, limits: Limits, activity: Activity) -> List<(Kind, Text)> {
+  [
+    (
+      :run,
+      "{activity.runs.size.with_noun("run", "runs")}, {percent_running(log, limits, activity)}% of known time",
+    ),
+    (:defrost, activity.defrosts.size.with_noun("defrost", "defrosts")),
+    (:failed_start, activity.failed_starts.size.with_noun("failed start", "failed starts")),
+    (:door, activity.openings.size.with_noun("door opening", "door openings")),
+    (:unknown, activity.gaps.size.with_noun("unknown stretch", "unknown stretches")),
+  ]
+}
+
+// Unknown time is left out of the whole, since there it would count as rest.
+fn percent_running(log: Log, limits: Limits, activity: Activity) -> Int {
+  running = activity.runs.sum(run => run.known_seconds(log, limits.longest_step))
+  if running == 0 { return 0 }
+  known = Span { first: 0, last: log.readings.size - 1 }.known_seconds(log, limits.longest_step)
+  (100 * running + known / 2) / known
 }

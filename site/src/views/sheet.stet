@@ -34,7 +34,13 @@ pub view Sheet() {
       <span class="door">"Door"</span>
       <span class="spell-heading">"Warm spells"</span>
     </div>
-    <div id="rows" tabindex="0" role="group" aria-label="Rows">
+    <div
+      id="rows"
+      tabindex="0"
+      role="group"
+      aria-label="Rows"
+      on.scroll={cursor.note_top_line(event.top_row_key.to_int() else return)}
+    >
       for index, line in session.log.lines key index row_height 18 {
         <Row index={index} line={line}/>
       }
