@@ -34,7 +34,8 @@
 .desk { display: flex; flex: 1; min-height: 0 }
 .desk > :first-child { flex: 1; min-width: 0 }
 .findings { display: flex; flex-direction: column; height: 100% }
-.findings-body { flex: 1; min-height: 0; overflow: auto }
+.topics { flex: none; margin: 0; padding-inline: 16px }
+.findings-body { flex: 1; min-height: 0; margin: 0; padding: 0; overflow: auto }
 
 .bar {
   display: flex;

@@ -4,10 +4,10 @@ import widgets/shortcuts { Command }
 import widgets/toasts
 import ./cursor
 import ./views/bar { Bar }
+import ./views/findings { Findings }
 import ./views/intake { IntakeDialog }
 import ./views/overview { Overview }
 import ./views/sheet { Sheet }
-import ./views/spell_list { SpellList, Verdict }
 
 type Move = next | previous
 
@@ -44,11 +44,4 @@ view Page() {
     <IntakeDialog/>
     <toasts.ToastList/>
   </div>
-}
-
-view Findings() {
-  <section class="findings" aria-label="Findings">
-    <Verdict/>
-    <div class="findings-body"><SpellList/></div>
-  </section>
 }

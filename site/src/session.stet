@@ -1,16 +1,25 @@
 // The log that's open, and all that follows from it and the thresholds.
+import storage
 import ./reading/log { Log }
 import ./rules/analysis { analyze }
-import ./rules/limits { Scale, Thresholds }
+import ./rules/limits { Amount, Dial, Scale, Thresholds }
 import ./showing/story { tell }
 import ./showing/trace { Axes }
 import ./source
 
+live saved = storage.slot("thresholds", Thresholds())
+pub live thresholds = @saved.value
+pub live dials_moved = Dial.all.count(dial => @thresholds.is_moved(dial))
+
 pub live log = Log(source.text)
-pub live limits = Thresholds().limits(@log, Scale.guess(@log))
+pub live limits = @thresholds.limits(@log, Scale.guess(@log))
 pub live axes = Axes(@log, @limits)
 live analysis = analyze(@log, @limits)
 pub live activity = @analysis.activity
 pub live stories = @analysis.accounts.map(account => tell(@log, @limits, account))
 pub live open_stories = @stories.filter(story => story.tone != :faded)
 pub live spell_spans = @stories.map(story => story.span)
+
+pub fn set_threshold(dial: Dial, amount: Amount) { @saved.change(it => it.set(dial, amount)) }
+
+pub fn reset_thresholds() { @saved.set(Thresholds()) }

@@ -1,0 +1,41 @@
+// What each threshold is called.
+import ../rules/limits { Dial, Scale }
+
+pub table dial_label(dial: Dial) -> Str {
+  :warm_celsius or :warm_fahrenheit => "Warm above"
+  :margin                           => "Recovered when below that by"
+  :lead                             => "Follows a door or defrost within"
+  :recovery                         => "Recovers promptly within"
+  :running                          => "Running from"
+  :long_run                         => "A run is long after"
+  :spike                            => "A failed start spikes to"
+  :longest_failed_start             => "A failed start lasts at most"
+  :heater_low                       => "Heater draws at least"
+  :heater_high                      => "Heater draws at most"
+  :shortest_defrost                 => "A defrost lasts at least"
+  :longest_defrost                  => "Heater is stuck on after"
+  :defrost_interval                 => "A defrost is overdue after"
+  :step_ratio                       => "Rows are missing after"
+}
+
+pub fn dial_unit(dial: Dial, scale: Scale) -> Str {
+  match dial {
+    :warm_celsius | :warm_fahrenheit | :margin => scale.symbol
+    :lead | :recovery | :longest_failed_start | :shortest_defrost | :longest_defrost => "min"
+    :running | :spike | :heater_low | :heater_high => "W"
+    :long_run | :defrost_interval => "h"
+    :step_ratio => "steps"
+  }
+}
+
+pub fn dial_groups(scale: Scale) -> List<(Text, List<Dial>)> {
+  [
+    ("Warm spells", [Dial.warm(scale), :margin, :lead, :recovery]),
+    ("Compressor", [:running, :long_run, :spike, :longest_failed_start]),
+    (
+      "Defrost",
+      [:heater_low, :heater_high, :shortest_defrost, :longest_defrost, :defrost_interval],
+    ),
+    ("Logger", [:step_ratio]),
+  ]
+}

@@ -1,0 +1,56 @@
+// The thresholds. Each change marks the log up again at once.
+import ../rules/limits { Amount, Dial }
+import ../session
+import ../showing/dials { dial_groups, dial_label, dial_unit }
+import ../showing/words
+
+pub view ThresholdForm() {
+  <div class="dials">
+    for (title, group) in dial_groups(session.limits.scale) key title {
+      <h3>{title}</h3>
+      for dial in group { <DialField dial={dial}/> }
+    }
+    <p class="step muted">
+      "This logger's usual step is {words.duration(session.log.usual_step)}, so a silence of over "
+      "{words.duration(session.limits.longest_step)} is unknown time."
+    </p>
+    <button disabled={session.dials_moved == 0} on.click={session.reset_thresholds()}>
+      "Reset the thresholds"
+    </button>
+  </div>
+}
+
+view DialField(dial: Dial) {
+  live label = dial_label(dial)
+  live number = as_number(session.thresholds.get(dial))
+
+  <div class="dial" class.moved={session.thresholds.is_moved(dial)}>
+    <label for="dial-{dial.name}">{@label}</label>
+    <input
+      id="dial-{dial.name}"
+      type="number"
+      step="any"
+      aria-describedby="unit-{dial.name}"
+      value={@number}
+      on.change={turn(dial, value)}
+    />
+    <span id="unit-{dial.name}">{dial_unit(dial, session.limits.scale)}</span>
+    <input
+      type="range"
+      aria-label="{@label} (slider)"
+      min={as_number(dial.least)}
+      max={as_number(dial.most)}
+      step={as_number(dial.step)}
+      value={@number}
+      on.input={turn(dial, value)}
+    />
+  </div>
+}
+
+// The fields hold floats, which show 300 as "300" where an Amount would show "300.0".
+fn as_number(amount: Amount) -> F64 { F64(amount.units) / 10.0 }
+
+fn turn(dial: Dial, number: F64) {
+  tenths = (number * 10.0).round().to_int_clamped(dial.least.units, dial.most.units)
+  session.set_threshold(dial, Amount.units(tenths))
+}
