@@ -11,8 +11,8 @@ live saved = storage.slot("thresholds", Thresholds())
 pub live thresholds = @saved.value
 pub live dials_moved = Dial.all.count(dial => @thresholds.is_moved(dial))
 
-pub live log = Log(source.text)
-pub live limits = @thresholds.limits(@log, Scale.guess(@log))
+pub live log = Log(source.text, is_door_reversed: source.is_door_reversed)
+pub live limits = @thresholds.limits(@log, source.shown_own?.scale else Scale.guess(@log))
 pub live axes = Axes(@log, @limits)
 live analysis = analyze(@log, @limits)
 pub live activity = @analysis.activity

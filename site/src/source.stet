@@ -2,9 +2,11 @@
 import json { Json }
 import page { Storage }
 import widgets/toasts
+import ./rules/limits { Scale }
 import ./samples { Sample }
 
-pub data OwnLog { name: Text, text: Text }
+// The scale is none until the technician overrules the page's guess.
+pub data OwnLog { name: Text, text: Text, scale: Scale? = none, is_door_reversed: Bool = false }
 OwnLog is Json
 
 const storage_key = "log"
@@ -13,6 +15,8 @@ const storage_key = "log"
 pub var own: OwnLog? = json.try_decode<OwnLog>(Storage.get(:local, storage_key) else "")
 pub var sample: Sample? = if @own is none { :start_relay } else { none }
 
+pub live shown_own = if @sample is none { @own } else { none }
+pub live is_door_reversed = @shown_own?.is_door_reversed else false
 pub live text = @sample.map(chosen => chosen.text()) else @own?.text else ""
 
 pub fn show_sample(chosen: Sample) { @sample = chosen }
@@ -29,7 +33,7 @@ pub action open(log: OwnLog) {
   }
 }
 
-fn keep(log: OwnLog) {
+pub fn keep(log: OwnLog) {
   @own = log
   @sample = none
   if Storage.set(:local, storage_key, json.encode(log)) { return }

@@ -24,11 +24,16 @@ data Columns { count: Size, time: List<Size>, temperature: Size, power: Size, do
 
 data Heading { line: Size, names: List<Text>, columns: Columns }
 
-pub type Layout { separator: Separator, order: DateOrder, heading: Heading? }
+pub type Layout {
+  separator: Separator,
+  order: DateOrder,
+  heading: Heading?,
+  is_door_reversed: Bool,
+}
 
 // Chooses the layout that reads the most lines. Dates such as 03/04 read either way, and then the
 // right order is the one that doesn't leap a month at midnight.
-pub fn Layout.guess(lines: [Str]) -> Layout {
+pub fn Layout.guess(lines: [Str], is_door_reversed: Bool = false) -> Layout {
   filled = lines.filter(line => not line.is_blank())
   var sample = List<Str>()
   for at in 0..filled.size by filled.size / lines_to_try + 1 { sample.push(filled[at]) }
@@ -36,7 +41,9 @@ pub fn Layout.guess(lines: [Str]) -> Layout {
   var layouts = List<Layout>()
   for separator in Separator.all {
     heading = find_heading(lines, separator)
-    for order in DateOrder.all { layouts.push(Layout { separator, order, heading }) }
+    for order in DateOrder.all {
+      layouts.push(Layout { separator, order, heading, is_door_reversed })
+    }
   }
 
   layouts.min_by(layout => layout.misfit(sample)) else panic("there's always a layout to try")
@@ -62,7 +69,7 @@ pub fn Layout.read_row(self, line: Str) -> Row {
     stamp: read_stamp(time, @order) else fail Problem.time,
     temperature: read_temperature(values[columns.temperature]) else fail Problem.temperature,
     watts: read_power(values[columns.power], @is_in_kilowatts()) else fail Problem.power,
-    is_door_open: read_door(values[columns.door]) else fail Problem.door,
+    is_door_open: (read_door(values[columns.door]) else fail Problem.door) != @is_door_reversed,
   }
 }
 

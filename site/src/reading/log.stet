@@ -51,10 +51,10 @@ pub spec fn is_next(earlier: Reading, later: Reading, lines: [Line]) -> Bool {
       or every line in earlier.line + 1..later.line { lines[line].content is :note })
 }
 
-pub fn Log.new(text: Str) -> Log {
+pub fn Log.new(text: Str, is_door_reversed: Bool = false) -> Log {
   claim result.text == text
 
-  layout = Layout.guess(text.split('\n').list())
+  layout = Layout.guess(text.split('\n').list(), is_door_reversed: is_door_reversed)
   lines = read_lines(text, layout)
   readings = collect_readings(lines)
   Log { text, lines, readings, usual_step: median_step(readings), layout }

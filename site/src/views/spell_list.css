@@ -4,6 +4,7 @@
 .stepper { display: flex; align-items: center; gap: 6px }
 .position { margin-inline-start: 4px; font-size: 13px }
 .stepper small { margin-inline-start: auto }
+.caution { margin: 0; padding: 6px 10px; font-size: 12.5px }
 
 .spells { padding: 12px 16px 16px }
 h3 { margin: 18px 0 6px; font-size: 12px; color: var(--muted-foreground) }

@@ -2,6 +2,7 @@
 import icons { Icon }
 import ../cursor
 import ../session
+import ../showing/cautions { cautions }
 import ../showing/story { Remark, Story }
 import ../showing/summary { headline, other_findings }
 import ../showing/words
@@ -24,6 +25,9 @@ pub view Verdict() {
         if cursor.position is some(at) { <span class="position">"{at + 1} of {@count}"</span> }
         <small class="muted end wide-only">"or press " <kbd>"P"</kbd> " " <kbd>"N"</kbd></small>
       </div>
+    }
+    for caution in cautions(session.log, session.limits, session.activity) {
+      <p class="alert warning caution">{caution}</p>
     }
   </header>
 }

@@ -17,3 +17,5 @@ h3 { margin: 16px 0 4px; font-size: 12px; color: var(--muted-foreground) }
 [type=number] { height: 26px; min-height: 0; padding: 0 6px; appearance: textfield; text-align: end }
 [type=number]::-webkit-inner-spin-button { display: none }
 [type=range] { grid-column: 1 / -1; width: 100%; margin: 0 }
+
+.options { display: flex; flex-wrap: wrap; align-items: center; gap: 8px 16px }

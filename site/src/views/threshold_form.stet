@@ -1,11 +1,13 @@
 // The thresholds. Each change marks the log up again at once.
-import ../rules/limits { Amount, Dial }
+import ../rules/limits { Amount, Dial, Scale }
 import ../session
 import ../showing/dials { dial_groups, dial_label, dial_unit }
 import ../showing/words
+import ../source { OwnLog }
 
 pub view ThresholdForm() {
   <div class="dials">
+    if source.shown_own is some(own) { <OwnLogOptions own={own}/> }
     for (title, group) in dial_groups(session.limits.scale) key title {
       <h3>{title}</h3>
       for dial in group { <DialField dial={dial}/> }
@@ -53,4 +55,28 @@ fn as_number(amount: Amount) -> F64 { F64(amount.units) / 10.0 }
 fn turn(dial: Dial, number: F64) {
   tenths = (number * 10.0).round().to_int_clamped(dial.least.units, dial.most.units)
   session.set_threshold(dial, Amount.units(tenths))
+}
+
+view OwnLogOptions(own: OwnLog) {
+  <h3>"This log"</h3>
+  <div class="options">
+    <div class="segmented" role="group" aria-label="Its temperatures are in">
+      for scale in Scale.all {
+        <button
+          aria-pressed={session.limits.scale == scale}
+          on.click={source.keep(OwnLog { ..own, scale })}
+        >
+          {scale.symbol}
+        </button>
+      }
+    </div>
+    <label>
+      <input
+        type="checkbox"
+        checked={own.is_door_reversed}
+        on.change={source.keep(OwnLog { ..own, is_door_reversed: checked })}
+      />
+      "The door switch is reversed"
+    </label>
+  </div>
 }

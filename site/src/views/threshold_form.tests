@@ -1,5 +1,6 @@
-import test_tabs { css, open_tab }
-import ../visit { faulty_log, open_with }
+import test_tabs { css, open_tab, role }
+import ../rules/sketch { rows, sketch }
+import ../visit { faulty_log, open_with, shown_text }
 
 with test_tabs
 
@@ -43,4 +44,25 @@ test "two tabs that each move a threshold keep both changes" {
   one.type("Warm above (slider)", "7.5")
   other.type("Running from (slider)", "80")
   expect one.value("Running from") == "80" and other.value("Warm above") == "7.5"
+}
+
+test "a reversed door switch is suspected, and can be put right without touching the text" {
+  text = sketch([rows(22, door: "1"), rows(2, 110, "8.0", "1"), rows(3, 110, door: "1")])
+  tab = open_with(text)
+  expect tab.is_visible("Every warm spell is accounted for")
+  expect tab.has_text(css(".caution"), "The door reads open in most rows")
+
+  tab.click("Thresholds")
+  tab.click("The door switch is reversed")
+  tab.reload()
+  expect tab.is_visible("1 warm spell needs explaining") and tab.count(css(".caution")) == 0
+  expect shown_text(tab) == text
+}
+
+test "a log in Fahrenheit has its own warm limit, and the guess can be overruled" {
+  tab = open_with(sketch([rows(5, 110, "38.0")]))
+  tab.click("Thresholds")
+  expect tab.value("Warm above") == "43" and tab.is_visible("No warm spells in these rows")
+  tab.click(role(:button, "°C"))
+  expect tab.value("Warm above") == "6" and tab.is_visible("1 warm spell needs explaining")
 }

@@ -1,0 +1,38 @@
+// Signs that the log is being misread, or that the thresholds don't suit the machine.
+import ../reading/log { Log }
+import ../rules/activity { Activity }
+import ../rules/limits { Limits }
+import ./words
+
+pub fn cautions(log: Log, limits: Limits, activity: Activity) -> List<Text> {
+  var found = List<Text>()
+  half = log.readings.size / 2
+
+  if activity.gaps.count(gap => gap.seconds_across(log) < 0) > half {
+    found.push(
+      "These rows run from newest to oldest. Sort them oldest first, and paste them again."
+    )
+  } else if activity.runs.is_empty() {
+    found.push(
+      "No compressor run was found at {limits.running} W or more. Check that threshold, and that the log is in watts."
+    )
+  }
+
+  if log.readings.count(reading => reading.is_door_open) > half {
+    found.push(
+      "The door reads open in most rows, which excuses too much. If its switch is reversed, say so under Thresholds."
+    )
+  }
+
+  if log.usual_step > min(limits.shortest_defrost, limits.longest_step) {
+    found.push(
+      "The rows are {words.duration(log.usual_step)} apart, which is too far to tell if a defrost was skipped."
+    )
+  }
+
+  if max(limits.heater_low, limits.running) > limits.heater_high {
+    found.push("No power fits the heater's thresholds, so no defrost can be found.")
+  }
+
+  found
+}
