@@ -1,11 +1,13 @@
 // The pane beside the rows. Its verdict stays in sight, to show what a moved threshold does.
 import widgets/tabs
 import ../session
+import ./event_table { EventTable }
 import ./spell_list { SpellList, Verdict }
 import ./threshold_form { ThresholdForm }
 
 table Topic  | label: Str {
   spells     | "Warm spells"
+  events     | "Events"
   thresholds | "Thresholds"
 }
 
@@ -32,6 +34,7 @@ pub view Findings() {
     <tabs.Panel id="topics" class="findings-body" key={@topic}>
       match @topic {
         :spells => <SpellList/>
+        :events => <EventTable/>
         :thresholds => <ThresholdForm/>
       }
     </tabs.Panel>
