@@ -49,4 +49,5 @@
 
 .bar h1 { display: flex; align-items: center; gap: 8px; margin: 0 12px 0 0; font-size: 17px }
 .bar h1 svg { width: 22px; height: 22px; color: var(--primary-text) }
+.tools { display: flex; margin-inline-start: auto }
 .log-name { max-width: 9rem; overflow: hidden; text-overflow: ellipsis; white-space: nowrap }

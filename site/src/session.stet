@@ -3,6 +3,7 @@ import storage
 import ./reading/log { Log }
 import ./rules/analysis { analyze }
 import ./rules/limits { Amount, Dial, Scale, Thresholds }
+import ./showing/report { write_report }
 import ./showing/story { tell }
 import ./showing/trace { Axes }
 import ./source
@@ -19,6 +20,10 @@ pub live activity = @analysis.activity
 pub live stories = @analysis.accounts.map(account => tell(@log, @limits, account))
 pub live open_stories = @stories.filter(story => story.tone != :faded)
 pub live spell_spans = @stories.map(story => story.span)
+
+pub fn report() -> Text {
+  write_report(source.name, @log, @thresholds, @limits, @activity, @stories)
+}
 
 pub fn set_threshold(dial: Dial, amount: Amount) { @saved.change(it => it.set(dial, amount)) }
 

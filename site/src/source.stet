@@ -17,6 +17,7 @@ pub var sample: Sample? = if @own is none { :start_relay } else { none }
 
 pub live shown_own = if @sample is none { @own } else { none }
 pub live is_door_reversed = @shown_own?.is_door_reversed else false
+pub live name = @sample.map(chosen => "{chosen.label} (made up)") else @own?.name else ""
 pub live text = @sample.map(chosen => chosen.text()) else @own?.text else ""
 
 pub fn show_sample(chosen: Sample) { @sample = chosen }

@@ -1,0 +1,64 @@
+// The findings as plain text, for a job sheet or a message.
+import ../reading/log { Log }
+import ../rules/activity { Activity }
+import ../rules/limits { Limits, Scale, Thresholds }
+import ./cautions { cautions }
+import ./dials { dial_groups, dial_label, dial_unit }
+import ./story { Remark, Story }
+import ./summary { coverage, headline, other_findings, tallies }
+import ./words
+
+pub fn write_report(
+  name: Str,
+  log: Log,
+  thresholds: Thresholds,
+  limits: Limits,
+  activity: Activity,
+  stories: [Story],
+) -> Text {
+  counts = tallies(log, limits, activity).map(((_, text)) => text).join(" · ")
+  others = other_findings(log, activity)
+  faded = stories
+    .filter(story => story.tone == :faded)
+    .map(story => Remark { text: one_line(story), spans: [story.span] })
+
+  var paragraphs: List<Text> = [
+    "Fridge log check: {name}\n{coverage(log)}\n{counts}",
+    headline(stories),
+  ]
+  paragraphs += cautions(log, limits, activity)
+  for story in stories {
+    if story.tone == :faded { continue }
+    paragraphs.push(
+      listing(log, "{one_line(story)} ({words.rows(log, story.span)})", story.remarks)
+    )
+  }
+
+  if not others.is_empty() { paragraphs.push(listing(log, "In the whole log", others)) }
+  if not faded.is_empty() { paragraphs.push(listing(log, "Accounted for", faded)) }
+  paragraphs.push(list_thresholds(thresholds, limits.scale))
+  paragraphs.join("\n\n")
+}
+
+fn one_line(story: Story) -> Text { "{story.start}: {story.title}. Warm for {story.extent}" }
+
+fn listing(log: Log, title: Str, remarks: [Remark]) -> Text {
+  var text = Text(title)
+  for remark in remarks {
+    text.add("\n- {remark.text} ({remark.spans.map(span => words.rows(log, span)).join(", ")})")
+  }
+
+  text
+}
+
+fn list_thresholds(thresholds: Thresholds, scale: Scale) -> Text {
+  var text = "Thresholds"
+  for (_, group) in dial_groups(scale) {
+    for dial in group {
+      amount = "{thresholds.get(dial)}".without_trailing_zeros()
+      text.add("\n- {dial_label(dial)} {amount} {dial_unit(dial, scale)}")
+    }
+  }
+
+  text
+}

@@ -1,0 +1,47 @@
+// The detection rules, in the technician's words and with his thresholds.
+import widgets/dialog
+import ../session
+import ../showing/words { degrees, duration }
+
+pub view Help(on.close) {
+  limits = session.limits
+
+  <dialog.Dialog class="help" aria-label="How it decides" on.close={on.close()}>
+    <h2>"How it decides"</h2>
+    <dl>
+      <dt data-tone="unexplained">"Warm spell"</dt>
+      <dd>
+        "From the first row above {degrees(limits.warm, limits.scale)} until it's back to "
+        "{degrees(limits.recovered, limits.scale)}. It stays highlighted unless it's accounted for."
+      </dd>
+      <dt data-tone="faded">"Accounted for"</dt>
+      <dd>
+        "It began within {duration(limits.lead)} of an open door or a defrost, spent at most "
+        "{duration(limits.recovery)} warm without either, and touches no unknown time."
+      </dd>
+      <dt data-kind="run">"Run"</dt>
+      <dd>
+        "{limits.running} W or more, for longer than {duration(limits.longest_failed_start)}."
+      </dd>
+      <dt data-kind="failed_start">"Failed start"</dt>
+      <dd>
+        "A shorter draw, or a single row, that reaches {limits.spike} W between two resting rows."
+      </dd>
+      <dt data-kind="defrost">"Defrost"</dt>
+      <dd>
+        "{limits.heater_low} to {limits.heater_high} W for at least {duration(limits.shortest_defrost)}. "
+        "One that's over {duration(limits.longest_defrost)} excuses nothing."
+      </dd>
+      <dt data-kind="skipped_defrost">"No defrost"</dt>
+      <dd>"Over {duration(limits.defrost_interval)} of unbroken log without one."</dd>
+      <dt data-kind="unclear">"Unclear draw"</dt>
+      <dd>"Too brief and weak to name, or cut off by unknown time."</dd>
+      <dt data-kind="unknown">"Unknown time"</dt>
+      <dd>
+        "Missing rows, unreadable rows, or a clock that goes back. It never counts as a resting "
+        "compressor or a skipped defrost."
+      </dd>
+    </dl>
+    <footer><button on.click={on.close()}>"Close"</button></footer>
+  </dialog.Dialog>
+}
