@@ -6,6 +6,9 @@ import ../rules/spans { Span }
 import ./story { Story, Tone, unknown_length }
 import ./words
 
+const rows_between_labels = 24
+const most_annotation_lines = 3
+
 // Which piece of a bracket is on a line.
 pub type Place = only | top | middle | bottom
 
@@ -48,9 +51,15 @@ pub fn bracket_on(log: Log, activity: Activity, line: Int) -> Bracket? {
   none
 }
 
-pub fn Bracket.label(self, log: Log, limits: Limits) -> Text {
-  length = words.duration(@span.known_seconds(log, limits.longest_step))
-  if @kind is :run | :defrost { "{@kind.label} {length}" } else { @kind.label }
+// A long bracket's label is repeated, so that one is in sight wherever the rows are scrolled to.
+pub fn Bracket.is_labeled_on(self, log: Log, line: Int) -> Bool {
+  (line - log.readings[@span.first].line) % rows_between_labels == 0
+}
+
+// A spike is usually shorter than the logger's step, so it's given no length.
+pub fn Bracket.length(self, log: Log, limits: Limits) -> Text? {
+  if @kind is not :run | :defrost { return none }
+  words.duration(@span.known_seconds(log, limits.longest_step))
 }
 
 // Missing rows have no line of their own, so a notice goes above the reading that follows them.
@@ -75,4 +84,13 @@ pub fn annotate(stories: [Story]) -> Map<Size, Annotation> {
   }
 
   notes
+}
+
+// An annotation may run on beside the next rows, as far as the next annotation.
+pub fn room_for(notes: Map<Size, Annotation>, at: Size) -> Int {
+  for room in 1..most_annotation_lines {
+    if notes.has(at + room) { return room }
+  }
+
+  most_annotation_lines
 }

@@ -20,7 +20,7 @@ path[data-kind], path[data-tone] { fill: var(--ink) }
 
 .spells { opacity: 0.2 }
 .spells[data-tone=faded] { opacity: 0.12 }
-.gaps { fill: url(#hatching) }
+.gaps { fill: url(#hatching); stroke: var(--unknown); stroke-width: 0.5 }
 pattern path { stroke: var(--unknown); stroke-width: 0.7 }
 .in-view { fill: none; stroke: var(--primary-text); stroke-width: 1.5 }
 .days span { top: 100%; padding: 2px 0 0 4px; border-left: 1px solid var(--unknown) }

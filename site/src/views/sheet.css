@@ -11,7 +11,7 @@
 
 .line {
   display: grid;
-  grid-template-columns: 2.8rem 7rem min(var(--text-width), 42cqw) 16cqw 6cqw 1.6rem minmax(0, 1fr);
+  grid-template-columns: 2.8rem 7rem min(var(--text-width), 42cqw) 15cqw 5cqw 1.6rem minmax(0, 1fr);
   column-gap: 10px;
   font: 12px/18px var(--font-mono, ui-monospace, monospace);
 }
@@ -32,7 +32,18 @@
 .bracket, .remark { position: relative; color: var(--ink); font: 11px/18px var(--font-sans); white-space: nowrap }
 .bracket { display: flex; justify-content: end; padding-inline-end: 13px }
 .bracket b { font-weight: 600 }
-.remark { grid-column: -2; padding-inline-start: 14px; overflow: hidden; text-overflow: ellipsis }
+.remark { grid-column: -2; padding-inline-start: 14px; white-space: normal }
+
+.remark span {
+  position: absolute;
+  z-index: 1;
+  display: -webkit-box;
+  -webkit-box-orient: vertical;
+  -webkit-line-clamp: var(--room);
+  overflow: hidden;
+  color: var(--ink);
+}
+
 .remark .title { font-weight: 600 }
 
 [data-place]::before { content: ""; position: absolute; inset-block: 0; width: 7px; border: 0 solid }

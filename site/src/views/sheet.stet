@@ -3,7 +3,9 @@ import ../cursor
 import ../reading/lines { Line }
 import ../rules/activity { Kind }
 import ../session
-import ../showing/margin { Bracket, annotate, bracket_on, gap_notice, place_among, reading_on }
+import ../showing/margin {
+  Bracket, annotate, bracket_on, gap_notice, place_among, reading_on, room_for,
+}
 import ../showing/trace
 import ../showing/words
 
@@ -27,7 +29,7 @@ pub view Sheet() {
       <span>"Machine"</span>
       <span>"As pasted"</span>
       <span class="axis">
-        "Temperature"
+        <span class="axis-name">"Temperature"</span>
         <small>"limit {words.degrees(session.limits.warm, session.limits.scale)}"</small>
       </span>
       <span class="power">"Power"</span>
@@ -67,14 +69,19 @@ view Row(index: Int, line: Line) {
       class.unreadable={line.content is :unreadable(_)}
     >
       <span class="row-number">{index + 1}</span>
-      <Machine found={@bracket}/>
+      <Machine found={@bracket} index={index}/>
       <span class="pasted">{line.text}</span>
       if @reading is some(at) { <Trace at={at} kind={@bracket?.kind else :rest}/> }
       <span class="remark" data-place={@spell.map(((_, place)) => place.name)}>
         if line.content is :unreadable(problem) {
           "Unreadable: {problem.label}"
         } else if @reading is some(at) and @annotations.get(at) is some(note) {
-          <span data-tone={note.tone.name} class.title={note.is_title} title={note.text}>
+          <span
+            data-tone={note.tone.name}
+            class.title={note.is_title}
+            title={note.text}
+            style.--room="{room_for(@annotations, at)}"
+          >
             {note.text}
           </span>
         }
@@ -102,10 +109,17 @@ view Trace(at: Size, kind: Kind) {
   <span class="door" class.open={reading.is_door_open}></span>
 }
 
-view Machine(found: Bracket?) {
+view Machine(found: Bracket?, index: Int) {
   if found is some(bracket) {
     <span class="bracket" data-kind={bracket.kind.name} data-place={bracket.place.name}>
-      if bracket.place is :top | :only { <b>{bracket.label(session.log, session.limits)}</b> }
+      if bracket.is_labeled_on(session.log, index) {
+        <b>
+          {bracket.kind.label}
+          if bracket.length(session.log, session.limits) is some(length) {
+            <span class="length">" {length}"</span>
+          }
+        </b>
+      }
     </span>
   } else {
     <span></span>

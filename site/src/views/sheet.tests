@@ -1,4 +1,5 @@
 import test_tabs { css }
+import ../rules/sketch { rows, sketch }
 import ../visit { faulty_log, open_with }
 
 with test_tabs
@@ -16,6 +17,11 @@ test "the trace follows the rows, and breaks at unknown time" {
   expect tab.attribute(css("[data-row='1'] .limit"), "d") == "M60.0 0v2"
   expect tab.attribute(css("[data-row='2'] .draw"), "width") == "25"
   expect tab.count(css(".open")) == 1 and tab.count(css("[data-row='2'] .open")) == 1
+}
+
+test "a long run's label is repeated down its bracket" {
+  tab = open_with(sketch([rows(26, watts: 110), rows(1)]))
+  expect tab.texts(css(".line:has(.bracket b) .row-number")) == ["1", "25"]
 }
 
 test "the margins name the runs, the spell and its evidence" {
