@@ -30,7 +30,7 @@
 .curve { stroke: var(--trace); stroke-width: 1.3; stroke-linecap: round; stroke-linejoin: round }
 .limit { stroke: var(--alarm); stroke-dasharray: 3 3; opacity: 0.55 }
 
-.app { display: flex; flex-direction: column; height: 100dvh; background: var(--panel) }
+.app { display: flex; flex-direction: column; height: 100dvh; min-height: 36rem; background: var(--panel) }
 .desk { display: flex; flex: 1; min-height: 0 }
 .desk > :first-child { flex: 1; min-width: 0 }
 .findings { display: flex; flex-direction: column; height: 100% }
@@ -51,3 +51,10 @@
 .bar h1 svg { width: 22px; height: 22px; color: var(--primary-text) }
 .tools { display: flex; margin-inline-start: auto }
 .log-name { max-width: 9rem; overflow: hidden; text-overflow: ellipsis; white-space: nowrap }
+
+@media (max-width: 760px) {
+  .bar { gap: 4px 8px; padding: 4px 10px 6px }
+  .bar > .primary, .bar > .segmented { order: 1 }
+  .bar > .primary svg { display: none }
+  .bar > .segmented { max-width: 100%; overflow-x: auto }
+}

@@ -18,6 +18,23 @@ const commands = [
 
 const desk = [Pane { label: "Findings", size: 400, least: 280 }, Pane { label: "Rows", least: 320 }]
 
+const stacked_desk = [
+  Pane { label: "Findings", size: 270, least: 90 },
+  Pane { label: "Rows", least: 120 },
+]
+
+// This matches the media queries in the style sheets.
+const narrow_screen = "(max-width: 760px)"
+
+var is_narrow = Window.matches_media(narrow_screen)
+
+task follow_window {
+  loop {
+    await Window.wait_for(["resize"])
+    @is_narrow = Window.matches_media(narrow_screen)
+  }
+}
+
 view Page() {
   var listener = shortcuts.Listener()
 
@@ -34,7 +51,7 @@ view Page() {
       <Bar/>
       <Overview/>
       <main class="desk">
-        <Panes panes={desk}>
+        <Panes panes={if @is_narrow { stacked_desk } else { desk }} is_stacked={@is_narrow}>
           view pane(index) {
             if index == 0 { <Findings/> } else { <Sheet/> }
           }

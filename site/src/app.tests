@@ -1,4 +1,5 @@
-import test_tabs { css, open_tab }
+import test_tabs { css, open_blank_tab, open_tab }
+import ./visit { faulty_log, open_with }
 import ./samples
 
 with test_tabs
@@ -8,4 +9,19 @@ test "a sample's rows are shown as they were written" {
   tab.click("Healthy")
   expect tab.texts(css(".pasted"))[..20].join("\n")
     == samples.Sample.healthy.text().lines()[..20].join("\n")
+}
+
+test "on a phone, the findings and the rows both fit" {
+  tab = open_blank_tab()
+  tab.resize(390, 800)
+  tab.visit("/")
+  tab.click("Next")
+  expect tab.is_visible("2 of 3") and tab.bounding_box(css("#rows")).height > 200.0
+  expect not tab.overflows_horizontally(css("html"))
+    and not tab.overflows_horizontally(css("#rows"))
+}
+
+test "clicking and typing at random never breaks the page" {
+  set_time_limit(120s)
+  open_with(faulty_log()).run_random_steps(80)
 }

@@ -72,13 +72,14 @@ pub fn point_at(span: Span) {
   scroll_to(span.first)
 }
 
-// The row goes just above the middle, since what led up to it matters as much as what follows.
+// The row goes a little below the middle, since what led up to it often matters most.
 fn scroll_to(reading: Size) {
-  Window.scroll_to_row("rows", "{session.log.readings[reading].line}", -0.45 * sheet_height())
+  above = F64(lines_that_fit() * 3 / 5 * row_pixels)
+  Window.scroll_to_row("rows", "{session.log.readings[reading].line}", -above)
 }
 
-pub fn note_top_line(line: Int) {
-  @lines_in_view = (line, line + sheet_height().to_int_clamped(0, 100_000) / row_pixels)
-}
+pub fn note_top_line(line: Int) { @lines_in_view = (line, line + lines_that_fit()) }
 
-fn sheet_height() -> F64 { page.rect("#rows")?.height else 0.0 }
+fn lines_that_fit() -> Int {
+  (page.rect("#rows")?.height else 0.0).to_int_clamped(0, 100_000) / row_pixels
+}

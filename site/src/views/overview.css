@@ -10,6 +10,7 @@ p { margin: 0 }
 svg { position: absolute; inset: 0; width: 100%; height: 100%; overflow: visible }
 path { vector-effect: non-scaling-stroke }
 path[data-kind], path[data-tone] { fill: var(--ink) }
+path[data-kind=failed_start], path[data-kind=door] { stroke: var(--ink); stroke-width: 0.5 }
 
 .lane { position: relative }
 .lane span { top: 50%; right: calc(100% + 8px); translate: 0 -50% }
@@ -29,3 +30,13 @@ pattern path { stroke: var(--unknown); stroke-width: 0.7 }
 .tallies li { display: flex; align-items: center; gap: 6px; margin: 0 }
 .tallies li::before { content: ""; width: 10px; height: 10px; border-radius: 2px; background: var(--ink) }
 .tallies [data-kind=unknown]::before { background: var(--hatching); box-shadow: inset 0 0 0 1px var(--ink) }
+
+@media (max-width: 760px) {
+  .overview { padding-inline: 10px }
+  .complaint { overflow: hidden; font-size: 11px; text-overflow: ellipsis; white-space: nowrap }
+  .coverage, .tallies, .days span { font-size: 10.5px }
+  .temperature { height: 44px }
+  .power { height: 18px }
+  .tallies { gap: 0 10px; margin: 0 }
+  .days span { width: 32px; overflow: hidden; word-spacing: 20px }
+}

@@ -62,3 +62,22 @@
 .unreadable:not([data-tone]) { --ink: var(--unknown) }
 .gap { margin: 0; padding-block: 6px; border-block: 1px dashed var(--unknown); text-align: center; font: 600 11px/18px var(--font-sans) }
 .gap span { padding: 2px 10px; border-radius: 9px; background: var(--paper) }
+
+/* With less room the notes give way first, since the list of spells has them too. */
+@container (width < 780px) {
+  .line { grid-template-columns: 2.4rem 6.6rem min(var(--text-width), 45cqw) 1fr 6cqw 1.6rem 10px }
+  .remark { padding: 0; font-size: 0; white-space: nowrap }
+  .remark span, .axis-name, .spell-heading { display: none }
+}
+
+@container (width < 580px) {
+  .line {
+    grid-template-columns: 1.9rem 4.2rem min(var(--text-width), 54cqw) 1fr 8px;
+    column-gap: 4px;
+    font-size: 10px;
+  }
+
+  .bracket, .row-number, .heading span { font-size: 10px }
+  .bracket { padding-inline-end: 10px }
+  .power, .door, .length { display: none }
+}

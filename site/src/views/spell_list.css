@@ -41,3 +41,8 @@ li::marker { color: var(--unknown) }
 }
 
 .rows:hover, .rows.pointed { background: var(--marker); color: var(--foreground) }
+
+@media (max-width: 760px) {
+  .verdict { gap: 4px; padding-block: 8px 0 }
+  .verdict h2 { font-size: 16px }
+}
