@@ -60,20 +60,29 @@ fn Layout.misfit(self, sample: [Str]) -> (Int, Int) {
 }
 
 pub fn Layout.read_row(self, line: Str) -> Row {
-  values = split(line, @separator) else fail Problem.columns
+  var values = split(line, @separator) else fail Problem.columns
+
+  // Some loggers end each row with a separator.
+  if values.size > (@heading?.columns.count else 4) and values[values.size - 1].is_blank() {
+    values.pop()
+  }
+
   columns = @heading?.columns else unnamed_columns(values.size) else fail Problem.columns
   if values.size != columns.count { fail Problem.columns }
 
   time = columns.time.map(at => values[at].trim()).join(" ")
+  temperature = values[columns.temperature]
+
+  // Beside a decimal point, a comma marks thousands. Otherwise a spike of 1,200 W would be a rest.
+  power = values[columns.power].replace(",", if temperature.has('.') { "" } else { "." })
   Row {
     stamp: read_stamp(time, @order) else fail Problem.time,
-    temperature: read_temperature(values[columns.temperature]) else fail Problem.temperature,
-    watts: read_power(values[columns.power], @is_in_kilowatts()) else fail Problem.power,
+    temperature: read_temperature(temperature) else fail Problem.temperature,
+    watts: read_power(power, @is_in_kilowatts()) else fail Problem.power,
     is_door_open: (read_door(values[columns.door]) else fail Problem.door) != @is_door_reversed,
   }
 }
 
-// The heading, and whatever the logger wrote above it, aren't meant to be rows.
 pub fn Layout.is_in_heading(self, line: Size) -> Bool {
   @heading is some(heading) and line <= heading.line
 }
@@ -109,13 +118,13 @@ fn named_columns(names: [Text]) -> Columns? {
   clock = find_column(names, ["time"])
   time = if date == clock { List.filled(1, try date) } else { [date, clock].filter_map(at => at) }
 
-  Columns {
-    count: names.size,
-    time,
-    temperature: try find_column(names, ["temp", "°"]),
-    power: try find_column(names, ["power", "watt", "draw", "(w)", "(kw)"]),
-    door: try find_column(names, ["door"]),
-  }
+  temperature = try find_column(names, ["temp", "°"])
+  power = try find_column(names, ["power", "watt", "draw", "(w)", "(kw)"])
+  door = try find_column(names, ["door"])
+
+  // A title may have all the same words, but not a column for each.
+  if Set.of(time + [temperature, power, door]).size < time.size + 3 { return none }
+  Columns { count: names.size, time, temperature, power, door }
 }
 
 fn find_column(names: [Text], clues: [Str]) -> Size? {

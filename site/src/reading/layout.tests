@@ -8,6 +8,8 @@ test "the same row is read from each kind of logger" {
     "2027-01-04 14:05,4.5,110,open",
     "\u{feff}2027-01-04 14:05, 4.5, 110, open\r\n",
     "2027-01-04,14:05,4.5,110,1",
+    "2027-01-04 14:05,4.5,110,open,",
+    "Temperature, power and door over time\ntime,temp,power,door\n2027-01-04 14:05,4.5,110,open",
     "04.01.2027 14:05;4,5;110;open",
     "2027-01-04 14:05\t4.5\t110\tOPEN",
     "2027-01-04 14:05 | 4.5 | 110 | open",
@@ -41,3 +43,6 @@ test "a row with a cell too many isn't read askew" {
   expect last_row("14:04,4,0,0\n14:05,4,5,1,0") fails :time
   expect last_row("time,temp,power,door\n14:04,4,0,0\n14:05,4,5,1,0") fails :columns
 }
+
+expect last_row("14:05\t4.5\t1,200\tshut").watts == 1200
+expect last_row("14:05\t4,5\t1,200\tshut").watts == 1

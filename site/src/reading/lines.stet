@@ -18,19 +18,23 @@ pub fn read_lines(text: Str, layout: Layout) -> List<Line> {
 }
 
 fn read_contents(pieces: [Str], layout: Layout) -> List<Content> {
-  var contents = List.filled_by(pieces.size, at => read_content(pieces[at], at, layout))
+  var contents = pieces.map(piece => read_content(piece, layout))
+
+  // The heading and what's above it are notes, unless the rows have already begun.
+  for line in 0..contents.size {
+    if contents[line] is :row(_) or not layout.is_in_heading(line) { break }
+    contents[line] = :note
+  }
+
   reject_stray_times(edit contents)
   contents
 }
 
-fn read_content(text: Str, line: Size, layout: Layout) -> Content {
+fn read_content(text: Str, layout: Layout) -> Content {
   // A comment needs its space, since a spreadsheet's errors also begin with #.
   if text.is_blank() or text.starts_with("# ") { return :note }
 
-  row = layout.read_row(text) catch problem {
-    return if layout.is_in_heading(line) { :note } else { :unreadable(problem) }
-  }
-
+  row = layout.read_row(text) catch problem { return :unreadable(problem) }
   :row(row)
 }
 

@@ -37,3 +37,8 @@ test "any text can be pasted, and is kept whole" (pieces: List<Text>) {
   text = pieces.join("\n10:00, 4.0 ,2,shut \r\n")
   expect Log(text).lines.map(line => line.text).join("\n") == text
 }
+
+test "a heading that comes late doesn't excuse the damage above it" {
+  expect kinds("10:00,4,2,0\n10:01,4\ntime,temp,power,door\n10:02,4,2,0")
+    == ["row", "columns", "time", "row"]
+}
