@@ -122,7 +122,8 @@ fn is_defrost_length(log: Log, limits: Limits, span: Span) -> Bool {
   span.known_seconds(log, limits.longest_step) >= limits.shortest_defrost
 }
 
-fn is_cut_off(log: Log, limits: Limits, span: Span) -> Bool {
+// Whether it may have begun earlier, or gone on longer, than the log shows.
+pub fn is_cut_off(log: Log, limits: Limits, span: Span) -> Bool {
   not is_known_after(log, Int(span.first) - 1, limits.longest_step)
     or not is_known_after(log, span.last, limits.longest_step)
 }

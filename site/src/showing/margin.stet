@@ -1,6 +1,6 @@
 // Works out what goes beside one line of the log.
 import ../reading/log { Log }
-import ../rules/activity { Activity, Kind }
+import ../rules/activity { Activity, Kind, is_cut_off }
 import ../rules/limits { Limits }
 import ../rules/spans { Span }
 import ./story { Story, Tone, unknown_length }
@@ -59,7 +59,7 @@ pub fn Bracket.is_labeled_on(self, log: Log, line: Int) -> Bool {
 // A spike is usually shorter than the logger's step, so it's given no length.
 pub fn Bracket.length(self, log: Log, limits: Limits) -> Text? {
   if @kind is not :run | :defrost { return none }
-  words.duration(@span.known_seconds(log, limits.longest_step))
+  words.length(@span.known_seconds(log, limits.longest_step), is_cut_off(log, limits, @span))
 }
 
 // Missing rows have no line of their own, so a notice goes above the reading that follows them.

@@ -19,6 +19,10 @@ pub fn duration(seconds: Int) -> Text {
   "{seconds} s"
 }
 
+pub fn length(seconds: Int, is_cut_off: Bool) -> Text {
+  if is_cut_off { "≥ {duration(seconds)}" } else { duration(seconds) }
+}
+
 fn two_units(large: Int, large_unit: Str, small: Int, small_unit: Str) -> Text {
   if small == 0 { "{large} {large_unit}" } else { "{large} {large_unit} {small} {small_unit}" }
 }

@@ -28,7 +28,7 @@ pub view EventTable() {
 view EventCell(item: Event, field: Text) {
   match field {
     "what" => <span class="event-name" data-kind={item.kind.name}>{item.what}</span>
-    "seconds" => "{item.seconds.map(words.duration) else "not known"}"
+    "seconds" => "{item.length(session.log, session.limits)}"
     else => <button
       class="link"
       title={words.moment(session.log, item.first)}

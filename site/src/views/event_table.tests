@@ -15,12 +15,12 @@ test "the events can be sorted, and each leads to its rows" {
   ]))
   tab.click("Events")
   expect tab.texts(css("td")).chunks(3).map(cells => cells.join(", ")) == [
-    "Rest, 2 min, rows 1–3",
+    "Rest, ≥ 2 min, rows 1–3",
     "Unknown, 1 h, rows 3–4",
-    "Rest, 4 min, rows 4–7",
+    "Rest, ≥ 4 min, rows 4–7",
     "Run, 6 min, rows 8–13",
     "Door open, 1 min, row 8",
-    "Defrost, 10 min, rows 14–24",
+    "Defrost, ≥ 10 min, rows 14–24",
   ]
 
   tab.click(role(:button, "Length"))
@@ -34,5 +34,5 @@ test "the table follows a change to a shorter log" {
   tab.click("Healthy")
   tab.click("Events")
   tab.click("Your log")
-  expect tab.texts(css("td")) == ["Rest", "2 min", "rows 1–3"]
+  expect tab.texts(css("td")) == ["Rest", "≥ 2 min", "rows 1–3"]
 }

@@ -19,15 +19,26 @@ pub fn ask_for_log() { @is_open = true }
 
 // Text with no readings never replaces the log that's open, since it's often the wrong clipboard.
 pub fn take_text(text: Str, name: Str = "Your log") {
-  if Log(text).readings.is_empty() {
+  log = Log(text)
+  if log.readings.is_empty() {
     @draft = text
-    refuse("No row could be read. Each needs a time, a temperature, a power draw and a door state.")
+    refuse(why_unread(log))
     return
   }
 
   source.open(OwnLog { name, text })
   @draft = ""
   close()
+}
+
+// The last line is the one to name, since the first may well be a title.
+fn why_unread(log: Log) -> Text {
+  advice = "No row could be read. Each should be like “{example.lines()[1]}”."
+  for index, line in reverse log.lines {
+    if line.content is :unreadable(reason) { return "{advice} Row {index + 1}: {reason.label}." }
+  }
+
+  advice
 }
 
 pub action take_files(files: List<File>) {

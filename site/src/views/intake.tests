@@ -27,6 +27,7 @@ test "pasting the wrong thing says so, and keeps the log" {
   tab = open_with(first_log)
   tab.paste(css("#rows"), "Call Mrs Okafor about Tuesday")
   expect tab.has_text(css(".alert"), "No row could be read.")
+  expect tab.has_text(css(".alert"), "Row 1: not a whole row.")
   expect tab.value("Logger rows") == "Call Mrs Okafor about Tuesday"
   tab.click("Cancel")
   expect shown_text(tab) == first_log

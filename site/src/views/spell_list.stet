@@ -3,7 +3,7 @@ import icons { Icon }
 import ../cursor
 import ../session
 import ../showing/cautions { cautions }
-import ../showing/story { Remark, Story }
+import ../showing/story { Remark, Story, unknown_length }
 import ../showing/summary { headline, other_findings }
 import ../showing/words
 
@@ -25,6 +25,10 @@ pub view Verdict() {
         if cursor.position is some(at) { <span class="position">"{at + 1} of {@count}"</span> }
         <small class="muted end wide-only">"or press " <kbd>"P"</kbd> " " <kbd>"N"</kbd></small>
       </div>
+    } else if not session.activity.gaps.is_empty() {
+      <small class="proviso muted">
+        "Unknown time ({unknown_length(session.log, session.activity.gaps)}) couldn't be checked."
+      </small>
     }
     for caution in cautions(session.log, session.limits, session.activity) {
       <p class="alert warning caution">{caution}</p>

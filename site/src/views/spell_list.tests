@@ -1,5 +1,5 @@
 import test_tabs { css, open_tab }
-import ../rules/sketch { rows, sketch }
+import ../rules/sketch { missing, rows, sketch }
 import ../visit { faulty_log, is_row_in_view, open_with }
 
 with test_tabs
@@ -70,4 +70,9 @@ test "a long list of rows is cut short until it's asked for" {
   expect tab.count(css(".others .rows")) == 8
   tab.click("2 more")
   expect tab.count(css(".others .rows")) == 10
+}
+
+test "a clean result says how much it couldn't see" {
+  tab = open_with(sketch([rows(5), missing(89), rows(5)]))
+  expect tab.texts(css(".proviso")) == ["Unknown time (1 h 30 min) couldn't be checked."]
 }
