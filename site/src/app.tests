@@ -1,5 +1,6 @@
 import test_tabs { css, open_blank_tab, open_tab }
-import ./visit { faulty_log, open_with }
+import ./rules/sketch { rows, sketch }
+import ./visit { faulty_log, is_row_in_view, open_with }
 import ./samples
 
 with test_tabs
@@ -24,4 +25,15 @@ test "on a phone, the findings and the rows both fit" {
 test "clicking and typing at random never breaks the page" {
   set_time_limit(120s)
   open_with(faulty_log()).run_random_steps(80)
+}
+
+test "a log of 36,000 rows and 600 spells can be worked through" {
+  set_time_limit(120s)
+  hour = [rows(35), rows(5, degrees: "6.5"), rows(20, watts: 110)]
+  tab = open_with(sketch(List.filled_by(1800, at => hour[at % 3])))
+  tab.press("p")
+  expect tab.is_visible("600 of 600") and is_row_in_view(tab, 35_976)
+  tab.click("Thresholds")
+  tab.type("Warm above (slider)", "7")
+  expect tab.is_visible("No warm spells in these rows")
 }
