@@ -56,7 +56,14 @@ pub fn find_activity(log: Log, limits: Limits) -> Activity {
   }
 
   // A spike is only a failed start if the compressor is seen resting just before and just after it.
-  claim every span in result.failed_starts { is_between_rests(log, limits, span) }
+  claim every span in result.failed_starts {
+    is_known_after(log, Int(span.first) - 1, limits.longest_step)
+      and is_known_after(log, span.last, limits.longest_step)
+      and log.readings[span.first - 1].watts < limits.running
+      and log.readings[span.last + 1].watts < limits.running
+  }
+
+  // Each finding's rows are all there, and all show what it says.
   claim every span in result.runs + result.failed_starts {
     is_fully_logged(log, span, limits.longest_step)
       and every at in span.first..=span.last { log.readings[at].watts >= limits.running }

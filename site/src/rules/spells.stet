@@ -22,10 +22,18 @@ pub data Spell {
 pub fn Spell.needs_explaining(self) -> Bool { @verdict is not :accounted(_) }
 
 pub fn find_spells(log: Log, limits: Limits, defrosts: [Span]) -> List<Spell> {
+  // Whatever the verdicts are, every warm reading is in a spell.
+  claim every at in 0..log.readings.size {
+    log.readings[at].temperature <= limits.warm or covers(result.map(spell => spell.span), at)
+  }
+
   // A heater that's stuck on is a fault, and excuses nothing.
   normal =
     defrosts.filter(span => span.known_seconds(log, limits.longest_step) <= limits.longest_defrost)
-  warm_spans(log, limits).map(span => judge(log, limits, normal, span))
+  spans = warm_spans(log, limits)
+  spells = spans.map(span => judge(log, limits, normal, span))
+  prove spells.map(spell => spell.span) == spans
+  spells
 }
 
 // A spell begins above the warm limit, and lasts until the fridge is seen to have recovered.
@@ -91,14 +99,7 @@ fn judge(log: Log, limits: Limits, defrosts: [Span], span: Span) -> Spell {
   }
 
   // A fault can't hide in a faded spell's unknown time, since it has none, even at either end.
-  claim if fades {
-    span.first > 0
-      and is_fully_logged(
-        log,
-        Span { first: span.first - 1, last: span.last + 1 },
-        limits.longest_step,
-      )
-  }
+  claim if fades { is_logged_around(log, span, limits.longest_step) }
 
   lead_up = lead_up_to(log, limits, span.first)
   recovery = recovery_seconds(log, limits, defrosts, span)
@@ -145,8 +146,7 @@ fn find_cause(log: Log, defrosts: [Span], lead_up: Span) -> Cause? {
   none
 }
 
-// All of the unexcused time counts, so a door that opens late in a long spell doesn't hide the
-// rest.
+// All of the unexcused time counts, so a door that opens late in a long spell can't hide it.
 fn recovery_seconds(log: Log, limits: Limits, defrosts: [Span], span: Span) -> Int {
   require span.last < log.readings.size
   spec is_known = every at in span.first..=span.last {
@@ -178,20 +178,18 @@ spec fn unexcused_seconds(log: Log, defrosts: [Span], from: Int, to: Int) -> Int
   unexcused_seconds(log, defrosts, from, to - 1) + step
 }
 
+spec fn is_logged_around(log: Log, span: Span, longest_step: Int) -> Bool {
+  span.first > 0
+    and is_fully_logged(log, Span { first: span.first - 1, last: span.last + 1 }, longest_step)
+}
+
 // Whether the log runs unbroken from the reading before a spell to the one after it.
 pub fn is_seen_whole(log: Log, limits: Limits, span: Span) -> Bool {
   claim if result {
     every at in span.first..=span.last { is_known_after(log, at, limits.longest_step) }
   }
 
-  claim if result {
-    span.first > 0
-      and is_fully_logged(
-        log,
-        Span { first: span.first - 1, last: span.last + 1 },
-        limits.longest_step,
-      )
-  }
+  claim if result { is_logged_around(log, span, limits.longest_step) }
 
   if span.first == 0 or span.last + 1 >= log.readings.size { return false }
   around = Span { first: span.first - 1, last: span.last + 1 }

@@ -1,5 +1,4 @@
-// The thin trace that runs down the page. Each row draws its own slice, so the two can't drift
-// apart.
+// The thin trace that runs down the page. Each row draws its own slice, so they stay in line.
 import ../reading/log { Log }
 import ../rules/limits { Limits }
 import ../rules/spans { is_known_after }

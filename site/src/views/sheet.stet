@@ -13,14 +13,11 @@ live annotations = annotate(session.stories)
 live limit_position = session.axes.percent_warm(session.limits.warm)
 
 // The text's column is as wide as the widest row. A tab takes up to four places.
-live text_width = session.log.lines
-    .map(line => if line.content is :row(_) {
-      line.text.size + 3 * line.text.count("\t")
-    } else {
-      0
-    })
-    .max()
-  else 0
+live text_width = session.log.lines.map(row_width).max() else 0
+
+fn row_width(line: Line) -> Int {
+  if line.content is :row(_) { line.text.size + 3 * line.text.count("\t") } else { 0 }
+}
 
 pub view Sheet() {
   <section class="sheet" aria-label="The log" style.--text-width="{max(@text_width + 1, 24)}ch">
