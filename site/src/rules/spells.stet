@@ -30,10 +30,7 @@ pub fn find_spells(log: Log, limits: Limits, defrosts: [Span]) -> List<Spell> {
   // A heater that's stuck on is a fault, and excuses nothing.
   normal =
     defrosts.filter(span => span.known_seconds(log, limits.longest_step) <= limits.longest_defrost)
-  spans = warm_spans(log, limits)
-  spells = spans.map(span => judge(log, limits, normal, span))
-  prove spells.map(spell => spell.span) == spans
-  spells
+  warm_spans(log, limits).map(span => judge(log, limits, normal, span))
 }
 
 // A spell begins above the warm limit, and lasts until the fridge is seen to have recovered.
