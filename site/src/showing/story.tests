@@ -45,3 +45,11 @@ test "a clock that goes back leaves the unknown time without a length" {
   expect unknown_length(log, [back]) == "the clock goes back"
   expect unknown_length(log, [back, forward]) == "at least 30 min"
 }
+
+test "a spell is named for its own cause" {
+  (door, defrost) = (rows(2, door: "open"), rows(12, watts: 400))
+  (brief, long) = (rows(5, degrees: "8.0"), rows(50, degrees: "8.0"))
+  expect told([rows(30), door, brief, rows(1)])[0] == "After an open door"
+  expect told([rows(30), defrost, brief, rows(1)])[0] == "After a defrost"
+  expect told([rows(30), defrost, long, rows(1)])[0] == "Slow to recover from a defrost"
+}

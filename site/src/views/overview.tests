@@ -63,3 +63,12 @@ test "dragging along the overview moves the rows, until it's let go" {
   tab.click("Next")
   expect tab.is_visible("2 of 2")
 }
+
+test "the overview marks the warm limit and each day" {
+  tab = open_with(sketch([rows(1440, degrees: "0.5"), rows(1441, degrees: "9.5")]))
+  expect tab.attribute(css(".lanes .limit"), "d") == "M0 40.0H1000"
+  expect tab.texts(css(".days span")) == ["Mon 4 Jan", "Tue 5 Jan"]
+
+  (lanes, tuesday) = (tab.bounding_box(css(".lanes")), tab.bounding_box(css(".days :last-child")))
+  expect (tuesday.x - lanes.x - lanes.width / 2.0).abs() < 1.0
+}

@@ -27,6 +27,7 @@
 /* Only the pasted text can be selected, so a copy of some rows has none of the markup in it. */
 .line > :not(.pasted), .gap { user-select: none }
 .pasted { white-space: pre-wrap; overflow-wrap: anywhere; tab-size: 4 }
+.pasted samp { font: inherit }
 .row-number { text-align: end; color: var(--muted-foreground); font-size: 11px }
 
 .bracket, .remark { position: relative; color: var(--ink); font: 11px/18px var(--font-sans); white-space: nowrap }

@@ -67,7 +67,7 @@ view Row(index: Int, line: Line) {
     >
       <span class="row-number">{index + 1}</span>
       <Machine found={@bracket} index={index}/>
-      <span class="pasted">{line.text}</span>
+      <span class="pasted"><samp>{line.text}</samp></span>
       if @reading is some(at) { <Trace at={at} kind={@bracket?.kind else :rest}/> }
       <span class="remark" data-place={@spell.map(((_, place)) => place.name)}>
         if line.content is :unreadable(problem) {

@@ -32,3 +32,11 @@ test "the margins name the runs, the spell and its evidence" {
   tab.click("row 134")
   expect tab.texts(css("[data-row='134'] .bracket")) == ["Run 20 min"]
 }
+
+test "a row keeps its spaces" {
+  tab = open_with("10:00,4.0,2,shut\n  10:01,   4.0,2,SHUT")
+
+  // `texts` collapses spaces, so the characters are counted by their width. The first row has 16.
+  boxes = tab.bounding_boxes(css(".pasted samp"))
+  expect (16.0 * boxes[1].width / boxes[0].width).round() == 21.0
+}

@@ -76,3 +76,10 @@ test "a clean result says how much it couldn't see" {
   tab = open_with(sketch([rows(5), missing(89), rows(5)]))
   expect tab.texts(css(".proviso")) == ["Unknown time (1 h 30 min) couldn't be checked."]
 }
+
+test "an overdue defrost is listed though the fridge stays cold, unless a gap could hide it" {
+  tab = open_with(sketch([rows(900)]))
+  expect tab.texts(css(".others li")) == ["1 stretch with a defrost overdue rows 1–900"]
+  tab.paste(css("#rows"), sketch([rows(450), missing(29), rows(450)]))
+  expect tab.texts(css(".others li")) == ["Unknown time: 30 min rows 450–451"]
+}
