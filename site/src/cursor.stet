@@ -1,6 +1,6 @@
 // Where the technician is in the log: the spell that he's on, and the rows that are pointed out.
 import page
-import ./rules/spans { Span }
+import ./rules/spans { LineRange, Span }
 import ./session
 import ./showing/margin { readings_between }
 import ./source
@@ -11,7 +11,7 @@ const row_pixels = 18
 // The place is kept as readings, since the spells are renumbered whenever a threshold moves.
 var place: Span? = none
 
-pub var pointed: Span? = none
+pub var pointed: LineRange? = none
 
 var lines_in_view = (0, 0)
 pub live in_view = readings_between(session.log, @lines_in_view.0, @lines_in_view.1)
@@ -43,14 +43,14 @@ task forget_pointed_rows {
 pub fn go_to_spell(span: Span) {
   @place = span
   @pointed = none
-  scroll_to(span.first)
+  scroll_to(session.log.readings[span.first].line)
   Window.scroll_into_view("spell-{span.first}")
 }
 
 pub fn go_to_reading(at: Size) {
   @place = Span.only(at)
   @pointed = none
-  scroll_to(at)
+  scroll_to(session.log.readings[at].line)
 }
 
 pub fn go_to_next() {
@@ -67,15 +67,15 @@ pub fn go_to_previous() {
   go_to_spell(earlier else open.last() else return)
 }
 
-pub fn point_at(span: Span) {
-  @pointed = span
-  scroll_to(span.first)
+pub fn point_at(lines: LineRange) {
+  @pointed = lines
+  scroll_to(lines.first)
 }
 
 // The row goes a little below the middle, since what led up to it often matters most.
-fn scroll_to(reading: Size) {
+fn scroll_to(line: Size) {
   above = F64(lines_that_fit() * 3 / 5 * row_pixels)
-  Window.scroll_to_row("rows", "{session.log.readings[reading].line}", -above)
+  Window.scroll_to_row("rows", "{line}", -above)
 }
 
 pub fn note_top_line(line: Int) { @lines_in_view = (line, line + lines_that_fit()) }

@@ -13,6 +13,15 @@ pub fn Span.overlaps(self, other: Span) -> Bool { @first <= other.last and other
 
 pub fn Span.readings(self, log: Log) -> [Reading] { log.readings[@first..@last + 1] }
 
+// A first and a last line of the text, both included. Unlike a Span, it needs no readings.
+pub data LineRange { first: Size, last: Size }
+
+pub fn LineRange.has(self, line: Int) -> Bool { @first <= line <= @last }
+
+pub fn Span.lines(self, log: Log) -> LineRange {
+  LineRange { first: log.readings[@first].line, last: log.readings[@last].line }
+}
+
 pub fn Span.peak_watts(self, log: Log) -> Int {
   @readings(log).map(reading => reading.watts).max() else panic("a span is never empty")
 }

@@ -3,26 +3,43 @@ import fields
 import ../reading/log { Log }
 import ../rules/activity { Activity, Kind, is_cut_off }
 import ../rules/limits { Limits }
-import ../rules/spans { Span }
+import ../rules/spans { LineRange, Span }
 import ./words
 
-// The seconds are none for a gap in which the clock went back.
-pub data Event { what: Text, kind: Kind, first: Size, last: Size, seconds: Int? }
+pub data Event {
+  what: Text,
+  kind: Kind,
+  first_line: Size,
+  last_line: Size,
+  when: Text,
+  // This is none for a gap in which the clock went back.
+  seconds: Int?,
+  is_cut_off: Bool,
+}
+
 pub Event is fields.Fields
 
-pub fn Event.span(self) -> Span { Span { first: @first, last: @last } }
+pub fn Event.lines(self) -> LineRange { LineRange { first: @first_line, last: @last_line } }
 
-pub fn Event.length(self, log: Log, limits: Limits) -> Text {
+pub fn Event.length(self) -> Text {
   seconds = @seconds else return "not known"
-  words.length(seconds, @kind != :unknown and is_cut_off(log, limits, @span()))
+  words.length(seconds, @is_cut_off)
 }
 
 pub fn list_events(log: Log, limits: Limits, activity: Activity) -> List<Event> {
   var found = List<Event>()
   for kind in Kind.all {
     for span in activity.spans(kind) {
-      seconds = seconds_of(log, limits, kind, span)
-      found.push(Event { what: kind.label, kind, first: span.first, last: span.last, seconds })
+      lines = span.lines(log)
+      found.push(Event {
+        what: kind.label,
+        kind,
+        first_line: lines.first,
+        last_line: lines.last,
+        when: words.moment(log, span.first),
+        seconds: seconds_of(log, limits, kind, span),
+        is_cut_off: kind != :unknown and is_cut_off(log, limits, span),
+      })
     }
   }
 

@@ -72,14 +72,15 @@ pub data Annotation { text: Text, tone: Tone, is_title: Bool }
 
 // Each spell is named at its first reading. One that needs explaining also has its evidence written
 // where that begins, if nothing else is there.
-pub fn annotate(stories: [Story]) -> Map<Size, Annotation> {
+pub fn annotate(log: Log, stories: [Story]) -> Map<Size, Annotation> {
   var notes = Map<Size, Annotation>()
   for story in stories {
     notes[story.span.first] = Annotation { text: story.title, tone: story.tone, is_title: true }
     if story.tone == :faded { continue }
     for remark in story.remarks {
+      at = reading_on(log, remark.rows[0].first) else continue
       note = Annotation { text: remark.text, tone: story.tone, is_title: false }
-      _ = notes.get_or_insert(remark.spans[0].first, note)
+      _ = notes.get_or_insert(at, note)
     }
   }
 

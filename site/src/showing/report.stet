@@ -20,7 +20,7 @@ pub fn write_report(
   others = other_findings(log, activity)
   faded = stories
     .filter(story => story.tone == :faded)
-    .map(story => Remark { text: one_line(story), spans: [story.span] })
+    .map(story => Remark.about(log, [story.span], one_line(story)))
 
   var paragraphs: List<Text> = [
     "Fridge log check: {name}\n{coverage(log)}\n{counts}",
@@ -30,22 +30,22 @@ pub fn write_report(
   for story in stories {
     if story.tone == :faded { continue }
     paragraphs.push(
-      listing(log, "{one_line(story)} ({words.rows(log, story.span)})", story.remarks)
+      listing("{one_line(story)} ({words.rows(story.span.lines(log))})", story.remarks)
     )
   }
 
-  if not others.is_empty() { paragraphs.push(listing(log, "In the whole log", others)) }
-  if not faded.is_empty() { paragraphs.push(listing(log, "Accounted for", faded)) }
+  if not others.is_empty() { paragraphs.push(listing("In the whole log", others)) }
+  if not faded.is_empty() { paragraphs.push(listing("Accounted for", faded)) }
   paragraphs.push(list_thresholds(thresholds, limits.scale))
   paragraphs.join("\n\n")
 }
 
 fn one_line(story: Story) -> Text { "{story.start}: {story.title}. Warm for {story.extent}" }
 
-fn listing(log: Log, title: Str, remarks: [Remark]) -> Text {
+fn listing(title: Str, remarks: [Remark]) -> Text {
   var text = Text(title)
   for remark in remarks {
-    text.add("\n- {remark.text} ({remark.spans.map(span => words.rows(log, span)).join(", ")})")
+    text.add("\n- {remark.text} ({remark.rows.map(words.rows).join(", ")})")
   }
 
   text

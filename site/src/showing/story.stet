@@ -2,14 +2,18 @@
 import ../reading/log { Log }
 import ../rules/analysis { Account, Evidence }
 import ../rules/limits { Limits }
-import ../rules/spans { Span }
+import ../rules/spans { LineRange, Span }
 import ../rules/spells { Spell, Verdict, is_seen_whole }
 import ./words
 
 pub type Tone = faded | unexplained | uncertain
 
-// A sentence, and the readings that bear it out.
-pub data Remark { text: Text, spans: List<Span> }
+// A sentence, and the rows that bear it out.
+pub data Remark { text: Text, rows: List<LineRange> }
+
+pub fn Remark.about(log: Log, spans: [Span], text: Str) -> Remark {
+  Remark { text, rows: spans.map(span => span.lines(log)) }
+}
 
 pub data Story {
   span: Span,
@@ -28,10 +32,9 @@ pub fn tell(log: Log, limits: Limits, account: Account) -> Story {
     title: title_of(spell.verdict),
     start: words.moment(log, spell.span.first),
     extent: extent_of(log, limits, spell.span),
-    remarks: account.evidence.map(item => Remark {
-      text: describe(log, limits, spell, item),
-      spans: item.spans,
-    }),
+    remarks: account.evidence.map(
+      item => Remark.about(log, item.spans, describe(log, limits, spell, item))
+    ),
   }
 }
 

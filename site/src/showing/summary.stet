@@ -17,13 +17,14 @@ pub fn headline(stories: [Story]) -> Text {
 pub fn other_findings(log: Log, activity: Activity) -> List<Remark> {
   (starts, skipped, gaps) = (activity.failed_starts, activity.skipped_defrosts, activity.gaps)
   [
-    Remark { text: starts.size.with_noun("failed start", "failed starts"), spans: starts },
-    Remark {
-      text: "{skipped.size.with_noun("stretch", "stretches")} with a defrost overdue",
-      spans: skipped,
-    },
-    Remark { text: "Unknown time: {unknown_length(log, gaps)}", spans: gaps },
-  ].filter(remark => not remark.spans.is_empty())
+    Remark.about(log, starts, starts.size.with_noun("failed start", "failed starts")),
+    Remark.about(
+      log,
+      skipped,
+      "{skipped.size.with_noun("stretch", "stretches")} with a defrost overdue",
+    ),
+    Remark.about(log, gaps, "Unknown time: {unknown_length(log, gaps)}"),
+  ].filter(remark => not remark.rows.is_empty())
 }
 
 pub fn coverage(log: Log) -> Text {

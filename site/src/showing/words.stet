@@ -3,7 +3,7 @@ import time
 import ../reading/log { Log }
 import ../reading/stamps { day, hour, minute }
 import ../rules/limits { Scale }
-import ../rules/spans { Span }
+import ../rules/spans { LineRange }
 
 const weekdays = ["Mon", "Tue", "Wed", "Thu", "Fri", "Sat", "Sun"]
 
@@ -49,7 +49,7 @@ pub fn time_of(log: Log, at: Size) -> Text {
 pub fn moment(log: Log, at: Size) -> Text { "{day_of(log, at)}, {time_of(log, at)}" }
 
 // Rows are numbered as an editor would number the pasted text's lines.
-pub fn rows(log: Log, span: Span) -> Text {
-  (first, last) = (log.readings[span.first].line + 1, log.readings[span.last].line + 1)
+pub fn rows(lines: LineRange) -> Text {
+  (first, last) = (lines.first + 1, lines.last + 1)
   if first == last { "row {first}" } else { "rows {first}–{last}" }
 }

@@ -1,3 +1,5 @@
+import ../rules/spans { Span }
+
 expect [40, 60, 150, 3600, 93_780].map(duration)
   == ["40 s", "1 min", "2 min 30 s", "1 h", "26 h 3 min"]
 
@@ -5,7 +7,8 @@ expect degrees(-5, :celsius) == "-0.5 °C"
 
 test "row numbers count the heading and blank lines" {
   log = Log("time,temp,power,door\n\n23:59,4,2,0\n\n00:00,4,2,0")
-  expect rows(log, Span { first: 0, last: 1 }) == "rows 3–5" and rows(log, Span.only(1)) == "row 5"
+  expect rows(Span { first: 0, last: 1 }.lines(log)) == "rows 3–5"
+  expect rows(Span.only(1).lines(log)) == "row 5"
   expect moment(log, 1) == "Day 2, 00:00"
 }
 

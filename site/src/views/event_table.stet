@@ -9,13 +9,13 @@ pub view EventTable() {
   live columns = [
     data_table.column("what", "Event", filter: true),
     data_table.column("seconds", "Length", numeric: true),
-    data_table.column("first", "Where"),
+    data_table.column("first_line", "Where"),
   ]
   live table = data_table.table(
     list_events(session.log, session.limits, session.activity),
-    item => "{item.kind.name} {item.first}",
+    item => "{item.kind.name} {item.first_line}",
     @columns,
-    default_sort: "first",
+    default_sort: "first_line",
     is_paged: false,
   )
 
@@ -28,13 +28,9 @@ pub view EventTable() {
 view EventCell(item: Event, field: Text) {
   match field {
     "what" => <span class="event-name" data-kind={item.kind.name}>{item.what}</span>
-    "seconds" => "{item.length(session.log, session.limits)}"
-    else => <button
-      class="link"
-      title={words.moment(session.log, item.first)}
-      on.click={cursor.point_at(item.span())}
-    >
-      {words.rows(session.log, item.span())}
+    "seconds" => "{item.length()}"
+    else => <button class="link" title={item.when} on.click={cursor.point_at(item.lines())}>
+      {words.rows(item.lines())}
     </button>
   }
 }

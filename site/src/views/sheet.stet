@@ -9,7 +9,7 @@ import ../showing/margin {
 import ../showing/trace
 import ../showing/words
 
-live annotations = annotate(session.stories)
+live annotations = annotate(session.log, session.stories)
 live limit_position = session.axes.percent_warm(session.limits.warm)
 
 // The text's column is as wide as the widest row. A tab takes up to four places.
@@ -61,7 +61,7 @@ view Row(index: Int, line: Line) {
       class="line"
       data-row={index + 1}
       data-tone={@story?.tone.name}
-      class.pointed={@reading is some(at) and cursor.pointed is some(span) and span.has(at)}
+      class.pointed={@reading is not none and cursor.pointed is some(range) and range.has(index)}
       class.note={line.content is :note}
       class.unreadable={line.content is :unreadable(_)}
     >

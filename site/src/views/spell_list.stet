@@ -67,7 +67,7 @@ view SpellCard(story: Story) {
       <small>"{story.start} · {story.extent}"</small>
     </button>
     if story.tone != :faded or @is_current {
-      <Remarks remarks={[Remark { text: "Warm in", spans: [story.span] }] + story.remarks}/>
+      <Remarks remarks={[Remark.about(session.log, [story.span], "Warm in")] + story.remarks}/>
     }
   </article>
 }
@@ -80,23 +80,23 @@ view Remarks(remarks: [Remark]) {
 
 view RemarkItem(remark: Remark) {
   var shows_all = false
-  live shown = if @shows_all { remark.spans.size } else { min(remark.spans.size, links_at_first) }
+  live shown = if @shows_all { remark.rows.size } else { min(remark.rows.size, links_at_first) }
 
   <li>
     {remark.text}
-    for span in remark.spans[..@shown] key span.first {
+    for lines in remark.rows[..@shown] key lines.first {
       " "
       <button
         class="plain rows"
-        class.pointed={cursor.pointed == span}
-        on.click={cursor.point_at(span)}
+        class.pointed={cursor.pointed == lines}
+        on.click={cursor.point_at(lines)}
       >
-        {words.rows(session.log, span)}
+        {words.rows(lines)}
       </button>
     }
-    if @shown < remark.spans.size {
+    if @shown < remark.rows.size {
       " "
-      <button class="link" on.click={@shows_all = true}>"{remark.spans.size - @shown} more"</button>
+      <button class="link" on.click={@shows_all = true}>"{remark.rows.size - @shown} more"</button>
     }
   </li>
 }
