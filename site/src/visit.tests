@@ -10,6 +10,16 @@ pub fn open_with(text: Str) -> BrowserTab {
 
 pub fn shown_text(tab: BrowserTab) -> Text { tab.texts(css(".pasted")).join("\n") }
 
+pub fn report(tab: BrowserTab) -> Text {
+  tab.click("Copy report")
+  tab.copied() else ""
+}
+
+pub fn events(tab: BrowserTab) -> List<Text> {
+  tab.click("Events")
+  tab.texts(css("td")).chunks(3).map(cells => cells.join(", "))
+}
+
 // A spell after an open door in rows 33 to 42, three spikes in rows 83, 88 and 93 and then a spell
 // in rows 104 to 133, and a spell in rows 184 to 188 that begins in a gap.
 pub fn faulty_log() -> Text {

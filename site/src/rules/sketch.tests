@@ -1,4 +1,4 @@
-// Builds small logs for tests, with a row for each minute from midnight.
+// Builds small logs for tests.
 import ./spans { Span }
 
 pub data Part { minutes: Int, cells: Text? }
@@ -11,18 +11,38 @@ pub fn garbled(minutes: Int) -> Part { Part { minutes, cells: "ERR,," } }
 
 pub fn missing(minutes: Int) -> Part { Part { minutes, cells: none } }
 
+// A row for each minute from midnight.
 pub fn sketch(parts: [Part]) -> Text {
   var lines = List<Text>(), minute = 0
   for part in parts {
     for _ in 0..part.minutes {
-      date = "2027-01-{(4 + minute / 1440).zero_pad(2)}"
-      time = "{(minute / 60 % 24).zero_pad(2)}:{(minute % 60).zero_pad(2)}"
-      if part.cells is some(cells) { lines.push("{date} {time},{cells}") }
+      if part.cells is some(cells) { lines.push("{stamp(minute)},{cells}") }
       minute += 1
     }
   }
 
   lines.join("\n")
+}
+
+pub fn times(count: Int, cells: Str) -> List<Text> { List.filled(count, Text(cells)) }
+
+pub fn cycles(count: Int) -> List<Text> {
+  List.filled_by(30 * count, at => if at % 30 < 20 { "4.0,2,closed" } else { "4.0,110,closed" })
+}
+
+// A heading, and then a row for every two minutes from 10:00. ERR is a whole line.
+pub fn logged(turns: [Text], heading: Str = "time,temp_c,power_w,door") -> Text {
+  var text = Text(heading)
+  for at, cells in turns {
+    text.add(if cells == "ERR" { "\nERR" } else { "\n{stamp(600 + 2 * at)}:00,{cells}" })
+  }
+
+  text
+}
+
+pub fn stamp(minute: Int) -> Text {
+  date = "2027-01-{(4 + minute / 1440).zero_pad(2)}"
+  "{date} {(minute / 60 % 24).zero_pad(2)}:{(minute % 60).zero_pad(2)}"
 }
 
 pub fn ends(spans: [Span]) -> List<(Int, Int)> {

@@ -1,0 +1,68 @@
+// Unreadable rows before the first readable one, or after the last, as the page shows them.
+import test_tabs { css }
+import ./rules/sketch { cycles, logged, times }
+import ./visit { events, is_row_in_view, open_with, report }
+
+test "a probe that falls out leaves an unknown stretch at the end" with test_tabs {
+  tab = open_with(logged(cycles(1) + times(300, "-127,2,closed")))
+  expect tab.is_visible("No warm spells in these rows") and tab.is_visible("1 unknown stretch")
+  expect tab.texts(css(".proviso"))
+    == ["Unknown time (300 unreadable rows at the end) couldn't be checked."]
+  expect tab.texts(css(".others li"))
+    == ["Unknown time: 300 unreadable rows at the end rows 32–331"]
+  expect report(tab).contains("\n- Unknown time: 300 unreadable rows at the end (rows 32–331)\n")
+  expect events(tab)
+    == ["Rest, ≥ 40 min, rows 2–21", "Run, ≥ 18 min, rows 22–31", "Unknown, not known, rows 32–331"]
+
+  expect not is_row_in_view(tab, 32)
+  tab.click("rows 32–331")
+  expect is_row_in_view(tab, 32) and tab.texts(css(".line.pointed .row-number"))[0] == "32"
+}
+
+test "unreadable rows at the start are unknown too, and the total says “at least”" with test_tabs {
+  tab = open_with(logged(times(300, "-127,2,closed") + cycles(1) + times(1, "ERR") + cycles(1)))
+  expect tab.is_visible("2 unknown stretches")
+  expect tab.texts(css(".others li")) == [
+    "Unknown time: at least 4 min, with 300 unreadable rows at the start rows 2–301 rows 331–333",
+  ]
+  expect events(tab)[..4] == [
+    "Unknown, not known, rows 2–301",
+    "Rest, ≥ 40 min, rows 302–321",
+    "Run, ≥ 18 min, rows 322–331",
+    "Unknown, 4 min, rows 331–333",
+  ]
+}
+
+test "a spell that's warm at the last readable row points to the rows after it" with test_tabs {
+  tab = open_with(
+    logged(times(20, "4.0,110,closed") + times(10, "8.0,110,closed") + times(5, "ERR"))
+  )
+  expect tab.texts(css(".spell strong")) == ["No door or defrost explains it"]
+  expect tab.texts(css(".spell small")) == ["Mon 4 Jan, 10:40 · at least 18 min, up to 8.0 °C"]
+  expect tab.texts(css(".spell li")) == [
+    "Warm in rows 22–31",
+    "No open door or normal defrost in the 20 min before it got warm rows 12–22",
+    "Unknown time: 5 unreadable rows at the end rows 32–36",
+  ]
+
+  tab.click(css(".spell .rows", text: "rows 32–36"))
+  expect tab.texts(css(".line.pointed .row-number")) == ["32", "33", "34", "35", "36"]
+}
+
+test "a spell whose lead-up reaches the first readable row points to the rows before it"
+    with test_tabs {
+  tab = open_with(
+    logged(times(1, "ERR") + times(10, "4.0,110,closed") + times(2, "8.0,110,closed") + cycles(1))
+  )
+  expect tab.texts(css(".spell li")) == [
+    "Warm in rows 13–14",
+    "Unknown time: 1 unreadable row at the start row 2",
+    "Back to 5.7 °C or below row 15",
+  ]
+}
+
+test "a title, a heading, a blank line and a comment aren't unknown time" with test_tabs {
+  tab = open_with("Kitchen logger\n{logged(cycles(1))}\n\n# end")
+  expect tab.has_text(css(".coverage"), "30 rows read, 0 unreadable")
+  expect tab.is_visible("0 unknown stretches") and tab.count(css(".proviso")) == 0
+}
