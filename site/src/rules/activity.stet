@@ -1,7 +1,7 @@
 // What the machine was doing, judged by its power draw and its door.
 import ../reading/log { Log }
 import ./limits { Limits }
-import ./spans { Span, find_gaps, is_fully_logged, is_known_after, span_at, stretches }
+import ./spans { LineRange, Span, find_gaps, is_fully_logged, is_known_after, span_at, stretches }
 
 // Each list is in the order of the log.
 pub data Activity {
@@ -40,9 +40,20 @@ pub fn Activity.spans(self, kind: Kind) -> [Span] {
   }
 }
 
+// The unknown stretches that the page counts and lists.
+pub fn Activity.unknown_stretches(self, log: Log) -> List<LineRange> {
+  @gaps.map(gap => gap.lines(log))
+}
+
 type Draw = run | failed_start | unclear
 
 pub fn find_activity(log: Log, limits: Limits) -> Activity {
+  // Every unreadable line is in an unknown stretch. The page refuses a log with no readable row.
+  claim log.readings.is_empty() or every line in 0..log.lines.size {
+    log.lines[line].content is not :unreadable(_)
+      or result.unknown_stretches(log).any(stretch => stretch.has(line))
+  }
+
   // Unknown time never passes for a resting compressor.
   claim every rest in result.rests {
     is_fully_logged(log, rest, limits.longest_step)

@@ -23,7 +23,10 @@ pub fn other_findings(log: Log, activity: Activity) -> List<Remark> {
       skipped,
       "{skipped.size.with_noun("stretch", "stretches")} with a defrost overdue",
     ),
-    Remark.about(log, gaps, "Unknown time: {unknown_length(log, gaps)}"),
+    Remark {
+      text: "Unknown time: {unknown_length(log, gaps)}",
+      rows: activity.unknown_stretches(log),
+    },
   ].filter(remark => not remark.rows.is_empty())
 }
 
@@ -43,7 +46,10 @@ pub fn tallies(log: Log, limits: Limits, activity: Activity) -> List<(Kind, Text
     (:defrost, activity.defrosts.size.with_noun("defrost", "defrosts")),
     (:failed_start, activity.failed_starts.size.with_noun("failed start", "failed starts")),
     (:door, activity.openings.size.with_noun("door opening", "door openings")),
-    (:unknown, activity.gaps.size.with_noun("unknown stretch", "unknown stretches")),
+    (
+      :unknown,
+      activity.unknown_stretches(log).size.with_noun("unknown stretch", "unknown stretches"),
+    ),
   ]
 }
 
