@@ -46,3 +46,11 @@ test "a row with a cell too many isn't read askew" {
 
 expect last_row("14:05\t4.5\t1,200\tshut").watts == 1200
 expect last_row("14:05\t4,5\t1,200\tshut").watts == 1
+
+test "a few good rows are read, wherever they are among many bad ones" {
+  bad = each("14:05,-127,110,open", "ERR")
+  good = "14:05,4.5,110,open"
+  place = each(1, 2, 3, 200, 399)
+  lines = List.filled_by(400, at => if at == place { good } else { bad })
+  expect Layout.guess(lines).read_row(good).temperature == 45
+}
