@@ -34,10 +34,6 @@ pub type Layout {
 // Chooses the layout that reads the most lines. Dates such as 03/04 read either way, and then the
 // right order is the one that doesn't leap a month at midnight.
 pub fn Layout.guess(lines: [Str], is_door_reversed: Bool = false) -> Layout {
-  filled = lines.filter(line => not line.is_blank())
-  var sample = List<Str>()
-  for at in 0..filled.size by filled.size / lines_to_try + 1 { sample.push(filled[at]) }
-
   var layouts = List<Layout>()
   for separator in Separator.all {
     heading = find_heading(lines, separator)
@@ -46,7 +42,17 @@ pub fn Layout.guess(lines: [Str], is_door_reversed: Bool = false) -> Layout {
     }
   }
 
-  layouts.min_by(layout => layout.misfit(sample)) else panic("there's always a layout to try")
+  // A sample may miss every readable row, and then the lines just below its own are tried.
+  filled = lines.filter(line => not line.is_blank())
+  stride = filled.size / lines_to_try + 1
+  for offset in 0..stride {
+    var sample = List<Str>()
+    for at in offset..filled.size by stride { sample.push(filled[at]) }
+    best = layouts.min_by(layout => layout.misfit(sample)) else panic("there's always a layout")
+    if best.misfit(sample).0 < sample.size { return best }
+  }
+
+  layouts[0]
 }
 
 fn Layout.misfit(self, sample: [Str]) -> (Int, Int) {
