@@ -45,6 +45,10 @@ Some things follow that may surprise you.
 
 - One bad cell makes its whole row unreadable. One such row keeps a spell highlighted, restarts the
   count toward a skipped defrost, and splits a run in two.
+- Unreadable lines before the first readable row are one unknown stretch, and those after the last
+  are another. Their length isn't guessed: the page counts their rows, a total that includes them
+  says "at least", and the overview marks that end, though not to scale. A heading, and whatever is
+  above it if no readable row is, doesn't count as unreadable. A title with no heading below it does.
 - A defrost is known only by its heater's draw, so a fridge without a heater seems to skip them all.
 - Temperatures are rounded to a tenth, and time zones are ignored. A log without dates can't show
   that a whole day is missing.
@@ -65,6 +69,10 @@ has an unreadable line in it, a clock that goes back, or a step longer than the 
 that a skipped defrost's rows are too close together for a defrost to fit between two of them. It's
 also proved that a failed start has a resting row on each side, with no unknown time between. Working
 out the logger's usual step is only tested.
+
+**Every unreadable line is in an unknown stretch.** That's proved of the list of stretches, for any log
+with a readable row. Where each stretch begins and ends, and that the page and the report show them
+all, is only tested.
 
 **No warm spell fades without a reason.** It's proved that every warm reading is in a spell, and that
 a spell is only judged accounted for if it follows an open door or one of the defrosts that were

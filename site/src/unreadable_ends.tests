@@ -66,3 +66,17 @@ test "a title, a heading, a blank line and a comment aren't unknown time" with t
   expect tab.has_text(css(".coverage"), "30 rows read, 0 unreadable")
   expect tab.is_visible("0 unknown stretches") and tab.count(css(".proviso")) == 0
 }
+
+test "each end is marked in the overview and among the rows, without its notes" with test_tabs {
+  tab = open_with("ERR\n10:00,0.5,110,0\n10:05,5.5,110,0\nERR\n# Reseated.\nERR\n")
+  expect tab.attribute(css(".lanes .gaps"), "d") == "M0.0 100V0H25.0V100zM975.0 100V0H1000.0V100z"
+  expect tab.attribute(css(".lanes [data-kind=run]"), "d") == "M25.0 100V0H975.0V100z"
+  expect tab.texts(css(".gap"))
+    == ["Unknown time: 1 unreadable row at the start", "Unknown time: 2 unreadable rows at the end"]
+  expect tab.has_text(
+    css(".proviso"),
+    "(1 unreadable row at the start and 2 unreadable rows at the end)",
+  )
+  tab.click("rows 4–6")
+  expect tab.texts(css(".line.pointed .row-number")) == ["4", "6"]
+}

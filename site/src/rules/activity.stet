@@ -1,5 +1,6 @@
 // What the machine was doing, judged by its power draw and its door.
 import ../reading/log { Log }
+import ./ends { UnreadableEnd, find_unreadable_ends }
 import ./limits { Limits }
 import ./spans { LineRange, Span, find_gaps, is_fully_logged, is_known_after, span_at, stretches }
 
@@ -13,7 +14,11 @@ pub data Activity {
   rests: List<Span>,
   skipped_defrosts: List<Span>,
   openings: List<Span>,
+  // Unknown time is either between two readings, or at an end of the log.
   gaps: List<Span>,
+  unreadable_ends: List<UnreadableEnd>,
+  // The lines of both kinds, as the page counts and lists them.
+  unknown_stretches: List<LineRange>,
 }
 
 pub table Kind    | label: Str {
@@ -40,18 +45,13 @@ pub fn Activity.spans(self, kind: Kind) -> [Span] {
   }
 }
 
-// The unknown stretches that the page counts and lists.
-pub fn Activity.unknown_stretches(self, log: Log) -> List<LineRange> {
-  @gaps.map(gap => gap.lines(log))
-}
-
 type Draw = run | failed_start | unclear
 
 pub fn find_activity(log: Log, limits: Limits) -> Activity {
   // Every unreadable line is in an unknown stretch. The page refuses a log with no readable row.
   claim log.readings.is_empty() or every line in 0..log.lines.size {
     log.lines[line].content is not :unreadable(_)
-      or result.unknown_stretches(log).any(stretch => stretch.has(line))
+      or result.unknown_stretches.any(stretch => stretch.has(line))
   }
 
   // Unknown time never passes for a resting compressor.
@@ -100,6 +100,7 @@ pub fn find_activity(log: Log, limits: Limits) -> Activity {
   draws = stretches(log, step, is_drawing)
   unclear = draws.filter(span => classify(log, limits, span) == :unclear)
     + heating.filter(span => not is_defrost_length(log, limits, span))
+  (gaps, unreadable_ends) = (find_gaps(log, step), find_unreadable_ends(log))
 
   Activity {
     runs: draws.filter(span => classify(log, limits, span) == :run),
@@ -109,8 +110,18 @@ pub fn find_activity(log: Log, limits: Limits) -> Activity {
     rests: stretches(log, step, readings.map(reading => reading.watts < limits.running)),
     skipped_defrosts: find_skipped_defrosts(log, limits, heating),
     openings: stretches(log, step, readings.map(reading => reading.is_door_open)),
-    gaps: find_gaps(log, step),
+    gaps,
+    unreadable_ends,
+    unknown_stretches: list_unknown(log, gaps, unreadable_ends),
   }
+}
+
+fn list_unknown(log: Log, gaps: [Span], unreadable_ends: [UnreadableEnd]) -> List<LineRange> {
+  claim every gap in gaps { result.has(gap.lines(log)) }
+  claim every stretch in unreadable_ends { result.has(stretch.lines) }
+
+  all = gaps.map(gap => gap.lines(log)) + unreadable_ends.map(stretch => stretch.lines)
+  all.sorted_by(lines => lines.first)
 }
 
 // Finds the defrosts, and the shorter draws that may be the visible end of one.

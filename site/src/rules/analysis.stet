@@ -2,8 +2,9 @@
 import ../reading/log { Log }
 import ../reading/stamps { minute }
 import ./activity { Activity, find_activity }
+import ./ends { End, UnreadableEnd }
 import ./limits { Limits }
-import ./spans { Span }
+import ./spans { LineRange, Span }
 import ./spells { Spell, find_spells }
 
 // Controllers wait a few minutes before they restart, so a shorter rest while warm is no sign.
@@ -18,6 +19,7 @@ pub type Sign =
   | defrost
   | no_cause
   | unknown_time
+  | unreadable_end(UnreadableEnd)
   | log_starts
   | log_ends
   | recovered
@@ -25,6 +27,16 @@ pub type Sign =
 // Evidence is never just said. It always comes with the readings that show it.
 pub type Evidence { pub readonly sign: Sign, pub readonly spans: List<Span> }
   claim @spans.size > 0
+
+// An unreadable end points to its own lines, and not to the readings beside them.
+pub fn Evidence.rows(self, log: Log) -> List<LineRange> {
+  claim result.size > 0
+
+  match @sign {
+    :unreadable_end(stretch) => [stretch.lines]
+    else => @spans.map(span => span.lines(log))
+  }
+}
 
 pub data Account { spell: Spell, evidence: List<Evidence> }
 
@@ -97,12 +109,23 @@ fn add_circumstances(edit evidence: List<Evidence>, log: Log, activity: Activity
   if spell.verdict == :no_cause { add(edit evidence, :no_cause, [spell.lead_up]) }
 
   add(edit evidence, :unknown_time, touching(activity.gaps, whole))
-  if whole.first == 0 { add(edit evidence, :log_starts, [spell.lead_up]) }
+  if whole.first == 0 {
+    add(edit evidence, sign_at(activity, :start), [spell.lead_up])
+  }
 
   if whole.last + 1 < log.readings.size {
     add(edit evidence, :recovered, [Span.only(whole.last + 1)])
   } else {
-    add(edit evidence, :log_ends, [Span.only(whole.last)])
+    add(edit evidence, sign_at(activity, :end), [Span.only(whole.last)])
+  }
+}
+
+// Why nothing is known beyond the reading at this end.
+fn sign_at(activity: Activity, end: End) -> Sign {
+  match activity.unreadable_ends.first_where(stretch => stretch.end == end) {
+    some(stretch) => :unreadable_end(stretch)
+    none if end == :start => :log_starts
+    none => :log_ends
   }
 }
 

@@ -100,12 +100,23 @@ pub fn find_gaps(log: Log, longest_step: Int) -> List<Span> {
     is_known_after(log, at - 1, longest_step) or result.any(gap => gap.last == at)
   }
 
+  claim log.readings.is_empty() or covers_unreadable(log, result, log.readings.size - 1)
+
   var gaps = List<Span>()
   for at in 1..log.readings.size {
+    invariant log.readings.is_empty() or covers_unreadable(log, gaps, at - 1)
+
     if not is_known_after(log, at - 1, longest_step) { gaps.push(Span { first: at - 1, last: at }) }
   }
 
   gaps
+}
+
+// Whether the gaps take in every unreadable line from the first reading to this one.
+spec fn covers_unreadable(log: Log, gaps: [Span], last: Int) -> Bool {
+  every line in log.readings[0].line..=log.readings[last].line {
+    log.lines[line].content is not :unreadable(_) or gaps.any(gap => gap.lines(log).has(line))
+  }
 }
 
 pub spec fn covers(spans: [Span], at: Int) -> Bool {

@@ -12,7 +12,7 @@ pub data Event {
   first_line: Size,
   last_line: Size,
   when: Text,
-  // This is none for a gap in which the clock went back.
+  // This is none for an unreadable end, and for a gap in which the clock went back.
   seconds: Int?,
   is_cut_off: Bool,
 }
@@ -41,6 +41,18 @@ pub fn list_events(log: Log, limits: Limits, activity: Activity) -> List<Event> 
         is_cut_off: kind != :unknown and is_cut_off(log, limits, span),
       })
     }
+  }
+
+  for stretch in activity.unreadable_ends {
+    found.push(Event {
+      what: Kind.unknown.label,
+      kind: :unknown,
+      first_line: stretch.lines.first,
+      last_line: stretch.lines.last,
+      when: words.unreadable_rows(stretch),
+      seconds: none,
+      is_cut_off: false,
+    })
   }
 
   found

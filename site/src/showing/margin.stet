@@ -2,7 +2,7 @@
 import ../reading/log { Log }
 import ../rules/activity { Activity, Kind, is_cut_off }
 import ../rules/limits { Limits }
-import ../rules/spans { Span }
+import ../rules/spans { LineRange, Span }
 import ./story { Story, Tone, unknown_length }
 import ./words
 
@@ -66,6 +66,22 @@ pub fn Bracket.length(self, log: Log, limits: Limits) -> Text? {
 pub fn gap_notice(log: Log, activity: Activity, at: Size) -> Text? {
   gap = try activity.gaps.get(activity.gaps.partition_point(earlier => earlier.last < at))
   if gap.last == at { "Unknown time: {unknown_length(log, [gap])}" } else { none }
+}
+
+// An unreadable end has its notice above its first line.
+pub fn end_notice(activity: Activity, line: Int) -> Text? {
+  stretch = try activity.unreadable_ends.first_where(found => found.lines.first == line)
+  "Unknown time: {words.unreadable_rows(stretch)}"
+}
+
+// A finding's rows are its readings, or if it has none, its unreadable lines.
+pub fn is_row_of(log: Log, finding: LineRange, line: Int) -> Bool {
+  if not finding.has(line) { return false }
+  match log.lines[line].content {
+    :row(_) => true
+    :unreadable(_) => readings_between(log, finding.first, finding.last) is none
+    :note => false
+  }
 }
 
 pub data Annotation { text: Text, tone: Tone, is_title: Bool }

@@ -1,6 +1,7 @@
 // Puts the account of a warm spell into words.
 import ../reading/log { Log }
 import ../rules/analysis { Account, Evidence }
+import ../rules/ends { UnreadableEnd }
 import ../rules/limits { Limits }
 import ../rules/spans { LineRange, Span }
 import ../rules/spells { Spell, Verdict, is_seen_whole }
@@ -32,9 +33,10 @@ pub fn tell(log: Log, limits: Limits, account: Account) -> Story {
     title: title_of(spell.verdict),
     start: words.moment(log, spell.span.first),
     extent: extent_of(log, limits, spell.span),
-    remarks: account.evidence.map(
-      item => Remark.about(log, item.spans, describe(log, limits, spell, item))
-    ),
+    remarks: account.evidence.map(item => Remark {
+      text: describe(log, limits, spell, item),
+      rows: item.rows(log),
+    }),
   }
 }
 
@@ -80,6 +82,7 @@ fn describe(log: Log, limits: Limits, spell: Spell, evidence: Evidence) -> Text 
     :no_cause =>
       "No open door or normal defrost in the {words.duration(limits.lead)} before it got warm"
     :unknown_time => "Unknown time: {unknown_length(log, spans)}"
+    :unreadable_end(stretch) => "Unknown time: {words.unreadable_rows(stretch)}"
     :log_starts => "The log doesn't go back far enough to show all that led up to it"
     :log_ends => "The log ends before it recovers"
     :recovered => describe_recovery(limits, spell)
@@ -102,9 +105,20 @@ fn describe_recovery(limits: Limits, spell: Spell) -> Text {
   "{back} after {words.duration(spell.recovery)} with the door shut and no defrost"
 }
 
-// Nothing says how long passed while a clock was set back.
-pub fn unknown_length(log: Log, gaps: [Span]) -> Text {
+// Nothing says how long passed while a clock was set back, or in the unreadable rows at an end.
+pub fn unknown_length(log: Log, gaps: [Span], ends: [UnreadableEnd] = []) -> Text {
+  unreadable = ends.map(words.unreadable_rows).join(" and ")
+  if gaps.is_empty() { return unreadable }
+
   seconds = gaps.sum(gap => max(gap.seconds_across(log), 0))
-  if gaps.all(gap => gap.seconds_across(log) >= 0) { return words.duration(seconds) }
-  if seconds == 0 { "the clock goes back" } else { "at least {words.duration(seconds)}" }
+  goes_back = gaps.any(gap => gap.seconds_across(log) < 0)
+  if not goes_back and ends.is_empty() { return words.duration(seconds) }
+
+  least = if goes_back and seconds == 0 {
+    "the clock goes back"
+  } else {
+    "at least {words.duration(seconds)}"
+  }
+
+  if ends.is_empty() { least } else { "{least}, with {unreadable}" }
 }

@@ -1,4 +1,5 @@
 import ../rules/analysis { analyze }
+import ../rules/ends { find_unreadable_ends }
 import ../rules/limits { Thresholds }
 import ../rules/sketch { Part, missing, rows, sketch }
 
@@ -44,6 +45,16 @@ test "a clock that goes back leaves the unknown time without a length" {
   (back, forward) = (Span { first: 1, last: 2 }, Span { first: 3, last: 4 })
   expect unknown_length(log, [back]) == "the clock goes back"
   expect unknown_length(log, [back, forward]) == "at least 30 min"
+}
+
+test "with an unreadable end, the clock is only said to go back if it does" {
+  log = Log("01:58,4,2,0\n01:00,4,2,0\nERR\n01:00,4,2,0\nERR")
+  (back, still) = (Span { first: 0, last: 1 }, Span { first: 1, last: 2 })
+  found = find_unreadable_ends(log)
+  expect unknown_length(log, [back], ends: found)
+    == "the clock goes back, with 1 unreadable row at the end"
+  expect unknown_length(log, [still], ends: found)
+    == "at least 0 s, with 1 unreadable row at the end"
 }
 
 test "a spell is named for its own cause" {

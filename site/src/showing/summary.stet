@@ -15,7 +15,7 @@ pub fn headline(stories: [Story]) -> Text {
 
 // These matter even if the fridge stayed cold, and unknown time qualifies a clean result.
 pub fn other_findings(log: Log, activity: Activity) -> List<Remark> {
-  (starts, skipped, gaps) = (activity.failed_starts, activity.skipped_defrosts, activity.gaps)
+  (starts, skipped) = (activity.failed_starts, activity.skipped_defrosts)
   [
     Remark.about(log, starts, starts.size.with_noun("failed start", "failed starts")),
     Remark.about(
@@ -24,10 +24,14 @@ pub fn other_findings(log: Log, activity: Activity) -> List<Remark> {
       "{skipped.size.with_noun("stretch", "stretches")} with a defrost overdue",
     ),
     Remark {
-      text: "Unknown time: {unknown_length(log, gaps)}",
-      rows: activity.unknown_stretches(log),
+      text: "Unknown time: {unknown_in_all(log, activity)}",
+      rows: activity.unknown_stretches,
     },
   ].filter(remark => not remark.rows.is_empty())
+}
+
+pub fn unknown_in_all(log: Log, activity: Activity) -> Text {
+  unknown_length(log, activity.gaps, ends: activity.unreadable_ends)
 }
 
 pub fn coverage(log: Log) -> Text {
@@ -46,10 +50,7 @@ pub fn tallies(log: Log, limits: Limits, activity: Activity) -> List<(Kind, Text
     (:defrost, activity.defrosts.size.with_noun("defrost", "defrosts")),
     (:failed_start, activity.failed_starts.size.with_noun("failed start", "failed starts")),
     (:door, activity.openings.size.with_noun("door opening", "door openings")),
-    (
-      :unknown,
-      activity.unknown_stretches(log).size.with_noun("unknown stretch", "unknown stretches"),
-    ),
+    (:unknown, activity.unknown_stretches.size.with_noun("unknown stretch", "unknown stretches")),
   ]
 }
 

@@ -1,6 +1,8 @@
 // The geometry of the overview, which lays the whole log out from left to right.
 import ../reading/log { Log }
 import ../reading/stamps { day, hour }
+import ../rules/activity { Activity }
+import ../rules/ends { unreadable_at }
 import ../rules/limits { Limits }
 import ../rules/spans { Span, is_known_after }
 import ./trace { Axes }
@@ -10,6 +12,9 @@ pub const width = 1000.0
 
 // A longer gap is drawn at this length, or a clock that jumps by years would squash all the rest.
 const widest_gap = 12 * hour
+
+// An unreadable end has no length to draw to scale, so it's always this wide.
+const end_width = 25.0
 
 const thinnest_block = 1.0
 const room_for_a_label = 110.0
@@ -26,7 +31,11 @@ pub fn Timeline.new(log: Log) -> Timeline {
     elapsed.push(total)
   }
 
-  Timeline { positions: elapsed.map(seconds => width * F64(seconds) / F64(max(total, 1))) }
+  left = if unreadable_at(log, :start) is none { 0.0 } else { end_width }
+  right = if unreadable_at(log, :end) is none { width } else { width - end_width }
+  Timeline {
+    positions: elapsed.map(seconds => left + (right - left) * F64(seconds) / F64(max(total, 1))),
+  }
 }
 
 pub fn Timeline.reading_at(self, x: F64) -> Size {
@@ -71,11 +80,24 @@ fn extremes(log: Log, span: Span) -> List<Size> {
 // A rectangle that stands on the bottom edge, from a span's first reading to its last.
 pub fn Timeline.block(self, span: Span, height: F64 = 100.0) -> Text {
   left = @positions[span.first]
-  right = max(@positions[span.last], left + thinnest_block)
+  rectangle(left, max(@positions[span.last], left + thinnest_block), height: height)
+}
+
+fn rectangle(left: F64, right: F64, height: F64 = 100.0) -> Text {
   "M{left.to_fixed(1)} 100V{(100.0 - height).to_fixed(0)}H{right.to_fixed(1)}V100z"
 }
 
 pub fn Timeline.blocks(self, spans: [Span]) -> Text { spans.map(span => @block(span)).join("") }
+
+pub fn Timeline.unknown_blocks(self, activity: Activity) -> Text {
+  var path = @blocks(activity.gaps)
+  for stretch in activity.unreadable_ends {
+    left = if stretch.end == :start { 0.0 } else { width - end_width }
+    path.add(rectangle(left, left + end_width))
+  }
+
+  path
+}
 
 // The readings that begin a day, leaving out any whose label would crowd the next or the edge.
 pub fn Timeline.day_starts(self, log: Log) -> List<Size> {

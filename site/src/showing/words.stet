@@ -2,6 +2,7 @@
 import time
 import ../reading/log { Log }
 import ../reading/stamps { day, hour, minute }
+import ../rules/ends { UnreadableEnd }
 import ../rules/limits { Scale }
 import ../rules/spans { LineRange }
 
@@ -52,4 +53,8 @@ pub fn moment(log: Log, at: Size) -> Text { "{day_of(log, at)}, {time_of(log, at
 pub fn rows(lines: LineRange) -> Text {
   (first, last) = (lines.first + 1, lines.last + 1)
   if first == last { "row {first}" } else { "rows {first}–{last}" }
+}
+
+pub fn unreadable_rows(stretch: UnreadableEnd) -> Text {
+  "{stretch.count.with_noun("unreadable row", "unreadable rows")} at the {stretch.end.name}"
 }

@@ -39,7 +39,8 @@ pub view Help(on.close) {
       <dt data-kind="unknown">"Unknown time"</dt>
       <dd>
         "Missing rows, unreadable rows, or a clock that goes back. It never counts as a resting "
-        "compressor or a skipped defrost."
+        "compressor or a skipped defrost. Unreadable rows at the start or the end of the log count "
+        "too, though their length isn't known."
       </dd>
     </dl>
     <footer><button on.click={on.close()}>"Close"</button></footer>

@@ -62,7 +62,7 @@ view Backdrop() {
       spans = session.stories.filter(story => story.tone == tone).map(story => story.span)
       <path class="spells" data-tone={tone.name} d={@strip.blocks(spans)}/>
     }
-    <path class="gaps" d={@strip.blocks(session.activity.gaps)}/>
+    <path class="gaps" d={@strip.unknown_blocks(session.activity)}/>
     if cursor.in_view is some(span) { <path class="in-view" d={@strip.block(span)}/> }
   </Drawing>
 }

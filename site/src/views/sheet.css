@@ -60,6 +60,7 @@
 .axis small { font: inherit; color: var(--alarm) }
 
 .gap, .line.unreadable { background: var(--hatching) }
+.line.unreadable.pointed { background-color: var(--marker) }
 .unreadable:not([data-tone]) { --ink: var(--unknown) }
 .gap { margin: 0; padding-block: 6px; border-block: 1px dashed var(--unknown); text-align: center; font: 600 11px/18px var(--font-sans) }
 .gap span { padding: 2px 10px; border-radius: 9px; background: var(--paper) }

@@ -4,7 +4,8 @@ import ../reading/lines { Line }
 import ../rules/activity { Kind }
 import ../session
 import ../showing/margin {
-  Bracket, annotate, bracket_on, gap_notice, place_among, reading_on, room_for,
+  Bracket, annotate, bracket_on, end_notice, gap_notice, is_row_of, place_among, reading_on,
+  room_for,
 }
 import ../showing/trace
 import ../showing/words
@@ -52,16 +53,20 @@ view Row(index: Int, line: Line) {
   live bracket = bracket_on(session.log, session.activity, index)
   live spell = place_among(session.log, session.spell_spans, index)
   live story = @spell.map(((at, _)) => session.stories[at])
+  live notice = match @reading {
+    some(at) => gap_notice(session.log, session.activity, at)
+    none => end_notice(session.activity, index)
+  }
 
   <div>
-    if @reading is some(at) and gap_notice(session.log, session.activity, at) is some(notice) {
+    if @notice is some(notice) {
       <p class="gap"><span>{notice}</span></p>
     }
     <div
       class="line"
       data-row={index + 1}
       data-tone={@story?.tone.name}
-      class.pointed={@reading is not none and cursor.pointed is some(range) and range.has(index)}
+      class.pointed={cursor.pointed is some(finding) and is_row_of(session.log, finding, index)}
       class.note={line.content is :note}
       class.unreadable={line.content is :unreadable(_)}
     >

@@ -3,8 +3,8 @@ import icons { Icon }
 import ../cursor
 import ../session
 import ../showing/cautions { cautions }
-import ../showing/story { Remark, Story, unknown_length }
-import ../showing/summary { headline, other_findings }
+import ../showing/story { Remark, Story }
+import ../showing/summary { headline, other_findings, unknown_in_all }
 import ../showing/words
 
 const links_at_first = 8
@@ -25,9 +25,9 @@ pub view Verdict() {
         if cursor.position is some(at) { <span class="position">"{at + 1} of {@count}"</span> }
         <small class="muted end wide-only">"or press " <kbd>"P"</kbd> " " <kbd>"N"</kbd></small>
       </div>
-    } else if not session.activity.gaps.is_empty() {
+    } else if not session.activity.unknown_stretches.is_empty() {
       <small class="proviso muted">
-        "Unknown time ({unknown_length(session.log, session.activity.gaps)}) couldn't be checked."
+        "Unknown time ({unknown_in_all(session.log, session.activity)}) couldn't be checked."
       </small>
     }
     for caution in cautions(session.log, session.limits, session.activity) {
