@@ -19,6 +19,7 @@ pub table Dial         | start: Amount | least: Amount | most: Amount | step: Am
   margin               | 0.3           | 0.0           | 5.0          | 0.1
   lead                 | 20.0          | 1.0           | 120.0        | 1.0
   recovery             | 45.0          | 1.0           | 240.0        | 1.0
+  longest_opening      | 60.0          | 5.0           | 240.0        | 1.0
   running              | 50.0          | 5.0           | 1000.0       | 1.0
   long_run             | 3.0           | 0.5           | 24.0         | 0.1
   spike                | 300.0         | 20.0          | 4000.0       | 1.0
@@ -62,6 +63,7 @@ pub data Limits {
   recovered: Int,
   lead: Int,
   recovery: Int,
+  longest_opening: Int,
   running: Int,
   long_run: Int,
   spike: Int,
@@ -82,6 +84,7 @@ pub fn Thresholds.limits(self, log: Log, scale: Scale) -> Limits {
     recovered: warm - @times(:margin, 10),
     lead: @times(:lead, minute),
     recovery: @times(:recovery, minute),
+    longest_opening: @times(:longest_opening, minute),
     running: @times(:running, 1),
     long_run: @times(:long_run, hour),
     spike: @times(:spike, 1),

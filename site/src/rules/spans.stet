@@ -84,9 +84,21 @@ pub fn seconds_after(log: Log, at: Size, longest_step: Int) -> Int {
 }
 
 pub fn Span.known_seconds(self, log: Log, longest_step: Int) -> Int {
+  claim result == known_time(log, @first, @last + 1, longest_step)
+
   var seconds = 0
   for at in @first..@last + 1 { seconds += seconds_after(log, at, longest_step) }
   seconds
+}
+
+// The time by the clock from one reading to another, leaving out each step that's unknown.
+pub spec fn known_time(log: Log, from: Int, to: Int, longest_step: Int) -> Int {
+  decreases max(to, 0)
+
+  if not (0 <= from < to) { return 0 }
+  is_known = to < log.readings.size and is_known_after(log, to - 1, longest_step)
+  step = if is_known { log.readings[to].clock - log.readings[to - 1].clock } else { 0 }
+  known_time(log, from, to - 1, longest_step) + step
 }
 
 // Each gap is given as the readings on either side of it.

@@ -1,5 +1,6 @@
 // Finds the warm spells, and decides which of them are accounted for.
 import ../reading/log { Log }
+import ./doors { is_briefly_open }
 import ./limits { Limits }
 import ./spans {
   Span, covers, is_fully_logged, is_known_after, seconds_after, span_at, unbroken_is_fully_logged,
@@ -81,18 +82,18 @@ fn judge(log: Log, limits: Limits, defrosts: [Span], span: Span) -> Spell {
   require span.last < log.readings.size
   claim result.span == span
 
-  // A spell only fades if it follows an open door or a defrost, and recovers promptly.
+  // A spell only fades if it follows a brief opening or a defrost, and recovers promptly.
   spec fades = result.verdict is :accounted(_)
   claim if fades {
     any at in 0..=span.first {
-      (log.readings[at].is_door_open or covers(defrosts, at))
+      (is_briefly_open(log, limits, at) or covers(defrosts, at))
         and (at == span.first
           or log.readings[span.first].clock - log.readings[at].clock <= limits.lead)
     }
   }
 
   claim if fades {
-    unexcused_seconds(log, defrosts, span.first, span.last + 1) <= limits.recovery
+    unexcused_seconds(log, limits, defrosts, span.first, span.last + 1) <= limits.recovery
   }
 
   // A fault can't hide in a faded spell's unknown time, since it has none, even at either end.
@@ -151,12 +152,12 @@ fn recovery_seconds(log: Log, limits: Limits, defrosts: [Span], span: Span) -> I
   }
 
   claim if is_known {
-    result >= unexcused_seconds(log, defrosts, span.first, span.last + 1)
+    result >= unexcused_seconds(log, limits, defrosts, span.first, span.last + 1)
   }
 
   var seconds = 0
   for at in span.first..=span.last {
-    invariant not is_known or seconds >= unexcused_seconds(log, defrosts, span.first, at)
+    invariant not is_known or seconds >= unexcused_seconds(log, limits, defrosts, span.first, at)
 
     if log.readings[at].is_door_open or span_at(defrosts, at) is not none { continue }
     seconds += seconds_after(log, at, limits.longest_step)
@@ -165,14 +166,20 @@ fn recovery_seconds(log: Log, limits: Limits, defrosts: [Span], span: Span) -> I
   seconds
 }
 
-// The time by the clock, from one reading to another, with the door shut and no defrost.
-spec fn unexcused_seconds(log: Log, defrosts: [Span], from: Int, to: Int) -> Int {
+// The time by the clock, from one reading to another, with the door left open, or else shut with no
+// defrost.
+spec fn unexcused_seconds(log: Log, limits: Limits, defrosts: [Span], from: Int, to: Int) -> Int {
   decreases max(to, 0)
 
   if not (0 <= from < to < log.readings.size) { return 0 }
-  is_excused = log.readings[to - 1].is_door_open or covers(defrosts, to - 1)
+  is_excused = if log.readings[to - 1].is_door_open {
+    is_briefly_open(log, limits, to - 1)
+  } else {
+    covers(defrosts, to - 1)
+  }
+
   step = if is_excused { 0 } else { log.readings[to].clock - log.readings[to - 1].clock }
-  unexcused_seconds(log, defrosts, from, to - 1) + step
+  unexcused_seconds(log, limits, defrosts, from, to - 1) + step
 }
 
 spec fn is_logged_around(log: Log, span: Span, longest_step: Int) -> Bool {

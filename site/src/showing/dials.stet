@@ -6,6 +6,7 @@ pub table dial_label(dial: Dial) -> Str {
   :margin                           => "Recovered when below that by"
   :lead                             => "Follows a door or defrost within"
   :recovery                         => "Recovers promptly within"
+  :longest_opening                  => "Door is left open after"
   :running                          => "Running from"
   :long_run                         => "A run is long after"
   :spike                            => "A failed start spikes to"
@@ -21,7 +22,8 @@ pub table dial_label(dial: Dial) -> Str {
 pub fn dial_unit(dial: Dial, scale: Scale) -> Str {
   match dial {
     :warm_celsius | :warm_fahrenheit | :margin => scale.symbol
-    :lead | :recovery | :longest_failed_start | :shortest_defrost | :longest_defrost => "min"
+    :lead | :recovery | :longest_opening => "min"
+    :longest_failed_start | :shortest_defrost | :longest_defrost => "min"
     :running | :spike | :heater_low | :heater_high => "W"
     :long_run | :defrost_interval => "h"
     :step_ratio => "steps"
@@ -30,7 +32,7 @@ pub fn dial_unit(dial: Dial, scale: Scale) -> Str {
 
 pub fn dial_groups(scale: Scale) -> List<(Text, List<Dial>)> {
   [
-    ("Warm spells", [Dial.warm(scale), :margin, :lead, :recovery]),
+    ("Warm spells", [Dial.warm(scale), :margin, :lead, :recovery, :longest_opening]),
     ("Compressor", [:running, :long_run, :spike, :longest_failed_start]),
     (
       "Defrost",

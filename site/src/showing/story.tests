@@ -1,7 +1,7 @@
 import ../rules/analysis { analyze }
 import ../rules/ends { find_unreadable_ends }
 import ../rules/limits { Thresholds }
-import ../rules/sketch { Part, missing, rows, sketch }
+import ../rules/sketch { Part, garbled, missing, rows, sketch }
 
 fn told(parts: [Part]) -> List<Text> {
   log = Log(sketch(parts))
@@ -63,4 +63,77 @@ test "a spell is named for its own cause" {
   expect told([rows(30), door, brief, rows(1)])[0] == "After an open door"
   expect told([rows(30), defrost, brief, rows(1)])[0] == "After a defrost"
   expect told([rows(30), defrost, long, rows(1)])[0] == "Slow to recover from a defrost"
+}
+
+table Lasting | minutes: Int {
+  brief       | 5
+  middling    | 20
+  long        | 41
+  hour        | 60
+}
+
+type Step = shut(Lasting, Bool) | open(Lasting, Bool) | bad_row | silence
+
+fn part_for(step: Step) -> Part {
+  match step {
+    :shut(lasting, is_warm) => rows(lasting.minutes, 110, if is_warm { "8.0" } else { "4.0" })
+    :open(lasting, is_warm) =>
+      rows(lasting.minutes, 110, if is_warm { "8.0" } else { "4.0" }, "open")
+    :bad_row => garbled(1)
+    :silence => missing(14)
+  }
+}
+
+// A sketch's rows are a minute apart, unless there's unknown time between them.
+fn is_known_minute(log: Log, at: Int) -> Bool {
+  0 <= at < log.readings.size - 1 and log.readings[at + 1].clock - log.readings[at].clock == 60
+}
+
+fn reads_open_over_an_hour(log: Log, at: Int) -> Bool {
+  if not log.readings[at].is_door_open { return false }
+
+  var row = at, minutes = 0
+  while row > 0 and log.readings[row - 1].is_door_open { row -= 1 }
+  while row < log.readings.size and log.readings[row].is_door_open {
+    if is_known_minute(log, row) { minutes += 1 }
+    row += 1
+  }
+
+  minutes > 60
+}
+
+test "however the door is used, a spell fades or blames it just when it should" (steps: [Step; 7]) {
+  log = Log(sketch(steps.map(part_for) + [rows(5)]))
+  limits = Thresholds().limits(log, :celsius)
+  for account in analyze(log, limits).accounts {
+    story = tell(log, limits, account)
+    (first, last) = (story.span.first, story.span.last)
+
+    var follows_brief = false, follows_long = false
+    for at in 0..=first {
+      reading = log.readings[at]
+      if not reading.is_door_open or log.readings[first].clock - reading.clock > 20 * 60 {
+        continue
+      }
+
+      if reads_open_over_an_hour(log, at) {
+        follows_long = true
+        continue
+      }
+
+      if log.readings[first].clock - reading.clock == 60 * (first - at) { follows_brief = true }
+    }
+
+    warm = List.filled_by(last - first + 1, offset => first + offset)
+    shut = warm.count(at => not log.readings[at].is_door_open)
+    left_open = warm.count(at => reads_open_over_an_hour(log, at))
+    is_known = is_known_minute(log, Int(first) - 1) and warm.all(at => is_known_minute(log, at))
+    fades = follows_brief and is_known and shut + left_open <= 45
+
+    expect (story.tone == :faded) == fades
+    expect (story.title == "Door left open") == (follows_long and not fades)
+    expect story.remarks.any(remark => remark.text.contains("too long"))
+      == (follows_long or left_open > 0)
+    expect left_open == 0 or story.remarks.all(remark => not remark.text.contains("shut"))
+  }
 }
