@@ -35,6 +35,7 @@ These are the starting thresholds, and each can be moved.
 |-|-|
 | Warm spell | From the first row above 6.0 °C (43 °F) until it's 0.3 degrees below that |
 | Accounted for | It began within 20 min of an open door or a defrost, spent at most 45 min warm without either, and touches no unknown time |
+| Door left open | An opening of over 60 min of known time. It's no cause, and the warm time during it counts toward those 45 min, even in a defrost. It gives its name to a highlighted spell that began during it or within 20 min after |
 | Run | 50 W or more for over 3 min. One of over 3 h is evidence |
 | Failed start | A shorter draw, or a single row, that reaches 300 W between two resting rows |
 | Defrost | 250 to 600 W for at least 10 min. One of over an hour excuses nothing |
@@ -45,6 +46,8 @@ Some things follow that may surprise you.
 
 - One bad cell makes its whole row unreadable. One such row keeps a spell highlighted, restarts the
   count toward a skipped defrost, and splits a run in two.
+- In judging whether a door was left open, an opening lasts until a row shows the door shut. Unknown
+  time adds nothing to it, but doesn't start it afresh, though Events lists the part on each side.
 - Unreadable lines before the first readable row are one unknown stretch, and those after the last
   are another. Their length isn't guessed: the page counts their rows, a total that includes them
   says "at least", and the overview marks that end, though not to scale. A heading, and whatever is
@@ -75,9 +78,10 @@ with a readable row. Where each stretch begins and ends, and that the page and t
 all, is only tested.
 
 **No warm spell fades without a reason.** It's proved that every warm reading is in a spell, and that
-a spell is only judged accounted for if it follows an open door or one of the defrosts that were
-found, recovers in time, and is fully logged from the row before it to the row after. That such a
-spell does fade is only tested.
+a spell is only judged accounted for if it follows an opening that keeps within the threshold or one
+of the defrosts that were found, recovers in time counting any time with the door left open, and is
+fully logged from the row before it to the row after. That such a spell does fade is only tested, as is
+the title of one that doesn't.
 
 So the proofs mostly say that what's found is really there. That every run, defrost and failed start
 is found is only tested, as are the reading of cells, the lengths, the drawings and the controls. The

@@ -4,7 +4,7 @@ import ../reading/stamps { minute }
 import ./activity { Activity, find_activity }
 import ./ends { End, UnreadableEnd }
 import ./limits { Limits }
-import ./spans { LineRange, Span }
+import ./spans { LineRange, Span, span_at, touching }
 import ./spells { Spell, find_spells }
 
 // Controllers wait a few minutes before they restart, so a shorter rest while warm is no sign.
@@ -15,6 +15,7 @@ pub type Sign =
   | rested
   | long_run
   | skipped_defrost
+  | door_left_open
   | door_open
   | defrost
   | no_cause
@@ -104,7 +105,10 @@ fn add_faults(
 
 fn add_circumstances(edit evidence: List<Evidence>, log: Log, activity: Activity, spell: Spell) {
   whole = Span { first: spell.lead_up.first, last: spell.span.last }
-  add(edit evidence, :door_open, touching(activity.openings, whole))
+  for opening in spell.overlong_openings { add(edit evidence, :door_left_open, [opening]) }
+  brief = touching(activity.openings, whole)
+    .filter(opening => span_at(spell.overlong_openings, opening.first) is none)
+  add(edit evidence, :door_open, brief)
   add(edit evidence, :defrost, touching(activity.defrosts, whole))
   if spell.verdict == :no_cause { add(edit evidence, :no_cause, [spell.lead_up]) }
 
@@ -127,10 +131,4 @@ fn sign_at(activity: Activity, end: End) -> Sign {
     none if end == :start => :log_starts
     none => :log_ends
   }
-}
-
-pub fn touching(spans: [Span], other: Span) -> List<Span> {
-  from = spans.partition_point(span => span.last < other.first)
-  to = spans.partition_point(span => span.first <= other.last)
-  spans[from..to]
 }

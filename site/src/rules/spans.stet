@@ -173,3 +173,9 @@ pub fn span_at(spans: [Span], at: Int) -> Span? {
   span = try spans.get(spans.partition_point(earlier => earlier.last < at))
   if span.has(at) { span } else { none }
 }
+
+pub fn touching(spans: [Span], other: Span) -> List<Span> {
+  from = spans.partition_point(span => span.last < other.first)
+  to = spans.partition_point(span => span.first <= other.last)
+  spans[from..to]
+}

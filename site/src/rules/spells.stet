@@ -1,21 +1,24 @@
 // Finds the warm spells, and decides which of them are accounted for.
 import ../reading/log { Log }
-import ./doors { is_briefly_open }
+import ./doors { Openings, are_brief, is_briefly_open, classify_openings }
 import ./limits { Limits }
 import ./spans {
-  Span, covers, is_fully_logged, is_known_after, seconds_after, span_at, unbroken_is_fully_logged,
+  Span, covers, is_fully_logged, is_known_after, seconds_after, span_at, touching,
+  unbroken_is_fully_logged,
 }
 
 pub type Cause = door | defrost
 
 // A spell is uncertain if unknown time, or an end of the log, hides what would decide it.
-pub type Verdict = accounted(Cause) | slow(Cause) | no_cause | uncertain
+pub type Verdict = accounted(Cause) | door_left_open | slow(Cause) | no_cause | uncertain
 
 pub data Spell {
   span: Span,
   // The readings in which a cause was looked for. They end with the spell's first.
   lead_up: Span,
-  // The known seconds that it stayed warm with the door shut and no defrost under way.
+  // The times that the door was left open during the spell, or shortly before it.
+  overlong_openings: List<Span>,
+  // The known seconds that it stayed warm with the door left open, or else shut with no defrost.
   recovery: Int,
   verdict: Verdict,
 }
@@ -31,7 +34,8 @@ pub fn find_spells(log: Log, limits: Limits, defrosts: [Span]) -> List<Spell> {
   // A heater that's stuck on is a fault, and excuses nothing.
   normal =
     defrosts.filter(span => span.known_seconds(log, limits.longest_step) <= limits.longest_defrost)
-  warm_spans(log, limits).map(span => judge(log, limits, normal, span))
+  openings = classify_openings(log, limits)
+  warm_spans(log, limits).map(span => judge(log, limits, openings, normal, span))
 }
 
 // A spell begins above the warm limit, and lasts until the fridge is seen to have recovered.
@@ -78,8 +82,9 @@ fn spell_from(log: Log, limits: Limits, first: Size) -> Span {
   Span { first, last }
 }
 
-fn judge(log: Log, limits: Limits, defrosts: [Span], span: Span) -> Spell {
+fn judge(log: Log, limits: Limits, openings: Openings, defrosts: [Span], span: Span) -> Spell {
   require span.last < log.readings.size
+  proved require are_brief(log, limits, openings.brief)
   claim result.span == span
 
   // A spell only fades if it follows a brief opening or a defrost, and recovers promptly.
@@ -100,15 +105,19 @@ fn judge(log: Log, limits: Limits, defrosts: [Span], span: Span) -> Spell {
   claim if fades { is_logged_around(log, span, limits.longest_step) }
 
   lead_up = lead_up_to(log, limits, span.first)
-  recovery = recovery_seconds(log, limits, defrosts, span)
-  verdict: Verdict = match find_cause(log, defrosts, lead_up) {
-    some(cause) if recovery > limits.recovery => :slow(cause)
-    some(cause) if is_seen_whole(log, limits, span) => :accounted(cause)
+  nearby = Span { first: earliest_within_lead(log, limits, span.first), last: span.last }
+  overlong_openings = touching(openings.overlong, nearby)
+  recovery = recovery_seconds(log, limits, openings.brief, defrosts, span)
+  is_prompt = recovery <= limits.recovery
+  verdict: Verdict = match find_cause(openings.brief, defrosts, lead_up) {
+    some(cause) if is_prompt and is_seen_whole(log, limits, span) => :accounted(cause)
+    _ if overlong_openings.any(opening => opening.first <= span.first) => :door_left_open
+    some(cause) if not is_prompt => :slow(cause)
     none if is_known_after(log, Int(lead_up.first) - 1, limits.longest_step) => :no_cause
     else => :uncertain
   }
 
-  Spell { span, lead_up, recovery, verdict }
+  Spell { span, lead_up, overlong_openings, recovery, verdict }
 }
 
 // Goes back as far as a cause may be from its spell, but not through unknown time.
@@ -127,26 +136,43 @@ fn lead_up_to(log: Log, limits: Limits, last: Size) -> Span {
   Span { first, last }
 }
 
-fn find_cause(log: Log, defrosts: [Span], lead_up: Span) -> Cause? {
-  require lead_up.last < log.readings.size
-  claim result is none or any at in lead_up.first..=lead_up.last {
-    log.readings[at].is_door_open or covers(defrosts, at)
+// Goes back just as far, but through any unknown time that the clock can measure. A door that was
+// left open is worth naming even if a bad row comes after it.
+fn earliest_within_lead(log: Log, limits: Limits, last: Size) -> Size {
+  earliest = log.readings[last].clock - limits.lead
+  var first = last
+  while first > 0 and earliest <= log.readings[first - 1].clock <= log.readings[first].clock {
+    first -= 1
   }
+
+  first
+}
+
+fn find_cause(openings: [Span], defrosts: [Span], lead_up: Span) -> Cause? {
+  claim result is none
+    or any at in lead_up.first..=lead_up.last { covers(openings, at) or covers(defrosts, at) }
 
   for at in lead_up.first..=lead_up.last {
     if span_at(defrosts, at) is not none { return :defrost }
   }
 
   for at in lead_up.first..=lead_up.last {
-    if log.readings[at].is_door_open { return :door }
+    if span_at(openings, at) is not none { return :door }
   }
 
   none
 }
 
 // All of the unexcused time counts, so a door that opens late in a long spell can't hide it.
-fn recovery_seconds(log: Log, limits: Limits, defrosts: [Span], span: Span) -> Int {
+fn recovery_seconds(
+  log: Log,
+  limits: Limits,
+  openings: [Span],
+  defrosts: [Span],
+  span: Span,
+) -> Int {
   require span.last < log.readings.size
+  proved require are_brief(log, limits, openings)
   spec is_known = every at in span.first..=span.last {
     is_known_after(log, at, limits.longest_step)
   }
@@ -159,7 +185,9 @@ fn recovery_seconds(log: Log, limits: Limits, defrosts: [Span], span: Span) -> I
   for at in span.first..=span.last {
     invariant not is_known or seconds >= unexcused_seconds(log, limits, defrosts, span.first, at)
 
-    if log.readings[at].is_door_open or span_at(defrosts, at) is not none { continue }
+    // Not even a defrost excuses the time that the door is left open.
+    excuses = if log.readings[at].is_door_open { openings } else { defrosts }
+    if span_at(excuses, at) is not none { continue }
     seconds += seconds_after(log, at, limits.longest_step)
   }
 

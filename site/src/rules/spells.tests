@@ -37,8 +37,29 @@ test "a door that opens once it's already warm explains nothing" {
 }
 
 test "time with the door open doesn't count against recovery, and doesn't restart it" {
-  spells = spells_of([rows(30), open(90, "8.0"), warm(30), open(5, "8.0"), warm(30), rows(1)])
+  spells = spells_of([rows(30), open(60, "8.0"), warm(30), open(5, "8.0"), warm(30), rows(1)])
   expect spells.map(spell => (spell.verdict, spell.recovery)) == [(:slow(:door), 3600)]
+}
+
+test "a door is left open after 60 minutes, and is named for 20 more, even past a bad row" {
+  expect verdicts([rows(30), open(60), warm(5), rows(1)]) == [:accounted(:door)]
+  expect verdicts([rows(30), open(61), rows(19), warm(5), rows(1)]) == [:door_left_open]
+  expect verdicts([rows(30), open(61), rows(20), warm(5), rows(1)]) == [:no_cause]
+  expect verdicts([open(61), rows(5), garbled(1), warm(5)]) == [:door_left_open]
+}
+
+test "unknown time neither starts an opening afresh nor adds to it" {
+  expect verdicts([open(480), garbled(1), open(30), warm(5), rows(1)]) == [:door_left_open]
+  expect verdicts([open(31), missing(300), open(30), warm(5), rows(1)]) == [:accounted(:door)]
+}
+
+test "beside a door left open, another cause needs a prompt recovery that counts that time" {
+  expect verdicts([open(61), rows(2), open(2), warm(45), rows(1)]) == [:accounted(:door)]
+  expect verdicts([open(61), rows(2), open(2), warm(46), rows(1)]) == [:door_left_open]
+
+  defrost = rows(20, 400, "8.0", "open")
+  expect verdicts([open(61), defrost, warm(25), rows(1)]) == [:accounted(:defrost)]
+  expect verdicts([open(61), defrost, warm(26), rows(1)]) == [:door_left_open]
 }
 
 test "a defrost accounts for a spell, unless its heater sticks on" {

@@ -20,7 +20,7 @@ pub fn cautions(log: Log, limits: Limits, activity: Activity) -> List<Text> {
 
   if log.readings.count(reading => reading.is_door_open) > half {
     found.push(
-      "The door reads open in most rows, which excuses too much. If its switch is reversed, say so under Thresholds."
+      "The door reads open in most rows. If its switch is reversed, say so under Thresholds."
     )
   }
 

@@ -49,6 +49,7 @@ table tone_of(verdict: Verdict) -> Tone {
 table title_of(verdict: Verdict) -> Str {
   :accounted(:door)    => "After an open door"
   :accounted(:defrost) => "After a defrost"
+  :door_left_open      => "Door left open"
   :slow(:door)         => "Slow to recover from an open door"
   :slow(:defrost)      => "Slow to recover from a defrost"
   :no_cause            => "No door or defrost explains it"
@@ -58,9 +59,12 @@ table title_of(verdict: Verdict) -> Str {
 fn extent_of(log: Log, limits: Limits, span: Span) -> Text {
   peak =
     span.readings(log).map(reading => reading.temperature).max() else panic("a span is never empty")
+  "{length_of(log, limits, span)}, up to {words.degrees(peak, limits.scale)}"
+}
+
+fn length_of(log: Log, limits: Limits, span: Span) -> Text {
   length = words.duration(span.known_seconds(log, limits.longest_step))
-  hedge = if is_seen_whole(log, limits, span) { "" } else { "at least " }
-  "{hedge}{length}, up to {words.degrees(peak, limits.scale)}"
+  if is_seen_whole(log, limits, span) { length } else { "at least {length}" }
 }
 
 fn describe(log: Log, limits: Limits, spell: Spell, evidence: Evidence) -> Text {
@@ -77,6 +81,7 @@ fn describe(log: Log, limits: Limits, spell: Spell, evidence: Evidence) -> Text 
     :rested => "While it was warm, the compressor rested {how_long}"
     :long_run => "The compressor ran without a break {how_long}"
     :skipped_defrost => "Fully logged, it went without a defrost {how_long}"
+    :door_left_open => "The door was open for {length_of(log, limits, spans[0])}, which is too long to excuse anything"
     :door_open => "The door was open {how_long}"
     :defrost => "The defrost heater was on {how_long}"
     :no_cause =>
@@ -101,8 +106,14 @@ fn describe_spikes(log: Log, spikes: [Span], quiet_after: Int) -> Text {
 
 fn describe_recovery(limits: Limits, spell: Spell) -> Text {
   back = "Back to {words.degrees(limits.recovered, limits.scale)} or below"
-  if spell.verdict is :no_cause | :uncertain { return back }
-  "{back} after {words.duration(spell.recovery)} with the door shut and no defrost"
+  if spell.verdict is :door_left_open | :no_cause | :uncertain { return back }
+
+  after = "{back} after {words.duration(spell.recovery)}"
+  if spell.overlong_openings.any(opening => opening.overlaps(spell.span)) {
+    "{after}, counting the time that the door was left open"
+  } else {
+    "{after} with the door shut and no defrost"
+  }
 }
 
 // Nothing says how long passed while a clock was set back, or in the unreadable rows at an end.

@@ -21,6 +21,25 @@ test "a slow recovery gives the time that counted against it" {
   ]
 }
 
+test "a door that's left open once it's warm slows the recovery, and isn't said to be shut" {
+  (warm, left_open) = (rows(5, 110, "8.0"), rows(70, 110, "8.0", "open"))
+  expect told([rows(30), rows(2, door: "open"), warm, left_open, warm, rows(1)]) == [
+    "Slow to recover from an open door",
+    "1 h 20 min, up to 8.0 °C",
+    "The door was open for 1 h 10 min, which is too long to excuse anything",
+    "The door was open for 2 min",
+    "Back to 5.7 °C or below after 1 h 20 min, counting the time that the door was left open",
+  ]
+}
+
+test "a door left open through unknown time is given just its known length" {
+  open = rows(40, 110, "8.0", "open")
+  expect told([rows(30), open, missing(119), open, rows(1)])[2..4] == [
+    "The door was open for at least 1 h 19 min, which is too long to excuse anything",
+    "Unknown time: 2 h",
+  ]
+}
+
 test "unknown time is named, and is left out of every other length" {
   warm = rows(21, degrees: "8.0")
   expect told([rows(30), rows(12, watts: 400), warm, missing(119), warm]) == [

@@ -19,6 +19,12 @@ pub view Help(on.close) {
         "It began within {duration(limits.lead)} of an open door or a defrost, spent at most "
         "{duration(limits.recovery)} warm without either, and touches no unknown time."
       </dd>
+      <dt data-tone="unexplained">"Door left open"</dt>
+      <dd>
+        "An opening of over {duration(limits.longest_opening)} of known time excuses nothing, and "
+        "the warm time during it counts against a prompt recovery. It lasts until a row shows the "
+        "door shut."
+      </dd>
       <dt data-kind="run">"Run"</dt>
       <dd>
         "{limits.running} W or more, for longer than {duration(limits.longest_failed_start)}."
