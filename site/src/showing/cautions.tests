@@ -21,3 +21,44 @@ test "heater thresholds that cross are pointed out" {
   thresholds.set(:heater_low, 700.0)
   expect said_of("10:00,4,110,0\n10:05,4,110,0", thresholds).starts_with("No power fits")
 }
+
+table Column | title: Str     | fits: Str {
+  freezer    | "Freezer Temp" | "temperature"
+  shelf      | "shelf °C"     | "temperature"
+  factor     | "power factor" | "power"
+  watts      | "Watts"        | "power"
+  door       | "door"         | "door"
+  lower_door | "Lower door"   | "door"
+  room       | "Room temp"    | ""
+  ambient    | "ambient °C"   | ""
+  humidity   | "humidity"     | ""
+}
+
+test "of the columns that fit a measurement, the first is read and any others are named" (
+  before: List<Column>,
+  after: List<Column>,
+) {
+  columns = before + [Column.door, :watts, :shelf] + after
+
+  // Only the first column for each measurement holds a 1.
+  var heading = "time", row = "10:00"
+  for at, column in columns {
+    is_first = column.fits != "" and columns[..at].all(earlier => earlier.fits != column.fits)
+    heading.add(", {column.title}")
+    row.add(if is_first { ",1" } else { ",0" })
+  }
+
+  text = "{heading}\n{row}"
+  reading = Log(text).readings[0]
+  expect reading.temperature == 10 and reading.watts == 1 and reading.is_door_open
+
+  said = said_of(text, Thresholds())
+  for measurement in ["temperature", "power", "door"] {
+    names = columns.filter(column => column.fits == measurement).map(column => "“{column.title}”")
+    expect said.contains("fits the {measurement}") == (names.size > 1)
+
+    passed_over =
+      "{names[1..].join(" and ")} {if names.size == 2 { "was" } else { "were" }} passed over."
+    expect names.size == 1 or said.contains("{measurement}: {names[0]} was read, and {passed_over}")
+  }
+}
