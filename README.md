@@ -27,6 +27,13 @@ Commas, semicolons, tabs, bars or spaces may separate them. If a heading names a
 in any order, among other columns. Dates may be ISO, day first, month first, Unix times or left out.
 Blank lines, and those that begin with `# `, are passed over.
 
+**Only one column is read for each measurement: the first that fits.** A name fits the temperature if
+it has `temp` or `°` in it, the power if it has `power`, `watt`, `draw`, `(W)` or `(kW)`, and the door
+if it has `door`. One with `room` or `ambient` never fits. If several fit, a warning by the headline
+and in the report names the one that was read and those passed over. To have another read, rename
+those before it to something that doesn't fit, as in `time,skip,fridge temp,power,door`, and paste the
+log again.
+
 ## How it decides
 
 These are the starting thresholds, and each can be moved.
@@ -84,8 +91,8 @@ fully logged from the row before it to the row after. That such a spell does fad
 the title of one that doesn't.
 
 So the proofs mostly say that what's found is really there. That every run, defrost and failed start
-is found is only tested, as are the reading of cells, the lengths, the drawings and the controls. The
-proofs are about calls that return, and don't rule out a panic.
+is found is only tested, as are the choice of columns, the reading of cells, the warnings, the lengths,
+the drawings and the controls. The proofs are about calls that return, and don't rule out a panic.
 
 ## The code
 

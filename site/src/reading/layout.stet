@@ -17,6 +17,8 @@ pub table Problem | label: Str {
   out_of_order    | "time is out of order"
 }
 
+pub type Measurement = temperature | power | door
+
 type Separator = tab | semicolon | comma | bar | spaces
 
 // The time may be spread over two columns, with the date in the first.
@@ -95,11 +97,18 @@ pub fn Layout.is_in_heading(self, line: Size) -> Bool {
 
 // The heading of the temperature's column, in lower case.
 pub fn Layout.temperature_name(self) -> Text? {
-  @heading.map(heading => heading.names[heading.columns.temperature])
+  @heading.map(heading => heading.names[heading.columns.temperature].lower_ascii())
+}
+
+// The headings of the columns that fit a measurement, as they're written. The first is the one
+// read.
+pub fn Layout.names_for(self, measurement: Measurement) -> List<Text> {
+  heading = @heading else return []
+  columns_for(heading.names, measurement).map(at => Text(heading.names[at].trim()))
 }
 
 fn Layout.is_in_kilowatts(self) -> Bool {
-  @heading is some(heading) and heading.names[heading.columns.power].contains("kw")
+  @heading is some(heading) and mentions(heading.names[heading.columns.power], ["kw"])
 }
 
 fn unnamed_columns(count: Size) -> Columns? {
@@ -112,7 +121,7 @@ fn unnamed_columns(count: Size) -> Columns? {
 
 fn find_heading(lines: [Str], separator: Separator) -> Heading? {
   for line in 0..min(lines.size, lines_to_try) {
-    names = split(lines[line].lower_ascii().trim_prefix("# "), separator) else continue
+    names = split(lines[line].trim_prefix("# "), separator) else continue
     if named_columns(names) is some(columns) { return Heading { line, names, columns } }
   }
 
@@ -120,24 +129,39 @@ fn find_heading(lines: [Str], separator: Separator) -> Heading? {
 }
 
 fn named_columns(names: [Text]) -> Columns? {
-  date = find_column(names, ["date"])
-  clock = find_column(names, ["time"])
+  date = find_columns(names, ["date"]).first()
+  clock = find_columns(names, ["time"]).first()
   time = if date == clock { List.filled(1, try date) } else { [date, clock].filter_map(at => at) }
 
-  temperature = try find_column(names, ["temp", "°"])
-  power = try find_column(names, ["power", "watt", "draw", "(w)", "(kw)"])
-  door = try find_column(names, ["door"])
+  temperature = try columns_for(names, :temperature).first()
+  power = try columns_for(names, :power).first()
+  door = try columns_for(names, :door).first()
 
   // A title may have all the same words, but not a column for each.
   if Set.of(time + [temperature, power, door]).size < time.size + 3 { return none }
   Columns { count: names.size, time, temperature, power, door }
 }
 
-fn find_column(names: [Text], clues: [Str]) -> Size? {
-  names.find_where(name => mentions(name, clues) and not mentions(name, ["ambient", "room"]))
+fn columns_for(names: [Text], measurement: Measurement) -> List<Size> {
+  match measurement {
+    :temperature => find_columns(names, ["temp", "°"])
+    :power => find_columns(names, ["power", "watt", "draw", "(w)", "(kw)"])
+    :door => find_columns(names, ["door"])
+  }
 }
 
-fn mentions(name: Str, clues: [Str]) -> Bool { clues.any(clue => name.contains(clue)) }
+fn find_columns(names: [Text], clues: [Str]) -> List<Size> {
+  var found = List<Size>()
+  for at, name in names {
+    if mentions(name, clues) and not mentions(name, ["ambient", "room"]) { found.push(at) }
+  }
+
+  found
+}
+
+fn mentions(name: Str, clues: [Str]) -> Bool {
+  clues.any(clue => name.lower_ascii().contains(clue))
+}
 
 // Each line is split by itself, so that a stray quote spoils only the row that it's in.
 fn split(line: Str, separator: Separator) -> List<Text>? {

@@ -1,11 +1,13 @@
 // Signs that the log is being misread, or that the thresholds don't suit the machine.
+import ../reading/layout { Measurement }
 import ../reading/log { Log }
 import ../rules/activity { Activity }
 import ../rules/limits { Limits }
 import ./words
 
 pub fn cautions(log: Log, limits: Limits, activity: Activity) -> List<Text> {
-  var found = List<Text>()
+  // These come first, since a wrong column may be the reason for the others.
+  var found = Measurement.all.filter_map(measurement => rival_columns(log, measurement))
   half = log.readings.size / 2
 
   if activity.gaps.count(gap => gap.seconds_across(log) < 0) > half {
@@ -35,4 +37,14 @@ pub fn cautions(log: Log, limits: Limits, activity: Activity) -> List<Text> {
   }
 
   found
+}
+
+fn rival_columns(log: Log, measurement: Measurement) -> Text? {
+  names = log.layout.names_for(measurement).map(name => "“{name}”")
+  if names.size < 2 { return none }
+
+  verb = if names.size == 2 { "was" } else { "were" }
+  "More than one column fits the {measurement.name}: "
+    + "{names[0]} was read, and {names[1..].join(" and ")} {verb} passed over. "
+    + "To have another read, rename those before it to “skip”, and paste the log again."
 }

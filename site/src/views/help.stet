@@ -48,6 +48,11 @@ pub view Help(on.close) {
         "compressor or a skipped defrost. Unreadable rows at the start or the end of the log count "
         "too, though their length isn't known."
       </dd>
+      <dt>"Columns"</dt>
+      <dd>
+        "If several fit the temperature, the power or the door, the first is read, and a warning "
+        "names the rest. Room and ambient columns never fit."
+      </dd>
     </dl>
     <footer><button on.click={on.close()}>"Close"</button></footer>
   </dialog.Dialog>
