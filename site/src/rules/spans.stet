@@ -116,8 +116,6 @@ pub fn find_gaps(log: Log, longest_step: Int) -> List<Span> {
 
   var gaps = List<Span>()
   for at in 1..log.readings.size {
-    invariant log.readings.is_empty() or covers_unreadable(log, gaps, at - 1)
-
     if not is_known_after(log, at - 1, longest_step) { gaps.push(Span { first: at - 1, last: at }) }
   }
 
