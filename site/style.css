@@ -33,9 +33,9 @@
 .app { display: flex; flex-direction: column; height: 100dvh; min-height: 36rem; background: var(--panel) }
 .desk { display: flex; flex: 1; min-height: 0 }
 .desk > :first-child { flex: 1; min-width: 0 }
-.findings { display: flex; flex-direction: column; height: 100% }
+.findings { display: flex; flex-direction: column; height: 100%; overflow-y: auto }
 .topics { flex: none; margin: 0; padding-inline: 16px }
-.findings-body { flex: 1; min-height: 0; margin: 0; padding: 0; overflow: auto }
+.findings-body { flex: 1; min-height: 120px; margin: 0; padding: 0; overflow: auto }
 
 .bar {
   display: flex;

@@ -37,3 +37,10 @@ test "a room's temperature isn't read, and brings no warning" {
   )
   expect tab.is_visible("No warm spells in these rows") and tab.count(css(".caution")) == 0
 }
+
+test "on a phone, the warnings leave room for the findings below them" {
+  tab = open_with("time,temp,temp 2,power,power 2,door,door 2\n10:00,4,4,2,2,0,0")
+  tab.resize(390, 800)
+  tab.click("Events")
+  expect tab.count(css(".caution")) == 4 and tab.bounding_box(css(".findings-body")).height > 100.0
+}
