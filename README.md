@@ -80,19 +80,20 @@ that a skipped defrost's rows are too close together for a defrost to fit betwee
 also proved that a failed start has a resting row on each side, with no unknown time between. Working
 out the logger's usual step is only tested.
 
-**Every unreadable line is in an unknown stretch.** That's proved of the list of stretches, for any log
-with a readable row. Where each stretch begins and ends, and that the page and the report show them
-all, is only tested.
+**Every unreadable line is in an unknown stretch.** That's proved of the list of stretches, for any
+log with a readable row. Where each stretch begins and ends, and that the page and the report show
+them all, is only tested.
 
 **No warm spell fades without a reason.** It's proved that every warm reading is in a spell, and that
 a spell is only judged accounted for if it follows an opening that keeps within the threshold or one
 of the defrosts that were found, recovers in time counting any time with the door left open, and is
-fully logged from the row before it to the row after. That such a spell does fade is only tested, as is
-the title of one that doesn't.
+fully logged from the row before it to the row after. That such a spell does fade is only tested, as
+is the title of one that doesn't.
 
 So the proofs mostly say that what's found is really there. That every run, defrost and failed start
-is found is only tested, as are the choice of columns, the reading of cells, the warnings, the lengths,
-the drawings and the controls. The proofs are about calls that return, and don't rule out a panic.
+is found is only tested, as are the choice of columns, the reading of cells, the warnings, the
+lengths, the drawings and the controls. The proofs are about calls that return, and don't rule out a
+panic.
 
 ## The code
 

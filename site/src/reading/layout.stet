@@ -100,8 +100,7 @@ pub fn Layout.temperature_name(self) -> Text? {
   @heading.map(heading => heading.names[heading.columns.temperature].lower_ascii())
 }
 
-// The headings of the columns that fit a measurement, as they're written. The first is the one
-// read.
+// The headings of the columns that fit a measurement, as they're written. The first is read.
 pub fn Layout.names_for(self, measurement: Measurement) -> List<Text> {
   heading = @heading else return []
   columns_for(heading.names, measurement).map(at => Text(heading.names[at].trim()))
