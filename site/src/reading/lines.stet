@@ -9,6 +9,7 @@ pub data Line { text: Text, content: Content }
 
 pub fn read_lines(text: Str, layout: Layout) -> List<Line> {
   claim result.map(line => line.text).join("\n") == text
+  claim every at, line in result { is_read_from(line.content, line.text, at, layout) }
 
   pieces = text.split('\n').list()
   contents = read_contents(pieces, layout)
@@ -17,7 +18,22 @@ pub fn read_lines(text: Str, layout: Layout) -> List<Line> {
   lines
 }
 
+// A row has what was read from its own text. A damaged line is never passed over as a note, unless
+// it's part of the heading, and a sound one is only refused for being out of order.
+pub spec fn is_read_from(content: Content, text: Str, line: Size, layout: Layout) -> Bool {
+  opaque
+
+  match content {
+    :row(row) => layout.read_row(text) returns found and found == row
+    :note => text.is_blank() or text.starts_with("# ") or layout.is_in_heading(line)
+    :unreadable(problem) => problem == :out_of_order or layout.read_row(text) fails _
+  }
+}
+
 fn read_contents(pieces: [Str], layout: Layout) -> List<Content> {
+  claim result.size == pieces.size
+  claim every at, content in result { is_read_from(content, pieces[at], at, layout) }
+
   var contents = pieces.map(piece => read_content(piece, layout))
 
   // The heading and what's above it are notes, unless the rows have already begun.
@@ -40,6 +56,11 @@ fn read_content(text: Str, layout: Layout) -> Content {
 
 // One wrong digit can put a row years away from its neighbors, while they still follow each other.
 fn reject_stray_times(edit contents: List<Content>) {
+  claim contents.size == old contents.size
+  claim every at, content in contents {
+    content == (old contents)[at] or content == :unreadable(:out_of_order)
+  }
+
   var rows = List<(Size, Stamp)>()
   for line, content in contents {
     if content is :row(row) { rows.push((line, row.stamp)) }

@@ -1,8 +1,8 @@
 // A pasted log: its lines as they came, and the readings that were found in them.
 import ./cells { Tenths, Watts }
 import ./layout { Layout }
-import ./lines { Line, read_lines, seconds_between }
-import ./stamps { Stamp, minute }
+import ./lines { Line, is_read_from, read_lines, seconds_between }
+import ./stamps { Stamp, day, minute }
 
 // The time on a row in seconds, with the midnights added if the log has no dates. The range is far
 // wider than any date needs, and tells the prover that two times can always be subtracted.
@@ -27,7 +27,9 @@ pub type Log {
   pub readonly layout: Layout,
 }
   claim @lines.map(line => line.text).join("\n") == @text
+  claim every at, line in @lines { is_read_from(line.content, line.text, at, @layout) }
   claim are_taken_from(@readings, @lines)
+  claim are_timed_by(@readings, @lines)
 
 // The readings are all of the readable rows, in order, with those rows' values. Each one knows
 // whether an unreadable line came between it and the one before.
@@ -51,6 +53,31 @@ pub spec fn is_next(earlier: Reading, later: Reading, lines: [Line]) -> Bool {
       or every line in earlier.line + 1..later.line { lines[line].content is :note })
 }
 
+// Each reading's clock is the time on its line.
+pub spec fn are_timed_by(readings: [Reading], lines: [Line]) -> Bool {
+  opaque
+
+  every at, reading in readings {
+    reading.line < lines.size
+      and lines[reading.line].content is :row(row)
+      and if at == 0 or row.stamp.has_date or is_dated(readings[at - 1], lines) {
+        reading.clock == row.stamp.seconds
+      } else {
+        reading.clock == next_clock(readings[at - 1].clock, row.stamp.seconds)
+      }
+  }
+}
+
+pub spec fn is_dated(reading: Reading, lines: [Line]) -> Bool {
+  reading.line < lines.size and lines[reading.line].content is :row(row) and row.stamp.has_date
+}
+
+// A time of day is on the same day as the clock before it, unless that's over half a day back.
+pub spec fn next_clock(earlier: Int, time_of_day: Int) -> Int {
+  same_day = earlier - earlier % day + time_of_day
+  if same_day < earlier - day / 2 { same_day + day } else { same_day }
+}
+
 pub fn Log.new(text: Str, is_door_reversed: Bool = false) -> Log {
   claim result.text == text
 
@@ -68,18 +95,37 @@ pub fn Log.has_dates(self) -> Bool {
 
 fn collect_readings(lines: [Line]) -> List<Reading> {
   claim are_taken_from(result, lines)
+  claim are_timed_by(result, lines)
 
   var readings = List<Reading>()
   var latest = Stamp { seconds: 0, has_date: false }, clock = 0, follows_unreadable = false
   for line in 0..lines.size {
+    invariant are_timed_by(readings, lines)
+    invariant if latest.has_date {
+      clock == latest.seconds
+    } else {
+      clock >= 0 and clock % day == latest.seconds
+    }
+
+    invariant if readings.last() is some(last) {
+      last.clock == clock
+        and last.line < line
+        and lines[last.line].content is :row(last_row)
+        and last_row.stamp == latest
+    } else {
+      clock == 0
+    }
+
     match lines[line].content {
       :note => {}
       :unreadable(_) => follows_unreadable = true
       :row(row) => {
-        clock += seconds_between(latest, row.stamp)
+        // A date overrules the midnights that were counted without one.
+        stamp = row.stamp
+        clock = if stamp.has_date { stamp.seconds } else { clock + seconds_between(latest, stamp) }
         (temperature, watts, is_door_open) = (row.temperature, row.watts, row.is_door_open)
         readings.push(Reading { line, clock, temperature, watts, is_door_open, follows_unreadable })
-        latest = row.stamp
+        latest = stamp
         follows_unreadable = false
       }
     }

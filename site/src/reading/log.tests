@@ -42,3 +42,8 @@ test "a heading that comes late doesn't excuse the damage above it" {
   expect kinds("10:00,4,2,0\n10:01,4\ntime,temp,power,door\n10:02,4,2,0")
     == ["row", "columns", "time", "row"]
 }
+
+test "a row keeps its own date, even after rows without one have passed midnight" {
+  log = Log("2027-01-04 23:58,4,2,0\n23:59,4,2,0\n00:00,4,2,0\n2027-01-05 00:01,4,2,0")
+  expect log.readings[3].clock - log.readings[0].clock == 180
+}

@@ -9,7 +9,7 @@ pub const day = 86_400
 pub type DateOrder = day_first | month_first
 
 // A time as the logger's clock showed it. It counts from 1970, or from midnight if it has no date.
-pub data Stamp { seconds: Int, has_date: Bool }
+pub data Stamp { seconds: Int, has_date: Bool } where has_date or 0 <= seconds < day
 
 const date_marks = ascii_set("-/.")
 const date_endings = ascii_set(" t")
