@@ -133,6 +133,28 @@ pub spec fn covers(spans: [Span], at: Int) -> Bool {
   spans.any(span => span.first <= at <= span.last)
 }
 
+// Each span ends before the next begins, so no reading is in two of them.
+pub spec fn are_in_order(spans: [Span]) -> Bool {
+  every later in 0..spans.size {
+    every earlier in 0..later { spans[earlier].last < spans[later].first }
+  }
+}
+
+// Whether all of a span's readings are chosen, with no unknown time among them, and it couldn't be
+// any longer.
+pub spec fn is_stretch(
+  log: Log,
+  span: Span,
+  longest_step: Int,
+  is_chosen: fn(Int) -> Bool,
+) -> Bool {
+  span.last < log.readings.size
+    and every at in span.first..=span.last { is_chosen(at) }
+    and every at in span.first..span.last { is_known_after(log, at, longest_step) }
+    and not (is_known_after(log, span.first - 1, longest_step) and is_chosen(span.first - 1))
+    and not (is_known_after(log, span.last, longest_step) and is_chosen(span.last + 1))
+}
+
 // Groups the chosen readings into the longest spans that have no unknown time in them.
 pub fn stretches(log: Log, longest_step: Int, chosen: [Bool]) -> List<Span> {
   require chosen.size == log.readings.size
@@ -144,12 +166,25 @@ pub fn stretches(log: Log, longest_step: Int, chosen: [Bool]) -> List<Span> {
 
   claim every span in result { is_fully_logged(log, span, longest_step) }
   claim every at in 0..chosen.size { not chosen[at] or covers(result, at) }
+  claim every span in result {
+    is_stretch(log, span, longest_step, at => chosen.get(at) == true)
+  }
+
+  claim every span: Span {
+    if is_stretch(log, span, longest_step, at => chosen.get(at) == true) { result.has(span) }
+  }
+
+  claim are_in_order(result)
 
   var spans = List<Span>(), first: Size = 0
   for at in 0..chosen.size {
     invariant first == at or (first < at < chosen.size and chosen[at])
     invariant every open in first..at { chosen[open] and is_known_after(log, open, longest_step) }
     invariant every done in 0..first { not chosen[done] or covers(spans, done) }
+    invariant every span in spans { span.last < first }
+    invariant not (is_known_after(log, first - 1, longest_step)
+      and chosen[first - 1]
+      and chosen[first])
 
     if not chosen[at] {
       first = at + 1
@@ -167,12 +202,19 @@ pub fn stretches(log: Log, longest_step: Int, chosen: [Bool]) -> List<Span> {
 // Finds the span that has a reading, among spans that are in order.
 pub fn span_at(spans: [Span], at: Int) -> Span? {
   claim result is none or covers(spans, at)
+  claim if are_in_order(spans) and covers(spans, at) { result is not none }
 
   span = try spans.get(spans.partition_point(earlier => earlier.last < at))
   if span.has(at) { span } else { none }
 }
 
 pub fn touching(spans: [Span], other: Span) -> List<Span> {
+  claim if are_in_order(spans) {
+    every span: Span {
+      result.has(span) == (spans.has(span) and span.overlaps(other))
+    }
+  }
+
   from = spans.partition_point(span => span.last < other.first)
   to = spans.partition_point(span => span.first <= other.last)
   spans[from..to]
