@@ -49,8 +49,9 @@ pub spec fn is_on_its_line(reading: Reading, lines: [Line]) -> Bool {
 
 pub spec fn is_next(earlier: Reading, later: Reading, lines: [Line]) -> Bool {
   earlier.line < later.line < lines.size
-    and (later.follows_unreadable
-      or every line in earlier.line + 1..later.line { lines[line].content is :note })
+    and every line in earlier.line + 1..later.line { lines[line].content is not :row(_) }
+    and later.follows_unreadable
+      == any line in earlier.line + 1..later.line { lines[line].content is :unreadable(_) }
 }
 
 // Each reading's clock is the time on its line.

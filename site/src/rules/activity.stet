@@ -1,8 +1,10 @@
 // What the machine was doing, judged by its power draw and its door.
 import ../reading/log { Log }
-import ./ends { UnreadableEnd, find_unreadable_ends }
+import ./ends { UnreadableEnd, find_unreadable_ends, is_unreadable_end }
 import ./limits { Limits }
-import ./spans { LineRange, Span, find_gaps, is_fully_logged, is_known_after, span_at, stretches }
+import ./spans {
+  LineRange, Span, find_gaps, is_fully_logged, is_gap, is_known_after, span_at, stretches,
+}
 
 // Each list is in the order of the log.
 pub data Activity {
@@ -53,6 +55,20 @@ pub fn find_activity(log: Log, limits: Limits) -> Activity {
     log.lines[line].content is not :unreadable(_)
       or result.unknown_stretches.any(stretch => stretch.has(line))
   }
+
+  // So is every silence, and every clock that goes back. No stretch takes in more than it has to.
+  claim every span: Span {
+    result.gaps.has(span) == is_gap(log, span, limits.longest_step)
+  }
+
+  claim every stretch: UnreadableEnd {
+    result.unreadable_ends.has(stretch) == is_unreadable_end(log, stretch)
+  }
+
+  claim is_permutation(
+    result.unknown_stretches,
+    result.gaps.map(gap => gap.lines(log)) + result.unreadable_ends.map(stretch => stretch.lines),
+  )
 
   // Unknown time never passes for a resting compressor.
   claim every rest in result.rests {
@@ -119,6 +135,10 @@ pub fn find_activity(log: Log, limits: Limits) -> Activity {
 fn list_unknown(log: Log, gaps: [Span], unreadable_ends: [UnreadableEnd]) -> List<LineRange> {
   claim every gap in gaps { result.has(gap.lines(log)) }
   claim every stretch in unreadable_ends { result.has(stretch.lines) }
+  claim is_permutation(
+    result,
+    gaps.map(gap => gap.lines(log)) + unreadable_ends.map(stretch => stretch.lines),
+  )
 
   all = gaps.map(gap => gap.lines(log)) + unreadable_ends.map(stretch => stretch.lines)
   all.sorted_by(lines => lines.first)

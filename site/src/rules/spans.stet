@@ -101,8 +101,25 @@ pub spec fn known_time(log: Log, from: Int, to: Int, longest_step: Int) -> Int {
   known_time(log, from, to - 1, longest_step) + step
 }
 
+// Whether two neighboring readings have an unreadable line between them, a clock that goes back, or
+// too long a silence.
+pub spec fn is_gap(log: Log, span: Span, longest_step: Int) -> Bool {
+  opaque
+
+  if not (span.first + 1 == span.last < log.readings.size) { return false }
+  (earlier, later) = (log.readings[span.first], log.readings[span.last])
+  later.clock < earlier.clock
+    or later.clock > earlier.clock + longest_step
+    or any line in earlier.line + 1..later.line { log.lines[line].content is :unreadable(_) }
+}
+
 // Each gap is given as the readings on either side of it.
 pub fn find_gaps(log: Log, longest_step: Int) -> List<Span> {
+  claim every span: Span { result.has(span) == is_gap(log, span, longest_step) }
+  claim every later in 0..result.size {
+    every earlier in 0..later { result[earlier].last <= result[later].first }
+  }
+
   claim every gap in result {
     gap.first + 1 == gap.last < log.readings.size
       and not is_known_after(log, gap.first, longest_step)
