@@ -1,9 +1,15 @@
 // What the machine was doing, judged by its power draw and its door.
 import ../reading/log { Log }
+import ./definitions {
+  is_at_heater_power, is_defrost, is_door_open, is_draw, is_failed_start, is_opening, is_rest,
+  is_resting, is_run, is_skipped_defrost, is_unclear, may_be_defrost, may_be_defrosting,
+  skipped_defrost_holds_none,
+}
 import ./ends { UnreadableEnd, find_unreadable_ends, is_unreadable_end }
 import ./limits { Limits }
 import ./spans {
-  LineRange, Span, find_gaps, is_fully_logged, is_gap, is_known_after, span_at, stretches,
+  LineRange, Span, are_all, covers, find_gaps, is_fully_logged, is_gap, is_known_after,
+  same_stretches, span_at, stretches,
 }
 
 // Each list is in the order of the log.
@@ -107,25 +113,33 @@ pub fn find_activity(log: Log, limits: Limits) -> Activity {
       and every at in span.first..=span.last { log.readings[at].is_door_open }
   }
 
-  (readings, step) = (log.readings[..], limits.longest_step)
+  // Everything that happened is found, from its first row to its last, and nothing else is.
+  claim are_all(result.runs, span => is_run(log, limits, span))
+  claim are_all(result.failed_starts, span => is_failed_start(log, limits, span))
+  claim are_all(result.defrosts, span => is_defrost(log, limits, span))
+  claim are_all(result.skipped_defrosts, span => is_skipped_defrost(log, limits, span))
+  claim are_all(result.rests, span => is_rest(log, limits, span))
+  claim are_all(result.openings, span => is_opening(log, limits, span))
+  claim every span: Span { result.unclear.has(span) == is_unclear(log, limits, span) }
+
+  // A heater is never blamed for rows in which it defrosted.
+  claim every skipped in result.skipped_defrosts {
+    every defrost in result.defrosts { not defrost.overlaps(skipped) }
+  }
+
+  proof skipped_defrost_holds_none(log, limits)
   heating = find_heating(log, limits)
-  is_drawing = List.filled_by(
-    readings.size,
-    at => readings[at].watts >= limits.running and span_at(heating, at) is none,
-  )
-  draws = stretches(log, step, is_drawing)
-  unclear = draws.filter(span => classify(log, limits, span) == :unclear)
-    + heating.filter(span => not is_defrost_length(log, limits, span))
-  (gaps, unreadable_ends) = (find_gaps(log, step), find_unreadable_ends(log))
+  draws = find_draws(log, limits, heating)
+  (gaps, unreadable_ends) = (find_gaps(log, limits.longest_step), find_unreadable_ends(log))
 
   Activity {
-    runs: draws.filter(span => classify(log, limits, span) == :run),
-    failed_starts: draws.filter(span => classify(log, limits, span) == :failed_start),
-    defrosts: heating.filter(span => is_defrost_length(log, limits, span)),
-    unclear: unclear.sorted_by(span => span.first),
-    rests: stretches(log, step, readings.map(reading => reading.watts < limits.running)),
+    runs: find_runs(log, limits, draws),
+    failed_starts: find_failed_starts(log, limits, draws),
+    defrosts: find_defrosts(log, limits, heating),
+    unclear: find_unclear(log, limits, heating, draws),
+    rests: find_rests(log, limits),
     skipped_defrosts: find_skipped_defrosts(log, limits, heating),
-    openings: stretches(log, step, readings.map(reading => reading.is_door_open)),
+    openings: find_openings(log, limits),
     gaps,
     unreadable_ends,
     unknown_stretches: list_unknown(log, gaps, unreadable_ends),
@@ -144,21 +158,117 @@ fn list_unknown(log: Log, gaps: [Span], unreadable_ends: [UnreadableEnd]) -> Lis
   all.sorted_by(lines => lines.first)
 }
 
+fn find_rests(log: Log, limits: Limits) -> List<Span> {
+  claim are_all(result, span => is_rest(log, limits, span))
+
+  chosen = log.readings.map(reading => reading.watts < limits.running)
+  proof same_stretches(log, limits.longest_step, chosen, at => is_resting(log, limits, at))
+  stretches(log, limits.longest_step, chosen)
+}
+
+fn find_openings(log: Log, limits: Limits) -> List<Span> {
+  claim are_all(result, span => is_opening(log, limits, span))
+
+  chosen = log.readings.map(reading => reading.is_door_open)
+  proof same_stretches(log, limits.longest_step, chosen, at => is_door_open(log, at))
+  stretches(log, limits.longest_step, chosen)
+}
+
 // Finds the defrosts, and the shorter draws that may be the visible end of one.
 fn find_heating(log: Log, limits: Limits) -> List<Span> {
+  claim are_all(result, span => may_be_defrost(log, limits, span))
+  claim every span in result { is_fully_logged(log, span, limits.longest_step) }
+
   least = max(limits.running, limits.heater_low)
   is_heating = log.readings.map(reading => least <= reading.watts <= limits.heater_high)
+  proof same_stretches(
+    log,
+    limits.longest_step,
+    is_heating,
+    at => is_at_heater_power(log, limits, at),
+  )
   stretches(log, limits.longest_step, is_heating)
     .filter(span => is_defrost_length(log, limits, span) or is_cut_off(log, limits, span))
 }
 
+fn find_defrosts(log: Log, limits: Limits, heating: [Span]) -> List<Span> {
+  proved require are_all(heating, span => may_be_defrost(log, limits, span))
+  claim are_all(result, span => is_defrost(log, limits, span))
+
+  heating.filter(span => is_defrost_length(log, limits, span))
+}
+
+proof fn heating_covers(log: Log, limits: Limits, heating: [Span]) {
+  require are_all(heating, span => may_be_defrost(log, limits, span))
+  claim every at in 0..log.readings.size {
+    covers(heating, at) == may_be_defrosting(log, limits, at)
+  }
+}
+
+fn find_draws(log: Log, limits: Limits, heating: [Span]) -> List<Span> {
+  proved require are_all(heating, span => may_be_defrost(log, limits, span))
+  claim are_all(result, span => is_draw(log, limits, span))
+  claim every span in result {
+    is_fully_logged(log, span, limits.longest_step)
+      and every at in span.first..=span.last { log.readings[at].watts >= limits.running }
+  }
+
+  is_drawing = List.filled_by(
+    log.readings.size,
+    at => log.readings[at].watts >= limits.running and span_at(heating, at) is none,
+  )
+  proof heating_covers(log, limits, heating)
+  proof same_stretches(
+    log,
+    limits.longest_step,
+    is_drawing,
+    at => not is_resting(log, limits, at) and not may_be_defrosting(log, limits, at),
+  )
+  stretches(log, limits.longest_step, is_drawing)
+}
+
+fn find_runs(log: Log, limits: Limits, draws: [Span]) -> List<Span> {
+  proved require are_all(draws, span => is_draw(log, limits, span))
+  claim are_all(result, span => is_run(log, limits, span))
+
+  draws.filter(span => classify(log, limits, span) == :run)
+}
+
+fn find_failed_starts(log: Log, limits: Limits, draws: [Span]) -> List<Span> {
+  proved require are_all(draws, span => is_draw(log, limits, span))
+  claim are_all(result, span => is_failed_start(log, limits, span))
+
+  draws.filter(span => classify(log, limits, span) == :failed_start)
+}
+
+fn find_unclear(log: Log, limits: Limits, heating: [Span], draws: [Span]) -> List<Span> {
+  proved require are_all(heating, span => may_be_defrost(log, limits, span))
+  proved require are_all(draws, span => is_draw(log, limits, span))
+  claim every span: Span { result.has(span) == is_unclear(log, limits, span) }
+
+  unclear = draws.filter(span => classify(log, limits, span) == :unclear)
+    + heating.filter(span => not is_defrost_length(log, limits, span))
+  unclear.sorted_by(span => span.first)
+}
+
 fn find_skipped_defrosts(log: Log, limits: Limits, heating: [Span]) -> List<Span> {
+  proved require are_all(heating, span => may_be_defrost(log, limits, span))
+  claim are_all(result, span => is_skipped_defrost(log, limits, span))
+
   is_unheated = List.filled_by(log.readings.size, at => span_at(heating, at) is none)
-  stretches(log, min(limits.longest_step, limits.shortest_defrost), is_unheated)
+  step = min(limits.longest_step, limits.shortest_defrost)
+  proof heating_covers(log, limits, heating)
+  proof same_stretches(log, step, is_unheated, at => not may_be_defrosting(log, limits, at))
+  stretches(log, step, is_unheated)
     .filter(span => span.seconds_across(log) > limits.defrost_interval)
 }
 
 fn classify(log: Log, limits: Limits, span: Span) -> Draw {
+  claim if is_draw(log, limits, span) {
+    (result == :run) == is_run(log, limits, span)
+      and (result == :failed_start) == is_failed_start(log, limits, span)
+  }
+
   is_short = span.known_seconds(log, limits.longest_step) <= limits.longest_failed_start
 
   // A slow logger catches a spike in one row, which says nothing of how long it lasted.

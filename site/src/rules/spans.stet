@@ -157,6 +157,13 @@ pub spec fn are_in_order(spans: [Span]) -> Bool {
   }
 }
 
+// Whether the list has every span that's wanted, once and in order, and no other.
+pub spec fn are_all(spans: [Span], is_wanted: fn(Span) -> Bool) -> Bool {
+  are_in_order(spans) and every span in spans { is_wanted(span) } and every span: Span {
+    if is_wanted(span) { spans.has(span) }
+  }
+}
+
 // Whether all of a span's readings are chosen, with no unknown time among them, and it couldn't be
 // any longer.
 pub spec fn is_stretch(
@@ -165,11 +172,27 @@ pub spec fn is_stretch(
   longest_step: Int,
   is_chosen: fn(Int) -> Bool,
 ) -> Bool {
+  opaque
+
   span.last < log.readings.size
     and every at in span.first..=span.last { is_chosen(at) }
     and every at in span.first..span.last { is_known_after(log, at, longest_step) }
     and not (is_known_after(log, span.first - 1, longest_step) and is_chosen(span.first - 1))
     and not (is_known_after(log, span.last, longest_step) and is_chosen(span.last + 1))
+}
+
+pub proof fn same_stretches(
+  log: Log,
+  longest_step: Int,
+  chosen: [Bool],
+  is_chosen: fn(Int) -> Bool,
+) {
+  require chosen.size == log.readings.size
+  require every at in 0..chosen.size { chosen[at] == is_chosen(at) }
+  claim every span: Span {
+    is_stretch(log, span, longest_step, at => chosen.get(at) == true)
+      == is_stretch(log, span, longest_step, is_chosen)
+  }
 }
 
 // Groups the chosen readings into the longest spans that have no unknown time in them.
@@ -183,15 +206,7 @@ pub fn stretches(log: Log, longest_step: Int, chosen: [Bool]) -> List<Span> {
 
   claim every span in result { is_fully_logged(log, span, longest_step) }
   claim every at in 0..chosen.size { not chosen[at] or covers(result, at) }
-  claim every span in result {
-    is_stretch(log, span, longest_step, at => chosen.get(at) == true)
-  }
-
-  claim every span: Span {
-    if is_stretch(log, span, longest_step, at => chosen.get(at) == true) { result.has(span) }
-  }
-
-  claim are_in_order(result)
+  claim are_all(result, span => is_stretch(log, span, longest_step, at => chosen.get(at) == true))
 
   var spans = List<Span>(), first: Size = 0
   for at in 0..chosen.size {

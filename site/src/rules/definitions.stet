@@ -1,0 +1,134 @@
+// What each kind of finding is, in terms of the rows and the thresholds alone. None of this runs.
+// The code is proved to find just these, so keep the two apart, however alike they look.
+import ../reading/log { Log }
+import ./limits { Limits }
+import ./spans { Span, is_known_after, is_stretch, known_time }
+
+pub spec fn length_of(log: Log, limits: Limits, span: Span) -> Int {
+  known_time(log, span.first, span.last + 1, limits.longest_step)
+}
+
+pub spec fn is_resting(log: Log, limits: Limits, at: Int) -> Bool {
+  0 <= at < log.readings.size and log.readings[at].watts < limits.running
+}
+
+pub spec fn is_rest(log: Log, limits: Limits, span: Span) -> Bool {
+  opaque
+
+  is_stretch(log, span, limits.longest_step, at => is_resting(log, limits, at))
+}
+
+pub spec fn is_door_open(log: Log, at: Int) -> Bool {
+  0 <= at < log.readings.size and log.readings[at].is_door_open
+}
+
+pub spec fn is_opening(log: Log, limits: Limits, span: Span) -> Bool {
+  opaque
+
+  is_stretch(log, span, limits.longest_step, at => is_door_open(log, at))
+}
+
+// A resting row isn't the heater's, even if the thresholds overlap.
+pub spec fn is_at_heater_power(log: Log, limits: Limits, at: Int) -> Bool {
+  0 <= at < log.readings.size
+    and limits.heater_low <= log.readings[at].watts <= limits.heater_high
+    and not is_resting(log, limits, at)
+}
+
+pub spec fn is_defrost(log: Log, limits: Limits, span: Span) -> Bool {
+  opaque
+
+  is_stretch(log, span, limits.longest_step, at => is_at_heater_power(log, limits, at))
+    and length_of(log, limits, span) >= limits.shortest_defrost
+}
+
+// It's long enough for a defrost, or unknown time may hide the rest of one.
+pub spec fn may_be_defrost(log: Log, limits: Limits, span: Span) -> Bool {
+  opaque
+
+  is_stretch(log, span, limits.longest_step, at => is_at_heater_power(log, limits, at))
+    and (length_of(log, limits, span) >= limits.shortest_defrost
+      or not has_known_ends(log, limits, span))
+}
+
+pub spec fn has_known_ends(log: Log, limits: Limits, span: Span) -> Bool {
+  is_known_after(log, span.first - 1, limits.longest_step)
+    and is_known_after(log, span.last, limits.longest_step)
+}
+
+pub spec fn may_be_defrosting(log: Log, limits: Limits, at: Int) -> Bool {
+  opaque
+
+  any span: Span {
+    span.first <= at <= span.last and may_be_defrost(log, limits, span)
+  }
+}
+
+// Its rows are too close together for a defrost to fit between two of them.
+pub spec fn is_skipped_defrost(log: Log, limits: Limits, span: Span) -> Bool {
+  opaque
+
+  step = min(limits.longest_step, limits.shortest_defrost)
+  is_stretch(log, span, step, at => not may_be_defrosting(log, limits, at))
+    and log.readings[span.last].clock - log.readings[span.first].clock > limits.defrost_interval
+}
+
+pub proof fn skipped_defrost_holds_none(log: Log, limits: Limits) {
+  claim every skipped: Span {
+    every defrost: Span {
+      if is_skipped_defrost(log, limits, skipped) and is_defrost(log, limits, defrost) {
+        not defrost.overlaps(skipped)
+      }
+    }
+  } by {
+    prove if defrost.overlaps(skipped) {
+      may_be_defrosting(log, limits, max(defrost.first, skipped.first))
+    }
+  }
+}
+
+// Power that isn't the heater's is the compressor's.
+pub spec fn is_draw(log: Log, limits: Limits, span: Span) -> Bool {
+  opaque
+
+  is_stretch(
+    log,
+    span,
+    limits.longest_step,
+    at => not is_resting(log, limits, at) and not may_be_defrosting(log, limits, at),
+  )
+}
+
+pub spec fn is_spike(log: Log, limits: Limits, span: Span) -> Bool {
+  span.last < log.readings.size
+    and (span.first == span.last or length_of(log, limits, span) <= limits.longest_failed_start)
+    and any at in span.first..=span.last { log.readings[at].watts >= limits.spike }
+}
+
+pub spec fn is_failed_start(log: Log, limits: Limits, span: Span) -> Bool {
+  opaque
+
+  is_draw(log, limits, span)
+    and is_spike(log, limits, span)
+    and has_known_ends(log, limits, span)
+    and is_resting(log, limits, span.first - 1)
+    and is_resting(log, limits, span.last + 1)
+}
+
+pub spec fn is_run(log: Log, limits: Limits, span: Span) -> Bool {
+  opaque
+
+  is_draw(log, limits, span)
+    and length_of(log, limits, span) > limits.longest_failed_start
+    and not is_spike(log, limits, span)
+}
+
+// Any other use of power still gets a bracket.
+pub spec fn is_unclear(log: Log, limits: Limits, span: Span) -> Bool {
+  opaque
+
+  (may_be_defrost(log, limits, span) and not is_defrost(log, limits, span))
+    or (is_draw(log, limits, span)
+      and not is_run(log, limits, span)
+      and not is_failed_start(log, limits, span))
+}
