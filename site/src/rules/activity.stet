@@ -179,8 +179,7 @@ fn find_heating(log: Log, limits: Limits) -> List<Span> {
   claim are_all(result, span => may_be_defrost(log, limits, span))
   claim every span in result { is_fully_logged(log, span, limits.longest_step) }
 
-  least = max(limits.running, limits.heater_low)
-  is_heating = log.readings.map(reading => least <= reading.watts <= limits.heater_high)
+  is_heating = log.readings.map(reading => limits.fits_heater(reading.watts))
   proof same_stretches(
     log,
     limits.longest_step,

@@ -17,6 +17,7 @@ pub type Sign =
   | skipped_defrost
   | door_left_open
   | door_open
+  | heater_stuck_on
   | defrost
   | no_cause
   | unknown_time
@@ -109,7 +110,11 @@ fn add_circumstances(edit evidence: List<Evidence>, log: Log, activity: Activity
   brief = touching(activity.openings, whole)
     .filter(opening => span_at(spell.overlong_openings, opening.first) is none)
   add(edit evidence, :door_open, brief)
-  add(edit evidence, :defrost, touching(activity.defrosts, whole))
+
+  for heating in spell.overlong_heatings { add(edit evidence, :heater_stuck_on, [heating]) }
+  normal = touching(activity.defrosts, whole)
+    .filter(defrost => span_at(spell.overlong_heatings, defrost.first) is none)
+  add(edit evidence, :defrost, normal)
   if spell.verdict == :no_cause { add(edit evidence, :no_cause, [spell.lead_up]) }
 
   add(edit evidence, :unknown_time, touching(activity.gaps, whole))

@@ -2,7 +2,7 @@
 // The code is proved to find just these, so keep the two apart, however alike they look.
 import ../reading/log { Log }
 import ./limits { Limits }
-import ./spans { Span, is_known_after, is_stretch, known_time }
+import ./spans { Span, is_known_after, is_stretch, is_whole, known_time }
 
 pub spec fn length_of(log: Log, limits: Limits, span: Span) -> Int {
   known_time(log, span.first, span.last + 1, limits.longest_step)
@@ -131,4 +131,58 @@ pub spec fn is_unclear(log: Log, limits: Limits, span: Span) -> Bool {
     or (is_draw(log, limits, span)
       and not is_run(log, limits, span)
       and not is_failed_start(log, limits, span))
+}
+
+// Unlike an opening or a defrost, these two go on through unknown time.
+pub spec fn is_whole_opening(log: Log, span: Span) -> Bool {
+  opaque
+
+  is_whole(span, at => is_door_open(log, at))
+}
+
+pub spec fn is_whole_heating(log: Log, limits: Limits, span: Span) -> Bool {
+  opaque
+
+  is_whole(span, at => is_at_heater_power(log, limits, at))
+}
+
+pub spec fn is_left_open(log: Log, limits: Limits, span: Span) -> Bool {
+  is_whole_opening(log, span) and length_of(log, limits, span) > limits.longest_opening
+}
+
+// Whether this reading is in an opening that keeps within the threshold, from end to end.
+pub spec fn is_briefly_open(log: Log, limits: Limits, at: Int) -> Bool {
+  opaque
+
+  any span: Span {
+    span.first <= at <= span.last
+      and is_whole_opening(log, span)
+      and length_of(log, limits, span) <= limits.longest_opening
+  }
+}
+
+pub spec fn is_stuck_on(log: Log, limits: Limits, span: Span) -> Bool {
+  is_whole_heating(log, limits, span)
+    and length_of(log, limits, span) > limits.longest_defrost
+    and length_of(log, limits, span) >= limits.shortest_defrost
+}
+
+pub spec fn is_heater_stuck(log: Log, limits: Limits, at: Int) -> Bool {
+  opaque
+
+  any span: Span {
+    span.first <= at <= span.last and is_stuck_on(log, limits, span)
+  }
+}
+
+pub spec fn is_defrosting(log: Log, limits: Limits, at: Int) -> Bool {
+  opaque
+
+  any span: Span {
+    span.first <= at <= span.last and is_defrost(log, limits, span)
+  }
+}
+
+pub spec fn is_defrosting_normally(log: Log, limits: Limits, at: Int) -> Bool {
+  is_defrosting(log, limits, at) and not is_heater_stuck(log, limits, at)
 }

@@ -76,6 +76,10 @@ pub data Limits {
   longest_step: Int,
 } where recovered <= warm and longest_step <= longest_step_ever
 
+pub fn Limits.fits_heater(self, watts: Int) -> Bool {
+  max(@running, @heater_low) <= watts <= @heater_high
+}
+
 pub fn Thresholds.limits(self, log: Log, scale: Scale) -> Limits {
   warm = @times(Dial.warm(scale), 10)
   Limits {

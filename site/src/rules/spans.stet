@@ -164,6 +164,13 @@ pub spec fn are_all(spans: [Span], is_wanted: fn(Span) -> Bool) -> Bool {
   }
 }
 
+// Whether all of a span's readings are chosen, and those on either side of it aren't.
+pub spec fn is_whole(span: Span, is_chosen: fn(Int) -> Bool) -> Bool {
+  not is_chosen(span.first - 1)
+    and not is_chosen(span.last + 1)
+    and every at in span.first..=span.last { is_chosen(at) }
+}
+
 // Whether all of a span's readings are chosen, with no unknown time among them, and it couldn't be
 // any longer.
 pub spec fn is_stretch(

@@ -1,9 +1,12 @@
 // Finds the warm spells, and decides which of them are accounted for.
 import ../reading/log { Log }
-import ./doors { Openings, are_brief, is_briefly_open, classify_openings }
+import ./causes {
+  Heatings, Openings, are_heatings_of, are_openings_of, classify_heatings, classify_openings,
+}
+import ./definitions { is_briefly_open, is_defrost, is_defrosting_normally }
 import ./limits { Limits }
 import ./spans {
-  Span, covers, is_fully_logged, is_known_after, seconds_after, span_at, touching,
+  Span, are_all, covers, is_fully_logged, is_known_after, seconds_after, span_at, touching,
   unbroken_is_fully_logged,
 }
 
@@ -18,7 +21,9 @@ pub data Spell {
   lead_up: Span,
   // The times that the door was left open during the spell, or shortly before it.
   overlong_openings: List<Span>,
-  // The known seconds that it stayed warm with the door left open, or else shut with no defrost.
+  // The times that the heater was stuck on during the spell or its lead-up.
+  overlong_heatings: List<Span>,
+  // The known seconds that it was warm with the door left open, or shut with no normal defrost.
   recovery: Int,
   verdict: Verdict,
 }
@@ -26,16 +31,16 @@ pub data Spell {
 pub fn Spell.needs_explaining(self) -> Bool { @verdict is not :accounted(_) }
 
 pub fn find_spells(log: Log, limits: Limits, defrosts: [Span]) -> List<Spell> {
+  proved require are_all(defrosts, span => is_defrost(log, limits, span))
+
   // Whatever the verdicts are, every warm reading is in a spell.
   claim every at in 0..log.readings.size {
     log.readings[at].temperature <= limits.warm or covers(result.map(spell => spell.span), at)
   }
 
-  // A heater that's stuck on is a fault, and excuses nothing.
-  normal =
-    defrosts.filter(span => span.known_seconds(log, limits.longest_step) <= limits.longest_defrost)
+  heatings = classify_heatings(log, limits, defrosts)
   openings = classify_openings(log, limits)
-  warm_spans(log, limits).map(span => judge(log, limits, openings, normal, span))
+  warm_spans(log, limits).map(span => judge(log, limits, openings, heatings, span))
 }
 
 // A spell begins above the warm limit, and lasts until the fridge is seen to have recovered.
@@ -82,23 +87,23 @@ fn spell_from(log: Log, limits: Limits, first: Size) -> Span {
   Span { first, last }
 }
 
-fn judge(log: Log, limits: Limits, openings: Openings, defrosts: [Span], span: Span) -> Spell {
+fn judge(log: Log, limits: Limits, openings: Openings, heatings: Heatings, span: Span) -> Spell {
   require span.last < log.readings.size
-  proved require are_brief(log, limits, openings.brief)
+  proved require are_openings_of(log, limits, openings) and are_heatings_of(log, limits, heatings)
   claim result.span == span
 
-  // A spell only fades if it follows a brief opening or a defrost, and recovers promptly.
+  // A spell only fades if it follows a brief opening or a normal defrost, and recovers promptly.
   spec fades = result.verdict is :accounted(_)
   claim if fades {
     any at in 0..=span.first {
-      (is_briefly_open(log, limits, at) or covers(defrosts, at))
+      (is_briefly_open(log, limits, at) or is_defrosting_normally(log, limits, at))
         and (at == span.first
           or log.readings[span.first].clock - log.readings[at].clock <= limits.lead)
     }
   }
 
   claim if fades {
-    unexcused_seconds(log, limits, defrosts, span.first, span.last + 1) <= limits.recovery
+    unexcused_seconds(log, limits, span.first, span.last + 1) <= limits.recovery
   }
 
   // A fault can't hide in a faded spell's unknown time, since it has none, even at either end.
@@ -107,9 +112,10 @@ fn judge(log: Log, limits: Limits, openings: Openings, defrosts: [Span], span: S
   lead_up = lead_up_to(log, limits, span.first)
   nearby = Span { first: earliest_within_lead(log, limits, span.first), last: span.last }
   overlong_openings = touching(openings.overlong, nearby)
-  recovery = recovery_seconds(log, limits, openings.brief, defrosts, span)
+  overlong_heatings = touching(heatings.overlong, Span { first: lead_up.first, last: span.last })
+  recovery = recovery_seconds(log, limits, openings, heatings, span)
   is_prompt = recovery <= limits.recovery
-  verdict: Verdict = match find_cause(openings.brief, defrosts, lead_up) {
+  verdict: Verdict = match find_cause(openings.brief, heatings.normal_defrosts, lead_up) {
     some(cause) if is_prompt and is_seen_whole(log, limits, span) => :accounted(cause)
     _ if overlong_openings.any(opening => opening.first <= span.first) => :door_left_open
     some(cause) if not is_prompt => :slow(cause)
@@ -117,7 +123,7 @@ fn judge(log: Log, limits: Limits, openings: Openings, defrosts: [Span], span: S
     else => :uncertain
   }
 
-  Spell { span, lead_up, overlong_openings, recovery, verdict }
+  Spell { span, lead_up, overlong_openings, overlong_heatings, recovery, verdict }
 }
 
 // Goes back as far as a cause may be from its spell, but not through unknown time.
@@ -167,26 +173,26 @@ fn find_cause(openings: [Span], defrosts: [Span], lead_up: Span) -> Cause? {
 fn recovery_seconds(
   log: Log,
   limits: Limits,
-  openings: [Span],
-  defrosts: [Span],
+  openings: Openings,
+  heatings: Heatings,
   span: Span,
 ) -> Int {
   require span.last < log.readings.size
-  proved require are_brief(log, limits, openings)
+  proved require are_openings_of(log, limits, openings) and are_heatings_of(log, limits, heatings)
   spec is_known = every at in span.first..=span.last {
     is_known_after(log, at, limits.longest_step)
   }
 
   claim if is_known {
-    result >= unexcused_seconds(log, limits, defrosts, span.first, span.last + 1)
+    result >= unexcused_seconds(log, limits, span.first, span.last + 1)
   }
 
   var seconds = 0
   for at in span.first..=span.last {
-    invariant not is_known or seconds >= unexcused_seconds(log, limits, defrosts, span.first, at)
+    invariant not is_known or seconds >= unexcused_seconds(log, limits, span.first, at)
 
     // Not even a defrost excuses the time that the door is left open.
-    excuses = if log.readings[at].is_door_open { openings } else { defrosts }
+    excuses = if log.readings[at].is_door_open { openings.brief } else { heatings.normal_defrosts }
     if span_at(excuses, at) is not none { continue }
     seconds += seconds_after(log, at, limits.longest_step)
   }
@@ -195,19 +201,19 @@ fn recovery_seconds(
 }
 
 // The time by the clock, from one reading to another, with the door left open, or else shut with no
-// defrost.
-spec fn unexcused_seconds(log: Log, limits: Limits, defrosts: [Span], from: Int, to: Int) -> Int {
+// normal defrost.
+spec fn unexcused_seconds(log: Log, limits: Limits, from: Int, to: Int) -> Int {
   decreases max(to, 0)
 
   if not (0 <= from < to < log.readings.size) { return 0 }
   is_excused = if log.readings[to - 1].is_door_open {
     is_briefly_open(log, limits, to - 1)
   } else {
-    covers(defrosts, to - 1)
+    is_defrosting_normally(log, limits, to - 1)
   }
 
   step = if is_excused { 0 } else { log.readings[to].clock - log.readings[to - 1].clock }
-  unexcused_seconds(log, limits, defrosts, from, to - 1) + step
+  unexcused_seconds(log, limits, from, to - 1) + step
 }
 
 spec fn is_logged_around(log: Log, span: Span, longest_step: Int) -> Bool {

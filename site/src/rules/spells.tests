@@ -68,6 +68,25 @@ test "a defrost accounts for a spell, unless its heater sticks on" {
   expect verdicts([rows(30), rows(61, 400, "8.0"), warm(30), rows(1)]) == [:no_cause]
 }
 
+test "unknown time neither starts a stuck heater afresh nor adds to it" {
+  hole = each(garbled(1), missing(5), missing(300))
+  after = [rows(30, 400), warm(5), rows(1)]
+  expect verdicts([rows(30), rows(300, 400), hole][..] + after) == [:no_cause]
+  expect verdicts([rows(30), rows(32, 400), hole][..] + after) == [:no_cause]
+  expect verdicts([rows(30), rows(31, 400), hole][..] + after) == [:accounted(:defrost)]
+}
+
+test "a part that's too short for a defrost, or comes after the spell, counts toward a stuck heater" {
+  spell = [rows(50, 400), rows(5, 400, "8.0"), rows(1, 400)]
+  expect verdicts([rows(30), rows(6, 400), garbled(1)][..] + spell + [rows(1)]) == [:no_cause]
+  expect verdicts([rows(30)][..] + spell + [garbled(1), rows(6, 400), rows(1)]) == [:no_cause]
+}
+
+test "a stuck heater with a bad row in it doesn't excuse a slow recovery from an open door" {
+  stuck = [rows(300, 400), garbled(1), rows(1, 400, door: "open"), rows(46, 400, "8.0")]
+  expect verdicts(stuck[..] + [rows(1)]) == [:slow(:door)]
+}
+
 test "a spell with unknown time before, in or after it never fades" {
   hole = each(missing(2), garbled(1))
   expect verdicts([rows(30), hole, open(2, "8.0"), warm(5), rows(1)]) == [:uncertain]

@@ -83,6 +83,7 @@ fn describe(log: Log, limits: Limits, spell: Spell, evidence: Evidence) -> Text 
     :skipped_defrost => "Fully logged, it went without a defrost {how_long}"
     :door_left_open => "The door was open for {length_of(log, limits, spans[0])}, which is too long to excuse anything"
     :door_open => "The door was open {how_long}"
+    :heater_stuck_on => "The defrost heater was on for {length_of(log, limits, spans[0])}, which is too long to excuse anything"
     :defrost => "The defrost heater was on {how_long}"
     :no_cause =>
       "No open door or normal defrost in the {words.duration(limits.lead)} before it got warm"
@@ -111,6 +112,8 @@ fn describe_recovery(limits: Limits, spell: Spell) -> Text {
   after = "{back} after {words.duration(spell.recovery)}"
   if spell.overlong_openings.any(opening => opening.overlaps(spell.span)) {
     "{after}, counting the time that the door was left open"
+  } else if spell.overlong_heatings.any(heating => heating.overlaps(spell.span)) {
+    "{after}, counting the time that the heater was stuck on"
   } else {
     "{after} with the door shut and no defrost"
   }

@@ -40,6 +40,26 @@ test "a door left open through unknown time is given just its known length" {
   ]
 }
 
+test "a stuck heater is given its whole known length, from before a bad row too" {
+  parts = [rows(30), rows(300, 400), garbled(1), rows(30, 400), rows(5, 110, "8.0"), rows(1)]
+  expect told(parts) == [
+    "No door or defrost explains it",
+    "5 min, up to 8.0 °C",
+    "The defrost heater was on for at least 5 h 29 min, which is too long to excuse anything",
+    "No open door or normal defrost in the 20 min before it got warm",
+    "Back to 5.7 °C or below",
+  ]
+}
+
+test "a slow recovery with the heater stuck on isn't said to have had no defrost" {
+  parts = [rows(30), rows(2, door: "open"), rows(70, 400, "8.0"), rows(1)]
+  expect told(parts)[2..] == [
+    "The door was open for 2 min",
+    "The defrost heater was on for 1 h 10 min, which is too long to excuse anything",
+    "Back to 5.7 °C or below after 1 h 10 min, counting the time that the heater was stuck on",
+  ]
+}
+
 test "unknown time is named, and is left out of every other length" {
   warm = rows(21, degrees: "8.0")
   expect told([rows(30), rows(12, watts: 400), warm, missing(119), warm]) == [

@@ -36,7 +36,8 @@ pub view Help(on.close) {
       <dt data-kind="defrost">"Defrost"</dt>
       <dd>
         "{limits.heater_low} to {limits.heater_high} W for at least {duration(limits.shortest_defrost)}. "
-        "One that's over {duration(limits.longest_defrost)} excuses nothing."
+        "One that's over {duration(limits.longest_defrost)} of known time excuses nothing. For that, "
+        "it lasts until a row shows the heater off."
       </dd>
       <dt data-kind="skipped_defrost">"No defrost"</dt>
       <dd>"Over {duration(limits.defrost_interval)} of unbroken log without one."</dd>
