@@ -4,8 +4,8 @@ import ../reading/stamps { minute }
 import ./activity { Activity, find_activity }
 import ./ends { End, UnreadableEnd }
 import ./limits { Limits }
-import ./spans { LineRange, Span, span_at, touching }
-import ./spells { Spell, find_spells }
+import ./spans { LineRange, Span, are_in_order, covers, span_at, touching }
+import ./spells { Spell, find_spells, is_judged_fairly, should_fade }
 
 // Controllers wait a few minutes before they restart, so a shorter rest while warm is no sign.
 const telling_rest = 15 * minute
@@ -45,16 +45,35 @@ pub data Account { spell: Spell, evidence: List<Evidence> }
 pub data Analysis { activity: Activity, accounts: List<Account> }
 
 pub fn analyze(log: Log, limits: Limits) -> Analysis {
-  activity = find_activity(log, limits)
-  accounts = find_spells(log, limits, activity.defrosts).map(spell => {
-    var evidence = List<Evidence>()
-    add_failed_starts(edit evidence, log, activity, spell.span)
-    if spell.needs_explaining() { add_faults(edit evidence, log, limits, activity, spell.span) }
-    add_circumstances(edit evidence, log, activity, spell)
-    Account { spell, evidence }
-  })
+  // Every warm reading is in just one spell.
+  spec spans = result.accounts.map(account => account.spell.span)
+  claim every at in 0..log.readings.size {
+    log.readings[at].temperature <= limits.warm or covers(spans, at)
+  }
 
+  claim are_in_order(spans)
+
+  // Each spell fades if it should, and only then.
+  claim every account in result.accounts {
+    account.spell.needs_explaining() != should_fade(log, limits, account.spell.span)
+  }
+
+  claim every account in result.accounts { is_judged_fairly(log, limits, account.spell) }
+
+  activity = find_activity(log, limits)
+  spells = find_spells(log, limits, activity.defrosts)
+  accounts =
+    spells.map(spell => Account { spell, evidence: gather_evidence(log, limits, activity, spell) })
+  prove accounts.map(account => account.spell.span) == spells.map(spell => spell.span)
   Analysis { activity, accounts }
+}
+
+fn gather_evidence(log: Log, limits: Limits, activity: Activity, spell: Spell) -> List<Evidence> {
+  var evidence = List<Evidence>()
+  add_failed_starts(edit evidence, log, activity, spell.span)
+  if spell.needs_explaining() { add_faults(edit evidence, log, limits, activity, spell.span) }
+  add_circumstances(edit evidence, log, activity, spell)
+  evidence
 }
 
 fn add(edit evidence: List<Evidence>, sign: Sign, take spans: List<Span>) {

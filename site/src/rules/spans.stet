@@ -74,6 +74,17 @@ pub proof fn unbroken_is_fully_logged(log: Log, span: Span, longest_step: Int) {
   }
 }
 
+pub proof fn fully_logged_is_unbroken(log: Log, span: Span, longest_step: Int) {
+  require span.last < log.readings.size
+  claim log.readings[span.first].line <= log.readings[span.last].line
+  claim if is_fully_logged(log, span, longest_step) { span.is_unbroken(log, longest_step) }
+  decreases span.last
+
+  if span.first < span.last {
+    fully_logged_is_unbroken(log, Span { first: span.first, last: span.last - 1 }, longest_step)
+  }
+}
+
 // A reading stands for the time until the next one, if that time is known.
 pub fn seconds_after(log: Log, at: Size, longest_step: Int) -> Int {
   if is_known_after(log, at, longest_step) {

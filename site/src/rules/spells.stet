@@ -3,11 +3,13 @@ import ../reading/log { Log }
 import ./causes {
   Heatings, Openings, are_heatings_of, are_openings_of, classify_heatings, classify_openings,
 }
-import ./definitions { is_briefly_open, is_defrost, is_defrosting_normally }
+import ./definitions {
+  is_briefly_open, is_defrost, is_defrosting_normally, is_door_open, is_left_open, is_stuck_on,
+}
 import ./limits { Limits }
 import ./spans {
-  Span, are_all, covers, is_fully_logged, is_known_after, seconds_after, span_at, touching,
-  unbroken_is_fully_logged,
+  Span, are_all, are_in_order, covers, fully_logged_is_unbroken, is_fully_logged, is_known_after,
+  seconds_after, span_at, touching, unbroken_is_fully_logged,
 }
 
 pub type Cause = door | defrost
@@ -30,6 +32,100 @@ pub data Spell {
 
 pub fn Spell.needs_explaining(self) -> Bool { @verdict is not :accounted(_) }
 
+// A spell fades just when it follows a brief opening or a normal defrost, recovers promptly, and
+// has no unknown time for a fault to hide in, even at either end.
+pub spec fn should_fade(log: Log, limits: Limits, span: Span) -> Bool {
+  opaque
+
+  (follows(log, limits, span, :door) or follows(log, limits, span, :defrost))
+    and unexcused_seconds(log, limits, span.first, span.last + 1) <= limits.recovery
+    and is_logged_around(log, span, limits.longest_step)
+}
+
+pub spec fn follows(log: Log, limits: Limits, span: Span, cause: Cause) -> Bool {
+  opaque
+
+  any at in 0..=span.first {
+    leads_up_to(log, limits, at, span.first) and match cause {
+      :door => is_briefly_open(log, limits, at)
+      :defrost => is_defrosting_normally(log, limits, at)
+    }
+  }
+}
+
+// Whether a reading is soon enough before a later one, with no unknown time between them.
+pub spec fn leads_up_to(log: Log, limits: Limits, from: Int, to: Int) -> Bool {
+  0 <= from <= to < log.readings.size and every at in from..to {
+    is_known_after(log, at, limits.longest_step)
+      and log.readings[to].clock - log.readings[at].clock <= limits.lead
+  }
+}
+
+// Whether the rows bear out a spell's verdict, and all else that's said of it.
+pub spec fn is_judged_fairly(log: Log, limits: Limits, spell: Spell) -> Bool {
+  opaque
+
+  span = spell.span
+  is_spell(log, limits, span)
+    and (spell.verdict is :accounted(_)) == should_fade(log, limits, span)
+    and has_fair_title(log, limits, spell)
+    and spell.recovery == unexcused_seconds(log, limits, span.first, span.last + 1)
+    and spell.lead_up.last == span.first
+    and every at in 0..=span.first {
+      spell.lead_up.has(at) == leads_up_to(log, limits, at, span.first)
+    }
+    and has_its_faults(log, limits, spell)
+}
+
+pub spec fn has_fair_title(log: Log, limits: Limits, spell: Spell) -> Bool {
+  opaque
+
+  match spell.verdict {
+    :accounted(cause) => follows(log, limits, spell.span, cause)
+    :slow(cause) => follows(log, limits, spell.span, cause) and spell.recovery > limits.recovery
+    :door_left_open => any opening in spell.overlong_openings { opening.first <= spell.span.first }
+    :no_cause => shows_no_cause(log, limits, spell.lead_up)
+    :uncertain => not is_logged_around(log, spell.span, limits.longest_step)
+      or not is_known_after(log, spell.lead_up.first - 1, limits.longest_step)
+  }
+}
+
+// A lead-up only rules out a cause if unknown time didn't cut it short.
+pub spec fn shows_no_cause(log: Log, limits: Limits, lead_up: Span) -> Bool {
+  is_known_after(log, lead_up.first - 1, limits.longest_step)
+    and every at in lead_up.first..=lead_up.last {
+      not is_door_open(log, at) and not is_defrosting_normally(log, limits, at)
+    }
+}
+
+// Whether it lists the times nearby that the door was left open or the heater was stuck on.
+pub spec fn has_its_faults(log: Log, limits: Limits, spell: Spell) -> Bool {
+  opaque
+
+  spell.span.last < log.readings.size
+    and are_all(
+      spell.overlong_heatings,
+      span => is_stuck_on(log, limits, span) and spell.is_near(span),
+    )
+    and are_in_order(spell.overlong_openings)
+    and every opening in spell.overlong_openings {
+      is_left_open(log, limits, opening)
+        and opening.first <= spell.span.last
+        and (opening.last >= spell.span.first
+          or log.readings[spell.span.first].clock - log.readings[opening.last].clock <= limits.lead)
+    }
+    and every at in spell.lead_up.first..=spell.span.last {
+      if is_door_open(log, at) {
+        covers(spell.overlong_openings, at) != is_briefly_open(log, limits, at)
+      }
+    }
+}
+
+// Whether a span has a reading in the spell or its lead-up.
+pub spec fn Spell.is_near(self, span: Span) -> Bool {
+  @lead_up.first <= span.last and span.first <= @span.last
+}
+
 pub fn find_spells(log: Log, limits: Limits, defrosts: [Span]) -> List<Spell> {
   proved require are_all(defrosts, span => is_defrost(log, limits, span))
 
@@ -38,9 +134,15 @@ pub fn find_spells(log: Log, limits: Limits, defrosts: [Span]) -> List<Spell> {
     log.readings[at].temperature <= limits.warm or covers(result.map(spell => spell.span), at)
   }
 
+  claim are_in_order(result.map(spell => spell.span))
+  claim every spell in result { is_judged_fairly(log, limits, spell) }
+
   heatings = classify_heatings(log, limits, defrosts)
   openings = classify_openings(log, limits)
-  warm_spans(log, limits).map(span => judge(log, limits, openings, heatings, span))
+  spans = warm_spans(log, limits)
+  spells = spans.map(span => judge(log, limits, openings, heatings, span))
+  prove spells.map(spell => spell.span) == spans
+  spells
 }
 
 // A spell begins above the warm limit, and lasts until the fridge is seen to have recovered.
@@ -50,7 +152,7 @@ fn warm_spans(log: Log, limits: Limits) -> List<Span> {
     log.readings[at].temperature <= limits.warm or covers(result, at)
   }
 
-  claim every at in 1..result.size { result[at - 1].last < result[at].first }
+  claim are_in_order(result)
   claim every span in result { is_spell(log, limits, span) }
 
   var spans = List<Span>(), first: Size = 0
@@ -67,7 +169,7 @@ fn warm_spans(log: Log, limits: Limits) -> List<Span> {
   spans
 }
 
-spec fn is_spell(log: Log, limits: Limits, span: Span) -> Bool {
+pub spec fn is_spell(log: Log, limits: Limits, span: Span) -> Bool {
   span.last < log.readings.size
     and log.readings[span.first].temperature > limits.warm
     and every at in span.first..=span.last { log.readings[at].temperature > limits.recovered }
@@ -90,24 +192,12 @@ fn spell_from(log: Log, limits: Limits, first: Size) -> Span {
 fn judge(log: Log, limits: Limits, openings: Openings, heatings: Heatings, span: Span) -> Spell {
   require span.last < log.readings.size
   proved require are_openings_of(log, limits, openings) and are_heatings_of(log, limits, heatings)
+  proved require is_spell(log, limits, span)
   claim result.span == span
-
-  // A spell only fades if it follows a brief opening or a normal defrost, and recovers promptly.
-  spec fades = result.verdict is :accounted(_)
-  claim if fades {
-    any at in 0..=span.first {
-      (is_briefly_open(log, limits, at) or is_defrosting_normally(log, limits, at))
-        and (at == span.first
-          or log.readings[span.first].clock - log.readings[at].clock <= limits.lead)
-    }
-  }
-
-  claim if fades {
-    unexcused_seconds(log, limits, span.first, span.last + 1) <= limits.recovery
-  }
-
-  // A fault can't hide in a faded spell's unknown time, since it has none, even at either end.
-  claim if fades { is_logged_around(log, span, limits.longest_step) }
+  claim (result.verdict is :accounted(_)) == should_fade(log, limits, span)
+  claim has_its_faults(log, limits, result)
+  claim has_fair_title(log, limits, result)
+  claim is_judged_fairly(log, limits, result)
 
   lead_up = lead_up_to(log, limits, span.first)
   nearby = Span { first: earliest_within_lead(log, limits, span.first), last: span.last }
@@ -128,10 +218,9 @@ fn judge(log: Log, limits: Limits, openings: Openings, heatings: Heatings, span:
 
 // Goes back as far as a cause may be from its spell, but not through unknown time.
 fn lead_up_to(log: Log, limits: Limits, last: Size) -> Span {
+  require last < log.readings.size
   claim result.last == last
-  claim every at in result.first..last {
-    log.readings[last].clock - log.readings[at].clock <= limits.lead
-  }
+  claim every at in 0..=last { result.has(at) == leads_up_to(log, limits, at, last) }
 
   var first = last
   while is_known_after(log, Int(first) - 1, limits.longest_step)
@@ -145,6 +234,13 @@ fn lead_up_to(log: Log, limits: Limits, last: Size) -> Span {
 // Goes back just as far, but through any unknown time that the clock can measure. A door that was
 // left open is worth naming even if a bad row comes after it.
 fn earliest_within_lead(log: Log, limits: Limits, last: Size) -> Size {
+  claim result <= last < log.readings.size
+  claim every at in result..last {
+    log.readings[last].clock - log.readings[at].clock <= limits.lead
+  }
+
+  claim every at in 0..result { not leads_up_to(log, limits, at, last) }
+
   earliest = log.readings[last].clock - limits.lead
   var first = last
   while first > 0 and earliest <= log.readings[first - 1].clock <= log.readings[first].clock {
@@ -155,8 +251,11 @@ fn earliest_within_lead(log: Log, limits: Limits, last: Size) -> Size {
 }
 
 fn find_cause(openings: [Span], defrosts: [Span], lead_up: Span) -> Cause? {
-  claim result is none
-    or any at in lead_up.first..=lead_up.last { covers(openings, at) or covers(defrosts, at) }
+  proved require are_in_order(openings) and are_in_order(defrosts)
+  spec has_defrost = any at in lead_up.first..=lead_up.last { covers(defrosts, at) }
+  spec has_opening = any at in lead_up.first..=lead_up.last { covers(openings, at) }
+  claim (result == :defrost) == has_defrost
+  claim (result == :door) == (has_opening and not has_defrost)
 
   for at in lead_up.first..=lead_up.last {
     if span_at(defrosts, at) is not none { return :defrost }
@@ -179,17 +278,11 @@ fn recovery_seconds(
 ) -> Int {
   require span.last < log.readings.size
   proved require are_openings_of(log, limits, openings) and are_heatings_of(log, limits, heatings)
-  spec is_known = every at in span.first..=span.last {
-    is_known_after(log, at, limits.longest_step)
-  }
-
-  claim if is_known {
-    result >= unexcused_seconds(log, limits, span.first, span.last + 1)
-  }
+  claim result == unexcused_seconds(log, limits, span.first, span.last + 1)
 
   var seconds = 0
   for at in span.first..=span.last {
-    invariant not is_known or seconds >= unexcused_seconds(log, limits, span.first, at)
+    invariant seconds == unexcused_seconds(log, limits, span.first, at)
 
     // Not even a defrost excuses the time that the door is left open.
     excuses = if log.readings[at].is_door_open { openings.brief } else { heatings.normal_defrosts }
@@ -200,24 +293,29 @@ fn recovery_seconds(
   seconds
 }
 
-// The time by the clock, from one reading to another, with the door left open, or else shut with no
-// normal defrost.
-spec fn unexcused_seconds(log: Log, limits: Limits, from: Int, to: Int) -> Int {
+// The known time, from one reading to another, with the door left open, or else shut with no normal
+// defrost.
+pub spec fn unexcused_seconds(log: Log, limits: Limits, from: Int, to: Int) -> Int {
   decreases max(to, 0)
 
-  if not (0 <= from < to < log.readings.size) { return 0 }
-  is_excused = if log.readings[to - 1].is_door_open {
+  if not (0 <= from < to) { return 0 }
+  is_excused = if is_door_open(log, to - 1) {
     is_briefly_open(log, limits, to - 1)
   } else {
     is_defrosting_normally(log, limits, to - 1)
   }
 
-  step = if is_excused { 0 } else { log.readings[to].clock - log.readings[to - 1].clock }
+  counts =
+    not is_excused and to < log.readings.size and is_known_after(log, to - 1, limits.longest_step)
+  step = if counts { log.readings[to].clock - log.readings[to - 1].clock } else { 0 }
   unexcused_seconds(log, limits, from, to - 1) + step
 }
 
-spec fn is_logged_around(log: Log, span: Span, longest_step: Int) -> Bool {
+pub spec fn is_logged_around(log: Log, span: Span, longest_step: Int) -> Bool {
+  opaque
+
   span.first > 0
+    and span.last + 1 < log.readings.size
     and is_fully_logged(log, Span { first: span.first - 1, last: span.last + 1 }, longest_step)
 }
 
@@ -227,10 +325,11 @@ pub fn is_seen_whole(log: Log, limits: Limits, span: Span) -> Bool {
     every at in span.first..=span.last { is_known_after(log, at, limits.longest_step) }
   }
 
-  claim if result { is_logged_around(log, span, limits.longest_step) }
+  claim result == is_logged_around(log, span, limits.longest_step)
 
   if span.first == 0 or span.last + 1 >= log.readings.size { return false }
   around = Span { first: span.first - 1, last: span.last + 1 }
+  proof fully_logged_is_unbroken(log, around, limits.longest_step)
   if not around.is_unbroken(log, limits.longest_step) { return false }
 
   proof unbroken_is_fully_logged(log, around, limits.longest_step)
