@@ -3,6 +3,9 @@ import ../reading/log { Log }
 import ../reading/stamps { minute }
 import ./activity { Activity, find_activity }
 import ./ends { End, UnreadableEnd }
+import ./harms {
+  faded_defrost_was_brief, follows_brief_heating, lasting_warmth_never_fades, stays_warm_by_itself,
+}
 import ./limits { Limits }
 import ./spans { LineRange, Span, are_in_order, covers, span_at, touching }
 import ./spells { Spell, find_spells, is_judged_fairly, should_fade }
@@ -59,6 +62,22 @@ pub fn analyze(log: Log, limits: Limits) -> Analysis {
   }
 
   claim every account in result.accounts { is_judged_fairly(log, limits, account.spell) }
+
+  // No spell is put down to a heater that was on for too long.
+  claim every account in result.accounts {
+    if account.spell.verdict == :accounted(:defrost) {
+      follows_brief_heating(log, limits, account.spell)
+    }
+  } by {
+    faded_defrost_was_brief(log, limits, account.spell)
+  }
+
+  // A fridge that stays warm by itself is always highlighted, whatever came before.
+  claim every account in result.accounts {
+    if stays_warm_by_itself(log, limits, account.spell.span) { account.spell.needs_explaining() }
+  } by {
+    lasting_warmth_never_fades(log, limits, account.spell.span)
+  }
 
   activity = find_activity(log, limits)
   spells = find_spells(log, limits, activity.defrosts)

@@ -104,12 +104,28 @@ pub fn Span.known_seconds(self, log: Log, longest_step: Int) -> Int {
 
 // The time by the clock from one reading to another, leaving out each step that's unknown.
 pub spec fn known_time(log: Log, from: Int, to: Int, longest_step: Int) -> Int {
+  claim result >= 0
   decreases max(to, 0)
 
   if not (0 <= from < to) { return 0 }
   is_known = to < log.readings.size and is_known_after(log, to - 1, longest_step)
   step = if is_known { log.readings[to].clock - log.readings[to - 1].clock } else { 0 }
   known_time(log, from, to - 1, longest_step) + step
+}
+
+pub proof fn known_time_grows(log: Log, part: Span, whole: Span, longest_step: Int) {
+  require whole.first <= part.first and part.last <= whole.last
+  claim known_time(log, part.first, part.last + 1, longest_step)
+    <= known_time(log, whole.first, whole.last + 1, longest_step)
+
+  prove every to in 0..part.last + 2 {
+    known_time(log, part.first, to, longest_step) <= known_time(log, whole.first, to, longest_step)
+  }
+
+  prove every to in part.last + 1..whole.last + 2 {
+    known_time(log, whole.first, part.last + 1, longest_step)
+      <= known_time(log, whole.first, to, longest_step)
+  }
 }
 
 // Whether two neighboring readings have an unreadable line between them, a clock that goes back, or
