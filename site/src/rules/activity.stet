@@ -9,7 +9,7 @@ import ./ends { UnreadableEnd, find_unreadable_ends, is_unreadable_end }
 import ./limits { Limits }
 import ./spans {
   LineRange, Span, are_all, covers, find_gaps, is_fully_logged, is_gap, is_known_after,
-  same_stretches, span_at, stretches,
+  never_go_back, same_stretches, span_at, stretches,
 }
 
 // Each list is in the order of the log.
@@ -55,26 +55,47 @@ pub fn Activity.spans(self, kind: Kind) -> [Span] {
 
 type Draw = run | failed_start | unclear
 
+// Everything that happened is found, from its first row to its last, and nothing else is. That goes
+// for unknown time too, so no stretch of it takes in more than it has to.
+pub spec fn is_activity_of(log: Log, limits: Limits, found: Activity) -> Bool {
+  opaque
+
+  are_all(found.runs, span => is_run(log, limits, span))
+    and are_all(found.failed_starts, span => is_failed_start(log, limits, span))
+    and are_all(found.defrosts, span => is_defrost(log, limits, span))
+    and are_all(found.skipped_defrosts, span => is_skipped_defrost(log, limits, span))
+    and are_all(found.rests, span => is_rest(log, limits, span))
+    and are_all(found.openings, span => is_opening(log, limits, span))
+    and every span: Span { found.unclear.has(span) == is_unclear(log, limits, span) }
+    and every span: Span {
+      found.gaps.has(span) == is_gap(log, span, limits.longest_step)
+    }
+    and never_go_back(found.gaps)
+    and every stretch: UnreadableEnd {
+      found.unreadable_ends.has(stretch) == is_unreadable_end(log, stretch)
+    }
+    and are_lines_of(found.unknown_stretches, log, found.gaps, found.unreadable_ends)
+}
+
+pub spec fn are_lines_of(
+  ranges: [LineRange],
+  log: Log,
+  gaps: [Span],
+  ends: [UnreadableEnd],
+) -> Bool {
+  opaque
+
+  is_permutation(ranges, gaps.map(gap => gap.lines(log)) + ends.map(stretch => stretch.lines))
+}
+
 pub fn find_activity(log: Log, limits: Limits) -> Activity {
+  claim is_activity_of(log, limits, result)
+
   // Every unreadable line is in an unknown stretch. The page refuses a log with no readable row.
   claim log.readings.is_empty() or every line in 0..log.lines.size {
     log.lines[line].content is not :unreadable(_)
       or result.unknown_stretches.any(stretch => stretch.has(line))
   }
-
-  // So is every silence, and every clock that goes back. No stretch takes in more than it has to.
-  claim every span: Span {
-    result.gaps.has(span) == is_gap(log, span, limits.longest_step)
-  }
-
-  claim every stretch: UnreadableEnd {
-    result.unreadable_ends.has(stretch) == is_unreadable_end(log, stretch)
-  }
-
-  claim is_permutation(
-    result.unknown_stretches,
-    result.gaps.map(gap => gap.lines(log)) + result.unreadable_ends.map(stretch => stretch.lines),
-  )
 
   // Unknown time never passes for a resting compressor.
   claim every rest in result.rests {
@@ -113,15 +134,6 @@ pub fn find_activity(log: Log, limits: Limits) -> Activity {
       and every at in span.first..=span.last { log.readings[at].is_door_open }
   }
 
-  // Everything that happened is found, from its first row to its last, and nothing else is.
-  claim are_all(result.runs, span => is_run(log, limits, span))
-  claim are_all(result.failed_starts, span => is_failed_start(log, limits, span))
-  claim are_all(result.defrosts, span => is_defrost(log, limits, span))
-  claim are_all(result.skipped_defrosts, span => is_skipped_defrost(log, limits, span))
-  claim are_all(result.rests, span => is_rest(log, limits, span))
-  claim are_all(result.openings, span => is_opening(log, limits, span))
-  claim every span: Span { result.unclear.has(span) == is_unclear(log, limits, span) }
-
   // A heater is never blamed for rows in which it defrosted.
   claim every skipped in result.skipped_defrosts {
     every defrost in result.defrosts { not defrost.overlaps(skipped) }
@@ -149,10 +161,7 @@ pub fn find_activity(log: Log, limits: Limits) -> Activity {
 fn list_unknown(log: Log, gaps: [Span], unreadable_ends: [UnreadableEnd]) -> List<LineRange> {
   claim every gap in gaps { result.has(gap.lines(log)) }
   claim every stretch in unreadable_ends { result.has(stretch.lines) }
-  claim is_permutation(
-    result,
-    gaps.map(gap => gap.lines(log)) + unreadable_ends.map(stretch => stretch.lines),
-  )
+  claim are_lines_of(result, log, gaps, unreadable_ends)
 
   all = gaps.map(gap => gap.lines(log)) + unreadable_ends.map(stretch => stretch.lines)
   all.sorted_by(lines => lines.first)

@@ -1,33 +1,15 @@
 // Everything that's found in a log, with the evidence for each warm spell.
 import ../reading/log { Log }
-import ../reading/stamps { minute }
-import ./activity { Activity, find_activity }
+import ./activity { Activity, find_activity, is_activity_of }
+import ./definitions { is_rest }
 import ./ends { End, UnreadableEnd }
 import ./harms {
   faded_defrost_was_brief, follows_brief_heating, lasting_warmth_never_fades, stays_warm_by_itself,
 }
 import ./limits { Limits }
-import ./spans { LineRange, Span, are_in_order, covers, span_at, touching }
+import ./signs { Sign, rests_throughout, shows, telling_rest }
+import ./spans { LineRange, Span, are_all, are_in_order, covers, span_at, touching }
 import ./spells { Spell, find_spells, is_judged_fairly, should_fade }
-
-// Controllers wait a few minutes before they restart, so a shorter rest while warm is no sign.
-const telling_rest = 15 * minute
-
-pub type Sign =
-  | failed_starts(quiet_after: Int)
-  | rested
-  | long_run
-  | skipped_defrost
-  | door_left_open
-  | door_open
-  | heater_stuck_on
-  | defrost
-  | no_cause
-  | unknown_time
-  | unreadable_end(UnreadableEnd)
-  | log_starts
-  | log_ends
-  | recovered
 
 // Evidence is never just said. It always comes with the readings that show it.
 pub type Evidence { pub readonly sign: Sign, pub readonly spans: List<Span> }
@@ -43,11 +25,21 @@ pub fn Evidence.rows(self, log: Log) -> List<LineRange> {
   }
 }
 
+pub spec fn is_borne_out(log: Log, limits: Limits, spell: Spell, evidence: [Evidence]) -> Bool {
+  opaque
+
+  every item in evidence {
+    every span in item.spans { shows(log, limits, spell, item.sign, span) }
+  }
+}
+
 pub data Account { spell: Spell, evidence: List<Evidence> }
 
 pub data Analysis { activity: Activity, accounts: List<Account> }
 
 pub fn analyze(log: Log, limits: Limits) -> Analysis {
+  claim is_activity_of(log, limits, result.activity)
+
   // Every warm reading is in just one spell.
   spec spans = result.accounts.map(account => account.spell.span)
   claim every at in 0..log.readings.size {
@@ -79,6 +71,11 @@ pub fn analyze(log: Log, limits: Limits) -> Analysis {
     lasting_warmth_never_fades(log, limits, account.spell.span)
   }
 
+  // The rows of each piece of evidence show what it says.
+  claim every account in result.accounts {
+    is_borne_out(log, limits, account.spell, account.evidence)
+  }
+
   activity = find_activity(log, limits)
   spells = find_spells(log, limits, activity.defrosts)
   accounts =
@@ -88,25 +85,46 @@ pub fn analyze(log: Log, limits: Limits) -> Analysis {
 }
 
 fn gather_evidence(log: Log, limits: Limits, activity: Activity, spell: Spell) -> List<Evidence> {
-  var evidence = List<Evidence>()
-  add_failed_starts(edit evidence, log, activity, spell.span)
-  if spell.needs_explaining() { add_faults(edit evidence, log, limits, activity, spell.span) }
-  add_circumstances(edit evidence, log, activity, spell)
-  evidence
+  proved require is_activity_of(log, limits, activity) and is_judged_fairly(log, limits, spell)
+  claim is_borne_out(log, limits, spell, result)
+
+  faults: List<Evidence> = if spell.needs_explaining() {
+    cite_faults(log, limits, activity, spell)
+  } else {
+    []
+  }
+
+  cite_failed_starts(log, limits, activity, spell)
+    + faults
+    + cite_causes(log, limits, activity, spell)
+    + cite_bounds(log, limits, activity, spell)
 }
 
-fn add(edit evidence: List<Evidence>, sign: Sign, take spans: List<Span>) {
-  if not spans.is_empty() { evidence.push(Evidence { sign, spans }) }
+fn cite(sign: Sign, take spans: List<Span>) -> List<Evidence> {
+  claim every item in result { item.sign == sign and item.spans == spans }
+
+  if spans.is_empty() { [] } else { [Evidence { sign, spans }] }
 }
 
 // A fridge takes a while to warm, so the failed starts behind a spell may be well before it.
-fn add_failed_starts(edit evidence: List<Evidence>, log: Log, activity: Activity, warm: Span) {
+fn cite_failed_starts(
+  log: Log,
+  limits: Limits,
+  activity: Activity,
+  spell: Spell,
+) -> List<Evidence> {
+  proved require is_activity_of(log, limits, activity) and is_judged_fairly(log, limits, spell)
+  claim is_borne_out(log, limits, spell, result)
+
+  var evidence = List<Evidence>()
   for stall in stalls(activity) {
-    if not stall.overlaps(warm) { continue }
+    if not stall.overlaps(spell.span) { continue }
     spikes = touching(activity.failed_starts, stall)
     quiet = Span { first: spikes[spikes.size - 1].last, last: stall.last }
-    add(edit evidence, :failed_starts(quiet.seconds_across(log)), spikes)
+    evidence += cite(:failed_starts(quiet.seconds_across(log)), spikes)
   }
+
+  evidence
 }
 
 // A stall is a chain of rests with failed starts between them, and no run or unknown time.
@@ -125,45 +143,59 @@ fn stalls(activity: Activity) -> List<Span> {
   found
 }
 
-fn add_faults(
-  edit evidence: List<Evidence>,
-  log: Log,
-  limits: Limits,
-  activity: Activity,
-  warm: Span,
-) {
-  step = limits.longest_step
-  rests = touching(activity.rests, warm)
-    .map(rest => Span { first: max(rest.first, warm.first), last: min(rest.last, warm.last) })
+fn cite_faults(log: Log, limits: Limits, activity: Activity, spell: Spell) -> List<Evidence> {
+  proved require is_activity_of(log, limits, activity) and is_judged_fairly(log, limits, spell)
+  claim is_borne_out(log, limits, spell, result)
+
+  (warm, step) = (spell.span, limits.longest_step)
+  rests = rests_within(log, limits, activity.rests, warm)
   runs = touching(activity.runs, warm)
 
-  add(edit evidence, :rested, rests.filter(rest => rest.known_seconds(log, step) >= telling_rest))
-  add(edit evidence, :long_run, runs.filter(run => run.known_seconds(log, step) > limits.long_run))
-  add(edit evidence, :skipped_defrost, touching(activity.skipped_defrosts, warm))
+  cite(:rested, rests.filter(rest => rest.known_seconds(log, step) >= telling_rest))
+    + cite(:long_run, runs.filter(run => run.known_seconds(log, step) > limits.long_run))
+    + cite(:skipped_defrost, touching(activity.skipped_defrosts, warm))
 }
 
-fn add_circumstances(edit evidence: List<Evidence>, log: Log, activity: Activity, spell: Spell) {
-  whole = Span { first: spell.lead_up.first, last: spell.span.last }
-  for opening in spell.overlong_openings { add(edit evidence, :door_left_open, [opening]) }
-  brief = touching(activity.openings, whole)
-    .filter(opening => span_at(spell.overlong_openings, opening.first) is none)
-  add(edit evidence, :door_open, brief)
-
-  for heating in spell.overlong_heatings { add(edit evidence, :heater_stuck_on, [heating]) }
-  normal = touching(activity.defrosts, whole)
-    .filter(defrost => span_at(spell.overlong_heatings, defrost.first) is none)
-  add(edit evidence, :defrost, normal)
-  if spell.verdict == :no_cause { add(edit evidence, :no_cause, [spell.lead_up]) }
-
-  add(edit evidence, :unknown_time, touching(activity.gaps, whole))
-  if whole.first == 0 {
-    add(edit evidence, sign_at(activity, :start), [spell.lead_up])
+fn rests_within(log: Log, limits: Limits, rests: [Span], warm: Span) -> List<Span> {
+  proved require are_all(rests, span => is_rest(log, limits, span))
+  claim every rest in result {
+    warm.has(rest.first) and warm.has(rest.last) and rests_throughout(log, limits, rest)
   }
 
+  touching(rests, warm)
+    .map(rest => Span { first: max(rest.first, warm.first), last: min(rest.last, warm.last) })
+}
+
+fn cite_causes(log: Log, limits: Limits, activity: Activity, spell: Spell) -> List<Evidence> {
+  proved require is_activity_of(log, limits, activity) and is_judged_fairly(log, limits, spell)
+  claim is_borne_out(log, limits, spell, result)
+
+  whole = Span { first: spell.lead_up.first, last: spell.span.last }
+  brief = touching(activity.openings, whole)
+    .filter(opening => span_at(spell.overlong_openings, opening.first) is none)
+  normal = touching(activity.defrosts, whole)
+    .filter(defrost => span_at(spell.overlong_heatings, defrost.first) is none)
+
+  spell.overlong_openings.map(opening => Evidence { sign: :door_left_open, spans: [opening] })
+    + cite(:door_open, brief)
+    + spell.overlong_heatings.map(heating => Evidence { sign: :heater_stuck_on, spans: [heating] })
+    + cite(:defrost, normal)
+    + cite(:no_cause, if spell.verdict == :no_cause { [spell.lead_up] } else { [] })
+}
+
+// How much of the spell the log shows, and how it ended.
+fn cite_bounds(log: Log, limits: Limits, activity: Activity, spell: Spell) -> List<Evidence> {
+  proved require is_activity_of(log, limits, activity) and is_judged_fairly(log, limits, spell)
+  claim is_borne_out(log, limits, spell, result)
+
+  whole = Span { first: spell.lead_up.first, last: spell.span.last }
+  var evidence = cite(:unknown_time, touching(activity.gaps, whole))
+  if whole.first == 0 { evidence += cite(sign_at(activity, :start), [spell.lead_up]) }
+
   if whole.last + 1 < log.readings.size {
-    add(edit evidence, :recovered, [Span.only(whole.last + 1)])
+    evidence + cite(:recovered, [Span.only(whole.last + 1)])
   } else {
-    add(edit evidence, sign_at(activity, :end), [Span.only(whole.last)])
+    evidence + cite(sign_at(activity, :end), [Span.only(whole.last)])
   }
 }
 

@@ -143,10 +143,7 @@ pub spec fn is_gap(log: Log, span: Span, longest_step: Int) -> Bool {
 // Each gap is given as the readings on either side of it.
 pub fn find_gaps(log: Log, longest_step: Int) -> List<Span> {
   claim every span: Span { result.has(span) == is_gap(log, span, longest_step) }
-  claim every later in 0..result.size {
-    every earlier in 0..later { result[earlier].last <= result[later].first }
-  }
-
+  claim never_go_back(result)
   claim every gap in result {
     gap.first + 1 == gap.last < log.readings.size
       and not is_known_after(log, gap.first, longest_step)
@@ -181,6 +178,13 @@ pub spec fn covers(spans: [Span], at: Int) -> Bool {
 pub spec fn are_in_order(spans: [Span]) -> Bool {
   every later in 0..spans.size {
     every earlier in 0..later { spans[earlier].last < spans[later].first }
+  }
+}
+
+// Two gaps may share a reading, so they're only in order in this looser way.
+pub spec fn never_go_back(spans: [Span]) -> Bool {
+  every later in 0..spans.size {
+    every earlier in 0..later { spans[earlier].last <= spans[later].first }
   }
 }
 
@@ -275,11 +279,17 @@ pub fn span_at(spans: [Span], at: Int) -> Span? {
 }
 
 pub fn touching(spans: [Span], other: Span) -> List<Span> {
-  claim if are_in_order(spans) {
+  claim if never_go_back(spans) {
     every span: Span {
       result.has(span) == (spans.has(span) and span.overlaps(other))
     }
   }
+
+  claim if never_go_back(spans) {
+    every span in result { spans.has(span) and span.overlaps(other) }
+  }
+
+  claim if are_in_order(spans) { are_in_order(result) }
 
   from = spans.partition_point(span => span.last < other.first)
   to = spans.partition_point(span => span.first <= other.last)
