@@ -65,6 +65,9 @@ pub spec fn is_activity_of(log: Log, limits: Limits, found: Activity) -> Bool {
     and are_all(found.defrosts, span => is_defrost(log, limits, span))
     and are_all(found.skipped_defrosts, span => is_skipped_defrost(log, limits, span))
     and are_all(found.rests, span => is_rest(log, limits, span))
+    and every at in 0..log.readings.size {
+      if is_resting(log, limits, at) { covers(found.rests, at) }
+    }
     and are_all(found.openings, span => is_opening(log, limits, span))
     and every span: Span { found.unclear.has(span) == is_unclear(log, limits, span) }
     and every span: Span {
@@ -169,6 +172,9 @@ fn list_unknown(log: Log, gaps: [Span], unreadable_ends: [UnreadableEnd]) -> Lis
 
 fn find_rests(log: Log, limits: Limits) -> List<Span> {
   claim are_all(result, span => is_rest(log, limits, span))
+  claim every at in 0..log.readings.size {
+    if is_resting(log, limits, at) { covers(result, at) }
+  }
 
   chosen = log.readings.map(reading => reading.watts < limits.running)
   proof same_stretches(log, limits.longest_step, chosen, at => is_resting(log, limits, at))

@@ -10,6 +10,7 @@ import ./limits { Limits }
 import ./signs { Sign, rests_throughout, shows, telling_rest }
 import ./spans { LineRange, Span, are_all, are_in_order, covers, span_at, touching }
 import ./spells { Spell, find_spells, is_judged_fairly, should_fade }
+import ./stalls { Attempts, are_attempts_in, attempts_in, find_stalls }
 
 // Evidence is never just said. It always comes with the readings that show it.
 pub type Evidence { pub readonly sign: Sign, pub readonly spans: List<Span> }
@@ -30,6 +31,12 @@ pub spec fn is_borne_out(log: Log, limits: Limits, spell: Spell, evidence: [Evid
 
   every item in evidence {
     every span in item.spans { shows(log, limits, spell, item.sign, span) }
+      and if item.sign is :failed_starts(quiet_after) {
+        any stall: Span {
+          stall.overlaps(spell.span)
+            and are_attempts_in(log, limits, stall, item.spans, quiet_after)
+        }
+      }
   }
 }
 
@@ -117,30 +124,13 @@ fn cite_failed_starts(
   claim is_borne_out(log, limits, spell, result)
 
   var evidence = List<Evidence>()
-  for stall in stalls(activity) {
+  for stall in find_stalls(log, limits, activity) {
     if not stall.overlaps(spell.span) { continue }
-    spikes = touching(activity.failed_starts, stall)
-    quiet = Span { first: spikes[spikes.size - 1].last, last: stall.last }
-    evidence += cite(:failed_starts(quiet.seconds_across(log)), spikes)
+    Attempts { spikes, quiet_after } = attempts_in(log, limits, activity.failed_starts, stall)
+    evidence += cite(:failed_starts(quiet_after), spikes)
   }
 
   evidence
-}
-
-// A stall is a chain of rests with failed starts between them, and no run or unknown time.
-fn stalls(activity: Activity) -> List<Span> {
-  var found = List<Span>()
-  for spike in activity.failed_starts {
-    next = activity.rests.partition_point(rest => rest.first < spike.first)
-    (before, after) = (activity.rests[next - 1], activity.rests[next])
-    if found.last() is some(stall) and stall.overlaps(before) {
-      found[found.size - 1] = Span { first: stall.first, last: after.last }
-    } else {
-      found.push(Span { first: before.first, last: after.last })
-    }
-  }
-
-  found
 }
 
 fn cite_faults(log: Log, limits: Limits, activity: Activity, spell: Spell) -> List<Evidence> {
