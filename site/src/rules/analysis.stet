@@ -17,8 +17,20 @@ pub type Evidence { pub readonly sign: Sign, pub readonly spans: List<Span> }
   claim @spans.size > 0
 
 // An unreadable end points to its own lines, and not to the readings beside them.
+pub spec fn Evidence.points_to(self, log: Log, rows: [LineRange]) -> Bool {
+  opaque
+
+  if @sign is :unreadable_end(stretch) { return rows == [stretch.lines] }
+  rows.size == @spans.size and every at, span in @spans {
+    span.last < log.readings.size
+      and rows[at].first == log.readings[span.first].line
+      and rows[at].last == log.readings[span.last].line
+  }
+}
+
 pub fn Evidence.rows(self, log: Log) -> List<LineRange> {
   claim result.size > 0
+  claim @points_to(log, result)
 
   match @sign {
     :unreadable_end(stretch) => [stretch.lines]

@@ -26,6 +26,11 @@ pub data Story {
 }
 
 pub fn tell(log: Log, limits: Limits, account: Account) -> Story {
+  claim result.span == account.spell.span
+  claim (result.tone == :faded) == (account.spell.verdict is :accounted(_))
+  claim result.remarks.size == account.evidence.size
+  claim every at, remark in result.remarks { account.evidence[at].points_to(log, remark.rows) }
+
   spell = account.spell
   Story {
     span: spell.span,

@@ -7,6 +7,11 @@ import ./story { Remark, Story, unknown_length }
 import ./words
 
 pub fn headline(stories: [Story]) -> Text {
+  // Neither all-clear is given while a spell is highlighted.
+  claim (result == "No warm spells in these rows") == stories.is_empty()
+  claim (result == "Every warm spell is accounted for")
+    == (not stories.is_empty() and every story in stories { story.tone == :faded })
+
   open = stories.count(story => story.tone != :faded)
   if stories.is_empty() { return "No warm spells in these rows" }
   if open == 0 { return "Every warm spell is accounted for" }
@@ -15,6 +20,9 @@ pub fn headline(stories: [Story]) -> Text {
 
 // These matter even if the fridge stayed cold, and unknown time qualifies a clean result.
 pub fn other_findings(log: Log, activity: Activity) -> List<Remark> {
+  claim activity.unknown_stretches.is_empty()
+    or any remark in result { remark.rows == activity.unknown_stretches }
+
   (starts, skipped) = (activity.failed_starts, activity.skipped_defrosts)
   [
     Remark.about(log, starts, starts.size.with_noun("failed start", "failed starts")),
