@@ -21,6 +21,27 @@ test "a row with a stray date is unreadable, and spoils none of its neighbors" {
   expect kinds(text) == ["row", "row", "out_of_order", "row", "row"]
 }
 
+test "a stray time is noticed even if it's after the log's first" {
+  text = ["10:00", "10:10", "10:20", "10:05", "10:40"].map(time => "{time},4,2,0").join("\n")
+  expect kinds(text) == ["row", "row", "row", "out_of_order", "row"]
+}
+
+test "a logger may write several rows in a minute, all with the same time" {
+  log = Log(List.filled_by(9, at => "10:0{at / 3},4,2,0").join("\n"))
+  expect log.readings.size == 9 and log.usual_step == 60
+}
+
+fn usual_step_of(minutes: [Int]) -> Int {
+  Log(minutes.map(at => "10:{at.zero_pad(2)},4,2,0").join("\n")).usual_step
+}
+
+test "neither an early row nor a silence sets the usual step" {
+  expect usual_step_of([0, 2, 3, 33, 35, 37]) == 120
+
+  // In a tie, the shorter step leaves more of the time unknown.
+  expect usual_step_of([0, 2, 17]) == 120
+}
+
 test "a clock that's set back keeps its rows" {
   log = Log("01:58,4,2,0\n01:59,4,2,0\n01:00,4,2,0\n01:01,4,2,0")
   expect log.readings.map(reading => reading.clock) == [7080, 7140, 3600, 3660]

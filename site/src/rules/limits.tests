@@ -12,6 +12,33 @@ test "dials become tenths of a degree, watts and seconds" {
   expect thresholds.limits(log, :fahrenheit).warm == 430
 }
 
+// Several dials start at the same amount, which would hide a mix-up.
+test "each limit follows its own dial" {
+  var thresholds = Thresholds()
+  for at, dial in Dial.all {
+    thresholds.set(dial, dial.start + Amount.units(10 * (at % 7 + 1)))
+  }
+
+  expect thresholds.limits(Log("10:00,4,2,0\n10:02,4,2,0"), :celsius) == Limits {
+    scale: :celsius,
+    warm: 70,
+    recovered: 37,
+    lead: 24 * 60,
+    recovery: 50 * 60,
+    longest_opening: 66 * 60,
+    running: 57,
+    long_run: 4 * 3600,
+    spike: 302,
+    longest_failed_start: 6 * 60,
+    heater_low: 254,
+    heater_high: 605,
+    shortest_defrost: 16 * 60,
+    longest_defrost: 67 * 60,
+    defrost_interval: 15 * 3600,
+    longest_step: 420,
+  }
+}
+
 test "rows that are always hours apart still have unknown time between them" {
   expect Thresholds().limits(Log("01:00,4,2,0\n05:00,4,2,0"), :celsius).longest_step == 1200
 }
