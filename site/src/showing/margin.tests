@@ -1,4 +1,5 @@
 import ../rules/activity { find_activity }
+import ../rules/any_log { Visit }
 import ../rules/limits { Thresholds }
 
 test "a bracket covers just its own lines, and closes at an unreadable one" {
@@ -25,4 +26,22 @@ test "a bracket covers just its own lines, and closes at an unreadable one" {
   expect reading_on(log, 5) is none and reading_on(log, 6) == 4
   expect gap_notice(log, activity, 3) is none
     and gap_notice(log, activity, 4) == "Unknown time: 4 min"
+}
+
+test "each row that draws power has its own bracket, and each gap has a notice" (visit: Visit) {
+  log = visit.log()
+  limits = visit.limits(log)
+  found = find_activity(log, limits)
+  all = found.runs.map(span => (Kind.run, span))
+    + found.defrosts.map(span => (Kind.defrost, span))
+    + found.failed_starts.map(span => (Kind.failed_start, span))
+    + found.unclear.map(span => (Kind.unclear, span))
+
+  for at, reading in log.readings {
+    shown = bracket_on(log, found, reading.line).map(bracket => (bracket.kind, bracket.span))
+    expect shown == all.first_where(((_, span)) => span.has(at))
+    expect (shown is none) == (reading.watts < limits.running)
+    expect reading_on(log, reading.line) == at
+    expect (gap_notice(log, found, at) is not none) == found.gaps.any(gap => gap.last == at)
+  }
 }

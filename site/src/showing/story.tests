@@ -1,4 +1,5 @@
 import ../rules/analysis { analyze }
+import ../rules/any_log { Visit }
 import ../rules/ends { find_unreadable_ends }
 import ../rules/limits { Thresholds }
 import ../rules/sketch { Part, garbled, missing, rows, sketch }
@@ -174,5 +175,16 @@ test "however the door is used, a spell fades or blames it just when it should" 
     expect story.remarks.any(remark => remark.text.contains("too long"))
       == (follows_long or left_open > 0)
     expect left_open == 0 or story.remarks.all(remark => not remark.text.contains("shut"))
+  }
+}
+
+// The claims leave out a call that panics, and the page keys a remark's links by their first rows.
+test "any spell can be told, with any thresholds" (visit: Visit) {
+  log = visit.log()
+  limits = visit.limits(log)
+  for account in analyze(log, limits).accounts {
+    for remark in tell(log, limits, account).remarks {
+      expect Set.of(remark.rows.map(lines => lines.first)).size == remark.rows.size
+    }
   }
 }
