@@ -30,3 +30,11 @@ test "the help gives the rules with the thresholds as they're set" {
   tab.press("escape")
   expect tab.count(css("dialog")) == 0
 }
+
+test "the help doesn't call a resting row's power a defrost" {
+  tab = open_with(faulty_log())
+  tab.click("Thresholds")
+  tab.type("Running from (slider)", "300")
+  tab.click("How it decides")
+  expect tab.has_text(css("dialog"), "300 to 600 W for at least 10 min.")
+}

@@ -35,7 +35,8 @@ pub view Help(on.close) {
       </dd>
       <dt data-kind="defrost">"Defrost"</dt>
       <dd>
-        "{limits.heater_low} to {limits.heater_high} W for at least {duration(limits.shortest_defrost)}. "
+        "{max(limits.heater_low, limits.running)} to {limits.heater_high} W for at least "
+        "{duration(limits.shortest_defrost)}. "
         "One that's over {duration(limits.longest_defrost)} of known time excuses nothing. For that, "
         "it lasts until a row shows the heater off."
       </dd>
