@@ -101,7 +101,6 @@ fn collect_readings(lines: [Line]) -> List<Reading> {
   var readings = List<Reading>()
   var latest = Stamp { seconds: 0, has_date: false }, clock = 0, follows_unreadable = false
   for line in 0..lines.size {
-    invariant are_timed_by(readings, lines)
     invariant if latest.has_date {
       clock == latest.seconds
     } else {

@@ -212,13 +212,6 @@ fn find_defrosts(log: Log, limits: Limits, heating: [Span]) -> List<Span> {
   heating.filter(span => is_defrost_length(log, limits, span))
 }
 
-proof fn heating_covers(log: Log, limits: Limits, heating: [Span]) {
-  require are_all(heating, span => may_be_defrost(log, limits, span))
-  claim every at in 0..log.readings.size {
-    covers(heating, at) == may_be_defrosting(log, limits, at)
-  }
-}
-
 fn find_draws(log: Log, limits: Limits, heating: [Span]) -> List<Span> {
   proved require are_all(heating, span => may_be_defrost(log, limits, span))
   claim are_all(result, span => is_draw(log, limits, span))
@@ -231,7 +224,6 @@ fn find_draws(log: Log, limits: Limits, heating: [Span]) -> List<Span> {
     log.readings.size,
     at => log.readings[at].watts >= limits.running and span_at(heating, at) is none,
   )
-  proof heating_covers(log, limits, heating)
   proof same_stretches(
     log,
     limits.longest_step,
@@ -271,7 +263,6 @@ fn find_skipped_defrosts(log: Log, limits: Limits, heating: [Span]) -> List<Span
 
   is_unheated = List.filled_by(log.readings.size, at => span_at(heating, at) is none)
   step = min(limits.longest_step, limits.shortest_defrost)
-  proof heating_covers(log, limits, heating)
   proof same_stretches(log, step, is_unheated, at => not may_be_defrosting(log, limits, at))
   stretches(log, step, is_unheated)
     .filter(span => span.seconds_across(log) > limits.defrost_interval)

@@ -2,7 +2,7 @@
 import ../reading/log { Log }
 import ./activity { Activity, find_activity, is_activity_of }
 import ./definitions { is_rest }
-import ./ends { End, UnreadableEnd }
+import ./ends { End }
 import ./harms {
   faded_defrost_was_brief, follows_brief_heating, lasting_warmth_never_fades, stays_warm_by_itself,
 }

@@ -3,9 +3,8 @@
 // afresh. Only its known time counts.
 import ../reading/log { Log }
 import ./definitions {
-  is_at_heater_power, is_briefly_open, is_defrost, is_defrosting, is_defrosting_normally,
-  is_door_open, is_heater_stuck, is_left_open, is_stuck_on, is_whole_heating, is_whole_opening,
-  length_of,
+  is_briefly_open, is_defrost, is_defrosting, is_defrosting_normally, is_door_open, is_heater_stuck,
+  is_left_open, is_stuck_on, is_whole_heating, is_whole_opening,
 }
 import ./limits { Limits }
 import ./spans { Span, are_all, are_in_order, covers, is_whole, span_at }
@@ -113,8 +112,6 @@ fn whole_spans(chosen: [Bool]) -> List<Span> {
     invariant first == at or (first < at < chosen.size and chosen[at])
     invariant every open in first..at { chosen[open] }
     invariant every done in 0..first { not chosen[done] or covers(spans, done) }
-    invariant every span in spans { span.last < first }
-    invariant not (0 < first < chosen.size and chosen[first - 1] and chosen[first])
 
     if not chosen[at] {
       first = at + 1

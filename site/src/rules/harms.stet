@@ -6,8 +6,8 @@ import ./definitions {
   length_of,
 }
 import ./limits { Limits }
-import ./spans { Span, fully_logged_is_unbroken, known_time_grows }
-import ./spells { Spell, follows, is_judged_fairly, should_fade, unexcused_seconds }
+import ./spans { Span, fully_logged_is_unbroken }
+import ./spells { Spell, is_judged_fairly, should_fade, unexcused_seconds }
 
 pub spec fn follows_brief_heating(log: Log, limits: Limits, spell: Spell) -> Bool {
   opaque
@@ -45,7 +45,6 @@ pub proof fn faded_defrost_was_brief(log: Log, limits: Limits, spell: Spell) {
   require is_judged_fairly(log, limits, spell) and spell.verdict == :accounted(:defrost)
   claim follows_brief_heating(log, limits, spell)
 
-  prove follows(log, limits, spell.span, :defrost)
   prove every at in 0..log.readings.size {
     if is_defrosting_normally(log, limits, at) { is_briefly_heated(log, limits, at) }
   } by {
@@ -64,8 +63,6 @@ pub proof fn overlong_defrost_excuses_nothing(log: Log, limits: Limits, at: Size
     if span.first <= at <= span.last and is_heated_throughout(log, limits, span) {
       length_of(log, limits, span) <= length_of(log, limits, whole)
     }
-  } by {
-    known_time_grows(log, span, whole, limits.longest_step)
   }
 }
 

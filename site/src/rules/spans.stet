@@ -113,21 +113,6 @@ pub spec fn known_time(log: Log, from: Int, to: Int, longest_step: Int) -> Int {
   known_time(log, from, to - 1, longest_step) + step
 }
 
-pub proof fn known_time_grows(log: Log, part: Span, whole: Span, longest_step: Int) {
-  require whole.first <= part.first and part.last <= whole.last
-  claim known_time(log, part.first, part.last + 1, longest_step)
-    <= known_time(log, whole.first, whole.last + 1, longest_step)
-
-  prove every to in 0..part.last + 2 {
-    known_time(log, part.first, to, longest_step) <= known_time(log, whole.first, to, longest_step)
-  }
-
-  prove every to in part.last + 1..whole.last + 2 {
-    known_time(log, whole.first, part.last + 1, longest_step)
-      <= known_time(log, whole.first, to, longest_step)
-  }
-}
-
 // Whether two neighboring readings have an unreadable line between them, a clock that goes back, or
 // too long a silence.
 pub spec fn is_gap(log: Log, span: Span, longest_step: Int) -> Bool {
@@ -252,14 +237,13 @@ pub fn stretches(log: Log, longest_step: Int, chosen: [Bool]) -> List<Span> {
     invariant every open in first..at { chosen[open] and is_known_after(log, open, longest_step) }
     invariant every done in 0..first { not chosen[done] or covers(spans, done) }
     invariant every span in spans { span.last < first }
-    invariant not (is_known_after(log, first - 1, longest_step)
-      and chosen[first - 1]
-      and chosen[first])
 
     if not chosen[at] {
       first = at + 1
     } else if not is_known_after(log, at, longest_step) or not chosen[at + 1] {
       span = Span { first, last: at }
+
+      // Every step in it is known, so no line in it is unreadable.
       proof unbroken_is_fully_logged(log, span, longest_step)
       spans.push(span)
       first = at + 1

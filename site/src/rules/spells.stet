@@ -9,7 +9,7 @@ import ./definitions {
 import ./limits { Limits }
 import ./spans {
   Span, are_all, are_in_order, covers, fully_logged_is_unbroken, is_fully_logged, is_known_after,
-  seconds_after, span_at, touching, unbroken_is_fully_logged,
+  seconds_after, span_at, touching,
 }
 
 pub type Cause = door | defrost
@@ -139,10 +139,7 @@ pub fn find_spells(log: Log, limits: Limits, defrosts: [Span]) -> List<Spell> {
 
   heatings = classify_heatings(log, limits, defrosts)
   openings = classify_openings(log, limits)
-  spans = warm_spans(log, limits)
-  spells = spans.map(span => judge(log, limits, openings, heatings, span))
-  prove spells.map(spell => spell.span) == spans
-  spells
+  warm_spans(log, limits).map(span => judge(log, limits, openings, heatings, span))
 }
 
 // A spell begins above the warm limit, and lasts until the fridge is seen to have recovered.
@@ -282,8 +279,6 @@ fn recovery_seconds(
 
   var seconds = 0
   for at in span.first..=span.last {
-    invariant seconds == unexcused_seconds(log, limits, span.first, at)
-
     // Not even a defrost excuses the time that the door is left open.
     excuses = if log.readings[at].is_door_open { openings.brief } else { heatings.normal_defrosts }
     if span_at(excuses, at) is not none { continue }
@@ -332,6 +327,5 @@ pub fn is_seen_whole(log: Log, limits: Limits, span: Span) -> Bool {
   proof fully_logged_is_unbroken(log, around, limits.longest_step)
   if not around.is_unbroken(log, limits.longest_step) { return false }
 
-  proof unbroken_is_fully_logged(log, around, limits.longest_step)
   true
 }

@@ -80,18 +80,11 @@ fn with_its_rests(log: Log, limits: Limits, rests: [Span], spike: Span) -> Span 
   proved require is_failed_start(log, limits, spike)
   claim is_stall(log, limits, result)
 
-  prove covers(rests, spike.first - 1) and covers(rests, spike.last + 1)
-  prove every at in spike.first..=spike.last {
-    not is_resting(log, limits, at)
-      and is_failing_to_start(log, limits, at)
-      and is_known_after(log, at, limits.longest_step)
-  }
-
   next = rests.partition_point(rest => rest.first < spike.first)
   (before, after) = (rests[next - 1], rests[next])
-  prove is_rest(log, limits, before) and is_rest(log, limits, after)
-  prove before.last + 1 == spike.first
-  prove after.first == spike.last + 1
+
+  // A failed start has a resting row on each side, so these two rests touch it.
+  prove before.last + 1 == spike.first and after.first == spike.last + 1
   Span { first: before.first, last: after.last }
 }
 
