@@ -9,7 +9,12 @@ pub fn Span.only(at: Size) -> Span { Span { first: at, last: at } }
 
 pub fn Span.has(self, at: Int) -> Bool { @first <= at <= @last }
 
-pub fn Span.overlaps(self, other: Span) -> Bool { @first <= other.last and other.first <= @last }
+pub fn Span.overlaps(self, other: Span) -> Bool {
+  claim result == any at in @first..=@last { other.first <= at <= other.last }
+
+  prove if @first <= other.last and other.first <= @last { other.has(max(@first, other.first)) }
+  @first <= other.last and other.first <= @last
+}
 
 pub fn Span.readings(self, log: Log) -> [Reading] { log.readings[@first..@last + 1] }
 
@@ -19,6 +24,10 @@ pub data LineRange { first: Size, last: Size }
 pub fn LineRange.has(self, line: Int) -> Bool { @first <= line <= @last }
 
 pub fn Span.lines(self, log: Log) -> LineRange {
+  claim every line: Int {
+    result.has(line) == (log.readings[@first].line <= line <= log.readings[@last].line)
+  }
+
   LineRange { first: log.readings[@first].line, last: log.readings[@last].line }
 }
 
