@@ -45,7 +45,7 @@ These are the starting thresholds, and each can be moved.
 | Door left open | An opening of over 60 min of known time. It's no cause, and the warm time during it counts toward those 45 min, even in a defrost. It gives its name to a highlighted spell that began during it or within 20 min after |
 | Run | 50 W or more for over 3 min. One of over 3 h is evidence |
 | Failed start | A shorter draw, or a single row, that reaches 300 W between two resting rows |
-| Defrost | 250 to 600 W for at least 10 min. One of over an hour excuses nothing |
+| Defrost | 250 to 600 W for at least 10 min. One of over an hour of known time is a stuck heater, and excuses nothing |
 | Skipped defrost | Over 14 h of unbroken log without one |
 | Unknown time | An unreadable line, a clock that goes back, or a silence of over 1.5 times the logger's usual step. Over 20 min is always unknown |
 
@@ -55,11 +55,13 @@ Some things follow that may surprise you.
   count toward a skipped defrost, and splits a run in two.
 - In judging whether a door was left open, an opening lasts until a row shows the door shut. Unknown
   time adds nothing to it, but doesn't start it afresh, though Events lists the part on each side.
+  Likewise, a heater is taken to be on until a row shows some other power.
 - Unreadable lines before the first readable row are one unknown stretch, and those after the last
   are another. Their length isn't guessed: the page counts their rows, a total that includes them
   says "at least", and the overview marks that end, though not to scale. A heading, and whatever is
   above it if no readable row is, doesn't count as unreadable. A title with no heading below it does.
 - A defrost is known only by its heater's draw, so a fridge without a heater seems to skip them all.
+  A row below the running threshold is a rest, even if it's within the heater's range.
 - Temperatures are rounded to a tenth, and time zones are ignored. A log without dates can't show
   that a whole day is missing.
 
@@ -69,37 +71,53 @@ Some things follow that may surprise you.
 that came in. That the page draws those lines as they are is tested. (The browser itself turns CR LF
 into LF in the dialog's text box, and drops a file's byte-order mark.)
 
-**Every finding points to the exact rows behind it.** It's proved that each reading has the
-measurements read from its own line, that every row of a run, a failed start, a defrost or a door
-opening has the power or door state for it, and that no piece of evidence is without rows. Choosing a
-spell's evidence, telling a run from a spike, and the row numbers on the page are only tested.
+**Each reading comes from its own line.** It's proved that its measurements and its clock are those
+read from that line's text. Among times without a date, one that's over half a day before the last is
+on the next day. A line is only passed over if it's blank, a comment, or in the heading. Finding the
+heading, choosing the columns, reading a cell, and refusing a stray time are only tested. That a time
+of day is under 24 hours is checked at run time.
+
+**What happened is found, and nothing else is.** It's proved that the runs, rests, failed starts,
+defrosts, skipped defrosts, door openings and unclear draws are just those that the thresholds call
+for, each from its first row to its last. So a failed start reaches its peak, is short enough or a
+single row, and has a resting row on each side. `rules/definitions.stet` defines each kind.
 
 **Unknown time never passes for a resting compressor or a skipped defrost.** It's proved that neither
-has an unreadable line in it, a clock that goes back, or a step longer than the threshold allows, and
-that a skipped defrost's rows are too close together for a defrost to fit between two of them. It's
-also proved that a failed start has a resting row on each side, with no unknown time between. Working
-out the logger's usual step is only tested.
+has an unreadable line in it, a clock that goes back, or a step longer than the threshold allows. A
+skipped defrost's rows hold no defrost, nor what may be the visible part of one, and are too close
+together for one to fit between two of them.
 
-**Every unreadable line is in an unknown stretch.** That's proved of the list of stretches, for any
-log with a readable row. Where each stretch begins and ends, and that the page and the report show
-them all, is only tested.
+**All unknown time is listed, and no more.** For any log with a readable row, it's proved that every
+unreadable line, overlong silence and clock that goes back is in an unknown stretch. Each stretch is
+either the two rows on either side of such a thing, or runs from the first unreadable line at an end
+of the log to the last.
 
-**No warm spell fades without a reason.** It's proved that every warm reading is in a spell, and that
-a spell is only judged accounted for if it follows an opening that keeps within the threshold or one
-of the defrosts that were found, recovers in time counting any time with the door left open, and is
-fully logged from the row before it to the row after. That such a spell does fade is only tested, as
-is the title of one that doesn't.
+**A warm spell fades if it should, and only then.** Of the analysis that the page shows, it's proved
+that every warm reading is in one spell. A spell fades just when it follows a door or a defrost that
+keeps within its threshold, with no unknown time between, recovers in time, and is fully logged from
+the row before it to the row after. Apart from that rule, it's proved that no spell fades as "After a
+defrost" on the strength of a heater that was on too long, and that one never fades if it outlasts
+the recovery time with the door shut and the heater off throughout. The headline only gives an
+all-clear if no spell is highlighted. A spell's verdict is proved to be true of its rows, but which
+one wins where several are true is only tested.
 
-So the proofs mostly say that what's found is really there. That every run, defrost and failed start
-is found is only tested, as are the choice of columns, the reading of cells, the warnings, the
-lengths, the drawings and the controls. The proofs are about calls that return, and don't rule out a
-panic.
+**Every finding points to the exact rows behind it.** It's proved that each piece of evidence has
+rows, that they show what it says, and that its remark points to their lines. For power spikes, that
+includes the time with no run after them, and that no run or unknown time parts them from the spell.
+That no evidence is left out or given twice is only tested, on generated logs and thresholds.
+
+**Where the proofs stop.** They hold for any thresholds. Turning the dials into those, and working out
+the logger's usual step and its scale, are only tested. So are the wording of titles and remarks, the
+figures in them, the warnings, the margin, Events, the report, the drawings and the controls, and that
+the page shows what was found. The proofs are about calls that return, and don't rule out a panic.
+`stet prove` lists two functions that the claims call, and that it assumes return: one reads a row,
+and the other gives a span's lines.
 
 ## The code
 
 In site/src, `reading/` turns text into a log, `rules/` finds what happened, and `showing/` works out
 words and geometry. None of those has any state. `source`, `session` and `cursor` hold the state, and
-`views/` draws it.
+`views/` draws it. To review the claims, start at `analyze` in `rules/analysis.stet`.
 
 It uses Stet's look, panes, data_table, uploads, icons, dialog, tabs, toasts and shortcuts. These
 parts might have fitted, and were left out:
