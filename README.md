@@ -73,9 +73,9 @@ into LF in the dialog's text box, and drops a file's byte-order mark.)
 
 **Each reading comes from its own line.** It's proved that its measurements and its clock are those
 read from that line's text. Among times without a date, one that's over half a day before the last is
-on the next day. A line is only passed over if it's blank, a comment, or in the heading. Finding the
-heading, choosing the columns, reading a cell, and refusing a stray time are only tested. That a time
-of day is under 24 hours is checked at run time.
+on the next day. A line is only passed over if it's blank, a comment, the heading or above it. Finding
+the heading, choosing the columns, reading a cell, and refusing a stray time are only tested. That a
+time of day is under 24 hours is checked at run time.
 
 **What happened is found, and nothing else is.** It's proved that the runs, rests, failed starts,
 defrosts, skipped defrosts, door openings and unclear draws are just those that the thresholds call
