@@ -80,3 +80,10 @@ test "each end is marked in the overview and among the rows, without its notes" 
   tab.click("rows 4–6")
   expect tab.texts(css(".line.pointed .row-number")) == ["4", "6"]
 }
+
+test "bad rows are unknown time, even if the logger restarts and writes a heading below them"
+    with test_tabs {
+  tab = open_with(logged(times(100, "-127,2,closed"), heading: "") + "\n" + logged(cycles(1)))
+  expect tab.texts(css(".proviso"))
+    == ["Unknown time (101 unreadable rows at the start) couldn't be checked."]
+}
