@@ -24,6 +24,8 @@ type Separator = tab | semicolon | comma | bar | spaces
 // The time may be spread over two columns, with the date in the first.
 data Columns { count: Size, time: List<Size>, temperature: Size, power: Size, door: Size }
 
+data Cells { time: Text, temperature: Text, power: Text, door: Text }
+
 data Heading { line: Size, names: List<Text>, columns: Columns }
 
 pub type Layout {
@@ -67,32 +69,69 @@ fn Layout.misfit(self, sample: [Str]) -> (Int, Int) {
   (sample.size - times.size, (times.max() else 0) - (times.min() else 0))
 }
 
-pub fn Layout.read_row(self, line: Str) -> Row {
-  var values = split(line, @separator) else fail Problem.columns
+fn Layout.cells_of(self, line: Str) -> Cells? {
+  var values = try split(line, @separator)
 
   // Some loggers end each row with a separator.
   if values.size > (@heading?.columns.count else 4) and values[values.size - 1].is_blank() {
     values.pop()
   }
 
-  columns = @heading?.columns else unnamed_columns(values.size) else fail Problem.columns
-  if values.size != columns.count { fail Problem.columns }
+  columns = @heading?.columns else try unnamed_columns(values.size)
+  if values.size != columns.count { return none }
 
-  time = columns.time.map(at => values[at].trim()).join(" ")
-  temperature = values[columns.temperature]
+  Cells {
+    time: columns.time.map(at => values[at].trim()).join(" "),
+    temperature: values[columns.temperature],
+    power: values[columns.power],
+    door: values[columns.door],
+  }
+}
+
+pub fn Layout.read_row(self, line: Str) -> Row {
+  cells = @cells_of(line) else fail Problem.columns
 
   // Beside a decimal point, a comma marks thousands. Otherwise a spike of 1,200 W would be a rest.
-  power = values[columns.power].replace(",", if temperature.has('.') { "" } else { "." })
+  power = cells.power.replace(",", if cells.temperature.has('.') { "" } else { "." })
   Row {
-    stamp: read_stamp(time, @order) else fail Problem.time,
-    temperature: read_temperature(temperature) else fail Problem.temperature,
+    stamp: read_stamp(cells.time, @order) else fail Problem.time,
+    temperature: read_temperature(cells.temperature) else fail Problem.temperature,
     watts: read_power(power, @is_in_kilowatts()) else fail Problem.power,
-    is_door_open: (read_door(values[columns.door]) else fail Problem.door) != @is_door_reversed,
+    is_door_open: (read_door(cells.door) else fail Problem.door) != @is_door_reversed,
   }
 }
 
 pub fn Layout.is_in_heading(self, line: Size) -> Bool {
   @heading is some(heading) and line <= heading.line
+}
+
+// However damaged, a line is a row if it has a time where a row would, and more besides. A title
+// such as "Started,2027-01-04 10:00" isn't one, even if a spreadsheet pads it with blank cells.
+pub fn Layout.is_meant_as_row(self, line: Str) -> Bool {
+  if @cells_of(line) is some(cells)
+      and is_time(cells.time)
+      and filled_cells(line, @separator).size > 2 {
+    return true
+  }
+
+  // Any title has spaces in it, so those only count where they're the log's own separator.
+  Separator.all.any(separator => {
+    (separator != :spaces or @separator == :spaces) and begins_with_time(line, separator)
+  })
+}
+
+fn begins_with_time(line: Str, separator: Separator) -> Bool {
+  values = filled_cells(line, separator)
+  (values.size > 1 and is_time(values[0])) or (values.size > 2 and is_time(values[..2].join(" ")))
+}
+
+fn is_time(text: Str) -> Bool {
+  DateOrder.all.any(order => read_stamp(text, order) is not none)
+}
+
+fn filled_cells(line: Str, separator: Separator) -> List<Text> {
+  values = split(line, separator) else return []
+  values.filter(value => not value.is_blank())
 }
 
 // The heading of the temperature's column, in lower case.

@@ -19,13 +19,15 @@ pub fn read_lines(text: Str, layout: Layout) -> List<Line> {
 }
 
 // A row has what was read from its own text. A damaged line is never passed over as a note, unless
-// it's part of the heading, and a sound one is only refused for being out of order.
+// it's the heading or a title, and a sound one is only refused for being out of order.
 pub spec fn is_read_from(content: Content, text: Str, line: Size, layout: Layout) -> Bool {
   opaque
 
   match content {
     :row(row) => layout.read_row(text) returns found and found == row
-    :note => text.is_blank() or text.starts_with("# ") or layout.is_in_heading(line)
+    :note => text.is_blank()
+      or text.starts_with("# ")
+      or (layout.is_in_heading(line) and not layout.is_meant_as_row(text))
     :unreadable(problem) => problem == :out_of_order or layout.read_row(text) fails _
   }
 }

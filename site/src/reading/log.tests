@@ -64,6 +64,26 @@ test "a heading that comes late doesn't excuse the damage above it" {
     == ["row", "columns", "time", "row"]
 }
 
+table Above      | line: Str                                | is_row: Bool {
+  title          | "Kitchen logger 1"                       | false
+  dated_title    | "2027-01-04 09:00 Kitchen logger export" | false
+  padded_date    | "2027-01-04 09:00,,,,"                   | false
+  padded_setting | "Started,2027-01-04 09:00,,,"            | false
+  fault_code     | "7,2027-01-04 09:30,-127,2,shut"         | true
+  blank_cells    | "7,2027-01-04 09:30,ERR,,"               | true
+  other_columns  | "2027-01-04 09:30,12.0,2,shut"           | true
+  with_tabs      | "01/24/2027\t09:30\t12.0\t2\tshut"       | true
+  cut_short      | "09:30,12"                               | true
+}
+
+test "above a heading, only the titles before the first row are passed over" (above: [Above; 3]) {
+  text = above.map(item => item.line).join("\n")
+  found = kinds("{text}\nno,time,temp,power,door\n8,2027-01-04 10:00,4,2,0")
+  for at in 0..above.size {
+    expect (found[at] == "note") == above[..at + 1].all(item => not item.is_row)
+  }
+}
+
 test "a row keeps its own date, even after rows without one have passed midnight" {
   log = Log("2027-01-04 23:58,4,2,0\n23:59,4,2,0\n00:00,4,2,0\n2027-01-05 00:01,4,2,0")
   expect log.readings[3].clock - log.readings[0].clock == 180
