@@ -58,8 +58,9 @@ Some things follow that may surprise you.
   Likewise, a heater is taken to be on until a row shows some other power.
 - Unreadable lines before the first readable row are one unknown stretch, and those after the last
   are another. Their length isn't guessed: the page counts their rows, a total that includes them
-  says "at least", and the overview marks that end, though not to scale. A heading, and whatever is
-  above it if no readable row is, doesn't count as unreadable. A title with no heading below it does.
+  says "at least", and the overview marks that end, though not to scale. A heading and the titles
+  above it don't count as unreadable, unless a row came first, however damaged. A line is taken for a
+  row if it has a time where a row would, and more besides. A title with no heading below it counts.
 - A defrost is known only by its heater's draw, so a fridge without a heater seems to skip them all.
   A row below the running threshold is a rest, even if it's within the heater's range.
 - Temperatures are rounded to a tenth, and time zones are ignored. A log without dates can't show
@@ -73,9 +74,9 @@ into LF in the dialog's text box, and drops a file's byte-order mark.)
 
 **Each reading comes from its own line.** It's proved that its measurements and its clock are those
 read from that line's text. Among times without a date, one that's over half a day before the last is
-on the next day. A line is only passed over if it's blank, a comment, the heading or above it. Finding
-the heading, choosing the columns, reading a cell, and refusing a stray time are only tested. That a
-time of day is under 24 hours is checked at run time.
+on the next day. A line is only passed over if it's blank, a comment, the heading or a title above
+it. Finding the heading, telling a title from a row, choosing the columns, reading a cell, and refusing
+a stray time are only tested. That a time of day is under 24 hours is checked at run time.
 
 **What happened is found, and nothing else is.** It's proved that the runs, rests, failed starts,
 defrosts, skipped defrosts, door openings and unclear draws are just those that the thresholds call

@@ -40,7 +40,7 @@ fn read_contents(pieces: [Str], layout: Layout) -> List<Content> {
 
   // The heading and what's above it are notes, unless the rows have already begun.
   for line in 0..contents.size {
-    if contents[line] is :row(_) or not layout.is_in_heading(line) { break }
+    if not layout.is_in_heading(line) or layout.is_meant_as_row(pieces[line]) { break }
     contents[line] = :note
   }
 

@@ -78,7 +78,7 @@ table Above      | line: Str                                | is_row: Bool {
 
 test "above a heading, only the titles before the first row are passed over" (above: [Above; 3]) {
   text = above.map(item => item.line).join("\n")
-  found = kinds("{text}\nno,time,temp,power,door\n8,2027-01-04 10:00,4,2,0")
+  found = kinds("{text}\nno,time,temp,power,door" + "\n8,2027-01-04 10:00,4,2,0".repeat(4))
   for at in 0..above.size {
     expect (found[at] == "note") == above[..at + 1].all(item => not item.is_row)
   }
