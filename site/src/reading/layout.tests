@@ -47,6 +47,14 @@ test "a row with a cell too many isn't read askew" {
 expect last_row("14:05\t4.5\t1,200\tshut").watts == 1200
 expect last_row("14:05\t4,5\t1,200\tshut").watts == 1
 
+test "a spike isn't a rest because its row's temperature is a whole number" {
+  expect last_row("14:04\t3.9\t2\tshut\n14:05\t4\t1,200\tshut").watts == 1200
+}
+
+test "a spike isn't a rest because a point marks its thousands" {
+  expect last_row("14:04;3,9;2;shut\n14:05;4,1;1.200;shut").watts == 1200
+}
+
 test "a few good rows are read, wherever they are among many bad ones" {
   bad = each("14:05,-127,110,open", "ERR")
   good = "14:05,4.5,110,open"
