@@ -55,6 +55,53 @@ test "a spike isn't a rest because a point marks its thousands" {
   expect last_row("14:04;3,9;2;shut\n14:05;4,1;1.200;shut").watts == 1200
 }
 
+table Marks | point: Str | thousands: Str {
+  dot       | "."        | ""
+  comma     | ","        | ""
+  english   | "."        | ","
+  german    | ","        | "."
+}
+
+type Places = Int where 0 <= it <= 3
+type Milliwatts = Int where 0 <= it <= 4_000_000
+
+data Style { marks: Marks, drops_zeros: Bool, has_tenths: Bool, places: Places, is_large: Bool }
+
+fn Style.write(self, units: Int, places: Int) -> Text {
+  whole = (units / 10.pow(places)).with_commas().replace(",", @marks.thousands)
+  all = if places == 0 { "" } else { (units % 10.pow(places)).zero_pad(places) }
+  digits = if @drops_zeros { all.trim_end_chars(ascii_set("0")) } else { all[..] }
+  if digits.is_empty() { whole } else { "{whole}{@marks.point}{digits}" }
+}
+
+test "each power is read as it was meant, however the log writes its numbers" (
+  style: Style,
+  drawn: [(u8, Milliwatts); 4],
+) {
+  // Every fridge rests at some time.
+  rows = [(40, 2500)] + drawn.map(((tenths, power)) => (Int(tenths), Int(power)))
+  var lines: List<Text> = ["time;temp;power ({if style.is_large { "kW" } else { "W" }});door"]
+  for (tenths, milliwatts) in rows {
+    temperature = if style.has_tenths {
+      style.write(tenths, 1)
+    } else {
+      style.write(tenths / 10, 0)
+    }
+
+    power = style.write(
+      milliwatts / 10.pow(3 - style.places),
+      style.places + if style.is_large { 3 } else { 0 },
+    )
+    lines.push("14:05;{temperature};{power};shut")
+  }
+
+  layout = Layout.guess(lines.map(line => line[..]))
+  for at, (_, milliwatts) in rows {
+    half = if style.places == 0 { 0 } else { 500 }
+    expect layout.read_row(lines[at + 1]).watts == (milliwatts + half) / 1000
+  }
+}
+
 test "a few good rows are read, wherever they are among many bad ones" {
   bad = each("14:05,-127,110,open", "ERR")
   good = "14:05,4.5,110,open"
