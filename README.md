@@ -25,7 +25,8 @@ experimental, and has only been tried in Chromium.
 A row is a time, a temperature, watts and a door state, such as `2027-01-04 10:02,4.3,2,open`.
 Commas, semicolons, tabs, bars or spaces may separate them. If a heading names all four, they can be
 in any order, among other columns. Dates may be ISO, day first, month first, Unix times or left out.
-Blank lines, and those that begin with `# `, are passed over.
+Blank lines, and those that begin with `# `, are passed over. A power such as `1,200` or `1.200` is
+1200 W, unless the log's other numbers show that its mark is a decimal one.
 
 **Only one column is read for each measurement: the first that fits.** A name fits the temperature if
 it has `temp` or `°` in it, the power if it has `power`, `watt`, `draw`, `(W)` or `(kW)`, and the door

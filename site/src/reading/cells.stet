@@ -13,12 +13,28 @@ pub fn read_temperature(cell: Str) -> Tenths? {
 }
 
 // A unit in the cell wins over the one in the column's heading.
-pub fn read_power(cell: Str, is_in_kilowatts: Bool) -> Watts? {
+pub fn read_power(cell: Str, is_in_kilowatts: Bool, decimal_mark: u8? = none) -> Watts? {
   text = cell.trim().lower_ascii()
   is_large = if text.ends_with("w") { text.ends_with("kw") } else { is_in_kilowatts }
-  number = try read_number(text.trim_suffix("kw").trim_suffix("w"))
-  watts = if is_large { number * 1000.0 } else { number }
+  number = text.trim_suffix("kw").trim_suffix("w").trim()
+  watts = if is_large {
+    1000.0 * try read_number(number)
+  } else {
+    try read_number(without_thousands_mark(number, decimal_mark))
+  }
+
   Watts.of(try watts.round().to_int())
+}
+
+const point_or_comma = ascii_set(".,")
+const digits = ascii_set("0123456789")
+
+// The mark in 1,200 or 1.200 is for thousands, unless it's the log's decimal mark.
+pub fn without_thousands_mark(number: Str, decimal_mark: u8?) -> Text {
+  (thousands, some(rest)) = number.cut_in(point_or_comma) else return number
+  is_grouped =
+    1 <= thousands.size <= 3 and thousands[0] is '1'..='9' and rest.bytes.skip(0, digits) == 3
+  if is_grouped and number[thousands.size] != decimal_mark { thousands + rest } else { number }
 }
 
 // Returns whether the door is open.

@@ -1,6 +1,6 @@
 // Works out which columns a log has, and reads one line at a time by them.
 import csv
-import ./cells { Tenths, Watts, read_door, read_power, read_temperature }
+import ./cells { Tenths, Watts, read_door, read_power, read_temperature, without_thousands_mark }
 import ./stamps { DateOrder, Stamp, read_stamp }
 
 // A heading has to come within this many lines, and a layout is tried on about as many.
@@ -33,6 +33,8 @@ pub type Layout {
   order: DateOrder,
   heading: Heading?,
   is_door_reversed: Bool,
+  // This is none if all of the log's numbers are whole.
+  decimal_mark: u8? = none,
 }
 
 // Chooses the layout that reads the most lines. Dates such as 03/04 read either way, and then the
@@ -52,11 +54,30 @@ pub fn Layout.guess(lines: [Str], is_door_reversed: Bool = false) -> Layout {
   for offset in 0..stride {
     var sample = List<Str>()
     for at in offset..filled.size by stride { sample.push(filled[at]) }
+    for edit layout in layouts { layout.decimal_mark = layout.find_decimal_mark(sample) }
     best = layouts.min_by(layout => layout.misfit(sample)) else panic("there's always a layout")
     if best.misfit(sample).0 < sample.size { return best }
   }
 
   layouts[0]
+}
+
+// One row may not show what the comma in 1,200 W means, so the whole sample decides.
+fn Layout.find_decimal_mark(self, sample: [Str]) -> u8? {
+  rows = sample.filter_map(line => @cells_of(line)).filter(cells => is_time(cells.time))
+  certain =
+    rows.map(cells => cells.temperature + without_thousands_mark(cells.power.trim(), none)).join("")
+  if certain.count(",") > certain.count(".") { return ',' }
+  if certain.has('.') { return '.' }
+
+  // No fridge draws over a kilowatt all the time, so a mark that's never left out is a decimal one.
+  for mark in ".,".bytes {
+    if rows.all(cells => cells.power.has(mark) or read_power(cells.power, false) is none) {
+      return mark
+    }
+  }
+
+  none
 }
 
 fn Layout.misfit(self, sample: [Str]) -> (Int, Int) {
@@ -90,13 +111,11 @@ fn Layout.cells_of(self, line: Str) -> Cells? {
 
 pub fn Layout.read_row(self, line: Str) -> Row {
   cells = @cells_of(line) else fail Problem.columns
-
-  // Beside a decimal point, a comma marks thousands. Otherwise a spike of 1,200 W would be a rest.
-  power = cells.power.replace(",", if cells.temperature.has('.') { "" } else { "." })
+  watts = read_power(cells.power, @is_in_kilowatts(), decimal_mark: @decimal_mark)
   Row {
     stamp: read_stamp(cells.time, @order) else fail Problem.time,
     temperature: read_temperature(cells.temperature) else fail Problem.temperature,
-    watts: read_power(power, @is_in_kilowatts()) else fail Problem.power,
+    watts: watts else fail Problem.power,
     is_door_open: (read_door(cells.door) else fail Problem.door) != @is_door_reversed,
   }
 }

@@ -74,7 +74,7 @@ fn Style.write(self, units: Int, places: Int) -> Text {
   if digits.is_empty() { whole } else { "{whole}{@marks.point}{digits}" }
 }
 
-test "each power is read as it was meant, however the log writes its numbers" (
+test "each power is read to the nearest watt, however the log writes its numbers" (
   style: Style,
   drawn: [(u8, Milliwatts); 4],
 ) {
@@ -97,8 +97,8 @@ test "each power is read as it was meant, however the log writes its numbers" (
 
   layout = Layout.guess(lines.map(line => line[..]))
   for at, (_, milliwatts) in rows {
-    half = if style.places == 0 { 0 } else { 500 }
-    expect layout.read_row(lines[at + 1]).watts == (milliwatts + half) / 1000
+    written = milliwatts - milliwatts % 10.pow(3 - style.places)
+    expect (1000 * layout.read_row(lines[at + 1]).watts - written).abs() <= 500
   }
 }
 
