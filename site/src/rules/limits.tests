@@ -50,3 +50,15 @@ expect Scale.guess(Log("10:00,38,2,0")) == :fahrenheit
 expect Scale.guess(Log("10:00,2°F,2,0")) == :fahrenheit
 expect Scale.guess(Log("time,temp_f,power,door\n10:00,0,2,0")) == :fahrenheit
 expect Scale.guess(Log("time,Temp (C),power,door\n10:00,30,2,0")) == :celsius
+
+test "another column's unit doesn't make a fridge at 11 °C look cold" {
+  expect Scale.guess(Log("time,Temp (°C),power,door,room\n10:00,11,2,0,70°F")) == :celsius
+}
+
+test "a dead fridge at 30 °C isn't taken for a cold one" {
+  expect Scale.guess(Log("time,Temp [C],power,door\n10:00,30,2,0")) == :celsius
+}
+
+test "rows at 12 °C aren't taken for cold because the first row is in °F" {
+  expect Scale.guess(Log("10:00,39°F,2,0\n10:01,12°C,2,0")) == :celsius
+}
