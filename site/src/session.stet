@@ -1,8 +1,9 @@
 // The log that's open, and all that follows from it and the thresholds.
 import storage
 import ./reading/log { Log }
+import ./reading/scale { Scale }
 import ./rules/analysis { analyze }
-import ./rules/limits { Amount, Dial, Scale, Thresholds }
+import ./rules/limits { Amount, Dial, Thresholds }
 import ./showing/report { write_report }
 import ./showing/story { tell }
 import ./showing/trace { Axes }

@@ -1,17 +1,13 @@
 // The thresholds, as the technician sets them and as the rules use them.
 import json { Json }
 import ../reading/log { Log }
+import ../reading/scale { Scale }
 import ../reading/stamps { hour, minute }
 
 // However slowly a logger writes, a longer silence than this is unknown time.
 pub const longest_step_ever = 20 * minute
 
 pub type Amount = Decimal(1)
-
-pub table Scale | symbol: Str {
-  celsius       | "°C"
-  fahrenheit    | "°F"
-}
 
 pub table Dial         | start: Amount | least: Amount | most: Amount | step: Amount {
   warm_celsius         | 6.0           | -30.0         | 20.0         | 0.1
@@ -103,14 +99,3 @@ pub fn Thresholds.limits(self, log: Log, scale: Scale) -> Limits {
 }
 
 fn Thresholds.times(self, dial: Dial, factor: Int) -> Int { @get(dial).units * factor / 10 }
-
-// Goes by the unit in the heading or the first row. Without one, a fridge that's never below 28
-// degrees is more likely in Fahrenheit than broken from start to finish.
-pub fn Scale.guess(log: Log) -> Scale {
-  first = log.readings.first() else return :celsius
-  name = (log.layout.temperature_name() else "").trim()
-  words = "{name},{log.lines[first.line].text.lower_ascii()}"
-  if ["°f", "(f)", "_f,", " f,", "fahr"].any(clue => words.contains(clue)) { return :fahrenheit }
-  if ["°c", "(c)", "_c,", " c,", "cels"].any(clue => words.contains(clue)) { return :celsius }
-  if log.readings.all(reading => reading.temperature >= 280) { :fahrenheit } else { :celsius }
-}

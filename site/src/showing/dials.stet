@@ -1,5 +1,6 @@
 // What each threshold is called.
-import ../rules/limits { Dial, Scale }
+import ../reading/scale { Scale }
+import ../rules/limits { Dial }
 
 pub table dial_label(dial: Dial) -> Str {
   :warm_celsius or :warm_fahrenheit => "Warm above"

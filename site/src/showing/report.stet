@@ -1,7 +1,8 @@
 // The findings as plain text, for a job sheet or a message.
 import ../reading/log { Log }
+import ../reading/scale { Scale }
 import ../rules/activity { Activity }
-import ../rules/limits { Limits, Scale, Thresholds }
+import ../rules/limits { Limits, Thresholds }
 import ./cautions { cautions }
 import ./dials { dial_groups, dial_label, dial_unit }
 import ./story { Remark, Story }

@@ -1,9 +1,9 @@
 // How times, temperatures and rows are written on the page.
 import time
 import ../reading/log { Log }
+import ../reading/scale { Scale }
 import ../reading/stamps { day, hour, minute }
 import ../rules/ends { UnreadableEnd }
-import ../rules/limits { Scale }
 import ../rules/spans { LineRange }
 
 const weekdays = ["Mon", "Tue", "Wed", "Thu", "Fri", "Sat", "Sun"]

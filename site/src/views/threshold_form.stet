@@ -1,5 +1,6 @@
 // The thresholds. Each change marks the log up again at once.
-import ../rules/limits { Amount, Dial, Scale }
+import ../reading/scale { Scale }
+import ../rules/limits { Amount, Dial }
 import ../session
 import ../showing/dials { dial_groups, dial_label, dial_unit }
 import ../showing/words
