@@ -1,12 +1,20 @@
 // Works out which columns a log has, and reads one line at a time by them.
 import csv
 import ./cells { Tenths, Watts, read_door, read_power, read_temperature, without_thousands_mark }
+import ./scale { Scale }
 import ./stamps { DateOrder, Stamp, read_stamp }
 
 // A heading has to come within this many lines, and a layout is tried on about as many.
 const lines_to_try = 120
 
-pub data Row { stamp: Stamp, temperature: Tenths, watts: Watts, is_door_open: Bool }
+// A row only has a scale if its temperature is written with one.
+pub data Row {
+  stamp: Stamp,
+  temperature: Tenths,
+  watts: Watts,
+  is_door_open: Bool,
+  scale: Scale? = none,
+}
 
 pub table Problem | label: Str {
   columns         | "not a whole row"
@@ -117,6 +125,7 @@ pub fn Layout.read_row(self, line: Str) -> Row {
     temperature: read_temperature(cells.temperature) else fail Problem.temperature,
     watts: watts else fail Problem.power,
     is_door_open: (read_door(cells.door) else fail Problem.door) != @is_door_reversed,
+    scale: Scale.of_cell(cells.temperature),
   }
 }
 

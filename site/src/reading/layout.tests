@@ -20,7 +20,8 @@ test "the same row is read from each kind of logger" {
     "Date/Time,Temp,Watts,Door,Note\n2027-01-04 14:05,4.5,110,open,",
   )
   stamp = Stamp { seconds: 1_799_071_500, has_date: true }
-  expect last_row(text) == Row { stamp, temperature: 45, watts: 110, is_door_open: true }
+  scale: Scale? = if text.contains("°C") { :celsius } else { none }
+  expect last_row(text) == Row { stamp, temperature: 45, watts: 110, is_door_open: true, scale }
 }
 
 test "a date that reads either way is taken so that the days follow each other" {

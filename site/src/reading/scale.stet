@@ -6,13 +6,46 @@ pub table Scale | symbol: Str {
   fahrenheit    | "°F"
 }
 
-// Goes by the unit in the heading or the first row. Without one, a fridge that's never below 28
-// degrees is more likely in Fahrenheit than broken from start to finish.
+// The scale that's written after a temperature.
+pub fn Scale.of_cell(cell: Str) -> Scale? {
+  match try cell.trim().bytes.last() {
+    'c' | 'C' => :celsius
+    'f' | 'F' => :fahrenheit
+    else => none
+  }
+}
+
+const word_breaks = ascii_set(" _-/.,")
+
+// The scale that a heading names. A bare letter only counts at its end.
+fn Scale.named_in(text: Str) -> Scale? {
+  name = text.trim().lower_ascii()
+  if ["°f", "ºf", "(f)", "[f]", "fahr"].any(clue => name.contains(clue)) { return :fahrenheit }
+  if ["°c", "ºc", "(c)", "[c]", "cels"].any(clue => name.contains(clue)) { return :celsius }
+
+  last = try name.trim_suffix(")").trim_suffix("]").split_in(word_breaks).last()
+  match last.trim_prefix("temperature").trim_prefix("temp").trim_prefix("deg") {
+    "f" => :fahrenheit
+    "c" => :celsius
+    else => none
+  }
+}
+
+// Whether the temperature's heading names it, or any of its cells does.
+pub fn Scale.is_named_by(self, log: Log) -> Bool {
+  Scale.named_in(log.layout.temperature_name() else "") == self
+    or log.lines.any(line => line.content is :row(row) and row.scale == self)
+}
+
+// If both are named, Celsius wins, since on that scale no warm reading looks cold. If neither is, a
+// fridge that's never below 28 degrees is more likely in Fahrenheit than broken from start to
+// finish.
 pub fn Scale.guess(log: Log) -> Scale {
-  first = log.readings.first() else return :celsius
-  name = (log.layout.temperature_name() else "").trim()
-  words = "{name},{log.lines[first.line].text.lower_ascii()}"
-  if ["°f", "(f)", "_f,", " f,", "fahr"].any(clue => words.contains(clue)) { return :fahrenheit }
-  if ["°c", "(c)", "_c,", " c,", "cels"].any(clue => words.contains(clue)) { return :celsius }
+  claim every line in log.lines {
+    if line.content is :row(row) and row.scale == :celsius { result == :celsius }
+  }
+
+  if log.readings.is_empty() or Scale.celsius.is_named_by(log) { return :celsius }
+  if Scale.fahrenheit.is_named_by(log) { return :fahrenheit }
   if log.readings.all(reading => reading.temperature >= 280) { :fahrenheit } else { :celsius }
 }

@@ -3,6 +3,8 @@ expect Scale.guess(Log("10:00,38,2,0")) == :fahrenheit
 expect Scale.guess(Log("10:00,2°F,2,0")) == :fahrenheit
 expect Scale.guess(Log("time,temp_f,power,door\n10:00,0,2,0")) == :fahrenheit
 expect Scale.guess(Log("time,Temp (C),power,door\n10:00,30,2,0")) == :celsius
+expect Scale.guess(Log("time,Temp F1,power,door\n10:00,11,2,0")) == :celsius
+expect Scale.guess(Log("time,Temp 1F,power,door\n10:00,11,2,0")) == :celsius
 
 test "another column's unit doesn't make a fridge at 11 °C look cold" {
   expect Scale.guess(Log("time,Temp (°C),power,door,room\n10:00,11,2,0,70°F")) == :celsius

@@ -1,6 +1,7 @@
 // Signs that the log is being misread, or that the thresholds don't suit the machine.
 import ../reading/layout { Measurement }
 import ../reading/log { Log }
+import ../reading/scale { Scale }
 import ../rules/activity { Activity }
 import ../rules/limits { Limits }
 import ./words
@@ -8,8 +9,13 @@ import ./words
 pub fn cautions(log: Log, limits: Limits, activity: Activity) -> List<Text> {
   // These come first, since a wrong column may be the reason for the others.
   var found = Measurement.all.filter_map(measurement => rival_columns(log, measurement))
-  half = log.readings.size / 2
+  if Scale.all.all(scale => scale.is_named_by(log)) {
+    found.push(
+      "The log gives temperatures in both °C and °F, and all were read as {limits.scale.symbol}. Paste each part by itself."
+    )
+  }
 
+  half = log.readings.size / 2
   if activity.gaps.count(gap => gap.seconds_across(log) < 0) > half {
     found.push(
       "These rows run from newest to oldest. Sort them oldest first, and paste them again."

@@ -16,6 +16,11 @@ expect said_of("10:00,4,0.9,0\n10:05,4,0.9,0", Thresholds()).contains("No compre
 expect said_of("10:00,4,110,0\n10:15,4,110,0", Thresholds())
   .starts_with("The rows are 15 min apart")
 
+expect said_of("10:00,39°F,110,0\n10:05,12°C,110,0", Thresholds())
+  == "The log gives temperatures in both °C and °F, and all were read as °C. Paste each part by itself."
+
+expect said_of("10:00,4°C,110,0\n10:05,4,110,0", Thresholds()) == ""
+
 test "heater thresholds that cross are pointed out" {
   var thresholds = Thresholds()
   thresholds.set(:heater_low, 700.0)
