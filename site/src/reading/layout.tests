@@ -45,6 +45,11 @@ test "a row with a cell too many isn't read askew" {
   expect last_row("time,temp,power,door\n14:04,4,0,0\n14:05,4,5,1,0") fails :columns
 }
 
+test "a time zone doesn't swallow the fridge's temperature" {
+  good = "2027-01-04T14:04Z,4.5,110,shut\n"
+  expect last_row(good + "2027-01-04T14:05Z,11.0,-18.0,110,shut") fails _
+}
+
 expect last_row("14:05\t4.5\t1,200\tshut").watts == 1200
 expect last_row("14:05\t4,5\t1,200\tshut").watts == 1
 
