@@ -50,6 +50,24 @@ test "a time zone doesn't swallow the fridge's temperature" {
   expect last_row(good + "2027-01-04T14:05Z,11.0,-18.0,110,shut") fails _
 }
 
+test "with no heading, an extra cell is never dropped, wherever it is" {
+  time = each(
+    "14:05",
+    "1799071500",
+    "2027-01-04 2:05 PM",
+    "2027-01-04,14:05Z",
+    "2027-01-04T14:05:00Z",
+    "01/24/2027 14:05-05:00",
+    "2027-01-04 14:05:00 +0100 CET",
+  )
+  var cells: List<Text> = [time, "4", "1", "0"]
+  good = cells.join(",")
+  expect last_row(good).temperature == 40
+
+  cells.insert(each(0..5), each("1", "11.0", "ERR", "14:06"))
+  expect last_row("{good}\n{cells.join(",")}") fails _
+}
+
 expect last_row("14:05\t4.5\t1,200\tshut").watts == 1200
 expect last_row("14:05\t4,5\t1,200\tshut").watts == 1
 
