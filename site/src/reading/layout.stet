@@ -106,7 +106,7 @@ fn Layout.cells_of(self, line: Str) -> Cells? {
     values.pop()
   }
 
-  columns = @heading?.columns else try unnamed_columns(values.size)
+  columns = @heading?.columns else try unnamed_columns(values)
   if values.size != columns.count { return none }
 
   Cells {
@@ -177,10 +177,18 @@ fn Layout.is_in_kilowatts(self) -> Bool {
   @heading is some(heading) and mentions(heading.names[heading.columns.power], ["kw"])
 }
 
-fn unnamed_columns(count: Size) -> Columns? {
+// A fifth cell is only expected if the first needs the second to make a time.
+fn unnamed_columns(values: [Text]) -> Columns? {
+  count = values.size
   match count {
     4 => Columns { count, time: [0], temperature: 1, power: 2, door: 3 }
-    5 => Columns { count, time: [0, 1], temperature: 2, power: 3, door: 4 }
+    5 if not is_time(values[0]) => Columns {
+      count,
+      time: [0, 1],
+      temperature: 2,
+      power: 3,
+      door: 4,
+    }
     else => none
   }
 }

@@ -41,7 +41,7 @@ test "a damaged row says what's wrong with it" {
 }
 
 test "a row with a cell too many isn't read askew" {
-  expect last_row("14:04,4,0,0\n14:05,4,5,1,0") fails :time
+  expect last_row("14:04,4,0,0\n14:05,4,5,1,0") fails :columns
   expect last_row("time,temp,power,door\n14:04,4,0,0\n14:05,4,5,1,0") fails :columns
 }
 
