@@ -56,3 +56,10 @@ test "a longer opening needs a higher threshold, which is remembered, reported a
   expect tab.value("Door is left open after") == "60"
   expect tab.is_visible("1 warm spell needs explaining")
 }
+
+test "a door that's ajar all night needs explaining, even if it reads shut once an hour" {
+  night = List.filled_by(240, at => "15.0,110,{if at % 30 < 29 { "open" } else { "closed" }}")
+  tab = open_with(logged(cycles(1) + night + cycles(10)))
+  expect tab.texts(css(".verdict h2")) == ["1 warm spell needs explaining"]
+  expect report(tab).contains("\n- The door was open 8 times, for 7 h 44 min in all (rows 32–60, ")
+}

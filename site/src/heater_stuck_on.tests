@@ -16,3 +16,18 @@ test "a heater that's on all night needs explaining, even with a bad row near th
     "Back to 5.7 °C or below row 208",
   ]
 }
+
+test "a heater that cycles on its thermostat all night needs explaining" {
+  night =
+    List.filled_by(240, at => Text(if at % 15 < 14 { "25.0,400,closed" } else { "25.0,2,closed" }))
+  tab = open_with(logged(cycles(1) + night + cycles(1)))
+  expect tab.texts(css(".verdict h2")) == ["1 warm spell needs explaining"]
+  expect tab.texts(css(".spell[data-tone=unexplained] strong"))
+    == ["Too long for a door or defrost"]
+  expect tab.texts(css(".spell small")) == ["Mon 4 Jan, 11:00 · 8 h, up to 25.0 °C"]
+  remarks = tab.texts(css(".spell li"))
+  expect remarks[1].starts_with(
+    "The defrost heater was on 16 times, for 7 h 28 min in all rows 32–45"
+  )
+  expect remarks[2..] == ["Back to 5.7 °C or below row 272"]
+}
