@@ -90,6 +90,14 @@ pub fn analyze(log: Log, limits: Limits) -> Analysis {
     lasting_warmth_never_fades(log, limits, account.spell.span)
   }
 
+  // Whatever the door and the heater do, no spell fades that outlasts an opening, a defrost and a
+  // recovery, end to end.
+  claim every account in result.accounts {
+    account.spell.needs_explaining()
+      or account.spell.span.seconds_across(log)
+        <= limits.longest_opening + limits.longest_defrost + limits.recovery
+  }
+
   // The rows of each piece of evidence show what it says.
   claim every account in result.accounts {
     is_borne_out(log, limits, account.spell, account.evidence)
