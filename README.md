@@ -45,7 +45,7 @@ These are the starting thresholds, and each can be moved.
 | Finding | Rule |
 |-|-|
 | Warm spell | From the first row above 6.0 °C (43 °F) until it's 0.3 degrees below that |
-| Accounted for | It began within 20 min of an open door or a defrost, spent at most 45 min warm without either, and touches no unknown time |
+| Accounted for | It began within 20 min of an open door or a defrost, spent at most 45 min warm without either, lasted at most 2 h 45 min in all, and touches no unknown time |
 | Door left open | An opening of over 60 min of known time. It's no cause, and the warm time during it counts toward those 45 min, even in a defrost. It gives its name to a highlighted spell that began during it or within 20 min after |
 | Run | 50 W or more for over 3 min. One of over 3 h is evidence |
 | Failed start | A shorter draw, or a single row, that reaches 300 W between two resting rows |
@@ -60,6 +60,8 @@ Some things follow that may surprise you.
 - In judging whether a door was left open, an opening lasts until a row shows the door shut. Unknown
   time adds nothing to it, but doesn't start it afresh, though Events lists the part on each side.
   Likewise, a heater is taken to be on until a row shows some other power.
+- The 2 h 45 min is the longest opening, the longest defrost and the recovery added up, and moves with
+  them. It catches a heater that cycles all night, or a door that reads shut now and then.
 - Unreadable lines before the first readable row are one unknown stretch, and those after the last
   are another. Their length isn't guessed: the page counts their rows, a total that includes them
   says "at least", and the overview marks that end, though not to scale. A heading and the titles
@@ -99,12 +101,13 @@ of the log to the last.
 
 **A warm spell fades if it should, and only then.** Of the analysis that the page shows, it's proved
 that every warm reading is in one spell. A spell fades just when it follows a door or a defrost that
-keeps within its threshold, with no unknown time between, recovers in time, and is fully logged from
-the row before it to the row after. Apart from that rule, it's proved that no spell fades as "After a
+keeps within its threshold, with no unknown time between, recovers in time, isn't too long in all,
+and is fully logged from the row before it to the row after. Apart from that rule, it's proved that no spell fades as "After a
 defrost" on the strength of a heater that was on too long, and that one never fades if it outlasts
-the recovery time with the door shut and the heater off throughout. The headline only gives an
-all-clear if no spell is highlighted. A spell's verdict is proved to be true of its rows, but which
-one wins where several are true is only tested.
+the recovery time with the door shut and the heater off throughout. Nor does one that outlasts an
+opening, a defrost and a recovery together, whatever the door and the heater did. The headline only
+gives an all-clear if no spell is highlighted. A spell's verdict is proved to be true of its rows, but
+which one wins where several are true is only tested.
 
 **Every finding points to the exact rows behind it.** It's proved that each piece of evidence has
 rows, that they show what it says, and that its remark points to their lines. For power spikes, that

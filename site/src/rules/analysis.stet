@@ -4,7 +4,8 @@ import ./activity { Activity, find_activity, is_activity_of }
 import ./definitions { is_rest }
 import ./ends { End }
 import ./harms {
-  faded_defrost_was_brief, follows_brief_heating, lasting_warmth_never_fades, stays_warm_by_itself,
+  faded_defrost_was_brief, faded_spell_was_short, follows_brief_heating, lasting_warmth_never_fades,
+  stays_warm_by_itself,
 }
 import ./limits { Limits }
 import ./signs { Sign, rests_throughout, shows, telling_rest }
@@ -96,6 +97,8 @@ pub fn analyze(log: Log, limits: Limits) -> Analysis {
     account.spell.needs_explaining()
       or account.spell.span.seconds_across(log)
         <= limits.longest_opening + limits.longest_defrost + limits.recovery
+  } by {
+    faded_spell_was_short(log, limits, account.spell.span)
   }
 
   // The rows of each piece of evidence show what it says.

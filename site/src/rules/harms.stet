@@ -1,12 +1,12 @@
-// Two all-clears that would send the technician away from a broken fridge. They're worded from the
-// rows alone, so that a mistake in the rule for fading can't hide them.
+// All-clears that would send the technician away from a broken fridge. They're worded from the rows
+// alone, so that a mistake in the rule for fading can't hide them.
 import ../reading/log { Log }
 import ./definitions {
   is_at_heater_power, is_defrosting_normally, is_door_open, is_stuck_on, is_whole_heating,
   length_of,
 }
 import ./limits { Limits }
-import ./spans { Span, fully_logged_is_unbroken }
+import ./spans { Span, fully_logged_is_unbroken, known_time }
 import ./spells { Spell, is_judged_fairly, should_fade, unexcused_seconds }
 
 pub spec fn follows_brief_heating(log: Log, limits: Limits, spell: Spell) -> Bool {
@@ -94,6 +94,25 @@ pub proof fn lasting_warmth_never_fades(log: Log, limits: Limits, spell: Span) {
     )
     prove every to in spell.first..spell.last + 2 {
       unexcused_seconds(log, limits, spell.first, to)
+        == log.readings[to].clock - log.readings[spell.first].clock
+    }
+  }
+}
+
+pub proof fn faded_spell_was_short(log: Log, limits: Limits, spell: Span) {
+  claim if should_fade(log, limits, spell) {
+    log.readings[spell.last].clock - log.readings[spell.first].clock
+      <= limits.longest_opening + limits.longest_defrost + limits.recovery
+  }
+
+  if should_fade(log, limits, spell) {
+    fully_logged_is_unbroken(
+      log,
+      Span { first: spell.first - 1, last: spell.last + 1 },
+      limits.longest_step,
+    )
+    prove every to in spell.first..spell.last + 2 {
+      known_time(log, spell.first, to, limits.longest_step)
         == log.readings[to].clock - log.readings[spell.first].clock
     }
   }

@@ -76,6 +76,9 @@ pub fn Limits.fits_heater(self, watts: Int) -> Bool {
   max(@running, @heater_low) <= watts <= @heater_high
 }
 
+// Openings and defrosts that come one after another excuse no more than one of each could.
+pub fn Limits.longest_excused(self) -> Int { @longest_opening + @longest_defrost + @recovery }
+
 pub fn Thresholds.limits(self, log: Log, scale: Scale) -> Limits {
   warm = @times(Dial.warm(scale), 10)
   Limits {

@@ -5,6 +5,7 @@ import ./causes {
 }
 import ./definitions {
   is_briefly_open, is_defrost, is_defrosting_normally, is_door_open, is_left_open, is_stuck_on,
+  length_of,
 }
 import ./limits { Limits }
 import ./spans {
@@ -15,7 +16,7 @@ import ./spans {
 pub type Cause = door | defrost
 
 // A spell is uncertain if unknown time, or an end of the log, hides what would decide it.
-pub type Verdict = accounted(Cause) | door_left_open | slow(Cause) | no_cause | uncertain
+pub type Verdict = accounted(Cause) | door_left_open | slow(Cause) | too_long | no_cause | uncertain
 
 pub data Spell {
   span: Span,
@@ -32,14 +33,19 @@ pub data Spell {
 
 pub fn Spell.needs_explaining(self) -> Bool { @verdict is not :accounted(_) }
 
-// A spell fades just when it follows a brief opening or a normal defrost, recovers promptly, and
-// has no unknown time for a fault to hide in, even at either end.
+// A spell fades just when it follows a brief opening or a normal defrost, recovers promptly, isn't
+// too long in all, and has no unknown time for a fault to hide in, even at either end.
 pub spec fn should_fade(log: Log, limits: Limits, span: Span) -> Bool {
   opaque
 
   (follows(log, limits, span, :door) or follows(log, limits, span, :defrost))
     and unexcused_seconds(log, limits, span.first, span.last + 1) <= limits.recovery
+    and not is_too_long(log, limits, span)
     and is_logged_around(log, span, limits.longest_step)
+}
+
+pub spec fn is_too_long(log: Log, limits: Limits, span: Span) -> Bool {
+  length_of(log, limits, span) > limits.longest_opening + limits.longest_defrost + limits.recovery
 }
 
 pub spec fn follows(log: Log, limits: Limits, span: Span, cause: Cause) -> Bool {
@@ -83,6 +89,7 @@ pub spec fn has_fair_title(log: Log, limits: Limits, spell: Spell) -> Bool {
   match spell.verdict {
     :accounted(cause) => follows(log, limits, spell.span, cause)
     :slow(cause) => follows(log, limits, spell.span, cause) and spell.recovery > limits.recovery
+    :too_long => is_too_long(log, limits, spell.span)
     :door_left_open => any opening in spell.overlong_openings { opening.first <= spell.span.first }
     :no_cause => shows_no_cause(log, limits, spell.lead_up)
     :uncertain => not is_logged_around(log, spell.span, limits.longest_step)
@@ -202,10 +209,12 @@ fn judge(log: Log, limits: Limits, openings: Openings, heatings: Heatings, span:
   overlong_heatings = touching(heatings.overlong, Span { first: lead_up.first, last: span.last })
   recovery = recovery_seconds(log, limits, openings, heatings, span)
   is_prompt = recovery <= limits.recovery
+  is_short = span.known_seconds(log, limits.longest_step) <= limits.longest_excused()
   verdict: Verdict = match find_cause(openings.brief, heatings.normal_defrosts, lead_up) {
-    some(cause) if is_prompt and is_seen_whole(log, limits, span) => :accounted(cause)
+    some(cause) if is_prompt and is_short and is_seen_whole(log, limits, span) => :accounted(cause)
     _ if overlong_openings.any(opening => opening.first <= span.first) => :door_left_open
     some(cause) if not is_prompt => :slow(cause)
+    some(_) if not is_short => :too_long
     none if is_known_after(log, Int(lead_up.first) - 1, limits.longest_step) => :no_cause
     else => :uncertain
   }

@@ -87,6 +87,12 @@ test "a stuck heater with a bad row in it doesn't excuse a slow recovery from an
   expect verdicts(stuck[..] + [rows(1)]) == [:slow(:door)]
 }
 
+test "however many openings it has, a spell fades for at most 2 h 45 min" {
+  busy = [rows(30), open(60, "8.0"), warm(1), open(60, "8.0"), warm(1)]
+  expect verdicts(busy[..] + [open(43, "8.0"), rows(1)]) == [:accounted(:door)]
+  expect verdicts(busy[..] + [open(44, "8.0"), rows(1)]) == [:too_long]
+}
+
 test "a spell with unknown time before, in or after it never fades" {
   hole = each(missing(2), garbled(1))
   expect verdicts([rows(30), hole, open(2, "8.0"), warm(5), rows(1)]) == [:uncertain]

@@ -57,6 +57,7 @@ table title_of(verdict: Verdict) -> Str {
   :door_left_open      => "Door left open"
   :slow(:door)         => "Slow to recover from an open door"
   :slow(:defrost)      => "Slow to recover from a defrost"
+  :too_long            => "Too long for a door or defrost"
   :no_cause            => "No door or defrost explains it"
   :uncertain           => "Partly hidden by unknown time"
 }
@@ -112,7 +113,7 @@ fn describe_spikes(log: Log, spikes: [Span], quiet_after: Int) -> Text {
 
 fn describe_recovery(limits: Limits, spell: Spell) -> Text {
   back = "Back to {words.degrees(limits.recovered, limits.scale)} or below"
-  if spell.verdict is :door_left_open | :no_cause | :uncertain { return back }
+  if spell.verdict is :door_left_open | :too_long | :no_cause | :uncertain { return back }
 
   after = "{back} after {words.duration(spell.recovery)}"
   if spell.overlong_openings.any(opening => opening.overlaps(spell.span)) {

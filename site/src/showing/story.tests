@@ -168,7 +168,7 @@ test "however the door is used, a spell fades or blames it just when it should" 
     shut = warm.count(at => not log.readings[at].is_door_open)
     left_open = warm.count(at => reads_open_over_an_hour(log, at))
     is_known = is_known_minute(log, Int(first) - 1) and warm.all(at => is_known_minute(log, at))
-    fades = follows_brief and is_known and shut + left_open <= 45
+    fades = follows_brief and is_known and shut + left_open <= 45 and warm.size <= 165
 
     expect (story.tone == :faded) == fades
     expect (story.title == "Door left open") == (follows_long and not fades)

@@ -17,7 +17,8 @@ pub view Help(on.close) {
       <dt data-tone="faded">"Accounted for"</dt>
       <dd>
         "It began within {duration(limits.lead)} of an open door or a defrost, spent at most "
-        "{duration(limits.recovery)} warm without either, and touches no unknown time."
+        "{duration(limits.recovery)} warm without either, lasted at most "
+        "{duration(limits.longest_excused())} in all, and touches no unknown time."
       </dd>
       <dt data-tone="unexplained">"Door left open"</dt>
       <dd>
