@@ -24,6 +24,11 @@ test "the same row is read from each kind of logger" {
   expect last_row(text) == Row { stamp, temperature: 45, watts: 110, is_door_open: true, scale }
 }
 
+test "an indoor temperature isn't taken for the door's column" {
+  row = last_row("time,power,indoor temp,door\n14:05,2,11.0,shut")
+  expect (row.temperature, row.watts) == (110, 2)
+}
+
 test "a date that reads either way is taken so that the days follow each other" {
   expected = read_stamp("2027-01-05 00:00", :day_first)
   expect last_row("01/04/2027 23:59,4,2,0\n01/05/2027 00:00,4,2,0").stamp == expected
