@@ -27,16 +27,23 @@ test "heater thresholds that cross are pointed out" {
   expect said_of("10:00,4,110,0\n10:05,4,110,0", thresholds).starts_with("No power fits")
 }
 
-table Column | title: Str     | fits: Str {
-  freezer    | "Freezer Temp" | "temperature"
-  shelf      | "shelf °C"     | "temperature"
-  factor     | "power factor" | "power"
-  watts      | "Watts"        | "power"
-  door       | "door"         | "door"
-  lower_door | "Lower door"   | "door"
-  room       | "Room temp"    | ""
-  ambient    | "ambient °C"   | ""
-  humidity   | "humidity"     | ""
+table Column  | title: Str         | fits: Str {
+  freezer     | "Freezer Temp"     | "temperature"
+  shelf       | "shelf °C"         | "temperature"
+  indoor      | "Indoor temp"      | "temperature"
+  door_shelf  | "door shelf °C"    | "temperature"
+  drawer      | "Drawer temp"      | "temperature"
+  drawer_door | "Drawer door"      | "door"
+  draw        | "Draw"             | "power"
+  indoor_draw | "Indoor unit (W)"  | "power"
+  outdoor     | "Outdoor humidity" | ""
+  factor      | "power factor"     | "power"
+  watts       | "Watts"            | "power"
+  door        | "door"             | "door"
+  lower_door  | "Lower door"       | "door"
+  room        | "Room temp"        | ""
+  ambient     | "ambient °C"       | ""
+  humidity    | "humidity"         | ""
 }
 
 test "of the columns that fit a measurement, the first is read and any others are named" (
