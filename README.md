@@ -33,7 +33,8 @@ warning. If they name neither, it's °F when no reading is below 28. It can be c
 
 **Only one column is read for each measurement: the first that fits.** A name fits the temperature if
 it has `temp` or `°` in it, the power if it has `power`, `watt`, `draw`, `(W)` or `(kW)`, and the door
-if it has `door`. One with `room` or `ambient` never fits. If several fit, a warning by the headline
+if it has `door`. One with `room` or `ambient` never fits, and one that fits the temperature fits
+nothing else. `drawer` doesn't count as `draw`, nor a leading `indoor` or `outdoor` as `door`. If several fit, a warning by the headline
 and in the report names the one that was read and those passed over. To have another read, rename
 those before it to something that doesn't fit, as in `time,skip,fridge temp,power,door`, and paste the
 log again.

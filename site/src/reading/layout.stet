@@ -216,12 +216,16 @@ fn named_columns(names: [Text]) -> Columns? {
   Columns { count: names.size, time, temperature, power, door }
 }
 
+// A probe may be named for where it is, as "door shelf temp" is, so its name fits nothing else.
 fn columns_for(names: [Text], measurement: Measurement) -> List<Size> {
-  match measurement {
-    :temperature => find_columns(names, ["temp", "°"])
+  probes = find_columns(names, ["temp", "°"])
+  found = match measurement {
+    :temperature => return probes
     :power => find_columns(names, ["power", "watt", "draw", "(w)", "(kw)"])
     :door => find_columns(names, ["door"])
   }
+
+  found.filter(at => not probes.has(at))
 }
 
 fn find_columns(names: [Text], clues: [Str]) -> List<Size> {
@@ -234,7 +238,10 @@ fn find_columns(names: [Text], clues: [Str]) -> List<Size> {
 }
 
 fn mentions(name: Str, clues: [Str]) -> Bool {
-  clues.any(clue => name.lower_ascii().contains(clue))
+  // These words only have a clue in them by chance.
+  text =
+    name.trim().lower_ascii().trim_prefix("indoor").trim_prefix("outdoor").replace("drawer", " ")
+  clues.any(clue => text.contains(clue))
 }
 
 // Each line is split by itself, so that a stray quote spoils only the row that it's in.

@@ -40,6 +40,7 @@ table Column  | title: Str         | fits: Str {
   factor      | "power factor"     | "power"
   watts       | "Watts"            | "power"
   door        | "door"             | "door"
+  main_door   | "MainDoor"         | "door"
   lower_door  | "Lower door"       | "door"
   room        | "Room temp"        | ""
   ambient     | "ambient °C"       | ""
