@@ -35,6 +35,14 @@ test "a date that reads either way is taken so that the days follow each other" 
   expect last_row("04/01/2027 23:59,4,2,0\n05/01/2027 00:00,4,2,0").stamp == expected
 }
 
+fn clock_at(minute: Int) -> Text { "{minute / 60 % 24}:{(minute % 60).zero_pad(2)}" }
+
+test "a log from midnight to midnight doesn't leap a month at its last row" {
+  rows = List.filled_by(1440, minute => "01/04/2027 {clock_at(minute)},4,2,0\n").join("")
+  expect last_row(rows + "01/05/2027 0:00,4,2,0").stamp
+    == read_stamp("2027-01-05 00:00", :day_first)
+}
+
 test "a damaged row says what's wrong with it" {
   good = "14:04,4.5,110,open\n"
   expect last_row(good + "14:05,4.5,11") fails :columns
