@@ -43,6 +43,36 @@ test "a log from midnight to midnight doesn't leap a month at its last row" {
     == read_stamp("2027-01-05 00:00", :day_first)
 }
 
+type DayOfMonth = Int where 1 <= it <= 27
+type Month = Int where 1 <= it <= 12
+type FewRows = Int where 1 <= it <= 4
+
+test "any log that passes midnight gets its own dates, however few rows are on one side" (
+  order: DateOrder,
+  month: Month,
+  first_day: DayOfMonth,
+  few: FewRows,
+  starts_late: Bool,
+) {
+  start = 1440 - if starts_late { Int(few) } else { 250 - few }
+  var lines: List<Text> = ["time,temp,power,door"]
+  for minute in start..start + 250 {
+    day = first_day + minute / 1440
+    date = if order == :day_first { "{day}/{month}" } else { "{month}/{day}" }
+    lines.push("{date}/2027 {clock_at(minute)},4,2,0")
+  }
+
+  lines.push("End of log")
+  expect Layout.guess(lines.map(line => line[..])).read_row(lines[1]).stamp
+    == read_stamp("2027-{month}-{first_day} {clock_at(start)}", order)
+}
+
+test "one damaged date doesn't decide the order of the rest" {
+  first = each("23:58", "2/04/2027 23:58", "21/04/2027 23:58")
+  rest = "12/04/2027 23:59,4,2,0\n12/05/2027 12:00,4,2,0\n12/06/2027 00:00,4,2,0"
+  expect last_row("{first},4,2,0\n{rest}").stamp == read_stamp("2027-12-06 00:00", :day_first)
+}
+
 test "a damaged row says what's wrong with it" {
   good = "14:04,4.5,110,open\n"
   expect last_row(good + "14:05,4.5,11") fails :columns
