@@ -2,10 +2,13 @@
 import csv
 import ./cells { Tenths, Watts, read_door, read_power, read_temperature, without_thousands_mark }
 import ./scale { Scale }
-import ./stamps { DateOrder, Stamp, read_stamp }
+import ./stamps { DateOrder, Stamp, day, read_stamp }
 
 // A heading has to come within this many lines, and a layout is tried on about as many.
 const lines_to_try = 120
+
+// If the day is taken for the month, the clock moves by more than this at midnight.
+const leap = 20 * day
 
 // A row only has a scale if its temperature is written with one.
 pub data Row {
@@ -56,18 +59,23 @@ pub fn Layout.guess(lines: [Str], is_door_reversed: Bool = false) -> Layout {
     }
   }
 
-  // A sample may miss every readable row, and then the lines just below its own are tried.
+  // The first and last rows are always tried, since the others may all be bad, or all on one day.
   filled = lines.filter(line => not line.is_blank())
-  stride = filled.size / lines_to_try + 1
-  for offset in 0..stride {
-    var sample = List<Str>()
-    for at in offset..filled.size by stride { sample.push(filled[at]) }
-    for edit layout in layouts { layout.decimal_mark = layout.find_decimal_mark(sample) }
-    best = layouts.min_by(layout => layout.misfit(sample)) else panic("there's always a layout")
-    if best.misfit(sample).0 < sample.size { return best }
-  }
+  first =
+    filled.find_where(line => layouts.any(layout => layout.can_read(line))) else return layouts[0]
+  last = filled.find_last_where(line => layouts.any(layout => layout.can_read(line)))
+    else panic("there's a first")
+  var sample = List<Str>()
+  for at in first..last by (last - first) / lines_to_try + 1 { sample.push(filled[at]) }
+  sample.push(filled[last])
 
-  layouts[0]
+  for edit layout in layouts { layout.decimal_mark = layout.find_decimal_mark(sample) }
+  layouts.min_by(layout => layout.misfit(sample)) else panic("there's always a layout")
+}
+
+fn Layout.can_read(self, line: Str) -> Bool {
+  _ = @read_row(line) catch _ { return false }
+  true
 }
 
 // One row may not show what the comma in 1,200 W means, so the whole sample decides.
@@ -88,6 +96,7 @@ fn Layout.find_decimal_mark(self, sample: [Str]) -> u8? {
   none
 }
 
+// How many lines it can't read or has to leap to, and then how long it makes the log.
 fn Layout.misfit(self, sample: [Str]) -> (Int, Int) {
   var times = List<Int>()
   for line in sample {
@@ -95,7 +104,12 @@ fn Layout.misfit(self, sample: [Str]) -> (Int, Int) {
     times.push(row.stamp.seconds)
   }
 
-  (sample.size - times.size, (times.max() else 0) - (times.min() else 0))
+  var leaps = 0
+  for at in 1..times.size {
+    if (times[at] - times[at - 1]).abs() > leap { leaps += 1 }
+  }
+
+  (sample.size - times.size + leaps, (times.max() else 0) - (times.min() else 0))
 }
 
 fn Layout.cells_of(self, line: Str) -> Cells? {

@@ -57,8 +57,8 @@ test "any log that passes midnight gets its own dates, however few rows are on o
   start = 1440 - if starts_late { Int(few) } else { 250 - few }
   var lines: List<Text> = ["time,temp,power,door"]
   for minute in start..start + 250 {
-    day = first_day + minute / 1440
-    date = if order == :day_first { "{day}/{month}" } else { "{month}/{day}" }
+    today = first_day + minute / 1440
+    date = if order == :day_first { "{today}/{month}" } else { "{month}/{today}" }
     lines.push("{date}/2027 {clock_at(minute)},4,2,0")
   }
 
