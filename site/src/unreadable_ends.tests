@@ -87,3 +87,11 @@ test "bad rows are unknown time, even if the logger restarts and writes a headin
   expect tab.texts(css(".proviso"))
     == ["Unknown time (101 unreadable rows at the start) couldn't be checked."]
 }
+
+test "a paste that begins after its first row's date still names the days" with test_tabs {
+  tab = open_with("09:58:00,4.0,2,closed" + logged(cycles(1), heading: ""))
+  expect tab.texts(css(".coverage"))
+    == ["Day 1, 09:58 to Mon 4 Jan, 10:58 · 31 rows read, 0 unreadable"]
+  expect tab.texts(css(".gap")) == ["Unknown time: a date is missing"]
+  expect events(tab).has("Unknown, not known, rows 1–2")
+}
