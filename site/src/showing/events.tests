@@ -38,3 +38,17 @@ test "nothing says how long passed while the clock was set back" {
   expect listed("01:58,4,2,0\n01:59,4,2,0\n01:00,4,2,0\n01:01,4,2,0")
     == ["Rest, ≥ 1 min, rows 1–2", "Rest, ≥ 1 min, rows 3–4", "Unknown, not known, rows 2–3"]
 }
+
+test "whichever rows lack a date, no day or length is made up" (has_dates: [Bool; 6]) {
+  lines = List.filled_by(6, at => "{if has_dates[at] { "2027-01-04 " } else { "" }}10:0{at},4,2,0")
+  log = Log(lines.join("\n"))
+  limits = Thresholds().limits(log, :celsius)
+  for event in list_events(log, limits, find_activity(log, limits)) {
+    day = if has_dates[event.first_line] { "Mon 4 Jan" } else { "Day 1" }
+    expect event.when == "{day}, 10:0{event.first_line}"
+
+    is_measured = has_dates[event.first_line] == has_dates[event.last_line]
+    expect event.seconds
+      == if is_measured { some(60 * Int(event.last_line - event.first_line)) } else { none }
+  }
+}
