@@ -88,10 +88,8 @@ pub fn Log.new(text: Str, is_door_reversed: Bool = false) -> Log {
   Log { text, lines, readings, usual_step: median_step(readings), layout }
 }
 
-pub fn Log.has_dates(self) -> Bool {
-  @readings.first() is some(first)
-    and @lines[first.line].content is :row(row)
-    and row.stamp.has_date
+pub fn Log.has_date(self, at: Size) -> Bool {
+  @lines[@readings[at].line].content is :row(row) and row.stamp.has_date
 }
 
 fn collect_readings(lines: [Line]) -> List<Reading> {

@@ -51,7 +51,7 @@ test "a clock that's set back keeps its rows" {
 test "a log without dates runs on past midnight" {
   log = Log("23:58,4,2,0\n00:00,4,2,0\n00:02,4,2,0\n03:00,4,2,0")
   expect log.readings.map(reading => reading.clock) == [86_280, 86_400, 86_520, 97_200]
-  expect log.usual_step == 120 and not log.has_dates()
+  expect log.usual_step == 120 and not log.has_date(0)
 }
 
 test "any text can be pasted, and is kept whole" (pieces: List<Text>) {

@@ -157,6 +157,12 @@ pub fn find_gaps(log: Log, longest_step: Int) -> List<Span> {
   gaps
 }
 
+// Nothing says how long passed if the clock was set back, or if only one side has a date.
+pub fn gap_seconds(log: Log, gap: Span) -> Int? {
+  seconds = gap.seconds_across(log)
+  if seconds < 0 or log.has_date(gap.first) != log.has_date(gap.last) { none } else { seconds }
+}
+
 // Whether the gaps take in every unreadable line from the first reading to this one.
 spec fn covers_unreadable(log: Log, gaps: [Span], last: Int) -> Bool {
   every line in log.readings[0].line..=log.readings[last].line {

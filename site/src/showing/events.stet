@@ -3,7 +3,7 @@ import fields
 import ../reading/log { Log }
 import ../rules/activity { Activity, Kind, is_cut_off }
 import ../rules/limits { Limits }
-import ../rules/spans { LineRange, Span }
+import ../rules/spans { LineRange, Span, gap_seconds }
 import ./words
 
 pub data Event {
@@ -12,7 +12,7 @@ pub data Event {
   first_line: Size,
   last_line: Size,
   when: Text,
-  // This is none for an unreadable end, and for a gap in which the clock went back.
+  // This is none for an unreadable end, and for a gap that the clock doesn't measure.
   seconds: Int?,
   is_cut_off: Bool,
 }
@@ -59,7 +59,9 @@ pub fn list_events(log: Log, limits: Limits, activity: Activity) -> List<Event> 
 }
 
 fn seconds_of(log: Log, limits: Limits, kind: Kind, span: Span) -> Int? {
-  if kind != :unknown { return span.known_seconds(log, limits.longest_step) }
-  seconds = span.seconds_across(log)
-  if seconds < 0 { none } else { seconds }
+  if kind == :unknown {
+    gap_seconds(log, span)
+  } else {
+    span.known_seconds(log, limits.longest_step)
+  }
 }

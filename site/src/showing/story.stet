@@ -3,7 +3,7 @@ import ../reading/log { Log }
 import ../rules/analysis { Account, Evidence }
 import ../rules/ends { UnreadableEnd }
 import ../rules/limits { Limits }
-import ../rules/spans { LineRange, Span }
+import ../rules/spans { LineRange, Span, gap_seconds }
 import ../rules/spells { Spell, Verdict, is_seen_whole }
 import ./words
 
@@ -125,19 +125,21 @@ fn describe_recovery(limits: Limits, spell: Spell) -> Text {
   }
 }
 
-// Nothing says how long passed while a clock was set back, or in the unreadable rows at an end.
+// Some gaps have no length, and nor do the unreadable rows at an end.
 pub fn unknown_length(log: Log, gaps: [Span], ends: [UnreadableEnd] = []) -> Text {
   unreadable = ends.map(words.unreadable_rows).join(" and ")
   if gaps.is_empty() { return unreadable }
 
-  seconds = gaps.sum(gap => max(gap.seconds_across(log), 0))
-  goes_back = gaps.any(gap => gap.seconds_across(log) < 0)
-  if not goes_back and ends.is_empty() { return words.duration(seconds) }
+  seconds = gaps.filter_map(gap => gap_seconds(log, gap)).sum()
+  is_measured = gaps.all(gap => gap_seconds(log, gap) is not none)
+  if is_measured and ends.is_empty() { return words.duration(seconds) }
 
-  least = if goes_back and seconds == 0 {
-    "the clock goes back"
-  } else {
+  least = if is_measured or seconds > 0 {
     "at least {words.duration(seconds)}"
+  } else if gaps.any(gap => log.has_date(gap.first) != log.has_date(gap.last)) {
+    "a date is missing"
+  } else {
+    "the clock goes back"
   }
 
   if ends.is_empty() { least } else { "{least}, with {unreadable}" }

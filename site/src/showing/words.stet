@@ -34,7 +34,7 @@ pub fn degrees(tenths: Int, scale: Scale) -> Text {
 
 pub fn day_of(log: Log, at: Size) -> Text {
   number = log.readings[at].clock.floor_div(day)
-  if log.has_dates() and time.DayNumber.of(number) is some(day_number) {
+  if log.has_date(at) and time.DayNumber.of(number) is some(day_number) {
     date = time.Date.from_day_number(day_number)
     "{weekdays[date.weekday() - 1]} {date.day} {time.month_names[date.month - 1].first_bytes(3)}"
   } else {
