@@ -75,3 +75,28 @@ test "of the columns that fit a measurement, the first is read and any others ar
     expect names.size == 1 or said.contains("{measurement}: {names[0]} was read, and {passed_over}")
   }
 }
+
+type Rate = Int where 1 <= it <= 60
+type Minute = Int where 0 <= it <= 9
+
+test "at any rate of logging, a clock that stops for a quarter of an hour is pointed out" (
+  rate: Rate,
+  stop: Minute?,
+) {
+  var text = ""
+  for minute in 0..10 {
+    // No logger keeps quite to its rate.
+    count = if stop == minute { 15 * rate } else { rate + minute % 2 }
+    text.add("10:0{minute},4,110,0\n".repeat(count))
+  }
+
+  said = said_of(text, Thresholds())
+  if stop is some(minute) {
+    first = minute * rate + minute / 2
+    expect said.starts_with("The clock stands still in rows {first + 1}–{first + 15 * rate}.")
+  } else {
+    expect said == ""
+  }
+}
+
+expect said_of("10:00,4,110,0\n".repeat(50), Thresholds()).contains("stands still in rows 1–50.")
