@@ -72,6 +72,8 @@ Some things follow that may surprise you.
   A row below the running threshold is a rest, even if it's within the heater's range.
 - Temperatures are rounded to a tenth, and time zones are ignored. A log without dates can't show
   that a whole day is missing.
+- Rows may share a time. If far more do than is usual for the log, a warning names the longest such
+  stretch.
 
 ## The rules that it keeps
 
