@@ -1,0 +1,33 @@
+import ../rules/analysis { analyze }
+import ../rules/any_log { Visit }
+import ./events { list_events }
+import ./margin { annotate }
+import ./story { tell }
+import ./timeline { Timeline }
+import ./trace { Axes }
+
+const stray_marks = "0129,.:-+ \t\r\n\"#zF"
+
+// The claims leave out a call that panics.
+test "however a log is damaged, it's reported and drawn" (visit: Visit, slips: List<(u16, u8)>) {
+  var bytes = List<u8>()
+  bytes.extend("time,temp,power,door\n{visit.log().text}")
+  for (place, mark) in slips {
+    bytes[place % bytes.size] = stray_marks[mark % stray_marks.size]
+  }
+
+  log = Log(bytes.utf8_lossy())
+  limits = visit.limits(log)
+  found = analyze(log, limits)
+  stories = found.accounts.map(account => tell(log, limits, account))
+
+  report = write_report("Damaged", log, Thresholds(), limits, found.activity, stories)
+  notes = annotate(log, stories)
+  for story in stories {
+    expect report.contains("({words.rows(story.span.lines(log))})")
+    expect notes.get(story.span.first)?.text == story.title
+  }
+
+  expect list_events(log, limits, found.activity).all(event => event.last_line < log.lines.size)
+  expect Timeline(log).curve(log, limits, Axes(log, limits)).is_empty() == log.readings.is_empty()
+}
