@@ -113,6 +113,7 @@ test "with no heading, an extra cell is never dropped, wherever it is" {
 
 expect last_row("14:05\t4.5\t1,200\tshut").watts == 1200
 expect last_row("14:05\t4,5\t1,200\tshut").watts == 1
+expect last_row("14:04,38,0,shut\n14:05,38,2.437,shut").watts == 2
 
 test "a spike isn't a rest because its row's temperature is a whole number" {
   expect last_row("14:04\t3.9\t2\tshut\n14:05\t4\t1,200\tshut").watts == 1200

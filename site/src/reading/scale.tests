@@ -35,3 +35,10 @@ test "the temperature's own unit decides, however it's written" (scale: Scale, d
     }
   }
 }
+
+test "the unit may have a column to itself" (scale: Scale, degrees: Degrees) {
+  for unit in [scale.symbol, scale.name] {
+    expect Scale.guess(Log("time,temp,unit,power,door\n10:00,{degrees},{unit},2,c")) == scale
+    expect Scale.guess(Log("time,temp,power,door,unit\n10:00,{degrees},2,c, {unit}")) == scale
+  }
+}
