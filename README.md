@@ -28,7 +28,7 @@ in any order, among other columns. Dates may be ISO, day first, month first, Uni
 Blank lines, and those that begin with `# `, are passed over. A power such as `1,200` or `1.200` is
 1200 W, unless the log's other numbers show that its mark is a decimal one.
 
-The scale is the one that the temperature's heading or cells name. If they name both, it's °C, with a
+The scale is the one that the temperature's heading or cells name, or a column of just the unit. If they name both, it's °C, with a
 warning. If they name neither, it's °F when no reading is below 28. It can be changed under Thresholds.
 
 **Only one column is read for each measurement: the first that fits.** A name fits the temperature if

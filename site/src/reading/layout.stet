@@ -10,7 +10,7 @@ const lines_to_try = 120
 // If the day is taken for the month, the clock moves by more than this at midnight.
 const leap = 20 * day
 
-// A row only has a scale if its temperature is written with one.
+// A row only has a scale if it names one itself.
 pub data Row {
   stamp: Stamp,
   temperature: Tenths,
@@ -35,7 +35,7 @@ type Separator = tab | semicolon | comma | bar | spaces
 // The time may be spread over two columns, with the date in the first.
 data Columns { count: Size, time: List<Size>, temperature: Size, power: Size, door: Size }
 
-data Cells { time: Text, temperature: Text, power: Text, door: Text }
+data Cells { time: Text, temperature: Text, power: Text, door: Text, scale: Scale? }
 
 data Heading { line: Size, names: List<Text>, columns: Columns }
 
@@ -44,7 +44,7 @@ pub type Layout {
   order: DateOrder,
   heading: Heading?,
   is_door_reversed: Bool,
-  // This is none if all of the log's numbers are whole.
+  // This is none if nothing in the log shows what it is.
   decimal_mark: u8? = none,
 }
 
@@ -84,7 +84,7 @@ fn Layout.find_decimal_mark(self, sample: [Str]) -> u8? {
   certain =
     rows.map(cells => cells.temperature + without_thousands_mark(cells.power.trim(), none)).join("")
   if certain.count(",") > certain.count(".") { return ',' }
-  if certain.has('.') { return '.' }
+  if certain.has('.') or @separator == :comma { return '.' }
 
   // No fridge draws over a kilowatt all the time, so a mark that's never left out is a decimal one.
   for mark in ".,".bytes {
@@ -128,6 +128,7 @@ fn Layout.cells_of(self, line: Str) -> Cells? {
     temperature: values[columns.temperature],
     power: values[columns.power],
     door: values[columns.door],
+    scale: Scale.of_row(values, columns.temperature),
   }
 }
 
@@ -139,7 +140,7 @@ pub fn Layout.read_row(self, line: Str) -> Row {
     temperature: read_temperature(cells.temperature) else fail Problem.temperature,
     watts: watts else fail Problem.power,
     is_door_open: (read_door(cells.door) else fail Problem.door) != @is_door_reversed,
-    scale: Scale.of_cell(cells.temperature),
+    scale: cells.scale,
   }
 }
 

@@ -6,13 +6,16 @@ pub table Scale | symbol: Str {
   fahrenheit    | "°F"
 }
 
-// The scale that's written after a temperature.
-pub fn Scale.of_cell(cell: Str) -> Scale? {
-  match try cell.trim().bytes.last() {
-    'c' | 'C' => :celsius
-    'f' | 'F' => :fahrenheit
-    else => none
-  }
+// The scale that's written after a row's temperature, or else in a cell by itself.
+pub fn Scale.of_row(cells: [Text], temperature: Size) -> Scale? {
+  last = try cells[temperature].trim().bytes.last()
+  if last is 'c' | 'C' { return :celsius }
+  if last is 'f' | 'F' { return :fahrenheit }
+  Scale.all.first_where(scale => cells.any(cell => scale.is_spelled(cell.trim())))
+}
+
+fn Scale.is_spelled(self, text: Str) -> Bool {
+  text.bytes.equals_no_case_ascii(@symbol) or text.bytes.equals_no_case_ascii(@name)
 }
 
 const word_breaks = ascii_set(" _-/.,")
