@@ -28,16 +28,17 @@ in any order, among other columns. Dates may be ISO, day first, month first, Uni
 Blank lines, and those that begin with `# `, are passed over. A power such as `1,200` or `1.200` is
 1200 W, unless the log's other numbers show that its mark is a decimal one.
 
-The scale is the one that the temperature's heading or cells name, or a column of just the unit. If they name both, it's °C, with a
-warning. If they name neither, it's °F when no reading is below 28. It can be changed under Thresholds.
+The scale is the one that the temperature's heading or cells name, or a column of just the unit. If
+they name both, it's °C, with a warning. If they name neither, it's °F when no reading is below 28.
+It can be changed under Thresholds.
 
-**Only one column is read for each measurement: the first that fits.** A name fits the temperature if
-it has `temp` or `°` in it, the power if it has `power`, `watt`, `draw`, `(W)` or `(kW)`, and the door
-if it has `door`. One with `room` or `ambient` never fits, and one that fits the temperature fits
-nothing else. `drawer` doesn't count as `draw`, nor a leading `indoor` or `outdoor` as `door`. If several fit, a warning by the headline
-and in the report names the one that was read and those passed over. To have another read, rename
-those before it to something that doesn't fit, as in `time,skip,fridge temp,power,door`, and paste the
-log again.
+**Only one column is read for each measurement: the first that fits.** A name fits the temperature
+if it has `temp` or `°` in it, the power if it has `power`, `watt`, `draw`, `(W)` or `(kW)`, and the
+door if it has `door`. One with `room` or `ambient` never fits, and one that fits the temperature
+fits nothing else. `drawer` doesn't count as `draw`, nor a leading `indoor` or `outdoor` as `door`.
+If several fit, a warning by the headline and in the report names the one that was read and those
+passed over. To have another read, rename those before it to something that doesn't fit, as in
+`time,skip,fridge temp,power,door`, and paste the log again.
 
 ## How it decides
 
@@ -82,10 +83,10 @@ that came in. That the page draws those lines as they are is tested. (The browse
 into LF in the dialog's text box, and drops a file's byte-order mark.)
 
 **Each reading comes from its own line.** It's proved that its measurements and its clock are those
-read from that line's text. Among times without a date, one that's over half a day before the last is
-on the next day. A line is only passed over if it's blank, a comment, the heading or a title above
-it. Finding the heading, telling a title from a row, choosing the columns, reading a cell, and refusing
-a stray time are only tested. That a time of day is under 24 hours is checked at run time.
+read from that line's text. Among times without a date, one that's over half a day before the last
+is on the next day. A line is only passed over if it's blank, a comment, the heading or a title
+above it. Finding the heading, telling a title from a row, choosing the columns, reading a cell, and
+refusing a stray time are only tested. That a time of day is under 24 hours is checked at run time.
 
 **What happened is found, and nothing else is.** It's proved that the runs, rests, failed starts,
 defrosts, skipped defrosts, door openings and unclear draws are just those that the thresholds call
@@ -105,24 +106,47 @@ of the log to the last.
 **A warm spell fades if it should, and only then.** Of the analysis that the page shows, it's proved
 that every warm reading is in one spell. A spell fades just when it follows a door or a defrost that
 keeps within its threshold, with no unknown time between, recovers in time, isn't too long in all,
-and is fully logged from the row before it to the row after. Apart from that rule, it's proved that no spell fades as "After a
-defrost" on the strength of a heater that was on too long, and that one never fades if it outlasts
-the recovery time with the door shut and the heater off throughout. Nor does one that outlasts an
-opening, a defrost and a recovery together, whatever the door and the heater did. The headline only
-gives an all-clear if no spell is highlighted. A spell's verdict is proved to be true of its rows, but
-which one wins where several are true is only tested.
+and is fully logged from the row before it to the row after. Apart from that rule, it's proved that
+no spell fades as "After a defrost" on the strength of a heater that was on too long, and that one
+never fades if it outlasts the recovery time with the door shut and the heater off throughout. Nor
+does one that outlasts an opening, a defrost and a recovery together, whatever the door and the
+heater did. The headline only gives an all-clear if no spell is highlighted. A spell's verdict is
+proved to be true of its rows, but which one wins where several are true is only tested.
 
 **Every finding points to the exact rows behind it.** It's proved that each piece of evidence has
 rows, that they show what it says, and that its remark points to their lines. For power spikes, that
 includes the time with no run after them, and that no run or unknown time parts them from the spell.
 That no evidence is left out or given twice is only tested, on generated logs and thresholds.
 
-**Where the proofs stop.** They hold for any thresholds. Turning the dials into those, and working out
-the logger's usual step and its scale, are only tested. So are the wording of titles and remarks, the
-figures in them, the warnings, the margin, Events, the report, the drawings and the controls, and that
-the page shows what was found. The proofs are about calls that return, and don't rule out a panic.
-`stet prove` lists two functions that the claims call, and that it assumes return: one reads a row,
-and the other gives a span's lines.
+**Where the proofs stop.** They hold for any thresholds. Turning the dials into those, and working
+out the logger's usual step and its scale, are only tested, except that a log with a row in °C is
+proved never to be guessed as °F. Also only tested are the wording of titles and remarks, the
+figures in them, the warnings, the margin, Events, the report, the drawings and the controls, and
+that the page shows what was found. The proofs are about calls that return, and don't rule out a
+panic. `stet prove` lists three functions that the claims call, and that it assumes return: they
+read a row, tell a row from a title, and give a span's lines.
+
+## Open questions for the owner
+
+Each of these can mislead a technician while every claim holds.
+
+1. **Should a silence be judged by the rows around it?** A log has one usual step. If most of it has
+   a row every 10 min and the rest one a minute, 14 missing rows in that part pass for a rest. Going
+   by the faster rate instead would make all of the slow part unknown.
+2. **May a single row be a defrost?** With rows 10 to 20 min apart, one at 450 W is, and can fade a
+   spell, though it may be a failed start. Calling it unclear would highlight real defrosts too.
+3. **Should the page ask for the scale when a log names none?** A dead fridge at 30 °C throughout is
+   taken for 30 °F, and has no warm spells.
+4. **Should a temperature that never moves be unknown time?** Only those below -98 or above 200 are
+   taken for fault codes, so a broken probe that reads -88.8 passes for cold.
+5. **Should a stopped clock be unknown time?** It brings a warning, but a spell in it can still fade.
+6. **Should rows be refused below a heading that isn't followed?** That's a second heading with its
+   columns in another order, or one such as `time,load,temp,door`. It shows as one unreadable line,
+   and the watts below it may be read as degrees.
+7. **Should a column in kWh be refused?** `Power (kWh)` is read as kilowatts.
+8. **Should a fault qualify the all-clear?** Failed starts and overdue defrosts are listed below a
+   green headline. A stuck heater with no warm spell is only a long defrost in the margin and
+   Events, and with one, it has no title of its own.
 
 ## The code
 
