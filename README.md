@@ -53,12 +53,15 @@ These are the starting thresholds, and each can be moved.
 | Failed start | A shorter draw, or a single row, that reaches 300 W between two resting rows |
 | Defrost | 250 to 600 W for at least 10 min. One of over an hour of known time is a stuck heater, and excuses nothing |
 | Skipped defrost | Over 14 h of unbroken log without one |
-| Unknown time | An unreadable line, a clock that goes back, or a silence of over 1.5 times the logger's usual step. Over 20 min is always unknown |
+| Unknown time | An unreadable line, a clock that goes back, or a silence of over 1.5 times the logger's usual step, or 1.5 times the longest of ten steady steps just before or just after it. Over 20 min is always unknown |
 
 Some things follow that may surprise you.
 
 - One bad cell makes its whole row unreadable. One such row keeps a spell highlighted, restarts the
   count toward a skipped defrost, and splits a run in two.
+- A step is the time from one readable row to the next. Ten in a row are steady if the longest is
+  under twice the shortest, passing over those that don't move the clock forward. So a change of rate
+  may cost one unknown step.
 - In judging whether a door was left open, an opening lasts until a row shows the door shut. Unknown
   time adds nothing to it, but doesn't start it afresh, though Events lists the part on each side.
   Likewise, a heater is taken to be on until a row shows some other power.

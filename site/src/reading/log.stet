@@ -2,6 +2,7 @@
 import ./cells { Tenths, Watts }
 import ./layout { Layout }
 import ./lines { Line, is_read_from, read_lines, seconds_between }
+import ./pace { Step, find_paces }
 import ./stamps { Stamp, day, minute }
 
 // The time on a row in seconds, with the midnights added if the log has no dates. The range is far
@@ -24,12 +25,15 @@ pub type Log {
   pub readonly readings: List<Reading>,
   // The median number of seconds from one reading to the next.
   pub readonly usual_step: Int,
+  // For each reading, the logger's step around there, if that's steady.
+  pub readonly paces: List<Step?>,
   pub readonly layout: Layout,
 }
   claim @lines.map(line => line.text).join("\n") == @text
   claim every at, line in @lines { is_read_from(line.content, line.text, at, @layout) }
   claim are_taken_from(@readings, @lines)
   claim are_timed_by(@readings, @lines)
+  claim @paces.size == @readings.size
 
 // The readings are all of the readable rows, in order, with those rows' values. Each one knows
 // whether an unreadable line came between it and the one before.
@@ -85,7 +89,8 @@ pub fn Log.new(text: Str, is_door_reversed: Bool = false) -> Log {
   layout = Layout.guess(text.split('\n').list(), is_door_reversed: is_door_reversed)
   lines = read_lines(text, layout)
   readings = collect_readings(lines)
-  Log { text, lines, readings, usual_step: median_step(readings), layout }
+  paces = find_paces(readings)
+  Log { text, lines, readings, usual_step: median_step(readings), paces, layout }
 }
 
 pub fn Log.has_date(self, at: Size) -> Bool {

@@ -108,7 +108,7 @@ pub fn find_activity(log: Log, limits: Limits) -> Activity {
 
   // Nor does it pass for a skipped defrost, and no defrost could fit between two of those rows.
   claim every span in result.skipped_defrosts {
-    is_fully_logged(log, span, min(limits.longest_step, limits.shortest_defrost))
+    is_fully_logged(log, span, limits.longest_step.at_most(limits.shortest_defrost))
       and log.readings[span.last].clock - log.readings[span.first].clock > limits.defrost_interval
   }
 
@@ -262,7 +262,7 @@ fn find_skipped_defrosts(log: Log, limits: Limits, heating: [Span]) -> List<Span
   claim are_all(result, span => is_skipped_defrost(log, limits, span))
 
   is_unheated = List.filled_by(log.readings.size, at => span_at(heating, at) is none)
-  step = min(limits.longest_step, limits.shortest_defrost)
+  step = limits.longest_step.at_most(limits.shortest_defrost)
   proof same_stretches(log, step, is_unheated, at => not may_be_defrosting(log, limits, at))
   stretches(log, step, is_unheated)
     .filter(span => span.seconds_across(log) > limits.defrost_interval)

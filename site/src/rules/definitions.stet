@@ -68,7 +68,7 @@ pub spec fn may_be_defrosting(log: Log, limits: Limits, at: Int) -> Bool {
 pub spec fn is_skipped_defrost(log: Log, limits: Limits, span: Span) -> Bool {
   opaque
 
-  step = min(limits.longest_step, limits.shortest_defrost)
+  step = limits.longest_step.at_most(limits.shortest_defrost)
   is_stretch(log, span, step, at => not may_be_defrosting(log, limits, at))
     and log.readings[span.last].clock - log.readings[span.first].clock > limits.defrost_interval
 }

@@ -52,6 +52,24 @@ pub fn Thresholds.set(edit self, dial: Dial, amount: Amount) { @moved[dial.name]
 
 pub fn Thresholds.is_moved(self, dial: Dial) -> Bool { @get(dial) != dial.start }
 
+// A step is a silence if it's over this many seconds, or over this many tenths of a steady pace
+// beside it.
+pub data StepLimit { seconds: Int, tenths_of_pace: u8 }
+
+pub fn StepLimit.at_most(self, seconds: Int) -> StepLimit {
+  StepLimit { ..self, seconds: min(@seconds, seconds) }
+}
+
+// The most seconds that may pass between this reading and the next.
+pub fn StepLimit.after(self, log: Log, at: Int) -> Int {
+  require 0 <= at < log.readings.size
+  claim result <= @seconds
+  claim if log.paces[at] is some(pace) { 10 * result <= @tenths_of_pace * pace }
+
+  pace = log.paces[at] else return @seconds
+  min(@seconds, @tenths_of_pace * pace / 10)
+}
+
 // Temperatures are in tenths of a degree, powers are in watts, and times are in seconds.
 pub data Limits {
   scale: Scale,
@@ -69,8 +87,8 @@ pub data Limits {
   shortest_defrost: Int,
   longest_defrost: Int,
   defrost_interval: Int,
-  longest_step: Int,
-} where recovered <= warm and longest_step <= longest_step_ever
+  longest_step: StepLimit,
+} where recovered <= warm and longest_step.seconds <= longest_step_ever
 
 pub fn Limits.fits_heater(self, watts: Int) -> Bool {
   max(@running, @heater_low) <= watts <= @heater_high
@@ -97,7 +115,10 @@ pub fn Thresholds.limits(self, log: Log, scale: Scale) -> Limits {
     shortest_defrost: @times(:shortest_defrost, minute),
     longest_defrost: @times(:longest_defrost, minute),
     defrost_interval: @times(:defrost_interval, hour),
-    longest_step: min(@times(:step_ratio, log.usual_step), longest_step_ever),
+    longest_step: StepLimit {
+      seconds: min(@times(:step_ratio, log.usual_step), longest_step_ever),
+      tenths_of_pace: u8(@times(:step_ratio, 10)),
+    },
   }
 }
 

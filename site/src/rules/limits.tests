@@ -8,7 +8,7 @@ test "dials become tenths of a degree, watts and seconds" {
   limits = thresholds.limits(log, :celsius)
   expect (limits.warm, limits.recovered) == (-155, -158)
   expect (limits.longest_failed_start, limits.defrost_interval) == (30, 50_400)
-  expect (limits.running, limits.longest_step) == (1000, 180)
+  expect (limits.running, limits.longest_step.seconds) == (1000, 180)
   expect thresholds.limits(log, :fahrenheit).warm == 430
 }
 
@@ -35,12 +35,12 @@ test "each limit follows its own dial" {
     shortest_defrost: 16 * 60,
     longest_defrost: 67 * 60,
     defrost_interval: 15 * 3600,
-    longest_step: 420,
+    longest_step: StepLimit { seconds: 420, tenths_of_pace: 35 },
   }
 }
 
 test "rows that are always hours apart still have unknown time between them" {
-  expect Thresholds().limits(Log("01:00,4,2,0\n05:00,4,2,0"), :celsius).longest_step == 1200
+  expect Thresholds().limits(Log("01:00,4,2,0\n05:00,4,2,0"), :celsius).longest_step.seconds == 1200
 }
 
 test "every dial starts within its range" (dial: Dial) { expect not Thresholds().is_moved(dial) }

@@ -1,6 +1,7 @@
 // Stretches of readings, and the unknown time between them. Whatever is said to have lasted a while
 // is found by `stretches`, which never reaches across unknown time.
 import ../reading/log { Log, Reading }
+import ./limits { StepLimit }
 
 // The positions of a first and a last reading, both included.
 pub data Span { first: Size, last: Size } where first <= last
@@ -46,13 +47,14 @@ pub fn Span.seconds_across(self, log: Log) -> Int {
 
 // Whether the log says what happened between this reading and the next. It doesn't if they're too
 // far apart, if the clock went back, or if there's an unreadable line between them.
-pub fn is_known_after(log: Log, at: Int, longest_step: Int) -> Bool {
+pub fn is_known_after(log: Log, at: Int, longest_step: StepLimit) -> Bool {
   if at < 0 or at >= log.readings.size - 1 { return false }
   next = log.readings[at + 1]
-  not next.follows_unreadable and 0 <= next.clock - log.readings[at].clock <= longest_step
+  not next.follows_unreadable
+    and 0 <= next.clock - log.readings[at].clock <= longest_step.after(log, at)
 }
 
-pub fn Span.is_unbroken(self, log: Log, longest_step: Int) -> Bool {
+pub fn Span.is_unbroken(self, log: Log, longest_step: StepLimit) -> Bool {
   claim result == every at in @first..@last { is_known_after(log, at, longest_step) }
 
   for at in @first..@last {
@@ -63,17 +65,17 @@ pub fn Span.is_unbroken(self, log: Log, longest_step: Int) -> Bool {
 }
 
 // The same idea in the technician's terms: no line here is unreadable, and no rows are missing.
-pub spec fn is_fully_logged(log: Log, span: Span, longest_step: Int) -> Bool {
+pub spec fn is_fully_logged(log: Log, span: Span, longest_step: StepLimit) -> Bool {
   span.last < log.readings.size
     and every line in log.readings[span.first].line..=log.readings[span.last].line {
       log.lines[line].content is not :unreadable(_)
     }
     and every at in span.first..span.last {
-      0 <= log.readings[at + 1].clock - log.readings[at].clock <= longest_step
+      0 <= log.readings[at + 1].clock - log.readings[at].clock <= longest_step.after(log, at)
     }
 }
 
-pub proof fn unbroken_is_fully_logged(log: Log, span: Span, longest_step: Int) {
+pub proof fn unbroken_is_fully_logged(log: Log, span: Span, longest_step: StepLimit) {
   require span.last < log.readings.size and span.is_unbroken(log, longest_step)
   claim is_fully_logged(log, span, longest_step)
   decreases span.last
@@ -83,7 +85,7 @@ pub proof fn unbroken_is_fully_logged(log: Log, span: Span, longest_step: Int) {
   }
 }
 
-pub proof fn fully_logged_is_unbroken(log: Log, span: Span, longest_step: Int) {
+pub proof fn fully_logged_is_unbroken(log: Log, span: Span, longest_step: StepLimit) {
   require span.last < log.readings.size
   claim log.readings[span.first].line <= log.readings[span.last].line
   claim if is_fully_logged(log, span, longest_step) { span.is_unbroken(log, longest_step) }
@@ -95,7 +97,7 @@ pub proof fn fully_logged_is_unbroken(log: Log, span: Span, longest_step: Int) {
 }
 
 // A reading stands for the time until the next one, if that time is known.
-pub fn seconds_after(log: Log, at: Size, longest_step: Int) -> Int {
+pub fn seconds_after(log: Log, at: Size, longest_step: StepLimit) -> Int {
   if is_known_after(log, at, longest_step) {
     log.readings[at + 1].clock - log.readings[at].clock
   } else {
@@ -103,7 +105,7 @@ pub fn seconds_after(log: Log, at: Size, longest_step: Int) -> Int {
   }
 }
 
-pub fn Span.known_seconds(self, log: Log, longest_step: Int) -> Int {
+pub fn Span.known_seconds(self, log: Log, longest_step: StepLimit) -> Int {
   claim result == known_time(log, @first, @last + 1, longest_step)
 
   var seconds = 0
@@ -112,7 +114,7 @@ pub fn Span.known_seconds(self, log: Log, longest_step: Int) -> Int {
 }
 
 // The time by the clock from one reading to another, leaving out each step that's unknown.
-pub spec fn known_time(log: Log, from: Int, to: Int, longest_step: Int) -> Int {
+pub spec fn known_time(log: Log, from: Int, to: Int, longest_step: StepLimit) -> Int {
   claim result >= 0
   decreases max(to, 0)
 
@@ -124,18 +126,18 @@ pub spec fn known_time(log: Log, from: Int, to: Int, longest_step: Int) -> Int {
 
 // Whether two neighboring readings have an unreadable line between them, a clock that goes back, or
 // too long a silence.
-pub spec fn is_gap(log: Log, span: Span, longest_step: Int) -> Bool {
+pub spec fn is_gap(log: Log, span: Span, longest_step: StepLimit) -> Bool {
   opaque
 
   if not (span.first + 1 == span.last < log.readings.size) { return false }
   (earlier, later) = (log.readings[span.first], log.readings[span.last])
   later.clock < earlier.clock
-    or later.clock > earlier.clock + longest_step
+    or later.clock > earlier.clock + longest_step.after(log, span.first)
     or any line in earlier.line + 1..later.line { log.lines[line].content is :unreadable(_) }
 }
 
 // Each gap is given as the readings on either side of it.
-pub fn find_gaps(log: Log, longest_step: Int) -> List<Span> {
+pub fn find_gaps(log: Log, longest_step: StepLimit) -> List<Span> {
   claim every span: Span { result.has(span) == is_gap(log, span, longest_step) }
   claim never_go_back(result)
   claim every gap in result {
@@ -207,7 +209,7 @@ pub spec fn is_whole(span: Span, is_chosen: fn(Int) -> Bool) -> Bool {
 pub spec fn is_stretch(
   log: Log,
   span: Span,
-  longest_step: Int,
+  longest_step: StepLimit,
   is_chosen: fn(Int) -> Bool,
 ) -> Bool {
   opaque
@@ -221,7 +223,7 @@ pub spec fn is_stretch(
 
 pub proof fn same_stretches(
   log: Log,
-  longest_step: Int,
+  longest_step: StepLimit,
   chosen: [Bool],
   is_chosen: fn(Int) -> Bool,
 ) {
@@ -234,7 +236,7 @@ pub proof fn same_stretches(
 }
 
 // Groups the chosen readings into the longest spans that have no unknown time in them.
-pub fn stretches(log: Log, longest_step: Int, chosen: [Bool]) -> List<Span> {
+pub fn stretches(log: Log, longest_step: StepLimit, chosen: [Bool]) -> List<Span> {
   require chosen.size == log.readings.size
   claim every span in result {
     span.last < chosen.size

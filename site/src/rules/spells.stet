@@ -7,7 +7,7 @@ import ./definitions {
   is_briefly_open, is_defrost, is_defrosting_normally, is_door_open, is_left_open, is_stuck_on,
   length_of,
 }
-import ./limits { Limits }
+import ./limits { Limits, StepLimit }
 import ./spans {
   Span, are_all, are_in_order, covers, fully_logged_is_unbroken, is_fully_logged, is_known_after,
   seconds_after, span_at, touching,
@@ -315,7 +315,7 @@ pub spec fn unexcused_seconds(log: Log, limits: Limits, from: Int, to: Int) -> I
   unexcused_seconds(log, limits, from, to - 1) + step
 }
 
-pub spec fn is_logged_around(log: Log, span: Span, longest_step: Int) -> Bool {
+pub spec fn is_logged_around(log: Log, span: Span, longest_step: StepLimit) -> Bool {
   opaque
 
   span.first > 0

@@ -42,7 +42,7 @@ pub fn cautions(log: Log, limits: Limits, activity: Activity) -> List<Text> {
     )
   }
 
-  if log.usual_step > min(limits.shortest_defrost, limits.longest_step) {
+  if log.usual_step > min(limits.shortest_defrost, limits.longest_step.seconds) {
     found.push(
       "The rows are {words.duration(log.usual_step)} apart, which is too far to tell if a defrost was skipped."
     )

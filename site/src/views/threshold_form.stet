@@ -15,7 +15,8 @@ pub view ThresholdForm() {
     }
     <p class="step muted">
       "This logger's usual step is {words.duration(session.log.usual_step)}, so a silence of over "
-      "{words.duration(session.limits.longest_step)} is unknown time."
+      "{words.duration(session.limits.longest_step.seconds)} is unknown time. Where it keeps to a "
+      "faster rate, a shorter one is too."
     </p>
     <button disabled={session.dials_moved == 0} on.click={session.reset_thresholds()}>
       "Reset the thresholds"
