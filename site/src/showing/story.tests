@@ -1,8 +1,8 @@
 import ../rules/analysis { analyze }
 import ../rules/any_log { Visit }
 import ../rules/ends { find_unreadable_ends }
-import ../rules/limits { Thresholds }
-import ../rules/sketch { Part, garbled, missing, rows, sketch }
+import ../rules/limits { Amount, Thresholds }
+import ../rules/sketch { Part, garbled, missing, rows, sketch, stamp }
 
 fn told(parts: [Part]) -> List<Text> {
   log = Log(sketch(parts))
@@ -187,4 +187,43 @@ test "any spell can be told, with any thresholds" (visit: Visit) {
       expect Set.of(remark.rows.map(lines => lines.first)).size == remark.rows.size
     }
   }
+}
+
+type Minute = Int where 15 <= it <= 50
+type Repeats = Int where 1 <= it <= 9
+type Lead = Int where 2 <= it <= 24
+
+test "a spell is held back by each stop of the clock in it or shortly before, and by no other" (
+  stops: [(Minute, Repeats); 2],
+  lead: Lead,
+  has_bad_row: Bool,
+) {
+  // The door opens at minute 39, and it's warm from 40 to 44. The longest stop is long before.
+  var lines = List<Text>(), near = List<LineRange>()
+  for minute in 0..60 {
+    count: Int = if minute == 2 {
+      30
+    } else {
+      stops.first_where(stop => stop.0 == minute)?.1 else 1
+    }
+
+    if count > 5 and 40 - lead <= minute < 45 {
+      near.push(LineRange { first: lines.size, last: lines.size + count - 1 })
+    }
+
+    degrees = if 40 <= minute < 45 { 8 } else { 4 }
+    lines += List.filled(count, "{stamp(minute)},{degrees},110,{minute == 39}")
+    if has_bad_row and minute == 36 { lines.push("ERR") }
+  }
+
+  log = Log(lines.join("\n"))
+  var thresholds = Thresholds()
+  thresholds.set(:lead, Amount.units(10 * lead))
+  limits = thresholds.limits(log, :celsius)
+  story = tell(log, limits, analyze(log, limits).accounts[0])
+
+  title = if near.is_empty() { "After an open door" } else { "Partly hidden by unknown time" }
+  expect story.title == title
+  cited = story.remarks.filter(remark => remark.text.contains("stands still"))
+  expect cited.flat_map(remark => remark.rows) == near
 }
