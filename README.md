@@ -47,7 +47,7 @@ These are the starting thresholds, and each can be moved.
 | Finding | Rule |
 |-|-|
 | Warm spell | From the first row above 6.0 °C (43 °F) until it's 0.3 degrees below that |
-| Accounted for | It began within 20 min of an open door or a defrost, spent at most 45 min warm without either, lasted at most 2 h 45 min in all, and touches no unknown time |
+| Accounted for | It began within 20 min of an open door or a defrost, spent at most 45 min warm without either, lasted at most 2 h 45 min in all, and touches no unknown time. The clock doesn't stand still in it, or in the 20 min before |
 | Door left open | An opening of over 60 min of known time. It's no cause, and the warm time during it counts toward those 45 min, even in a defrost. It gives its name to a highlighted spell that began during it or within 20 min after |
 | Run | 50 W or more for over 3 min. One of over 3 h is evidence |
 | Failed start | A shorter draw, or a single row, that reaches 300 W between two resting rows |
@@ -76,8 +76,10 @@ Some things follow that may surprise you.
   A row below the running threshold is a rest, even if it's within the heater's range.
 - Temperatures are rounded to a tenth, and time zones are ignored. A log without dates can't show
   that a whole day is missing.
-- Rows may share a time. If far more do than is usual for the log, a warning names the longest such
-  stretch.
+- Rows may share a time. The clock stands still where more do than twice the log's usual number, plus
+  three. Those rows are still read, and a warning names the longest such stretch. Each one that's in
+  a spell or the 20 min before is given as evidence, and a spell that would have faded is "Partly
+  hidden by unknown time". They aren't counted among the unknown stretches.
 
 ## The rules that it keeps
 

@@ -25,6 +25,8 @@ pub type Log {
   pub readonly readings: List<Reading>,
   // The median number of seconds from one reading to the next.
   pub readonly usual_step: Int,
+  // How many readings in a row usually have one time. A fast logger writes many.
+  pub readonly usual_repeats: Size,
   // For each reading, the logger's step around there, if that's steady.
   pub readonly paces: List<Step?>,
   pub readonly layout: Layout,
@@ -89,8 +91,15 @@ pub fn Log.new(text: Str, is_door_reversed: Bool = false) -> Log {
   layout = Layout.guess(text.split('\n').list(), is_door_reversed: is_door_reversed)
   lines = read_lines(text, layout)
   readings = collect_readings(lines)
-  paces = find_paces(readings)
-  Log { text, lines, readings, usual_step: median_step(readings), paces, layout }
+  Log {
+    text,
+    lines,
+    readings,
+    usual_step: median_step(readings),
+    usual_repeats: median_repeats(readings),
+    paces: find_paces(readings),
+    layout,
+  }
 }
 
 pub fn Log.has_date(self, at: Size) -> Bool {
@@ -145,4 +154,16 @@ fn median_step(readings: [Reading]) -> Int {
   }
 
   if steps.is_empty() { minute } else { steps.sorted()[(steps.size - 1) / 2] }
+}
+
+// The largest count is left out, so that a clock that's stopped throughout isn't its own measure.
+fn median_repeats(readings: [Reading]) -> Size {
+  var counts = List<Size>(), first: Size = 0
+  for at, reading in readings {
+    if readings.get(at + 1)?.clock == reading.clock { continue }
+    counts.push(at + 1 - first)
+    first = at + 1
+  }
+
+  if counts.size < 2 { 1 } else { counts.sorted()[(counts.size - 1) / 2] }
 }

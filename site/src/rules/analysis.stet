@@ -1,6 +1,7 @@
 // Everything that's found in a log, with the evidence for each warm spell.
 import ../reading/log { Log }
 import ./activity { Activity, find_activity, is_activity_of }
+import ./clock { is_stopped_clock }
 import ./definitions { is_rest }
 import ./ends { End }
 import ./harms {
@@ -99,6 +100,13 @@ pub fn analyze(log: Log, limits: Limits) -> Analysis {
         <= limits.longest_opening + limits.longest_defrost + limits.recovery
   } by {
     faded_spell_was_short(log, limits, account.spell.span)
+  }
+
+  // No warm row fades while the clock stands still.
+  claim every account in result.accounts {
+    account.spell.needs_explaining() or not any stop: Span {
+      is_stopped_clock(log, stop) and stop.overlaps(account.spell.span)
+    }
   }
 
   // The rows of each piece of evidence show what it says.
@@ -203,6 +211,7 @@ fn cite_bounds(log: Log, limits: Limits, activity: Activity, spell: Spell) -> Li
 
   whole = Span { first: spell.lead_up.first, last: spell.span.last }
   var evidence = cite(:unknown_time, touching(activity.gaps, whole))
+  evidence += cite(:stopped_clock, spell.stopped_clocks)
   if whole.first == 0 { evidence += cite(sign_at(activity, :start), [spell.lead_up]) }
 
   if whole.last + 1 < log.readings.size {

@@ -1,6 +1,7 @@
 // The kinds of evidence, and what the rows of each have to show.
 import ../reading/log { Log }
 import ../reading/stamps { minute }
+import ./clock { is_stopped_clock }
 import ./definitions {
   is_defrost, is_failed_start, is_left_open, is_opening, is_resting, is_run, is_skipped_defrost,
   is_stuck_on, length_of,
@@ -8,7 +9,7 @@ import ./definitions {
 import ./ends { End, UnreadableEnd, is_unreadable_end }
 import ./limits { Limits }
 import ./spans { Span, is_gap, is_known_after }
-import ./spells { Spell, shows_no_cause }
+import ./spells { Spell, is_in_or_shortly_before, shows_no_cause }
 
 // Controllers wait a few minutes before they restart, so a shorter rest while warm is no sign.
 pub const telling_rest = 15 * minute
@@ -24,6 +25,7 @@ pub type Sign =
   | defrost
   | no_cause
   | unknown_time
+  | stopped_clock
   | unreadable_end(UnreadableEnd)
   | log_starts
   | log_ends
@@ -48,6 +50,8 @@ pub spec fn shows(log: Log, limits: Limits, spell: Spell, sign: Sign, span: Span
     :defrost => is_defrost(log, limits, span) and spell.is_near(span)
     :no_cause => span == spell.lead_up and shows_no_cause(log, limits, span)
     :unknown_time => is_gap(log, span, limits.longest_step) and spell.is_near(span)
+    :stopped_clock =>
+      is_stopped_clock(log, span) and is_in_or_shortly_before(log, limits, span, warm)
     :unreadable_end(stretch) =>
       is_unreadable_end(log, stretch) and reaches(log, spell, stretch.end, span)
     :log_starts => reaches(log, spell, :start, span) and is_readable_to(log, :start)

@@ -3,6 +3,7 @@ import ../reading/log { Log }
 import ./causes {
   Heatings, Openings, are_heatings_of, are_openings_of, classify_heatings, classify_openings,
 }
+import ./clock { find_stopped_clocks, is_stopped_clock }
 import ./definitions {
   is_briefly_open, is_defrost, is_defrosting_normally, is_door_open, is_left_open, is_stuck_on,
   length_of,
@@ -26,6 +27,8 @@ pub data Spell {
   overlong_openings: List<Span>,
   // The times that the heater was stuck on during the spell or its lead-up.
   overlong_heatings: List<Span>,
+  // The times that the clock stood still during the spell, or shortly before it.
+  stopped_clocks: List<Span>,
   // The known seconds that it was warm with the door left open, or shut with no normal defrost.
   recovery: Int,
   verdict: Verdict,
@@ -34,7 +37,8 @@ pub data Spell {
 pub fn Spell.needs_explaining(self) -> Bool { @verdict is not :accounted(_) }
 
 // A spell fades just when it follows a brief opening or a normal defrost, recovers promptly, isn't
-// too long in all, and has no unknown time for a fault to hide in, even at either end.
+// too long in all, and has no unknown time for a fault to hide in, even at either end. Nor may the
+// clock stand still in it or shortly before.
 pub spec fn should_fade(log: Log, limits: Limits, span: Span) -> Bool {
   opaque
 
@@ -42,6 +46,26 @@ pub spec fn should_fade(log: Log, limits: Limits, span: Span) -> Bool {
     and unexcused_seconds(log, limits, span.first, span.last + 1) <= limits.recovery
     and not is_too_long(log, limits, span)
     and is_logged_around(log, span, limits.longest_step)
+    and not has_stopped_clock(log, limits, span)
+}
+
+pub spec fn has_stopped_clock(log: Log, limits: Limits, warm: Span) -> Bool {
+  opaque
+
+  any span: Span {
+    is_stopped_clock(log, span) and is_in_or_shortly_before(log, limits, span, warm)
+  }
+}
+
+// Unlike a lead-up, this reaches back through any unknown time that the clock can measure.
+pub spec fn is_in_or_shortly_before(log: Log, limits: Limits, span: Span, warm: Span) -> Bool {
+  opaque
+
+  span.first <= warm.last < log.readings.size and every at in span.last..warm.first {
+    log.readings[warm.first].clock - limits.lead
+      <= log.readings[at].clock
+      <= log.readings[at + 1].clock
+  }
 }
 
 pub spec fn is_too_long(log: Log, limits: Limits, span: Span) -> Bool {
@@ -94,6 +118,7 @@ pub spec fn has_fair_title(log: Log, limits: Limits, spell: Spell) -> Bool {
     :no_cause => shows_no_cause(log, limits, spell.lead_up)
     :uncertain => not is_logged_around(log, spell.span, limits.longest_step)
       or not is_known_after(log, spell.lead_up.first - 1, limits.longest_step)
+      or has_stopped_clock(log, limits, spell.span)
   }
 }
 
@@ -105,7 +130,8 @@ pub spec fn shows_no_cause(log: Log, limits: Limits, lead_up: Span) -> Bool {
     }
 }
 
-// Whether it lists the times nearby that the door was left open or the heater was stuck on.
+// Whether it lists the times nearby that the door was left open, the heater was stuck on, or the
+// clock stood still.
 pub spec fn has_its_faults(log: Log, limits: Limits, spell: Spell) -> Bool {
   opaque
 
@@ -113,6 +139,11 @@ pub spec fn has_its_faults(log: Log, limits: Limits, spell: Spell) -> Bool {
     and are_all(
       spell.overlong_heatings,
       span => is_stuck_on(log, limits, span) and spell.is_near(span),
+    )
+    and are_all(
+      spell.stopped_clocks,
+      span => is_stopped_clock(log, span)
+        and is_in_or_shortly_before(log, limits, span, spell.span),
     )
     and are_in_order(spell.overlong_openings)
     and every opening in spell.overlong_openings {
@@ -146,7 +177,8 @@ pub fn find_spells(log: Log, limits: Limits, defrosts: [Span]) -> List<Spell> {
 
   heatings = classify_heatings(log, limits, defrosts)
   openings = classify_openings(log, limits)
-  warm_spans(log, limits).map(span => judge(log, limits, openings, heatings, span))
+  stops = find_stopped_clocks(log)
+  warm_spans(log, limits).map(span => judge(log, limits, openings, heatings, stops, span))
 }
 
 // A spell begins above the warm limit, and lasts until the fridge is seen to have recovered.
@@ -193,9 +225,17 @@ fn spell_from(log: Log, limits: Limits, first: Size) -> Span {
   Span { first, last }
 }
 
-fn judge(log: Log, limits: Limits, openings: Openings, heatings: Heatings, span: Span) -> Spell {
+fn judge(
+  log: Log,
+  limits: Limits,
+  openings: Openings,
+  heatings: Heatings,
+  stops: [Span],
+  span: Span,
+) -> Spell {
   require span.last < log.readings.size
   proved require are_openings_of(log, limits, openings) and are_heatings_of(log, limits, heatings)
+  proved require are_all(stops, stop => is_stopped_clock(log, stop))
   proved require is_spell(log, limits, span)
   claim result.span == span
   claim (result.verdict is :accounted(_)) == should_fade(log, limits, span)
@@ -207,11 +247,15 @@ fn judge(log: Log, limits: Limits, openings: Openings, heatings: Heatings, span:
   nearby = Span { first: earliest_within_lead(log, limits, span.first), last: span.last }
   overlong_openings = touching(openings.overlong, nearby)
   overlong_heatings = touching(heatings.overlong, Span { first: lead_up.first, last: span.last })
+  stopped_clocks = in_or_shortly_before(log, limits, stops, span)
+  prove stopped_clocks.is_empty() or is_stopped_clock(log, stopped_clocks[0])
+  prove stopped_clocks.is_empty() != has_stopped_clock(log, limits, span)
   recovery = recovery_seconds(log, limits, openings, heatings, span)
   is_prompt = recovery <= limits.recovery
   is_short = span.known_seconds(log, limits.longest_step) <= limits.longest_excused()
+  is_timed = is_seen_whole(log, limits, span) and stopped_clocks.is_empty()
   verdict: Verdict = match find_cause(openings.brief, heatings.normal_defrosts, lead_up) {
-    some(cause) if is_prompt and is_short and is_seen_whole(log, limits, span) => :accounted(cause)
+    some(cause) if is_prompt and is_short and is_timed => :accounted(cause)
     _ if overlong_openings.any(opening => opening.first <= span.first) => :door_left_open
     some(cause) if not is_prompt => :slow(cause)
     some(_) if not is_short => :too_long
@@ -219,7 +263,7 @@ fn judge(log: Log, limits: Limits, openings: Openings, heatings: Heatings, span:
     else => :uncertain
   }
 
-  Spell { span, lead_up, overlong_openings, overlong_heatings, recovery, verdict }
+  Spell { span, lead_up, overlong_openings, overlong_heatings, stopped_clocks, recovery, verdict }
 }
 
 // Goes back as far as a cause may be from its spell, but not through unknown time.
@@ -237,14 +281,27 @@ fn lead_up_to(log: Log, limits: Limits, last: Size) -> Span {
   Span { first, last }
 }
 
+fn in_or_shortly_before(log: Log, limits: Limits, spans: [Span], warm: Span) -> List<Span> {
+  proved require are_in_order(spans) and warm.last < log.readings.size
+  claim are_all(
+    result,
+    span => spans.has(span) and is_in_or_shortly_before(log, limits, span, warm),
+  )
+
+  touching(spans, Span { first: earliest_within_lead(log, limits, warm.first), last: warm.last })
+}
+
 // Goes back just as far, but through any unknown time that the clock can measure. A door that was
 // left open is worth naming even if a bad row comes after it.
 fn earliest_within_lead(log: Log, limits: Limits, last: Size) -> Size {
   claim result <= last < log.readings.size
+  spec earliest_clock = log.readings[last].clock - limits.lead
   claim every at in result..last {
-    log.readings[last].clock - log.readings[at].clock <= limits.lead
+    earliest_clock <= log.readings[at].clock <= log.readings[at + 1].clock
   }
 
+  claim result == 0
+    or not (earliest_clock <= log.readings[result - 1].clock <= log.readings[result].clock)
   claim every at in 0..result { not leads_up_to(log, limits, at, last) }
 
   earliest = log.readings[last].clock - limits.lead

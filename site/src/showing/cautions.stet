@@ -3,12 +3,9 @@ import ../reading/layout { Measurement }
 import ../reading/log { Log }
 import ../reading/scale { Scale }
 import ../rules/activity { Activity }
+import ../rules/clock { find_stopped_clocks }
 import ../rules/limits { Limits }
-import ../rules/spans { Span }
 import ./words
-
-// Some loggers write a few extra rows, such as one for each change of the door.
-const extra_rows = 3
 
 pub fn cautions(log: Log, limits: Limits, activity: Activity) -> List<Text> {
   // These come first, since a wrong column may be the reason for the others.
@@ -19,7 +16,7 @@ pub fn cautions(log: Log, limits: Limits, activity: Activity) -> List<Text> {
     )
   }
 
-  if find_stopped_clock(log) is some(span) {
+  if find_stopped_clocks(log).sorted_by(stop => stop.readings(log).size).last() is some(span) {
     found.push(
       "The clock stands still in {words.rows(span.lines(log))}. If it had stopped, a warm spell there may have lasted far longer than is said."
     )
@@ -53,21 +50,6 @@ pub fn cautions(log: Log, limits: Limits, activity: Activity) -> List<Text> {
   }
 
   found
-}
-
-// A fast logger writes many rows with one time, so the most that do are compared with the rest.
-fn find_stopped_clock(log: Log) -> Span? {
-  var groups = List<Span>(), first: Size = 0
-  for at, reading in log.readings {
-    if log.readings.get(at + 1)?.clock == reading.clock { continue }
-    groups.push(Span { first, last: at })
-    first = at + 1
-  }
-
-  groups.sort_by(group => group.readings(log).size)
-  largest = try groups.pop()
-  usual = if groups.is_empty() { 1 } else { groups[groups.size / 2].readings(log).size }
-  if largest.readings(log).size > 2 * usual + extra_rows { largest } else { none }
 }
 
 fn rival_columns(log: Log, measurement: Measurement) -> Text? {

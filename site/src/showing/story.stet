@@ -37,7 +37,7 @@ pub fn tell(log: Log, limits: Limits, account: Account) -> Story {
     tone: tone_of(spell.verdict),
     title: title_of(spell.verdict),
     start: words.moment(log, spell.span.first),
-    extent: extent_of(log, limits, spell.span),
+    extent: extent_of(log, limits, spell),
     remarks: account.evidence.map(item => Remark {
       text: describe(log, limits, spell, item),
       rows: item.rows(log),
@@ -62,15 +62,17 @@ table title_of(verdict: Verdict) -> Str {
   :uncertain           => "Partly hidden by unknown time"
 }
 
-fn extent_of(log: Log, limits: Limits, span: Span) -> Text {
+fn extent_of(log: Log, limits: Limits, spell: Spell) -> Text {
+  span = spell.span
   peak =
     span.readings(log).map(reading => reading.temperature).max() else panic("a span is never empty")
-  "{length_of(log, limits, span)}, up to {words.degrees(peak, limits.scale)}"
+  "{length_of(log, limits, spell, span)}, up to {words.degrees(peak, limits.scale)}"
 }
 
-fn length_of(log: Log, limits: Limits, span: Span) -> Text {
+fn length_of(log: Log, limits: Limits, spell: Spell, span: Span) -> Text {
   length = words.duration(span.known_seconds(log, limits.longest_step))
-  if is_seen_whole(log, limits, span) { length } else { "at least {length}" }
+  has_stop = spell.stopped_clocks.any(stop => stop.overlaps(span))
+  if is_seen_whole(log, limits, span) and not has_stop { length } else { "at least {length}" }
 }
 
 fn describe(log: Log, limits: Limits, spell: Spell, evidence: Evidence) -> Text {
@@ -87,13 +89,14 @@ fn describe(log: Log, limits: Limits, spell: Spell, evidence: Evidence) -> Text 
     :rested => "While it was warm, the compressor rested {how_long}"
     :long_run => "The compressor ran without a break {how_long}"
     :skipped_defrost => "Fully logged, it went without a defrost {how_long}"
-    :door_left_open => "The door was open for {length_of(log, limits, spans[0])}, which is too long to excuse anything"
+    :door_left_open => "The door was open for {length_of(log, limits, spell, spans[0])}, which is too long to excuse anything"
     :door_open => "The door was open {how_long}"
-    :heater_stuck_on => "The defrost heater was on for {length_of(log, limits, spans[0])}, which is too long to excuse anything"
+    :heater_stuck_on => "The defrost heater was on for {length_of(log, limits, spell, spans[0])}, which is too long to excuse anything"
     :defrost => "The defrost heater was on {how_long}"
     :no_cause =>
       "No open door or normal defrost in the {words.duration(limits.lead)} before it got warm"
     :unknown_time => "Unknown time: {unknown_length(log, spans)}"
+    :stopped_clock => "Unknown time: the clock stands still"
     :unreadable_end(stretch) => "Unknown time: {words.unreadable_rows(stretch)}"
     :log_starts => "The log doesn't go back far enough to show all that led up to it"
     :log_ends => "The log ends before it recovers"

@@ -18,7 +18,8 @@ pub view Help(on.close) {
       <dd>
         "It began within {duration(limits.lead)} of an open door or a defrost, spent at most "
         "{duration(limits.recovery)} warm without either, lasted at most "
-        "{duration(limits.longest_excused())} in all, and touches no unknown time."
+        "{duration(limits.longest_excused())} in all, and touches no unknown time. The clock "
+        "mustn't stand still in it, or in the {duration(limits.lead)} before."
       </dd>
       <dt data-tone="unexplained">"Door left open"</dt>
       <dd>
