@@ -1,5 +1,5 @@
 // A log that names no scale, as the page shows it.
-import test_tabs { css, role }
+import test_tabs { css, open_tab, role }
 import ./rules/sketch { logged, times }
 import ./visit { open_with, report }
 
@@ -19,4 +19,34 @@ test "a dead fridge at 30 °C isn't silently taken for 30 °F" {
   expect tab.count(css(".caution")) == 0 and tab.texts(css(".spell li"))[0] == "Warm in rows 2–61"
   tab.paste(css("#rows"), text)
   expect tab.count(css(".caution")) == 0 and tab.texts(css(".spell li"))[0] == "Warm in rows 2–61"
+}
+
+table Written | name: Str | cell: Str | symbol: Str | is_doubtful: Bool {
+  bare_warm   | "temp"    | "28.0"    | "°F"        | true
+  bare_cold   | "temp"    | "27.9"    | "°C"        | false
+  heading_f   | "temp_f"  | "30.0"    | "°F"        | false
+  heading_c   | "temp_c"  | "30.0"    | "°C"        | false
+  cell_f      | "temp"    | "30.0°F"  | "°F"        | false
+}
+
+test "just a guess of °F is warned of, and his choices last for as long as the text is the same" {
+  set_time_limit(120s)
+  choice = each("", "°C", "°F")
+  tab = open_tab("/")
+  tab.click("Thresholds")
+  (pressed, reversed) = (css(".options [aria-pressed=true]"), "The door switch is reversed")
+  for written in Written.all {
+    text = logged(times(3, "{written.cell},110,closed"), heading: "time,{written.name},power,door")
+    tab.paste(css("#rows"), text)
+    expect tab.texts(pressed) == [written.symbol] and not tab.is_checked(reversed)
+
+    if choice != "" { tab.click(role(:button, choice)) }
+    tab.click(reversed)
+    tab.paste(css("#rows"), text)
+    expect tab.texts(pressed) == [if choice == "" { written.symbol } else { choice }]
+    expect tab.is_checked(reversed)
+
+    is_guess = written.is_doubtful and choice == ""
+    expect tab.is_visible(warning) == is_guess and report(tab).contains(warning) == is_guess
+  }
 }
