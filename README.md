@@ -30,7 +30,8 @@ Blank lines, and those that begin with `# `, are passed over. A power such as `1
 
 The scale is the one that the temperature's heading or cells name, or a column of just the unit. If
 they name both, it's °C, with a warning. If they name neither, it's °F when no reading is below 28.
-It can be changed under Thresholds.
+That's only a guess, and a warning by the headline and in the report says so until a scale is chosen
+under Thresholds. Pasting the latest log again keeps that choice, and a reversed door switch.
 
 **Only one column is read for each measurement: the first that fits.** A name fits the temperature
 if it has `temp` or `°` in it, the power if it has `power`, `watt`, `draw`, `(W)` or `(kW)`, and the

@@ -14,7 +14,7 @@ pub live thresholds = @saved.value
 pub live dials_moved = Dial.all.count(dial => @thresholds.is_moved(dial))
 
 pub live log = Log(source.text, is_door_reversed: source.is_door_reversed)
-pub live limits = @thresholds.limits(@log, source.shown_own?.scale else Scale.guess(@log))
+pub live limits = @thresholds.limits(@log, source.chosen_scale else Scale.guess(@log))
 pub live axes = Axes(@log, @limits)
 live analysis = analyze(@log, @limits)
 pub live activity = @analysis.activity
@@ -23,7 +23,7 @@ pub live open_stories = @stories.filter(story => story.tone != :faded)
 pub live spell_spans = @stories.map(story => story.span)
 
 pub fn report() -> Text {
-  write_report(source.name, @log, @thresholds, @limits, @activity, @stories)
+  write_report(source.name, @log, source.chosen_scale, @thresholds, @limits, @activity, @stories)
 }
 
 pub fn set_threshold(dial: Dial, amount: Amount) { @saved.change(it => it.set(dial, amount)) }

@@ -16,6 +16,7 @@ pub var own: OwnLog? = json.try_decode<OwnLog>(Storage.get(:local, storage_key) 
 pub var sample: Sample? = if @own is none { :start_relay } else { none }
 
 pub live shown_own = if @sample is none { @own } else { none }
+pub live chosen_scale = @shown_own?.scale
 pub live is_door_reversed = @shown_own?.is_door_reversed else false
 pub live name = @sample.map(chosen => "{chosen.label} (made up)") else @own?.name else ""
 pub live text = @sample.map(chosen => chosen.text()) else @own?.text else ""
@@ -28,8 +29,15 @@ pub action open(log: OwnLog) {
   overlap if running
 
   earlier = copy @own
+
+  // What he said of a text's scale and door switch still holds if it comes again.
+  if earlier is some(same) and same.text == log.text {
+    keep(OwnLog { ..same, name: log.name })
+    return
+  }
+
   keep(log)
-  if earlier is some(replaced) and replaced.text != log.text {
+  if earlier is some(replaced) {
     if await toasts.show_with_button("Your earlier log was replaced.", "Undo") { keep(replaced) }
   }
 }

@@ -7,12 +7,18 @@ import ../rules/clock { find_stopped_clocks }
 import ../rules/limits { Limits }
 import ./words
 
-pub fn cautions(log: Log, limits: Limits, activity: Activity) -> List<Text> {
+pub fn cautions(log: Log, limits: Limits, activity: Activity, chosen_scale: Scale?) -> List<Text> {
   // These come first, since a wrong column may be the reason for the others.
   var found = Measurement.all.filter_map(measurement => rival_columns(log, measurement))
   if Scale.all.all(scale => scale.is_named_by(log)) {
     found.push(
       "The log gives temperatures in both °C and °F, and all were read as {limits.scale.symbol}. Paste each part by itself."
+    )
+  }
+
+  if limits.scale == :fahrenheit and chosen_scale is none and not limits.scale.is_named_by(log) {
+    found.push(
+      "No scale was found in the log, so °F is only a guess. In °C, this fridge would be warm throughout. Choose °C or °F under Thresholds."
     )
   }
 

@@ -5,7 +5,7 @@ import ../samples { Sample }
 fn said_of(text: Str, thresholds: Thresholds) -> Text {
   log = Log(text)
   limits = thresholds.limits(log, :celsius)
-  cautions(log, limits, find_activity(log, limits)).join(" ")
+  cautions(log, limits, find_activity(log, limits), none).join(" ")
 }
 
 test "the samples need no caution" { expect said_of(each(Sample.all).text(), Thresholds()) == "" }

@@ -12,6 +12,7 @@ import ./words
 pub fn write_report(
   name: Str,
   log: Log,
+  chosen_scale: Scale?,
   thresholds: Thresholds,
   limits: Limits,
   activity: Activity,
@@ -27,7 +28,7 @@ pub fn write_report(
     "Fridge log check: {name}\n{coverage(log)}\n{counts}",
     headline(stories),
   ]
-  paragraphs += cautions(log, limits, activity)
+  paragraphs += cautions(log, limits, activity, chosen_scale)
   for story in stories {
     if story.tone == :faded { continue }
     paragraphs.push(

@@ -21,7 +21,7 @@ test "however a log is damaged, it's reported and drawn" (visit: Visit, slips: L
   found = analyze(log, limits)
   stories = found.accounts.map(account => tell(log, limits, account))
 
-  report = write_report("Damaged", log, Thresholds(), limits, found.activity, stories)
+  report = write_report("Damaged", log, none, Thresholds(), limits, found.activity, stories)
   notes = annotate(log, stories)
   for story in stories {
     expect report.contains("({words.rows(story.span.lines(log))})")

@@ -6,6 +6,7 @@ import ../showing/cautions { cautions }
 import ../showing/story { Remark, Story }
 import ../showing/summary { headline, other_findings, unknown_in_all }
 import ../showing/words
+import ../source
 
 const links_at_first = 8
 
@@ -30,7 +31,7 @@ pub view Verdict() {
         "Unknown time ({unknown_in_all(session.log, session.activity)}) couldn't be checked."
       </small>
     }
-    for caution in cautions(session.log, session.limits, session.activity) {
+    for caution in cautions(session.log, session.limits, session.activity, source.chosen_scale) {
       <p class="alert warning caution">{caution}</p>
     }
   </header>
