@@ -18,3 +18,15 @@ test "a blank, an error or a probe's fault code is no measurement" {
   expect read_power(cell, false) is none
   expect read_door(cell) is none
 }
+
+type Written = Int where -1300 <= it <= 2000
+
+test "a temperature is read just if it's -60 or above, in either scale" (tenths: Written) {
+  number = (F64(tenths) / 10.0).to_fixed(1)
+  for unit in ["", " °C", "F"] {
+    for cell in [number + unit, number.replace(".", ",").replace("-", "−") + unit] {
+      found = read_temperature(cell).map(read => Int(read))
+      expect found == if tenths >= -600 { some(Int(tenths)) } else { none }
+    }
+  }
+}
