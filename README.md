@@ -75,6 +75,7 @@ Some things follow that may surprise you.
   row if it has a time where a row would, and more besides. A title with no heading below it counts.
 - A defrost is known only by its heater's draw, so a fridge without a heater seems to skip them all.
   A row below the running threshold is a rest, even if it's within the heater's range.
+- A temperature below -60 or above 200, in either scale, is a probe's fault code, and is unreadable.
 - Temperatures are rounded to a tenth, and time zones are ignored. A log without dates can't show
   that a whole day is missing.
 - Rows may share a time. The clock stands still where more do than twice the log's usual number, plus

@@ -1,8 +1,8 @@
 // Reads the three measurements on a row. Whatever is doubtful is none, and never a zero.
 
 // A temperature in tenths of a degree, on whichever scale the log uses. Probes report a fault by a
-// number such as -127 or 999, which is outside this range.
-pub type Tenths = Int where -980 <= it <= 2000
+// number such as -88.8, -127 or 999, which is outside this range.
+pub type Tenths = Int where -600 <= it <= 2000
 
 pub type Watts = Int where 0 <= it <= 50_000
 
