@@ -88,3 +88,51 @@ test "a row keeps its own date, even after rows without one have passed midnight
   log = Log("2027-01-04 23:58,4,2,0\n23:59,4,2,0\n00:00,4,2,0\n2027-01-05 00:01,4,2,0")
   expect log.readings[3].clock - log.readings[0].clock == 180
 }
+
+table Order   | form: Str {
+  usual       | "T,C,W,D"
+  power_first | "T,W,C,D"
+  door_first  | "T,D,W,C"
+  time_last   | "C,W,D,T"
+  numbered    | "N,T,C,W,D"
+}
+
+// Each measurement could be read as any other, so only the heading tells them apart.
+fn Order.row(self, at: Int) -> Text {
+  @fill(["{at / 60}:{(at % 60).zero_pad(2)}", "1", "0", "0", "7"])
+}
+
+fn Order.heading(self) -> Text { @fill(["time", "temp", "power", "door", "no"]) }
+
+fn Order.fill(self, cells: [Text]) -> Text {
+  @form.split(',').map(mark => cells["TCWDN".find(mark[0]) else panic("no such column")]).join(",")
+}
+
+test "however many headings there are, just the rows in the first order are read" (
+  first: Order?,
+  later: [(Order, Bool); 4],
+) {
+  // A log that goes this long with no heading is in the usual order.
+  order = first else :usual
+  var lines = List.filled_by(if first is none { 120 } else { 2 }, at => order.row(at))
+  if first is not none { lines.insert(0, order.heading()) }
+
+  start = lines.size
+  for (other, is_comment) in later {
+    lines.push(if is_comment { "# {other.heading()}" } else { other.heading() })
+    lines.push("")
+    lines.push(other.row(lines.size))
+  }
+
+  text = lines.join("\n")
+  expect Log(text).readings.all(reading => reading.temperature == 10 and reading.watts == 0)
+  for at, found in kinds(text)[start..].chunks(3) {
+    expect found[1..] == ["note", if later[at].0 == order { "row" } else { "reordered" }]
+  }
+}
+
+test "neither a remark nor a damaged row is a heading because of its words" {
+  line =
+    each("10:01,door open,power lost,temp high,time set", "# Temp, door and power fine this time")
+  expect kinds("time,temp,power,door\n10:00,4,2,0\n{line}\n10:02,4,2,0")[3] == "row"
+}
