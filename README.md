@@ -28,6 +28,9 @@ in any order, among other columns. Dates may be ISO, day first, month first, Uni
 Blank lines, and those that begin with `# `, are passed over. A power such as `1,200` or `1.200` is
 1200 W, unless the log's other numbers show that its mark is a decimal one.
 
+If a later heading puts any of the four in another column, the rows below it are unreadable, until a
+heading restores the first order.
+
 The scale is the one that the temperature's heading or cells name, or a column of just the unit. If
 they name both, it's °C, with a warning. If they name neither, it's °F when no reading is below 28.
 That's only a guess, and a warning by the headline and in the report says so until a scale is chosen

@@ -26,21 +26,25 @@ pub table Problem | label: Str {
   power           | "can't read the power"
   door            | "can't read the door"
   out_of_order    | "time is out of order"
+  reordered | "a heading reordered the columns"
 }
 
 pub type Measurement = temperature | power | door
 
-type Separator = tab | semicolon | comma | bar | spaces
+pub type Separator = tab | semicolon | comma | bar | spaces
 
 // The time may be spread over two columns, with the date in the first.
-data Columns { count: Size, time: List<Size>, temperature: Size, power: Size, door: Size }
+pub data Columns { count: Size, time: List<Size>, temperature: Size, power: Size, door: Size }
+
+const usual_columns = Columns { count: 4, time: [0], temperature: 1, power: 2, door: 3 }
+const dated_columns = Columns { count: 5, time: [0, 1], temperature: 2, power: 3, door: 4 }
 
 data Cells { time: Text, temperature: Text, power: Text, door: Text, scale: Scale? }
 
 data Heading { line: Size, names: List<Text>, columns: Columns }
 
 pub type Layout {
-  separator: Separator,
+  pub readonly separator: Separator,
   order: DateOrder,
   heading: Heading?,
   is_door_reversed: Bool,
@@ -192,32 +196,33 @@ fn Layout.is_in_kilowatts(self) -> Bool {
   @heading is some(heading) and mentions(heading.names[heading.columns.power], ["kw"])
 }
 
+// The columns that its rows may be read by.
+pub fn Layout.orders(self) -> List<Columns> {
+  if @heading is some(heading) { [heading.columns] } else { [usual_columns, dated_columns] }
+}
+
 // A fifth cell is only expected if the first needs the second to make a time.
 fn unnamed_columns(values: [Text]) -> Columns? {
-  count = values.size
-  match count {
-    4 => Columns { count, time: [0], temperature: 1, power: 2, door: 3 }
-    5 if not is_time(values[0]) => Columns {
-      count,
-      time: [0, 1],
-      temperature: 2,
-      power: 3,
-      door: 4,
-    }
+  match values.size {
+    4 => usual_columns
+    5 if not is_time(values[0]) => dated_columns
     else => none
   }
 }
 
 fn find_heading(lines: [Str], separator: Separator) -> Heading? {
   for line in 0..min(lines.size, lines_to_try) {
-    names = split(lines[line].trim_prefix("# "), separator) else continue
+    names = names_in(lines[line], separator) else continue
     if named_columns(names) is some(columns) { return Heading { line, names, columns } }
   }
 
   none
 }
 
-fn named_columns(names: [Text]) -> Columns? {
+// A heading may be written as a comment.
+pub fn names_in(line: Str, separator: Separator) -> List<Text>? { split(line.trim_prefix("# "), separator) }
+
+pub fn named_columns(names: [Text]) -> Columns? {
   date = find_columns(names, ["date"]).first()
   clock = find_columns(names, ["time"]).first()
   time = if date == clock { List.filled(1, try date) } else { [date, clock].filter_map(at => at) }

@@ -1,4 +1,5 @@
 // Splits the pasted text into lines, and says what each one is. The text itself is only copied.
+import ./headings { rule_on }
 import ./layout { Layout, Problem, Row }
 import ./stamps { Stamp, day }
 
@@ -9,7 +10,7 @@ pub data Line { text: Text, content: Content }
 
 pub fn read_lines(text: Str, layout: Layout) -> List<Line> {
   claim result.map(line => line.text).join("\n") == text
-  claim every at, line in result { is_read_from(line.content, line.text, at, layout) }
+  claim every at, line in result { is_read_from(line.content, text.split('\n').list(), at, layout) }
 
   pieces = text.split('\n').list()
   contents = read_contents(pieces, layout)
@@ -19,27 +20,56 @@ pub fn read_lines(text: Str, layout: Layout) -> List<Line> {
 }
 
 // A row has what was read from its own text. A damaged line is never passed over as a note, unless
-// it's the heading or a title, and a sound one is only refused for being out of order.
-pub spec fn is_read_from(content: Content, text: Str, line: Size, layout: Layout) -> Bool {
+// it's the heading or a title, and a sound one is only refused for being out of order, or by a heading.
+pub spec fn is_read_from(content: Content, texts: [Str], line: Size, layout: Layout) -> Bool {
   opaque
 
+  text = texts.get(line) else return false
+  bar = bar_on(texts, line, layout)
   match content {
-    :row(row) => layout.read_row(text) returns found and found == row
+    :row(row) => bar is none and layout.read_row(text) returns found and found == row
     :note => text.is_blank()
       or text.starts_with("# ")
       or (layout.is_in_heading(line) and not layout.is_meant_as_row(text))
-    :unreadable(problem) => problem == :out_of_order or layout.read_row(text) fails _
+    :unreadable(problem) => problem == :out_of_order or bar == problem or layout.read_row(text) fails _
+  }
+}
+
+// Why the nearest heading above a line keeps it from being read, if it does.
+pub spec fn bar_on(texts: [Str], line: Int, layout: Layout) -> Problem? {
+  decreases max(line, 0)
+
+  above = try texts.get(line - 1)
+  ruling = if read_content(above, layout) is :row(_) { none } else { rule_on(layout, above) }
+  match ruling {
+    some(:followed) => none
+    some(:refused(problem)) => problem
+    none => bar_on(texts, line - 1, layout)
   }
 }
 
 fn read_contents(pieces: [Str], layout: Layout) -> List<Content> {
   claim result.size == pieces.size
-  claim every at, content in result { is_read_from(content, pieces[at], at, layout) }
+  claim every at, content in result { is_read_from(content, pieces, at, layout) }
 
-  var contents = pieces.map(piece => read_content(piece, layout))
+  var contents = List<Content>(), bar: Problem? = none
+  for line, piece in pieces {
+    invariant contents.size == line and bar == bar_on(pieces, line, layout)
+    invariant every at, done in contents { is_read_from(done, pieces, at, layout) }
+
+    content = read_content(piece, layout)
+    contents.push(if bar is some(problem) and content != :note { :unreadable(problem) } else { content })
+    if content is :row(_) { continue }
+    bar = match rule_on(layout, piece) else continue {
+      :followed => none
+      :refused(problem) => problem
+    }
+  }
 
   // The heading and what's above it are notes, unless the rows have already begun.
   for line in 0..contents.size {
+    invariant every at, done in contents { is_read_from(done, pieces, at, layout) }
+
     if not layout.is_in_heading(line) or layout.is_meant_as_row(pieces[line]) { break }
     contents[line] = :note
   }

@@ -32,7 +32,9 @@ pub type Log {
   pub readonly layout: Layout,
 }
   claim @lines.map(line => line.text).join("\n") == @text
-  claim every at, line in @lines { is_read_from(line.content, line.text, at, @layout) }
+  claim every at, line in @lines {
+    is_read_from(line.content, @text.split('\n').list(), at, @layout)
+  }
   claim are_taken_from(@readings, @lines)
   claim are_timed_by(@readings, @lines)
   claim @paces.size == @readings.size
