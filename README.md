@@ -29,7 +29,12 @@ Blank lines, and those that begin with `# `, are passed over. A power such as `1
 1200 W, unless the log's other numbers show that its mark is a decimal one.
 
 If a later heading puts any of the four in another column, the rows below it are unreadable, until a
-heading restores the first order.
+heading restores the first order. So are those below one that has energy in the power's place.
+
+A log is refused, and the one that was open stays, if no row can be read, if its heading names only
+three of the four with any out of its usual place, or if it has a column in Wh or kWh and no other
+that fits the power. The refusal says what's missing. Three names in their usual places count as one
+unreadable line, and the rows are read in the usual order.
 
 The scale is the one that the temperature's heading or cells name, or a column of just the unit. If
 they name both, it's °C, with a warning. If they name neither, it's °F when no reading is below 28.
@@ -39,7 +44,8 @@ under Thresholds. Pasting the latest log again keeps that choice, and a reversed
 **Only one column is read for each measurement: the first that fits.** A name fits the temperature
 if it has `temp` or `°` in it, the power if it has `power`, `watt`, `draw`, `(W)` or `(kW)`, and the
 door if it has `door`. One with `room` or `ambient` never fits, and one that fits the temperature
-fits nothing else. `drawer` doesn't count as `draw`, nor a leading `indoor` or `outdoor` as `door`.
+fits nothing else. One in Wh or kWh never fits the power.
+`drawer` doesn't count as `draw`, nor a leading `indoor` or `outdoor` as `door`.
 If several fit, a warning by the headline and in the report names the one that was read and those
 passed over. To have another read, rename those before it to something that doesn't fit, as in
 `time,skip,fridge temp,power,door`, and paste the log again.

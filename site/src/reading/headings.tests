@@ -31,6 +31,8 @@ test "with one name missing, a log is read just if the others are in their usual
     columns.map(column => column.cell),
   )
   expect log.readings.is_empty() == (columns != Column.all)
+  expect find_lack(log)
+    == if columns == Column.all { none } else { some(Lack.column(Needed.all[Int(unnamed)])) }
 }
 
 const energy_names = [
@@ -45,6 +47,7 @@ test "energy is never read as power, wherever it is and however it's written" (s
       names.insert(place, name)
       cells.insert(place, "1")
       expect style.log(names, cells).readings.is_empty()
+      expect find_lack(style.log(names, cells)) == :only_energy(name)
 
       log = style.log(names + ["Watts"], cells + ["110"])
       expect log.readings[0].watts == 110 and log.layout.names_for(:power) == ["Watts"]
@@ -55,4 +58,44 @@ test "energy is never read as power, wherever it is and however it's written" (s
 test "a name isn't energy just for having “wh” or an hour in it" {
   name = each("Whole fridge power", "Power (white lead)", "Power when on", "Draw H", "Hourly power")
   expect Log("time,{name},temp,door\n10:00,110,4,0").readings[0].watts == 110
+}
+
+test "a column is missed among more or fewer than four, too" {
+  text = each(
+    "time,temp,door\n10:00,4,0",
+    "no,time,temp,load,door\n7,10:00,4,2,0",
+    "date,time,load,temp,door\n2027-01-04,10:00,2,4,0",
+    "time,load,temp,door\n2027-01-04,10:00,2,4,0",
+    "time,load,temp,door\n10:00,2,4,0\ntime,temp,power,door\n10:02,4,2,0",
+  )
+  expect find_lack(Log(text)) == :column(:power)
+}
+
+expect find_lack(Log("time,state,temp,power,\n10:00,0,11,0,")) == :column(:door)
+expect find_lack(Log("t,T1,kWh,state\n10:00,4,1,0")) == :only_energy("kWh")
+expect find_lack(Log("time,temp,load,door\n10:00,-127,2,0")) is none
+
+test "neither a title nor a heading in the usual order has a log refused" {
+  text = each(
+    "Log of temperature, power, door\n10:00,4,2,0",
+    "Kitchen temperature power and door log\n10:00 4 2 0",
+    "Total,,3.2 kWh,\n10:00,4,2,0",
+    "Door,temp,power,all week\ntime,power,temp,door\n10:00,2,4,0",
+    "day,time,temp,load,door\n2027-01-04,10:00,4,2,0",
+    "time,temp,energy,power,door\nhh:mm,°C,kWh,W,state\n10:00,4,1,2,0",
+  )
+  log = Log(text)
+  expect find_lack(log) is none and (log.readings[0].temperature, log.readings[0].watts) == (40, 2)
+}
+
+test "either of two headings may leave a name out, and the second's rows still aren't misread" {
+  first = each("time,temp,power,door", "time,temp,load,door")
+  (second, problem) = each(
+    ("time,power,temp,door", Problem.reordered),
+    ("time,load,temp,door", Problem.reordered),
+    ("time,temp,Power (kWh),door", Problem.energy),
+  )
+  log = Log("{first}\n10:00,4,2,0\n{second}\n10:01,2,4,0\n{first}\n10:02,4,2,0")
+  expect find_lack(log) is none and log.lines[3].content == :unreadable(problem)
+  expect log.readings.map(reading => (reading.line, reading.temperature)) == [(1, 40), (5, 40)]
 }

@@ -1,11 +1,12 @@
 // Works out which columns a log has, and reads one line at a time by them.
 import csv
 import ./cells { Tenths, Watts, read_door, read_power, read_temperature, without_thousands_mark }
+import ./headings { has_headed_rows, rule_on }
 import ./scale { Scale }
 import ./stamps { DateOrder, Stamp, day, read_stamp }
 
 // A heading has to come within this many lines, and a layout is tried on about as many.
-const lines_to_try = 120
+pub const lines_to_try = 120
 
 // If the day is taken for the month, the clock moves by more than this at midnight.
 const leap = 20 * day
@@ -26,7 +27,8 @@ pub table Problem | label: Str {
   power           | "can't read the power"
   door            | "can't read the door"
   out_of_order    | "time is out of order"
-  reordered | "a heading reordered the columns"
+  reordered       | "a heading reordered the columns"
+  energy          | "energy in place of power"
 }
 
 pub type Measurement = temperature | power | door
@@ -36,8 +38,8 @@ pub type Separator = tab | semicolon | comma | bar | spaces
 // The time may be spread over two columns, with the date in the first.
 pub data Columns { count: Size, time: List<Size>, temperature: Size, power: Size, door: Size }
 
-const usual_columns = Columns { count: 4, time: [0], temperature: 1, power: 2, door: 3 }
-const dated_columns = Columns { count: 5, time: [0, 1], temperature: 2, power: 3, door: 4 }
+pub const usual_columns = Columns { count: 4, time: [0], temperature: 1, power: 2, door: 3 }
+pub const dated_columns = Columns { count: 5, time: [0, 1], temperature: 2, power: 3, door: 4 }
 
 data Cells { time: Text, temperature: Text, power: Text, door: Text, scale: Scale? }
 
@@ -148,6 +150,12 @@ pub fn Layout.read_row(self, line: Str) -> Row {
   }
 }
 
+pub fn Layout.has_heading(self) -> Bool { @heading is not none }
+
+pub fn Layout.is_as_wide_as_a_row(self, line: Str) -> Bool {
+  @cells_of(line.trim_prefix("# ")) is not none
+}
+
 pub fn Layout.is_in_heading(self, line: Size) -> Bool {
   @heading is some(heading) and line <= heading.line
 }
@@ -213,19 +221,28 @@ fn unnamed_columns(values: [Text]) -> Columns? {
 fn find_heading(lines: [Str], separator: Separator) -> Heading? {
   for line in 0..min(lines.size, lines_to_try) {
     names = names_in(lines[line], separator) else continue
-    if named_columns(names) is some(columns) { return Heading { line, names, columns } }
+    columns = named_columns(names) else continue
+
+    // It can't reorder the rows above it that have a heading of their own, with a name left out.
+    unnamed = Layout { separator, order: :day_first, heading: none, is_door_reversed: false }
+    if rule_on(unnamed, lines[line]) != :followed and has_headed_rows(unnamed, lines[..line]) {
+      break
+    }
+
+    return Heading { line, names, columns }
   }
 
   none
 }
 
 // A heading may be written as a comment.
-pub fn names_in(line: Str, separator: Separator) -> List<Text>? { split(line.trim_prefix("# "), separator) }
+pub fn names_in(line: Str, separator: Separator) -> List<Text>? {
+  split(line.trim_prefix("# "), separator)
+}
 
-pub fn named_columns(names: [Text]) -> Columns? {
-  date = find_columns(names, ["date"]).first()
-  clock = find_columns(names, ["time"]).first()
-  time = if date == clock { List.filled(1, try date) } else { [date, clock].filter_map(at => at) }
+fn named_columns(names: [Text]) -> Columns? {
+  time = time_columns(names)
+  if time.is_empty() { return none }
 
   temperature = try columns_for(names, :temperature).first()
   power = try columns_for(names, :power).first()
@@ -236,16 +253,36 @@ pub fn named_columns(names: [Text]) -> Columns? {
   Columns { count: names.size, time, temperature, power, door }
 }
 
+pub fn time_columns(names: [Text]) -> List<Size> {
+  date = find_columns(names, ["date"]).first()
+  clock = find_columns(names, ["time"]).first()
+  [date, if clock == date { none } else { clock }].filter_map(at => at)
+}
+
 // A probe may be named for where it is, as "door shelf temp" is, so its name fits nothing else.
-fn columns_for(names: [Text], measurement: Measurement) -> List<Size> {
+pub fn columns_for(names: [Text], measurement: Measurement) -> List<Size> {
   probes = find_columns(names, ["temp", "°"])
   found = match measurement {
     :temperature => return probes
     :power => find_columns(names, ["power", "watt", "draw", "(w)", "(kw)"])
+      .filter(at => not is_energy(names[at]))
     :door => find_columns(names, ["door"])
   }
 
   found.filter(at => not probes.has(at))
+}
+
+const not_letters = ascii_set_where(byte => byte is not 'a'..='z')
+
+const energy_units = [
+  "kwh", "wh ", "whr", " w h ", " kw h ", " w hr", " kw hr", " kw hour", "watthour", "watt hour",
+  "watt hr",
+]
+
+// Whether a column is in Wh or kWh, however that's spelled.
+pub fn is_energy(name: Str) -> Bool {
+  text = name.lower_ascii().replace("·", " ").split_in(not_letters).join(" ")
+  energy_units.any(unit => " {text} ".contains(unit))
 }
 
 fn find_columns(names: [Text], clues: [Str]) -> List<Size> {

@@ -10,7 +10,9 @@ pub data Line { text: Text, content: Content }
 
 pub fn read_lines(text: Str, layout: Layout) -> List<Line> {
   claim result.map(line => line.text).join("\n") == text
-  claim every at, line in result { is_read_from(line.content, text.split('\n').list(), at, layout) }
+  claim every at, line in result {
+    is_read_from(line.content, text.split('\n').list(), at, layout)
+  }
 
   pieces = text.split('\n').list()
   contents = read_contents(pieces, layout)
@@ -20,7 +22,8 @@ pub fn read_lines(text: Str, layout: Layout) -> List<Line> {
 }
 
 // A row has what was read from its own text. A damaged line is never passed over as a note, unless
-// it's the heading or a title, and a sound one is only refused for being out of order, or by a heading.
+// it's the heading or a title, and a sound one is only refused for being out of order, or by a
+// heading.
 pub spec fn is_read_from(content: Content, texts: [Str], line: Size, layout: Layout) -> Bool {
   opaque
 
@@ -31,7 +34,8 @@ pub spec fn is_read_from(content: Content, texts: [Str], line: Size, layout: Lay
     :note => text.is_blank()
       or text.starts_with("# ")
       or (layout.is_in_heading(line) and not layout.is_meant_as_row(text))
-    :unreadable(problem) => problem == :out_of_order or bar == problem or layout.read_row(text) fails _
+    :unreadable(problem) =>
+      problem == :out_of_order or bar == problem or layout.read_row(text) fails _
   }
 }
 
@@ -58,7 +62,9 @@ fn read_contents(pieces: [Str], layout: Layout) -> List<Content> {
     invariant every at, done in contents { is_read_from(done, pieces, at, layout) }
 
     content = read_content(piece, layout)
-    contents.push(if bar is some(problem) and content != :note { :unreadable(problem) } else { content })
+    contents.push(
+      if bar is some(problem) and content != :note { :unreadable(problem) } else { content }
+    )
     if content is :row(_) { continue }
     bar = match rule_on(layout, piece) else continue {
       :followed => none

@@ -55,7 +55,8 @@ pub view Help(on.close) {
       <dt>"Columns"</dt>
       <dd>
         "If several fit the temperature, the power or the door, the first is read, and a warning "
-        "names the rest. Room and ambient columns never fit."
+        "names the rest. Room and ambient columns never fit, and nor does energy in Wh or kWh. Below "
+        "a later heading in another order, the rows are unreadable."
       </dd>
     </dl>
     <footer><button on.click={on.close()}>"Close"</button></footer>

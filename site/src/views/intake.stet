@@ -2,6 +2,7 @@
 import browser
 import uploads
 import widgets/dialog
+import ../reading/headings { find_lack }
 import ../reading/log { Log }
 import ../source { OwnLog }
 
@@ -17,18 +18,26 @@ var problem = ""
 
 pub fn ask_for_log() { @is_open = true }
 
-// Text with no readings never replaces the log that's open, since it's often the wrong clipboard.
+// Text that's refused never replaces the log that's open, since it's often the wrong clipboard.
 pub fn take_text(text: Str, name: Str = "Your log") {
-  log = Log(text)
-  if log.readings.is_empty() {
+  if why_refused(Log(text)) is some(reason) {
     @draft = text
-    refuse(why_unread(log))
+    refuse(reason)
     return
   }
 
   source.open(OwnLog { name, text })
   @draft = ""
   close()
+}
+
+fn why_refused(log: Log) -> Text? {
+  match find_lack(log) {
+    some(:column(needed)) => "The heading has no {needed.name} column. Name that column “{needed.name}”, and check the log again."
+    some(:only_energy(name)) => "“{name}” gives energy, and power is needed rather than energy. Add a column in watts, named “power”."
+    none if log.readings.is_empty() => why_unread(log)
+    none => none
+  }
 }
 
 // The last line is the one to name, since the first may well be a title.
