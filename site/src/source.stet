@@ -10,10 +10,11 @@ pub data OwnLog { name: Text, text: Text, scale: Scale? = none, is_door_reversed
 OwnLog is Json
 
 const storage_key = "log"
+const first_sample = Sample.start_relay
 
 // This isn't a storage slot, which would swap one tab's log for another's in the middle of a job.
 pub var own: OwnLog? = json.try_decode<OwnLog>(Storage.get(:local, storage_key) else "")
-pub var sample: Sample? = if @own is none { :start_relay } else { none }
+pub var sample: Sample? = if @own is none { first_sample } else { none }
 
 pub live shown_own = if @sample is none { @own } else { none }
 pub live chosen_scale = @shown_own?.scale
@@ -22,6 +23,12 @@ pub live name = @sample.map(chosen => "{chosen.label} (made up)") else @own?.nam
 pub live text = @sample.map(chosen => chosen.text()) else @own?.text else ""
 
 pub fn show_sample(chosen: Sample) { @sample = chosen }
+
+// What's saved stays there until another log takes its place.
+pub fn close_own() {
+  @own = none
+  @sample = first_sample
+}
 
 pub fn show_own() { @sample = none }
 

@@ -4,6 +4,7 @@ import uploads
 import widgets/dialog
 import ../reading/headings { find_lack }
 import ../reading/log { Log }
+import ../session
 import ../source { OwnLog }
 
 const example = """
@@ -15,6 +16,14 @@ const example = """
 var is_open = false
 var draft = ""
 var problem = ""
+
+// A log may have been saved under looser rules, and with no row read, it would get an all-clear.
+task check_saved_log {
+  reason = why_refused(session.log) else return
+  @draft = source.text
+  source.close_own()
+  refuse(reason)
+}
 
 pub fn ask_for_log() { @is_open = true }
 

@@ -1,3 +1,4 @@
+import json
 import test_tabs { css, open_tab, role }
 import ../visit { open_with, shown_text }
 
@@ -60,4 +61,16 @@ test "a log that can't be saved is still checked, and the older one doesn't come
   expect shown_text(tab) == second_log and tab.has_text(css(".toasts"), "couldn't save")
   tab.reload()
   expect not tab.is_visible("Your log")
+}
+
+test "a saved log that's now refused comes back in the dialog, and gets no all-clear" {
+  (text, reason) = each(
+    ("time,load,temp,door\n10:00,2,11.0,shut", "no power column"),
+    ("10:00,-88.8,2,shut", "No row could be read"),
+  )
+  tab = open_tab("/")
+  tab.store(:local, "log", json.encode(OwnLog { name: "Your log", text }))
+  tab.reload()
+  expect tab.has_text(css("dialog .alert"), reason) and tab.value("Logger rows") == text
+  expect tab.count(css(".verdict.clear")) == 0
 }
