@@ -63,3 +63,10 @@ test "a door that's ajar all night needs explaining, even if it reads shut once 
   expect tab.texts(css(".verdict h2")) == ["1 warm spell needs explaining"]
   expect report(tab).contains("\n- The door was open 8 times, for 7 h 44 min in all (rows 32–60, ")
 }
+
+test "a door left open is listed though the fridge stays cold" {
+  tab = open_with(
+    logged(times(10, "4.0,110,closed") + times(31, "4.0,110,open") + times(58, "4.0,110,closed"))
+  )
+  expect tab.texts(css(".others li")) == ["1 stretch with the door left open rows 12–42"]
+}

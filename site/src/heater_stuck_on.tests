@@ -1,7 +1,7 @@
 // A defrost heater that stays on too long, as the page shows it.
 import test_tabs { css }
 import ./rules/sketch { cycles, logged, times }
-import ./visit { open_with }
+import ./visit { open_with, report }
 
 with test_tabs
 
@@ -30,4 +30,33 @@ test "a heater that cycles on its thermostat all night needs explaining" {
     "The defrost heater was on 16 times, for 7 h 28 min in all rows 32–45"
   )
   expect remarks[2..] == ["Back to 5.7 °C or below row 272"]
+}
+
+// Of 150 rows, the heater is on from the 31st.
+fn heated_for(heated: Int, warm: Int = 0) -> Text {
+  logged(
+    times(30, "4.0,110,closed")
+      + times(heated, "4.0,400,closed")
+      + times(warm, "9.0,110,closed")
+      + times(120 - heated - warm, "4.0,110,closed")
+  )
+}
+
+test "a stuck heater is listed though the fridge stays cold" {
+  tab = open_with(heated_for(90))
+  expect tab.texts(css(".others li")) == ["1 stretch with the heater stuck on rows 32–121"]
+  expect report(tab)
+    .contains("In the whole log\n- 1 stretch with the heater stuck on (rows 32–121)")
+}
+
+test "a spell after a stuck heater is named for it" {
+  tab = open_with(heated_for(90, warm: 15))
+  expect tab.texts(css(".verdict h2")) == ["1 warm spell needs explaining"]
+  expect tab.texts(css(".spell[data-tone=unexplained] strong")) == ["Heater stuck on"]
+}
+
+test "a heater that's on for exactly an hour isn't stuck" {
+  tab = open_with(heated_for(30))
+  expect tab.texts(css(".verdict.clear h2")) == ["No warm spells in these rows"]
+  expect tab.count(css(".others")) == 0
 }
