@@ -1,8 +1,11 @@
 import ../rules/activity { find_activity }
+import ../rules/analysis { analyze }
+import ../rules/any_log { Visit }
 import ../rules/limits { Thresholds }
 import ../rules/sketch { stamp }
 import ../rules/spans { LineRange }
 import ./events { list_events }
+import ./story { tell }
 
 type Written = row | fault_code | garbage | blank | comment
 
@@ -59,4 +62,59 @@ test "unreadable lines are counted and listed, wherever they are" (
   expect tallies(log, limits, activity)[4].1.starts_with("{expected.size} unknown")
   unknown = list_events(log, limits, activity).filter(event => event.kind == :unknown)
   expect unknown.map(event => event.lines()).sorted_by(range => range.first) == expected
+}
+
+// The runs of chosen readings that have more known time than this.
+fn lasting_over(log: Log, limits: Limits, seconds: Int, chosen: [Bool]) -> List<Span> {
+  var spans = List<Span>()
+  for first, is_chosen in chosen {
+    if not is_chosen or (first > 0 and chosen[first - 1]) { continue }
+    count = chosen[first..].find(false) else (chosen.size - first)
+    spans.push(Span { first, last: first + count - 1 })
+  }
+
+  spans.filter(span => span.known_seconds(log, limits.longest_step) > seconds)
+}
+
+fn stuck_heaters(log: Log, limits: Limits) -> List<Span> {
+  longest = max(limits.longest_defrost, limits.shortest_defrost - 1)
+  lasting_over(log, limits, longest, log.readings.map(reading => limits.fits_heater(reading.watts)))
+}
+
+fn doors_left_open(log: Log, limits: Limits) -> List<Span> {
+  lasting_over(
+    log,
+    limits,
+    limits.longest_opening,
+    log.readings.map(reading => reading.is_door_open),
+  )
+}
+
+fn leads_to(log: Log, limits: Limits, fault: Span, start: Size) -> Bool {
+  if start <= fault.last { return fault.first <= start }
+  clocks = log.readings[fault.last..start + 1].map(reading => reading.clock)
+  clocks == clocks.sorted() and clocks[clocks.size - 1] - clocks[0] <= limits.lead
+}
+
+test "every stuck heater and door left open is listed, and names the spells it leads to" (
+  visit: Visit,
+) {
+  log = visit.log()
+  limits = visit.limits(log)
+  found = analyze(log, limits)
+  (heaters, doors) = (stuck_heaters(log, limits), doors_left_open(log, limits))
+  for (name, faults) in [("heater stuck on", heaters[..]), ("door left open", doors[..])] {
+    listed = other_findings(log, found.activity).filter(remark => remark.text.ends_with(name))
+    expect listed.flat_map(remark => remark.rows) == faults.map(span => span.lines(log))
+  }
+
+  for account in found.accounts {
+    story = tell(log, limits, account)
+    if story.tone == :faded { continue }
+
+    follows_door = doors.any(door => leads_to(log, limits, door, story.span.first))
+    follows_heater = heaters.any(heater => leads_to(log, limits, heater, story.span.first))
+    expect (story.title == "Door left open") == follows_door
+    expect (story.title == "Heater stuck on") == (follows_heater and not follows_door)
+  }
 }
