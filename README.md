@@ -61,7 +61,8 @@ These are the starting thresholds, and each can be moved.
 | Door left open | An opening of over 60 min of known time. It's no cause, and the warm time during it counts toward those 45 min, even in a defrost. It gives its name to a highlighted spell that began during it or within 20 min after |
 | Run | 50 W or more for over 3 min. One of over 3 h is evidence |
 | Failed start | A shorter draw, or a single row, that reaches 300 W between two resting rows |
-| Defrost | 250 to 600 W for at least 10 min. One of over an hour of known time is a stuck heater, and excuses nothing |
+| Defrost | 250 to 600 W for at least 10 min |
+| Heater stuck on | That power for over an hour of known time. It excuses nothing. It gives its name to a highlighted spell that began during it or within 20 min after, unless a door left open does |
 | Skipped defrost | Over 14 h of unbroken log without one |
 | Unknown time | An unreadable line, a clock that goes back, or a silence of over 1.5 times the logger's usual step, or 1.5 times the longest of ten steady steps just before or just after it. Over 20 min is always unknown |
 

@@ -1,9 +1,10 @@
 // What the machine was doing, judged by its power draw and its door.
 import ../reading/log { Log }
+import ./causes { classify_openings, find_overlong_heatings }
 import ./definitions {
-  is_at_heater_power, is_defrost, is_door_open, is_draw, is_failed_start, is_opening, is_rest,
-  is_resting, is_run, is_skipped_defrost, is_unclear, may_be_defrost, may_be_defrosting,
-  skipped_defrost_holds_none,
+  is_at_heater_power, is_defrost, is_door_open, is_draw, is_failed_start, is_left_open, is_opening,
+  is_rest, is_resting, is_run, is_skipped_defrost, is_stuck_on, is_unclear, may_be_defrost,
+  may_be_defrosting, skipped_defrost_holds_none,
 }
 import ./ends { UnreadableEnd, find_unreadable_ends, is_unreadable_end }
 import ./limits { Limits }
@@ -22,6 +23,9 @@ pub data Activity {
   rests: List<Span>,
   skipped_defrosts: List<Span>,
   openings: List<Span>,
+  // Unlike the others, these two go on through unknown time.
+  stuck_heaters: List<Span>,
+  doors_left_open: List<Span>,
   // Unknown time is either between two readings, or at an end of the log.
   gaps: List<Span>,
   unreadable_ends: List<UnreadableEnd>,
@@ -69,6 +73,8 @@ pub spec fn is_activity_of(log: Log, limits: Limits, found: Activity) -> Bool {
       if is_resting(log, limits, at) { covers(found.rests, at) }
     }
     and are_all(found.openings, span => is_opening(log, limits, span))
+    and are_all(found.stuck_heaters, span => is_stuck_on(log, limits, span))
+    and are_all(found.doors_left_open, span => is_left_open(log, limits, span))
     and every span: Span { found.unclear.has(span) == is_unclear(log, limits, span) }
     and every span: Span {
       found.gaps.has(span) == is_gap(log, span, limits.longest_step)
@@ -155,6 +161,8 @@ pub fn find_activity(log: Log, limits: Limits) -> Activity {
     rests: find_rests(log, limits),
     skipped_defrosts: find_skipped_defrosts(log, limits, heating),
     openings: find_openings(log, limits),
+    stuck_heaters: find_overlong_heatings(log, limits),
+    doors_left_open: classify_openings(log, limits).overlong,
     gaps,
     unreadable_ends,
     unknown_stretches: list_unknown(log, gaps, unreadable_ends),

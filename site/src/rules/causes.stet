@@ -78,7 +78,7 @@ proof fn defrost_is_within(log: Log, limits: Limits, defrost: Span, heating: Spa
   }
 }
 
-fn find_overlong_heatings(log: Log, limits: Limits) -> List<Span> {
+pub fn find_overlong_heatings(log: Log, limits: Limits) -> List<Span> {
   claim are_all(result, span => is_stuck_on(log, limits, span))
   claim every at in 0..log.readings.size { covers(result, at) == is_heater_stuck(log, limits, at) }
 

@@ -46,7 +46,8 @@ pub spec fn shows(log: Log, limits: Limits, spell: Spell, sign: Sign, span: Span
     :skipped_defrost => is_skipped_defrost(log, limits, span) and span.overlaps(warm)
     :door_left_open => is_left_open(log, limits, span) and spell.overlong_openings.has(span)
     :door_open => is_opening(log, limits, span) and spell.is_near(span)
-    :heater_stuck_on => is_stuck_on(log, limits, span) and spell.is_near(span)
+    :heater_stuck_on =>
+      is_stuck_on(log, limits, span) and is_in_or_shortly_before(log, limits, span, warm)
     :defrost => is_defrost(log, limits, span) and spell.is_near(span)
     :no_cause => span == spell.lead_up and shows_no_cause(log, limits, span)
     :unknown_time => is_gap(log, span, limits.longest_step) and spell.is_near(span)

@@ -25,7 +25,7 @@ pub data Spell {
   lead_up: Span,
   // The times that the door was left open during the spell, or shortly before it.
   overlong_openings: List<Span>,
-  // The times that the heater was stuck on during the spell or its lead-up.
+  // The times that the heater was stuck on during the spell, or shortly before it.
   overlong_heatings: List<Span>,
   // The times that the clock stood still during the spell, or shortly before it.
   stopped_clocks: List<Span>,
@@ -35,6 +35,13 @@ pub data Spell {
 }
 
 pub fn Spell.needs_explaining(self) -> Bool { @verdict is not :accounted(_) }
+
+// A stuck heater gives its name to the spell, whose verdict still says why it didn't fade.
+pub fn Spell.blames_heater(self) -> Bool {
+  @needs_explaining()
+    and @verdict != :door_left_open
+    and @overlong_heatings.any(heating => heating.first <= @span.first)
+}
 
 // A spell fades just when it follows a brief opening or a normal defrost, recovers promptly, isn't
 // too long in all, and has no unknown time for a fault to hide in, even at either end. Nor may the
@@ -138,7 +145,8 @@ pub spec fn has_its_faults(log: Log, limits: Limits, spell: Spell) -> Bool {
   spell.span.last < log.readings.size
     and are_all(
       spell.overlong_heatings,
-      span => is_stuck_on(log, limits, span) and spell.is_near(span),
+      span => is_stuck_on(log, limits, span)
+        and is_in_or_shortly_before(log, limits, span, spell.span),
     )
     and are_all(
       spell.stopped_clocks,
@@ -246,7 +254,7 @@ fn judge(
   lead_up = lead_up_to(log, limits, span.first)
   nearby = Span { first: earliest_within_lead(log, limits, span.first), last: span.last }
   overlong_openings = touching(openings.overlong, nearby)
-  overlong_heatings = touching(heatings.overlong, Span { first: lead_up.first, last: span.last })
+  overlong_heatings = in_or_shortly_before(log, limits, heatings.overlong, span)
   stopped_clocks = in_or_shortly_before(log, limits, stops, span)
   prove stopped_clocks.is_empty() or is_stopped_clock(log, stopped_clocks[0])
   prove stopped_clocks.is_empty() != has_stopped_clock(log, limits, span)

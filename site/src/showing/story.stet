@@ -34,8 +34,8 @@ pub fn tell(log: Log, limits: Limits, account: Account) -> Story {
   spell = account.spell
   Story {
     span: spell.span,
-    tone: tone_of(spell.verdict),
-    title: title_of(spell.verdict),
+    tone: if spell.blames_heater() { :unexplained } else { tone_of(spell.verdict) },
+    title: if spell.blames_heater() { "Heater stuck on" } else { title_of(spell.verdict) },
     start: words.moment(log, spell.span.first),
     extent: extent_of(log, limits, spell),
     remarks: account.evidence.map(item => Remark {

@@ -44,12 +44,21 @@ test "a door left open through unknown time is given just its known length" {
 test "a stuck heater is given its whole known length, from before a bad row too" {
   parts = [rows(30), rows(300, 400), garbled(1), rows(30, 400), rows(5, 110, "8.0"), rows(1)]
   expect told(parts) == [
-    "No door or defrost explains it",
+    "Heater stuck on",
     "5 min, up to 8.0 °C",
     "The defrost heater was on for at least 5 h 29 min, which is too long to excuse anything",
     "No open door or normal defrost in the 20 min before it got warm",
     "Back to 5.7 °C or below",
   ]
+}
+
+test "a stuck heater is named for 20 minutes, even past a bad row, unless the door was left open" {
+  (stuck, warm) = (rows(61, 400), rows(5, degrees: "8.0"))
+  expect told([stuck, rows(19), warm])[0] == "Heater stuck on"
+  expect told([stuck, rows(20), warm])[0] == "No door or defrost explains it"
+  expect told([stuck, rows(5), garbled(1), warm])[0] == "Heater stuck on"
+  expect told([rows(61, 400, door: "open"), warm])[0] == "Door left open"
+  expect told([rows(30), warm, rows(62, 400, "8.0")])[0] == "No door or defrost explains it"
 }
 
 test "a slow recovery with the heater stuck on isn't said to have had no defrost" {

@@ -23,19 +23,21 @@ pub fn other_findings(log: Log, activity: Activity) -> List<Remark> {
   claim activity.unknown_stretches.is_empty()
     or any remark in result { remark.rows == activity.unknown_stretches }
 
-  (starts, skipped) = (activity.failed_starts, activity.skipped_defrosts)
+  starts = activity.failed_starts
   [
     Remark.about(log, starts, starts.size.with_noun("failed start", "failed starts")),
-    Remark.about(
-      log,
-      skipped,
-      "{skipped.size.with_noun("stretch", "stretches")} with a defrost overdue",
-    ),
+    stretches_with(log, activity.skipped_defrosts, "a defrost overdue"),
+    stretches_with(log, activity.stuck_heaters, "the heater stuck on"),
+    stretches_with(log, activity.doors_left_open, "the door left open"),
     Remark {
       text: "Unknown time: {unknown_in_all(log, activity)}",
       rows: activity.unknown_stretches,
     },
   ].filter(remark => not remark.rows.is_empty())
+}
+
+fn stretches_with(log: Log, spans: [Span], fault: Str) -> Remark {
+  Remark.about(log, spans, "{spans.size.with_noun("stretch", "stretches")} with {fault}")
 }
 
 pub fn unknown_in_all(log: Log, activity: Activity) -> Text {

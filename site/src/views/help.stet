@@ -39,8 +39,8 @@ pub view Help(on.close) {
       <dd>
         "{max(limits.heater_low, limits.running)} to {limits.heater_high} W for at least "
         "{duration(limits.shortest_defrost)}. "
-        "One that's over {duration(limits.longest_defrost)} of known time excuses nothing. For that, "
-        "it lasts until a row shows the heater off."
+        "One that's over {duration(limits.longest_defrost)} of known time is a stuck heater, and excuses "
+        "nothing. For that, it lasts until a row shows the heater off."
       </dd>
       <dt data-kind="skipped_defrost">"No defrost"</dt>
       <dd>"Over {duration(limits.defrost_interval)} of unbroken log without one."</dd>
