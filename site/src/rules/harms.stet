@@ -2,12 +2,22 @@
 // alone, so that a mistake in the rule for fading can't hide them.
 import ../reading/log { Log }
 import ./definitions {
-  is_at_heater_power, is_defrosting_normally, is_door_open, is_stuck_on, is_whole_heating,
-  length_of,
+  is_at_heater_power, is_defrosting_normally, is_door_open, is_failed_start, is_left_open,
+  is_skipped_defrost, is_stuck_on, is_whole_heating, length_of,
 }
 import ./limits { Limits }
 import ./spans { Span, fully_logged_is_unbroken, known_time }
 import ./spells { Spell, is_judged_fairly, should_fade, unexcused_seconds }
+
+// These need looking into, however cold the fridge stayed.
+pub spec fn has_fault(log: Log, limits: Limits) -> Bool {
+  any span: Span {
+    is_failed_start(log, limits, span)
+      or is_skipped_defrost(log, limits, span)
+      or is_stuck_on(log, limits, span)
+      or is_left_open(log, limits, span)
+  }
+}
 
 pub spec fn follows_brief_heating(log: Log, limits: Limits, spell: Spell) -> Bool {
   opaque

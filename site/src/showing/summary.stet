@@ -1,10 +1,24 @@
 // What the whole log comes to, in a few sentences.
 import ../reading/log { Log }
-import ../rules/activity { Activity, Kind }
+import ../rules/activity { Activity, Kind, is_activity_of }
+import ../rules/harms { has_fault }
 import ../rules/limits { Limits }
 import ../rules/spans { Span }
 import ./story { Remark, Story, unknown_length }
 import ./words
+
+// Whether the headline is green.
+pub fn is_all_clear(activity: Activity, stories: [Story]) -> Bool {
+  claim every log: Log {
+    every limits: Limits {
+      if is_activity_of(log, limits, activity) {
+        result == (not has_fault(log, limits) and every story in stories { story.tone == :faded })
+      }
+    }
+  }
+
+  stories.all(story => story.tone == :faded)
+}
 
 pub fn headline(stories: [Story]) -> Text {
   // Neither all-clear is given while a spell is highlighted.

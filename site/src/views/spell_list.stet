@@ -4,7 +4,7 @@ import ../cursor
 import ../session
 import ../showing/cautions { cautions }
 import ../showing/story { Remark, Story }
-import ../showing/summary { headline, other_findings, unknown_in_all }
+import ../showing/summary { headline, is_all_clear, other_findings, unknown_in_all }
 import ../showing/words
 import ../source
 
@@ -13,7 +13,7 @@ const links_at_first = 8
 pub view Verdict() {
   live count = session.open_stories.size
 
-  <header class="verdict" class.clear={@count == 0}>
+  <header class="verdict" class.clear={is_all_clear(session.activity, session.stories)}>
     <h2 aria-live="polite">{headline(session.stories)}</h2>
     if @count > 0 {
       <div class="stepper">
