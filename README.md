@@ -66,6 +66,10 @@ These are the starting thresholds, and each can be moved.
 | Skipped defrost | Over 14 h of unbroken log without one |
 | Unknown time | An unreadable line, a clock that goes back, or a silence of over 1.5 times the logger's usual step, or 1.5 times the longest of ten steady steps just before or just after it. Over 20 min is always unknown |
 
+The headline is green only if no spell needs explaining, and there's no failed start, overdue defrost,
+stuck heater or door left open. "In the whole log" lists those four with their rows, and if they're
+all that's wrong, the headline ends ", but there's more to check". So does the report's.
+
 Some things follow that may surprise you.
 
 - One bad cell makes its whole row unreadable. One such row keeps a spell highlighted, restarts the

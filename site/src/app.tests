@@ -35,5 +35,5 @@ test "a log of 36,000 rows and 600 spells can be worked through" {
   expect tab.is_visible("600 of 600") and is_row_in_view(tab, 35_976)
   tab.click("Thresholds")
   tab.type("Warm above (slider)", "7")
-  expect tab.is_visible("No warm spells in these rows")
+  expect tab.is_visible("No warm spells in these rows, but there's more to check")
 }

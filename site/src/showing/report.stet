@@ -26,7 +26,7 @@ pub fn write_report(
 
   var paragraphs: List<Text> = [
     "Fridge log check: {name}\n{coverage(log)}\n{counts}",
-    headline(stories),
+    headline(activity, stories),
   ]
   paragraphs += cautions(log, limits, activity, chosen_scale)
   for story in stories {

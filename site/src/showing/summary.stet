@@ -17,19 +17,32 @@ pub fn is_all_clear(activity: Activity, stories: [Story]) -> Bool {
     }
   }
 
-  stories.all(story => story.tone == :faded)
+  faults = activity.failed_starts
+    + activity.skipped_defrosts
+    + activity.stuck_heaters
+    + activity.doors_left_open
+  faults.is_empty() and stories.all(story => story.tone == :faded)
 }
 
-pub fn headline(stories: [Story]) -> Text {
-  // Neither all-clear is given while a spell is highlighted.
-  claim (result == "No warm spells in these rows") == stories.is_empty()
+pub fn headline(activity: Activity, stories: [Story]) -> Text {
+  // Neither all-clear is given while a spell is highlighted, or there's a fault.
+  claim (result == "No warm spells in these rows")
+    == (stories.is_empty() and is_all_clear(activity, stories))
   claim (result == "Every warm spell is accounted for")
-    == (not stories.is_empty() and every story in stories { story.tone == :faded })
+    == (not stories.is_empty() and is_all_clear(activity, stories))
 
   open = stories.count(story => story.tone != :faded)
-  if stories.is_empty() { return "No warm spells in these rows" }
-  if open == 0 { return "Every warm spell is accounted for" }
-  "{open.with_noun("warm spell needs", "warm spells need")} explaining"
+  if open > 0 {
+    return "{open.with_noun("warm spell needs", "warm spells need")} explaining"
+  }
+
+  spells = if stories.is_empty() {
+    "No warm spells in these rows"
+  } else {
+    "Every warm spell is accounted for"
+  }
+
+  if is_all_clear(activity, stories) { spells } else { "{spells}, but there's more to check" }
 }
 
 // These matter even if the fridge stayed cold, and unknown time qualifies a clean result.

@@ -14,7 +14,7 @@ pub view Verdict() {
   live count = session.open_stories.size
 
   <header class="verdict" class.clear={is_all_clear(session.activity, session.stories)}>
-    <h2 aria-live="polite">{headline(session.stories)}</h2>
+    <h2 aria-live="polite">{headline(session.activity, session.stories)}</h2>
     if @count > 0 {
       <div class="stepper">
         <button class="small" aria-keyshortcuts="p" on.click={cursor.go_to_previous()}>

@@ -29,7 +29,8 @@ test "a threshold that's out of range is brought in, and a blank one changes not
   tab.click("Thresholds")
   tab.type("Warm above", "900")
   tab.press("enter")
-  expect tab.value("Warm above") == "20" and tab.is_visible("No warm spells in these rows")
+  expect tab.value("Warm above") == "20"
+    and tab.is_visible("No warm spells in these rows, but there's more to check")
   expect tab.count(css(".line.pointed")) == 0
 
   tab.type("Warm above", "")
