@@ -18,8 +18,7 @@ test "below a reordered heading, watts aren't read as degrees" {
   expect tab.has_text(css(".coverage"), "30 rows read, 31 unreadable")
   expect tab.texts(css(".others li")) == ["Unknown time: 31 unreadable rows at the end rows 32–62"]
   tab.click("rows 32–62")
-  expect tab.texts(css("[data-row='33'] .remark"))
-    == ["Unreadable: a heading reordered the columns"]
+  expect tab.texts(css("[data-row='33'] .remark")) == ["Unreadable: reordered heading"]
 
   tab.paste(css("#rows"), "{text}\n{heading}{hour_of(12)}")
   expect tab.has_text(css(".coverage"), "60 rows read, 32 unreadable")

@@ -27,8 +27,8 @@ pub table Problem | label: Str {
   power           | "can't read the power"
   door            | "can't read the door"
   out_of_order    | "time is out of order"
-  reordered       | "a heading reordered the columns"
-  energy          | "energy in place of power"
+  reordered       | "reordered heading"
+  energy          | "energy, not power"
 }
 
 pub type Measurement = temperature | power | door
