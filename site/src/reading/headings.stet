@@ -2,7 +2,7 @@
 // missing from one that doesn't name all four columns.
 import ./layout {
   Columns, Layout, Problem, Separator, columns_for, dated_columns, is_energy, lines_to_try,
-  names_in, time_columns, usual_columns,
+  may_be_heading, names_in, time_columns, usual_columns,
 }
 import ./log { Log }
 
@@ -58,7 +58,7 @@ fn as_heading(names: [Text]) -> Places? {
 
 // This is none for a line that leaves things as they were.
 pub fn rule_on(layout: Layout, line: Str) -> Ruling? {
-  if layout.is_meant_as_row(line) { return none }
+  if not may_be_heading(line) or layout.is_meant_as_row(line) { return none }
   names = try names_in(line, layout.separator)
   places = try as_heading(names)
 
@@ -67,11 +67,9 @@ pub fn rule_on(layout: Layout, line: Str) -> Ruling? {
   if missing > 0 and not layout.is_as_wide_as_a_row(line) { return none }
 
   // A separator at the end doesn't make a fifth column.
-  last = max(
-    names.find_last_where(name => not name.is_blank()) else panic("a heading has names"),
-    usual_columns.door,
-  )
-  orders = layout.orders().filter(order => order.door <= last and places.keep_to(order))
+  filled = if names[names.size - 1].is_blank() { names.size - 1 } else { names.size }
+  width = max(filled, usual_columns.count)
+  orders = layout.orders().filter(order => order.door < width and places.keep_to(order))
   if orders.is_empty() { return :refused(:reordered) }
   if places.energy is some(at) and (not layout.has_heading() or at == orders[0].power) {
     return :refused(:energy)

@@ -272,6 +272,13 @@ pub fn columns_for(names: [Text], measurement: Measurement) -> List<Size> {
   found.filter(at => not probes.has(at))
 }
 
+// A quick test that rules out most damaged rows. Any three of the four take in the temperature or
+// the door, and every unit of energy has a W.
+pub fn may_be_heading(line: Str) -> Bool {
+  text = line.lower_ascii()
+  ["temp", "°", "door", "w"].any(clue => text.contains(clue))
+}
+
 const not_letters = ascii_set_where(byte => byte is not 'a'..='z')
 
 const energy_units = [
