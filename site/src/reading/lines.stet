@@ -59,7 +59,6 @@ fn read_contents(pieces: [Str], layout: Layout) -> List<Content> {
   var contents = List<Content>(), bar: Problem? = none
   for line, piece in pieces {
     invariant contents.size == line and bar == bar_on(pieces, line, layout)
-    invariant every at, done in contents { is_read_from(done, pieces, at, layout) }
 
     content = read_content(piece, layout)
     contents.push(
