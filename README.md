@@ -106,18 +106,22 @@ into LF in the dialog's text box, and drops a file's byte-order mark.)
 **Each reading comes from its own line.** It's proved that its measurements and its clock are those
 read from that line's text. Among times without a date, one that's over half a day before the last
 is on the next day. A line is only passed over if it's blank, a comment, the heading or a title
-above it. Finding the heading, telling a title from a row, choosing the columns, reading a cell, and
-refusing a stray time are only tested. That a time of day is under 24 hours is checked at run time.
+above it. No row is read if the nearest heading above it was found to be reordered, or to give energy.
+Finding and judging the headings, refusing a log, telling a title from a row, choosing the columns,
+reading a cell, and refusing a stray time are only tested. That a time of day is under 24 hours is
+checked at run time.
 
 **What happened is found, and nothing else is.** It's proved that the runs, rests, failed starts,
-defrosts, skipped defrosts, door openings and unclear draws are just those that the thresholds call
-for, each from its first row to its last. So a failed start reaches its peak, is short enough or a
-single row, and has a resting row on each side. `rules/definitions.stet` defines each kind.
+defrosts, skipped defrosts, door openings, stuck heaters, doors left open and unclear draws are just
+those that the thresholds call for, each from its first row to its last. So a failed start reaches
+its peak, is short enough or a single row, and has a resting row on each side.
+`rules/definitions.stet` defines each kind.
 
 **Unknown time never passes for a resting compressor or a skipped defrost.** It's proved that neither
-has an unreadable line in it, a clock that goes back, or a step longer than the threshold allows. A
-skipped defrost's rows hold no defrost, nor what may be the visible part of one, and are too close
-together for one to fit between two of them.
+has an unreadable line in it, a clock that goes back, or a step longer than the threshold allows,
+going by the usual step and by the steady steps found beside it. Finding those is only tested, against
+a slow model. A skipped defrost's rows hold no defrost, nor what may be the visible part of one, and
+are too close together for one to fit between two of them.
 
 **All unknown time is listed, and no more.** For any log with a readable row, it's proved that every
 unreadable line, overlong silence and clock that goes back is in an unknown stretch. Each stretch is
@@ -127,12 +131,17 @@ of the log to the last.
 **A warm spell fades if it should, and only then.** Of the analysis that the page shows, it's proved
 that every warm reading is in one spell. A spell fades just when it follows a door or a defrost that
 keeps within its threshold, with no unknown time between, recovers in time, isn't too long in all,
-and is fully logged from the row before it to the row after. Apart from that rule, it's proved that
-no spell fades as "After a defrost" on the strength of a heater that was on too long, and that one
-never fades if it outlasts the recovery time with the door shut and the heater off throughout. Nor
-does one that outlasts an opening, a defrost and a recovery together, whatever the door and the
-heater did. The headline only gives an all-clear if no spell is highlighted. A spell's verdict is
-proved to be true of its rows, but which one wins where several are true is only tested.
+is fully logged from the row before it to the row after, and has no stopped clock in it or shortly
+before. Apart from that rule, it's proved that no spell fades as "After a defrost" on the strength of
+a heater that was on too long, and that one never fades if it outlasts the recovery time with the
+door shut and the heater off throughout. Nor does one that outlasts an opening, a defrost and a
+recovery together, whatever the door and the heater did. A spell's verdict is proved to be true of
+its rows, but which one wins where several are true, and when "Heater stuck on" takes its place as
+the title, are only tested.
+
+**The headline is never green while something's wrong.** It's proved that the all-clear is given just
+when no spell is highlighted, and the rows show no failed start, skipped defrost, stuck heater or door
+left open. That the page colors it by that, and the ending ", but there's more to check", are tested.
 
 **Every finding points to the exact rows behind it.** It's proved that each piece of evidence has
 rows, that they show what it says, and that its remark points to their lines. For power spikes, that
@@ -140,34 +149,32 @@ includes the time with no run after them, and that no run or unknown time parts 
 That no evidence is left out or given twice is only tested, on generated logs and thresholds.
 
 **Where the proofs stop.** They hold for any thresholds. Turning the dials into those, and working
-out the logger's usual step and its scale, are only tested, except that a log with a row in °C is
-proved never to be guessed as °F. Also only tested are the wording of titles and remarks, the
-figures in them, the warnings, the margin, Events, the report, the drawings and the controls, and
-that the page shows what was found. The proofs are about calls that return, and don't rule out a
-panic. `stet prove` lists three functions that the claims call, and that it assumes return: they
-read a row, tell a row from a title, and give a span's lines.
+out the logger's usual step, how many rows usually share a time, and the scale, are only tested,
+except that a log with a row in °C is proved never to be guessed as °F. Also only tested are the
+wording of titles and remarks, the figures in them, the warnings, the list of faults, the margin,
+Events, the report, the drawings and the controls, and that the page shows what was found. The proofs
+are about calls that return, and don't rule out a panic. `stet prove` lists the code that the claims
+call, and that it assumes returns: it splits the text, reads a row or a heading, tells a row from a
+title, and gives a span's lines.
 
-## Open questions for the owner
+## Limits that remain
 
 Each of these can mislead a technician while every claim holds.
 
-1. **Should a silence be judged by the rows around it?** A log has one usual step. If most of it has
-   a row every 10 min and the rest one a minute, 14 missing rows in that part pass for a rest. Going
-   by the faster rate instead would make all of the slow part unknown.
-2. **May a single row be a defrost?** With rows 10 to 20 min apart, one at 450 W is, and can fade a
-   spell, though it may be a failed start. Calling it unclear would highlight real defrosts too.
-3. **Should the page ask for the scale when a log names none?** A dead fridge at 30 °C throughout is
-   taken for 30 °F, and has no warm spells.
-4. **Should a temperature that never moves be unknown time?** Only those below -98 or above 200 are
-   taken for fault codes, so a broken probe that reads -88.8 passes for cold.
-5. **Should a stopped clock be unknown time?** It brings a warning, but a spell in it can still fade.
-6. **Should rows be refused below a heading that isn't followed?** That's a second heading with its
-   columns in another order, or one such as `time,load,temp,door`. It shows as one unreadable line,
-   and the watts below it may be read as degrees.
-7. **Should a column in kWh be refused?** `Power (kWh)` is read as kilowatts.
-8. **Should a fault qualify the all-clear?** Failed starts and overdue defrosts are listed below a
-   green headline. A stuck heater with no warm spell is only a long defrost in the margin and
-   Events, and with one, it has no title of its own.
+- **Unknown time and warnings don't change the headline's color.** They're given just below it.
+- **Where the rate isn't steady for ten steps,** a silence is judged by the whole log's usual step
+  alone, so rows lost from a short or uneven burst can pass for a rest.
+- **A single row may be a defrost.** With rows 10 to 20 min apart, one at 450 W is, and can fade a
+  spell, though it may be a failed start.
+- **A temperature that never moves is known time,** so a probe that sticks at -60 or above is believed.
+- **A stopped clock adds nothing to any length.** A door or a heater that's on while it stands still
+  may not be listed as left open or stuck.
+- **A log has one order and one set of units.** A first heading within 120 lines also applies to rows
+  above it that have none. A later one that only changes °F to °C or W to kW, or swaps two probes,
+  isn't noticed.
+- **A heading with under three names that fit, and no energy, is taken for a title,** and its rows
+  are read in the usual order. So is one with three that hasn't as many cells as a row may, as when
+  spaces part both its columns and the words of their names.
 
 ## The code
 
