@@ -1,8 +1,9 @@
 # Fridge Log Checker
 
 A web page for a service technician whose customer's fridge "sometimes gets warm". Paste a logger's
-rows, and it brackets the compressor runs, defrosts and failed starts in the margin. Warm spells that
-an open door or a defrost accounts for fade back. The rest stay highlighted, with their evidence.
+rows, and it brackets the compressor runs, defrosts, failed starts and power cuts in the margin. Warm
+spells that an open door or a defrost accounts for fade back. The rest stay highlighted, with their
+evidence and the parts to check.
 
 It has no server, and the log never leaves the browser. It's written in Stet, whose pages are
 experimental, and has only been tried in Chromium.
@@ -60,15 +61,37 @@ These are the starting thresholds, and each can be moved.
 | Accounted for | It began within 20 min of an open door or a defrost, spent at most 45 min warm without either, lasted at most 2 h 45 min in all, and touches no unknown time. The clock doesn't stand still in it, or in the 20 min before |
 | Door left open | An opening of over 60 min of known time. It's no cause, and the warm time during it counts toward those 45 min, even in a defrost. It gives its name to a highlighted spell that began during it or within 20 min after |
 | Run | 50 W or more for over 3 min. One of over 3 h is evidence |
-| Failed start | A shorter draw, or a single row, that reaches 300 W between two resting rows |
+| Failed start | A shorter draw, or a single row, that reaches 300 W between two rows below 50 W |
+| Power cut | Unbroken rows at 0 W, to the nearest watt, for at least 10 min. It's no rest. Cuts are only found in a log that shows a standby draw: 10 unbroken minutes anywhere, resting at 1 W or more with the door shut |
+| Short cycling | 5 or more bursts in a row, parted only by rests of at most 10 min. A burst is a run or an unclear draw of at most 5 min, with a row below 50 W on each side. No unknown time may touch it |
 | Defrost | 250 to 600 W for at least 10 min |
 | Heater stuck on | That power for over an hour of known time. It excuses nothing. It gives its name to a highlighted spell that began during it or within 20 min after, unless a door left open does |
 | Skipped defrost | Over 14 h of unbroken log without one |
 | Unknown time | An unreadable line, a clock that goes back, or a silence of over 1.5 times the logger's usual step, or 1.5 times the longest of ten steady steps just before or just after it. Over 20 min is always unknown |
 
-The headline is green only if no spell needs explaining, and there's no failed start, overdue defrost,
-stuck heater or door left open. "In the whole log" lists those four with their rows, and if they're
-all that's wrong, the headline ends ", but there's more to check". So does the report's.
+A power cut or short cycling is evidence for a highlighted spell that it overlaps, or precedes by at
+most those 20 min. Each highlighted spell names every suspect that its evidence calls for.
+
+| Evidence | Suspect |
+|-|-|
+| Power cut | Power supply |
+| Door left open | Door or its seal |
+| Heater stuck on | Defrost control |
+| Failed starts | Start relay or compressor |
+| Short cycling | Overload protector or condenser |
+| Overdue defrost | Defrost heater or timer |
+| Rested while warm, and no failed starts | Thermostat or control board |
+| Long run, and no other suspect | Refrigerant, fans or airflow |
+| None of these | Nothing points to a part |
+
+"What to check" stands above the spells, and gives each suspect once, with its spells' rows. Those
+with most spells come first, and ties follow this table, but "Nothing points to a part" is always
+last. They're leads to test.
+
+The headline is green only if no spell needs explaining, there's no failed start, overdue defrost,
+stuck heater, door left open, power cut or short cycling, and the unreadable rows don't outnumber the
+read ones. "In the whole log" lists all those with their rows, and if they're all that's wrong, the
+headline ends ", but there's more to check". So does the report's.
 
 Some things follow that may surprise you.
 
@@ -88,7 +111,10 @@ Some things follow that may surprise you.
   above it don't count as unreadable, unless a row came first, however damaged. A line is taken for a
   row if it has a time where a row would, and more besides. A title with no heading below it counts.
 - A defrost is known only by its heater's draw, so a fridge without a heater seems to skip them all.
-  A row below the running threshold is a rest, even if it's within the heater's range.
+  A row below the running threshold is never the heater's, even if it's within the heater's range.
+- A failed start beside a power cut is still one, and is evidence for a spell across the cut.
+- A burst beside unknown time isn't counted, nor is a burst or a rest in which the clock stands still.
+  Five others in a row are still short cycling. The standby draw's 10 min can't be moved.
 - A temperature below -60 or above 200, in either scale, is a probe's fault code, and is unreadable.
 - Temperatures are rounded to a tenth, and time zones are ignored. A log without dates can't show
   that a whole day is missing.
@@ -161,7 +187,10 @@ title, and gives a span's lines.
 
 Each of these can mislead a technician while every claim holds.
 
-- **Unknown time and warnings don't change the headline's color.** They're given just below it.
+- **Unknown time and warnings don't change the headline's color,** unless most rows are unreadable.
+  They're given just below it.
+- **Some fridges rest at 0 W,** so in a log with no standby draw, a power cut reads as a rest. So do
+  rows at 0 W that unknown time breaks into pieces of under 10 min.
 - **Where the rate isn't steady for ten steps,** a silence is judged by the whole log's usual step
   alone, so rows lost from a short or uneven burst can pass for a rest.
 - **A single row may be a defrost.** With rows 10 to 20 min apart, one at 450 W is, and can fade a
