@@ -10,6 +10,7 @@
   --trace: light-dark(#1d2b36, #dce6ee);
   --run: light-dark(#1670b0, #62b3ee);
   --defrost: light-dark(#7d4bc2, #bb98f2);
+  --cut: light-dark(#b0237f, #f58ccd);
   --door: light-dark(#1b7d55, #55c795);
   --alarm: light-dark(#c62f1c, #ff8672);
   --doubt: light-dark(#96620a, #ebb94f);
@@ -21,6 +22,7 @@
 /* Each kind of finding has one ink, wherever it's drawn. */
 [data-kind=run] { --ink: var(--run) }
 [data-kind=defrost] { --ink: var(--defrost) }
+[data-kind=power_cut] { --ink: var(--cut) }
 [data-kind=door] { --ink: var(--door) }
 [data-kind=failed_start], [data-kind=skipped_defrost], [data-tone=unexplained] { --ink: var(--alarm) }
 [data-kind=unclear], [data-tone=uncertain] { --ink: var(--doubt) }

@@ -3,8 +3,8 @@ import ../reading/log { Log }
 import ./causes { classify_openings, find_overlong_heatings }
 import ./definitions {
   is_at_heater_power, is_defrost, is_door_open, is_draw, is_failed_start, is_left_open, is_opening,
-  is_rest, is_resting, is_run, is_skipped_defrost, is_stuck_on, is_unclear, may_be_defrost,
-  may_be_defrosting, skipped_defrost_holds_none,
+  is_lull, is_power_cut, is_rest, is_resting, is_idle, is_run, is_skipped_defrost, is_stuck_on,
+  is_unclear, may_be_defrost, may_be_defrosting, skipped_defrost_holds_none,
 }
 import ./ends { UnreadableEnd, find_unreadable_ends, is_unreadable_end }
 import ./limits { Limits }
@@ -12,6 +12,7 @@ import ./spans {
   LineRange, Span, are_all, covers, find_gaps, is_fully_logged, is_gap, is_known_after,
   never_go_back, same_stretches, span_at, stretches,
 }
+import ./supply { find_power_cuts }
 
 // Each list is in the order of the log.
 pub data Activity {
@@ -21,6 +22,9 @@ pub data Activity {
   // Draws that are too brief to be a run, or that unknown time cuts off too soon to tell.
   unclear: List<Span>,
   rests: List<Span>,
+  power_cuts: List<Span>,
+  // The rests and the power cuts, joined where they meet. Failed starts are judged by these.
+  lulls: List<Span>,
   skipped_defrosts: List<Span>,
   openings: List<Span>,
   // Unlike the others, these two go on through unknown time.
@@ -36,6 +40,7 @@ pub data Activity {
 pub table Kind    | label: Str {
   run             | "Run"
   rest            | "Rest"
+  power_cut       | "Power cut"
   failed_start    | "Failed start"
   defrost         | "Defrost"
   skipped_defrost | "No defrost"
@@ -48,6 +53,7 @@ pub fn Activity.spans(self, kind: Kind) -> [Span] {
   match kind {
     :run => @runs
     :rest => @rests
+    :power_cut => @power_cuts
     :failed_start => @failed_starts
     :defrost => @defrosts
     :skipped_defrost => @skipped_defrosts
@@ -71,6 +77,11 @@ pub spec fn is_activity_of(log: Log, limits: Limits, found: Activity) -> Bool {
     and are_all(found.rests, span => is_rest(log, limits, span))
     and every at in 0..log.readings.size {
       if is_resting(log, limits, at) { covers(found.rests, at) }
+    }
+    and are_all(found.power_cuts, span => is_power_cut(log, limits, span))
+    and are_all(found.lulls, span => is_lull(log, limits, span))
+    and every at in 0..log.readings.size {
+      if is_idle(log, limits, at) { covers(found.lulls, at) }
     }
     and are_all(found.openings, span => is_opening(log, limits, span))
     and are_all(found.stuck_heaters, span => is_stuck_on(log, limits, span))
@@ -118,7 +129,19 @@ pub fn find_activity(log: Log, limits: Limits) -> Activity {
       and log.readings[span.last].clock - log.readings[span.first].clock > limits.defrost_interval
   }
 
-  // A spike is only a failed start if the compressor is seen resting just before and just after it.
+  // Nor for a power cut.
+  claim every cut in result.power_cuts {
+    is_fully_logged(log, cut, limits.longest_step)
+      and every at in cut.first..=cut.last { log.readings[at].watts == 0 }
+  }
+
+  // A power cut never passes for a resting compressor.
+  claim every cut in result.power_cuts {
+    every rest in result.rests { not rest.overlaps(cut) }
+  }
+
+  // A spike is only a failed start if the compressor is seen to be off just before and just after
+  // it.
   claim every span in result.failed_starts {
     is_known_after(log, Int(span.first) - 1, limits.longest_step)
       and is_known_after(log, span.last, limits.longest_step)
@@ -151,6 +174,7 @@ pub fn find_activity(log: Log, limits: Limits) -> Activity {
   proof skipped_defrost_holds_none(log, limits)
   heating = find_heating(log, limits)
   draws = find_draws(log, limits, heating)
+  power_cuts = find_power_cuts(log, limits)
   (gaps, unreadable_ends) = (find_gaps(log, limits.longest_step), find_unreadable_ends(log))
 
   Activity {
@@ -158,7 +182,9 @@ pub fn find_activity(log: Log, limits: Limits) -> Activity {
     failed_starts: find_failed_starts(log, limits, draws),
     defrosts: find_defrosts(log, limits, heating),
     unclear: find_unclear(log, limits, heating, draws),
-    rests: find_rests(log, limits),
+    rests: find_rests(log, limits, power_cuts),
+    power_cuts,
+    lulls: find_lulls(log, limits),
     skipped_defrosts: find_skipped_defrosts(log, limits, heating),
     openings: find_openings(log, limits),
     stuck_heaters: find_overlong_heatings(log, limits),
@@ -178,14 +204,29 @@ fn list_unknown(log: Log, gaps: [Span], unreadable_ends: [UnreadableEnd]) -> Lis
   all.sorted_by(lines => lines.first)
 }
 
-fn find_rests(log: Log, limits: Limits) -> List<Span> {
+fn find_rests(log: Log, limits: Limits, power_cuts: [Span]) -> List<Span> {
+  proved require are_all(power_cuts, span => is_power_cut(log, limits, span))
   claim are_all(result, span => is_rest(log, limits, span))
   claim every at in 0..log.readings.size {
     if is_resting(log, limits, at) { covers(result, at) }
   }
 
-  chosen = log.readings.map(reading => reading.watts < limits.running)
+  chosen = List.filled_by(
+    log.readings.size,
+    at => log.readings[at].watts < limits.running and span_at(power_cuts, at) is none,
+  )
   proof same_stretches(log, limits.longest_step, chosen, at => is_resting(log, limits, at))
+  stretches(log, limits.longest_step, chosen)
+}
+
+fn find_lulls(log: Log, limits: Limits) -> List<Span> {
+  claim are_all(result, span => is_lull(log, limits, span))
+  claim every at in 0..log.readings.size {
+    if is_idle(log, limits, at) { covers(result, at) }
+  }
+
+  chosen = log.readings.map(reading => reading.watts < limits.running)
+  proof same_stretches(log, limits.longest_step, chosen, at => is_idle(log, limits, at))
   stretches(log, limits.longest_step, chosen)
 }
 
@@ -236,7 +277,7 @@ fn find_draws(log: Log, limits: Limits, heating: [Span]) -> List<Span> {
     log,
     limits.longest_step,
     is_drawing,
-    at => not is_resting(log, limits, at) and not may_be_defrosting(log, limits, at),
+    at => not is_idle(log, limits, at) and not may_be_defrosting(log, limits, at),
   )
   stretches(log, limits.longest_step, is_drawing)
 }
@@ -286,7 +327,7 @@ fn classify(log: Log, limits: Limits, span: Span) -> Draw {
 
   // A slow logger catches a spike in one row, which says nothing of how long it lasted.
   is_spike = (is_short or span.first == span.last) and span.peak_watts(log) >= limits.spike
-  if is_spike and is_between_rests(log, limits, span) { return :failed_start }
+  if is_spike and is_between_lulls(log, limits, span) { return :failed_start }
   if is_short or is_spike { :unclear } else { :run }
 }
 
@@ -300,7 +341,7 @@ pub fn is_cut_off(log: Log, limits: Limits, span: Span) -> Bool {
     or not is_known_after(log, span.last, limits.longest_step)
 }
 
-fn is_between_rests(log: Log, limits: Limits, span: Span) -> Bool {
+fn is_between_lulls(log: Log, limits: Limits, span: Span) -> Bool {
   not is_cut_off(log, limits, span)
     and log.readings[span.first - 1].watts < limits.running
     and log.readings[span.last + 1].watts < limits.running

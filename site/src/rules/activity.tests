@@ -83,13 +83,18 @@ test "a slow logger can show a failed start, but not that a defrost was skipped"
 }
 
 test "each reading is in exactly one kind of activity" (steps: List<(u8, u8)>) {
-  text = sketch(steps.map(((length, kind)) => match kind % 6 {
-    4 => missing(length % 15)
-    5 => garbled(length % 15)
-    else => rows(length % 15, watts: [2, 110, 400, 700][kind % 6])
+  text = sketch(steps.map(((length, kind)) => match kind % 7 {
+    5 => missing(length % 15)
+    6 => garbled(length % 15)
+    else => rows(length % 15, watts: [2, 110, 400, 700, 0][kind % 7])
   }))
 
   found = activity_in(text)
-  spans = found.runs + found.failed_starts + found.defrosts + found.unclear + found.rests
+  spans = found.runs
+    + found.failed_starts
+    + found.defrosts
+    + found.unclear
+    + found.rests
+    + found.power_cuts
   for at in 0..Log(text).readings.size { expect spans.count(span => span.has(at)) == 1 }
 }

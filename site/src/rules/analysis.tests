@@ -83,12 +83,12 @@ fn seconds_in(log: Log, found: Activity, span: Span) -> Int {
   log.readings[next].clock - log.readings[span.first].clock - unknown
 }
 
-// Whether there's nothing but rests and failed starts from a spike to the nearest row of a spell.
+// Whether there's nothing but rests, cuts and failed starts from a spike to a spell's nearest row.
 fn is_tied_to(found: Activity, spike: Span, warm: Span) -> Bool {
   nearest = spike.first.clamp(warm.first, warm.last)
   (from, to) = (min(spike.first, nearest), max(spike.first, nearest))
   for at in from..=to {
-    if not is_in(found.rests, at) and not is_in(found.failed_starts, at) { return false }
+    if not is_in(found.rests + found.power_cuts + found.failed_starts, at) { return false }
   }
 
   not found.gaps.any(gap => from <= gap.first < to)

@@ -6,6 +6,7 @@ import ./sketch { stamp }
 
 pub table Power | watts: Int {
   idle          | 2
+  off           | 0
   compressor    | 110
   heater        | 400
   surge         | 700
@@ -73,6 +74,7 @@ pub fn Visit.limits(self, log: Log) -> Limits {
   thresholds.set(:shortest_defrost, 4.0)
   thresholds.set(:longest_defrost, 15.0)
   thresholds.set(:defrost_interval, 2.0)
+  thresholds.set(:shortest_cut, 4.0)
   match @setting {
     :low => {}
     :least(dial) => thresholds.set(dial, dial.least)

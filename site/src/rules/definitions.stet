@@ -1,21 +1,67 @@
 // What each kind of finding is, in terms of the rows and the thresholds alone. None of this runs.
 // The code is proved to find just these, so keep the two apart, however alike they look.
 import ../reading/log { Log }
-import ./limits { Limits }
+import ./limits { Limits, shortest_standby }
 import ./spans { Span, is_known_after, is_stretch, is_whole, known_time }
 
 pub spec fn length_of(log: Log, limits: Limits, span: Span) -> Int {
   known_time(log, span.first, span.last + 1, limits.longest_step)
 }
 
-pub spec fn is_resting(log: Log, limits: Limits, at: Int) -> Bool {
+// Neither the compressor nor the heater is on.
+pub spec fn is_idle(log: Log, limits: Limits, at: Int) -> Bool {
   0 <= at < log.readings.size and log.readings[at].watts < limits.running
+}
+
+// A lull is a rest, a power cut, or one after the other.
+pub spec fn is_lull(log: Log, limits: Limits, span: Span) -> Bool {
+  opaque
+
+  is_stretch(log, span, limits.longest_step, at => is_idle(log, limits, at))
+}
+
+pub spec fn is_resting(log: Log, limits: Limits, at: Int) -> Bool {
+  is_idle(log, limits, at) and not is_in_power_cut(log, limits, at)
 }
 
 pub spec fn is_rest(log: Log, limits: Limits, span: Span) -> Bool {
   opaque
 
   is_stretch(log, span, limits.longest_step, at => is_resting(log, limits, at))
+}
+
+pub spec fn is_unpowered(log: Log, at: Int) -> Bool {
+  0 <= at < log.readings.size and log.readings[at].watts == 0
+}
+
+// An open door's lamp draws power even in a fridge that rests at 0 W.
+pub spec fn is_on_standby(log: Log, limits: Limits, at: Int) -> Bool {
+  is_idle(log, limits, at) and log.readings[at].watts >= 1 and not is_door_open(log, at)
+}
+
+pub spec fn shows_standby(log: Log, limits: Limits) -> Bool {
+  opaque
+
+  any span: Span {
+    is_stretch(log, span, limits.longest_step, at => is_on_standby(log, limits, at))
+      and length_of(log, limits, span) >= shortest_standby
+  }
+}
+
+pub spec fn is_power_cut(log: Log, limits: Limits, span: Span) -> Bool {
+  opaque
+
+  shows_standby(log, limits)
+    and is_stretch(log, span, limits.longest_step, at => is_unpowered(log, at))
+    and length_of(log, limits, span) >= limits.shortest_cut
+}
+
+pub spec fn is_in_power_cut(log: Log, limits: Limits, at: Int) -> Bool {
+  opaque
+
+  any span: Span {
+    span.first <= at <= span.last and is_power_cut(log, limits, span)
+  }
 }
 
 pub spec fn is_door_open(log: Log, at: Int) -> Bool {
@@ -28,11 +74,11 @@ pub spec fn is_opening(log: Log, limits: Limits, span: Span) -> Bool {
   is_stretch(log, span, limits.longest_step, at => is_door_open(log, at))
 }
 
-// A resting row isn't the heater's, even if the thresholds overlap.
+// An idle row isn't the heater's, even if the thresholds overlap.
 pub spec fn is_at_heater_power(log: Log, limits: Limits, at: Int) -> Bool {
   0 <= at < log.readings.size
     and limits.heater_low <= log.readings[at].watts <= limits.heater_high
-    and not is_resting(log, limits, at)
+    and not is_idle(log, limits, at)
 }
 
 pub spec fn is_defrost(log: Log, limits: Limits, span: Span) -> Bool {
@@ -95,7 +141,7 @@ pub spec fn is_draw(log: Log, limits: Limits, span: Span) -> Bool {
     log,
     span,
     limits.longest_step,
-    at => not is_resting(log, limits, at) and not may_be_defrosting(log, limits, at),
+    at => not is_idle(log, limits, at) and not may_be_defrosting(log, limits, at),
   )
 }
 
@@ -111,8 +157,8 @@ pub spec fn is_failed_start(log: Log, limits: Limits, span: Span) -> Bool {
   is_draw(log, limits, span)
     and is_spike(log, limits, span)
     and has_known_ends(log, limits, span)
-    and is_resting(log, limits, span.first - 1)
-    and is_resting(log, limits, span.last + 1)
+    and is_idle(log, limits, span.first - 1)
+    and is_idle(log, limits, span.last + 1)
 }
 
 pub spec fn is_run(log: Log, limits: Limits, span: Span) -> Bool {

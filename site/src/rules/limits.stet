@@ -7,6 +7,9 @@ import ../reading/stamps { hour, minute }
 // However slowly a logger writes, a longer silence than this is unknown time.
 pub const longest_step_ever = 20 * minute
 
+// A fridge that rests this long at 1 W or more isn't one that rests at 0 W.
+pub const shortest_standby = 10 * minute
+
 pub type Amount = Decimal(1)
 
 pub table Dial         | start: Amount | least: Amount | most: Amount | step: Amount {
@@ -26,6 +29,7 @@ pub table Dial         | start: Amount | least: Amount | most: Amount | step: Am
   longest_defrost      | 60.0          | 10.0          | 240.0        | 1.0
   defrost_interval     | 14.0          | 2.0           | 96.0         | 0.1
   step_ratio           | 1.5           | 1.0           | 10.0         | 0.1
+  shortest_cut         | 10.0          | 1.0           | 240.0        | 1.0
 }
 
 pub fn Dial.warm(scale: Scale) -> Dial {
@@ -87,6 +91,7 @@ pub data Limits {
   shortest_defrost: Int,
   longest_defrost: Int,
   defrost_interval: Int,
+  shortest_cut: Int,
   longest_step: StepLimit,
 } where recovered <= warm and longest_step.seconds <= longest_step_ever
 
@@ -115,6 +120,7 @@ pub fn Thresholds.limits(self, log: Log, scale: Scale) -> Limits {
     shortest_defrost: @times(:shortest_defrost, minute),
     longest_defrost: @times(:longest_defrost, minute),
     defrost_interval: @times(:defrost_interval, hour),
+    shortest_cut: @times(:shortest_cut, minute),
     longest_step: StepLimit {
       seconds: min(@times(:step_ratio, log.usual_step), longest_step_ever),
       tenths_of_pace: u8(@times(:step_ratio, 10)),

@@ -35,6 +35,7 @@ test "each limit follows its own dial" {
     shortest_defrost: 16 * 60,
     longest_defrost: 67 * 60,
     defrost_interval: 15 * 3600,
+    shortest_cut: 13 * 60,
     longest_step: StepLimit { seconds: 420, tenths_of_pace: 35 },
   }
 }

@@ -40,6 +40,29 @@ pub fn logged(turns: [Text], heading: Str = "time,temp_c,power_w,door") -> Text 
   text
 }
 
+// What sets some rows apart, by their first and last numbers on the page.
+pub type Change = draw(Int, Int, watts: Int) | warm(Int, Int) | open(Int, Int) | bad(Int, Int)
+
+// A log from row 2 to this one, at 4.0 °C and 2 W with the door closed, but for the changes.
+pub fn up_to_row(last_row: Int, changes: [Change]) -> Text {
+  logged(List.filled_by(last_row - 1, at => cells_of(at + 2, changes)))
+}
+
+fn cells_of(row: Int, changes: [Change]) -> Text {
+  var degrees = "4.0", watts = 2, door = "closed"
+  for change in changes {
+    match change {
+      :draw(first, last, drawn) if first <= row <= last => watts = drawn
+      :warm(first, last) if first <= row <= last => degrees = "9.0"
+      :open(first, last) if first <= row <= last => door = "open"
+      :bad(first, last) if first <= row <= last => return "ERR"
+      else => {}
+    }
+  }
+
+  "{degrees},{watts},{door}"
+}
+
 pub fn stamp(minute: Int) -> Text {
   date = "2027-01-{(4 + minute / 1440).zero_pad(2)}"
   "{date} {(minute / 60 % 24).zero_pad(2)}:{(minute % 60).zero_pad(2)}"

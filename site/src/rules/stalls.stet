@@ -1,21 +1,21 @@
-// A stall is a chain of rests with failed starts between them, and no run or unknown time.
+// A stall is a chain of lulls with failed starts between them, and no run or unknown time.
 import ../reading/log { Log }
 import ./activity { Activity, is_activity_of }
-import ./definitions { is_failed_start, is_rest, is_resting }
+import ./definitions { is_failed_start, is_lull, is_idle }
 import ./limits { Limits }
 import ./spans { Span, are_all, covers, is_known_after, touching }
 
-// The failed starts in a stall, and the seconds for which the compressor rested after the last.
+// The failed starts in a stall, and the seconds for which the compressor was off after the last.
 pub data Attempts { spikes: List<Span>, quiet_after: Int }
 
 pub spec fn is_stall(log: Log, limits: Limits, span: Span) -> Bool {
   opaque
 
-  is_resting(log, limits, span.first)
-    and is_resting(log, limits, span.last)
+  is_idle(log, limits, span.first)
+    and is_idle(log, limits, span.last)
     and every at in span.first..span.last {
       is_known_after(log, at, limits.longest_step)
-        and (is_resting(log, limits, at) or is_failing_to_start(log, limits, at))
+        and (is_idle(log, limits, at) or is_failing_to_start(log, limits, at))
     }
 }
 
@@ -40,7 +40,7 @@ pub spec fn are_attempts_in(
   is_stall(log, limits, stall)
     and are_all(spikes, span => is_failed_start(log, limits, span) and span.overlaps(stall))
     and latest.last < stall.last < log.readings.size
-    and every at in latest.last + 1..=stall.last { is_resting(log, limits, at) }
+    and every at in latest.last + 1..=stall.last { is_idle(log, limits, at) }
     and quiet_after == log.readings[stall.last].clock - log.readings[latest.last].clock
 }
 
@@ -50,7 +50,7 @@ pub fn find_stalls(log: Log, limits: Limits, activity: Activity) -> List<Span> {
 
   var found = List<Span>()
   for spike in activity.failed_starts {
-    around = with_its_rests(log, limits, activity.rests, spike)
+    around = with_its_lulls(log, limits, activity.lulls, spike)
     if found.last() is some(stall) and stall.overlaps(around) {
       joined = Span { first: stall.first, last: around.last }
       proof stalls_join(log, limits, stall, around, joined)
@@ -71,19 +71,19 @@ proof fn stalls_join(log: Log, limits: Limits, earlier: Span, later: Span, joine
   claim is_stall(log, limits, joined)
 }
 
-fn with_its_rests(log: Log, limits: Limits, rests: [Span], spike: Span) -> Span {
-  proved require are_all(rests, span => is_rest(log, limits, span))
+fn with_its_lulls(log: Log, limits: Limits, lulls: [Span], spike: Span) -> Span {
+  proved require are_all(lulls, span => is_lull(log, limits, span))
   proved require every at in 0..log.readings.size {
-    if is_resting(log, limits, at) { covers(rests, at) }
+    if is_idle(log, limits, at) { covers(lulls, at) }
   }
 
   proved require is_failed_start(log, limits, spike)
   claim is_stall(log, limits, result)
 
-  next = rests.partition_point(rest => rest.first < spike.first)
-  (before, after) = (rests[next - 1], rests[next])
+  next = lulls.partition_point(lull => lull.first < spike.first)
+  (before, after) = (lulls[next - 1], lulls[next])
 
-  // A failed start has a resting row on each side, so these two rests touch it.
+  // A failed start has an idle row on each side, so these two lulls touch it.
   prove before.last + 1 == spike.first and after.first == spike.last + 1
   Span { first: before.first, last: after.last }
 }

@@ -18,12 +18,13 @@ pub table dial_label(dial: Dial) -> Str {
   :longest_defrost                  => "Heater is stuck on after"
   :defrost_interval                 => "A defrost is overdue after"
   :step_ratio                       => "Rows are missing after"
+  :shortest_cut                     => "A power cut lasts at least"
 }
 
 pub fn dial_unit(dial: Dial, scale: Scale) -> Str {
   match dial {
     :warm_celsius | :warm_fahrenheit | :margin => scale.symbol
-    :lead | :recovery | :longest_opening => "min"
+    :lead | :recovery | :longest_opening | :shortest_cut => "min"
     :longest_failed_start | :shortest_defrost | :longest_defrost => "min"
     :running | :spike | :heater_low | :heater_high => "W"
     :long_run | :defrost_interval => "h"
@@ -39,6 +40,7 @@ pub fn dial_groups(scale: Scale) -> List<(Text, List<Dial>)> {
       "Defrost",
       [:heater_low, :heater_high, :shortest_defrost, :longest_defrost, :defrost_interval],
     ),
+    ("Power supply", [:shortest_cut]),
     ("Logger", [:step_ratio]),
   ]
 }

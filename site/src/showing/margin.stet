@@ -41,7 +41,7 @@ table place_of(is_first: Bool, is_last: Bool) -> Place {
 }
 
 pub fn bracket_on(log: Log, activity: Activity, line: Int) -> Bracket? {
-  for kind in [Kind.run, :defrost, :failed_start, :unclear] {
+  for kind in [Kind.run, :defrost, :failed_start, :unclear, :power_cut] {
     spans = activity.spans(kind)
     if place_among(log, spans, line) is some((index, place)) {
       return Bracket { kind, span: spans[index], place }
@@ -58,7 +58,7 @@ pub fn Bracket.is_labeled_on(self, log: Log, line: Int) -> Bool {
 
 // A spike is usually shorter than the logger's step, so it's given no length.
 pub fn Bracket.length(self, log: Log, limits: Limits) -> Text? {
-  if @kind is not :run | :defrost { return none }
+  if @kind is not :run | :defrost | :power_cut { return none }
   words.length(@span.known_seconds(log, limits.longest_step), is_cut_off(log, limits, @span))
 }
 

@@ -28,7 +28,7 @@ test "a bracket covers just its own lines, and closes at an unreadable one" {
     and gap_notice(log, activity, 4) == "Unknown time: 4 min"
 }
 
-test "each row that draws power has its own bracket, and each gap has a notice" (visit: Visit) {
+test "each row that isn't resting has its own bracket, and each gap has a notice" (visit: Visit) {
   log = visit.log()
   limits = visit.limits(log)
   found = find_activity(log, limits)
@@ -36,11 +36,13 @@ test "each row that draws power has its own bracket, and each gap has a notice" 
     + found.defrosts.map(span => (Kind.defrost, span))
     + found.failed_starts.map(span => (Kind.failed_start, span))
     + found.unclear.map(span => (Kind.unclear, span))
+    + found.power_cuts.map(span => (Kind.power_cut, span))
 
   for at, reading in log.readings {
     shown = bracket_on(log, found, reading.line).map(bracket => (bracket.kind, bracket.span))
     expect shown == all.first_where(((_, span)) => span.has(at))
-    expect (shown is none) == (reading.watts < limits.running)
+    is_in_cut = found.power_cuts.any(cut => cut.has(at))
+    expect (shown is none) == (reading.watts < limits.running and not is_in_cut)
     expect reading_on(log, reading.line) == at
     expect (gap_notice(log, found, at) is not none) == found.gaps.any(gap => gap.last == at)
   }

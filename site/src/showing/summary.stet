@@ -21,6 +21,7 @@ pub fn is_all_clear(activity: Activity, stories: [Story]) -> Bool {
     + activity.skipped_defrosts
     + activity.stuck_heaters
     + activity.doors_left_open
+    + activity.power_cuts
   faults.is_empty() and stories.all(story => story.tone == :faded)
 }
 
@@ -50,8 +51,9 @@ pub fn other_findings(log: Log, activity: Activity) -> List<Remark> {
   claim activity.unknown_stretches.is_empty()
     or any remark in result { remark.rows == activity.unknown_stretches }
 
-  starts = activity.failed_starts
+  (starts, cuts) = (activity.failed_starts, activity.power_cuts)
   [
+    Remark.about(log, cuts, cuts.size.with_noun("power cut", "power cuts")),
     Remark.about(log, starts, starts.size.with_noun("failed start", "failed starts")),
     stretches_with(log, activity.skipped_defrosts, "a defrost overdue"),
     stretches_with(log, activity.stuck_heaters, "the heater stuck on"),
@@ -79,7 +81,7 @@ pub fn coverage(log: Log) -> Text {
 }
 
 pub fn tallies(log: Log, limits: Limits, activity: Activity) -> List<(Kind, Text)> {
-  [
+  var counts: List<(Kind, Text)> = [
     (
       :run,
       "{activity.runs.size.with_noun("run", "runs")}, {percent_running(log, limits, activity)}% of known time",
@@ -89,6 +91,15 @@ pub fn tallies(log: Log, limits: Limits, activity: Activity) -> List<(Kind, Text
     (:door, activity.openings.size.with_noun("door opening", "door openings")),
     (:unknown, activity.unknown_stretches.size.with_noun("unknown stretch", "unknown stretches")),
   ]
+
+  // This is the key to the overview's mark. "0 power cuts" would say too much without a standby
+  // draw.
+  cuts = activity.power_cuts.size
+  if cuts > 0 {
+    counts.push((:power_cut, cuts.with_noun("power cut", "power cuts")))
+  }
+
+  counts
 }
 
 // Unknown time is left out of the whole, since there it would count as rest.

@@ -1,5 +1,6 @@
 // The detection rules, in the technician's words and with his thresholds.
 import widgets/dialog
+import ../rules/limits { shortest_standby }
 import ../session
 import ../showing/words { degrees, duration }
 
@@ -33,7 +34,14 @@ pub view Help(on.close) {
       </dd>
       <dt data-kind="failed_start">"Failed start"</dt>
       <dd>
-        "A shorter draw, or a single row, that reaches {limits.spike} W between two resting rows."
+        "A shorter draw, or a single row, that reaches {limits.spike} W between two rows below "
+        "{limits.running} W."
+      </dd>
+      <dt data-kind="power_cut">"Power cut"</dt>
+      <dd>
+        "Unbroken rows at 0 W for at least {duration(limits.shortest_cut)}. It's no rest. Some fridges "
+        "rest at 0 W, so cuts are only found in a log that shows a standby draw: "
+        "{duration(shortest_standby)} unbroken, resting at 1 W or more with the door shut."
       </dd>
       <dt data-kind="defrost">"Defrost"</dt>
       <dd>
@@ -49,8 +57,8 @@ pub view Help(on.close) {
       <dt data-kind="unknown">"Unknown time"</dt>
       <dd>
         "Missing rows, unreadable rows, or a clock that goes back. It never counts as a resting "
-        "compressor or a skipped defrost. Unreadable rows at the start or the end of the log count "
-        "too, though their length isn't known."
+        "compressor, a power cut or a skipped defrost. Unreadable rows at the start or the end of "
+        "the log count too, though their length isn't known."
       </dd>
       <dt>"Columns"</dt>
       <dd>

@@ -10,7 +10,8 @@ p { margin: 0 }
 svg { position: absolute; inset: 0; width: 100%; height: 100%; overflow: visible }
 path { vector-effect: non-scaling-stroke }
 path[data-kind], path[data-tone] { fill: var(--ink) }
-path[data-kind=failed_start], path[data-kind=door] { stroke: var(--ink); stroke-width: 0.5 }
+path[data-kind=power_cut] { fill-opacity: 0.3 }
+path[data-kind=failed_start], path[data-kind=power_cut], path[data-kind=door] { stroke: var(--ink); stroke-width: 0.5 }
 
 .lane { position: relative }
 .lane span { top: 50%; right: calc(100% + 8px); translate: 0 -50% }

@@ -86,6 +86,8 @@ view MachineLanes() {
       for kind in [Kind.run, :defrost, :unclear, :failed_start] {
         <path data-kind={kind.name} d={power_blocks(kind)}/>
       }
+      // A cut has no draw to give it a height, so it fills the lane.
+      <path data-kind="power_cut" d={@strip.blocks(session.activity.power_cuts)}/>
     </Drawing>
   </div>
   <div class="lane door">

@@ -1,0 +1,26 @@
+// Tells a power cut from a compressor that's resting.
+import ../reading/log { Log }
+import ./definitions { is_on_standby, is_power_cut, is_unpowered, shows_standby }
+import ./limits { Limits, shortest_standby }
+import ./spans { Span, are_all, is_fully_logged, same_stretches, stretches }
+
+pub fn find_power_cuts(log: Log, limits: Limits) -> List<Span> {
+  claim are_all(result, span => is_power_cut(log, limits, span))
+  claim every span in result { is_fully_logged(log, span, limits.longest_step) }
+
+  if not has_standby(log, limits) { return [] }
+  chosen = log.readings.map(reading => reading.watts == 0)
+  proof same_stretches(log, limits.longest_step, chosen, at => is_unpowered(log, at))
+  stretches(log, limits.longest_step, chosen)
+    .filter(span => span.known_seconds(log, limits.longest_step) >= limits.shortest_cut)
+}
+
+fn has_standby(log: Log, limits: Limits) -> Bool {
+  claim result == shows_standby(log, limits)
+
+  chosen =
+    log.readings.map(reading => 1 <= reading.watts < limits.running and not reading.is_door_open)
+  proof same_stretches(log, limits.longest_step, chosen, at => is_on_standby(log, limits, at))
+  stretches(log, limits.longest_step, chosen)
+    .any(span => span.known_seconds(log, limits.longest_step) >= shortest_standby)
+}
