@@ -48,3 +48,40 @@ test "a failed start in the middle of a cut is still one, and is evidence across
   expect tab.texts(css(".others li"))
     == ["2 power cuts rows 12–21 rows 23–41", "1 failed start row 22"]
 }
+
+test "a spell in a cut has it as evidence, and doesn't say that the compressor rested" {
+  tab = open_with(up_to_row(121, [:draw(32, 91, 0), :draw(92, 121, 110), :warm(62, 101)]))
+  expect tab.texts(css(".spell strong")) == ["No door or defrost explains it"]
+  expect tab.texts(css(".spell li")) == [
+    "Warm in rows 62–101",
+    "The power was cut for 2 h rows 32–91",
+    "No open door or normal defrost in the 20 min before it got warm rows 52–62",
+    "Back to 5.7 °C or below row 102",
+  ]
+  expect events(tab)
+    == ["Rest, ≥ 1 h, rows 2–31", "Power cut, 2 h, rows 32–91", "Run, ≥ 58 min, rows 92–121"]
+}
+
+test "a fridge with no standby draw rests at 0 W" {
+  tab = open_with(up_to_row(121, [:draw(2, 91, 0), :draw(92, 121, 110), :warm(62, 101)]))
+  expect tab.texts(css(".spell li"))[1]
+    == "While it was warm, the compressor rested for 1 h rows 62–91"
+  expect events(tab) == ["Rest, ≥ 3 h, rows 2–91", "Run, ≥ 58 min, rows 92–121"]
+}
+
+test "a cut is evidence for 20 minutes, even past a bad row" {
+  tab = open_with(up_to_row(61, [:draw(22, 31, 0), :bad(32, 32), :warm(41, 45)]))
+  expect tab.texts(css(".spell li"))[1] == "The power was cut for at least 18 min rows 22–31"
+  tab.paste(css("#rows"), up_to_row(61, [:draw(22, 31, 0), :warm(42, 45)]))
+  expect tab.count(css(".spell")) == 1 and not tab.has_text(css(".spell"), "The power was cut")
+}
+
+test "a spell still fades after a cut and an open door, but there's more to check" {
+  tab = open_with(up_to_row(61, [
+    :draw(22, 31, 0), :draw(32, 46, 110), :open(30, 30), :warm(32, 41),
+  ]))
+  expect tab.texts(css(".spell[data-tone=faded] strong")) == ["After an open door"]
+  expect tab.texts(css(".others li")) == ["1 power cut rows 22–31"]
+  expect tab.texts(css(".verdict:not(.clear) h2"))
+    == ["Every warm spell is accounted for, but there's more to check"]
+}

@@ -11,7 +11,7 @@ import ./harms {
 import ./limits { Limits }
 import ./signs { Sign, rests_throughout, shows, telling_rest }
 import ./spans { LineRange, Span, are_all, are_in_order, covers, span_at, touching }
-import ./spells { Spell, find_spells, is_judged_fairly, should_fade }
+import ./spells { Spell, find_spells, in_or_shortly_before, is_judged_fairly, should_fade }
 import ./stalls { Attempts, are_attempts_in, attempts_in, find_stalls }
 
 // Evidence is never just said. It always comes with the readings that show it.
@@ -171,8 +171,10 @@ fn cite_faults(log: Log, limits: Limits, activity: Activity, spell: Spell) -> Li
   (warm, step) = (spell.span, limits.longest_step)
   rests = rests_within(log, limits, activity.rests, warm)
   runs = touching(activity.runs, warm)
+  cuts = in_or_shortly_before(log, limits, activity.power_cuts, warm)
 
-  cite(:rested, rests.filter(rest => rest.known_seconds(log, step) >= telling_rest))
+  cuts.map(cut => Evidence { sign: :power_cut, spans: [cut] })
+    + cite(:rested, rests.filter(rest => rest.known_seconds(log, step) >= telling_rest))
     + cite(:long_run, runs.filter(run => run.known_seconds(log, step) > limits.long_run))
     + cite(:skipped_defrost, touching(activity.skipped_defrosts, warm))
 }

@@ -94,6 +94,13 @@ fn is_tied_to(found: Activity, spike: Span, warm: Span) -> Bool {
   not found.gaps.any(gap => from <= gap.first < to)
 }
 
+// Whether a fault overlaps a spell, or ends shortly before it with no clock that goes back between.
+fn bears_on(log: Log, limits: Limits, fault: Span, warm: Span) -> Bool {
+  if warm.first <= fault.last { return fault.first <= warm.last }
+  clocks = log.readings[fault.last..warm.first + 1].map(reading => reading.clock)
+  clocks == clocks.sorted() and clocks[clocks.size - 1] - clocks[0] <= limits.lead
+}
+
 fn cited(account: Account, is_wanted: fn(Sign) -> Bool) -> List<Span> {
   account.evidence.filter(item => is_wanted(item.sign)).flat_map(item => item.spans)
 }
@@ -117,6 +124,10 @@ test "no evidence is left out, or given twice" (visit: Visit) {
       + found.skipped_defrosts
     expect cited(account, sign => sign is :rested | :long_run | :skipped_defrost)
       == faults.filter(span => spell.needs_explaining() and span.overlaps(warm))
+
+    expect cited(account, sign => sign == :power_cut) == found.power_cuts.filter(
+      cut => spell.needs_explaining() and bears_on(log, limits, cut, warm)
+    )
 
     expect cited(account, sign => sign == :door_left_open) == spell.overlong_openings
     expect cited(account, sign => sign == :door_open) == found.openings.filter(

@@ -289,7 +289,7 @@ fn lead_up_to(log: Log, limits: Limits, last: Size) -> Span {
   Span { first, last }
 }
 
-fn in_or_shortly_before(log: Log, limits: Limits, spans: [Span], warm: Span) -> List<Span> {
+pub fn in_or_shortly_before(log: Log, limits: Limits, spans: [Span], warm: Span) -> List<Span> {
   proved require are_in_order(spans) and warm.last < log.readings.size
   claim are_all(
     result,
