@@ -1,10 +1,13 @@
 // What the machine was doing, judged by its power draw and its door.
 import ../reading/log { Log }
 import ./causes { classify_openings, find_overlong_heatings }
+import ./clock { find_stopped_clocks, is_stopped_clock }
+import ./cycling { find_short_cycling, is_brief }
 import ./definitions {
-  is_at_heater_power, is_defrost, is_door_open, is_draw, is_failed_start, is_left_open, is_opening,
-  is_lull, is_power_cut, is_rest, is_resting, is_idle, is_run, is_skipped_defrost, is_stuck_on,
-  is_unclear, may_be_defrost, may_be_defrosting, skipped_defrost_holds_none,
+  is_at_heater_power, is_burst, is_short_cycling, is_defrost, is_door_open, is_draw,
+  is_failed_start, is_left_open, is_opening, is_lull, is_power_cut, is_rest, is_resting, is_idle,
+  is_run, is_skipped_defrost, is_stuck_on, is_unclear, may_be_defrost, may_be_defrosting,
+  skipped_defrost_holds_none,
 }
 import ./ends { UnreadableEnd, find_unreadable_ends, is_unreadable_end }
 import ./limits { Limits }
@@ -21,6 +24,9 @@ pub data Activity {
   defrosts: List<Span>,
   // Draws that are too brief to be a run, or that unknown time cuts off too soon to tell.
   unclear: List<Span>,
+  // The runs and unclear draws that are short enough to be part of short cycling.
+  bursts: List<Span>,
+  short_cycling: List<Span>,
   rests: List<Span>,
   power_cuts: List<Span>,
   // The rests and the power cuts, joined where they meet. Failed starts are judged by these.
@@ -42,6 +48,7 @@ pub table Kind    | label: Str {
   rest            | "Rest"
   power_cut       | "Power cut"
   failed_start    | "Failed start"
+  short_cycling   | "Short cycling"
   defrost         | "Defrost"
   skipped_defrost | "No defrost"
   unclear         | "Unclear draw"
@@ -55,6 +62,7 @@ pub fn Activity.spans(self, kind: Kind) -> [Span] {
     :rest => @rests
     :power_cut => @power_cuts
     :failed_start => @failed_starts
+    :short_cycling => @short_cycling
     :defrost => @defrosts
     :skipped_defrost => @skipped_defrosts
     :unclear => @unclear
@@ -74,6 +82,8 @@ pub spec fn is_activity_of(log: Log, limits: Limits, found: Activity) -> Bool {
     and are_all(found.failed_starts, span => is_failed_start(log, limits, span))
     and are_all(found.defrosts, span => is_defrost(log, limits, span))
     and are_all(found.skipped_defrosts, span => is_skipped_defrost(log, limits, span))
+    and are_all(found.bursts, span => is_burst(log, limits, span))
+    and are_all(found.short_cycling, span => is_short_cycling(log, limits, span))
     and are_all(found.rests, span => is_rest(log, limits, span))
     and every at in 0..log.readings.size {
       if is_resting(log, limits, at) { covers(found.rests, at) }
@@ -175,6 +185,9 @@ pub fn find_activity(log: Log, limits: Limits) -> Activity {
   heating = find_heating(log, limits)
   draws = find_draws(log, limits, heating)
   power_cuts = find_power_cuts(log, limits)
+  rests = find_rests(log, limits, power_cuts)
+  stops = find_stopped_clocks(log)
+  bursts = find_bursts(log, limits, stops, draws)
   (gaps, unreadable_ends) = (find_gaps(log, limits.longest_step), find_unreadable_ends(log))
 
   Activity {
@@ -182,7 +195,9 @@ pub fn find_activity(log: Log, limits: Limits) -> Activity {
     failed_starts: find_failed_starts(log, limits, draws),
     defrosts: find_defrosts(log, limits, heating),
     unclear: find_unclear(log, limits, heating, draws),
-    rests: find_rests(log, limits, power_cuts),
+    bursts,
+    short_cycling: find_short_cycling(log, limits, stops, bursts, rests),
+    rests,
     power_cuts,
     lulls: find_lulls(log, limits),
     skipped_defrosts: find_skipped_defrosts(log, limits, heating),
@@ -304,6 +319,18 @@ fn find_unclear(log: Log, limits: Limits, heating: [Span], draws: [Span]) -> Lis
   unclear = draws.filter(span => classify(log, limits, span) == :unclear)
     + heating.filter(span => not is_defrost_length(log, limits, span))
   unclear.sorted_by(span => span.first)
+}
+
+fn find_bursts(log: Log, limits: Limits, stops: [Span], draws: [Span]) -> List<Span> {
+  proved require are_all(stops, stop => is_stopped_clock(log, stop))
+  proved require are_all(draws, span => is_draw(log, limits, span))
+  claim are_all(result, span => is_burst(log, limits, span))
+
+  draws.filter(
+    span => is_brief(log, limits, stops, span, limits.longest_burst)
+      and is_between_lulls(log, limits, span)
+      and classify(log, limits, span) != :failed_start
+  )
 }
 
 fn find_skipped_defrosts(log: Log, limits: Limits, heating: [Span]) -> List<Span> {

@@ -1,6 +1,7 @@
 // What each kind of finding is, in terms of the rows and the thresholds alone. None of this runs.
 // The code is proved to find just these, so keep the two apart, however alike they look.
 import ../reading/log { Log }
+import ./clock { is_stopped_clock }
 import ./limits { Limits, shortest_standby }
 import ./spans { Span, is_known_after, is_stretch, is_whole, known_time }
 
@@ -177,6 +178,67 @@ pub spec fn is_unclear(log: Log, limits: Limits, span: Span) -> Bool {
     or (is_draw(log, limits, span)
       and not is_run(log, limits, span)
       and not is_failed_start(log, limits, span))
+}
+
+// Rows in which the clock stands still may have lasted any time, so they're never known to be
+// short.
+pub spec fn lasts_at_most(log: Log, limits: Limits, span: Span, seconds: Int) -> Bool {
+  opaque
+
+  length_of(log, limits, span) <= seconds
+    and not any stop: Span { is_stopped_clock(log, stop) and stop.overlaps(span) }
+}
+
+pub spec fn is_burst(log: Log, limits: Limits, span: Span) -> Bool {
+  opaque
+
+  (is_run(log, limits, span) or is_unclear(log, limits, span))
+    and lasts_at_most(log, limits, span, limits.longest_burst)
+    and has_known_ends(log, limits, span)
+    and is_idle(log, limits, span.first - 1)
+    and is_idle(log, limits, span.last + 1)
+}
+
+pub spec fn is_in_burst(log: Log, limits: Limits, at: Int) -> Bool {
+  opaque
+
+  any span: Span {
+    span.first <= at <= span.last and is_burst(log, limits, span)
+  }
+}
+
+// A pause is a short rest that's all there is between two bursts.
+pub spec fn is_pause(log: Log, limits: Limits, span: Span) -> Bool {
+  opaque
+
+  is_rest(log, limits, span)
+    and lasts_at_most(log, limits, span, limits.longest_pause)
+    and is_in_burst(log, limits, span.first - 1)
+    and is_in_burst(log, limits, span.last + 1)
+}
+
+pub spec fn is_cycling(log: Log, limits: Limits, at: Int) -> Bool {
+  opaque
+
+  is_in_burst(log, limits, at) or any span: Span {
+    span.first <= at <= span.last and is_pause(log, limits, span)
+  }
+}
+
+// How many bursts begin from one reading to just before another.
+pub spec fn bursts_among(log: Log, limits: Limits, from: Int, to: Int) -> Int {
+  decreases max(to, 0)
+
+  if not (0 <= from < to) { return 0 }
+  begins = is_in_burst(log, limits, to - 1) and not is_in_burst(log, limits, to - 2)
+  bursts_among(log, limits, from, to - 1) + if begins { 1 } else { 0 }
+}
+
+pub spec fn is_short_cycling(log: Log, limits: Limits, span: Span) -> Bool {
+  opaque
+
+  is_stretch(log, span, limits.longest_step, at => is_cycling(log, limits, at))
+    and bursts_among(log, limits, span.first, span.last + 1) >= limits.fewest_bursts
 }
 
 // Unlike an opening or a defrost, these two go on through unknown time.

@@ -3,7 +3,7 @@
 import ../reading/log { Log }
 import ./definitions {
   is_at_heater_power, is_defrosting_normally, is_door_open, is_failed_start, is_left_open,
-  is_power_cut, is_skipped_defrost, is_stuck_on, is_whole_heating, length_of,
+  is_power_cut, is_short_cycling, is_skipped_defrost, is_stuck_on, is_whole_heating, length_of,
 }
 import ./limits { Limits }
 import ./spans { Span, fully_logged_is_unbroken, known_time }
@@ -17,6 +17,7 @@ pub spec fn has_fault(log: Log, limits: Limits) -> Bool {
       or is_stuck_on(log, limits, span)
       or is_left_open(log, limits, span)
       or is_power_cut(log, limits, span)
+      or is_short_cycling(log, limits, span)
   }
 }
 

@@ -30,6 +30,9 @@ pub table Dial         | start: Amount | least: Amount | most: Amount | step: Am
   defrost_interval     | 14.0          | 2.0           | 96.0         | 0.1
   step_ratio           | 1.5           | 1.0           | 10.0         | 0.1
   shortest_cut         | 10.0          | 1.0           | 240.0        | 1.0
+  fewest_bursts        | 5.0           | 2.0           | 50.0         | 1.0
+  longest_burst        | 5.0           | 0.5           | 30.0         | 0.1
+  longest_pause        | 10.0          | 1.0           | 60.0         | 1.0
 }
 
 pub fn Dial.warm(scale: Scale) -> Dial {
@@ -92,6 +95,9 @@ pub data Limits {
   longest_defrost: Int,
   defrost_interval: Int,
   shortest_cut: Int,
+  fewest_bursts: Int,
+  longest_burst: Int,
+  longest_pause: Int,
   longest_step: StepLimit,
 } where recovered <= warm and longest_step.seconds <= longest_step_ever
 
@@ -121,6 +127,10 @@ pub fn Thresholds.limits(self, log: Log, scale: Scale) -> Limits {
     longest_defrost: @times(:longest_defrost, minute),
     defrost_interval: @times(:defrost_interval, hour),
     shortest_cut: @times(:shortest_cut, minute),
+    // If he types 4.5, four bursts are too few.
+    fewest_bursts: @times(:fewest_bursts, 10).ceil_div(10),
+    longest_burst: @times(:longest_burst, minute),
+    longest_pause: @times(:longest_pause, minute),
     longest_step: StepLimit {
       seconds: min(@times(:step_ratio, log.usual_step), longest_step_ever),
       tenths_of_pace: u8(@times(:step_ratio, 10)),

@@ -3,12 +3,14 @@ test "dials become tenths of a degree, watts and seconds" {
   thresholds.set(:warm_celsius, -15.5)
   thresholds.set(:longest_failed_start, 0.5)
   thresholds.set(:running, 99_999.0)
+  thresholds.set(:fewest_bursts, 4.5)
   log = Log("10:00,4,2,0\n10:02,4,2,0")
 
   limits = thresholds.limits(log, :celsius)
   expect (limits.warm, limits.recovered) == (-155, -158)
   expect (limits.longest_failed_start, limits.defrost_interval) == (30, 50_400)
   expect (limits.running, limits.longest_step.seconds) == (1000, 180)
+  expect limits.fewest_bursts == 5
   expect thresholds.limits(log, :fahrenheit).warm == 430
 }
 
@@ -36,6 +38,9 @@ test "each limit follows its own dial" {
     longest_defrost: 67 * 60,
     defrost_interval: 15 * 3600,
     shortest_cut: 13 * 60,
+    fewest_bursts: 9,
+    longest_burst: 10 * 60,
+    longest_pause: 16 * 60,
     longest_step: StepLimit { seconds: 420, tenths_of_pace: 35 },
   }
 }

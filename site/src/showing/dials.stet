@@ -19,6 +19,9 @@ pub table dial_label(dial: Dial) -> Str {
   :defrost_interval                 => "A defrost is overdue after"
   :step_ratio                       => "Rows are missing after"
   :shortest_cut                     => "A power cut lasts at least"
+  :fewest_bursts                    => "Short cycling takes at least"
+  :longest_burst                    => "A burst lasts at most"
+  :longest_pause                    => "A rest between bursts lasts at most"
 }
 
 pub fn dial_unit(dial: Dial, scale: Scale) -> Str {
@@ -28,6 +31,8 @@ pub fn dial_unit(dial: Dial, scale: Scale) -> Str {
     :longest_failed_start | :shortest_defrost | :longest_defrost => "min"
     :running | :spike | :heater_low | :heater_high => "W"
     :long_run | :defrost_interval => "h"
+    :longest_burst | :longest_pause => "min"
+    :fewest_bursts => "bursts"
     :step_ratio => "steps"
   }
 }
@@ -36,6 +41,7 @@ pub fn dial_groups(scale: Scale) -> List<(Text, List<Dial>)> {
   [
     ("Warm spells", [Dial.warm(scale), :margin, :lead, :recovery, :longest_opening]),
     ("Compressor", [:running, :long_run, :spike, :longest_failed_start]),
+    ("Short cycling", [:fewest_bursts, :longest_burst, :longest_pause]),
     (
       "Defrost",
       [:heater_low, :heater_high, :shortest_defrost, :longest_defrost, :defrost_interval],

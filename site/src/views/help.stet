@@ -37,6 +37,13 @@ pub view Help(on.close) {
         "A shorter draw, or a single row, that reaches {limits.spike} W between two rows below "
         "{limits.running} W."
       </dd>
+      <dt data-kind="short_cycling">"Short cycling"</dt>
+      <dd>
+        "{limits.fewest_bursts} or more bursts in a row, parted only by rests of at most "
+        "{duration(limits.longest_pause)}. A burst is a run or an unclear draw of at most "
+        "{duration(limits.longest_burst)}, with a row below {limits.running} W on each side. No unknown "
+        "time may touch it, and the clock mustn't stand still in it."
+      </dd>
       <dt data-kind="power_cut">"Power cut"</dt>
       <dd>
         "Unbroken rows at 0 W for at least {duration(limits.shortest_cut)}. It's no rest. Some fridges "

@@ -1,0 +1,69 @@
+// Finds where the compressor keeps starting, and soon stops again.
+import ../reading/log { Log }
+import ./clock { is_stopped_clock }
+import ./definitions {
+  bursts_among, is_burst, is_cycling, is_in_burst, is_pause, is_rest, is_short_cycling,
+  lasts_at_most,
+}
+import ./limits { Limits }
+import ./spans { Span, are_all, same_stretches, span_at, stretches, touching }
+
+pub fn find_short_cycling(
+  log: Log,
+  limits: Limits,
+  stops: [Span],
+  bursts: [Span],
+  rests: [Span],
+) -> List<Span> {
+  proved require are_all(stops, stop => is_stopped_clock(log, stop))
+  proved require are_all(bursts, span => is_burst(log, limits, span))
+  proved require are_all(rests, span => is_rest(log, limits, span))
+  claim are_all(result, span => is_short_cycling(log, limits, span))
+
+  pauses = find_pauses(log, limits, stops, bursts, rests)
+  chosen = List.filled_by(
+    log.readings.size,
+    at => span_at(bursts, at) is not none or span_at(pauses, at) is not none,
+  )
+  proof same_stretches(log, limits.longest_step, chosen, at => is_cycling(log, limits, at))
+  stretches(log, limits.longest_step, chosen)
+    .filter(span => count_bursts(log, limits, bursts, span) >= limits.fewest_bursts)
+}
+
+fn find_pauses(
+  log: Log,
+  limits: Limits,
+  stops: [Span],
+  bursts: [Span],
+  rests: [Span],
+) -> List<Span> {
+  proved require are_all(stops, stop => is_stopped_clock(log, stop))
+  proved require are_all(bursts, span => is_burst(log, limits, span))
+  proved require are_all(rests, span => is_rest(log, limits, span))
+  claim are_all(result, span => is_pause(log, limits, span))
+
+  rests.filter(
+    rest => span_at(bursts, Int(rest.first) - 1) is not none
+      and span_at(bursts, rest.last + 1) is not none
+      and is_brief(log, limits, stops, rest, limits.longest_pause)
+  )
+}
+
+pub fn is_brief(log: Log, limits: Limits, stops: [Span], span: Span, seconds: Int) -> Bool {
+  proved require are_all(stops, stop => is_stopped_clock(log, stop))
+  claim result == lasts_at_most(log, limits, span, seconds)
+
+  span.known_seconds(log, limits.longest_step) <= seconds and touching(stops, span).is_empty()
+}
+
+pub fn count_bursts(log: Log, limits: Limits, bursts: [Span], span: Span) -> Int {
+  proved require are_all(bursts, burst => is_burst(log, limits, burst))
+  claim result == bursts_among(log, limits, span.first, span.last + 1)
+
+  var count = 0
+  for at in span.first..span.last + 1 {
+    if span_at(bursts, at) is not none and span_at(bursts, Int(at) - 1) is none { count += 1 }
+  }
+
+  count
+}
