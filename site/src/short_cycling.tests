@@ -67,3 +67,18 @@ test "the number of bursts and their length are thresholds too" {
   )
   expect tab.has_text(css("dialog"), "an unclear draw of at most 3 min 30 s,")
 }
+
+test "it's evidence for a spell that it precedes by 20 minutes, but not by 22" {
+  tab = open_with(four_bursts_and([:draw(40, 41, 110), :warm(51, 55)]))
+  expect tab.texts(css(".spell li"))[1]
+    == "The compressor short cycled for 1 h, in 5 bursts rows 12–41"
+
+  tab.paste(css("#rows"), four_bursts_and([:draw(40, 41, 110), :warm(52, 56)]))
+  expect tab.count(css(".spell")) == 1 and not tab.has_text(css(".spell"), "short cycled")
+}
+
+test "a spell in the middle of it is given all of its bursts" {
+  tab = open_with(four_bursts_and([:draw(40, 41, 110), :draw(44, 44, 110), :warm(25, 30)]))
+  expect tab.texts(css(".spell li"))[1]
+    == "The compressor short cycled for 1 h 6 min, in 6 bursts rows 12–44"
+}

@@ -2,6 +2,7 @@
 import ../reading/log { Log }
 import ./activity { Activity, find_activity, is_activity_of }
 import ./clock { is_stopped_clock }
+import ./cycling { count_bursts }
 import ./definitions { is_rest }
 import ./ends { End }
 import ./harms {
@@ -172,8 +173,13 @@ fn cite_faults(log: Log, limits: Limits, activity: Activity, spell: Spell) -> Li
   rests = rests_within(log, limits, activity.rests, warm)
   runs = touching(activity.runs, warm)
   cuts = in_or_shortly_before(log, limits, activity.power_cuts, warm)
+  cycling = in_or_shortly_before(log, limits, activity.short_cycling, warm)
 
   cuts.map(cut => Evidence { sign: :power_cut, spans: [cut] })
+    + cycling.map(span => Evidence {
+      sign: :short_cycling(count_bursts(log, limits, activity.bursts, span)),
+      spans: [span],
+    })
     + cite(:rested, rests.filter(rest => rest.known_seconds(log, step) >= telling_rest))
     + cite(:long_run, runs.filter(run => run.known_seconds(log, step) > limits.long_run))
     + cite(:skipped_defrost, touching(activity.skipped_defrosts, warm))

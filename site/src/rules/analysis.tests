@@ -125,9 +125,10 @@ test "no evidence is left out, or given twice" (visit: Visit) {
     expect cited(account, sign => sign is :rested | :long_run | :skipped_defrost)
       == faults.filter(span => spell.needs_explaining() and span.overlaps(warm))
 
-    expect cited(account, sign => sign == :power_cut) == found.power_cuts.filter(
-      cut => spell.needs_explaining() and bears_on(log, limits, cut, warm)
-    )
+    expect cited(account, sign => sign is :power_cut | :short_cycling(_))
+      == (found.power_cuts + found.short_cycling).filter(
+        span => spell.needs_explaining() and bears_on(log, limits, span, warm)
+      )
 
     expect cited(account, sign => sign == :door_left_open) == spell.overlong_openings
     expect cited(account, sign => sign == :door_open) == found.openings.filter(

@@ -22,7 +22,13 @@ pub table Lasting | minutes: Int {
 pub data Rows { lasting: Lasting, power: Power, is_warm: Bool }
 
 pub type Mishap = bad_row | silence | set_back | comment
-pub type Step = shut(Rows) | open(Rows) | failed_start(Lasting, Bool) | mishap(Mishap)
+
+pub type Step =
+  | shut(Rows)
+  | open(Rows)
+  | failed_start(Lasting, Bool)
+  | bursts(Bool)
+  | mishap(Mishap)
 
 // One dial may be at either end of its range, where it can cross another.
 pub type Setting = low | least(Dial) | most(Dial)
@@ -57,6 +63,11 @@ fn cells_for(step: Step) -> List<Text> {
       pause = Rows { lasting, power: :idle, is_warm }.cells("shut")
       pause + Rows { lasting: :instant, power: :surge, is_warm }.cells("shut") + pause
     }
+    :bursts(is_warm) => {
+      pause = Rows { lasting: :instant, power: :idle, is_warm }.cells("shut")
+      burst = Rows { lasting: :brief, power: :compressor, is_warm }.cells("shut")
+      pause + burst + pause + burst + pause
+    }
     :mishap(_) => []
   }
 }
@@ -75,6 +86,7 @@ pub fn Visit.limits(self, log: Log) -> Limits {
   thresholds.set(:longest_defrost, 15.0)
   thresholds.set(:defrost_interval, 2.0)
   thresholds.set(:shortest_cut, 4.0)
+  thresholds.set(:fewest_bursts, 2.0)
   match @setting {
     :low => {}
     :least(dial) => thresholds.set(dial, dial.least)

@@ -3,8 +3,8 @@ import ../reading/log { Log }
 import ../reading/stamps { minute }
 import ./clock { is_stopped_clock }
 import ./definitions {
-  is_defrost, is_failed_start, is_left_open, is_opening, is_power_cut, is_resting, is_run,
-  is_skipped_defrost, is_stuck_on, length_of,
+  bursts_among, is_short_cycling, is_defrost, is_failed_start, is_left_open, is_opening,
+  is_power_cut, is_resting, is_run, is_skipped_defrost, is_stuck_on, length_of,
 }
 import ./ends { End, UnreadableEnd, is_unreadable_end }
 import ./limits { Limits }
@@ -17,6 +17,7 @@ pub const telling_rest = 15 * minute
 pub type Sign =
   | failed_starts(quiet_after: Int)
   | power_cut
+  | short_cycling(bursts: Int)
   | rested
   | long_run
   | skipped_defrost
@@ -39,6 +40,9 @@ pub spec fn shows(log: Log, limits: Limits, spell: Spell, sign: Sign, span: Span
     :failed_starts(_) => is_failed_start(log, limits, span)
     :power_cut =>
       is_power_cut(log, limits, span) and is_in_or_shortly_before(log, limits, span, warm)
+    :short_cycling(bursts) => is_short_cycling(log, limits, span)
+      and is_in_or_shortly_before(log, limits, span, warm)
+      and bursts == bursts_among(log, limits, span.first, span.last + 1)
     :rested => warm.has(span.first)
       and warm.has(span.last)
       and rests_throughout(log, limits, span)

@@ -87,6 +87,7 @@ fn describe(log: Log, limits: Limits, spell: Spell, evidence: Evidence) -> Text 
   match evidence.sign {
     :failed_starts(quiet_after) => describe_spikes(log, spans, quiet_after)
     :power_cut => "The power was cut for {length_of(log, limits, spell, spans[0])}"
+    :short_cycling(bursts) => "The compressor short cycled for {length}, in {bursts} bursts"
     :rested => "While it was warm, the compressor rested {how_long}"
     :long_run => "The compressor ran without a break {how_long}"
     :skipped_defrost => "Fully logged, it went without a defrost {how_long}"
