@@ -58,6 +58,7 @@ test "a spell in a cut has it as evidence, and doesn't say that the compressor r
     "No open door or normal defrost in the 20 min before it got warm rows 52–62",
     "Back to 5.7 °C or below row 102",
   ]
+  expect tab.texts(css(".suspicion")) == ["Suspect: Power supply"]
   expect events(tab)
     == ["Rest, ≥ 1 h, rows 2–31", "Power cut, 2 h, rows 32–91", "Run, ≥ 58 min, rows 92–121"]
 }
@@ -66,6 +67,7 @@ test "a fridge with no standby draw rests at 0 W" {
   tab = open_with(up_to_row(121, [:draw(2, 91, 0), :draw(92, 121, 110), :warm(62, 101)]))
   expect tab.texts(css(".spell li"))[1]
     == "While it was warm, the compressor rested for 1 h rows 62–91"
+  expect tab.texts(css(".suspicion")) == ["Suspect: Thermostat or control board"]
   expect events(tab) == ["Rest, ≥ 3 h, rows 2–91", "Run, ≥ 58 min, rows 92–121"]
 }
 
@@ -81,6 +83,8 @@ test "a spell still fades after a cut and an open door, but there's more to chec
     :draw(22, 31, 0), :draw(32, 46, 110), :open(30, 30), :warm(32, 41),
   ]))
   expect tab.texts(css(".spell[data-tone=faded] strong")) == ["After an open door"]
+  tab.click(css(".spell > button"))
+  expect tab.count(css(".suspicion")) == 0
   expect tab.texts(css(".others li")) == ["1 power cut rows 22–31"]
   expect tab.texts(css(".verdict:not(.clear) h2"))
     == ["Every warm spell is accounted for, but there's more to check"]

@@ -72,9 +72,11 @@ test "it's evidence for a spell that it precedes by 20 minutes, but not by 22" {
   tab = open_with(four_bursts_and([:draw(40, 41, 110), :warm(51, 55)]))
   expect tab.texts(css(".spell li"))[1]
     == "The compressor short cycled for 1 h, in 5 bursts rows 12–41"
+  expect tab.texts(css(".suspicion")) == ["Suspect: Overload protector or condenser"]
 
   tab.paste(css("#rows"), four_bursts_and([:draw(40, 41, 110), :warm(52, 56)]))
   expect tab.count(css(".spell")) == 1 and not tab.has_text(css(".spell"), "short cycled")
+  expect tab.texts(css(".suspicion")) == ["Nothing points to a part"]
 }
 
 test "a spell in the middle of it is given all of its bursts" {

@@ -31,9 +31,8 @@ pub fn write_report(
   paragraphs += cautions(log, limits, activity, chosen_scale)
   for story in stories {
     if story.tone == :faded { continue }
-    paragraphs.push(
-      listing("{one_line(story)} ({words.rows(story.span.lines(log))})", story.remarks)
-    )
+    title = "{one_line(story)} ({words.rows(story.span.lines(log))})"
+    paragraphs.push("{listing(title, story.remarks)}\n{story.suspicion()}")
   }
 
   if not others.is_empty() { paragraphs.push(listing("In the whole log", others)) }

@@ -5,6 +5,7 @@ import ../rules/ends { UnreadableEnd }
 import ../rules/limits { Limits }
 import ../rules/spans { LineRange, Span, gap_seconds }
 import ../rules/spells { Spell, Verdict, is_seen_whole }
+import ../rules/suspects { Suspect, suspects_of }
 import ./words
 
 pub type Tone = faded | unexplained | uncertain
@@ -23,11 +24,25 @@ pub data Story {
   start: Text,
   extent: Text,
   remarks: List<Remark>,
+  suspects: List<Suspect>,
+}
+
+pub fn Story.suspicion(self) -> Text {
+  require not @suspects.is_empty()
+
+  names = @suspects.map(suspect => suspect.label).join("; ")
+  match @suspects {
+    [:nothing] => names
+    [_] => "Suspect: {names}"
+    else => "Suspects: {names}"
+  }
 }
 
 pub fn tell(log: Log, limits: Limits, account: Account) -> Story {
   claim result.span == account.spell.span
   claim (result.tone == :faded) == (account.spell.verdict is :accounted(_))
+  claim result.suspects == suspects_of(account)
+  claim result.suspects.is_empty() == (result.tone == :faded)
   claim result.remarks.size == account.evidence.size
   claim every at, remark in result.remarks { account.evidence[at].points_to(log, remark.rows) }
 
@@ -42,6 +57,7 @@ pub fn tell(log: Log, limits: Limits, account: Account) -> Story {
       text: describe(log, limits, spell, item),
       rows: item.rows(log),
     }),
+    suspects: suspects_of(account),
   }
 }
 

@@ -16,6 +16,7 @@ test "the report has each finding with its rows, and the thresholds that gave it
     Mon 4 Jan, 04:02: Partly hidden by unknown time. Warm for at least 5 min, up to 6.5 °C (rows 184–188)
     - Unknown time: 1 h (rows 183–184)
     - Back to 5.7 °C or below (row 189)
+    Nothing points to a part
     """
   expect paragraphs[5].ends_with("After an open door. Warm for 10 min, up to 7.0 °C (rows 33–42)")
   expect paragraphs[6].contains("- A failed start spikes to 300 W\n")

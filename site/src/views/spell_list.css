@@ -24,6 +24,7 @@ h3 { margin: 18px 0 6px; font-size: 12px; color: var(--muted-foreground) }
 .spell[data-tone=faded] > button { padding-block: 4px; font-size: 13px }
 .spell[data-tone=faded] strong { font-weight: 400 }
 .spell[data-tone=faded]:hover { background: var(--paper) }
+.suspicion { margin: 0; padding: 6px 12px; border-top: 1px solid var(--border); font-size: 12.5px; font-weight: 600 }
 
 ul { display: grid; gap: 3px; margin: 0; padding: 0 12px 10px 26px; font-size: 12.5px; line-height: 20px }
 li::marker { color: var(--unknown) }

@@ -70,6 +70,7 @@ view SpellCard(story: Story) {
     if story.tone != :faded or @is_current {
       <Remarks remarks={[Remark.about(session.log, [story.span], "Warm in")] + story.remarks}/>
     }
+    if story.tone != :faded { <p class="suspicion">{story.suspicion()}</p> }
   </article>
 }
 
