@@ -31,6 +31,9 @@ task start_at_first_spell {
   Window.scroll("rows", 0, 0)
   note_top_line(0)
   go_to_next()
+
+  // In a low pane, the first spell would push this out of sight before he's seen it.
+  Window.scroll_into_view("what-to-check")
 }
 
 // The rows were pointed out for a finding that may no longer be there.

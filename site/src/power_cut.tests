@@ -10,7 +10,8 @@ test "a cut is listed between its rests, and is no all-clear" {
   expect tab.texts(css(".verdict:not(.clear) h2"))
     == ["No warm spells in these rows, but there's more to check"]
   expect tab.texts(css(".others li")) == ["1 power cut rows 32–36"]
-  expect report(tab).contains("In the whole log\n- 1 power cut (rows 32–36)")
+  expect tab.count(css(".leads")) == 0 and not report(tab).contains("What to check")
+  expect (tab.copied() else "").contains("In the whole log\n- 1 power cut (rows 32–36)")
   expect events(tab)
     == ["Rest, ≥ 1 h, rows 2–31", "Power cut, 10 min, rows 32–36", "Rest, ≥ 48 min, rows 37–61"]
 }

@@ -5,6 +5,7 @@ import ../rules/activity { Activity }
 import ../rules/limits { Limits, Thresholds }
 import ./cautions { cautions }
 import ./dials { dial_groups, dial_label, dial_unit }
+import ./leads { leads_proviso, what_to_check }
 import ./story { Remark, Story }
 import ./summary { coverage, headline, other_findings, tallies }
 import ./words
@@ -19,6 +20,7 @@ pub fn write_report(
   stories: [Story],
 ) -> Text {
   counts = tallies(log, limits, activity).map(((_, text)) => text).join(" · ")
+  leads = what_to_check(log, stories)
   others = other_findings(log, activity)
   faded = stories
     .filter(story => story.tone == :faded)
@@ -29,6 +31,10 @@ pub fn write_report(
     headline(activity, stories),
   ]
   paragraphs += cautions(log, limits, activity, chosen_scale)
+  if not leads.is_empty() {
+    paragraphs.push(listing("What to check\n{leads_proviso}", leads))
+  }
+
   for story in stories {
     if story.tone == :faded { continue }
     title = "{one_line(story)} ({words.rows(story.span.lines(log))})"

@@ -25,7 +25,7 @@ pub data Story {
   extent: Text,
   remarks: List<Remark>,
   suspects: List<Suspect>,
-}
+} where suspects.is_empty() == (tone == :faded)
 
 pub fn Story.suspicion(self) -> Text {
   require not @suspects.is_empty()
@@ -42,7 +42,6 @@ pub fn tell(log: Log, limits: Limits, account: Account) -> Story {
   claim result.span == account.spell.span
   claim (result.tone == :faded) == (account.spell.verdict is :accounted(_))
   claim result.suspects == suspects_of(account)
-  claim result.suspects.is_empty() == (result.tone == :faded)
   claim result.remarks.size == account.evidence.size
   claim every at, remark in result.remarks { account.evidence[at].points_to(log, remark.rows) }
 

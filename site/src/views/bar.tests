@@ -7,19 +7,25 @@ test "the report has each finding with its rows, and the thresholds that gave it
   tab = open_with(faulty_log())
   tab.click("Copy report")
   paragraphs = (tab.copied() else "").split_text("\n\n").map(text => Text(text))
-  expect paragraphs.size == 7 and paragraphs[1] == "2 warm spells need explaining"
+  expect paragraphs.size == 8 and paragraphs[1] == "2 warm spells need explaining"
   expect paragraphs[0].starts_with(
     "Fridge log check: Your log\nMon 4 Jan, 00:00 to Mon 4 Jan, 05:06"
   )
-  expect paragraphs[2].contains("40 min after them (row 83, row 88, row 93)\n")
-  expect paragraphs[3] == """
+  expect paragraphs[2] == """
+    What to check
+    These are leads to test, not a diagnosis.
+    - Start relay or compressor: 1 spell (rows 104–133)
+    - Nothing points to a part: 1 spell (rows 184–188)
+    """
+  expect paragraphs[3].contains("40 min after them (row 83, row 88, row 93)\n")
+  expect paragraphs[4] == """
     Mon 4 Jan, 04:02: Partly hidden by unknown time. Warm for at least 5 min, up to 6.5 °C (rows 184–188)
     - Unknown time: 1 h (rows 183–184)
     - Back to 5.7 °C or below (row 189)
     Nothing points to a part
     """
-  expect paragraphs[5].ends_with("After an open door. Warm for 10 min, up to 7.0 °C (rows 33–42)")
-  expect paragraphs[6].contains("- A failed start spikes to 300 W\n")
+  expect paragraphs[6].ends_with("After an open door. Warm for 10 min, up to 7.0 °C (rows 33–42)")
+  expect paragraphs[7].contains("- A failed start spikes to 300 W\n")
 }
 
 test "the help gives the rules with the thresholds as they're set" {

@@ -1,7 +1,9 @@
 // The detection rules, in the technician's words and with his thresholds.
 import widgets/dialog
 import ../rules/limits { shortest_standby }
+import ../rules/suspects { Suspect }
 import ../session
+import ../showing/leads { leads_proviso }
 import ../showing/words { degrees, duration }
 
 pub view Help(on.close) {
@@ -66,6 +68,20 @@ pub view Help(on.close) {
         "Missing rows, unreadable rows, or a clock that goes back. It never counts as a resting "
         "compressor, a power cut or a skipped defrost. Unreadable rows at the start or the end of "
         "the log count too, though their length isn't known."
+      </dd>
+      <dt>"Suspects"</dt>
+      <dd>
+        "A power cut, short cycling or a stuck heater is evidence for a highlighted spell that it "
+        "overlaps, or precedes by at most {duration(limits.lead)}. The spell names every suspect that "
+        "its evidence calls for:"
+        <ul>
+          for suspect in Suspect.all { <li>"{suspect.evidence}: " <b>{suspect.label}</b></li> }
+        </ul>
+      </dd>
+      <dt>"What to check"</dt>
+      <dd>
+        "Each suspect once, with its spells. Those with most spells come first, and ties follow the "
+        "list above, but “{Suspect.nothing.label}” is always last. {leads_proviso}"
       </dd>
       <dt>"Columns"</dt>
       <dd>

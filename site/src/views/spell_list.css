@@ -9,6 +9,10 @@
 .spells { padding: 12px 16px 16px }
 h3 { margin: 18px 0 6px; font-size: 12px; color: var(--muted-foreground) }
 
+.leads { margin-bottom: 4px; scroll-margin: 12px }
+.leads h3 { margin: 0; font-size: 14px; color: var(--foreground) }
+.leads p { margin: 0 0 4px; font-size: 12px }
+
 .spell { border-radius: 6px; scroll-margin: 12px }
 .spell > button { display: grid; justify-content: start; gap: 0; width: 100%; padding: 8px 12px; text-align: start }
 .spell strong { color: var(--ink) }

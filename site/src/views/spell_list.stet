@@ -3,6 +3,7 @@ import icons { Icon }
 import ../cursor
 import ../session
 import ../showing/cautions { cautions }
+import ../showing/leads { leads_proviso, what_to_check }
 import ../showing/story { Remark, Story }
 import ../showing/summary { headline, is_all_clear, other_findings, unknown_in_all }
 import ../showing/words
@@ -39,9 +40,17 @@ pub view Verdict() {
 
 pub view SpellList() {
   live faded = session.stories.filter(story => story.tone == :faded)
+  live leads = what_to_check(session.log, session.stories)
   live others = other_findings(session.log, session.activity)
 
   <div class="spells">
+    if not @leads.is_empty() {
+      <section class="leads" id="what-to-check">
+        <h3>"What to check"</h3>
+        <p class="muted">{leads_proviso}</p>
+        <Remarks remarks={@leads}/>
+      </section>
+    }
     for story in session.open_stories key story.span.first { <SpellCard story={story}/> }
     if not @others.is_empty() {
       <h3>"In the whole log"</h3>
