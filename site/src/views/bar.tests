@@ -45,3 +45,9 @@ test "the help doesn't call a resting row's power a defrost" {
   tab.click("How it decides")
   expect tab.has_text(css("dialog"), "300 to 600 W for at least 10 min.")
 }
+
+test "the help opens at its top, though it's longer than the window" {
+  tab = open_with(faulty_log())
+  tab.click("How it decides")
+  expect tab.bounding_box(css("dialog h2")).overlaps(tab.bounding_box(css("dialog")))
+}

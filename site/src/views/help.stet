@@ -10,7 +10,8 @@ pub view Help(on.close) {
   limits = session.limits
 
   <dialog.Dialog class="help" aria-label="How it decides" on.close={on.close()}>
-    <h2>"How it decides"</h2>
+    // Otherwise the focus would start at Close, and take the text to its end.
+    <h2 tabindex="-1" autofocus>"How it decides"</h2>
     <dl>
       <dt data-tone="unexplained">"Warm spell"</dt>
       <dd>
