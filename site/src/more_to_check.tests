@@ -1,6 +1,6 @@
 // A fault in a log that has no spell to explain, as the page shows it.
 import test_tabs { css, open_tab }
-import ./rules/sketch { cycles, logged, times }
+import ./rules/sketch { cycles, logged, times, up_to_row }
 import ./visit { open_with, report }
 
 with test_tabs
@@ -31,6 +31,17 @@ test "nor is a fault beside spells that fade" {
   tab = open_with(logged(failed_start() + times(2, "8.0,110,open") + running(5)))
   expect tab.texts(css(".verdict:not(.clear) h2"))
     == ["Every warm spell is accounted for, but there's more to check"]
+}
+
+test "nor is a log with more unreadable rows than read ones" {
+  tab = open_with(up_to_row(61, [:bad(32, 61)]))
+  expect tab.has_text(css(".coverage"), "30 rows read, 30 unreadable")
+  expect tab.texts(css(".verdict.clear h2")) == ["No warm spells in these rows"]
+
+  tab.paste(css("#rows"), up_to_row(61, [:bad(31, 61)]))
+  headline = "No warm spells in these rows, but there's more to check"
+  expect tab.texts(css(".verdict:not(.clear) h2")) == [headline]
+  expect report(tab).contains("\n\n{headline}\n\n")
 }
 
 test "the healthy made-up log has a green headline" {

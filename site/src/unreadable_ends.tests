@@ -5,7 +5,8 @@ import ./visit { events, is_row_in_view, open_with, report }
 
 test "a probe that falls out leaves an unknown stretch at the end" with test_tabs {
   tab = open_with(logged(cycles(1) + times(300, "-127,2,closed")))
-  expect tab.is_visible("No warm spells in these rows") and tab.is_visible("1 unknown stretch")
+  expect tab.is_visible("No warm spells in these rows, but there's more to check")
+    and tab.is_visible("1 unknown stretch")
   expect tab.texts(css(".proviso"))
     == ["Unknown time (300 unreadable rows at the end) couldn't be checked."]
   expect tab.texts(css(".others li"))

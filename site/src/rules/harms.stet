@@ -21,6 +21,12 @@ pub spec fn has_fault(log: Log, limits: Limits) -> Bool {
   }
 }
 
+// Too little of such a log is known to call the fridge sound.
+pub spec fn is_mostly_unreadable(log: Log) -> Bool {
+  log.lines.count(line => line.content is :unreadable(_))
+    > log.lines.count(line => line.content is :row(_))
+}
+
 pub spec fn follows_brief_heating(log: Log, limits: Limits, spell: Spell) -> Bool {
   opaque
 

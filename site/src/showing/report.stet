@@ -28,7 +28,7 @@ pub fn write_report(
 
   var paragraphs: List<Text> = [
     "Fridge log check: {name}\n{coverage(log)}\n{counts}",
-    headline(activity, stories),
+    headline(log, activity, stories),
   ]
   paragraphs += cautions(log, limits, activity, chosen_scale)
   if not leads.is_empty() {

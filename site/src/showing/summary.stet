@@ -1,19 +1,20 @@
 // What the whole log comes to, in a few sentences.
 import ../reading/log { Log }
 import ../rules/activity { Activity, Kind, is_activity_of }
-import ../rules/harms { has_fault }
+import ../rules/harms { has_fault, is_mostly_unreadable }
 import ../rules/limits { Limits }
 import ../rules/spans { Span }
 import ./story { Remark, Story, unknown_length }
 import ./words
 
 // Whether the headline is green.
-pub fn is_all_clear(activity: Activity, stories: [Story]) -> Bool {
-  claim every log: Log {
-    every limits: Limits {
-      if is_activity_of(log, limits, activity) {
-        result == (not has_fault(log, limits) and every story in stories { story.tone == :faded })
-      }
+pub fn is_all_clear(log: Log, activity: Activity, stories: [Story]) -> Bool {
+  claim every limits: Limits {
+    if is_activity_of(log, limits, activity) {
+      result
+        == (not has_fault(log, limits)
+          and not is_mostly_unreadable(log)
+          and every story in stories { story.tone == :faded })
     }
   }
 
@@ -23,15 +24,19 @@ pub fn is_all_clear(activity: Activity, stories: [Story]) -> Bool {
     + activity.doors_left_open
     + activity.power_cuts
     + activity.short_cycling
-  faults.is_empty() and stories.all(story => story.tone == :faded)
+  faults.is_empty()
+    and count_unreadable(log) <= log.readings.size
+    and stories.all(story => story.tone == :faded)
 }
 
-pub fn headline(activity: Activity, stories: [Story]) -> Text {
+fn count_unreadable(log: Log) -> Size { log.lines.count(line => line.content is :unreadable(_)) }
+
+pub fn headline(log: Log, activity: Activity, stories: [Story]) -> Text {
   // Neither all-clear is given while a spell is highlighted, or there's a fault.
   claim (result == "No warm spells in these rows")
-    == (stories.is_empty() and is_all_clear(activity, stories))
+    == (stories.is_empty() and is_all_clear(log, activity, stories))
   claim (result == "Every warm spell is accounted for")
-    == (not stories.is_empty() and is_all_clear(activity, stories))
+    == (not stories.is_empty() and is_all_clear(log, activity, stories))
 
   open = stories.count(story => story.tone != :faded)
   if open > 0 {
@@ -44,7 +49,7 @@ pub fn headline(activity: Activity, stories: [Story]) -> Text {
     "Every warm spell is accounted for"
   }
 
-  if is_all_clear(activity, stories) { spells } else { "{spells}, but there's more to check" }
+  if is_all_clear(log, activity, stories) { spells } else { "{spells}, but there's more to check" }
 }
 
 // These matter even if the fridge stayed cold, and unknown time qualifies a clean result.
@@ -76,8 +81,7 @@ pub fn unknown_in_all(log: Log, activity: Activity) -> Text {
 }
 
 pub fn coverage(log: Log) -> Text {
-  unreadable = log.lines.count(line => line.content is :unreadable(_))
-  read = "{log.readings.size.with_noun("row", "rows")} read, {unreadable} unreadable"
+  read = "{log.readings.size.with_noun("row", "rows")} read, {count_unreadable(log)} unreadable"
   if log.readings.is_empty() { return read }
   "{words.moment(log, 0)} to {words.moment(log, log.readings.size - 1)} · {read}"
 }

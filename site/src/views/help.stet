@@ -84,6 +84,12 @@ pub view Help(on.close) {
         "Each suspect once, with its spells. Those with most spells come first, and ties follow the "
         "list above, but “{Suspect.nothing.label}” is always last. {leads_proviso}"
       </dd>
+      <dt>"Headline"</dt>
+      <dd>
+        "It's green only if no spell needs explaining, there's no failed start, overdue defrost, stuck "
+        "heater, door left open, power cut or short cycling, and the unreadable rows don't outnumber "
+        "the read ones."
+      </dd>
       <dt>"Columns"</dt>
       <dd>
         "If several fit the temperature, the power or the door, the first is read, and a warning "

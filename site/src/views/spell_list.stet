@@ -14,8 +14,11 @@ const links_at_first = 8
 pub view Verdict() {
   live count = session.open_stories.size
 
-  <header class="verdict" class.clear={is_all_clear(session.activity, session.stories)}>
-    <h2 aria-live="polite">{headline(session.activity, session.stories)}</h2>
+  <header
+    class="verdict"
+    class.clear={is_all_clear(session.log, session.activity, session.stories)}
+  >
+    <h2 aria-live="polite">{headline(session.log, session.activity, session.stories)}</h2>
     if @count > 0 {
       <div class="stepper">
         <button class="small" aria-keyshortcuts="p" on.click={cursor.go_to_previous()}>
