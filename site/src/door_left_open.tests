@@ -48,7 +48,10 @@ test "a longer opening needs a higher threshold, which is remembered, reported a
   expect tab.texts(css(".spell[data-tone=faded] strong")) == ["After an open door"]
   expect report(tab).contains("\n- Door is left open after 62 min\n")
   tab.click("How it decides")
-  expect tab.has_text(css("dialog"), "An opening of over 1 h 2 min of known time excuses nothing")
+  expect tab.has_text(
+    css("dialog"),
+    "An opening of over 1\u{a0}h\u{a0}2\u{a0}min of known time excuses nothing",
+  )
   tab.press("escape")
 
   tab.click(css("[role=tab]:last-child"))

@@ -39,7 +39,7 @@ test "a cut's length is a threshold" {
   tab.type("A power cut lasts at least (slider)", "8")
   expect tab.is_visible("No warm spells in these rows, but there's more to check")
   tab.click("How it decides")
-  expect tab.has_text(css("dialog"), "Unbroken rows at 0 W for at least 8 min.")
+  expect tab.has_text(css("dialog"), "Unbroken rows at 0 W for at least 8\u{a0}min.")
 }
 
 test "a failed start in the middle of a cut is still one, and is evidence across it" {

@@ -63,9 +63,9 @@ test "the number of bursts and their length are thresholds too" {
   tab.click("How it decides")
   expect tab.has_text(
     css("dialog"),
-    "4 or more bursts in a row, parted only by rests of at most 10 min.",
+    "4 or more bursts in a row, parted only by rests of at most 10\u{a0}min.",
   )
-  expect tab.has_text(css("dialog"), "an unclear draw of at most 3 min 30 s,")
+  expect tab.has_text(css("dialog"), "an unclear draw of at most 3\u{a0}min\u{a0}30\u{a0}s,")
 }
 
 test "it's evidence for a spell that it precedes by 20 minutes, but not by 22" {

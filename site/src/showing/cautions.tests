@@ -14,7 +14,7 @@ expect said_of("10:02,4,2,0\n10:01,4,2,0\n10:00,4,2,0", Thresholds()).contains("
 expect said_of("10:00,4,0.9,0\n10:05,4,0.9,0", Thresholds()).contains("No compressor run")
 
 expect said_of("10:00,4,110,0\n10:15,4,110,0", Thresholds())
-  .starts_with("The rows are 15 min apart")
+  .starts_with("The rows are 15\u{a0}min apart")
 
 expect said_of("10:00,39°F,110,0\n10:05,12°C,110,0", Thresholds())
   == "The log gives temperatures in both °C and °F, and all were read as °C. Paste each part by itself."

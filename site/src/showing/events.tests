@@ -7,6 +7,7 @@ fn listed(text: Str) -> List<Text> {
   limits = Thresholds().limits(log, :celsius)
   list_events(log, limits, find_activity(log, limits))
     .map(event => "{event.what}, {event.length()}, {words.rows(event.lines())}")
+    .map(line => words.with_plain_spaces(line))
 }
 
 test "every kind of event is listed, and even a short silence is no part of a rest" {

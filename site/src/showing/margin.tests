@@ -25,7 +25,7 @@ test "a bracket covers just its own lines, and closes at an unreadable one" {
 
   expect reading_on(log, 5) is none and reading_on(log, 6) == 4
   expect gap_notice(log, activity, 3) is none
-    and gap_notice(log, activity, 4) == "Unknown time: 4 min"
+    and gap_notice(log, activity, 4) == "Unknown time: 4\u{a0}min"
 }
 
 test "each row that isn't resting has its own bracket, and each gap has a notice" (visit: Visit) {

@@ -44,7 +44,7 @@ pub fn write_report(
   if not others.is_empty() { paragraphs.push(listing("In the whole log", others)) }
   if not faded.is_empty() { paragraphs.push(listing("Accounted for", faded)) }
   paragraphs.push(list_thresholds(thresholds, limits.scale))
-  paragraphs.join("\n\n")
+  words.with_plain_spaces(paragraphs.join("\n\n"))
 }
 
 fn one_line(story: Story) -> Text { "{story.start}: {story.title}. Warm for {story.extent}" }

@@ -8,7 +8,8 @@ fn told(parts: [Part]) -> List<Text> {
   log = Log(sketch(parts))
   limits = Thresholds().limits(log, :celsius)
   story = tell(log, limits, analyze(log, limits).accounts[0])
-  [story.title, story.extent] + story.remarks.map(remark => remark.text)
+  texts = [story.title, story.extent] + story.remarks.map(remark => remark.text)
+  texts.map(text => words.with_plain_spaces(text))
 }
 
 test "a slow recovery gives the time that counted against it" {
@@ -93,7 +94,7 @@ test "a clock that goes back leaves the unknown time without a length" {
   log = Log("01:58,4,2,0\n01:59,4,2,0\n01:00,4,2,0\n01:01,4,2,0\n01:31,4,2,0")
   (back, forward) = (Span { first: 1, last: 2 }, Span { first: 3, last: 4 })
   expect unknown_length(log, [back]) == "the clock goes back"
-  expect unknown_length(log, [back, forward]) == "at least 30 min"
+  expect unknown_length(log, [back, forward]) == "at least 30\u{a0}min"
 }
 
 test "with an unreadable end, the clock is only said to go back if it does" {
@@ -103,7 +104,7 @@ test "with an unreadable end, the clock is only said to go back if it does" {
   expect unknown_length(log, [back], ends: found)
     == "the clock goes back, with 1 unreadable row at the end"
   expect unknown_length(log, [still], ends: found)
-    == "at least 0 s, with 1 unreadable row at the end"
+    == "at least 0\u{a0}s, with 1 unreadable row at the end"
 }
 
 test "a spell is named for its own cause" {

@@ -8,7 +8,15 @@ import ../rules/spans { LineRange }
 
 const weekdays = ["Mon", "Tue", "Wed", "Thu", "Fri", "Sat", "Sun"]
 
-pub fn duration(seconds: Int) -> Text {
+const no_break_space = "\u{a0}"
+
+// A length is never broken across lines.
+pub fn duration(seconds: Int) -> Text { in_units(seconds).replace(" ", no_break_space) }
+
+// Text that leaves the page has ordinary spaces, so that a search for "1 h" finds it.
+pub fn with_plain_spaces(text: Str) -> Text { text.replace(no_break_space, " ") }
+
+fn in_units(seconds: Int) -> Text {
   if seconds >= hour {
     return two_units(seconds / hour, "h", seconds % hour / minute, "min")
   }

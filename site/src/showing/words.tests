@@ -1,7 +1,13 @@
 import ../rules/spans { Span }
 
-expect [40, 60, 150, 3600, 93_780].map(duration)
+expect [40, 60, 150, 3600, 93_780].map(seconds => with_plain_spaces(duration(seconds)))
   == ["40 s", "1 min", "2 min 30 s", "1 h", "26 h 3 min"]
+
+expect duration(6960) == "1\u{a0}h\u{a0}56\u{a0}min"
+
+test "no length has a space that a line could break at" (seconds: u32) {
+  expect not duration(seconds).has(' ')
+}
 
 expect degrees(-5, :celsius) == "-0.5 °C"
 

@@ -33,7 +33,7 @@ test "the help gives the rules with the thresholds as they're set" {
   tab.click("Thresholds")
   tab.type("Recovers promptly within (slider)", "90")
   tab.click("How it decides")
-  expect tab.has_text(css("dialog"), "spent at most 1 h 30 min warm")
+  expect tab.has_text(css("dialog"), "spent at most 1\u{a0}h\u{a0}30\u{a0}min warm")
   tab.press("escape")
   expect tab.count(css("dialog")) == 0
 }
@@ -43,7 +43,7 @@ test "the help doesn't call a resting row's power a defrost" {
   tab.click("Thresholds")
   tab.type("Running from (slider)", "300")
   tab.click("How it decides")
-  expect tab.has_text(css("dialog"), "300 to 600 W for at least 10 min.")
+  expect tab.has_text(css("dialog"), "300 to 600 W for at least 10\u{a0}min.")
 }
 
 test "the help opens at its top, though it's longer than the window" {
