@@ -10,6 +10,7 @@ import ./definitions {
   skipped_defrost_holds_none,
 }
 import ./ends { UnreadableEnd, find_unreadable_ends, is_unreadable_end }
+import ./harms { is_logged_and_timed, short_cycling_is_all_known }
 import ./limits { Limits }
 import ./spans {
   LineRange, Span, are_all, covers, find_gaps, is_fully_logged, is_gap, is_known_after,
@@ -143,6 +144,11 @@ pub fn find_activity(log: Log, limits: Limits) -> Activity {
   claim every cut in result.power_cuts {
     is_fully_logged(log, cut, limits.longest_step)
       and every at in cut.first..=cut.last { log.readings[at].watts == 0 }
+  }
+
+  // Nor for any part of short cycling, from the row before it to the row after.
+  claim every span in result.short_cycling { is_logged_and_timed(log, limits, span) } by {
+    short_cycling_is_all_known(log, limits, span)
   }
 
   // A power cut never passes for a resting compressor.
@@ -326,11 +332,21 @@ fn find_bursts(log: Log, limits: Limits, stops: [Span], draws: [Span]) -> List<S
   proved require are_all(draws, span => is_draw(log, limits, span))
   claim are_all(result, span => is_burst(log, limits, span))
 
-  draws.filter(
-    span => is_brief(log, limits, stops, span, limits.longest_burst)
-      and is_between_lulls(log, limits, span)
-      and classify(log, limits, span) != :failed_start
-  )
+  prove every span: Span {
+    if is_burst(log, limits, span) { is_draw(log, limits, span) }
+  }
+
+  draws.filter(span => fits_burst(log, limits, stops, span))
+}
+
+fn fits_burst(log: Log, limits: Limits, stops: [Span], span: Span) -> Bool {
+  claim if are_all(stops, stop => is_stopped_clock(log, stop)) and is_draw(log, limits, span) {
+    result == is_burst(log, limits, span)
+  }
+
+  is_brief(log, limits, stops, span, limits.longest_burst)
+    and is_between_lulls(log, limits, span)
+    and classify(log, limits, span) != :failed_start
 }
 
 fn find_skipped_defrosts(log: Log, limits: Limits, heating: [Span]) -> List<Span> {

@@ -6,7 +6,7 @@ import ./definitions {
   lasts_at_most,
 }
 import ./limits { Limits }
-import ./spans { Span, are_all, same_stretches, span_at, stretches, touching }
+import ./spans { Span, are_all, is_stretch, same_stretches, span_at, stretches, touching }
 
 pub fn find_short_cycling(
   log: Log,
@@ -26,8 +26,16 @@ pub fn find_short_cycling(
     at => span_at(bursts, at) is not none or span_at(pauses, at) is not none,
   )
   proof same_stretches(log, limits.longest_step, chosen, at => is_cycling(log, limits, at))
-  stretches(log, limits.longest_step, chosen)
-    .filter(span => count_bursts(log, limits, bursts, span) >= limits.fewest_bursts)
+  chains = stretches(log, limits.longest_step, chosen)
+  prove are_all(
+    chains,
+    span => is_stretch(log, span, limits.longest_step, at => is_cycling(log, limits, at)),
+  )
+  prove every span in chains {
+    count_bursts(log, limits, bursts, span) == bursts_among(log, limits, span.first, span.last + 1)
+  }
+
+  chains.filter(span => count_bursts(log, limits, bursts, span) >= limits.fewest_bursts)
 }
 
 fn find_pauses(
@@ -42,23 +50,33 @@ fn find_pauses(
   proved require are_all(rests, span => is_rest(log, limits, span))
   claim are_all(result, span => is_pause(log, limits, span))
 
-  rests.filter(
-    rest => span_at(bursts, Int(rest.first) - 1) is not none
-      and span_at(bursts, rest.last + 1) is not none
-      and is_brief(log, limits, stops, rest, limits.longest_pause)
-  )
+  rests.filter(rest => joins_bursts(log, limits, stops, bursts, rest))
+}
+
+fn joins_bursts(log: Log, limits: Limits, stops: [Span], bursts: [Span], rest: Span) -> Bool {
+  claim if are_all(stops, stop => is_stopped_clock(log, stop))
+      and are_all(bursts, span => is_burst(log, limits, span))
+      and is_rest(log, limits, rest) {
+    result == is_pause(log, limits, rest)
+  }
+
+  span_at(bursts, Int(rest.first) - 1) is not none
+    and span_at(bursts, rest.last + 1) is not none
+    and is_brief(log, limits, stops, rest, limits.longest_pause)
 }
 
 pub fn is_brief(log: Log, limits: Limits, stops: [Span], span: Span, seconds: Int) -> Bool {
-  proved require are_all(stops, stop => is_stopped_clock(log, stop))
-  claim result == lasts_at_most(log, limits, span, seconds)
+  claim if are_all(stops, stop => is_stopped_clock(log, stop)) {
+    result == lasts_at_most(log, limits, span, seconds)
+  }
 
   span.known_seconds(log, limits.longest_step) <= seconds and touching(stops, span).is_empty()
 }
 
 pub fn count_bursts(log: Log, limits: Limits, bursts: [Span], span: Span) -> Int {
-  proved require are_all(bursts, burst => is_burst(log, limits, burst))
-  claim result == bursts_among(log, limits, span.first, span.last + 1)
+  claim if are_all(bursts, burst => is_burst(log, limits, burst)) {
+    result == bursts_among(log, limits, span.first, span.last + 1)
+  }
 
   var count = 0
   for at in span.first..span.last + 1 {

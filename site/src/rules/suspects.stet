@@ -41,18 +41,33 @@ pub fn suspects_of(account: Account) -> List<Suspect> {
   }
 
   if not account.spell.needs_explaining() { return [] }
-  var found =
-    Suspect.all.filter(suspect => account.evidence.any(item => points_to(item.sign) == suspect))
-
-  // A compressor that's tried and failed isn't waiting for its thermostat.
-  if found.has(:start_relay) { found.retain(suspect => suspect != :thermostat) }
-
-  // Any other fault may be why it had to run so long.
-  if found.any(suspect => suspect != :refrigerant) {
-    found.retain(suspect => suspect != :refrigerant)
+  found = Suspect.all.filter(
+    suspect => is_pointed_to(account, suspect) and not is_overruled(account, suspect)
+  )
+  prove every suspect: Suspect {
+    found.has(suspect) == (suspect != :nothing and calls_for(account, suspect))
+  } by {
+    cases suspect
   }
 
+  prove found.is_empty() or found.has(found[0])
+  prove found.is_empty() == calls_for(account, :nothing)
   if found.is_empty() { [:nothing] } else { found }
+}
+
+fn is_pointed_to(account: Account, suspect: Suspect) -> Bool {
+  account.evidence.any(item => points_to(item.sign) == suspect)
+}
+
+fn is_overruled(account: Account, suspect: Suspect) -> Bool {
+  match suspect {
+    // A compressor that's tried and failed isn't waiting for its thermostat.
+    :thermostat => is_pointed_to(account, :start_relay)
+    // Any other fault may be why it had to run so long.
+    :refrigerant =>
+      account.evidence.any(item => points_to(item.sign) is some(other) and other != :refrigerant)
+    else => false
+  }
 }
 
 // The table of suspects, as README.md gives it.
