@@ -4,9 +4,9 @@ import ./causes { classify_openings, find_overlong_heatings }
 import ./clock { find_stopped_clocks, is_stopped_clock }
 import ./cycling { find_short_cycling, is_brief }
 import ./definitions {
-  is_at_heater_power, is_burst, is_short_cycling, is_defrost, is_door_open, is_draw,
-  is_failed_start, is_left_open, is_opening, is_lull, is_power_cut, is_rest, is_resting, is_idle,
-  is_run, is_skipped_defrost, is_stuck_on, is_unclear, may_be_defrost, may_be_defrosting,
+  is_at_heater_power, is_burst, is_defrost, is_door_open, is_draw, is_failed_start, is_idle,
+  is_left_open, is_lull, is_opening, is_power_cut, is_rest, is_resting, is_run, is_short_cycling,
+  is_skipped_defrost, is_stuck_on, is_unclear, may_be_defrost, may_be_defrosting, rest_holds_no_cut,
   skipped_defrost_holds_none,
 }
 import ./ends { UnreadableEnd, find_unreadable_ends, is_unreadable_end }
@@ -154,6 +154,8 @@ pub fn find_activity(log: Log, limits: Limits) -> Activity {
   // A power cut never passes for a resting compressor.
   claim every cut in result.power_cuts {
     every rest in result.rests { not rest.overlaps(cut) }
+  } by {
+    rest_holds_no_cut(log, limits, rest, cut)
   }
 
   // A spike is only a failed start if the compressor is seen to be off just before and just after
@@ -331,10 +333,6 @@ fn find_bursts(log: Log, limits: Limits, stops: [Span], draws: [Span]) -> List<S
   proved require are_all(stops, stop => is_stopped_clock(log, stop))
   proved require are_all(draws, span => is_draw(log, limits, span))
   claim are_all(result, span => is_burst(log, limits, span))
-
-  prove every span: Span {
-    if is_burst(log, limits, span) { is_draw(log, limits, span) }
-  }
 
   draws.filter(span => fits_burst(log, limits, stops, span))
 }

@@ -6,7 +6,7 @@ import ./definitions {
   lasts_at_most,
 }
 import ./limits { Limits }
-import ./spans { Span, are_all, is_stretch, same_stretches, span_at, stretches, touching }
+import ./spans { Span, are_all, same_stretches, span_at, stretches, touching }
 
 pub fn find_short_cycling(
   log: Log,
@@ -26,16 +26,8 @@ pub fn find_short_cycling(
     at => span_at(bursts, at) is not none or span_at(pauses, at) is not none,
   )
   proof same_stretches(log, limits.longest_step, chosen, at => is_cycling(log, limits, at))
-  chains = stretches(log, limits.longest_step, chosen)
-  prove are_all(
-    chains,
-    span => is_stretch(log, span, limits.longest_step, at => is_cycling(log, limits, at)),
-  )
-  prove every span in chains {
-    count_bursts(log, limits, bursts, span) == bursts_among(log, limits, span.first, span.last + 1)
-  }
-
-  chains.filter(span => count_bursts(log, limits, bursts, span) >= limits.fewest_bursts)
+  stretches(log, limits.longest_step, chosen)
+    .filter(span => count_bursts(log, limits, bursts, span) >= limits.fewest_bursts)
 }
 
 fn find_pauses(

@@ -65,6 +65,14 @@ pub spec fn is_in_power_cut(log: Log, limits: Limits, at: Int) -> Bool {
   }
 }
 
+pub proof fn rest_holds_no_cut(log: Log, limits: Limits, rest: Span, cut: Span) {
+  require is_rest(log, limits, rest) and is_power_cut(log, limits, cut)
+  claim not rest.overlaps(cut)
+
+  // If they shared a row, this would be one.
+  prove if rest.overlaps(cut) { is_in_power_cut(log, limits, max(rest.first, cut.first)) }
+}
+
 pub spec fn is_door_open(log: Log, at: Int) -> Bool {
   0 <= at < log.readings.size and log.readings[at].is_door_open
 }

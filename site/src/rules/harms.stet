@@ -3,8 +3,8 @@
 import ../reading/log { Log }
 import ./clock { is_stopped_clock }
 import ./definitions {
-  is_cycling, is_in_burst, is_at_heater_power, is_defrosting_normally, is_door_open,
-  is_failed_start, is_left_open, is_power_cut, is_short_cycling, is_skipped_defrost, is_stuck_on,
+  is_at_heater_power, is_cycling, is_defrosting_normally, is_door_open, is_failed_start,
+  is_in_burst, is_left_open, is_power_cut, is_short_cycling, is_skipped_defrost, is_stuck_on,
   is_whole_heating, length_of,
 }
 import ./limits { Limits }
@@ -46,8 +46,6 @@ pub proof fn short_cycling_is_all_known(log: Log, limits: Limits, span: Span) {
   prove every at in span.first..=span.last { is_timed_at(log, limits, at) } by {
     cycling_row_is_known(log, limits, at)
   }
-
-  prove is_timed_at(log, limits, span.first) and is_timed_at(log, limits, span.last)
 
   unbroken_is_fully_logged(
     log,

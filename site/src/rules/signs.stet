@@ -3,8 +3,8 @@ import ../reading/log { Log }
 import ../reading/stamps { minute }
 import ./clock { is_stopped_clock }
 import ./definitions {
-  bursts_among, is_short_cycling, is_defrost, is_failed_start, is_left_open, is_opening,
-  is_power_cut, is_resting, is_run, is_skipped_defrost, is_stuck_on, length_of,
+  bursts_among, is_defrost, is_failed_start, is_left_open, is_opening, is_power_cut, is_resting,
+  is_run, is_short_cycling, is_skipped_defrost, is_stuck_on, length_of,
 }
 import ./ends { End, UnreadableEnd, is_unreadable_end }
 import ./limits { Limits }

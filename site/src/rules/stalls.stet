@@ -1,7 +1,7 @@
 // A stall is a chain of lulls with failed starts between them, and no run or unknown time.
 import ../reading/log { Log }
 import ./activity { Activity, is_activity_of }
-import ./definitions { is_failed_start, is_lull, is_idle }
+import ./definitions { is_failed_start, is_idle, is_lull }
 import ./limits { Limits }
 import ./spans { Span, are_all, covers, is_known_after, touching }
 

@@ -46,12 +46,8 @@ pub fn suspects_of(account: Account) -> List<Suspect> {
   )
   prove every suspect: Suspect {
     found.has(suspect) == (suspect != :nothing and calls_for(account, suspect))
-  } by {
-    cases suspect
   }
 
-  prove found.is_empty() or found.has(found[0])
-  prove found.is_empty() == calls_for(account, :nothing)
   if found.is_empty() { [:nothing] } else { found }
 }
 
