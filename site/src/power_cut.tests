@@ -19,7 +19,7 @@ test "a cut is listed between its rests, and is no all-clear" {
 test "a cut has a bracket in the margin, and a mark on the overview" {
   // It lasts 100 minutes, so each is 10 wide.
   tab = open_with(up_to_row(52, [:draw(12, 16, 0)]))
-  expect tab.texts(css(".bracket b")) == ["Power cut 10 min"]
+  expect tab.texts(css(".bracket b")) == ["Power cut"]
   expect tab.texts(css(".line:has(.bracket) .row-number")) == ["12", "13", "14", "15", "16"]
   expect tab.attribute(css(".lanes [data-kind=power_cut]"), "d") == "M200.0 100V0H280.0V100z"
   expect tab.texts(css(".tallies [data-kind=power_cut]")) == ["1 power cut"]

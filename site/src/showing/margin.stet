@@ -56,9 +56,10 @@ pub fn Bracket.is_labeled_on(self, log: Log, line: Int) -> Bool {
   (line - log.readings[@span.first].line) % rows_between_labels == 0
 }
 
-// A spike is usually shorter than the logger's step, so it's given no length.
+// A spike is usually shorter than the logger's step, so it's given no length. A power cut's
+// wouldn't fit beside its name.
 pub fn Bracket.length(self, log: Log, limits: Limits) -> Text? {
-  if @kind is not :run | :defrost | :power_cut { return none }
+  if @kind is not :run | :defrost { return none }
   words.length(@span.known_seconds(log, limits.longest_step), is_cut_off(log, limits, @span))
 }
 
