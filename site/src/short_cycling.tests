@@ -1,6 +1,6 @@
 // Short cycling, as the page shows it.
 import test_tabs { css }
-import ./rules/sketch { Change, up_to_row }
+import ./rules/sketch { Change, rows, sketch, up_to_row }
 import ./visit { events, open_with, report }
 
 with test_tabs
@@ -83,4 +83,16 @@ test "a spell in the middle of it is given all of its bursts" {
   tab = open_with(four_bursts_and([:draw(40, 41, 110), :draw(44, 44, 110), :warm(25, 30)]))
   expect tab.texts(css(".spell li"))[1]
     == "The compressor short cycled for 1 h 6 min, in 6 bursts rows 12–44"
+}
+
+test "36,000 rows of it are evidence for each of 600 spells" {
+  set_time_limit(120s)
+  turns = List.filled_by(
+    18_000,
+    at => rows(2, if at % 2 == 1 { 110 } else { 2 }, if at % 30 == 20 { "7.0" } else { "4.0" }),
+  )
+  tab = open_with(sketch(turns + [rows(1)]))
+  expect tab.texts(css(".leads li"))[0].starts_with("Overload protector or condenser: 600 spells")
+  expect tab.texts(css(".spell:last-of-type li"))[1]
+    == "The compressor short cycled for 599 h 58 min, in 9000 bursts rows 3–36000"
 }

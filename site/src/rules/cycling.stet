@@ -6,7 +6,7 @@ import ./definitions {
   lasts_at_most,
 }
 import ./limits { Limits }
-import ./spans { Span, are_all, same_stretches, span_at, stretches, touching }
+import ./spans { Span, are_all, are_in_order, same_stretches, span_at, stretches, touching }
 
 pub fn find_short_cycling(
   log: Log,
@@ -70,10 +70,36 @@ pub fn count_bursts(log: Log, limits: Limits, bursts: [Span], span: Span) -> Int
     result == bursts_among(log, limits, span.first, span.last + 1)
   }
 
-  var count = 0
-  for at in span.first..span.last + 1 {
-    if span_at(bursts, at) is not none and span_at(bursts, Int(at) - 1) is none { count += 1 }
+  proof bursts_are_counted(log, limits, bursts, span.first, span.last + 1)
+  begun_before(bursts, span.last + 1) - begun_before(bursts, span.first)
+}
+
+fn begun_before(bursts: [Span], at: Int) -> Int {
+  claim 0 <= result <= bursts.size
+  claim if are_in_order(bursts) {
+    every index, burst in bursts { (index < result) == (burst.first < at) }
   }
 
-  count
+  bursts.partition_point(burst => burst.first < at)
+}
+
+proof fn bursts_are_counted(log: Log, limits: Limits, bursts: [Span], from: Int, to: Int) {
+  require 0 <= from <= to
+  claim if are_all(bursts, burst => is_burst(log, limits, burst)) {
+    bursts_among(log, limits, from, to) == begun_before(bursts, to) - begun_before(bursts, from)
+  }
+
+  decreases to
+
+  if from < to and are_all(bursts, burst => is_burst(log, limits, burst)) {
+    bursts_are_counted(log, limits, bursts, from, to - 1)
+    (earlier, later) = (begun_before(bursts, to - 1), begun_before(bursts, to))
+    prove if later < bursts.size { bursts[later].first >= to }
+    prove earlier <= later
+    prove if earlier < later { bursts[earlier].first == to - 1 }
+    prove if earlier + 1 < bursts.size { bursts[earlier + 1].first >= to }
+    prove later <= earlier + 1
+    prove (earlier < later)
+      == any span: Span { span.first == to - 1 and is_burst(log, limits, span) }
+  }
 }

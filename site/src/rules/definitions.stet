@@ -238,7 +238,7 @@ pub spec fn bursts_among(log: Log, limits: Limits, from: Int, to: Int) -> Int {
   decreases max(to, 0)
 
   if not (0 <= from < to) { return 0 }
-  begins = is_in_burst(log, limits, to - 1) and not is_in_burst(log, limits, to - 2)
+  begins = any span: Span { span.first == to - 1 and is_burst(log, limits, span) }
   bursts_among(log, limits, from, to - 1) + if begins { 1 } else { 0 }
 }
 
