@@ -94,12 +94,6 @@ proof fn bursts_are_counted(log: Log, limits: Limits, bursts: [Span], from: Int,
   if from < to and are_all(bursts, burst => is_burst(log, limits, burst)) {
     bursts_are_counted(log, limits, bursts, from, to - 1)
     (earlier, later) = (begun_before(bursts, to - 1), begun_before(bursts, to))
-    prove if later < bursts.size { bursts[later].first >= to }
-    prove earlier <= later
     prove if earlier < later { bursts[earlier].first == to - 1 }
-    prove if earlier + 1 < bursts.size { bursts[earlier + 1].first >= to }
-    prove later <= earlier + 1
-    prove (earlier < later)
-      == any span: Span { span.first == to - 1 and is_burst(log, limits, span) }
   }
 }
