@@ -20,7 +20,7 @@ experimental, and has only been tried in Chromium.
 - **N** and **P** go to the next and the previous spell that needs explaining. Press a finding's row
   numbers to mark those rows, or drag along the overview to go anywhere.
 - **Thresholds** marks the log up again as you move them. **Events** sorts and filters every run,
-  rest and defrost. **Copy report** gives the findings as text.
+  rest, defrost and fault. **Copy report** gives the findings as text.
 - The browser remembers the thresholds and the latest log.
 
 A row is a time, a temperature, watts and a door state, such as `2027-01-04 10:02,4.3,2,open`.
@@ -137,17 +137,21 @@ Finding and judging the headings, refusing a log, telling a title from a row, ch
 reading a cell, and refusing a stray time are only tested. That a time of day is under 24 hours is
 checked at run time.
 
-**What happened is found, and nothing else is.** It's proved that the runs, rests, failed starts,
-defrosts, skipped defrosts, door openings, stuck heaters, doors left open and unclear draws are just
-those that the thresholds call for, each from its first row to its last. So a failed start reaches
-its peak, is short enough or a single row, and has a resting row on each side.
-`rules/definitions.stet` defines each kind.
+**What happened is found, and nothing else is.** It's proved that the runs, rests, power cuts,
+failed starts, short cycling, defrosts, skipped defrosts, door openings, stuck heaters, doors left
+open and unclear draws are just those that the thresholds call for, each from its first row to its
+last. So a failed start reaches its peak, is short enough or a single row, and has a row below the
+running threshold on each side. `rules/definitions.stet` defines each kind.
 
-**Unknown time never passes for a resting compressor or a skipped defrost.** It's proved that neither
-has an unreadable line in it, a clock that goes back, or a step longer than the threshold allows,
-going by the usual step and by the steady steps found beside it. Finding those is only tested, against
-a slow model. A skipped defrost's rows hold no defrost, nor what may be the visible part of one, and
-are too close together for one to fit between two of them.
+**Unknown time never passes for a resting compressor, a skipped defrost, a power cut or short
+cycling.** It's proved that none has an unreadable line in it, a clock that goes back, or a step
+longer than the threshold allows, going by the usual step and by the steady steps found beside it.
+Finding those is only tested, against a slow model. A skipped defrost's rows hold no defrost, nor what
+may be the visible part of one, and are too close together for one to fit between two of them. Short
+cycling is fully logged from the row before it to the row after, and has no stopped clock in it.
+
+**A power cut never passes for a resting compressor.** It's proved that no row of a cut is in a rest,
+or in the evidence that the compressor rested. Rows at 0 W that aren't a cut by the rule are a rest.
 
 **All unknown time is listed, and no more.** For any log with a readable row, it's proved that every
 unreadable line, overlong silence and clock that goes back is in an unknown stretch. Each stretch is
@@ -166,13 +170,21 @@ its rows, but which one wins where several are true, and when "Heater stuck on" 
 the title, are only tested.
 
 **The headline is never green while something's wrong.** It's proved that the all-clear is given just
-when no spell is highlighted, and the rows show no failed start, skipped defrost, stuck heater or door
-left open. That the page colors it by that, and the ending ", but there's more to check", are tested.
+when no spell is highlighted, the unreadable rows don't outnumber the read ones, and the rows show no
+failed start, skipped defrost, stuck heater, door left open, power cut or short cycling. That the page
+colors it by that, and the ending ", but there's more to check", are tested.
 
 **Every finding points to the exact rows behind it.** It's proved that each piece of evidence has
 rows, that they show what it says, and that its remark points to their lines. For power spikes, that
 includes the time with no run after them, and that no run or unknown time parts them from the spell.
-That no evidence is left out or given twice is only tested, on generated logs and thresholds.
+For short cycling, it includes the number of bursts. That no evidence is left out or given twice is
+only tested, on generated logs and thresholds.
+
+**Every highlighted spell is under "What to check", and no faded one is.** It's proved that a
+highlighted spell has just the suspects that the table gives for its evidence, and that no part is
+suspected without evidence whose rows show that fault. The list is proved to have each suspect once,
+in the order given above, with just the spells that name it. The suspects' names, and turning that
+list into words and row numbers, are only tested.
 
 **Where the proofs stop.** They hold for any thresholds. Turning the dials into those, and working
 out the logger's usual step, how many rows usually share a time, and the scale, are only tested,
@@ -191,6 +203,9 @@ Each of these can mislead a technician while every claim holds.
   They're given just below it.
 - **Some fridges rest at 0 W,** so in a log with no standby draw, a power cut reads as a rest. So do
   rows at 0 W that unknown time breaks into pieces of under 10 min.
+- **A power cut is known time.** It counts toward an overdue defrost, though the fridge's timer may
+  have stopped, and lowers the share of time spent running. A cut that also stops the logger is only
+  unknown time.
 - **Where the rate isn't steady for ten steps,** a silence is judged by the whole log's usual step
   alone, so rows lost from a short or uneven burst can pass for a rest.
 - **A single row may be a defrost.** With rows 10 to 20 min apart, one at 450 W is, and can fade a
