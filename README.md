@@ -21,6 +21,8 @@ experimental, and has only been tried in Chromium.
   numbers to mark those rows, or drag along the overview to go anywhere.
 - **Thresholds** marks the log up again as you move them. **Events** sorts and filters every run,
   rest, defrost and fault. **Copy report** gives the findings as text.
+- **Rhythm**, below the highlighted spells and in the report, says how long the machine runs and
+  rests, and how often it defrosts.
 - The browser remembers the thresholds and the latest log.
 
 A row is a time, a temperature, watts and a door state, such as `2027-01-04 10:02,4.3,2,open`.
@@ -92,6 +94,18 @@ The headline is green only if no spell needs explaining, there's no failed start
 stuck heater, door left open, power cut or short cycling, and the unreadable rows don't outnumber the
 read ones. "In the whole log" lists all those with their rows, and if they're all that's wrong, the
 headline ends ", but there's more to check". So does the report's.
+
+"Rhythm" comes after "In the whole log", and gives the usual and the longest length of three things.
+
+| Line | What's counted |
+|-|-|
+| Runs | Each run in Events, unless it includes the log's first or last readable row |
+| Rests between runs | From the row after one run to the row before the next, unless there's a defrost, a failed start, an unclear draw, a power cut or unknown time between the two |
+| Defrost to defrost | From one defrost's first row to the row before the next, unless there's unknown time between those two first rows |
+
+"Usually" is the middle length, or the shorter of the two middle ones. The rows are those of the
+longest, the earliest on a tie. A line with nothing to measure is left out, and so is the heading if
+all three are. The rhythm changes no spell, suspect, event or headline.
 
 Some things follow that may surprise you.
 
