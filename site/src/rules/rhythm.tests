@@ -1,7 +1,9 @@
 import ./activity { find_activity }
 import ./any_log { Visit }
 import ./limits { Thresholds }
-import ./sketch { Change, Part, garbled, missing, rows, sketch, up_to_row }
+import ./sketch {
+  Change, Part, four_defrosts, four_runs, garbled, missing, rows, sketch, up_to_row,
+}
 
 // The usual and the longest length in minutes, and the longest's first and last row on the page.
 fn figures(text: Str, beat: Beat) -> (Int, Int, Int, Int)? {
@@ -10,20 +12,6 @@ fn figures(text: Str, beat: Beat) -> (Int, Int, Int, Int)? {
   found = try measure(log, limits, find_activity(log, limits), beat)
   lines = found.span.lines(log)
   (found.usual / 60, found.longest / 60, lines.first + 1, lines.last + 1)
-}
-
-fn four_runs(changes: [Change]) -> Text {
-  runs: List<Change> = [
-    :draw(12, 21, 110), :draw(42, 56, 110), :draw(87, 96, 110), :draw(112, 116, 110),
-  ]
-  up_to_row(151, runs + changes)
-}
-
-fn four_defrosts(changes: [Change]) -> Text {
-  defrosts: List<Change> = [
-    :draw(32, 41, 400), :draw(272, 281, 400), :draw(572, 581, 400), :draw(812, 821, 400),
-  ]
-  up_to_row(901, defrosts + changes)
 }
 
 test "the usual length is the shorter middle one, and the longest is the earliest on a tie" {

@@ -48,6 +48,20 @@ pub fn up_to_row(last_row: Int, changes: [Change]) -> Text {
   logged(List.filled_by(last_row - 1, at => cells_of(at + 2, changes)))
 }
 
+pub fn four_runs(changes: [Change]) -> Text {
+  runs: List<Change> = [
+    :draw(12, 21, 110), :draw(42, 56, 110), :draw(87, 96, 110), :draw(112, 116, 110),
+  ]
+  up_to_row(151, runs + changes)
+}
+
+pub fn four_defrosts(changes: [Change]) -> Text {
+  defrosts: List<Change> = [
+    :draw(32, 41, 400), :draw(272, 281, 400), :draw(572, 581, 400), :draw(812, 821, 400),
+  ]
+  up_to_row(901, defrosts + changes)
+}
+
 fn cells_of(row: Int, changes: [Change]) -> Text {
   var degrees = "4.0", watts = 2, door = "closed"
   for change in changes {

@@ -6,6 +6,7 @@ import ../rules/limits { Limits, Thresholds }
 import ./cautions { cautions }
 import ./dials { dial_groups, dial_label, dial_unit }
 import ./leads { leads_proviso, what_to_check }
+import ./rhythm_list { list_rhythm }
 import ./story { Remark, Story }
 import ./summary { coverage, headline, other_findings, tallies }
 import ./words
@@ -22,6 +23,7 @@ pub fn write_report(
   counts = tallies(log, limits, activity).map(((_, text)) => text).join(" · ")
   leads = what_to_check(log, stories)
   others = other_findings(log, activity)
+  rhythm = list_rhythm(log, limits, activity)
   faded = stories
     .filter(story => story.tone == :faded)
     .map(story => Remark.about(log, [story.span], one_line(story)))
@@ -42,6 +44,7 @@ pub fn write_report(
   }
 
   if not others.is_empty() { paragraphs.push(listing("In the whole log", others)) }
+  if not rhythm.is_empty() { paragraphs.push(listing("Rhythm", rhythm)) }
   if not faded.is_empty() { paragraphs.push(listing("Accounted for", faded)) }
   paragraphs.push(list_thresholds(thresholds, limits.scale))
   words.with_plain_spaces(paragraphs.join("\n\n"))

@@ -7,7 +7,7 @@ test "the report has each finding with its rows, and the thresholds that gave it
   tab = open_with(faulty_log())
   tab.click("Copy report")
   paragraphs = (tab.copied() else "").split_text("\n\n").map(text => Text(text))
-  expect paragraphs.size == 8 and paragraphs[1] == "2 warm spells need explaining"
+  expect paragraphs.size == 9 and paragraphs[1] == "2 warm spells need explaining"
   expect paragraphs[0].starts_with(
     "Fridge log check: Your log\nMon 4 Jan, 00:00 to Mon 4 Jan, 05:06"
   )
@@ -24,8 +24,9 @@ test "the report has each finding with its rows, and the thresholds that gave it
     - Back to 5.7 °C or below (row 189)
     Nothing points to a part
     """
-  expect paragraphs[6].ends_with("After an open door. Warm for 10 min, up to 7.0 °C (rows 33–42)")
-  expect paragraphs[7].contains("- A failed start spikes to 300 W\n")
+  expect paragraphs[6] == "Rhythm\n- Runs: usually 10 min, longest 20 min (rows 134–153)"
+  expect paragraphs[7].ends_with("After an open door. Warm for 10 min, up to 7.0 °C (rows 33–42)")
+  expect paragraphs[8].contains("- A failed start spikes to 300 W\n")
 }
 
 test "the help gives the rules with the thresholds as they're set" {

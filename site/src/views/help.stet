@@ -84,6 +84,15 @@ pub view Help(on.close) {
         "Each suspect once, with its spells. Those with most spells come first, and ties follow the "
         "list above, but “{Suspect.nothing.label}” is always last. {leads_proviso}"
       </dd>
+      <dt>"Rhythm"</dt>
+      <dd>
+        "Runs are as in Events, without one that includes the first or last readable row. A rest "
+        "between runs reaches from the row after one run to the row before the next, and is left out "
+        "if it has a defrost, a failed start, an unclear draw, a power cut or unknown time in it. "
+        "Defrost to defrost reaches from one defrost's first row to the row before the next, and is "
+        "left out if it has unknown time in it. “Usually” is the middle length, or the shorter of the "
+        "two middle ones. The rows are those of the longest, the earliest on a tie."
+      </dd>
       <dt>"Headline"</dt>
       <dd>
         "It's green only if no spell needs explaining, there's no failed start, overdue defrost, stuck "

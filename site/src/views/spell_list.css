@@ -46,6 +46,7 @@ li::marker { color: var(--unknown) }
 }
 
 .rows:hover, .rows.pointed { background: var(--marker); color: var(--foreground) }
+.rhythm span { white-space: nowrap }
 
 @media (max-width: 760px) {
   .verdict { gap: 4px; padding-block: 8px 0 }

@@ -1,9 +1,11 @@
 // The warm spells: first those that need explaining, with their evidence, and then the rest.
 import icons { Icon }
 import ../cursor
+import ../rules/spans { LineRange }
 import ../session
 import ../showing/cautions { cautions }
 import ../showing/leads { leads_proviso, what_to_check }
+import ../showing/rhythm_list { list_rhythm }
 import ../showing/story { Remark, Story }
 import ../showing/summary { headline, is_all_clear, other_findings, unknown_in_all }
 import ../showing/words
@@ -45,6 +47,7 @@ pub view SpellList() {
   live faded = session.stories.filter(story => story.tone == :faded)
   live leads = what_to_check(session.log, session.stories)
   live others = other_findings(session.log, session.activity)
+  live rhythm = list_rhythm(session.log, session.limits, session.activity)
 
   <div class="spells">
     if not @leads.is_empty() {
@@ -58,6 +61,14 @@ pub view SpellList() {
     if not @others.is_empty() {
       <h3>"In the whole log"</h3>
       <div class="others"><Remarks remarks={@others}/></div>
+    }
+    if not @rhythm.is_empty() {
+      <h3>"Rhythm"</h3>
+      <ul class="rhythm">
+        for at, remark in @rhythm key at {
+          <li>"{remark.text} " <span>"(" <RowsButton lines={remark.rows[0]}/> ")"</span></li>
+        }
+      </ul>
     }
     if not @faded.is_empty() {
       <h3>"Accounted for ({@faded.size})"</h3>
@@ -100,17 +111,21 @@ view RemarkItem(remark: Remark) {
     {remark.text}
     for lines in remark.rows[..@shown] key lines.first {
       " "
-      <button
-        class="plain rows"
-        class.pointed={cursor.pointed == lines}
-        on.click={cursor.point_at(lines)}
-      >
-        {words.rows(lines)}
-      </button>
+      <RowsButton lines={lines}/>
     }
     if @shown < remark.rows.size {
       " "
       <button class="link" on.click={@shows_all = true}>"{remark.rows.size - @shown} more"</button>
     }
   </li>
+}
+
+view RowsButton(lines: LineRange) {
+  <button
+    class="plain rows"
+    class.pointed={cursor.pointed == lines}
+    on.click={cursor.point_at(lines)}
+  >
+    {words.rows(lines)}
+  </button>
 }
