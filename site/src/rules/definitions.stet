@@ -302,3 +302,32 @@ pub spec fn is_defrosting(log: Log, limits: Limits, at: Int) -> Bool {
 pub spec fn is_defrosting_normally(log: Log, limits: Limits, at: Int) -> Bool {
   is_defrosting(log, limits, at) and not is_heater_stuck(log, limits, at)
 }
+
+// The three things that "Rhythm" measures.
+pub spec fn is_inner_run(log: Log, limits: Limits, span: Span) -> Bool {
+  is_run(log, limits, span) and not span.has(0) and not span.has(log.readings.size - 1)
+}
+
+pub spec fn is_rest_between_runs(log: Log, limits: Limits, span: Span) -> Bool {
+  opaque
+
+  is_rest(log, limits, span)
+    and has_known_ends(log, limits, span)
+    and any before: Span { is_run(log, limits, before) and before.has(span.first - 1) }
+    and any after: Span { is_run(log, limits, after) and after.has(span.last + 1) }
+}
+
+pub spec fn is_defrost_to_defrost(log: Log, limits: Limits, span: Span) -> Bool {
+  opaque
+
+  begins_defrost(log, limits, span.first)
+    and begins_defrost(log, limits, span.last + 1)
+    and every at in span.first + 1..=span.last { not begins_defrost(log, limits, at) }
+    and every at in span.first..=span.last { is_known_after(log, at, limits.longest_step) }
+}
+
+pub spec fn begins_defrost(log: Log, limits: Limits, at: Int) -> Bool {
+  opaque
+
+  any span: Span { span.first == at and is_defrost(log, limits, span) }
+}

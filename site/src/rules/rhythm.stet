@@ -1,9 +1,13 @@
 // How long the machine runs and rests, and how often it defrosts. This only reads what was found,
 // and no other rule reads it.
 import ../reading/log { Log }
-import ./activity { Activity, is_cut_off }
+import ./activity { Activity, is_activity_of, is_cut_off }
+import ./definitions {
+  is_run, is_rest, begins_defrost, is_defrost, is_defrost_to_defrost, is_inner_run,
+  is_rest_between_runs, length_of, is_failed_start, is_unclear, is_power_cut,
+}
 import ./limits { Limits }
-import ./spans { Span, span_at }
+import ./spans { Span, are_all, are_in_order, span_at, is_fully_logged, unbroken_is_fully_logged }
 
 // The lines of "Rhythm", in order.
 pub table Beat     | label: Str {
@@ -15,12 +19,71 @@ pub table Beat     | label: Str {
 // The lengths are in seconds, and the span is the longest one's.
 pub data Measure { usual: Int, longest: Int, span: Span }
 
+pub spec fn is_counted(log: Log, limits: Limits, beat: Beat, span: Span) -> Bool {
+  match beat {
+    :run => is_inner_run(log, limits, span)
+    :rest => is_rest_between_runs(log, limits, span)
+    :between_defrosts => is_defrost_to_defrost(log, limits, span)
+  }
+}
+
+// Whether these are the middle length and the earliest of the longest.
+pub spec fn sums_up(log: Log, limits: Limits, found: Measure, spans: [Span]) -> Bool {
+  opaque
+
+  lengths = spans.map(span => length_of(log, limits, span))
+  spans.has(found.span)
+    and found.longest == length_of(log, limits, found.span)
+    and every span in spans {
+      length_of(log, limits, span) < found.longest
+        or (length_of(log, limits, span) == found.longest and span.first >= found.span.first)
+    }
+    and 2 * lengths.count(length => length < found.usual) < spans.size
+    and 2 * lengths.count(length => length <= found.usual) >= spans.size
+}
+
 pub fn measure(log: Log, limits: Limits, activity: Activity, beat: Beat) -> Measure? {
-  summarize(log, limits, match beat {
+  claim if result is some(found) {
+    found.usual <= found.longest and found.longest == length_of(log, limits, found.span)
+  }
+
+  claim if is_activity_of(log, limits, activity) {
+    spans = find_counted(log, limits, activity, beat)
+    are_all(spans, span => is_counted(log, limits, beat, span))
+      and if result is some(found) { sums_up(log, limits, found, spans) } else { spans.is_empty() }
+  }
+
+  summarize(log, limits, find_counted(log, limits, activity, beat))
+}
+
+fn find_counted(log: Log, limits: Limits, activity: Activity, beat: Beat) -> List<Span> {
+  claim if is_activity_of(log, limits, activity) {
+    are_all(result, span => is_counted(log, limits, beat, span))
+  }
+
+  match beat {
     :run => inner_runs(log, activity)
     :rest => rests_between_runs(log, limits, activity)
     :between_defrosts => defrosts_to_defrosts(log, limits, activity.defrosts)
-  })
+  }
+}
+
+// Unknown time never passes for a rest or a long wait for a defrost, up to the row that ends it.
+pub proof fn no_unknown_time_is_counted(log: Log, limits: Limits, beat: Beat, span: Span) {
+  require beat != :run and is_counted(log, limits, beat, span)
+  claim is_fully_logged(log, Span { ..span, last: span.last + 1 }, limits.longest_step)
+
+  unbroken_is_fully_logged(log, Span { ..span, last: span.last + 1 }, limits.longest_step)
+}
+
+// Nor does a power cut or any draw pass for a rest.
+pub proof fn only_rest_is_counted(log: Log, limits: Limits, rest: Span, other: Span) {
+  require is_counted(log, limits, :rest, rest)
+  require is_power_cut(log, limits, other)
+    or is_defrost(log, limits, other)
+    or is_failed_start(log, limits, other)
+    or is_unclear(log, limits, other)
+  claim not rest.overlaps(other)
 }
 
 fn inner_runs(log: Log, activity: Activity) -> List<Span> {
@@ -29,16 +92,37 @@ fn inner_runs(log: Log, activity: Activity) -> List<Span> {
 
 // Any other draw, a power cut or unknown time ends a rest, so one that reaches both runs has none.
 fn rests_between_runs(log: Log, limits: Limits, activity: Activity) -> List<Span> {
-  activity.rests.filter(
-    rest => not is_cut_off(log, limits, rest)
-      and span_at(activity.runs, Int(rest.first) - 1) is not none
-      and span_at(activity.runs, rest.last + 1) is not none
-  )
+  claim if is_activity_of(log, limits, activity) {
+    are_all(result, span => is_rest_between_runs(log, limits, span))
+  }
+
+  activity.rests.filter(rest => joins_runs(log, limits, activity.runs, rest))
+}
+
+fn joins_runs(log: Log, limits: Limits, runs: [Span], rest: Span) -> Bool {
+  claim if are_all(runs, span => is_run(log, limits, span)) and is_rest(log, limits, rest) {
+    result == is_rest_between_runs(log, limits, rest)
+  }
+
+  not is_cut_off(log, limits, rest)
+    and span_at(runs, Int(rest.first) - 1) is not none
+    and span_at(runs, rest.last + 1) is not none
 }
 
 fn defrosts_to_defrosts(log: Log, limits: Limits, defrosts: [Span]) -> List<Span> {
+  claim if are_all(defrosts, span => is_defrost(log, limits, span)) {
+    are_all(result, span => is_defrost_to_defrost(log, limits, span))
+  }
+
   var spans = List<Span>()
   for at in 1..defrosts.size {
+    invariant if are_all(defrosts, span => is_defrost(log, limits, span)) {
+      are_all(
+        spans,
+        span => is_defrost_to_defrost(log, limits, span) and span.last < defrosts[at - 1].first,
+      )
+    }
+
     (first, next) = (defrosts[at - 1].first, defrosts[at].first)
 
     // Unknown time could hide a defrost, and the two lengths would then pass for one.
@@ -51,8 +135,32 @@ fn defrosts_to_defrosts(log: Log, limits: Limits, defrosts: [Span]) -> List<Span
 }
 
 fn summarize(log: Log, limits: Limits, spans: [Span]) -> Measure? {
+  claim (result is none) == spans.is_empty()
+  claim if result is some(found) {
+    found.usual <= found.longest and found.longest == length_of(log, limits, found.span)
+  }
+
+  claim if result is some(found) and are_in_order(spans) { sums_up(log, limits, found, spans) }
+
   lengths = spans.map(span => span.known_seconds(log, limits.longest_step))
   longest = try lengths.max()
   earliest = lengths.find(longest) else panic("the longest is one of the lengths")
-  Measure { usual: lengths.sorted()[(lengths.size - 1) / 2], longest, span: spans[earliest] }
+  Measure { usual: middle_of(lengths), longest, span: spans[earliest] }
+}
+
+fn middle_of(lengths: [Int]) -> Int {
+  require not lengths.is_empty()
+  claim lengths.has(result)
+  claim 2 * lengths.count(length => length < result) < lengths.size
+  claim 2 * lengths.count(length => length <= result) >= lengths.size
+
+  (sorted, middle) = (lengths.sorted(), (lengths.size - 1) / 2)
+  usual = sorted[middle]
+  prove sorted == sorted[..middle] + sorted[middle..]
+  prove sorted[middle..].count(length => length < usual) == 0
+  prove sorted.count(length => length < usual) <= middle
+  prove sorted == sorted[..middle + 1] + sorted[middle + 1..]
+  prove sorted[..middle + 1].count(length => length <= usual) == middle + 1
+  prove sorted.count(length => length <= usual) > middle
+  usual
 }
