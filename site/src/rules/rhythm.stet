@@ -155,12 +155,6 @@ fn middle_of(lengths: [Int]) -> Int {
   claim 2 * lengths.count(length => length <= result) >= lengths.size
 
   (sorted, middle) = (lengths.sorted(), (lengths.size - 1) / 2)
-  usual = sorted[middle]
-  prove sorted == sorted[..middle] + sorted[middle..]
-  prove sorted[middle..].count(length => length < usual) == 0
-  prove sorted.count(length => length < usual) <= middle
-  prove sorted == sorted[..middle + 1] + sorted[middle + 1..]
-  prove sorted[..middle + 1].count(length => length <= usual) == middle + 1
-  prove sorted.count(length => length <= usual) > middle
-  usual
+  prove sorted[..middle + 1].count(length => length <= sorted[middle]) == middle + 1
+  sorted[middle]
 }
