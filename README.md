@@ -200,6 +200,14 @@ suspected without evidence whose rows show that fault. The list is proved to hav
 in the order given above, with just the spells that name it. The suspects' names, and turning that
 list into words and row numbers, are only tested.
 
+**The rhythm measures what it says.** It's proved that each line counts just the stretches that its
+rule gives, and is left out just when there are none. "Usually" is their middle length, and is never
+longer than "longest". That is the length of the exact rows that the line points to, the earliest on a
+tie. No rest that's counted has unknown time, a power cut, a defrost, a failed start or an unclear draw
+in it, and no time between defrosts has unknown time. Putting the figures into words is only tested.
+The rhythm is worked out afterward from what was found, and no spell, suspect, event or headline reads
+it. That's how the code is built, and isn't a claim.
+
 **Where the proofs stop.** They hold for any thresholds. Turning the dials into those, and working
 out the logger's usual step, how many rows usually share a time, and the scale, are only tested,
 except that a log with a row in °C is proved never to be guessed as °F. Also only tested are the
@@ -226,7 +234,15 @@ Each of these can mislead a technician while every claim holds.
   spell, though it may be a failed start.
 - **A temperature that never moves is known time,** so a probe that sticks at -60 or above is believed.
 - **A stopped clock adds nothing to any length.** A door or a heater that's on while it stands still
-  may not be listed as left open or stuck.
+  may not be listed as left open or stuck, and the rhythm's lengths there are too short.
+- **The rhythm's "longest" is only the longest that's counted.** A run that lasts to the log's end
+  isn't, nor is the time since the last defrost. So "Icing up" gives 1 h 12 min, though it ends in a run
+  of 34 h.
+- **A run beside unknown time counts in the rhythm for its known length,** without the "≥" that Events
+  gives it. One that a bad row splits counts as two. A defrost just after unknown time is taken to
+  begin at its first row.
+- **Defrost to defrost goes by the defrosts that were found.** A power cut counts toward it, and if the
+  rows are further apart than a defrost lasts, one may be missed and the length doubled.
 - **A log has one order and one set of units.** A first heading within 120 lines also applies to rows
   above it that have none. A later one that only changes °F to °C or W to kW, or swaps two probes,
   isn't noticed.
