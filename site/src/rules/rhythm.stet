@@ -3,11 +3,11 @@
 import ../reading/log { Log }
 import ./activity { Activity, is_activity_of, is_cut_off }
 import ./definitions {
-  is_run, is_rest, begins_defrost, is_defrost, is_defrost_to_defrost, is_inner_run,
-  is_rest_between_runs, length_of, is_failed_start, is_unclear, is_power_cut,
+  begins_defrost, is_defrost, is_defrost_to_defrost, is_failed_start, is_inner_run, is_power_cut,
+  is_rest, is_rest_between_runs, is_run, is_unclear, length_of,
 }
 import ./limits { Limits }
-import ./spans { Span, are_all, are_in_order, span_at, is_fully_logged, unbroken_is_fully_logged }
+import ./spans { Span, are_all, are_in_order, is_fully_logged, span_at, unbroken_is_fully_logged }
 
 // The lines of "Rhythm", in order.
 pub table Beat     | label: Str {
