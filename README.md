@@ -139,83 +139,90 @@ Some things follow that may surprise you.
 
 ## The rules that it keeps
 
+These hold for any thresholds, but only of the rows as they were read. **Reading the text is mostly
+tested, and not proved, so a misread log can get a wrong answer while every rule holds.** "Where the
+proofs stop", below, lists the gaps that the rules share.
+
 **The pasted text is never altered.** It's proved that the log's lines, joined up again, are the text
-that came in. That the page draws those lines as they are is tested. (The browser itself turns CR LF
+that came in. That the page saves and draws them as they are is tested. (The browser itself turns CR LF
 into LF in the dialog's text box, and drops a file's byte-order mark.)
 
-**Each reading comes from its own line.** It's proved that its measurements and its clock are those
-read from that line's text. Among times without a date, one that's over half a day before the last
-is on the next day. A line is only passed over if it's blank, a comment, the heading or a title
-above it. No row is read if the nearest heading above it was found to be reordered, or to give energy.
-Finding and judging the headings, refusing a log, telling a title from a row, choosing the columns,
-reading a cell, and refusing a stray time are only tested. That a time of day is under 24 hours is
-checked at run time.
+**Each reading comes from its own line.** It's proved that its time and measurements are those read
+from that line. A time without a date is on the next day if it's over half a day before the last. A
+line is only passed over if it's blank, a comment, or was taken for the heading or a title above it.
+No row is read if the nearest heading above it was found to be reordered, or to give energy. Any other
+row that can be read is kept, unless its time was judged to be out of order.
 
-**What happened is found, and nothing else is.** It's proved that the runs, rests, power cuts,
-failed starts, short cycling, defrosts, skipped defrosts, door openings, stuck heaters, doors left
-open and unclear draws are just those that the thresholds call for, each from its first row to its
-last. So a failed start reaches its peak, is short enough or a single row, and has a row below the
-running threshold on each side. `rules/definitions.stet` defines each kind.
-
-**Unknown time never passes for a resting compressor, a skipped defrost, a power cut or short
-cycling.** It's proved that none has an unreadable line in it, a clock that goes back, or a step
-longer than the threshold allows, going by the usual step and by the steady steps found beside it.
-Finding those is only tested, against a slow model. A skipped defrost's rows hold no defrost, nor what
-may be the visible part of one, and are too close together for one to fit between two of them. Short
-cycling is fully logged from the row before it to the row after, and has no stopped clock in it.
-
-**A power cut never passes for a resting compressor.** It's proved that no row of a cut is in a rest,
-or in the evidence that the compressor rested. Rows at 0 W that aren't a cut by the rule are a rest.
+**It finds just what the thresholds call for.** That's proved of runs, rests, power cuts, failed
+starts, short cycling, defrosts, skipped defrosts, door openings, stuck heaters, doors left open and
+unclear draws, each from its first row to its last. `rules/definitions.stet` defines each kind.
 
 **All unknown time is listed, and no more.** For any log with a readable row, it's proved that every
-unreadable line, overlong silence and clock that goes back is in an unknown stretch. Each stretch is
-either the two rows on either side of such a thing, or runs from the first unreadable line at an end
-of the log to the last.
+unreadable line, overlong silence and clock that goes back is in an unknown stretch. A stretch is
+just the two rows on either side of one of those, or the unreadable lines at an end of the log.
 
-**A warm spell fades if it should, and only then.** Of the analysis that the page shows, it's proved
-that every warm reading is in one spell. A spell fades just when it follows a door or a defrost that
-keeps within its threshold, with no unknown time between, recovers in time, isn't too long in all,
-is fully logged from the row before it to the row after, and has no stopped clock in it or shortly
-before. Apart from that rule, it's proved that no spell fades as "After a defrost" on the strength of
-a heater that was on too long, and that one never fades if it outlasts the recovery time with the
-door shut and the heater off throughout. Nor does one that outlasts an opening, a defrost and a
-recovery together, whatever the door and the heater did. A spell's verdict is proved to be true of
-its rows, but which one wins where several are true, and when "Heater stuck on" takes its place as
-the title, are only tested.
+**Unknown time never passes for a resting compressor, a skipped defrost, a power cut or short
+cycling.** It's proved that none of them has any in it. A skipped defrost's rows hold no defrost, nor
+what may be part of one, and are too close together for one to fit between them. Short cycling has no
+unknown time at either edge, and no stopped clock in it.
 
-**The headline is never green while something's wrong.** It's proved that the all-clear is given just
-when no spell is highlighted, the unreadable rows don't outnumber the read ones, and the rows show no
-failed start, skipped defrost, stuck heater, door left open, power cut or short cycling. That the page
-colors it by that, and the ending ", but there's more to check", are tested.
+**A power cut that's found never passes for a resting compressor.** It's proved that no row of a cut
+is in a rest, or in the evidence that the compressor rested. Rows at 0 W that don't meet the rule for
+a cut are a rest.
 
-**Every finding points to the exact rows behind it.** It's proved that each piece of evidence has
-rows, that they show what it says, and that its remark points to their lines. For power spikes, that
-includes the time with no run after them, and that no run or unknown time parts them from the spell.
-For short cycling, it includes the number of bursts. That no evidence is left out or given twice is
-only tested, on generated logs and thresholds.
+**A warm spell fades if it should, and only then.** It's proved that every warm reading is in one
+spell, and that a spell fades just when it meets the rule for "Accounted for" above. For that, it must
+be fully logged from its cause, and from the row before it to the row after. Apart from that rule,
+it's proved that a spell never fades:
+
+- as "After a defrost", on the strength of a heater that was on too long;
+- if it outlasts the recovery time with the door shut and the heater off throughout;
+- if it outlasts the longest opening, the longest defrost and the recovery time together.
+
+The reason found for a spell, such as a slow recovery, is proved to be true of its rows. Which reason
+becomes its title where several are true, "Heater stuck on" among them, is only tested.
+
+**The headline is never green while the readable rows show a fault.** It's proved that the all-clear
+is given just when no spell is highlighted, the unreadable rows don't outnumber the read ones, and
+there's no failed start, skipped defrost, stuck heater, door left open, power cut or short cycling.
+Green says nothing of missing or unreadable rows, even if they cover most of the time.
+
+**Every finding points to the exact rows behind it.** It's proved that each piece of a spell's
+evidence points to rows that show what it says. That includes the number of bursts in short cycling,
+and the time with no run after power spikes. No run or unknown time parts those spikes from the spell,
+but they may be long before it, or after it. That no evidence is left out or given twice is only
+tested, as are the rows given for the faults under "In the whole log", and in Events.
 
 **Every highlighted spell is under "What to check", and no faded one is.** It's proved that a
 highlighted spell has just the suspects that the table gives for its evidence, and that no part is
-suspected without evidence whose rows show that fault. The list is proved to have each suspect once,
-in the order given above, with just the spells that name it. The suspects' names, and turning that
-list into words and row numbers, are only tested.
+suspected without rows that show that evidence. The list is proved to have each suspect once, in the
+order given above, with just the spells that name it.
 
 **The rhythm measures what it says.** It's proved that each line counts just the stretches that its
 rule gives, and is left out just when there are none. "Usually" is their middle length, and is never
-longer than "longest". That is the length of the exact rows that the line points to, the earliest on a
+longer than "longest". "Longest" is the length of the rows that the line points to, the earliest on a
 tie. No rest that's counted has unknown time, a power cut, a defrost, a failed start or an unclear draw
-in it, and no time between defrosts has unknown time. Putting the figures into words is only tested.
-The rhythm is worked out afterward from what was found, and no spell, suspect, event or headline reads
-it. That's how the code is built, and isn't a claim.
+in it, and no time between defrosts has unknown time. A run that unknown time cuts short is still
+counted. That the rhythm changes no spell, suspect, event or headline is how the code is built, and
+isn't proved.
 
-**Where the proofs stop.** They hold for any thresholds. Turning the dials into those, and working
-out the logger's usual step, how many rows usually share a time, and the scale, are only tested,
-except that a log with a row in °C is proved never to be guessed as °F. Also only tested are the
-wording of titles and remarks, the figures in them, the warnings, the list of faults, the margin,
-Events, the report, the drawings and the controls, and that the page shows what was found. The proofs
-are about calls that return, and don't rule out a panic. `stet prove` lists the code that the claims
-call, and that it assumes returns: it splits the text, reads a row or a heading, tells a row from a
-title, and gives a span's lines.
+### Where the proofs stop
+
+- **Reading the text** is only tested: telling a heading from a title, a comment or a row, choosing the
+  columns and their units, reading a cell, judging a time out of order, and refusing a log.
+  REVIEWS.md has logs that are misread. That a time of day is under 24 hours is checked at run time.
+- **Choosing the scale** is only tested, except that a log is proved never to be guessed as °F if a row
+  was read as naming °C.
+- **A silence is only unknown time if it's long for the logger.** Working out the logger's usual step,
+  and its steady steps nearby, is only tested. Missing rows that leave no such silence aren't noticed.
+- **A stopped clock isn't unknown time in these rules,** though a spell's evidence calls it that. So
+  a rest, a power cut, a skipped defrost or a line of the rhythm may have one in it. Working out how
+  many rows usually share a time, which decides what counts as stopped, is only tested.
+- **What you set and see** is only tested: turning the dials into thresholds; all wording, with its
+  figures and row numbers; the headline's color, and its ending ", but there's more to check"; the
+  warnings, the margin, Events, the report, the drawings and the controls.
+- **A panic isn't ruled out.** The proofs are about calls that return. `stet prove` lists the code that
+  they assume returns.
 
 ## Limits that remain
 
