@@ -30,8 +30,16 @@ pub fn cycles(count: Int) -> List<Text> {
   List.filled_by(30 * count, at => if at % 30 < 20 { "4.0,2,closed" } else { "4.0,110,closed" })
 }
 
+// Below a heading, there's a run in rows 12 to 21, and it's warm in rows 42 to 61.
+pub fn run_and_spell() -> List<Text> {
+  rest = "4.0,2,closed"
+  times(10, rest) + times(10, "4.0,110,closed") + times(20, rest) + times(20, "12.0,2,closed")
+}
+
+pub const usual_heading = "time,temp_c,power_w,door"
+
 // A heading, and then a row for every two minutes from 10:00. ERR is a whole line.
-pub fn logged(turns: [Text], heading: Str = "time,temp_c,power_w,door") -> Text {
+pub fn logged(turns: [Text], heading: Str = usual_heading) -> Text {
   var text = Text(heading)
   for at, cells in turns {
     text.add(if cells == "ERR" { "\nERR" } else { "\n{stamp(600 + 2 * at)}:00,{cells}" })

@@ -1,0 +1,54 @@
+// Comments and titles that have a heading's words in them, as the page shows them.
+import test_tabs { BrowserTab, css }
+import ./rules/sketch { logged, run_and_spell, usual_heading }
+import ./visit { events, open_with }
+
+with test_tabs
+
+const wordy_note =
+  "# Started on time, power from wall socket, temp probe on top shelf, door switch taped on"
+
+fn expect_spell_in(tab: BrowserTab, rows: Str) {
+  expect tab.has_text(css(".coverage"), "60 rows read, 0 unreadable")
+  expect tab.is_visible("1 warm spell needs explaining")
+  expect tab.texts(css(".spell li"))[0] == "Warm in rows {rows}"
+}
+
+test "a note among the rows doesn't hide the warm spell below it" {
+  note = each(
+    "# checked door seal, moved temp probe, power ok, back tomorrow",
+    "# visited, all fine, reset kWh meter, left again",
+  )
+  var lines = logged(run_and_spell()).lines()
+  lines.insert(41, note)
+  expect_spell_in(open_with(lines.join("\n")), "43–62")
+}
+
+test "a note above the heading doesn't have the log refused" {
+  expect_spell_in(
+    open_with(logged(run_and_spell(), heading: "{wordy_note}\n{usual_heading}")),
+    "43–62",
+  )
+}
+
+test "a note in the heading's place doesn't have the watts read as degrees" {
+  tab = open_with(logged(run_and_spell(), heading: wordy_note))
+  expect_spell_in(tab, "42–61")
+  expect events(tab).filter(event => event.starts_with("Run")) == ["Run, 20 min, rows 12–21"]
+}
+
+fn with_power_first() -> List<Text> {
+  run_and_spell().map(cells => {
+    values = cells.split(',').list()
+    "{values[1]},{values[0]},{values[2]}"
+  })
+}
+
+test "a heading may still be written as a comment" {
+  tab = open_with(logged(with_power_first(), heading: "# time,power_w,temp_c,door"))
+  expect_spell_in(tab, "42–61")
+  expect events(tab).filter(event => event.starts_with("Run")) == ["Run, 20 min, rows 12–21"]
+
+  tab.paste(css("#rows"), logged(with_power_first(), heading: "# time,load,temp,door"))
+  expect tab.has_text(css("dialog .alert"), "The heading has no power column.")
+}
