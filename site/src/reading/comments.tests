@@ -1,0 +1,132 @@
+// Logs of many shapes, each read with and without comments that aren't headings.
+import ./headings { Lack, find_lack }
+import ./layout { Measurement }
+import ./lines { Content }
+import ./log { Log }
+import ./scale { Scale }
+
+table Mark  | symbol: Str {
+  comma     | ","
+  semicolon | ";"
+  tab       | "\t"
+}
+
+// Each measurement could be read as any other, so only the heading tells them apart.
+table Shape   | heading: Str                     | row: Str {
+  bare        | ""                               | "T,1,0,0"
+  usual       | "time,temp_f,power,door"         | "T,1,0,0"
+  power_first | "time,power,temp,door"           | "T,0,1,0"
+  commented   | "# time,power,temp_f,door"       | "T,0,1,0"
+  numbered    | "no,time,temp,temp 2,power,door" | "7,T,1,2,0,0"
+  three_names | "time,temp,power,switch"         | "T,1,0,0"
+  misplaced   | "time,load,temp,door"            | "T,0,1,0"
+  with_energy | "# time,temp,kWh,door"           | "T,1,0,0"
+  fault_codes | "time,temp,power,door"           | "T,-127,0,0"
+}
+
+table Length | rows: Int {
+  few        | 3
+  many       | 125
+}
+
+type Word = time | temp | power | door | kwh
+
+// Why a comment is no heading.
+type Flaw = wordy | too_few | too_many | timeless | struck_out_row
+
+table Repeats | count: Int {
+  once        | 1
+  often       | 130
+}
+
+type Place = top | below_first_line | anywhere(u8)
+
+data Note { ranks: [u8; 5], flaw: Flaw, place: Place, repeats: Repeats }
+
+fn Note.write(self, row: Str) -> Text {
+  words = Word.all.sorted_by(word => @ranks[Int(word)]).map(word => Text(word.name))
+  cells = match @flaw {
+    :wordy => words[..3] + ["{words[3]} was just fine"]
+    :too_few => words[..2].map(word => "{word} and {words[2]}")
+    :too_many => words + ["all fine", "left"]
+    :timeless => words.filter(word => word != "time")
+    :struck_out_row => return "# {row.replace("T", "13/01/2027 9:00")}"
+  }
+
+  "# {cells.join(",")}"
+}
+
+data Outcome { contents: List<Content>, lack: Lack?, scale: Scale, names: List<List<Text>> }
+
+fn outcome_of(lines: [Text], mark: Mark) -> Outcome {
+  log = Log(lines.join("\n").replace(",", mark.symbol))
+  Outcome {
+    contents: log.lines.map(line => line.content),
+    lack: find_lack(log),
+    scale: Scale.guess(log),
+    names: Measurement.all.map(measurement => log.layout.names_for(measurement)),
+  }
+}
+
+fn Shape.rows(self, count: Int, from: Int = 0) -> List<Text> {
+  List.filled_by(count, at => {
+    minute = from + at
+    @row.replace("T", "01/04/2027 {minute / 60}:{(minute % 60).zero_pad(2)}")
+  })
+}
+
+test "a comment that isn't a heading changes nothing but row numbers, wherever it is" (
+  parts: [(Shape, Length); 2],
+  notes: [Note; 3],
+  mark: Mark,
+) {
+  var lines = List<Text>()
+  for (shape, length) in parts {
+    lines += [Text(shape.heading)] + shape.rows(length.rows, from: lines.size)
+  }
+
+  var expected = outcome_of(lines, mark)
+  for note in notes {
+    at = match note.place {
+      :top => 0
+      :below_first_line => 1
+      :anywhere(share) => lines.size * share / 255
+    }
+
+    for _ in 0..note.repeats.count {
+      lines.insert(at, note.write(parts[0].0.row))
+      expected.contents.insert(at, :note)
+    }
+  }
+
+  expect outcome_of(lines, mark) == expected
+}
+
+table Stray | line: Str {
+  blank     | ""
+  error     | "ERR"
+  note      | "# moved it, door shut, all fine"
+  cut_short | "0:00,0,1"
+  too_long  | "0:00,0,1,0,HIGH"
+}
+
+test "a stray line doesn't decide whether a comment has as many cells as its rows" (
+  stray: Stray,
+  is_later: Bool,
+  mark: Mark,
+) {
+  above: List<Text> = if is_later { [Text(Shape.usual.heading)] + Shape.usual.rows(9) } else { [] }
+  below = [Text(stray.line)] + Shape.commented.rows(3, from: 9)
+
+  last = outcome_of(above + ["# time of day,power,temp,door"] + below, mark).contents.last()
+  expect if is_later {
+    last == :unreadable(:reordered)
+  } else {
+    last is some(:row(row)) and row.temperature == 10
+  }
+
+  for note in ["# time,door,temp", "# time,door,temp,power,bye"] {
+    expect outcome_of(above + [Text(note)] + below, mark)
+      == outcome_of(above + ["# ok"] + below, mark)
+  }
+}
