@@ -28,8 +28,13 @@ experimental, and has only been tried in Chromium.
 A row is a time, a temperature, watts and a door state, such as `2027-01-04 10:02,4.3,2,open`.
 Commas, semicolons, tabs, bars or spaces may separate them. If a heading names all four, they can be
 in any order, among other columns. Dates may be ISO, day first, month first, Unix times or left out.
-Blank lines, and those that begin with `# `, are passed over. A power such as `1,200` or `1.200` is
-1200 W, unless the log's other numbers show that its mark is a decimal one.
+Blank lines are passed over. A power such as `1,200` or `1.200` is 1200 W, unless the log's other
+numbers show that its mark is a decimal one.
+
+A line that begins with `# ` is a comment. It's a heading only if it has as many cells as the rows
+below it, one cell names the time, and none has over three words. Any other comment changes nothing
+but row numbers. So that a damaged row can't decide, it's enough to match half of the rows down to
+the next heading.
 
 If a later heading puts any of the four in another column, the rows below it are unreadable, until a
 heading restores the first order. So are those below one that has energy in the power's place.
@@ -250,9 +255,12 @@ Each of these can mislead a technician while every claim holds.
   begin at its first row.
 - **Defrost to defrost goes by the defrosts that were found.** A power cut counts toward it, and if the
   rows are further apart than a defrost lasts, one may be missed and the length doubled.
-- **A log has one order and one set of units.** A first heading within 120 lines also applies to rows
-  above it that have none. A later one that only changes °F to °C or W to kW, or swaps two probes,
-  isn't noticed.
+- **A log has one order and one set of units.** A first heading within 120 lines, not counting
+  comments, also applies to rows above it that have none. A later one that only changes °F to °C or W
+  to kW, or swaps two probes, isn't noticed.
+- **A terse note can still pass for a heading,** as `# on time, door ok, temp ok, power ok` does, and
+  the rows below it are then unreadable or misread. A real heading that's a comment is passed over
+  if it has a name of four words or doesn't name the time, and its rows are read as if it weren't there.
 - **A heading with under three names that fit, and no energy, is taken for a title,** and its rows
   are read in the usual order. So is one with three that hasn't as many cells as a row may, as when
   spaces part both its columns and the words of their names.

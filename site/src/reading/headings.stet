@@ -1,8 +1,8 @@
 // A log is read in one order throughout. This says whether a heading keeps to it, and what's
 // missing from one that doesn't name all four columns.
 import ./layout {
-  Columns, Layout, Problem, Separator, columns_for, dated_columns, is_energy, lines_to_try,
-  may_be_heading, names_in, time_columns, usual_columns,
+  Columns, Layout, Problem, Separator, columns_for, dated_columns, is_energy, may_be_heading,
+  time_columns, top_of, usual_columns,
 }
 import ./log { Log }
 
@@ -56,10 +56,15 @@ fn as_heading(names: [Text]) -> Places? {
   }
 }
 
+pub fn is_heading(names: [Text]) -> Bool { as_heading(names) is not none }
+
+pub fn names_the_time(names: [Text]) -> Bool { not Places(names).time.is_empty() }
+
 // This is none for a line that leaves things as they were.
-pub fn rule_on(layout: Layout, line: Str) -> Ruling? {
+pub fn rule_on(layout: Layout, lines: [Str], index: Size) -> Ruling? {
+  line = lines[index]
   if not may_be_heading(line) or layout.is_meant_as_row(line) { return none }
-  names = try names_in(line, layout.separator)
+  names = try layout.names_on(lines, index)
   places = try as_heading(names)
 
   // A title may have some of the same words, but seldom as many cells as a row.
@@ -80,8 +85,13 @@ pub fn rule_on(layout: Layout, line: Str) -> Ruling? {
 
 // Whether some of these lines are rows with a heading above them.
 pub fn has_headed_rows(layout: Layout, lines: [Str]) -> Bool {
-  heading = lines.find_where(line => rule_on(layout, line) is not none) else return false
-  lines[heading..].any(line => layout.is_meant_as_row(line))
+  for at in 0..lines.size {
+    if rule_on(layout, lines, at) is not none {
+      return lines[at..].any(line => layout.is_meant_as_row(line))
+    }
+  }
+
+  false
 }
 
 // What the heading lacks, if that kept the log's first rows from being read.
@@ -89,11 +99,14 @@ pub fn find_lack(log: Log) -> Lack? {
   first = log.lines.find_where(line => line.content is :row(_) | :unreadable(:reordered | :energy))
   if first is some(at) and log.lines[at].content is :row(_) { return none }
 
+  lines = log.text.split('\n').list()
+  end = first else top_of(lines).size
+
   // With no readable row, nothing has shown which separator is the log's.
-  above = log.lines[..first else min(log.lines.size, lines_to_try)]
   for separator in Separator.all {
-    for line in reverse above {
-      names = names_in(line.text, separator) else continue
+    layout = Layout.unnamed(lines, separator)
+    for at in reverse 0..end {
+      names = layout.names_on(lines, at) else continue
       if as_heading(names) is some(places) { return places.lack(names) }
     }
   }

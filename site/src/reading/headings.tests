@@ -30,6 +30,13 @@ test "with one name missing, a log is read just if the others are in their usual
     columns.map(column => if column == unnamed { "Other" } else { column.title }),
     columns.map(column => column.cell),
   )
+
+  // A comment that doesn't name the time is no heading.
+  if style == :comment and unnamed == :time {
+    expect log.readings.is_empty() == (columns[0] != :time) and find_lack(log) is none
+    return
+  }
+
   expect log.readings.is_empty() == (columns != Column.all)
   expect find_lack(log)
     == if columns == Column.all { none } else { some(Lack.column(Needed.all[Int(unnamed)])) }

@@ -1,12 +1,13 @@
 // Works out which columns a log has, and reads one line at a time by them.
 import csv
 import ./cells { Tenths, Watts, read_door, read_power, read_temperature, without_thousands_mark }
+import ./comments { find_heading_comments, is_comment }
 import ./headings { has_headed_rows, rule_on }
 import ./scale { Scale }
 import ./stamps { DateOrder, Stamp, day, read_stamp }
 
 // A heading has to come within this many lines, and a layout is tried on about as many.
-pub const lines_to_try = 120
+const lines_to_try = 120
 
 // If the day is taken for the month, the clock moves by more than this at midnight.
 const leap = 20 * day
@@ -48,10 +49,16 @@ data Heading { line: Size, names: List<Text>, columns: Columns }
 pub type Layout {
   pub readonly separator: Separator,
   order: DateOrder,
-  heading: Heading?,
-  is_door_reversed: Bool,
+  heading: Heading? = none,
+  heading_comments: Set<Size>,
+  is_door_reversed: Bool = false,
   // This is none if nothing in the log shows what it is.
   decimal_mark: u8? = none,
+}
+
+// The layout that takes the columns in their usual order.
+pub fn Layout.unnamed(lines: [Str], separator: Separator) -> Layout {
+  Layout { separator, order: :day_first, heading_comments: find_heading_comments(lines, separator) }
 }
 
 // Chooses the layout that reads the most lines. Dates such as 03/04 read either way, and then the
@@ -59,14 +66,15 @@ pub type Layout {
 pub fn Layout.guess(lines: [Str], is_door_reversed: Bool = false) -> Layout {
   var layouts = List<Layout>()
   for separator in Separator.all {
-    heading = find_heading(lines, separator)
+    unnamed = Layout.unnamed(lines, separator)
+    heading = find_heading(top_of(lines), unnamed)
     for order in DateOrder.all {
-      layouts.push(Layout { separator, order, heading, is_door_reversed })
+      layouts.push(Layout { ..unnamed, order, heading, is_door_reversed })
     }
   }
 
   // The first and last rows are always tried, since the others may all be bad, or all on one day.
-  filled = lines.filter(line => not line.is_blank())
+  filled = lines.filter(line => not line.is_blank() and not is_comment(line))
   first =
     filled.find_where(line => layouts.any(layout => layout.can_read(line))) else return layouts[0]
   last = filled.find_last_where(line => layouts.any(layout => layout.can_read(line)))
@@ -163,6 +171,7 @@ pub fn Layout.is_in_heading(self, line: Size) -> Bool {
 // However damaged, a line is a row if it has a time where a row would, and more besides. A title
 // such as "Started,2027-01-04 10:00" isn't one, even if a spreadsheet pads it with blank cells.
 pub fn Layout.is_meant_as_row(self, line: Str) -> Bool {
+  if is_comment(line) { return false }
   if @cells_of(line) is some(cells)
       and is_time(cells.time)
       and filled_cells(line, @separator).size > 2 {
@@ -178,6 +187,11 @@ pub fn Layout.is_meant_as_row(self, line: Str) -> Bool {
 fn begins_with_time(line: Str, separator: Separator) -> Bool {
   values = filled_cells(line, separator)
   (values.size > 1 and is_time(values[0])) or (values.size > 2 and is_time(values[..2].join(" ")))
+}
+
+// Whether a line has a time and more besides, for when its columns aren't known.
+pub fn looks_like_row(cells: [Text]) -> Bool {
+  cells.size > 2 and (cells.any(cell => is_time(cell)) or is_time(cells[..2].join(" ")))
 }
 
 fn is_time(text: Str) -> Bool {
@@ -218,14 +232,24 @@ fn unnamed_columns(values: [Text]) -> Columns? {
   }
 }
 
-fn find_heading(lines: [Str], separator: Separator) -> Heading? {
-  for line in 0..min(lines.size, lines_to_try) {
-    names = names_in(lines[line], separator) else continue
+// The lines that a log's first heading may be among. Comments don't use them up.
+pub fn top_of(lines: [Str]) -> [Str] {
+  var count = 0
+  for at, line in lines {
+    if not is_comment(line) { count += 1 }
+    if count == lines_to_try { return lines[..at + 1] }
+  }
+
+  lines
+}
+
+fn find_heading(lines: [Str], unnamed: Layout) -> Heading? {
+  for line in 0..lines.size {
+    names = unnamed.names_on(lines, line) else continue
     columns = named_columns(names) else continue
 
     // It can't reorder the rows above it that have a heading of their own, with a name left out.
-    unnamed = Layout { separator, order: :day_first, heading: none, is_door_reversed: false }
-    if rule_on(unnamed, lines[line]) != :followed and has_headed_rows(unnamed, lines[..line]) {
+    if rule_on(unnamed, lines, line) != :followed and has_headed_rows(unnamed, lines[..line]) {
       break
     }
 
@@ -235,7 +259,12 @@ fn find_heading(lines: [Str], separator: Separator) -> Heading? {
   none
 }
 
-// A heading may be written as a comment.
+// The cells of a line that may be a heading. This is none for a comment that isn't one.
+pub fn Layout.names_on(self, lines: [Str], at: Size) -> List<Text>? {
+  if is_comment(lines[at]) and not @heading_comments.has(at) { return none }
+  names_in(lines[at], @separator)
+}
+
 pub fn names_in(line: Str, separator: Separator) -> List<Text>? {
   split(line.trim_prefix("# "), separator)
 }

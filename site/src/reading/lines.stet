@@ -1,4 +1,5 @@
 // Splits the pasted text into lines, and says what each one is. The text itself is only copied.
+import ./comments { is_comment }
 import ./headings { rule_on }
 import ./layout { Layout, Problem, Row }
 import ./stamps { Stamp, day }
@@ -44,7 +45,7 @@ pub spec fn bar_on(texts: [Str], line: Int, layout: Layout) -> Problem? {
   decreases max(line, 0)
 
   above = try texts.get(line - 1)
-  ruling = if read_content(above, layout) is :row(_) { none } else { rule_on(layout, above) }
+  ruling = if read_content(above, layout) is :row(_) { none } else { rule_on(layout, texts, line - 1) }
   match ruling {
     some(:followed) => none
     some(:refused(problem)) => problem
@@ -65,7 +66,7 @@ fn read_contents(pieces: [Str], layout: Layout) -> List<Content> {
       if bar is some(problem) and content != :note { :unreadable(problem) } else { content }
     )
     if content is :row(_) { continue }
-    bar = match rule_on(layout, piece) else continue {
+    bar = match rule_on(layout, pieces, line) else continue {
       :followed => none
       :refused(problem) => problem
     }
@@ -84,8 +85,7 @@ fn read_contents(pieces: [Str], layout: Layout) -> List<Content> {
 }
 
 fn read_content(text: Str, layout: Layout) -> Content {
-  // A comment needs its space, since a spreadsheet's errors also begin with #.
-  if text.is_blank() or text.starts_with("# ") { return :note }
+  if text.is_blank() or is_comment(text) { return :note }
 
   row = layout.read_row(text) catch problem { return :unreadable(problem) }
   :row(row)

@@ -105,6 +105,12 @@ pub view Help(on.close) {
         "names the rest. Room and ambient columns never fit, and nor does energy in Wh or kWh. Below "
         "a later heading in another order, the rows are unreadable."
       </dd>
+      <dt>"Comments"</dt>
+      <dd>
+        "A line that begins with “# ” is a heading only if it has as many cells as the rows below it, "
+        "one cell names the time, and none has over three words. Any other comment changes nothing "
+        "but row numbers. A terse note can still pass for a heading."
+      </dd>
     </dl>
     <footer><button on.click={on.close()}>"Close"</button></footer>
   </dialog.Dialog>
