@@ -31,6 +31,11 @@ test "a note above the heading doesn't have the log refused" {
   )
 }
 
+test "nor does a title that names all four" {
+  title = "Fridge log: time, temperature, power, door, every 2 minutes"
+  expect_spell_in(open_with(logged(run_and_spell(), heading: "{title}\n{usual_heading}")), "43–62")
+}
+
 test "a note in the heading's place doesn't have the watts read as degrees" {
   tab = open_with(logged(run_and_spell(), heading: wordy_note))
   expect_spell_in(tab, "42–61")
