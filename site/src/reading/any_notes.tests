@@ -1,4 +1,4 @@
-// Logs of many shapes, each read with and without comments that aren't headings.
+// Logs of many shapes, each read with and without titles, or comments that aren't headings.
 import ./headings { Lack, find_lack }
 import ./layout { Measurement }
 import ./lines { Content }
@@ -129,4 +129,32 @@ test "a stray line doesn't decide whether a comment has as many cells as its row
     expect outcome_of(above + [Text(note)] + below, mark)
       == outcome_of(above + ["# ok"] + below, mark)
   }
+}
+
+// A title may be any of the headings, or have their words in any order.
+type Title = heading(Shape) | words(ranks: [u8; 5], Flaw?)
+
+fn Title.write(self) -> Text {
+  match self {
+    :heading(shape) => shape.heading
+    :words(ranks, flaw) => Note {
+      ranks,
+      flaw: flaw else :wordy,
+      place: :top,
+      repeats: :once,
+    }.write("Logger 7").trim_prefix("# ")
+  }
+}
+
+test "whatever its titles say, a log is read by the heading below them that names all four" (
+  titles: [(Title, Repeats); 3],
+  mark: Mark,
+) {
+  shape = each(Shape.usual, :power_first, :numbered, :fault_codes)
+  above = titles.flat_map(((title, repeats)) => List.filled(repeats.count, title.write()))
+  lines = [Text(shape.heading)] + shape.rows(3)
+
+  var expected = outcome_of(lines, mark)
+  expected.contents = List.filled(above.size, Content.note) + expected.contents
+  expect outcome_of(above + lines, mark) == expected
 }
