@@ -36,6 +36,9 @@ below it, one cell names the time, and none has over three words. Any other comm
 but row numbers. So that a damaged row can't decide, it's enough to match half of the rows down to
 the next heading.
 
+Above the first row, every line before a heading that names all four and isn't a comment is a title,
+whatever it says.
+
 If a later heading puts any of the four in another column, the rows below it are unreadable, until a
 heading restores the first order. So are those below one that has energy in the power's place.
 
@@ -261,6 +264,8 @@ Each of these can mislead a technician while every claim holds.
 - **A terse note can still pass for a heading,** as `# on time, door ok, temp ok, power ok` does, and
   the rows below it are then unreadable or misread. A real heading that's a comment is passed over
   if it has a name of four words or doesn't name the time, and its rows are read as if it weren't there.
+- **A title with a cell for each of the four is taken for the heading,** unless one below it names all
+  four and isn't a comment. So is such a line between the heading and the first row.
 - **A heading with under three names that fit, and no energy, is taken for a title,** and its rows
   are read in the usual order. So is one with three that hasn't as many cells as a row may, as when
   spaces part both its columns and the words of their names.

@@ -154,7 +154,12 @@ test "whatever its titles say, a log is read by the heading below them that name
   above = titles.flat_map(((title, repeats)) => List.filled(repeats.count, title.write()))
   lines = [Text(shape.heading)] + shape.rows(3)
 
-  var expected = outcome_of(lines, mark)
-  expected.contents = List.filled(above.size, Content.note) + expected.contents
-  expect outcome_of(above + lines, mark) == expected
+  (plain, titled) = (outcome_of(lines, mark), outcome_of(above + lines, mark))
+  if shape == :fault_codes {
+    // The log is refused, so only the reason is ever seen.
+    expect titled.lack == plain.lack and titled.contents.last() == plain.contents.last()
+  } else {
+    expect titled
+      == Outcome { ..plain, contents: List.filled(above.size, Content.note) + plain.contents }
+  }
 }

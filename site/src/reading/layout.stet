@@ -6,7 +6,7 @@ import ./headings { has_headed_rows, rule_on }
 import ./scale { Scale }
 import ./stamps { DateOrder, Stamp, day, read_stamp }
 
-// A heading has to come within this many lines, and a layout is tried on about as many.
+// A heading below some rows has to come within this many lines. A layout is tried on about as many.
 const lines_to_try = 120
 
 // If the day is taken for the month, the clock moves by more than this at midnight.
@@ -64,10 +64,11 @@ pub fn Layout.unnamed(lines: [Str], separator: Separator) -> Layout {
 // Chooses the layout that reads the most lines. Dates such as 03/04 read either way, and then the
 // right order is the one that doesn't leap a month at midnight.
 pub fn Layout.guess(lines: [Str], is_door_reversed: Bool = false) -> Layout {
+  top = top_of(lines)
   var layouts = List<Layout>()
   for separator in Separator.all {
     unnamed = Layout.unnamed(lines, separator)
-    heading = find_heading(top_of(lines), unnamed)
+    heading = find_heading(top, unnamed)
     for order in DateOrder.all {
       layouts.push(Layout { ..unnamed, order, heading, is_door_reversed })
     }
@@ -232,31 +233,49 @@ fn unnamed_columns(values: [Text]) -> Columns? {
   }
 }
 
-// The lines that a log's first heading may be among. Comments don't use them up.
+// The lines that a log's first heading may be among. Neither comments nor titles can use them up.
 pub fn top_of(lines: [Str]) -> [Str] {
+  first_row = lines.find_where(
+    line => not is_comment(line)
+      and Separator.all.any(
+        separator => split(line, separator) is some(cells) and looks_like_row(cells)
+      )
+  )
+
   var count = 0
   for at, line in lines {
     if not is_comment(line) { count += 1 }
-    if count == lines_to_try { return lines[..at + 1] }
+    if count >= lines_to_try and at >= (first_row else 0) { return lines[..at + 1] }
   }
 
   lines
 }
 
+// Finds the first line that names all four. Until the rows begin, a later one that isn't a comment
+// takes its place, and makes it a title.
 fn find_heading(lines: [Str], unnamed: Layout) -> Heading? {
-  for line in 0..lines.size {
-    names = unnamed.names_on(lines, line) else continue
+  var layout = unnamed, has_rows = false
+  for at, line in lines {
+    if layout.is_meant_as_row(line) {
+      has_rows = true
+      continue
+    }
+
+    if layout.has_heading() and (has_rows or is_comment(line)) { continue }
+    names = layout.names_on(lines, at) else continue
     columns = named_columns(names) else continue
 
     // It can't reorder the rows above it that have a heading of their own, with a name left out.
-    if rule_on(unnamed, lines, line) != :followed and has_headed_rows(unnamed, lines[..line]) {
+    if has_rows
+        and rule_on(unnamed, lines, at) != :followed
+        and has_headed_rows(unnamed, lines[..at]) {
       break
     }
 
-    return Heading { line, names, columns }
+    layout.heading = Heading { line: at, names, columns }
   }
 
-  none
+  layout.heading
 }
 
 // The cells of a line that may be a heading. This is none for a comment that isn't one.

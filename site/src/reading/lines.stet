@@ -45,7 +45,12 @@ pub spec fn bar_on(texts: [Str], line: Int, layout: Layout) -> Problem? {
   decreases max(line, 0)
 
   above = try texts.get(line - 1)
-  ruling = if read_content(above, layout) is :row(_) { none } else { rule_on(layout, texts, line - 1) }
+  ruling = if read_content(above, layout) is :row(_) {
+    none
+  } else {
+    rule_on(layout, texts, line - 1)
+  }
+
   match ruling {
     some(:followed) => none
     some(:refused(problem)) => problem

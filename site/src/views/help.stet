@@ -105,11 +105,13 @@ pub view Help(on.close) {
         "names the rest. Room and ambient columns never fit, and nor does energy in Wh or kWh. Below "
         "a later heading in another order, the rows are unreadable."
       </dd>
-      <dt>"Comments"</dt>
+      <dt>"Comments and titles"</dt>
       <dd>
         "A line that begins with “# ” is a heading only if it has as many cells as the rows below it, "
         "one cell names the time, and none has over three words. Any other comment changes nothing "
-        "but row numbers. A terse note can still pass for a heading."
+        "but row numbers. Above the first row, every line before a heading that names all four and "
+        "isn't a comment is a title, whatever it says. A terse note can still pass for a heading, and "
+        "so can a title with no such heading below it."
       </dd>
     </dl>
     <footer><button on.click={on.close()}>"Close"</button></footer>
