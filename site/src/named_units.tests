@@ -1,0 +1,54 @@
+// A heading that names its units, as the page shows it.
+import test_tabs { css }
+import ./rules/sketch { logged, run_and_spell, times }
+import ./visit { events, open_with }
+
+with test_tabs
+
+test "a dead fridge at 30 °C isn't taken for 30 °F if its heading names the scale" {
+  (heading, unreadable) = each(
+    ("time,temp_c,power_w,switch", 1),
+    ("time,temp_c_avg,power_w,door", 0),
+    ("time,Temp C (fridge),power_w,door", 0),
+    ("time,Temperature ℃,power_w,door", 0),
+  )
+  turns = run_and_spell().map(cells => cells.replace("4.0", "30.0").replace("12.0", "30.0"))
+  tab = open_with(logged(turns, heading: heading))
+  expect tab.is_visible("1 warm spell needs explaining") and tab.count(css(".caution")) == 0
+  expect tab.texts(css(".spell li"))[0] == "Warm in rows 2–61"
+  expect tab.has_text(css(".spell small"), "up to 30.0 °C")
+  expect tab.has_text(css(".coverage"), "60 rows read, {unreadable} unreadable")
+}
+
+test "nor is a cold one at 38 °F taken for 38 °C" {
+  name = each("temp_f_avg", "Temperature ℉")
+  var turns = run_and_spell().map(cells => cells.replace("4.0", "38.0").replace("12.0", "38.0"))
+  turns[3] = "27.0,2,closed"
+  tab = open_with(logged(turns, heading: "time,{name},power_w,door"))
+  expect tab.texts(css(".verdict.clear h2")) == ["No warm spells in these rows"]
+  expect tab.count(css(".caution")) == 0
+}
+
+test "an F that's no scale doesn't hide a warm spell" {
+  name = each("Probe F temp", "temp_fridge", "Temp F (°C)")
+  tab = open_with(logged(run_and_spell(), heading: "time,{name},power_w,door"))
+  expect tab.texts(css(".spell li"))[0] == "Warm in rows 42–61"
+  expect tab.has_text(css(".spell small"), "up to 12.0 °C")
+}
+
+fn in_kilowatts(heading: Str) -> Text {
+  rest = "4.0,0.002,closed"
+  turns = times(10, rest) + times(10, "4.0,0.11,closed") + times(8, rest)
+  logged(turns + times(1, "4.0,0.75,closed") + times(31, rest), heading: heading)
+}
+
+test "kilowatts aren't read as watts" {
+  heading = each("time,temp_c,power (kW),switch", "time,temp_c,power (kilowatts),door")
+  found = events(open_with(in_kilowatts(heading)))
+  expect found.has("Run, 20 min, rows 12–21") and found.has("Failed start, 2 min, row 30")
+}
+
+test "kilowatt hours are still energy" {
+  tab = open_with(in_kilowatts("time,temp_c,power (kilowatt hours),door"))
+  expect tab.has_text(css("dialog .alert"), "“power (kilowatt hours)” gives energy")
+}
