@@ -45,12 +45,17 @@ heading restores the first order. So are those below one that has energy in the 
 A log is refused, and the one that was open stays, if no row can be read, if its heading names only
 three of the four with any out of its usual place, or if it has a column in Wh or kWh and no other
 that fits the power. The refusal says what's missing. Three names in their usual places count as one
-unreadable line, and the rows are read in the usual order.
+unreadable line, and the rows are read in the usual order. The units in those names count as they do
+with four.
 
 The scale is the one that the temperature's heading or cells name, or a column of just the unit. If
 they name both, it's °C, with a warning. If they name neither, it's °F when no reading is below 28.
 That's only a guess, and a warning by the headline and in the report says so until a scale is chosen
 under Thresholds. Pasting the latest log again keeps that choice, and a reversed door switch.
+
+If the heading names no other scale, a lone C or F straight after `temp` or `temperature` names it,
+whatever follows, as in `temp_c_avg`. Spaces and any of `_-/.,` may stand between. `℃` and `℉` count
+wherever `°C` and `°F` do, and `kilowatt` or `kilowatts` wherever kW does. Kilowatt hours are energy.
 
 **Only one column is read for each measurement: the first that fits.** A name fits the temperature
 if it has `temp` or `°` in it, the power if it has `power`, `watt`, `draw`, `(W)` or `(kW)`, and the
@@ -261,6 +266,9 @@ Each of these can mislead a technician while every claim holds.
 - **A log has one order and one set of units.** A first heading within 120 lines, not counting
   comments, also applies to rows above it that have none. A later one that only changes °F to °C or W
   to kW, or swaps two probes, isn't noticed.
+- **A letter after `temp` is believed,** so `Temp F shelf` is in °F, with no warning. One that's
+  neither there nor at the name's end is missed, as in `Temp avg C top`. So is the unit of a column
+  whose name doesn't fit, such as `load_kw`, and any in a heading with under three names.
 - **A terse note can still pass for a heading,** as `# on time, door ok, temp ok, power ok` does, and
   the rows below it are then unreadable or misread. A real heading that's a comment is passed over
   if it has a name of four words or doesn't name the time, and its rows are read as if it weren't there.

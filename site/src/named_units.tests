@@ -1,23 +1,25 @@
 // A heading that names its units, as the page shows it.
-import test_tabs { css }
+import test_tabs { css, open_tab }
 import ./rules/sketch { logged, run_and_spell, times }
 import ./visit { events, open_with }
 
 with test_tabs
 
 test "a dead fridge at 30 °C isn't taken for 30 °F if its heading names the scale" {
-  (heading, unreadable) = each(
+  turns = run_and_spell().map(cells => cells.replace("4.0", "30.0").replace("12.0", "30.0"))
+  tab = open_tab("/")
+  for (heading, unreadable) in [
     ("time,temp_c,power_w,switch", 1),
     ("time,temp_c_avg,power_w,door", 0),
     ("time,Temp C (fridge),power_w,door", 0),
     ("time,Temperature ℃,power_w,door", 0),
-  )
-  turns = run_and_spell().map(cells => cells.replace("4.0", "30.0").replace("12.0", "30.0"))
-  tab = open_with(logged(turns, heading: heading))
-  expect tab.is_visible("1 warm spell needs explaining") and tab.count(css(".caution")) == 0
-  expect tab.texts(css(".spell li"))[0] == "Warm in rows 2–61"
-  expect tab.has_text(css(".spell small"), "up to 30.0 °C")
-  expect tab.has_text(css(".coverage"), "60 rows read, {unreadable} unreadable")
+  ] {
+    tab.paste(css("#rows"), logged(turns, heading: heading))
+    expect tab.is_visible("1 warm spell needs explaining") and tab.count(css(".caution")) == 0
+    expect tab.texts(css(".spell li"))[0] == "Warm in rows 2–61"
+    expect tab.has_text(css(".spell small"), "up to 30.0 °C") and tab.count(css("dialog")) == 0
+    expect tab.has_text(css(".coverage"), "60 rows read, {unreadable} unreadable")
+  }
 }
 
 test "nor is a cold one at 38 °F taken for 38 °C" {
@@ -30,10 +32,12 @@ test "nor is a cold one at 38 °F taken for 38 °C" {
 }
 
 test "an F that's no scale doesn't hide a warm spell" {
-  name = each("Probe F temp", "temp_fridge", "Temp F (°C)")
-  tab = open_with(logged(run_and_spell(), heading: "time,{name},power_w,door"))
-  expect tab.texts(css(".spell li"))[0] == "Warm in rows 42–61"
-  expect tab.has_text(css(".spell small"), "up to 12.0 °C")
+  tab = open_tab("/")
+  for name in ["Probe F temp", "temp_fridge", "Temp F (°C)"] {
+    tab.paste(css("#rows"), logged(run_and_spell(), heading: "time,{name},power_w,door"))
+    expect tab.texts(css(".spell li"))[0] == "Warm in rows 42–61"
+    expect tab.has_text(css(".spell small"), "up to 12.0 °C") and tab.count(css("dialog")) == 0
+  }
 }
 
 fn in_kilowatts(heading: Str) -> Text {

@@ -1,10 +1,11 @@
 // A log is read in one order throughout. This says whether a heading keeps to it, and what's
 // missing from one that doesn't name all four columns.
 import ./layout {
-  Columns, Layout, Problem, Separator, columns_for, dated_columns, is_energy, may_be_heading,
+  Columns, Layout, Problem, Separator, columns_for, dated_columns, may_be_heading,
   time_columns, top_of, usual_columns,
 }
 import ./log { Log }
+import ./units { is_energy }
 
 // What a heading means for the rows below it, as far as the next heading.
 pub type Ruling = followed | refused(Problem)

@@ -5,6 +5,7 @@ import ./comments { find_heading_comments, is_comment }
 import ./headings { has_headed_rows, rule_on }
 import ./scale { Scale }
 import ./stamps { DateOrder, Stamp, day, read_stamp }
+import ./units { PowerUnit, is_energy }
 
 // A heading below some rows has to come within this many lines. A layout is tried on about as many.
 const lines_to_try = 120
@@ -50,7 +51,10 @@ pub type Layout {
   pub readonly separator: Separator,
   order: DateOrder,
   heading: Heading? = none,
+  // The cells of a heading that leaves a name out. It gives units, but no order.
+  three_names: List<Text> = [],
   heading_comments: Set<Size>,
+  power_unit: PowerUnit = :watts,
   is_door_reversed: Bool = false,
   // This is none if nothing in the log shows what it is.
   decimal_mark: u8? = none,
@@ -67,10 +71,14 @@ pub fn Layout.guess(lines: [Str], is_door_reversed: Bool = false) -> Layout {
   top = top_of(lines)
   var layouts = List<Layout>()
   for separator in Separator.all {
-    unnamed = Layout.unnamed(lines, separator)
-    heading = find_heading(top, unnamed)
+    var layout = Layout.unnamed(lines, separator)
+    layout.find_headings(top)
+    power_unit = layout.names_with_units(:power)
+        .filter_map(name => PowerUnit.named_in(name))
+        .first()
+      else :watts
     for order in DateOrder.all {
-      layouts.push(Layout { ..unnamed, order, heading, is_door_reversed })
+      layouts.push(Layout { ..layout, order, power_unit, is_door_reversed })
     }
   }
 
@@ -149,7 +157,7 @@ fn Layout.cells_of(self, line: Str) -> Cells? {
 
 pub fn Layout.read_row(self, line: Str) -> Row {
   cells = @cells_of(line) else fail Problem.columns
-  watts = read_power(cells.power, @is_in_kilowatts(), decimal_mark: @decimal_mark)
+  watts = read_power(cells.power, @power_unit == :kilowatts, decimal_mark: @decimal_mark)
   Row {
     stamp: read_stamp(cells.time, @order) else fail Problem.time,
     temperature: read_temperature(cells.temperature) else fail Problem.temperature,
@@ -204,19 +212,17 @@ fn filled_cells(line: Str, separator: Separator) -> List<Text> {
   values.filter(value => not value.is_blank())
 }
 
-// The heading of the temperature's column, in lower case.
-pub fn Layout.temperature_name(self) -> Text? {
-  @heading.map(heading => heading.names[heading.columns.temperature].lower_ascii())
+// The names that may give a measurement's unit. The first that gives one counts.
+pub fn Layout.names_with_units(self, measurement: Measurement) -> List<Text> {
+  [@three_names, @heading?.names else []].filter_map(
+    names => columns_for(names, measurement).first().map(at => names[at])
+  )
 }
 
 // The headings of the columns that fit a measurement, as they're written. The first is read.
 pub fn Layout.names_for(self, measurement: Measurement) -> List<Text> {
   heading = @heading else return []
   columns_for(heading.names, measurement).map(at => Text(heading.names[at].trim()))
-}
-
-fn Layout.is_in_kilowatts(self) -> Bool {
-  @heading is some(heading) and mentions(heading.names[heading.columns.power], ["kw"])
 }
 
 // The columns that its rows may be read by.
@@ -251,31 +257,32 @@ pub fn top_of(lines: [Str]) -> [Str] {
   lines
 }
 
-// Finds the first line that names all four. Until the rows begin, a later one that isn't a comment
-// takes its place, and makes it a title.
-fn find_heading(lines: [Str], unnamed: Layout) -> Heading? {
-  var layout = unnamed, has_rows = false
+// Finds the first line that names all four, and any that comes first with three. Until the rows
+// begin, a later one that isn't a comment takes its place.
+fn Layout.find_headings(edit self, lines: [Str]) {
+  var has_rows = false
   for at, line in lines {
-    if layout.is_meant_as_row(line) {
+    if @is_meant_as_row(line) {
       has_rows = true
       continue
     }
 
-    if layout.has_heading() and (has_rows or is_comment(line)) { continue }
-    names = layout.names_on(lines, at) else continue
-    columns = named_columns(names) else continue
-
-    // It can't reorder the rows above it that have a heading of their own, with a name left out.
-    if has_rows
-        and rule_on(unnamed, lines, at) != :followed
-        and has_headed_rows(unnamed, lines[..at]) {
-      break
+    may_replace = not has_rows and not is_comment(line)
+    if @has_heading() and not may_replace { continue }
+    names = @names_on(lines, at) else continue
+    is_followed = rule_on(self, lines, at) == :followed
+    columns = named_columns(names) else {
+      if is_followed and (may_replace or @three_names.is_empty()) { @three_names = names }
+      continue
     }
 
-    layout.heading = Heading { line: at, names, columns }
-  }
+    // It can't reorder the rows above it that have a heading of their own, with a name left out.
+    if has_rows and not is_followed and has_headed_rows(self, lines[..at]) { return }
 
-  layout.heading
+    // Three names above it are then a title.
+    if not has_rows { @three_names = [] }
+    @heading = Heading { line: at, names, columns }
+  }
 }
 
 // The cells of a line that may be a heading. This is none for a comment that isn't one.
@@ -307,13 +314,15 @@ pub fn time_columns(names: [Text]) -> List<Size> {
   [date, if clock == date { none } else { clock }].filter_map(at => at)
 }
 
+const temperature_clues = ["temp", "°", "℃", "℉"]
+const power_clues = ["power", "watt", "draw", "(w)", "(kw)"]
+
 // A probe may be named for where it is, as "door shelf temp" is, so its name fits nothing else.
 pub fn columns_for(names: [Text], measurement: Measurement) -> List<Size> {
-  probes = find_columns(names, ["temp", "°"])
+  probes = find_columns(names, temperature_clues)
   found = match measurement {
     :temperature => return probes
-    :power => find_columns(names, ["power", "watt", "draw", "(w)", "(kw)"])
-      .filter(at => not is_energy(names[at]))
+    :power => find_columns(names, power_clues).filter(at => not is_energy(names[at]))
     :door => find_columns(names, ["door"])
   }
 
@@ -324,20 +333,7 @@ pub fn columns_for(names: [Text], measurement: Measurement) -> List<Size> {
 // the door, and every unit of energy has a W.
 pub fn may_be_heading(line: Str) -> Bool {
   text = line.lower_ascii()
-  ["temp", "°", "door", "w"].any(clue => text.contains(clue))
-}
-
-const not_letters = ascii_set_where(byte => byte is not 'a'..='z')
-
-const energy_units = [
-  "kwh", "wh ", "whr", " w h ", " kw h ", " w hr", " kw hr", " kw hour", "watthour", "watt hour",
-  "watt hr",
-]
-
-// Whether a column is in Wh or kWh, however that's spelled.
-pub fn is_energy(name: Str) -> Bool {
-  text = name.lower_ascii().replace("·", " ").split_in(not_letters).join(" ")
-  energy_units.any(unit => " {text} ".contains(unit))
+  temperature_clues.any(clue => text.contains(clue)) or text.contains("door") or text.has('w')
 }
 
 fn find_columns(names: [Text], clues: [Str]) -> List<Size> {
@@ -387,5 +383,13 @@ fn split_at_spaces(line: Str) -> List<Text> {
 // Whether a word belongs to the one before it, as a time does to its date or a unit to its number.
 fn continues(previous: Str, word: Str) -> Bool {
   if previous == "date" and word == "time" { return true }
-  word.has(':') or word.starts_with("(") or word is "am" | "pm" | "°c" | "°f" | "w" | "kw"
+
+  // Unlike kW, this may be a column's whole name.
+  if word is "kilowatt" | "kilowatts" {
+    return read_power(previous, true) is not none or mentions(previous, power_clues)
+  }
+
+  word.has(':')
+    or word.starts_with("(")
+    or word is "am" | "pm" | "°c" | "°f" | "℃" | "℉" | "w" | "kw"
 }

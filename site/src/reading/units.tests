@@ -143,7 +143,10 @@ test "the units in three names count as they do in four" (
   expect three.scales == four.scales
   expect three.contents.filter(content => content is :row(_))
     == four.contents.filter(content => content is :row(_))
-  expect (three.contents[setting.above.count("\n")] is :unreadable(_)) != is_comment
+
+  // What's above both the first row and a full heading is never counted as unreadable.
+  expect (three.contents[setting.above.count("\n")] is :unreadable(_))
+    == (not is_comment and setting != :restarted)
 }
 
 test "so do the temperature's or the power's, if it's the other that has no name" {

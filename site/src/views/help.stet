@@ -105,6 +105,13 @@ pub view Help(on.close) {
         "names the rest. Room and ambient columns never fit, and nor does energy in Wh or kWh. Below "
         "a later heading in another order, the rows are unreadable."
       </dd>
+      <dt>"Units"</dt>
+      <dd>
+        "The units in a heading's names count, even if it names only three of the four. If the "
+        "temperature's names no other scale, a lone C or F straight after “temp” or “temperature” "
+        "does, whatever it was meant for. ℃ and ℉ count as °C and °F, and kilowatts as kW. A later "
+        "heading can't change the units."
+      </dd>
       <dt>"Comments and titles"</dt>
       <dd>
         "A line that begins with “# ” is a heading only if it has as many cells as the rows below it, "
