@@ -18,6 +18,25 @@ const shown = tab => tab.run(() => ({
 
 const opened = { log: 'Your log', headline: '1 warm spell needs explaining', refusal: null, draft: null };
 
+async function open(tab, screen) {
+  await tab.restart();
+  await tab.click('button', screen);
+}
+
+// In the page, gives the focus to the first element of a kind, and lists all the kinds.
+function focusOn(wanted) {
+  const dialog = document.querySelector('dialog');
+  const elements = [...(dialog ?? document).querySelectorAll('a, button, input, select, textarea, [tabindex]')]
+    .filter(it => it.checkVisibility() && !it.disabled);
+  const kinds = elements.map(it => [it.tagName, it.role ?? it.type, dialog?.localName].filter(Boolean).join(' '));
+  if (wanted === 'nothing') {
+    document.activeElement.blur();
+    getSelection().removeAllRanges();
+  }
+  elements[kinds.indexOf(wanted)]?.focus();
+  return ['nothing', ...kinds];
+}
+
 await withTab(async tab => {
   // Rows from a spreadsheet open, whatever was pressed last.
   for (const pressed of [['button', 'Healthy'], ['button', 'Next'], ['[role=tab]', 'Events'], ['.pasted']]) {
@@ -36,4 +55,38 @@ await withTab(async tab => {
     refusal: "image.png isn't UTF-8 text. Open it in a spreadsheet, and paste its rows.",
     draft: '',
   });
+
+  // Wherever the focus is, a picture makes no difference to the text that it comes with.
+  const tried = new Set();
+  for (const screen of ['Warm spells', 'Events', 'Thresholds', 'Paste a log', 'How it decides']) {
+    await open(tab, screen);
+    for (const kind of await tab.run(focusOn, null)) {
+      if (tried.has(kind)) continue;
+      tried.add(kind);
+
+      const text = kind.startsWith('INPUT') ? '7' : log;
+      const outcomes = [];
+      for (const hasPicture of [false, true]) {
+        await open(tab, screen);
+        await tab.run(focusOn, kind);
+        await tab.paste({ text, hasPicture });
+        outcomes.push({ kind, ...await shown(tab), field: await tab.run(() => document.activeElement.value) });
+      }
+      assert.deepEqual(outcomes[1], outcomes[0]);
+    }
+  }
+  assert.ok(tried.has('INPUT number') && tried.has('TEXTAREA textarea dialog'), [...tried].join());
+
+  // A file manager may copy a log's name along with it, and it's the file that opens.
+  for (const text of ['', 'kitchen.csv']) {
+    await open(tab, 'Events');
+    await tab.run((text, log) => {
+      const clipboardData = new DataTransfer();
+      clipboardData.setData('text/plain', text);
+      clipboardData.items.add(new File([log], 'kitchen.csv', { type: 'text/csv' }));
+      document.activeElement.dispatchEvent(new ClipboardEvent('paste', { clipboardData, bubbles: true }));
+    }, text, log);
+    await tab.waitFor(() => document.querySelector('.log-name') !== null);
+    assert.deepEqual(await shown(tab), { ...opened, log: 'kitchen.csv' });
+  }
 });
