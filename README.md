@@ -9,14 +9,15 @@ It has no server, and the log never leaves the browser. It's written in Stet, wh
 experimental, and has only been tried in Chromium.
 
     stet run --watch    # serves it at http://127.0.0.1:8080
-    stet test           # needs Node 22.15 or later, and Chromium
+    stet test --scripts # needs Node 22.15 or later, and Chromium
     stet prove
     stet release        # writes the site to site/dist
 
 ## Using it
 
 - **Paste a log** anywhere on the page, or drop a file on it. Three made-up logs come with it: a
-  healthy fridge, one with a bad start relay, and one with a dead defrost heater.
+  healthy fridge, one with a bad start relay, and one with a dead defrost heater. Text that comes with a
+  picture, as a spreadsheet's rows may, is treated as that text alone.
 - **N** and **P** go to the next and the previous spell that needs explaining. Press a finding's row
   numbers to mark those rows, or drag along the overview to go anywhere.
 - **Thresholds** marks the log up again as you move them. **Events** sorts and filters every run,

@@ -43,20 +43,21 @@ view Page() {
       :next => cursor.go_to_next()
       :previous => cursor.go_to_previous()
     }}
-    on.paste={
-      if not event.in_text_field and not event.text.is_blank() { intake.take_text(event.text) }
-    }
+    on.paste={intake.take_paste(event)}
   >
     <uploads.DropZone class="app" on.files={intake.take_files(value)}>
-      <Bar/>
-      <Overview/>
-      <main class="desk">
-        <Panes panes={if @is_narrow { stacked_desk } else { desk }} is_stacked={@is_narrow}>
-          view pane(index) {
-            if index == 0 { <Findings/> } else { <Sheet/> }
-          }
-        </Panes>
-      </main>
+      // This hears a paste before the drop zone does, which takes any that has a file in it.
+      <div style.display="contents" on.paste={intake.take_text_over_picture(event)}>
+        <Bar/>
+        <Overview/>
+        <main class="desk">
+          <Panes panes={if @is_narrow { stacked_desk } else { desk }} is_stacked={@is_narrow}>
+            view pane(index) {
+              if index == 0 { <Findings/> } else { <Sheet/> }
+            }
+          </Panes>
+        </main>
+      </div>
     </uploads.DropZone>
     <IntakeDialog/>
     <toasts.ToastList/>

@@ -1,8 +1,8 @@
 // A log is read in one order throughout. This says whether a heading keeps to it, and what's
 // missing from one that doesn't name all four columns.
 import ./layout {
-  Columns, Layout, Problem, Separator, columns_for, dated_columns, may_be_heading,
-  time_columns, top_of, usual_columns,
+  Columns, Layout, Problem, Separator, columns_for, dated_columns, may_be_heading, time_columns,
+  top_of, usual_columns,
 }
 import ./log { Log }
 import ./units { is_energy }

@@ -105,6 +105,10 @@ pub view Help(on.close) {
         "names the rest. Room and ambient columns never fit, and nor does energy in Wh or kWh. Below "
         "a later heading in another order, the rows are unreadable."
       </dd>
+      <dt>"Pasting"</dt>
+      <dd>
+        "Text that comes with a picture is treated as that text alone. A picture isn't a log."
+      </dd>
       <dt>"Units"</dt>
       <dd>
         "The units in a heading's names count, even if it names only three of the four. If the "

@@ -27,6 +27,19 @@ task check_saved_log {
 
 pub fn ask_for_log() { @is_open = true }
 
+pub fn take_paste(event: TextEvent) {
+  if not event.in_text_field and not event.text.is_blank() { take_text(event.text) }
+}
+
+// A spreadsheet copies a picture of its rows along with them.
+pub fn take_text_over_picture(event: TextEvent) {
+  if event.text.is_empty() or not event.files.all(file => is_picture(file)) { return }
+  event.stop_propagation()
+  take_paste(event)
+}
+
+fn is_picture(file: File) -> Bool { Files.content_type(file).starts_with("image/") }
+
 // Text that's refused never replaces the log that's open, since it's often the wrong clipboard.
 pub fn take_text(text: Str, name: Str = "Your log") {
   if why_refused(Log(text)) is some(reason) {
