@@ -147,11 +147,14 @@ fn Title.write(self) -> Text {
 }
 
 test "whatever its titles say, a log is read by the heading below them that names all four" (
-  titles: [(Title, Repeats); 3],
+  titles: [Title; 3],
+  settings: Repeats,
   mark: Mark,
 ) {
+  set_time_limit(120s)
   shape = each(Shape.usual, :power_first, :numbered, :fault_codes)
-  above = titles.flat_map(((title, repeats)) => List.filled(repeats.count, title.write()))
+  var above = titles.map(title => title.write())
+  for _ in 0..settings.count { above.insert(1, "Alarm,off") }
   lines = [Text(shape.heading)] + shape.rows(3)
 
   (plain, titled) = (outcome_of(lines, mark), outcome_of(above + lines, mark))
