@@ -1,6 +1,7 @@
 // A power cut, as the page shows it.
-import test_tabs { css }
-import ./rules/sketch { up_to_row }
+import test_tabs { BrowserTab, css }
+import ./rules/sketch { Change, up_to_row }
+import ./showing/words { with_plain_spaces }
 import ./visit { events, open_with, report }
 
 with test_tabs
@@ -89,4 +90,42 @@ test "a spell still fades after a cut and an open door, but there's more to chec
   expect tab.texts(css(".others li")) == ["1 power cut rows 22–31"]
   expect tab.texts(css(".verdict:not(.clear) h2"))
     == ["Every warm spell is accounted for, but there's more to check"]
+}
+
+// It goes 17 h 40 min without a defrost, in rows 42 to 571.
+fn long_wait(changes: [Change]) -> Text {
+  defrosts: List<Change> = [:draw(32, 41, 400), :draw(572, 581, 400), :draw(812, 821, 400)]
+  up_to_row(851, defrosts + changes)
+}
+
+fn lines_of(tab: BrowserTab, selector: Str) -> List<Text> {
+  tab.texts(css(selector)).map(line => with_plain_spaces(line))
+}
+
+const overdue = "1 stretch with a defrost overdue rows 42–571"
+const short_wait = "Defrost to defrost: usually 8 h, longest 8 h (rows 572–811)"
+
+test "a cut doesn't get a sound defrost heater blamed" {
+  after: List<Change> = [:draw(342, 361, 110), :warm(282, 351)]
+  tab = open_with(long_wait(after + [:draw(162, 341, 0)]))
+  expect lines_of(tab, ".others li") == ["1 power cut rows 162–341"]
+  expect tab.texts(css(".suspicion")) == ["Suspect: Power supply"]
+  expect lines_of(tab, ".rhythm li")[1] == short_wait
+
+  tab.paste(css("#rows"), long_wait(after))
+  expect lines_of(tab, ".others li") == [overdue]
+  expect lines_of(tab, ".rhythm li")[1]
+    == "Defrost to defrost: usually 8 h, longest 18 h (rows 32–571)"
+}
+
+test "the count toward an overdue defrost pauses in each cut, and goes on after it" {
+  headline = "No warm spells in these rows, but there's more to check"
+  tab = open_with(long_wait([:draw(162, 221, 0), :draw(402, 461, 0)]))
+  expect lines_of(tab, ".others li") == ["2 power cuts rows 162–221 rows 402–461"]
+  expect tab.is_visible(headline)
+
+  tab.paste(css("#rows"), long_wait([:draw(162, 221, 0)]))
+  expect lines_of(tab, ".others li") == ["1 power cut rows 162–221", overdue]
+  expect lines_of(tab, ".rhythm li") == [short_wait] and tab.is_visible(headline)
+  expect events(tab).has("No defrost, 17 h 40 min, rows 42–571")
 }
