@@ -70,6 +70,30 @@ test "a defrost is skipped after more than 14 hours without one" {
   expect ends(activity_of([rows(10, watts: 400), rows(842)]).skipped_defrosts) == [(10, 851)]
 }
 
+type Minutes = Int where 0 <= it <= 30
+
+test "those 14 hours leave out each power cut, and no other rows at 0 W" (
+  outages: [Minutes; 3],
+  is_overdue: Bool,
+) {
+  set_time_limit(120s)
+  [first, middle, last] = outages
+  uncut = outages.filter(minutes => minutes < 10).sum()
+  powered = 840 - uncut + if is_overdue { 1 } else { 0 }
+
+  // The last row only ends the time before it.
+  found = activity_of([
+    rows(first, 0),
+    rows(400),
+    rows(middle, 0),
+    rows(powered - 400),
+    rows(last, 0),
+    rows(1),
+  ])
+  expect ends(found.skipped_defrosts)
+    == if is_overdue { [(0, powered + outages.sum())] } else { [] }
+}
+
 test "a defrost isn't called skipped if unknown time could hide it" {
   hole = each(missing(30), garbled(30))
   expect activity_of([rows(600), hole, rows(600)]).skipped_defrosts.is_empty()

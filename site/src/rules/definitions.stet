@@ -119,13 +119,27 @@ pub spec fn may_be_defrosting(log: Log, limits: Limits, at: Int) -> Bool {
   }
 }
 
+// How much of the time from one reading to another is in power cuts.
+pub spec fn time_in_cuts(log: Log, limits: Limits, from: Int, to: Int) -> Int {
+  claim result >= 0
+  decreases max(to, 0)
+
+  if not (0 <= from < to) { return 0 }
+  step = known_time(log, to - 1, to, limits.longest_step)
+  time_in_cuts(log, limits, from, to - 1)
+    + if is_in_power_cut(log, limits, to - 1) { step } else { 0 }
+}
+
 // Its rows are too close together for a defrost to fit between two of them.
 pub spec fn is_skipped_defrost(log: Log, limits: Limits, span: Span) -> Bool {
   opaque
 
   step = limits.longest_step.at_most(limits.shortest_defrost)
   is_stretch(log, span, step, at => not may_be_defrosting(log, limits, at))
-    and log.readings[span.last].clock - log.readings[span.first].clock > limits.defrost_interval
+    and log.readings[span.last].clock
+        - log.readings[span.first].clock
+        - time_in_cuts(log, limits, span.first, span.last)
+      > limits.defrost_interval
 }
 
 pub proof fn skipped_defrost_holds_none(log: Log, limits: Limits) {
@@ -324,6 +338,7 @@ pub spec fn is_defrost_to_defrost(log: Log, limits: Limits, span: Span) -> Bool 
     and begins_defrost(log, limits, span.last + 1)
     and every at in span.first + 1..=span.last { not begins_defrost(log, limits, at) }
     and every at in span.first..=span.last { is_known_after(log, at, limits.longest_step) }
+    and every at in span.first..=span.last { not is_in_power_cut(log, limits, at) }
 }
 
 pub spec fn begins_defrost(log: Log, limits: Limits, at: Int) -> Bool {

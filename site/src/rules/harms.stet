@@ -5,7 +5,7 @@ import ./clock { is_stopped_clock }
 import ./definitions {
   is_at_heater_power, is_cycling, is_defrosting_normally, is_door_open, is_failed_start,
   is_in_burst, is_left_open, is_power_cut, is_short_cycling, is_skipped_defrost, is_stuck_on,
-  is_whole_heating, length_of,
+  is_whole_heating, length_of, time_in_cuts,
 }
 import ./limits { Limits }
 import ./spans {
@@ -66,6 +66,18 @@ proof fn cycling_row_is_known(log: Log, limits: Limits, at: Int) {
 
   prove every row: Int {
     if is_in_burst(log, limits, row) { is_timed_at(log, limits, row) }
+  }
+}
+
+// A sound heater isn't blamed for the time that it had no power.
+pub proof fn cut_makes_no_defrost_overdue(log: Log, limits: Limits, skipped: Span, cut: Span) {
+  require is_skipped_defrost(log, limits, skipped) and is_power_cut(log, limits, cut)
+  require skipped.first <= cut.first and cut.last < skipped.last
+  claim skipped.seconds_across(log) - length_of(log, limits, cut) > limits.defrost_interval
+
+  prove every to in cut.first..skipped.last + 1 {
+    time_in_cuts(log, limits, skipped.first, to)
+      >= known_time(log, cut.first, min(to, cut.last + 1), limits.longest_step)
   }
 }
 

@@ -3,8 +3,8 @@
 import ../reading/log { Log }
 import ./activity { Activity, is_activity_of, is_cut_off }
 import ./definitions {
-  begins_defrost, is_defrost, is_defrost_to_defrost, is_failed_start, is_inner_run, is_power_cut,
-  is_rest, is_rest_between_runs, is_run, is_unclear, length_of,
+  begins_defrost, is_defrost, is_defrost_to_defrost, is_failed_start, is_in_power_cut, is_inner_run,
+  is_power_cut, is_rest, is_rest_between_runs, is_run, is_unclear, length_of,
 }
 import ./limits { Limits }
 import ./spans { Span, are_all, are_in_order, is_fully_logged, span_at, unbroken_is_fully_logged }
@@ -84,6 +84,15 @@ pub proof fn only_rest_is_counted(log: Log, limits: Limits, rest: Span, other: S
     or is_failed_start(log, limits, other)
     or is_unclear(log, limits, other)
   claim not rest.overlaps(other)
+}
+
+// A defrost timer may stop with the power, so no wait for a defrost has a cut in it.
+pub proof fn no_cut_is_waited_through(log: Log, limits: Limits, wait: Span, cut: Span) {
+  require is_counted(log, limits, :between_defrosts, wait) and is_power_cut(log, limits, cut)
+  claim not wait.overlaps(cut)
+
+  // If they shared a row, this would be one.
+  prove if wait.overlaps(cut) { is_in_power_cut(log, limits, max(wait.first, cut.first)) }
 }
 
 fn inner_runs(log: Log, activity: Activity) -> List<Span> {

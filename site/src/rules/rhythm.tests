@@ -59,11 +59,16 @@ test "a run that a bad row splits is two, as in Events" {
   expect figures(four_runs([:bad(49, 49)]), :run) == (14, 20, 12, 21)
 }
 
-test "defrost to defrost is counted through a power cut, which is known time" {
-  expect figures(four_defrosts([:draw(300, 400, 0)]), :between_defrosts) == (480, 600, 272, 571)
+test "defrost to defrost is counted through rows at 0 W that are no power cut" {
+  expect figures(four_defrosts([:draw(300, 303, 0)]), :between_defrosts) == (480, 600, 272, 571)
 }
 
-test "but not through unknown time, which could hide a defrost" {
+test "but not through a power cut, anywhere in the wait" {
+  text = four_defrosts([each(Change.draw(300, 400, 0), :draw(282, 286, 0), :draw(567, 571, 0))])
+  expect figures(text, :between_defrosts) == (480, 480, 32, 271)
+}
+
+test "nor through unknown time, which could hide a defrost" {
   text = four_defrosts([each(Change.bad(400, 400), :bad(571, 571))])
   expect figures(text, :between_defrosts) == (480, 480, 32, 271)
 
@@ -87,7 +92,9 @@ fn counted_slowly(log: Log, found: Activity, beat: Beat) -> List<Span> {
     }
     :between_defrosts => for at in 1..found.defrosts.size {
       span = Span { first: found.defrosts[at - 1].first, last: found.defrosts[at].first - 1 }
-      if not found.gaps.any(gap => span.has(gap.first)) { spans.push(span) }
+      if not (found.gaps + found.power_cuts).any(other => span.has(other.first)) {
+        spans.push(span)
+      }
     }
   }
 
