@@ -82,7 +82,7 @@ These are the starting thresholds, and each can be moved.
 | Short cycling | 5 or more bursts in a row, parted only by rests of at most 10 min. A burst is a run or an unclear draw of at most 5 min, with a row below 50 W on each side. No unknown time may touch it |
 | Defrost | 250 to 600 W for at least 10 min |
 | Heater stuck on | That power for over an hour of known time. It excuses nothing. It gives its name to a highlighted spell that began during it or within 20 min after, unless a door left open does |
-| Skipped defrost | Over 14 h of unbroken log without one |
+| Skipped defrost | Over 14 h of unbroken log without one, less its power cuts. The count pauses in a cut, and goes on after it. The rows and the length that are given still take in the cuts |
 | Unknown time | An unreadable line, a clock that goes back, or a silence of over 1.5 times the logger's usual step, or 1.5 times the longest of ten steady steps just before or just after it. Over 20 min is always unknown |
 
 A power cut or short cycling is evidence for a highlighted spell that it overlaps, or precedes by at
@@ -115,7 +115,7 @@ headline ends ", but there's more to check". So does the report's.
 |-|-|
 | Runs | Each run in Events, unless it includes the log's first or last readable row |
 | Rests between runs | From the row after one run to the row before the next, unless there's a defrost, a failed start, an unclear draw, a power cut or unknown time between the two |
-| Defrost to defrost | From one defrost's first row to the row before the next, unless there's unknown time between those two first rows |
+| Defrost to defrost | From one defrost's first row to the row before the next, unless there's a power cut or unknown time between those two first rows |
 
 "Usually" is the middle length, or the shorter of the two middle ones. The rows are those of the
 longest, the earliest on a tie. A line with nothing to measure is left out, and so is the heading if
@@ -184,6 +184,10 @@ unknown time at either edge, and no stopped clock in it.
 is in a rest, or in the evidence that the compressor rested. Rows at 0 W that don't meet the rule for
 a cut are a rest.
 
+**A power cut that's found never makes a defrost overdue.** It's proved that a defrost is overdue just
+when the unbroken log without one, from its first row to its last and less its power cuts, is over the
+threshold. Rows at 0 W that don't meet the rule for a cut count toward it.
+
 **A warm spell fades if it should, and only then.** It's proved that every warm reading is in one
 spell, and that a spell fades just when it meets the rule for "Accounted for" above. For that, it must
 be fully logged from its cause, and from the row before it to the row after. Apart from that rule,
@@ -216,7 +220,7 @@ order given above, with just the spells that name it.
 rule gives, and is left out just when there are none. "Usually" is their middle length, and is never
 longer than "longest". "Longest" is the length of the rows that the line points to, the earliest on a
 tie. No rest that's counted has unknown time, a power cut, a defrost, a failed start or an unclear draw
-in it, and no time between defrosts has unknown time. A run that unknown time cuts short is still
+in it, and no time between defrosts has unknown time or a power cut. A run that unknown time cuts short is still
 counted. That the rhythm changes no spell, suspect, event or headline is how the code is built, and
 isn't proved.
 
@@ -246,9 +250,11 @@ Each of these can mislead a technician while every claim holds.
   They're given just below it.
 - **Some fridges rest at 0 W,** so in a log with no standby draw, a power cut reads as a rest. So do
   rows at 0 W that unknown time breaks into pieces of under 10 min.
-- **A power cut is known time.** It counts toward an overdue defrost, though the fridge's timer may
-  have stopped, and lowers the share of time spent running. A cut that also stops the logger is only
-  unknown time.
+- **A power cut is known time,** and lowers the share of time spent running. A cut that also stops the
+  logger is only unknown time.
+- **The fridge's defrost timer is taken to pause in a power cut.** If it starts afresh, a sound heater
+  can still be blamed. So it can for an outage that isn't found as a cut, which also counts toward
+  "Defrost to defrost".
 - **Where the rate isn't steady for ten steps,** a silence is judged by the whole log's usual step
   alone, so rows lost from a short or uneven burst can pass for a rest.
 - **A single row may be a defrost.** With rows 10 to 20 min apart, one at 450 W is, and can fade a
@@ -262,8 +268,8 @@ Each of these can mislead a technician while every claim holds.
 - **A run beside unknown time counts in the rhythm for its known length,** without the "≥" that Events
   gives it. One that a bad row splits counts as two. A defrost just after unknown time is taken to
   begin at its first row.
-- **Defrost to defrost goes by the defrosts that were found.** A power cut counts toward it, and if the
-  rows are further apart than a defrost lasts, one may be missed and the length doubled.
+- **Defrost to defrost goes by the defrosts that were found.** If the rows are further apart than a
+  defrost lasts, one may be missed and the length doubled.
 - **A log has one order and one set of units.** A first heading within 120 lines, not counting
   comments, also applies to rows above it that have none. A later one that only changes °F to °C or W
   to kW, or swaps two probes, isn't noticed.

@@ -16,7 +16,7 @@ import ./spans {
   LineRange, Span, are_all, covers, find_gaps, is_fully_logged, is_gap, is_known_after,
   never_go_back, same_stretches, span_at, stretches,
 }
-import ./supply { find_power_cuts }
+import ./supply { find_power_cuts, seconds_in_cuts }
 
 // Each list is in the order of the log.
 pub data Activity {
@@ -208,7 +208,7 @@ pub fn find_activity(log: Log, limits: Limits) -> Activity {
     rests,
     power_cuts,
     lulls: find_lulls(log, limits),
-    skipped_defrosts: find_skipped_defrosts(log, limits, heating),
+    skipped_defrosts: find_skipped_defrosts(log, limits, heating, power_cuts),
     openings: find_openings(log, limits),
     stuck_heaters: find_overlong_heatings(log, limits),
     doors_left_open: classify_openings(log, limits).overlong,
@@ -347,15 +347,18 @@ fn fits_burst(log: Log, limits: Limits, stops: [Span], span: Span) -> Bool {
     and classify(log, limits, span) != :failed_start
 }
 
-fn find_skipped_defrosts(log: Log, limits: Limits, heating: [Span]) -> List<Span> {
+fn find_skipped_defrosts(log: Log, limits: Limits, heating: [Span], cuts: [Span]) -> List<Span> {
   proved require are_all(heating, span => may_be_defrost(log, limits, span))
+  proved require are_all(cuts, span => is_power_cut(log, limits, span))
   claim are_all(result, span => is_skipped_defrost(log, limits, span))
 
   is_unheated = List.filled_by(log.readings.size, at => span_at(heating, at) is none)
   step = limits.longest_step.at_most(limits.shortest_defrost)
   proof same_stretches(log, step, is_unheated, at => not may_be_defrosting(log, limits, at))
-  stretches(log, step, is_unheated)
-    .filter(span => span.seconds_across(log) > limits.defrost_interval)
+  stretches(log, step, is_unheated).filter(
+    span => span.seconds_across(log) - seconds_in_cuts(log, limits, cuts, span)
+      > limits.defrost_interval
+  )
 }
 
 fn classify(log: Log, limits: Limits, span: Span) -> Draw {

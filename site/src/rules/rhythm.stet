@@ -7,7 +7,9 @@ import ./definitions {
   is_power_cut, is_rest, is_rest_between_runs, is_run, is_unclear, length_of,
 }
 import ./limits { Limits }
-import ./spans { Span, are_all, are_in_order, is_fully_logged, span_at, unbroken_is_fully_logged }
+import ./spans {
+  Span, are_all, are_in_order, is_fully_logged, span_at, touching, unbroken_is_fully_logged,
+}
 
 // The lines of "Rhythm", in order.
 pub table Beat     | label: Str {
@@ -64,7 +66,7 @@ fn find_counted(log: Log, limits: Limits, activity: Activity, beat: Beat) -> Lis
   match beat {
     :run => inner_runs(log, activity)
     :rest => rests_between_runs(log, limits, activity)
-    :between_defrosts => defrosts_to_defrosts(log, limits, activity.defrosts)
+    :between_defrosts => defrosts_to_defrosts(log, limits, activity.defrosts, activity.power_cuts)
   }
 }
 
@@ -118,14 +120,16 @@ fn joins_runs(log: Log, limits: Limits, runs: [Span], rest: Span) -> Bool {
     and span_at(runs, rest.last + 1) is not none
 }
 
-fn defrosts_to_defrosts(log: Log, limits: Limits, defrosts: [Span]) -> List<Span> {
-  claim if are_all(defrosts, span => is_defrost(log, limits, span)) {
+fn defrosts_to_defrosts(log: Log, limits: Limits, defrosts: [Span], cuts: [Span]) -> List<Span> {
+  spec are_found = are_all(defrosts, span => is_defrost(log, limits, span))
+    and are_all(cuts, span => is_power_cut(log, limits, span))
+  claim if are_found {
     are_all(result, span => is_defrost_to_defrost(log, limits, span))
   }
 
   var spans = List<Span>()
   for at in 1..defrosts.size {
-    invariant if are_all(defrosts, span => is_defrost(log, limits, span)) {
+    invariant if are_found {
       are_all(
         spans,
         span => is_defrost_to_defrost(log, limits, span) and span.last < defrosts[at - 1].first,
@@ -136,11 +140,20 @@ fn defrosts_to_defrosts(log: Log, limits: Limits, defrosts: [Span]) -> List<Span
 
     // Unknown time could hide a defrost, and the two lengths would then pass for one.
     if Span { first, last: next }.is_unbroken(log, limits.longest_step) {
-      spans.push(Span { first, last: next - 1 })
+      wait = Span { first, last: next - 1 }
+      if not has_cut(log, limits, cuts, wait) { spans.push(wait) }
     }
   }
 
   spans
+}
+
+fn has_cut(log: Log, limits: Limits, cuts: [Span], wait: Span) -> Bool {
+  claim if are_all(cuts, span => is_power_cut(log, limits, span)) {
+    result == any at in wait.first..=wait.last { is_in_power_cut(log, limits, at) }
+  }
+
+  not touching(cuts, wait).is_empty()
 }
 
 fn summarize(log: Log, limits: Limits, spans: [Span]) -> Measure? {

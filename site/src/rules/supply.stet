@@ -1,8 +1,8 @@
 // Tells a power cut from a compressor that's resting.
 import ../reading/log { Log }
-import ./definitions { is_on_standby, is_power_cut, is_unpowered, shows_standby }
+import ./definitions { is_on_standby, is_power_cut, is_unpowered, shows_standby, time_in_cuts }
 import ./limits { Limits, shortest_standby }
-import ./spans { Span, are_all, is_fully_logged, same_stretches, stretches }
+import ./spans { Span, are_all, is_fully_logged, same_stretches, seconds_after, span_at, stretches }
 
 pub fn find_power_cuts(log: Log, limits: Limits) -> List<Span> {
   claim are_all(result, span => is_power_cut(log, limits, span))
@@ -13,6 +13,20 @@ pub fn find_power_cuts(log: Log, limits: Limits) -> List<Span> {
   proof same_stretches(log, limits.longest_step, chosen, at => is_unpowered(log, at))
   stretches(log, limits.longest_step, chosen)
     .filter(span => span.known_seconds(log, limits.longest_step) >= limits.shortest_cut)
+}
+
+// How much of the time from a span's first reading to its last is in these cuts.
+pub fn seconds_in_cuts(log: Log, limits: Limits, cuts: [Span], span: Span) -> Int {
+  claim if are_all(cuts, cut => is_power_cut(log, limits, cut)) {
+    result == time_in_cuts(log, limits, span.first, span.last)
+  }
+
+  var seconds = 0
+  for at in span.first..span.last {
+    if span_at(cuts, at) is not none { seconds += seconds_after(log, at, limits.longest_step) }
+  }
+
+  seconds
 }
 
 fn has_standby(log: Log, limits: Limits) -> Bool {

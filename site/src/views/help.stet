@@ -61,7 +61,11 @@ pub view Help(on.close) {
         "nothing. For that, it lasts until a row shows the heater off."
       </dd>
       <dt data-kind="skipped_defrost">"No defrost"</dt>
-      <dd>"Over {duration(limits.defrost_interval)} of unbroken log without one."</dd>
+      <dd>
+        "Over {duration(limits.defrost_interval)} of unbroken log without one, less its power cuts. "
+        "The count pauses in a cut, though the rows and the length that are given take it in. Rows at "
+        "0 W that aren't a cut still count."
+      </dd>
       <dt data-kind="unclear">"Unclear draw"</dt>
       <dd>"Too brief and weak to name, or cut off by unknown time."</dd>
       <dt data-kind="unknown">"Unknown time"</dt>
@@ -90,8 +94,8 @@ pub view Help(on.close) {
         "between runs reaches from the row after one run to the row before the next, and is left out "
         "if it has a defrost, a failed start, an unclear draw, a power cut or unknown time in it. "
         "Defrost to defrost reaches from one defrost's first row to the row before the next, and is "
-        "left out if it has unknown time in it. “Usually” is the middle length, or the shorter of the "
-        "two middle ones. The rows are those of the longest, the earliest on a tie."
+        "left out if it has a power cut or unknown time in it. “Usually” is the middle length, or the "
+        "shorter of the two middle ones. The rows are those of the longest, the earliest on a tie."
       </dd>
       <dt>"Headline"</dt>
       <dd>
