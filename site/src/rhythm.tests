@@ -49,6 +49,23 @@ test "the figures follow the thresholds" {
   ]
 }
 
+test "a run with unknown time at either end isn't measured" {
+  whole = up_to_row(151, [:draw(12, 21, 110), :draw(42, 101, 110), :draw(122, 136, 110)]).lines()
+  same_rests = "Rests between runs: usually 40 min, longest 40 min (rows 22–41)"
+  tab = open_with(whole.join("\n"))
+  expect rhythm(tab) == ["Runs: usually 30 min, longest 2 h (rows 42–101)", same_rests]
+
+  for (lines, rows, count) in [
+    (whole[..71] + ["ERR"] + whole[72..], "122–136", 4),
+    (whole[..101] + ["ERR"] + whole[102..], "122–136", 3),
+    (whole[..69] + whole[74..], "117–131", 4),
+  ] {
+    tab.paste(css("#rows"), lines.join("\n"))
+    expect rhythm(tab) == ["Runs: usually 20 min, longest 30 min (rows {rows})", same_rests]
+    expect tab.texts(css(".tallies [data-kind=run]"))[0].starts_with("{count} runs,")
+  }
+}
+
 test "with nothing to measure, there's no heading" {
   tab = open_with(up_to_row(61, [:draw(2, 61, 110)]))
   expect not tab.screen().contains("Rhythm") and not report(tab).contains("Rhythm")
