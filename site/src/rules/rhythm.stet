@@ -3,13 +3,15 @@
 import ../reading/log { Log }
 import ./activity { Activity, is_activity_of, is_cut_off }
 import ./definitions {
-  begins_defrost, is_defrost, is_defrost_to_defrost, is_failed_start, is_in_power_cut, is_inner_run,
-  is_power_cut, is_rest, is_rest_between_runs, is_run, is_unclear, length_of,
+  begins_defrost, is_defrost, is_defrost_to_defrost, is_failed_start, is_idle, is_in_power_cut,
+  is_inner_run, is_power_cut, is_rest, is_rest_between_runs, is_run, is_unclear, length_of,
+  may_be_defrosting,
 }
 import ./limits { Limits }
 import ./spans {
   Span, are_all, are_in_order, is_fully_logged, span_at, touching, unbroken_is_fully_logged,
 }
+import ./spells { is_logged_around }
 
 // The lines of "Rhythm", in order.
 pub table Beat     | label: Str {
@@ -95,6 +97,21 @@ pub proof fn no_cut_is_waited_through(log: Log, limits: Limits, wait: Span, cut:
 
   // If they shared a row, this would be one.
   prove if wait.overlaps(cut) { is_in_power_cut(log, limits, max(wait.first, cut.first)) }
+}
+
+// Every run that's measured was seen to start and to stop. It's fully logged from the row before it
+// to the row after, and each of those is idle or may be the heater's.
+pub proof fn only_whole_runs_are_counted(log: Log, limits: Limits, run: Span) {
+  require is_counted(log, limits, :run, run)
+  claim is_logged_around(log, run, limits.longest_step)
+  claim is_idle(log, limits, run.first - 1) or may_be_defrosting(log, limits, run.first - 1)
+  claim is_idle(log, limits, run.last + 1) or may_be_defrosting(log, limits, run.last + 1)
+
+  unbroken_is_fully_logged(
+    log,
+    Span { first: run.first - 1, last: run.last + 1 },
+    limits.longest_step,
+  )
 }
 
 fn inner_runs(log: Log, activity: Activity) -> List<Span> {

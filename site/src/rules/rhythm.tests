@@ -55,8 +55,13 @@ test "rows that are missing between two runs are no rest" {
   expect figures(sketch([rest, run][..] + between + [run, rest]), :rest) is none
 }
 
-test "a run that a bad row splits is two, as in Events" {
-  expect figures(four_runs([:bad(49, 49)]), :run) == (14, 20, 12, 21)
+test "a run is left out if a bad row splits it, or is just before or just after it" {
+  row = each(41, 42, 49, 56, 57)
+  expect figures(four_runs([:bad(row, row)]), :run) == (20, 20, 12, 21)
+}
+
+test "but not for a bad row that's any further off" {
+  expect figures(four_runs([:bad(40, 40), :bad(58, 58)]), :run) == (20, 30, 42, 56)
 }
 
 test "defrost to defrost is counted through rows at 0 W that are no power cut" {
@@ -82,6 +87,7 @@ fn counted_slowly(log: Log, found: Activity, beat: Beat) -> List<Span> {
   var spans = List<Span>()
   match beat {
     :run => for run in found.runs {
+      if found.gaps.any(gap => gap.overlaps(run)) { continue }
       if not run.has(0) and not run.has(log.readings.size - 1) { spans.push(run) }
     }
     :rest => for at in 1..found.runs.size {
@@ -108,12 +114,6 @@ test "the rhythm agrees with a slow model" (visit: Visit) {
   for beat in Beat.all {
     var timed = counted_slowly(log, found, beat)
       .map(span => (log.readings[span.last + 1].clock - log.readings[span.first].clock, span))
-    if beat == :run {
-      for edit run in timed {
-        if found.gaps.any(gap => gap.first == run.1.last) { run.0 = run.1.seconds_across(log) }
-      }
-    }
-
     timed.sort_by(((seconds, span)) => (-seconds, span.first))
     expected = timed.first()
       .map(((longest, span)) => Measure { usual: timed[timed.size / 2].0, longest, span })
