@@ -113,7 +113,7 @@ headline ends ", but there's more to check". So does the report's.
 
 | Line | What's counted |
 |-|-|
-| Runs | Each run in Events, unless it includes the log's first or last readable row |
+| Runs | Each run in Events, unless there's unknown time just before or just after it, or it includes the log's first or last readable row |
 | Rests between runs | From the row after one run to the row before the next, unless there's a defrost, a failed start, an unclear draw, a power cut or unknown time between the two |
 | Defrost to defrost | From one defrost's first row to the row before the next, unless there's a power cut or unknown time between those two first rows |
 
@@ -124,7 +124,7 @@ all three are. The rhythm changes no spell, suspect, event or headline.
 Some things follow that may surprise you.
 
 - One bad cell makes its whole row unreadable. One such row keeps a spell highlighted, restarts the
-  count toward a skipped defrost, and splits a run in two.
+  count toward a skipped defrost, and splits a run in two, neither of which the rhythm measures.
 - A step is the time from one readable row to the next. Ten in a row are steady if the longest is
   under twice the shortest, passing over those that don't move the clock forward. So a change of rate
   may cost one unknown step.
@@ -220,8 +220,9 @@ order given above, with just the spells that name it.
 rule gives, and is left out just when there are none. "Usually" is their middle length, and is never
 longer than "longest". "Longest" is the length of the rows that the line points to, the earliest on a
 tie. No rest that's counted has unknown time, a power cut, a defrost, a failed start or an unclear draw
-in it, and no time between defrosts has unknown time or a power cut. A run that unknown time cuts short is still
-counted. That the rhythm changes no spell, suspect, event or headline is how the code is built, and
+in it, and no time between defrosts has unknown time or a power cut. Every run that's counted is
+fully logged from the row before it to the row after, and each of those is below the running threshold
+or may be the heater's. That the rhythm changes no spell, suspect, event or headline is how the code is built, and
 isn't proved.
 
 ### Where the proofs stop
@@ -263,11 +264,10 @@ Each of these can mislead a technician while every claim holds.
 - **A stopped clock adds nothing to any length.** A door or a heater that's on while it stands still
   may not be listed as left open or stuck, and the rhythm's lengths there are too short.
 - **The rhythm's "longest" is only the longest that's counted.** A run that lasts to the log's end
-  isn't, nor is the time since the last defrost. So "Icing up" gives 1 h 12 min, though it ends in a run
-  of 34 h.
-- **A run beside unknown time counts in the rhythm for its known length,** without the "≥" that Events
-  gives it. One that a bad row splits counts as two. A defrost just after unknown time is taken to
-  begin at its first row.
+  or touches unknown time isn't, nor is the time since the last defrost. So "Icing up" gives 1 h 12 min,
+  though it ends in a run of 34 h. The longer a run is, the likelier a bad row is to leave it out.
+- **A run counts in the rhythm if rows at the heater's power part it from unknown time,** though those
+  may be the compressor's. A defrost just after unknown time is taken to begin at its first row.
 - **Defrost to defrost goes by the defrosts that were found.** If the rows are further apart than a
   defrost lasts, one may be missed and the length doubled.
 - **A log has one order and one set of units.** A first heading within 120 lines, not counting

@@ -77,5 +77,7 @@ test "the help says what's counted" {
   tab = open_with(four_runs([]))
   tab.click("How it decides")
   expect tab.has_text(css("dialog"), "an unclear draw, a power cut or unknown time in it.")
+  expect tab.has_text(css("dialog"), "unknown time just before or just after it")
+  expect tab.has_text(css("dialog"), "if it has a power cut or unknown time in it.")
   expect tab.has_text(css("dialog"), "“Usually” is the middle length")
 }

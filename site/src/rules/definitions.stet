@@ -318,8 +318,8 @@ pub spec fn is_defrosting_normally(log: Log, limits: Limits, at: Int) -> Bool {
 }
 
 // The three things that "Rhythm" measures.
-pub spec fn is_inner_run(log: Log, limits: Limits, span: Span) -> Bool {
-  is_run(log, limits, span) and not span.has(0) and not span.has(log.readings.size - 1)
+pub spec fn is_whole_run(log: Log, limits: Limits, span: Span) -> Bool {
+  is_run(log, limits, span) and has_known_ends(log, limits, span)
 }
 
 pub spec fn is_rest_between_runs(log: Log, limits: Limits, span: Span) -> Bool {

@@ -4,7 +4,7 @@ import ../reading/log { Log }
 import ./activity { Activity, is_activity_of, is_cut_off }
 import ./definitions {
   begins_defrost, is_defrost, is_defrost_to_defrost, is_failed_start, is_idle, is_in_power_cut,
-  is_inner_run, is_power_cut, is_rest, is_rest_between_runs, is_run, is_unclear, length_of,
+  is_power_cut, is_rest, is_rest_between_runs, is_run, is_unclear, is_whole_run, length_of,
   may_be_defrosting,
 }
 import ./limits { Limits }
@@ -25,7 +25,7 @@ pub data Measure { usual: Int, longest: Int, span: Span }
 
 pub spec fn is_counted(log: Log, limits: Limits, beat: Beat, span: Span) -> Bool {
   match beat {
-    :run => is_inner_run(log, limits, span)
+    :run => is_whole_run(log, limits, span)
     :rest => is_rest_between_runs(log, limits, span)
     :between_defrosts => is_defrost_to_defrost(log, limits, span)
   }
@@ -66,15 +66,15 @@ fn find_counted(log: Log, limits: Limits, activity: Activity, beat: Beat) -> Lis
   }
 
   match beat {
-    :run => inner_runs(log, activity)
+    :run => activity.runs.filter(run => not is_cut_off(log, limits, run))
     :rest => rests_between_runs(log, limits, activity)
     :between_defrosts => defrosts_to_defrosts(log, limits, activity.defrosts, activity.power_cuts)
   }
 }
 
-// Unknown time never passes for a rest or a long wait for a defrost, up to the row that ends it.
+// Unknown time never passes for part of a run, a rest or a wait, up to the row that ends it.
 pub proof fn no_unknown_time_is_counted(log: Log, limits: Limits, beat: Beat, span: Span) {
-  require beat != :run and is_counted(log, limits, beat, span)
+  require is_counted(log, limits, beat, span)
   claim is_fully_logged(log, Span { ..span, last: span.last + 1 }, limits.longest_step)
 
   unbroken_is_fully_logged(log, Span { ..span, last: span.last + 1 }, limits.longest_step)
@@ -112,10 +112,6 @@ pub proof fn only_whole_runs_are_counted(log: Log, limits: Limits, run: Span) {
     Span { first: run.first - 1, last: run.last + 1 },
     limits.longest_step,
   )
-}
-
-fn inner_runs(log: Log, activity: Activity) -> List<Span> {
-  activity.runs.filter(run => run.first > 0 and run.last + 1 < log.readings.size)
 }
 
 // Any other draw, a power cut or unknown time ends a rest, so one that reaches both runs has none.

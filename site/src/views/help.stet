@@ -90,7 +90,8 @@ pub view Help(on.close) {
       </dd>
       <dt>"Rhythm"</dt>
       <dd>
-        "Runs are as in Events, without one that includes the first or last readable row. A rest "
+        "Runs are as in Events, without one that has unknown time just before or just after it, or "
+        "that includes the first or last readable row. So a longer run may be left out. A rest "
         "between runs reaches from the row after one run to the row before the next, and is left out "
         "if it has a defrost, a failed start, an unclear draw, a power cut or unknown time in it. "
         "Defrost to defrost reaches from one defrost's first row to the row before the next, and is "
