@@ -222,14 +222,16 @@ longer than "longest". "Longest" is the length of the rows that the line points 
 tie. No rest that's counted has unknown time, a power cut, a defrost, a failed start or an unclear draw
 in it, and no time between defrosts has unknown time or a power cut. Every run that's counted is
 fully logged from the row before it to the row after, and each of those is below the running threshold
-or may be the heater's. That the rhythm changes no spell, suspect, event or headline is how the code is built, and
-isn't proved.
+or may be the heater's. That the rhythm changes no spell, suspect, event or headline is how the code is
+built, and isn't proved.
 
 ### Where the proofs stop
 
 - **Reading the text** is only tested: telling a heading from a title, a comment or a row, choosing the
   columns and their units, reading a cell, judging a time out of order, and refusing a log.
-  REVIEWS.md has logs that are misread. That a time of day is under 24 hours is checked at run time.
+  So is the rule that a comment which isn't a heading changes nothing but row numbers.
+  REVIEWS.md has logs that are still misread. That a time of day is under 24 hours is checked at run
+  time.
 - **Choosing the scale** is only tested, except that a log is proved never to be guessed as °F if a row
   was read as naming °C.
 - **A silence is only unknown time if it's long for the logger.** Working out the logger's usual step,
@@ -239,7 +241,7 @@ isn't proved.
   many rows usually share a time, which decides what counts as stopped, is only tested.
 - **What you set and see** is only tested: turning the dials into thresholds; all wording, with its
   figures and row numbers; the headline's color, and its ending ", but there's more to check"; the
-  warnings, the margin, Events, the report, the drawings and the controls.
+  warnings, the margin, Events, the report, the drawings, pasting and the controls.
 - **A panic isn't ruled out.** The proofs are about calls that return. `stet prove` lists the code that
   they assume returns.
 
@@ -264,8 +266,9 @@ Each of these can mislead a technician while every claim holds.
 - **A stopped clock adds nothing to any length.** A door or a heater that's on while it stands still
   may not be listed as left open or stuck, and the rhythm's lengths there are too short.
 - **The rhythm's "longest" is only the longest that's counted.** A run that lasts to the log's end
-  or touches unknown time isn't, nor is the time since the last defrost. So "Icing up" gives 1 h 12 min,
-  though it ends in a run of 34 h. The longer a run is, the likelier a bad row is to leave it out.
+  or touches unknown time isn't, nor is a wait with a power cut, or the time since the last defrost. So
+  "Icing up" gives 1 h 12 min, though it ends in a run of 34 h. The longer a run is, the likelier a bad
+  row is to leave it out.
 - **A run counts in the rhythm if rows at the heater's power part it from unknown time,** though those
   may be the compressor's. A defrost just after unknown time is taken to begin at its first row.
 - **Defrost to defrost goes by the defrosts that were found.** If the rows are further apart than a
@@ -289,7 +292,8 @@ Each of these can mislead a technician while every claim holds.
 
 In site/src, `reading/` turns text into a log, `rules/` finds what happened, and `showing/` works out
 words and geometry. None of those has any state. `source`, `session` and `cursor` hold the state, and
-`views/` draws it. To review the claims, start at `analyze` in `rules/analysis.stet`.
+`views/` draws it. To review the claims, start at `analyze` in `rules/analysis.stet`. A page test can't
+put a picture on the clipboard, so test/paste.mjs tries that on the built site.
 
 It uses Stet's look, panes, data_table, uploads, icons, dialog, tabs, toasts and shortcuts. These
 parts might have fitted, and were left out:

@@ -117,9 +117,9 @@ pub view Help(on.close) {
       <dt>"Units"</dt>
       <dd>
         "The units in a heading's names count, even if it names only three of the four. If the "
-        "temperature's names no other scale, a lone C or F straight after “temp” or “temperature” "
-        "does, whatever it was meant for. ℃ and ℉ count as °C and °F, and kilowatts as kW. A later "
-        "heading can't change the units."
+        "temperature's name has no other scale, a lone C or F straight after “temp” or “temperature” "
+        "is taken for one, whatever it was meant for. ℃ and ℉ count as °C and °F, and kilowatts as "
+        "kW. A later heading can't change the units."
       </dd>
       <dt>"Comments and titles"</dt>
       <dd>
