@@ -150,6 +150,7 @@ pub proof fn skipped_defrost_holds_none(log: Log, limits: Limits) {
       }
     }
   } by {
+    // If they shared a row, this would be one.
     prove if defrost.overlaps(skipped) {
       may_be_defrosting(log, limits, max(defrost.first, skipped.first))
     }

@@ -190,6 +190,8 @@ fn middle_of(lengths: [Int]) -> Int {
   claim 2 * lengths.count(length => length <= result) >= lengths.size
 
   (sorted, middle) = (lengths.sorted(), (lengths.size - 1) / 2)
+
+  // No length up to the middle one is longer than it.
   prove sorted[..middle + 1].count(length => length <= sorted[middle]) == middle + 1
   sorted[middle]
 }

@@ -13,6 +13,7 @@ pub fn Span.has(self, at: Int) -> Bool { @first <= at <= @last }
 pub fn Span.overlaps(self, other: Span) -> Bool {
   claim result == any at in @first..=@last { other.first <= at <= other.last }
 
+  // The later of their first readings is one that they share.
   prove if @first <= other.last and other.first <= @last { other.has(max(@first, other.first)) }
   @first <= other.last and other.first <= @last
 }
