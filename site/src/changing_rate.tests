@@ -31,3 +31,14 @@ test "a few extra rows at uneven times make no unknown time" {
   tab = open_with(text)
   expect tab.has_text(css(".coverage"), "68 rows read") and tab.is_visible("0 unknown stretches")
 }
+
+test "a logger that slows down loses its slower part, until a longer silence is allowed" {
+  slower = rows_from(722, 9, 2, watts: 2) + rows_from(740, 10, 2) + rows_from(760, 10, 2, watts: 2)
+  tab = open_with(heading + rows_from(600, 121, 1, watts: 2) + slower)
+  expect tab.is_visible("29 unknown stretches") and tab.is_visible("0 runs, 0% of known time")
+  expect tab.texts(css(".proviso")) == ["Unknown time (58 min) couldn't be checked."]
+
+  tab.click("Thresholds")
+  tab.type("Rows are missing after (slider)", "2")
+  expect tab.is_visible("0 unknown stretches") and events(tab).has("Run, 20 min, rows 132–141")
+}

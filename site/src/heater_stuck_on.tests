@@ -60,3 +60,26 @@ test "a heater that's on for exactly an hour isn't stuck" {
   expect tab.texts(css(".verdict.clear h2")) == ["No warm spells in these rows"]
   expect tab.count(css(".others")) == 0
 }
+
+// The heater is on in rows 22 to 56, it's warm in rows 62 to 66, and the door is open for 35 rows.
+fn with_door_open_from(first: Int) -> Text {
+  logged(List.filled_by(120, at => {
+    row = at + 2
+    degrees = if 62 <= row <= 66 { "12.0" } else { "4.0" }
+    watts = if 22 <= row <= 56 { 400 } else { 2 }
+    "{degrees},{watts},{if first <= row < first + 35 { "open" } else { "closed" }}"
+  }))
+}
+
+test "a door left open names the spell in a stuck heater's place, unless it opened once it was warm" {
+  suspects = "Suspects: Door or its seal; Defrost control"
+  tab = open_with(with_door_open_from(22))
+  expect tab.texts(css(".spell strong")) == ["Door left open"]
+  expect tab.texts(css(".suspicion")) == [suspects]
+
+  tab.paste(css("#rows"), with_door_open_from(63))
+  expect tab.texts(css(".spell strong")) == ["Heater stuck on"]
+  expect tab.texts(css(".spell li"))
+    .has("No open door or normal defrost in the 20 min before it got warm rows 52–62")
+  expect tab.texts(css(".suspicion")) == [suspects]
+}

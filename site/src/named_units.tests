@@ -56,3 +56,25 @@ test "kilowatt hours are still energy" {
   tab = open_with(in_kilowatts("time,temp_c,power (kilowatt hours),door"))
   expect tab.has_text(css("dialog .alert"), "“power (kilowatt hours)” gives energy")
 }
+
+fn with_a_dip_to(kilowatts: Str) -> Text {
+  rest = "4.0,0.002,closed"
+  turns = times(10, rest) + times(10, "4.0,0.11,closed") + times(10, rest)
+  logged(
+    turns + times(5, "4.0,{kilowatts},closed") + times(25, rest),
+    heading: "time,temp_c,power (kilowatts),door",
+  )
+    .replace(",", ";")
+    .replace(".", ",")
+}
+
+test "kilowatts with a decimal comma are read to the nearest watt" {
+  tab = open_with(with_a_dip_to("0.0004"))
+  expect tab.is_visible("No warm spells in these rows, but there's more to check")
+  found = events(tab)
+  expect found.has("Run, 20 min, rows 12–21") and found.has("Power cut, 10 min, rows 32–36")
+
+  tab.paste(css("#rows"), with_a_dip_to("0.0006"))
+  expect tab.texts(css(".verdict.clear h2")) == ["No warm spells in these rows"]
+  expect not events(tab).any(event => event.starts_with("Power cut"))
+}

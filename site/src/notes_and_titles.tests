@@ -1,6 +1,6 @@
 // Comments and titles that have a heading's words in them, as the page shows them.
 import test_tabs { BrowserTab, css }
-import ./rules/sketch { logged, run_and_spell, usual_heading }
+import ./rules/sketch { logged, run_and_spell, usual_heading, with_power_first }
 import ./visit { events, open_with }
 
 with test_tabs
@@ -42,13 +42,6 @@ test "a note in the heading's place doesn't have the watts read as degrees" {
   expect events(tab).filter(event => event.starts_with("Run")) == ["Run, 20 min, rows 12–21"]
 }
 
-fn with_power_first() -> List<Text> {
-  run_and_spell().map(cells => {
-    values = cells.split(',').list()
-    "{values[1]},{values[0]},{values[2]}"
-  })
-}
-
 test "a heading may still be written as a comment" {
   tab = open_with(logged(with_power_first(), heading: "# time,power_w,temp_c,door"))
   expect_spell_in(tab, "42–61")
@@ -56,4 +49,27 @@ test "a heading may still be written as a comment" {
 
   tab.paste(css("#rows"), logged(with_power_first(), heading: "# time,load,temp,door"))
   expect tab.has_text(css("dialog .alert"), "The heading has no power column.")
+}
+
+test "without a space after its #, a line is no comment, though it may be a heading" {
+  tab = open_with(logged(with_power_first(), heading: "#time,power_w,temp_c,door"))
+  expect_spell_in(tab, "42–61")
+
+  var lines = logged(run_and_spell()).lines()
+  lines.insert(29, "#moved the probe")
+  tab.paste(css("#rows"), lines.join("\n"))
+  expect tab.has_text(css(".coverage"), "60 rows read, 1 unreadable")
+  expect tab.texts(css(".others li")) == ["Unknown time: 2 min rows 29–31"]
+  expect tab.texts(css(".spell li"))[0] == "Warm in rows 43–62"
+}
+
+test "a line of units below the heading is unreadable, unless it names all four itself" {
+  units = "yyyy-mm-dd hh:mm,°C,W,open/closed"
+  tab = open_with(logged(run_and_spell(), heading: "{usual_heading}\n{units}"))
+  expect tab.texts(css(".others li")) == ["Unknown time: 1 unreadable row at the start row 2"]
+  expect tab.texts(css(".spell li"))[0] == "Warm in rows 43–62"
+
+  names = "local time,°C,watts,door state"
+  tab.paste(css("#rows"), logged(run_and_spell(), heading: "{usual_heading}\n{names}"))
+  expect_spell_in(tab, "43–62")
 }

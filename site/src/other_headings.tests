@@ -1,7 +1,7 @@
 // Headings that can't be followed, as the page shows them.
 import test_tabs { css }
-import ./rules/sketch { stamp }
-import ./visit { open_with, shown_text }
+import ./rules/sketch { logged, run_and_spell, stamp, with_power_first }
+import ./visit { events, open_with, shown_text }
 
 with test_tabs
 
@@ -55,4 +55,14 @@ test "three names in their usual places leave the rows to be read in the usual o
   tab = open_with("time,temp,load,door" + hour_of(10))
   expect tab.has_text(css(".coverage"), "30 rows read, 1 unreadable")
   expect tab.is_visible("1 run, 100% of known time")
+}
+
+test "a heading with a name that fits both the power and the door gives no order" {
+  tab = open_with(logged(run_and_spell(), heading: "time,temp_c,door power,door"))
+  expect tab.has_text(css(".coverage"), "60 rows read, 1 unreadable")
+  expect tab.texts(css(".spell[data-tone=unexplained] li"))[0] == "Warm in rows 42–61"
+  expect events(tab).has("Run, 20 min, rows 12–21")
+
+  tab.paste(css("#rows"), logged(with_power_first(), heading: "time,door power,temp_c,door"))
+  expect tab.has_text(css("dialog .alert"), "Row 61: reordered heading.")
 }

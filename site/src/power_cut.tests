@@ -129,3 +129,13 @@ test "the count toward an overdue defrost pauses in each cut, and goes on after 
   expect lines_of(tab, ".rhythm li") == [short_wait] and tab.is_visible(headline)
   expect events(tab).has("No defrost, 17 h 40 min, rows 42–571")
 }
+
+test "a reversed door switch hides the standby draw, and so the cut, until it's put right" {
+  tab = open_with(up_to_row(61, [:open(2, 61), :draw(12, 21, 110), :draw(32, 36, 0)]))
+  expect tab.texts(css(".others li")) == ["1 stretch with the door left open rows 2–61"]
+
+  tab.click("Thresholds")
+  tab.click("The door switch is reversed")
+  tab.click("Warm spells")
+  expect tab.texts(css(".others li")) == ["1 power cut rows 32–36"]
+}

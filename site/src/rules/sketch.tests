@@ -36,6 +36,13 @@ pub fn run_and_spell() -> List<Text> {
   times(10, rest) + times(10, "4.0,110,closed") + times(20, rest) + times(20, "12.0,2,closed")
 }
 
+pub fn with_power_first() -> List<Text> {
+  run_and_spell().map(cells => {
+    values = cells.split(',').list()
+    "{values[1]},{values[0]},{values[2]}"
+  })
+}
+
 pub const usual_heading = "time,temp_c,power_w,door"
 
 // A heading, and then a row for every two minutes from 10:00. ERR is a whole line.
