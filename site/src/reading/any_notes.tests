@@ -1,6 +1,6 @@
 // Logs of many shapes, each read with and without titles, or comments that aren't headings.
-import ./headings { Lack, find_lack }
-import ./layout { Measurement }
+import ./lack { Lack, find_lack }
+import ./names { Measurement }
 import ./lines { Content }
 import ./log { Log }
 import ./scale { Scale }
@@ -64,7 +64,7 @@ fn outcome_of(lines: [Text], mark: Mark) -> Outcome {
     contents: log.lines.map(line => line.content),
     lack: find_lack(log),
     scale: Scale.guess(log),
-    names: Measurement.all.map(measurement => log.layout.names_for(measurement)),
+    names: Measurement.all.map(measurement => log.layout.headings.names_for(measurement)),
   }
 }
 

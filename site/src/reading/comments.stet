@@ -1,11 +1,10 @@
 // A heading may be written as a comment. Any other comment has no say in how a log is read.
-import ./headings { is_heading, names_the_time }
-import ./layout { Separator, looks_like_row, may_be_heading, names_in }
+import ./names { may_be_heading }
+import ./places { Places }
+import ./rows { has_a_time }
+import ./splitting { Separator, is_comment, split, uncommented }
 
 const most_words = 3
-
-// A comment needs its space, since a spreadsheet's errors also begin with #.
-pub fn is_comment(line: Str) -> Bool { line.starts_with("# ") }
 
 // The lines of the comments that are headings. So that a damaged row can't decide, each has as many
 // cells as at least half of its rows, which go down to the next heading.
@@ -16,16 +15,16 @@ pub fn find_heading_comments(lines: [Str], separator: Separator) -> Set<Size> {
 
   var below = Widths {}, is_above_heading = false
   for at in reverse first..lines.size {
-    cells = names_in(lines[at], separator) else continue
+    cells = split(uncommented(lines[at]), separator) else continue
     if is_comment(lines[at]) {
       if not reads_as_heading(lines[at], separator) or not below.fit(cells) { continue }
       found.add(at)
       is_above_heading = true
-    } else if looks_like_row(cells) {
+    } else if has_a_time(cells) {
       if is_above_heading { below = Widths {} }
       below.add(cells)
       is_above_heading = false
-    } else if may_be_heading(lines[at]) and is_heading(cells) {
+    } else if may_be_heading(lines[at]) and Places.of(cells) is not none {
       is_above_heading = true
     }
   }
@@ -35,10 +34,10 @@ pub fn find_heading_comments(lines: [Str], separator: Separator) -> Set<Size> {
 
 fn reads_as_heading(comment: Str, separator: Separator) -> Bool {
   if not may_be_heading(comment) { return false }
-  names = names_in(comment, separator) else return false
+  names = split(uncommented(comment), separator) else return false
   names.all(name => name.words().list().size <= most_words)
-    and names_the_time(names)
-    and is_heading(names)
+    and Places.of(names) is some(places)
+    and not places.time.is_empty()
 }
 
 // How many of some rows have each number of cells.

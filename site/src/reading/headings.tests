@@ -1,4 +1,6 @@
+import ./lack { Lack, find_lack }
 import ./log { Log }
+import ./places { Needed }
 
 // Each measurement could be read as any other, so only the heading tells them apart.
 table Column  | title: Str  | cell: Str {
@@ -57,7 +59,7 @@ test "energy is never read as power, wherever it is and however it's written" (s
       expect find_lack(style.log(names, cells)) == :only_energy(name)
 
       log = style.log(names + ["Watts"], cells + ["110"])
-      expect log.readings[0].watts == 110 and log.layout.names_for(:power) == ["Watts"]
+      expect log.readings[0].watts == 110 and log.layout.headings.names_for(:power) == ["Watts"]
     }
   }
 }
@@ -105,4 +107,26 @@ test "either of two headings may leave a name out, and the second's rows still a
   log = Log("{first}\n10:00,4,2,0\n{second}\n10:01,2,4,0\n{first}\n10:02,4,2,0")
   expect find_lack(log) is none and log.lines[3].content == :unreadable(problem)
   expect log.readings.map(reading => (reading.line, reading.temperature)) == [(1, 40), (5, 40)]
+}
+
+const full = "time,temp,power,door"
+const partial = "time,temp,power,switch"
+const row = "10:00,4,2,0"
+
+fn chosen_among(lines: [Text]) -> List<Size> {
+  Log(lines.join("\n")).layout.headings.chosen.map(heading => heading.line)
+}
+
+test "above the rows, the last heading wins, but not as a comment over one that names as much" {
+  expect chosen_among([full, partial, full, row]) == [2]
+  expect chosen_among([full, partial, partial, row]) == [2, 0]
+  expect chosen_among([full, "# {full}", "# {partial}", row]) == [0]
+  expect chosen_among([partial, "# {partial}", row]) == [0]
+  expect chosen_among([partial, "# {full}", row]) == [1]
+}
+
+test "among the rows, the first heading wins, and the first full one ends the search" {
+  expect chosen_among([row, partial, partial, full, full, row]) == [1, 3]
+  expect chosen_among([row, full, partial, row]) == [1]
+  expect chosen_among([full, row, full, row]) == [0]
 }

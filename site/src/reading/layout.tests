@@ -1,6 +1,10 @@
+import ./rows { Row }
+import ./scale { Scale }
+import ./stamps { Stamp, read_stamp }
+
 fn last_row(text: Str) -> Row {
   lines = text.split_inclusive('\n')
-  Layout.guess(lines).read_row(lines[lines.size - 1])
+  Layout.guess(lines).format.read_row(lines[lines.size - 1])
 }
 
 test "the same row is read from each kind of logger" {
@@ -63,7 +67,7 @@ test "any log that passes midnight gets its own dates, however few rows are on o
   }
 
   lines.push("End of log")
-  expect Layout.guess(lines.map(line => line[..])).read_row(lines[1]).stamp
+  expect Layout.guess(lines.map(line => line[..])).format.read_row(lines[1]).stamp
     == read_stamp("2027-{month}-{first_day} {clock_at(start)}", order)
 }
 
@@ -166,7 +170,7 @@ test "each power is read to the nearest watt, however the log writes its numbers
   layout = Layout.guess(lines.map(line => line[..]))
   for at, (_, milliwatts) in rows {
     written = milliwatts - milliwatts % 10.pow(3 - style.places)
-    expect (1000 * layout.read_row(lines[at + 1]).watts - written).abs() <= 500
+    expect (1000 * layout.format.read_row(lines[at + 1]).watts - written).abs() <= 500
   }
 }
 
@@ -175,5 +179,5 @@ test "a few good rows are read, wherever they are among many bad ones" {
   good = "14:05,4.5,110,open"
   place = each(1, 2, 3, 200, 399)
   lines = List.filled_by(400, at => if at == place { good } else { bad })
-  expect Layout.guess(lines).read_row(good).temperature == 45
+  expect Layout.guess(lines).format.read_row(good).temperature == 45
 }

@@ -1,7 +1,7 @@
 // Splits the pasted text into lines, and says what each one is. The text itself is only copied.
-import ./comments { is_comment }
-import ./headings { rule_on }
-import ./layout { Layout, Problem, Row }
+import ./layout { Layout }
+import ./rows { Problem, Row }
+import ./splitting { is_comment }
 import ./stamps { Stamp, day }
 
 // A note is a line that was never meant as a row: a heading, a blank or a comment.
@@ -31,12 +31,12 @@ pub spec fn is_read_from(content: Content, texts: [Str], line: Size, layout: Lay
   text = texts.get(line) else return false
   bar = bar_on(texts, line, layout)
   match content {
-    :row(row) => bar is none and layout.read_row(text) returns found and found == row
+    :row(row) => bar is none and layout.format.read_row(text) returns found and found == row
     :note => text.is_blank()
       or text.starts_with("# ")
-      or (layout.is_in_heading(line) and not layout.is_meant_as_row(text))
+      or (layout.headings.is_heading_or_above(line) and not layout.format.is_meant_as_row(text))
     :unreadable(problem) =>
-      problem == :out_of_order or bar == problem or layout.read_row(text) fails _
+      problem == :out_of_order or bar == problem or layout.format.read_row(text) fails _
   }
 }
 
@@ -48,7 +48,7 @@ pub spec fn bar_on(texts: [Str], line: Int, layout: Layout) -> Problem? {
   ruling = if read_content(above, layout) is :row(_) {
     none
   } else {
-    rule_on(layout, texts, line - 1)
+    layout.headings.rule_on(texts, line - 1)
   }
 
   match ruling {
@@ -71,7 +71,7 @@ fn read_contents(pieces: [Str], layout: Layout) -> List<Content> {
       if bar is some(problem) and content != :note { :unreadable(problem) } else { content }
     )
     if content is :row(_) { continue }
-    bar = match rule_on(layout, pieces, line) else continue {
+    bar = match layout.headings.rule_on(pieces, line) else continue {
       :followed => none
       :refused(problem) => problem
     }
@@ -81,7 +81,11 @@ fn read_contents(pieces: [Str], layout: Layout) -> List<Content> {
   for line in 0..contents.size {
     invariant every at, done in contents { is_read_from(done, pieces, at, layout) }
 
-    if not layout.is_in_heading(line) or layout.is_meant_as_row(pieces[line]) { break }
+    if not layout.headings.is_heading_or_above(line)
+        or layout.format.is_meant_as_row(pieces[line]) {
+      break
+    }
+
     contents[line] = :note
   }
 
@@ -92,7 +96,7 @@ fn read_contents(pieces: [Str], layout: Layout) -> List<Content> {
 fn read_content(text: Str, layout: Layout) -> Content {
   if text.is_blank() or is_comment(text) { return :note }
 
-  row = layout.read_row(text) catch problem { return :unreadable(problem) }
+  row = layout.format.read_row(text) catch problem { return :unreadable(problem) }
   :row(row)
 }
 

@@ -56,7 +56,10 @@ fn starts_with_letter_or_digit(text: Str) -> Bool {
 
 // Whether the temperature's heading names it, or any of its cells does.
 pub fn Scale.is_named_by(self, log: Log) -> Bool {
-  log.layout.names_with_units(:temperature).filter_map(name => Scale.named_in(name)).first() == self
+  log.layout.headings.names_with_units(:temperature)
+        .filter_map(name => Scale.named_in(name))
+        .first()
+      == self
     or log.lines.any(line => line.content is :row(row) and row.scale == self)
 }
 

@@ -28,6 +28,10 @@ pub fn read_stamp(cell: Str, order: DateOrder) -> Stamp? {
   Stamp { seconds: date.day_number() * day + try read_time_of_day(time_text), has_date: true }
 }
 
+pub fn is_time(text: Str) -> Bool {
+  DateOrder.all.any(order => read_stamp(text, order) is not none)
+}
+
 fn read_unix_time(text: Str) -> Int? {
   match text.size {
     10 => text.parse_digits(10)

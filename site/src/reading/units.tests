@@ -1,5 +1,5 @@
 // The same readings, with their units spelled in each way and put in each place.
-import ./headings { find_lack }
+import ./lack { find_lack }
 import ./lines { Content }
 import ./log { Log }
 import ./scale { Scale }

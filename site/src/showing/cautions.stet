@@ -1,5 +1,5 @@
 // Signs that the log is being misread, or that the thresholds don't suit the machine.
-import ../reading/layout { Measurement }
+import ../reading/names { Measurement }
 import ../reading/log { Log }
 import ../reading/scale { Scale }
 import ../rules/activity { Activity }
@@ -59,7 +59,7 @@ pub fn cautions(log: Log, limits: Limits, activity: Activity, chosen_scale: Scal
 }
 
 fn rival_columns(log: Log, measurement: Measurement) -> Text? {
-  names = log.layout.names_for(measurement).map(name => "“{name}”")
+  names = log.layout.headings.names_for(measurement).map(name => "“{name}”")
   if names.size < 2 { return none }
 
   verb = if names.size == 2 { "was" } else { "were" }

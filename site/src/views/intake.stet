@@ -2,7 +2,7 @@
 import browser
 import uploads
 import widgets/dialog
-import ../reading/headings { find_lack }
+import ../reading/lack { find_lack }
 import ../reading/log { Log }
 import ../session
 import ../source { OwnLog }
