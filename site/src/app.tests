@@ -1,7 +1,7 @@
 import test_tabs { css, open_blank_tab, open_tab }
-import ./rules/sketch { rows, sketch }
-import ./visit { faulty_log, is_row_in_view, open_with }
 import ./samples
+import ./testing/sketch { rows, sketch }
+import ./testing/visit { faulty_log, is_row_in_view, open_with }
 
 with test_tabs
 

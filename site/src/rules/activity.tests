@@ -1,5 +1,5 @@
+import ../testing/sketch { Part, ends, garbled, missing, rows, sketch }
 import ./limits { Thresholds }
-import ./sketch { Part, ends, garbled, missing, rows, sketch }
 
 fn activity_of(parts: [Part]) -> Activity { activity_in(sketch(parts)) }
 

@@ -1,6 +1,6 @@
-import ./any_log { Visit }
+import ../testing/any_log { Visit }
+import ../testing/sketch { Part, ends, garbled, missing, rows, sketch }
 import ./limits { Thresholds }
-import ./sketch { Part, ends, garbled, missing, rows, sketch }
 
 type Found = List<(Sign, List<(Int, Int)>)>
 

@@ -1,6 +1,6 @@
+import ../testing/sketch { Part, ends, garbled, missing, rows, sketch, stamp }
 import ./activity { find_activity }
 import ./limits { Amount, Thresholds }
-import ./sketch { Part, ends, garbled, missing, rows, sketch, stamp }
 
 fn cycling_in(text: Str, fewest: Int = 5) -> List<(Int, Int)> {
   log = Log(text)

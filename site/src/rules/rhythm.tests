@@ -1,9 +1,9 @@
-import ./activity { find_activity }
-import ./any_log { Visit }
-import ./limits { Thresholds }
-import ./sketch {
+import ../testing/any_log { Visit }
+import ../testing/sketch {
   Change, Part, four_defrosts, four_runs, garbled, missing, rows, sketch, up_to_row,
 }
+import ./activity { find_activity }
+import ./limits { Thresholds }
 
 // The usual and the longest length in minutes, and the longest's first and last row on the page.
 fn figures(text: Str, beat: Beat) -> (Int, Int, Int, Int)? {

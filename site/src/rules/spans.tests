@@ -1,4 +1,4 @@
-import ./sketch { ends, garbled, missing, rows, sketch }
+import ../testing/sketch { ends, garbled, missing, rows, sketch }
 
 const limit = StepLimit { seconds: 90, tenths_of_pace: 15 }
 

@@ -1,6 +1,6 @@
+import ../testing/sketch { Part, ends, garbled, missing, rows, sketch }
 import ./activity { find_activity }
 import ./limits { Thresholds }
-import ./sketch { Part, ends, garbled, missing, rows, sketch }
 
 fn spells_of(parts: [Part]) -> List<Spell> {
   log = Log(sketch(parts))

@@ -1,5 +1,5 @@
+import ../testing/sketch { ends, garbled, missing, rows, sketch }
 import ./limits { Thresholds }
-import ./sketch { ends, garbled, missing, rows, sketch }
 
 fn cuts_in(text: Str) -> List<(Int, Int)> {
   log = Log(text)

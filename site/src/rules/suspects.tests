@@ -1,6 +1,6 @@
+import ../testing/sketch { Change, up_to_row }
 import ./analysis { analyze }
 import ./limits { Thresholds }
-import ./sketch { Change, up_to_row }
 
 fn suspected(last_row: Int, changes: [Change]) -> List<Text> {
   log = Log(up_to_row(last_row, changes))

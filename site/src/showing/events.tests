@@ -1,6 +1,6 @@
 import ../rules/activity { find_activity }
 import ../rules/limits { Thresholds }
-import ../rules/sketch { missing, rows, sketch }
+import ../testing/sketch { missing, rows, sketch }
 
 fn listed(text: Str) -> List<Text> {
   log = Log(text)

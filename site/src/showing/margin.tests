@@ -1,6 +1,6 @@
 import ../rules/activity { find_activity }
-import ../rules/any_log { Visit }
 import ../rules/limits { Thresholds }
+import ../testing/any_log { Visit }
 
 test "a bracket covers just its own lines, and closes at an unreadable one" {
   log = Log("""

@@ -1,5 +1,5 @@
 import ../rules/analysis { analyze }
-import ../rules/any_log { Visit }
+import ../testing/any_log { Visit }
 import ./events { list_events }
 import ./margin { annotate }
 import ./story { tell }

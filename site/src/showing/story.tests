@@ -1,8 +1,8 @@
 import ../rules/analysis { analyze }
-import ../rules/any_log { Visit }
 import ../rules/ends { find_unreadable_ends }
 import ../rules/limits { Amount, Thresholds }
-import ../rules/sketch { Part, garbled, missing, rows, sketch, stamp }
+import ../testing/any_log { Visit }
+import ../testing/sketch { Part, garbled, missing, rows, sketch, stamp }
 
 fn told(parts: [Part]) -> List<Text> {
   log = Log(sketch(parts))

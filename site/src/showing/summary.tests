@@ -1,9 +1,9 @@
 import ../rules/activity { find_activity }
 import ../rules/analysis { analyze }
-import ../rules/any_log { Visit }
 import ../rules/limits { Thresholds }
-import ../rules/sketch { stamp }
 import ../rules/spans { LineRange }
+import ../testing/any_log { Visit }
+import ../testing/sketch { stamp }
 import ./events { list_events }
 import ./story { tell }
 

@@ -1,5 +1,5 @@
 import ../rules/limits { Thresholds }
-import ../rules/sketch { rows, sketch }
+import ../testing/sketch { rows, sketch }
 
 test "one warm row among thousands still shows" {
   log = Log(sketch([

@@ -1,5 +1,5 @@
 import test_tabs { css }
-import ../visit { faulty_log, open_with }
+import ../testing/visit { faulty_log, open_with }
 
 with test_tabs
 

@@ -1,6 +1,6 @@
 import test_tabs { css, role }
-import ../rules/sketch { missing, rows, sketch }
-import ../visit { open_with }
+import ../testing/sketch { missing, rows, sketch }
+import ../testing/visit { open_with }
 
 with test_tabs
 

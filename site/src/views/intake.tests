@@ -1,6 +1,6 @@
 import json
 import test_tabs { css, open_tab, role }
-import ../visit { open_with, shown_text }
+import ../testing/visit { open_with, shown_text }
 
 with test_tabs
 

@@ -1,6 +1,6 @@
 import test_tabs { css }
-import ../rules/sketch { garbled, missing, rows, sketch }
-import ../visit { faulty_log, is_row_in_view, open_with }
+import ../testing/sketch { garbled, missing, rows, sketch }
+import ../testing/visit { faulty_log, is_row_in_view, open_with }
 
 with test_tabs
 

@@ -1,6 +1,6 @@
 import test_tabs { css }
-import ../rules/sketch { rows, sketch }
-import ../visit { faulty_log, open_with }
+import ../testing/sketch { rows, sketch }
+import ../testing/visit { faulty_log, open_with }
 
 with test_tabs
 

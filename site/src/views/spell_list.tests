@@ -1,6 +1,6 @@
 import test_tabs { css, open_tab }
-import ../rules/sketch { missing, rows, sketch }
-import ../visit { faulty_log, is_row_in_view, open_with }
+import ../testing/sketch { missing, rows, sketch }
+import ../testing/visit { faulty_log, is_row_in_view, open_with }
 
 with test_tabs
 

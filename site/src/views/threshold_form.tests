@@ -1,6 +1,6 @@
 import test_tabs { css, open_tab, role }
-import ../rules/sketch { rows, sketch }
-import ../visit { faulty_log, open_with, shown_text }
+import ../testing/sketch { rows, sketch }
+import ../testing/visit { faulty_log, open_with, shown_text }
 
 with test_tabs
 

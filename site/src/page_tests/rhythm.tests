@@ -1,8 +1,8 @@
 // The machine's rhythm, as the page and the report show it.
 import test_tabs { BrowserTab, css }
-import ./rules/sketch { four_defrosts, four_runs, up_to_row }
-import ./showing/words { with_plain_spaces }
-import ./visit { open_with, report }
+import ../showing/words { with_plain_spaces }
+import ../testing/sketch { four_defrosts, four_runs, up_to_row }
+import ../testing/visit { open_with, report }
 
 with test_tabs
 

@@ -1,7 +1,7 @@
 // A defrost heater that stays on too long, as the page shows it.
 import test_tabs { css }
-import ./rules/sketch { cycles, logged, times }
-import ./visit { open_with, report }
+import ../testing/sketch { cycles, logged, times }
+import ../testing/visit { open_with, report }
 
 with test_tabs
 

@@ -1,7 +1,7 @@
 // A door that stays open too long, as the page shows it.
 import test_tabs { css }
-import ./rules/sketch { cycles, logged, times }
-import ./visit { is_row_in_view, open_with, report }
+import ../testing/sketch { cycles, logged, times }
+import ../testing/visit { is_row_in_view, open_with, report }
 
 with test_tabs
 

@@ -1,7 +1,7 @@
 // Generated logs and thresholds, for tests. The thresholds are low, so that a short log can have
 // every kind of finding.
 import ../reading/log { Log }
-import ./limits { Dial, Limits, Thresholds }
+import ../rules/limits { Dial, Limits, Thresholds }
 import ./sketch { stamp }
 
 pub table Power | watts: Int {

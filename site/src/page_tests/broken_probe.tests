@@ -1,7 +1,7 @@
 // A probe that gives a fault code for a temperature, as the page shows it.
 import test_tabs { css }
-import ./rules/sketch { logged, times }
-import ./visit { open_with }
+import ../testing/sketch { logged, times }
+import ../testing/visit { open_with }
 
 with test_tabs
 

@@ -1,7 +1,7 @@
 // A logger whose clock stands still, as the page shows it.
 import test_tabs { css }
-import ./rules/sketch { cycles, logged, stamp, times }
-import ./visit { open_with, report }
+import ../testing/sketch { cycles, logged, stamp, times }
+import ../testing/visit { open_with, report }
 
 test "a stopped clock comes with a warning" with test_tabs {
   stopped = "\n2027-01-04 11:02,12.0,2,closed".repeat(240)

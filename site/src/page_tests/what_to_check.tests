@@ -1,7 +1,7 @@
 // The suspects above the spells, as the page shows them.
 import test_tabs { css, open_blank_tab, open_tab }
-import ./rules/sketch { up_to_row }
-import ./visit { is_row_in_view, open_with, report }
+import ../testing/sketch { up_to_row }
+import ../testing/visit { is_row_in_view, open_with, report }
 
 with test_tabs
 

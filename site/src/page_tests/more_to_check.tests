@@ -1,7 +1,7 @@
 // A fault in a log that has no spell to explain, as the page shows it.
 import test_tabs { css, open_tab }
-import ./rules/sketch { cycles, logged, times, up_to_row }
-import ./visit { open_with, report }
+import ../testing/sketch { cycles, logged, times, up_to_row }
+import ../testing/visit { open_with, report }
 
 with test_tabs
 

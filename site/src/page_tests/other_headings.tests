@@ -1,7 +1,7 @@
 // Headings that can't be followed, as the page shows them.
 import test_tabs { css }
-import ./rules/sketch { logged, run_and_spell, stamp, with_power_first }
-import ./visit { events, open_with, shown_text }
+import ../testing/sketch { logged, run_and_spell, stamp, with_power_first }
+import ../testing/visit { events, open_with, shown_text }
 
 with test_tabs
 

@@ -1,7 +1,7 @@
 // A heading that names its units, as the page shows it.
 import test_tabs { css, open_tab }
-import ./rules/sketch { logged, run_and_spell, times }
-import ./visit { events, open_with }
+import ../testing/sketch { logged, run_and_spell, times }
+import ../testing/visit { events, open_with }
 
 with test_tabs
 

@@ -1,5 +1,5 @@
 // Builds small logs for tests.
-import ./spans { Span }
+import ../rules/spans { Span }
 
 pub data Part { minutes: Int, cells: Text? }
 

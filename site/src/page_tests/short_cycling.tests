@@ -1,7 +1,7 @@
 // Short cycling, as the page shows it.
 import test_tabs { css }
-import ./rules/sketch { Change, rows, sketch, up_to_row }
-import ./visit { events, open_with, report }
+import ../testing/sketch { Change, rows, sketch, up_to_row }
+import ../testing/visit { events, open_with, report }
 
 with test_tabs
 

@@ -1,7 +1,7 @@
 // A log that names no scale, as the page shows it.
 import test_tabs { css, open_tab, role }
-import ./rules/sketch { logged, times }
-import ./visit { open_with, report }
+import ../testing/sketch { logged, times }
+import ../testing/visit { open_with, report }
 
 with test_tabs
 

@@ -1,7 +1,7 @@
 // Comments and titles that have a heading's words in them, as the page shows them.
 import test_tabs { BrowserTab, css }
-import ./rules/sketch { logged, run_and_spell, usual_heading, with_power_first }
-import ./visit { events, open_with }
+import ../testing/sketch { logged, run_and_spell, usual_heading, with_power_first }
+import ../testing/visit { events, open_with }
 
 with test_tabs
 

@@ -1,8 +1,8 @@
 // A power cut, as the page shows it.
 import test_tabs { BrowserTab, css }
-import ./rules/sketch { Change, up_to_row }
-import ./showing/words { with_plain_spaces }
-import ./visit { events, open_with, report }
+import ../showing/words { with_plain_spaces }
+import ../testing/sketch { Change, up_to_row }
+import ../testing/visit { events, open_with, report }
 
 with test_tabs
 

@@ -1,7 +1,7 @@
 // A heading with more than one column for a measurement, as the page shows it.
 import test_tabs { css }
-import ./rules/sketch { logged, times }
-import ./visit { open_with, report }
+import ../testing/sketch { logged, times }
+import ../testing/visit { open_with, report }
 
 with test_tabs
 

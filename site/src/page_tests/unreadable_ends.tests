@@ -1,7 +1,7 @@
 // Unreadable rows before the first readable one, or after the last, as the page shows them.
 import test_tabs { css }
-import ./rules/sketch { cycles, logged, times }
-import ./visit { events, is_row_in_view, open_with, report }
+import ../testing/sketch { cycles, logged, times }
+import ../testing/visit { events, is_row_in_view, open_with, report }
 
 test "a probe that falls out leaves an unknown stretch at the end" with test_tabs {
   tab = open_with(logged(cycles(1) + times(300, "-127,2,closed")))

@@ -1,7 +1,7 @@
 // A logger that changes its rate, as the page shows it.
 import test_tabs { css }
-import ./rules/sketch { stamp }
-import ./visit { events, open_with }
+import ../testing/sketch { stamp }
+import ../testing/visit { events, open_with }
 
 with test_tabs
 

@@ -1,6 +1,6 @@
 // Steps that the page tests share.
 import test_tabs { BrowserTab, css, open_tab }
-import ./rules/sketch { missing, rows, sketch }
+import ./sketch { missing, rows, sketch }
 
 pub fn open_with(text: Str) -> BrowserTab {
   tab = open_tab("/")
