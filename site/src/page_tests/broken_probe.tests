@@ -1,13 +1,13 @@
 // A probe that gives a fault code for a temperature, as the page shows it.
 import test_tabs { css }
-import ../testing/sketch { logged, times }
+import ../testing/sketch { rows, sketch }
+import ../testing/usual_log { headed }
 import ../testing/visit { open_with }
 
 with test_tabs
 
 fn reading(degrees: Str) -> Text {
-  sound = times(10, "4.0,110,closed")
-  logged(sound + times(120, "{degrees},110,closed") + sound)
+  sketch(headed([rows(10, 110), rows(120, 110, degrees), rows(10, 110)]))
 }
 
 test "a broken probe doesn't pass for cold" {

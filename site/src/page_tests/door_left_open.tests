@@ -1,13 +1,15 @@
 // A door that stays open too long, as the page shows it.
 import test_tabs { css }
-import ../testing/sketch { cycles, logged, times }
+import ../testing/sketch { rows, sketch }
+import ../testing/usual_log { cycles, headed }
 import ../testing/visit { is_row_in_view, open_with, report }
 
 with test_tabs
 
 fn open_for(open_rows: Int) -> Text {
-  warm = times(open_rows, "15.0,110,open") + times(15, "8.0,110,closed")
-  logged(times(30, "4.0,110,closed") + warm + cycles(10))
+  sketch(
+    headed([rows(30, 110), rows(open_rows, 110, "15.0", "open"), rows(15, 110, "8.0")] + cycles(10))
+  )
 }
 
 test "a door that reads open all night needs explaining" {
@@ -61,15 +63,14 @@ test "a longer opening needs a higher threshold, which is remembered, reported a
 }
 
 test "a door that's ajar all night needs explaining, even if it reads shut once an hour" {
-  night = List.filled_by(240, at => "15.0,110,{if at % 30 < 29 { "open" } else { "closed" }}")
-  tab = open_with(logged(cycles(1) + night + cycles(10)))
+  night =
+    List.filled_by(240, at => rows(1, 110, "15.0", if at % 30 < 29 { "open" } else { "shut" }))
+  tab = open_with(sketch(headed(cycles(1) + night + cycles(10))))
   expect tab.texts(css(".verdict h2")) == ["1 warm spell needs explaining"]
   expect report(tab).contains("\n- The door was open 8 times, for 7 h 44 min in all (rows 32–60, ")
 }
 
 test "a door left open is listed though the fridge stays cold" {
-  tab = open_with(
-    logged(times(10, "4.0,110,closed") + times(31, "4.0,110,open") + times(58, "4.0,110,closed"))
-  )
+  tab = open_with(sketch(headed([rows(10, 110), rows(31, 110, door: "open"), rows(58, 110)])))
   expect tab.texts(css(".others li")) == ["1 stretch with the door left open rows 12–42"]
 }

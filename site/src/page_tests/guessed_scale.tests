@@ -1,6 +1,7 @@
 // A log that names no scale, as the page shows it.
 import test_tabs { css, open_tab, role }
-import ../testing/sketch { logged, times }
+import ../testing/sketch { rows, sketch }
+import ../testing/usual_log { headed }
 import ../testing/visit { open_with, report }
 
 with test_tabs
@@ -8,7 +9,7 @@ with test_tabs
 const warning = "No scale was found in the log, so °F is only a guess. In °C, this fridge would be warm throughout. Choose °C or °F under Thresholds."
 
 test "a dead fridge at 30 °C isn't silently taken for 30 °F" {
-  text = logged(times(60, "30.0,110,closed"), heading: "time,temp,power,door")
+  text = sketch(headed([rows(60, 110, "30.0")], heading: "time,temp,power,door"))
   tab = open_with(text)
   expect tab.is_visible("No warm spells in these rows")
   expect tab.texts(css(".verdict .caution")) == [warning] and report(tab).contains(warning)
@@ -36,7 +37,7 @@ test "just a guess of °F is warned of, and his choices last for as long as the 
   tab.click("Thresholds")
   (pressed, reversed) = (css(".options [aria-pressed=true]"), "The door switch is reversed")
   for written in Written.all {
-    text = logged(times(3, "{written.cell},110,closed"), heading: "time,{written.name},power,door")
+    text = sketch(headed([rows(3, 110, written.cell)], heading: "time,{written.name},power,door"))
     tab.paste(css("#rows"), text)
     expect tab.texts(pressed) == [written.symbol] and not tab.is_checked(reversed)
 

@@ -1,13 +1,14 @@
 // A defrost heater that stays on too long, as the page shows it.
 import test_tabs { css }
-import ../testing/sketch { cycles, logged, times }
+import ../testing/sketch { rows, sketch }
+import ../testing/usual_log { cycles, headed, up_to_row }
 import ../testing/visit { open_with, report }
 
 with test_tabs
 
 test "a heater that's on all night needs explaining, even with a bad row near the end" {
-  heating = times(150, "5.0,400,closed") + times(1, "ERR") + times(15, "5.0,400,closed")
-  tab = open_with(logged(cycles(1) + heating + times(10, "9.0,110,closed") + cycles(1)))
+  heating = [rows(150, 400, "5.0"), :junk(1), rows(15, 400, "5.0")]
+  tab = open_with(sketch(headed(cycles(1) + heating + [rows(10, 110, "9.0")] + cycles(1))))
   expect tab.texts(css(".verdict h2")) == ["1 warm spell needs explaining"]
   expect tab.texts(css(".spell li")) == [
     "Warm in rows 198–207",
@@ -18,9 +19,8 @@ test "a heater that's on all night needs explaining, even with a bad row near th
 }
 
 test "a heater that cycles on its thermostat all night needs explaining" {
-  night =
-    List.filled_by(240, at => Text(if at % 15 < 14 { "25.0,400,closed" } else { "25.0,2,closed" }))
-  tab = open_with(logged(cycles(1) + night + cycles(1)))
+  night = List.filled_by(240, at => rows(1, if at % 15 < 14 { 400 } else { 2 }, "25.0"))
+  tab = open_with(sketch(headed(cycles(1) + night + cycles(1))))
   expect tab.texts(css(".verdict h2")) == ["1 warm spell needs explaining"]
   expect tab.texts(css(".spell[data-tone=unexplained] strong"))
     == ["Too long for a door or defrost"]
@@ -34,12 +34,12 @@ test "a heater that cycles on its thermostat all night needs explaining" {
 
 // Of 150 rows, the heater is on from the 31st.
 fn heated_for(heated: Int, warm: Int = 0) -> Text {
-  logged(
-    times(30, "4.0,110,closed")
-      + times(heated, "4.0,400,closed")
-      + times(warm, "9.0,110,closed")
-      + times(120 - heated - warm, "4.0,110,closed")
-  )
+  sketch(headed([
+    rows(30, 110),
+    rows(heated, 400),
+    rows(warm, 110, "9.0"),
+    rows(120 - heated - warm, 110),
+  ]))
 }
 
 test "a stuck heater is listed though the fridge stays cold" {
@@ -63,12 +63,8 @@ test "a heater that's on for exactly an hour isn't stuck" {
 
 // The heater is on in rows 22 to 56, it's warm in rows 62 to 66, and the door is open for 35 rows.
 fn with_door_open_from(first: Int) -> Text {
-  logged(List.filled_by(120, at => {
-    row = at + 2
-    degrees = if 62 <= row <= 66 { "12.0" } else { "4.0" }
-    watts = if 22 <= row <= 56 { 400 } else { 2 }
-    "{degrees},{watts},{if first <= row < first + 35 { "open" } else { "closed" }}"
-  }))
+  sketch(up_to_row(121, [:draw(22, 56, 400), :warm(62, 66), :open(first, first + 34)]))
+    .replace(",9.0,", ",12.0,")
 }
 
 test "a door left open names the spell in a stuck heater's place, unless it opened once it was warm" {

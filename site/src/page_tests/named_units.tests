@@ -1,12 +1,13 @@
 // A heading that names its units, as the page shows it.
 import test_tabs { css, open_tab }
-import ../testing/sketch { logged, run_and_spell, times }
+import ../testing/sketch { Part, rows, sketch }
+import ../testing/usual_log { headed, run_and_spell }
 import ../testing/visit { events, open_with }
 
 with test_tabs
 
 test "a dead fridge at 30 °C isn't taken for 30 °F if its heading names the scale" {
-  turns = run_and_spell().map(cells => cells.replace("4.0", "30.0").replace("12.0", "30.0"))
+  turns = [rows(10, 2, "30.0"), rows(10, 110, "30.0"), rows(40, 2, "30.0")]
   tab = open_tab("/")
   for (heading, unreadable) in [
     ("time,temp_c,power_w,switch", 1),
@@ -14,7 +15,7 @@ test "a dead fridge at 30 °C isn't taken for 30 °F if its heading names the sc
     ("time,Temp C (fridge),power_w,door", 0),
     ("time,Temperature ℃,power_w,door", 0),
   ] {
-    tab.paste(css("#rows"), logged(turns, heading: heading))
+    tab.paste(css("#rows"), sketch(headed(turns, heading: heading)))
     expect tab.is_visible("1 warm spell needs explaining") and tab.count(css(".caution")) == 0
     expect tab.texts(css(".spell li"))[0] == "Warm in rows 2–61"
     expect tab.has_text(css(".spell small"), "up to 30.0 °C") and tab.count(css("dialog")) == 0
@@ -24,9 +25,9 @@ test "a dead fridge at 30 °C isn't taken for 30 °F if its heading names the sc
 
 test "nor is a cold one at 38 °F taken for 38 °C" {
   name = each("temp_f_avg", "Temperature ℉")
-  var turns = run_and_spell().map(cells => cells.replace("4.0", "38.0").replace("12.0", "38.0"))
-  turns[3] = "27.0,2,closed"
-  tab = open_with(logged(turns, heading: "time,{name},power_w,door"))
+  dip = [rows(3, 2, "38.0"), rows(1, 2, "27.0"), rows(6, 2, "38.0")]
+  turns = dip[..] + [rows(10, 110, "38.0"), rows(40, 2, "38.0")]
+  tab = open_with(sketch(headed(turns, heading: "time,{name},power_w,door")))
   expect tab.texts(css(".verdict.clear h2")) == ["No warm spells in these rows"]
   expect tab.count(css(".caution")) == 0
 }
@@ -34,16 +35,23 @@ test "nor is a cold one at 38 °F taken for 38 °C" {
 test "an F that's no scale doesn't hide a warm spell" {
   tab = open_tab("/")
   for name in ["Probe F temp", "temp_fridge", "Temp F (°C)"] {
-    tab.paste(css("#rows"), logged(run_and_spell(), heading: "time,{name},power_w,door"))
+    tab.paste(css("#rows"), sketch(run_and_spell(heading: "time,{name},power_w,door")))
     expect tab.texts(css(".spell li"))[0] == "Warm in rows 42–61"
     expect tab.has_text(css(".spell small"), "up to 12.0 °C") and tab.count(css("dialog")) == 0
   }
 }
 
-fn in_kilowatts(heading: Str) -> Text {
-  rest = "4.0,0.002,closed"
-  turns = times(10, rest) + times(10, "4.0,0.11,closed") + times(8, rest)
-  logged(turns + times(1, "4.0,0.75,closed") + times(31, rest), heading: heading)
+// There's a run in rows 12 to 21, and these rows draw so many kilowatts.
+fn in_kilowatts(heading: Str, first: Int = 30, last: Int = 30, drawn: Str = "0.75") -> Text {
+  (rest, run, other) = ("4.0,0.002,closed", "4.0,0.11,closed", "4.0,{drawn},closed")
+  parts = [
+    Part.timed(10, rest),
+    :timed(10, run),
+    :timed(first - 22, rest),
+    :timed(last - first + 1, other),
+    :timed(61 - last, rest),
+  ]
+  sketch(headed(parts, heading: heading))
 }
 
 test "kilowatts aren't read as watts" {
@@ -58,12 +66,7 @@ test "kilowatt hours are still energy" {
 }
 
 fn with_a_dip_to(kilowatts: Str) -> Text {
-  rest = "4.0,0.002,closed"
-  turns = times(10, rest) + times(10, "4.0,0.11,closed") + times(10, rest)
-  logged(
-    turns + times(5, "4.0,{kilowatts},closed") + times(25, rest),
-    heading: "time,temp_c,power (kilowatts),door",
-  )
+  in_kilowatts("time,temp_c,power (kilowatts),door", first: 32, last: 36, drawn: kilowatts)
     .replace(",", ";")
     .replace(".", ",")
 }

@@ -1,7 +1,8 @@
 // The machine's rhythm, as the page and the report show it.
 import test_tabs { BrowserTab, css }
 import ../showing/words { with_plain_spaces }
-import ../testing/sketch { four_defrosts, four_runs, up_to_row }
+import ../testing/sketch { sketch }
+import ../testing/usual_log { four_defrosts, four_runs, up_to_row }
 import ../testing/visit { open_with, report }
 
 with test_tabs
@@ -14,7 +15,7 @@ fn rhythm(tab: BrowserTab) -> List<Text> {
 }
 
 test "runs and rests are listed under a green headline, and their rows can be pressed" {
-  tab = open_with(four_runs([]))
+  tab = open_with(sketch(four_runs([])))
   expect rhythm(tab) == [runs, rests]
   expect tab.texts(css(".verdict.clear h2")) == ["No warm spells in these rows"]
   expect report(tab).contains("\n\nRhythm\n- {runs}\n- {rests}\n\n")
@@ -25,7 +26,7 @@ test "runs and rests are listed under a green headline, and their rows can be pr
 }
 
 test "the rhythm comes after the whole log's findings, and before the faded spells" {
-  tab = open_with(four_runs([:draw(70, 70, 750), :open(130, 130), :warm(131, 132)]))
+  tab = open_with(sketch(four_runs([:draw(70, 70, 750), :open(130, 130), :warm(131, 132)])))
   expect tab.texts(css(".spells h3")) == ["In the whole log", "Rhythm", "Accounted for (1)"]
   shorter = "Rests between runs: usually 30 min, longest 40 min (rows 22–41)"
   expect rhythm(tab) == [runs, shorter]
@@ -33,12 +34,12 @@ test "the rhythm comes after the whole log's findings, and before the faded spel
 }
 
 test "a log with only defrosts has only their line" {
-  tab = open_with(four_defrosts([]))
+  tab = open_with(sketch(four_defrosts([])))
   expect rhythm(tab) == ["Defrost to defrost: usually 8 h, longest 10 h (rows 272–571)"]
 }
 
 test "the figures follow the thresholds" {
-  tab = open_with(four_runs([:draw(42, 56, 60)]))
+  tab = open_with(sketch(four_runs([:draw(42, 56, 60)])))
   expect rhythm(tab) == [runs, rests]
   tab.click("Thresholds")
   tab.type("Running from (slider)", "70")
@@ -50,7 +51,8 @@ test "the figures follow the thresholds" {
 }
 
 test "a run with unknown time at either end isn't measured" {
-  whole = up_to_row(151, [:draw(12, 21, 110), :draw(42, 101, 110), :draw(122, 136, 110)]).lines()
+  whole =
+    sketch(up_to_row(151, [:draw(12, 21, 110), :draw(42, 101, 110), :draw(122, 136, 110)])).lines()
   same_rests = "Rests between runs: usually 40 min, longest 40 min (rows 22–41)"
   tab = open_with(whole.join("\n"))
   expect rhythm(tab) == ["Runs: usually 30 min, longest 2 h (rows 42–101)", same_rests]
@@ -67,14 +69,14 @@ test "a run with unknown time at either end isn't measured" {
 }
 
 test "with nothing to measure, there's no heading" {
-  tab = open_with(up_to_row(61, [:draw(2, 61, 110)]))
+  tab = open_with(sketch(up_to_row(61, [:draw(2, 61, 110)])))
   expect not tab.screen().contains("Rhythm") and not report(tab).contains("Rhythm")
-  tab.paste(css("#rows"), up_to_row(61, [:draw(22, 31, 110)]))
+  tab.paste(css("#rows"), sketch(up_to_row(61, [:draw(22, 31, 110)])))
   expect rhythm(tab) == ["Runs: usually 20 min, longest 20 min (rows 22–31)"]
 }
 
 test "the help says what's counted" {
-  tab = open_with(four_runs([]))
+  tab = open_with(sketch(four_runs([])))
   tab.click("How it decides")
   expect tab.has_text(css("dialog"), "an unclear draw, a power cut or unknown time in it.")
   expect tab.has_text(css("dialog"), "unknown time just before or just after it")

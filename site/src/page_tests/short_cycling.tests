@@ -1,6 +1,7 @@
 // Short cycling, as the page shows it.
 import test_tabs { css }
-import ../testing/sketch { Change, rows, sketch, up_to_row }
+import ../testing/sketch { rows, sketch }
+import ../testing/usual_log { Change, up_to_row }
 import ../testing/visit { events, open_with, report }
 
 with test_tabs
@@ -8,12 +9,12 @@ with test_tabs
 const more_to_check = "No warm spells in these rows, but there's more to check"
 
 fn one_row_bursts(change: Change) -> Text {
-  up_to_row(61, [12, 15, 18, 21, 24].map(row => Change.draw(row, row, 110)) + [change])
+  sketch(up_to_row(61, [12, 15, 18, 21, 24].map(row => Change.draw(row, row, 110)) + [change]))
 }
 
 // Four bursts of 4 minutes, with rests of 10 between them. The fourth ends in row 34.
 fn four_bursts_and(changes: [Change]) -> Text {
-  up_to_row(61, [12, 19, 26, 33].map(row => Change.draw(row, row + 1, 110)) + changes)
+  sketch(up_to_row(61, [12, 19, 26, 33].map(row => Change.draw(row, row + 1, 110)) + changes))
 }
 
 test "five bursts are short cycling, keep their brackets, and are no all-clear" {

@@ -1,10 +1,11 @@
 // Unreadable rows before the first readable one, or after the last, as the page shows them.
 import test_tabs { css }
-import ../testing/sketch { cycles, logged, times }
+import ../testing/sketch { rows, sketch }
+import ../testing/usual_log { cycles, headed }
 import ../testing/visit { events, is_row_in_view, open_with, report }
 
 test "a probe that falls out leaves an unknown stretch at the end" with test_tabs {
-  tab = open_with(logged(cycles(1) + times(300, "-127,2,closed")))
+  tab = open_with(sketch(headed(cycles(1) + [rows(300, 2, "-127")])))
   expect tab.is_visible("No warm spells in these rows, but there's more to check")
     and tab.is_visible("1 unknown stretch")
   expect tab.texts(css(".proviso"))
@@ -21,7 +22,7 @@ test "a probe that falls out leaves an unknown stretch at the end" with test_tab
 }
 
 test "unreadable rows at the start are unknown too, and the total says “at least”" with test_tabs {
-  tab = open_with(logged(times(300, "-127,2,closed") + cycles(1) + times(1, "ERR") + cycles(1)))
+  tab = open_with(sketch(headed([rows(300, 2, "-127")] + cycles(1) + [:junk(1)] + cycles(1))))
   expect tab.is_visible("2 unknown stretches")
   expect tab.texts(css(".others li")) == [
     "Unknown time: at least 4 min, with 300 unreadable rows at the start rows 2–301 rows 331–333",
@@ -35,9 +36,7 @@ test "unreadable rows at the start are unknown too, and the total says “at lea
 }
 
 test "a spell that's warm at the last readable row points to the rows after it" with test_tabs {
-  tab = open_with(
-    logged(times(20, "4.0,110,closed") + times(10, "8.0,110,closed") + times(5, "ERR"))
-  )
+  tab = open_with(sketch(headed([rows(20, 110), rows(10, 110, "8.0"), :junk(5)])))
   expect tab.texts(css(".spell strong")) == ["No door or defrost explains it"]
   expect tab.texts(css(".spell small")) == ["Mon 4 Jan, 10:40 · at least 18 min, up to 8.0 °C"]
   expect tab.texts(css(".spell li")) == [
@@ -52,9 +51,7 @@ test "a spell that's warm at the last readable row points to the rows after it" 
 
 test "a spell whose lead-up reaches the first readable row points to the rows before it"
     with test_tabs {
-  tab = open_with(
-    logged(times(1, "ERR") + times(10, "4.0,110,closed") + times(2, "8.0,110,closed") + cycles(1))
-  )
+  tab = open_with(sketch(headed([:junk(1), rows(10, 110), rows(2, 110, "8.0")] + cycles(1))))
   expect tab.texts(css(".spell li")) == [
     "Warm in rows 13–14",
     "Unknown time: 1 unreadable row at the start row 2",
@@ -63,7 +60,7 @@ test "a spell whose lead-up reaches the first readable row points to the rows be
 }
 
 test "a title, a heading, a blank line and a comment aren't unknown time" with test_tabs {
-  tab = open_with("Kitchen logger\n{logged(cycles(1))}\n\n# end")
+  tab = open_with("Kitchen logger\n{sketch(headed(cycles(1)))}\n\n# end")
   expect tab.has_text(css(".coverage"), "30 rows read, 0 unreadable")
   expect tab.is_visible("0 unknown stretches") and tab.count(css(".proviso")) == 0
 }
@@ -84,13 +81,15 @@ test "each end is marked in the overview and among the rows, without its notes" 
 
 test "bad rows are unknown time, even if the logger restarts and writes a heading below them"
     with test_tabs {
-  tab = open_with(logged(times(100, "-127,2,closed"), heading: "") + "\n" + logged(cycles(1)))
+  tab = open_with(
+    sketch(headed([rows(100, 2, "-127")], heading: "")) + "\n" + sketch(headed(cycles(1)))
+  )
   expect tab.texts(css(".proviso"))
     == ["Unknown time (101 unreadable rows at the start) couldn't be checked."]
 }
 
 test "a paste that begins after its first row's date still names the days" with test_tabs {
-  tab = open_with("09:58:00,4.0,2,closed" + logged(cycles(1), heading: ""))
+  tab = open_with("09:58:00,4.0,2,closed" + sketch(headed(cycles(1), heading: "")))
   expect tab.texts(css(".coverage"))
     == ["Day 1, 09:58 to Mon 4 Jan, 10:58 · 31 rows read, 0 unreadable"]
   expect tab.texts(css(".gap")) == ["Unknown time: a date is missing"]

@@ -1,12 +1,13 @@
 // The suspects above the spells, as the page shows them.
 import test_tabs { css, open_blank_tab, open_tab }
-import ../testing/sketch { up_to_row }
+import ../testing/sketch { sketch }
+import ../testing/usual_log { up_to_row }
 import ../testing/visit { is_row_in_view, open_with, report }
 
 with test_tabs
 
 fn three_spells() -> Text {
-  up_to_row(261, [
+  sketch(up_to_row(261, [
     :draw(32, 32, 750),
     :draw(112, 112, 750),
     :draw(62, 71, 110),
@@ -16,7 +17,7 @@ fn three_spells() -> Text {
     :warm(42, 61),
     :warm(122, 141),
     :warm(202, 241),
-  ])
+  ]))
 }
 
 test "each suspect is given once, with its spells' rows" {
@@ -43,9 +44,9 @@ test "a suspect's rows can be pressed" {
 }
 
 test "“Nothing points to a part” is last, even with most spells, and a faded spell is left out" {
-  tab = open_with(up_to_row(121, [
+  tab = open_with(sketch(up_to_row(121, [
     :warm(22, 23), :warm(42, 43), :warm(62, 71), :open(91, 91), :warm(92, 93),
-  ]))
+  ])))
   expect tab.count(css(".spell[data-tone=faded]")) == 1
   expect tab.texts(css(".leads li")) == [
     "Thermostat or control board: 1 spell rows 62–71",

@@ -1,4 +1,5 @@
-import ../testing/sketch { Part, ends, garbled, missing, rows, sketch, stamp }
+import ../testing/sketch { Part, ends, garbled, missing, rows, sketch }
+import ../testing/usual_log { cycles }
 import ./activity { find_activity }
 import ./limits { Amount, Thresholds }
 
@@ -25,8 +26,8 @@ test "nor is a burst at either end of the log" {
 }
 
 test "ordinary cycles aren't short just because the clock stands still" {
-  stopped = List.filled_by(180, at => "{stamp(20)},4.0,{if at % 30 < 20 { 2 } else { 110 }},shut")
-  expect cycling_in("{sketch([rows(20)])}\n{stopped.join("\n")}\n{stamp(21)},4.0,2,shut").is_empty()
+  stopped = [Part.apart(0)] + cycles(6)
+  expect cycling_in(sketch([rows(20)] + stopped + [missing(1), rows(1)])).is_empty()
 }
 
 // What a turn of the compressor is like, where it isn't a plain burst and a short rest.
@@ -48,6 +49,10 @@ fn parts_of(turn: Turn) -> List<Part> {
   }
 }
 
+fn readings_in(parts: [Part]) -> Int {
+  parts.sum(part => if part is :timed(count, _) and part != garbled(count) { count } else { 0 })
+}
+
 type Fewest = Int where 2 <= it <= 5
 
 // The model goes by what each turn was made to be, and not by the rows.
@@ -60,15 +65,13 @@ test "short cycling is found just where enough bursts come in a row" (
   for turn in turns + [Turn.twisted(:spike)] {
     added = parts_of(turn)
     is_a_burst = turn is not :twisted(:long_burst | :spike | :late_silence)
-    if is_a_burst { chain.push((at, at + added[0].minutes - 1)) }
+    if is_a_burst { chain.push((at, at + readings_in(added[..1]) - 1)) }
     if not is_a_burst or turn is :twisted(:long_rest | :cut | :bad_row) {
       if chain.size >= fewest { expected.push((chain[0].0, chain[chain.size - 1].1)) }
       chain.clear()
     }
 
-    at += added
-      .filter(part => part.cells is not none and part != garbled(1))
-      .sum(part => part.minutes)
+    at += readings_in(added)
     parts += added
   }
 

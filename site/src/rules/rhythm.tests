@@ -1,13 +1,12 @@
 import ../testing/any_log { Visit }
-import ../testing/sketch {
-  Change, Part, four_defrosts, four_runs, garbled, missing, rows, sketch, up_to_row,
-}
+import ../testing/sketch { Part, garbled, missing, rows, sketch }
+import ../testing/usual_log { Change, four_defrosts, four_runs, up_to_row }
 import ./activity { find_activity }
 import ./limits { Thresholds }
 
 // The usual and the longest length in minutes, and the longest's first and last row on the page.
-fn figures(text: Str, beat: Beat) -> (Int, Int, Int, Int)? {
-  log = Log(text)
+fn figures(parts: [Part], beat: Beat) -> (Int, Int, Int, Int)? {
+  log = Log(sketch(parts))
   limits = Thresholds().limits(log, :celsius)
   found = try measure(log, limits, find_activity(log, limits), beat)
   lines = found.span.lines(log)
@@ -15,34 +14,34 @@ fn figures(text: Str, beat: Beat) -> (Int, Int, Int, Int)? {
 }
 
 test "the usual length is the shorter middle one, and the longest is the earliest on a tie" {
-  text =
+  parts =
     up_to_row(101, [:draw(12, 16, 110), :draw(27, 36, 110), :draw(57, 66, 110), :draw(87, 91, 110)])
-  expect figures(text, :run) == (10, 20, 27, 36)
-  expect figures(text, :rest) == (40, 40, 37, 56)
+  expect figures(parts, :run) == (10, 20, 27, 36)
+  expect figures(parts, :rest) == (40, 40, 37, 56)
 }
 
 test "a run at an end of the log isn't measured, but the rest beside it is" {
-  text = up_to_row(61, [:draw(2, 21, 110), :draw(32, 36, 110), :draw(52, 61, 110)])
-  expect figures(text, :run) == (10, 10, 32, 36)
-  expect figures(text, :rest) == (20, 30, 37, 51)
+  parts = up_to_row(61, [:draw(2, 21, 110), :draw(32, 36, 110), :draw(52, 61, 110)])
+  expect figures(parts, :run) == (10, 10, 32, 36)
+  expect figures(parts, :rest) == (20, 30, 37, 51)
 }
 
 test "unreadable rows beyond a run don't keep it from being at the log's end" {
-  text = up_to_row(61, [:draw(2, 21, 110), :draw(42, 61, 110), :bad(2, 3), :bad(61, 61)])
-  expect figures(text, :run) is none
+  parts = up_to_row(61, [:draw(2, 21, 110), :draw(42, 61, 110), :bad(2, 3), :bad(61, 61)])
+  expect figures(parts, :run) is none
 }
 
 test "a rest with a failed start, an unclear draw or a defrost in it is left out" {
-  text = four_runs([each(Change.draw(70, 70, 750), :draw(70, 70, 110), :draw(70, 79, 400))])
-  expect figures(text, :run) == (20, 30, 42, 56)
-  expect figures(text, :rest) == (30, 40, 22, 41)
+  parts = four_runs([each(Change.draw(70, 70, 750), :draw(70, 70, 110), :draw(70, 79, 400))])
+  expect figures(parts, :run) == (20, 30, 42, 56)
+  expect figures(parts, :rest) == (30, 40, 22, 41)
 }
 
 test "so is one with a power cut or an unreadable row anywhere in it" {
-  text = four_runs([
+  parts = four_runs([
     each(Change.draw(70, 74, 0), :draw(57, 86, 0), :bad(57, 57), :bad(70, 70), :bad(86, 86)),
   ])
-  expect figures(text, :rest) == (30, 40, 22, 41)
+  expect figures(parts, :rest) == (30, 40, 22, 41)
 }
 
 test "rows at 0 W that are no power cut are part of a rest" {
@@ -52,7 +51,7 @@ test "rows at 0 W that are no power cut are part of a rest" {
 test "rows that are missing between two runs are no rest" {
   (run, rest, hole) = (rows(10, 110), rows(20), missing(5))
   between = each<List<Part>>([hole], [hole, rest], [rest, hole, rest], [rest, hole])
-  expect figures(sketch([rest, run][..] + between + [run, rest]), :rest) is none
+  expect figures([rest, run][..] + between + [run, rest], :rest) is none
 }
 
 test "a run is left out if a bad row splits it, or is just before or just after it" {
@@ -69,16 +68,16 @@ test "defrost to defrost is counted through rows at 0 W that are no power cut" {
 }
 
 test "but not through a power cut, anywhere in the wait" {
-  text = four_defrosts([each(Change.draw(300, 400, 0), :draw(282, 286, 0), :draw(567, 571, 0))])
-  expect figures(text, :between_defrosts) == (480, 480, 32, 271)
+  parts = four_defrosts([each(Change.draw(300, 400, 0), :draw(282, 286, 0), :draw(567, 571, 0))])
+  expect figures(parts, :between_defrosts) == (480, 480, 32, 271)
 }
 
 test "nor through unknown time, which could hide a defrost" {
-  text = four_defrosts([each(Change.bad(400, 400), :bad(571, 571))])
-  expect figures(text, :between_defrosts) == (480, 480, 32, 271)
+  parts = four_defrosts([each(Change.bad(400, 400), :bad(571, 571))])
+  expect figures(parts, :between_defrosts) == (480, 480, 32, 271)
 
   (defrost, rest) = (rows(20, 400), rows(60))
-  hidden = sketch([rest, defrost, rest, each(missing(20), garbled(20)), rest, defrost, rest])
+  hidden = [rest, defrost, rest, each(missing(20), garbled(20)), rest, defrost, rest]
   expect figures(hidden, :between_defrosts) is none
 }
 

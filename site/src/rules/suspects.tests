@@ -1,9 +1,10 @@
-import ../testing/sketch { Change, up_to_row }
+import ../testing/sketch { sketch }
+import ../testing/usual_log { Change, up_to_row }
 import ./analysis { analyze }
 import ./limits { Thresholds }
 
 fn suspected(last_row: Int, changes: [Change]) -> List<Text> {
-  log = Log(up_to_row(last_row, changes))
+  log = Log(sketch(up_to_row(last_row, changes)))
   accounts = analyze(log, Thresholds().limits(log, :celsius)).accounts
   suspects_of(accounts[0]).map(suspect => Text(suspect.label))
 }

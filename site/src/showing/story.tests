@@ -2,7 +2,7 @@ import ../rules/analysis { analyze }
 import ../rules/ends { find_unreadable_ends }
 import ../rules/limits { Amount, Thresholds }
 import ../testing/any_log { Visit }
-import ../testing/sketch { Part, garbled, missing, rows, sketch, stamp }
+import ../testing/sketch { Part, garbled, missing, rows, sketch }
 
 fn told(parts: [Part]) -> List<Text> {
   log = Log(sketch(parts))
@@ -209,7 +209,7 @@ test "a spell is held back by each stop of the clock in it or shortly before, an
   has_bad_row: Bool,
 ) {
   // The door opens at minute 39, and it's warm from 40 to 44. The longest stop is long before.
-  var lines = List<Text>(), near = List<LineRange>()
+  var parts: List<Part> = [:apart(0)], line = 0, near = List<LineRange>()
   for minute in 0..60 {
     count: Int = if minute == 2 {
       30
@@ -218,15 +218,19 @@ test "a spell is held back by each stop of the clock in it or shortly before, an
     }
 
     if count > 5 and 40 - lead <= minute < 45 {
-      near.push(LineRange { first: lines.size, last: lines.size + count - 1 })
+      near.push(LineRange { first: line, last: line + count - 1 })
     }
 
     degrees = if 40 <= minute < 45 { 8 } else { 4 }
-    lines += List.filled(count, "{stamp(minute)},{degrees},110,{minute == 39}")
-    if has_bad_row and minute == 36 { lines.push("ERR") }
+    parts += [rows(count, 110, "{degrees}", "{minute == 39}"), missing(1)]
+    line += count
+    if has_bad_row and minute == 36 {
+      parts.push(:junk(1))
+      line += 1
+    }
   }
 
-  log = Log(lines.join("\n"))
+  log = Log(sketch(parts))
   var thresholds = Thresholds()
   thresholds.set(:lead, Amount.units(10 * lead))
   limits = thresholds.limits(log, :celsius)

@@ -3,7 +3,7 @@ import ../rules/analysis { analyze }
 import ../rules/limits { Thresholds }
 import ../rules/spans { LineRange }
 import ../testing/any_log { Visit }
-import ../testing/sketch { stamp }
+import ../testing/sketch { Part, rows, sketch }
 import ./events { list_events }
 import ./story { tell }
 
@@ -11,20 +11,18 @@ type Written = row | fault_code | garbage | blank | comment
 
 // No row is missing, so only the unreadable lines make unknown time.
 fn write(lines: [Written]) -> Text {
-  var text = "Kitchen logger\ntime,temp,power,door", minute = 0
-  for line in lines {
-    text.add(match line {
-      :row => "\n{stamp(minute)},4.0,110,shut"
-      :fault_code => "\n{stamp(minute)},-127,110,shut"
-      :garbage => "\nERR"
-      :blank => "\n"
-      :comment => "\n# Moved the probe."
-    })
+  parts = lines.flat_map(line => parts_for(line))
+  sketch([Part.line("Kitchen logger"), :line("time,temp,power,door")] + parts)
+}
 
-    if line == :row { minute += 1 }
+fn parts_for(line: Written) -> List<Part> {
+  match line {
+    :row => [rows(1, 110)]
+    :fault_code => [:apart(0), rows(1, 110, "-127"), :apart(1)]
+    :garbage => [:line("ERR")]
+    :blank => [:line("")]
+    :comment => [:line("# Moved the probe.")]
   }
-
-  text
 }
 
 // Bad lines are one stretch until a row parts them. With a row on each side, it takes those in.

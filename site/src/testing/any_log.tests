@@ -2,7 +2,7 @@
 // every kind of finding.
 import ../reading/log { Log }
 import ../rules/limits { Dial, Limits, Thresholds }
-import ./sketch { stamp }
+import ./sketch { Part, missing, rows, sketch }
 
 pub table Power | watts: Int {
   idle          | 2
@@ -35,45 +35,30 @@ pub type Setting = low | least(Dial) | most(Dial)
 
 pub data Visit { steps: [Step; 14], setting: Setting }
 
-pub fn Visit.log(self) -> Log {
-  var lines = List<Text>(), minute = 1000
-  for step in @steps {
-    for cells in cells_for(step) {
-      lines.push("{stamp(minute)},{cells}")
-      minute += 1
-    }
+pub fn Visit.log(self) -> Log { Log(sketch([Part.jump(1000)] + @steps.flat_map(parts_for))) }
 
-    :mishap(mishap) = step else continue
-    match mishap {
-      :bad_row => lines.push("ERR")
-      :silence => minute += 7
-      :set_back => minute -= 60
-      :comment => lines.push("# Moved the probe.")
-    }
-  }
-
-  Log(lines.join("\n"))
-}
-
-fn cells_for(step: Step) -> List<Text> {
+fn parts_for(step: Step) -> List<Part> {
   match step {
-    :shut(rows) => rows.cells("shut")
-    :open(rows) => rows.cells("open")
+    :shut(stretch) => [stretch.part("shut")]
+    :open(stretch) => [stretch.part("open")]
     :failed_start(lasting, is_warm) => {
-      pause = Rows { lasting, power: :idle, is_warm }.cells("shut")
-      pause + Rows { lasting: :instant, power: :surge, is_warm }.cells("shut") + pause
+      pause = Rows { lasting, power: :idle, is_warm }.part("shut")
+      [pause, Rows { lasting: :instant, power: :surge, is_warm }.part("shut"), pause]
     }
     :bursts(is_warm) => {
-      pause = Rows { lasting: :instant, power: :idle, is_warm }.cells("shut")
-      burst = Rows { lasting: :brief, power: :compressor, is_warm }.cells("shut")
-      pause + burst + pause + burst + pause
+      pause = Rows { lasting: :instant, power: :idle, is_warm }.part("shut")
+      burst = Rows { lasting: :brief, power: :compressor, is_warm }.part("shut")
+      [pause, burst, pause, burst, pause]
     }
-    :mishap(_) => []
+    :mishap(:bad_row) => [:line("ERR")]
+    :mishap(:silence) => [missing(7)]
+    :mishap(:set_back) => [:jump(-60)]
+    :mishap(:comment) => [:line("# Moved the probe.")]
   }
 }
 
-fn Rows.cells(self, door: Str) -> List<Text> {
-  List.filled(@lasting.minutes, "{if @is_warm { 8 } else { 4 }},{@power.watts},{door}")
+fn Rows.part(self, door: Str) -> Part {
+  rows(@lasting.minutes, @power.watts, if @is_warm { "8" } else { "4" }, door)
 }
 
 pub fn Visit.limits(self, log: Log) -> Limits {

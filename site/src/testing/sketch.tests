@@ -1,101 +1,58 @@
-// Builds small logs for tests.
+// Builds logs for tests. A log is a list of parts, and `sketch` writes it out.
+import time
 import ../rules/spans { Span }
 
-pub data Part { minutes: Int, cells: Text? }
+pub type Part =
+  // Rows that each have the time, and then these cells.
+  | timed(count: Int, cells: Text)
+  // Lines that only say ERR, each in a row's place.
+  | junk(count: Int)
+  // A line that takes no time, such as a heading or a comment.
+  | line(Text)
+  // The clock moves on, or back, with no row to show for it.
+  | jump(minutes: Int)
+  // The rows from here on are this far apart.
+  | apart(minutes: Int)
 
-pub fn rows(minutes: Int, watts: Int = 2, degrees: Str = "4.0", door: Str = "shut") -> Part {
-  Part { minutes, cells: "{degrees},{watts},{door}" }
+pub fn rows(count: Int, watts: Int = 2, degrees: Str = "4.0", door: Str = "shut") -> Part {
+  :timed(count, "{degrees},{watts},{door}")
 }
 
-pub fn garbled(minutes: Int) -> Part { Part { minutes, cells: "ERR,," } }
+// Unlike junk, these rows have their times.
+pub fn garbled(count: Int) -> Part { :timed(count, "ERR,,") }
 
-pub fn missing(minutes: Int) -> Part { Part { minutes, cells: none } }
+pub fn missing(minutes: Int) -> Part { :jump(minutes) }
 
-// A row for each minute from midnight.
+// Unless a part says otherwise, the rows are a minute apart from midnight on Monday 2027-01-04.
 pub fn sketch(parts: [Part]) -> Text {
-  var lines = List<Text>(), minute = 0
+  var lines = List<Text>(), minute = 0, step = 1
   for part in parts {
-    for _ in 0..part.minutes {
-      if part.cells is some(cells) { lines.push("{stamp(minute)},{cells}") }
-      minute += 1
+    match part {
+      :timed(count, cells) => for _ in 0..count {
+        lines.push("{stamp(minute)},{cells}")
+        minute += step
+      }
+      :junk(count) => for _ in 0..count {
+        lines.push("ERR")
+        minute += step
+      }
+      :line(text) => lines.push(text)
+      :jump(minutes) => minute += minutes
+      :apart(minutes) => step = minutes
     }
   }
 
   lines.join("\n")
 }
 
-pub fn times(count: Int, cells: Str) -> List<Text> { List.filled(count, Text(cells)) }
-
-pub fn cycles(count: Int) -> List<Text> {
-  List.filled_by(30 * count, at => if at % 30 < 20 { "4.0,2,closed" } else { "4.0,110,closed" })
+fn stamp(minute: Int) -> Text {
+  date = time.Date.of(2027, 1, 4)?.plus_days(minute.floor_div(1440)) else panic("no such date")
+  of_day = minute.floor_mod(1440)
+  "{date} {(of_day / 60).zero_pad(2)}:{(of_day % 60).zero_pad(2)}"
 }
 
-// Below a heading, there's a run in rows 12 to 21, and it's warm in rows 42 to 61.
-pub fn run_and_spell() -> List<Text> {
-  rest = "4.0,2,closed"
-  times(10, rest) + times(10, "4.0,110,closed") + times(20, rest) + times(20, "12.0,2,closed")
-}
-
-pub fn with_power_first() -> List<Text> {
-  run_and_spell().map(cells => {
-    values = cells.split(',').list()
-    "{values[1]},{values[0]},{values[2]}"
-  })
-}
-
-pub const usual_heading = "time,temp_c,power_w,door"
-
-// A heading, and then a row for every two minutes from 10:00. ERR is a whole line.
-pub fn logged(turns: [Text], heading: Str = usual_heading) -> Text {
-  var text = Text(heading)
-  for at, cells in turns {
-    text.add(if cells == "ERR" { "\nERR" } else { "\n{stamp(600 + 2 * at)}:00,{cells}" })
-  }
-
-  text
-}
-
-// What sets some rows apart, by their first and last numbers on the page.
-pub type Change = draw(Int, Int, watts: Int) | warm(Int, Int) | open(Int, Int) | bad(Int, Int)
-
-// A log from row 2 to this one, at 4.0 °C and 2 W with the door closed, but for the changes.
-pub fn up_to_row(last_row: Int, changes: [Change]) -> Text {
-  logged(List.filled_by(last_row - 1, at => cells_of(at + 2, changes)))
-}
-
-pub fn four_runs(changes: [Change]) -> Text {
-  runs: List<Change> = [
-    :draw(12, 21, 110), :draw(42, 56, 110), :draw(87, 96, 110), :draw(112, 116, 110),
-  ]
-  up_to_row(151, runs + changes)
-}
-
-pub fn four_defrosts(changes: [Change]) -> Text {
-  defrosts: List<Change> = [
-    :draw(32, 41, 400), :draw(272, 281, 400), :draw(572, 581, 400), :draw(812, 821, 400),
-  ]
-  up_to_row(901, defrosts + changes)
-}
-
-fn cells_of(row: Int, changes: [Change]) -> Text {
-  var degrees = "4.0", watts = 2, door = "closed"
-  for change in changes {
-    match change {
-      :draw(first, last, drawn) if first <= row <= last => watts = drawn
-      :warm(first, last) if first <= row <= last => degrees = "9.0"
-      :open(first, last) if first <= row <= last => door = "open"
-      :bad(first, last) if first <= row <= last => return "ERR"
-      else => {}
-    }
-  }
-
-  "{degrees},{watts},{door}"
-}
-
-pub fn stamp(minute: Int) -> Text {
-  date = "2027-01-{(4 + minute / 1440).zero_pad(2)}"
-  "{date} {(minute / 60 % 24).zero_pad(2)}:{(minute % 60).zero_pad(2)}"
-}
+expect [-1, 28 * 1440, 56 * 1440 + 65].map(stamp)
+  == ["2027-01-03 23:59", "2027-02-01 00:00", "2027-03-01 01:05"]
 
 pub fn ends(spans: [Span]) -> List<(Int, Int)> {
   spans.map(span => (Int(span.first), Int(span.last)))
