@@ -1,17 +1,7 @@
+import ../testing/examine { Examined, examine }
 import ../testing/sketch { Part, ends, garbled, missing, rows, sketch }
-import ./limits { Thresholds }
 
-fn activity_of(parts: [Part]) -> Activity { activity_in(sketch(parts)) }
-
-fn activity_in(text: Str) -> Activity {
-  log = Log(text)
-  find_activity(log, Thresholds().limits(log, :celsius))
-}
-
-// Keeps one row in fifteen.
-fn logged_slowly(parts: [Part]) -> Text {
-  sketch(parts).lines().chunks(15).map(chunk => chunk[0]).join("\n")
-}
+fn activity_of(parts: [Part]) -> Activity { examine(sketch(parts)).activity }
 
 test "a surge that settles is a run, and one that drops out is a failed start" {
   found = activity_of([
@@ -101,7 +91,7 @@ test "a defrost isn't called skipped if unknown time could hide it" {
 }
 
 test "a slow logger can show a failed start, but not that a defrost was skipped" {
-  found = activity_in(logged_slowly([rows(30), rows(1, watts: 700), rows(1200)]))
+  found = activity_of([:apart(15), rows(2), rows(1, watts: 700), rows(80)])
   expect ends(found.failed_starts) == [(2, 2)]
   expect found.gaps.is_empty() and found.skipped_defrosts.is_empty()
 }
@@ -113,12 +103,12 @@ test "each reading is in exactly one kind of activity" (steps: List<(u8, u8)>) {
     else => rows(length % 15, watts: [2, 110, 400, 700, 0][kind % 7])
   }))
 
-  found = activity_in(text)
+  Examined { log, activity: found, .. } = examine(text)
   spans = found.runs
     + found.failed_starts
     + found.defrosts
     + found.unclear
     + found.rests
     + found.power_cuts
-  for at in 0..Log(text).readings.size { expect spans.count(span => span.has(at)) == 1 }
+  for at in 0..log.readings.size { expect spans.count(span => span.has(at)) == 1 }
 }

@@ -1,13 +1,12 @@
 import ../testing/any_log { Visit }
+import ../testing/examine { Examined, examine }
 import ../testing/sketch { Part, ends, garbled, missing, rows, sketch }
 import ./limits { Thresholds }
 
 type Found = List<(Sign, List<(Int, Int)>)>
 
 fn evidence_of(parts: [Part]) -> Found {
-  log = Log(sketch(parts))
-  accounts = analyze(log, Thresholds().limits(log, :celsius)).accounts
-  accounts[0].evidence.map(item => (item.sign, ends(item.spans)))
+  examine(sketch(parts)).accounts[0].evidence.map(item => (item.sign, ends(item.spans)))
 }
 
 test "the spikes behind a spell are those since the last run, however long before it" {
@@ -107,9 +106,7 @@ fn cited(account: Account, is_wanted: fn(Sign) -> Bool) -> List<Span> {
 
 // The claims say that the evidence is true. This is the other half.
 test "no evidence is left out, or given twice" (visit: Visit) {
-  log = visit.log()
-  limits = visit.limits(log)
-  Analysis { activity: found, accounts } = analyze(log, limits)
+  Examined { log, limits, activity: found, accounts } = visit.examine()
   for account in accounts {
     spell = account.spell
     (warm, near) = (spell.span, Span { first: spell.lead_up.first, last: spell.span.last })

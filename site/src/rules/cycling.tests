@@ -1,13 +1,10 @@
+import ../testing/examine { examine }
 import ../testing/sketch { Part, ends, garbled, missing, rows, sketch }
 import ../testing/usual_log { cycles }
-import ./activity { find_activity }
 import ./limits { Amount, Thresholds }
 
 fn cycling_in(text: Str, fewest: Int = 5) -> List<(Int, Int)> {
-  log = Log(text)
-  var thresholds = Thresholds()
-  thresholds.set(:fewest_bursts, Amount.units(10 * fewest))
-  ends(find_activity(log, thresholds.limits(log, :celsius)).short_cycling)
+  ends(examine(text, moved: [(:fewest_bursts, Amount.units(10 * fewest))]).activity.short_cycling)
 }
 
 // Each burst is 2 minutes long, and has a rest of 3 after it.

@@ -1,7 +1,8 @@
 // Unknown time in logs whose rate changes, compared with a slow reading of the rule.
 import ../reading/log { Log }
+import ../testing/examine { Examined, examine }
 import ./activity { find_activity }
-import ./limits { Amount, Thresholds }
+import ./limits { Amount, Dial }
 
 table Pace | seconds: Int {
   fast     | 60
@@ -26,7 +27,7 @@ table Length | steps: Int {
 
 type Ratio = Int where 10 <= it <= 30
 
-fn log_of(parts: [(Pace, Length)]) -> Log {
+fn text_of(parts: [(Pace, Length)]) -> Text {
   var clock = 1_799_071_500, text = "{clock},4,2,0"
   for (pace, length) in parts {
     for _ in 0..length.steps {
@@ -35,7 +36,7 @@ fn log_of(parts: [(Pace, Length)]) -> Log {
     }
   }
 
-  Log(text)
+  text
 }
 
 fn breaks_from(nearest_first: [Int], step: Int, tenths: Int) -> Bool {
@@ -51,10 +52,10 @@ test "at any mix of rates, just the silences are unknown, and no rest or skipped
   ratio: Ratio?,
   is_mostly_slow: Bool,
 ) {
-  log = log_of(List.filled(if is_mostly_slow { 4 } else { 0 }, (Pace.slow, Length.many)) + parts)
-  var thresholds = Thresholds()
-  if ratio is some(chosen) { thresholds.set(:step_ratio, Amount.units(chosen)) }
-  found = find_activity(log, thresholds.limits(log, :celsius))
+  text = text_of(List.filled(if is_mostly_slow { 4 } else { 0 }, (Pace.slow, Length.many)) + parts)
+  var moved = List<(Dial, Amount)>()
+  if ratio is some(chosen) { moved.push((:step_ratio, Amount.units(chosen))) }
+  Examined { log, activity: found, .. } = examine(text, moved: moved)
 
   (readings, tenths) = (log.readings, ratio else 15)
   steps = List.filled_by(readings.size - 1, at => readings[at + 1].clock - readings[at].clock)

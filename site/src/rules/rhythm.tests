@@ -1,14 +1,13 @@
 import ../testing/any_log { Visit }
+import ../testing/examine { Examined, examine }
 import ../testing/sketch { Part, garbled, missing, rows, sketch }
 import ../testing/usual_log { Change, four_defrosts, four_runs, up_to_row }
 import ./activity { find_activity }
-import ./limits { Thresholds }
 
 // The usual and the longest length in minutes, and the longest's first and last row on the page.
 fn figures(parts: [Part], beat: Beat) -> (Int, Int, Int, Int)? {
-  log = Log(sketch(parts))
-  limits = Thresholds().limits(log, :celsius)
-  found = try measure(log, limits, find_activity(log, limits), beat)
+  Examined { log, limits, activity, .. } = examine(sketch(parts))
+  found = try measure(log, limits, activity, beat)
   lines = found.span.lines(log)
   (found.usual / 60, found.longest / 60, lines.first + 1, lines.last + 1)
 }
@@ -107,9 +106,7 @@ fn counted_slowly(log: Log, found: Activity, beat: Beat) -> List<Span> {
 }
 
 test "the rhythm agrees with a slow model" (visit: Visit) {
-  log = visit.log()
-  limits = visit.limits(log)
-  found = find_activity(log, limits)
+  Examined { log, limits, activity: found, .. } = visit.examine()
   for beat in Beat.all {
     var timed = counted_slowly(log, found, beat)
       .map(span => (log.readings[span.last + 1].clock - log.readings[span.first].clock, span))

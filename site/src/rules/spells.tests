@@ -1,11 +1,8 @@
+import ../testing/examine { examine }
 import ../testing/sketch { Part, ends, garbled, missing, rows, sketch }
-import ./activity { find_activity }
-import ./limits { Thresholds }
 
 fn spells_of(parts: [Part]) -> List<Spell> {
-  log = Log(sketch(parts))
-  limits = Thresholds().limits(log, :celsius)
-  find_spells(log, limits, find_activity(log, limits).defrosts)
+  examine(sketch(parts)).accounts.map(account => account.spell)
 }
 
 fn verdicts(parts: [Part]) -> List<Verdict> { spells_of(parts).map(spell => spell.verdict) }

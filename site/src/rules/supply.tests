@@ -1,10 +1,7 @@
+import ../testing/examine { examine }
 import ../testing/sketch { ends, garbled, missing, rows, sketch }
-import ./limits { Thresholds }
 
-fn cuts_in(text: Str) -> List<(Int, Int)> {
-  log = Log(text)
-  ends(find_power_cuts(log, Thresholds().limits(log, :celsius)))
-}
+fn cuts_in(text: Str) -> List<(Int, Int)> { ends(examine(text).activity.power_cuts) }
 
 test "a cut is ten minutes at 0 W, to the nearest watt" {
   expect cuts_in(sketch([rows(10), rows(10, 0), rows(1), rows(9, 0), rows(1)])) == [(10, 19)]

@@ -1,11 +1,9 @@
+import ../testing/examine { examine }
 import ../testing/sketch { sketch }
 import ../testing/usual_log { Change, up_to_row }
-import ./analysis { analyze }
-import ./limits { Thresholds }
 
 fn suspected(last_row: Int, changes: [Change]) -> List<Text> {
-  log = Log(sketch(up_to_row(last_row, changes)))
-  accounts = analyze(log, Thresholds().limits(log, :celsius)).accounts
+  accounts = examine(sketch(up_to_row(last_row, changes))).accounts
   suspects_of(accounts[0]).map(suspect => Text(suspect.label))
 }
 

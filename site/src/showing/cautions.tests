@@ -1,30 +1,27 @@
-import ../rules/activity { find_activity }
-import ../rules/limits { Thresholds }
+import ../rules/limits { Amount, Dial }
 import ../samples { Sample }
+import ../testing/examine { Examined, examine }
 
-fn said_of(text: Str, thresholds: Thresholds) -> Text {
-  log = Log(text)
-  limits = thresholds.limits(log, :celsius)
-  cautions(log, limits, find_activity(log, limits), none).join(" ")
+fn said_of(text: Str, moved: [(Dial, Amount)] = []) -> Text {
+  Examined { log, limits, activity, .. } = examine(text, moved: moved)
+  cautions(log, limits, activity, none).join(" ")
 }
 
-test "the samples need no caution" { expect said_of(each(Sample.all).text(), Thresholds()) == "" }
+test "the samples need no caution" { expect said_of(each(Sample.all).text()) == "" }
 
-expect said_of("10:02,4,2,0\n10:01,4,2,0\n10:00,4,2,0", Thresholds()).contains("newest to oldest")
-expect said_of("10:00,4,0.9,0\n10:05,4,0.9,0", Thresholds()).contains("No compressor run")
+expect said_of("10:02,4,2,0\n10:01,4,2,0\n10:00,4,2,0").contains("newest to oldest")
+expect said_of("10:00,4,0.9,0\n10:05,4,0.9,0").contains("No compressor run")
 
-expect said_of("10:00,4,110,0\n10:15,4,110,0", Thresholds())
-  .starts_with("The rows are 15\u{a0}min apart")
+expect said_of("10:00,4,110,0\n10:15,4,110,0").starts_with("The rows are 15\u{a0}min apart")
 
-expect said_of("10:00,39°F,110,0\n10:05,12°C,110,0", Thresholds())
+expect said_of("10:00,39°F,110,0\n10:05,12°C,110,0")
   == "The log gives temperatures in both °C and °F, and all were read as °C. Paste each part by itself."
 
-expect said_of("10:00,4°C,110,0\n10:05,4,110,0", Thresholds()) == ""
+expect said_of("10:00,4°C,110,0\n10:05,4,110,0") == ""
 
 test "heater thresholds that cross are pointed out" {
-  var thresholds = Thresholds()
-  thresholds.set(:heater_low, 700.0)
-  expect said_of("10:00,4,110,0\n10:05,4,110,0", thresholds).starts_with("No power fits")
+  expect said_of("10:00,4,110,0\n10:05,4,110,0", moved: [(:heater_low, 700.0)])
+    .starts_with("No power fits")
 }
 
 table Column  | title: Str         | fits: Str {
@@ -65,7 +62,7 @@ test "of the columns that fit a measurement, the first is read and any others ar
   reading = Log(text).readings[0]
   expect reading.temperature == 10 and reading.watts == 1 and reading.is_door_open
 
-  said = said_of(text, Thresholds())
+  said = said_of(text)
   for measurement in ["temperature", "power", "door"] {
     names = columns.filter(column => column.fits == measurement).map(column => "“{column.title}”")
     expect said.contains("fits the {measurement}") == (names.size > 1)
@@ -90,7 +87,7 @@ test "at any rate of logging, a clock that stops for a quarter of an hour is poi
     text.add("10:0{minute},4,110,0\n".repeat(count))
   }
 
-  said = said_of(text, Thresholds())
+  said = said_of(text)
   if stop is some(minute) {
     first = minute * rate + minute / 2
     expect said.starts_with("The clock stands still in rows {first + 1}–{first + 15 * rate}.")
@@ -99,4 +96,4 @@ test "at any rate of logging, a clock that stops for a quarter of an hour is poi
   }
 }
 
-expect said_of("10:00,4,110,0\n".repeat(50), Thresholds()).contains("stands still in rows 1–50.")
+expect said_of("10:00,4,110,0\n".repeat(50)).contains("stands still in rows 1–50.")

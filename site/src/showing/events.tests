@@ -1,11 +1,9 @@
-import ../rules/activity { find_activity }
-import ../rules/limits { Thresholds }
+import ../testing/examine { Examined, examine }
 import ../testing/sketch { missing, rows, sketch }
 
 fn listed(text: Str) -> List<Text> {
-  log = Log(text)
-  limits = Thresholds().limits(log, :celsius)
-  list_events(log, limits, find_activity(log, limits))
+  Examined { log, limits, activity, .. } = examine(text)
+  list_events(log, limits, activity)
     .map(event => "{event.what}, {event.length()}, {words.rows(event.lines())}")
     .map(line => words.with_plain_spaces(line))
 }
@@ -42,9 +40,8 @@ test "nothing says how long passed while the clock was set back" {
 
 test "whichever rows lack a date, no day or length is made up" (has_dates: [Bool; 6]) {
   lines = List.filled_by(6, at => "{if has_dates[at] { "2027-01-04 " } else { "" }}10:0{at},4,2,0")
-  log = Log(lines.join("\n"))
-  limits = Thresholds().limits(log, :celsius)
-  for event in list_events(log, limits, find_activity(log, limits)) {
+  Examined { log, limits, activity, .. } = examine(lines.join("\n"))
+  for event in list_events(log, limits, activity) {
     day = if has_dates[event.first_line] { "Mon 4 Jan" } else { "Day 1" }
     expect event.when == "{day}, 10:0{event.first_line}"
 

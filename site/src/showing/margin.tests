@@ -1,9 +1,9 @@
 import ../rules/activity { find_activity }
-import ../rules/limits { Thresholds }
 import ../testing/any_log { Visit }
+import ../testing/examine { Examined, examine }
 
 test "a bracket covers just its own lines, and closes at an unreadable one" {
-  log = Log("""
+  Examined { log, activity, .. } = examine("""
     10:00,4,2,0
     10:02,4,110,0
     # Sounds normal.
@@ -14,7 +14,6 @@ test "a bracket covers just its own lines, and closes at an unreadable one" {
     10:12,4,700,0
     10:14,4,2,0
     """)
-  activity = find_activity(log, Thresholds().limits(log, :celsius))
   brackets = List.filled_by(
     9,
     line => bracket_on(log, activity, line).map(found => "{found.kind.name} {found.place.name}")
@@ -29,9 +28,7 @@ test "a bracket covers just its own lines, and closes at an unreadable one" {
 }
 
 test "each row that isn't resting has its own bracket, and each gap has a notice" (visit: Visit) {
-  log = visit.log()
-  limits = visit.limits(log)
-  found = find_activity(log, limits)
+  Examined { log, limits, activity: found, .. } = visit.examine()
   all = found.runs.map(span => (Kind.run, span))
     + found.defrosts.map(span => (Kind.defrost, span))
     + found.failed_starts.map(span => (Kind.failed_start, span))

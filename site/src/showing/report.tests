@@ -1,8 +1,7 @@
-import ../rules/analysis { analyze }
 import ../testing/any_log { Visit }
+import ../testing/examine { examine }
 import ./events { list_events }
 import ./margin { annotate }
-import ./story { tell }
 import ./timeline { Timeline }
 import ./trace { Axes }
 
@@ -11,15 +10,13 @@ const stray_marks = "0129,.:-+ \t\r\n\"#zF"
 // The claims leave out a call that panics.
 test "however a log is damaged, it's reported and drawn" (visit: Visit, slips: List<(u16, u8)>) {
   var bytes = List<u8>()
-  bytes.extend("time,temp,power,door\n{visit.log().text}")
+  bytes.extend("time,temp,power,door\n{visit.text()}")
   for (place, mark) in slips {
     bytes[place % bytes.size] = stray_marks[mark % stray_marks.size]
   }
 
-  log = Log(bytes.utf8_lossy())
-  limits = visit.limits(log)
-  found = analyze(log, limits)
-  stories = found.accounts.map(account => tell(log, limits, account))
+  found = examine(bytes.utf8_lossy(), moved: visit.dials())
+  (log, limits, stories) = (found.log, found.limits, found.stories())
 
   report = write_report("Damaged", log, none, Thresholds(), limits, found.activity, stories)
   notes = annotate(log, stories)

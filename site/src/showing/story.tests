@@ -1,13 +1,11 @@
-import ../rules/analysis { analyze }
 import ../rules/ends { find_unreadable_ends }
 import ../rules/limits { Amount, Thresholds }
 import ../testing/any_log { Visit }
+import ../testing/examine { examine }
 import ../testing/sketch { Part, garbled, missing, rows, sketch }
 
 fn told(parts: [Part]) -> List<Text> {
-  log = Log(sketch(parts))
-  limits = Thresholds().limits(log, :celsius)
-  story = tell(log, limits, analyze(log, limits).accounts[0])
+  story = examine(sketch(parts)).stories()[0]
   texts = [story.title, story.extent] + story.remarks.map(remark => remark.text)
   texts.map(text => words.with_plain_spaces(text))
 }
@@ -153,10 +151,9 @@ fn reads_open_over_an_hour(log: Log, at: Int) -> Bool {
 }
 
 test "however the door is used, a spell fades or blames it just when it should" (steps: [Step; 7]) {
-  log = Log(sketch(steps.map(part_for) + [rows(5)]))
-  limits = Thresholds().limits(log, :celsius)
-  for account in analyze(log, limits).accounts {
-    story = tell(log, limits, account)
+  found = examine(sketch(steps.map(part_for) + [rows(5)]))
+  log = found.log
+  for story in found.stories() {
     (first, last) = (story.span.first, story.span.last)
 
     var follows_brief = false, follows_long = false
@@ -190,10 +187,8 @@ test "however the door is used, a spell fades or blames it just when it should" 
 
 // The claims leave out a call that panics, and the page keys a remark's links by their first rows.
 test "any spell can be told, with any thresholds" (visit: Visit) {
-  log = visit.log()
-  limits = visit.limits(log)
-  for account in analyze(log, limits).accounts {
-    for remark in tell(log, limits, account).remarks {
+  for story in visit.examine().stories() {
+    for remark in story.remarks {
       expect Set.of(remark.rows.map(lines => lines.first)).size == remark.rows.size
     }
   }
@@ -230,11 +225,7 @@ test "a spell is held back by each stop of the clock in it or shortly before, an
     }
   }
 
-  log = Log(sketch(parts))
-  var thresholds = Thresholds()
-  thresholds.set(:lead, Amount.units(10 * lead))
-  limits = thresholds.limits(log, :celsius)
-  story = tell(log, limits, analyze(log, limits).accounts[0])
+  story = examine(sketch(parts), moved: [(:lead, Amount.units(10 * lead))]).stories()[0]
 
   title = if near.is_empty() { "After an open door" } else { "Partly hidden by unknown time" }
   expect story.title == title

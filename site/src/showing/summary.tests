@@ -1,11 +1,9 @@
-import ../rules/activity { find_activity }
-import ../rules/analysis { analyze }
 import ../rules/limits { Thresholds }
 import ../rules/spans { LineRange }
 import ../testing/any_log { Visit }
+import ../testing/examine { Examined, examine }
 import ../testing/sketch { Part, rows, sketch }
 import ./events { list_events }
-import ./story { tell }
 
 type Written = row | fault_code | garbage | blank | comment
 
@@ -51,9 +49,7 @@ test "unreadable lines are counted and listed, wherever they are" (
   after: List<Written>,
 ) {
   lines = before + [Written.row] + after
-  log = Log(write(lines))
-  limits = Thresholds().limits(log, :celsius)
-  activity = find_activity(log, limits)
+  Examined { log, limits, activity, .. } = examine(write(lines))
   expected = expected_stretches(lines)
 
   expect other_findings(log, activity).flat_map(remark => remark.rows) == expected
@@ -97,17 +93,15 @@ fn leads_to(log: Log, limits: Limits, fault: Span, start: Size) -> Bool {
 test "every stuck heater and door left open is listed, and names the spells it leads to" (
   visit: Visit,
 ) {
-  log = visit.log()
-  limits = visit.limits(log)
-  found = analyze(log, limits)
+  found = visit.examine()
+  (log, limits) = (found.log, found.limits)
   (heaters, doors) = (stuck_heaters(log, limits), doors_left_open(log, limits))
   for (name, faults) in [("heater stuck on", heaters[..]), ("door left open", doors[..])] {
     listed = other_findings(log, found.activity).filter(remark => remark.text.ends_with(name))
     expect listed.flat_map(remark => remark.rows) == faults.map(span => span.lines(log))
   }
 
-  for account in found.accounts {
-    story = tell(log, limits, account)
+  for story in found.stories() {
     if story.tone == :faded { continue }
 
     follows_door = doors.any(door => leads_to(log, limits, door, story.span.first))

@@ -1,13 +1,12 @@
-import ../rules/limits { Thresholds }
+import ../testing/examine { Examined, examine }
 import ../testing/sketch { rows, sketch }
 
 test "one warm row among thousands still shows" {
-  log = Log(sketch([
+  Examined { log, limits, .. } = examine(sketch([
     rows(5002, degrees: "0.5"),
     rows(1, degrees: "9.5"),
     rows(4998, degrees: "0.5"),
   ]))
-  limits = Thresholds().limits(log, :celsius)
   curve = Timeline(log).curve(log, limits, Axes(log, limits))
   expect curve.contains("L500.2 5.0") and curve.count("L") < 1100
 }

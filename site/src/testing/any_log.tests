@@ -1,7 +1,7 @@
 // Generated logs and thresholds, for tests. The thresholds are low, so that a short log can have
 // every kind of finding.
-import ../reading/log { Log }
-import ../rules/limits { Dial, Limits, Thresholds }
+import ../rules/limits { Amount, Dial }
+import ./examine { Examined, examine }
 import ./sketch { Part, missing, rows, sketch }
 
 pub table Power | watts: Int {
@@ -35,7 +35,9 @@ pub type Setting = low | least(Dial) | most(Dial)
 
 pub data Visit { steps: [Step; 14], setting: Setting }
 
-pub fn Visit.log(self) -> Log { Log(sketch([Part.jump(1000)] + @steps.flat_map(parts_for))) }
+pub fn Visit.examine(self) -> Examined { examine(@text(), moved: @dials()) }
+
+pub fn Visit.text(self) -> Text { sketch([Part.jump(1000)] + @steps.flat_map(parts_for)) }
 
 fn parts_for(step: Step) -> List<Part> {
   match step {
@@ -61,22 +63,22 @@ fn Rows.part(self, door: Str) -> Part {
   rows(@lasting.minutes, @power.watts, if @is_warm { "8" } else { "4" }, door)
 }
 
-pub fn Visit.limits(self, log: Log) -> Limits {
-  var thresholds = Thresholds()
-  thresholds.set(:lead, 5.0)
-  thresholds.set(:recovery, 15.0)
-  thresholds.set(:longest_opening, 15.0)
-  thresholds.set(:long_run, 0.5)
-  thresholds.set(:shortest_defrost, 4.0)
-  thresholds.set(:longest_defrost, 15.0)
-  thresholds.set(:defrost_interval, 2.0)
-  thresholds.set(:shortest_cut, 4.0)
-  thresholds.set(:fewest_bursts, 2.0)
-  match @setting {
-    :low => {}
-    :least(dial) => thresholds.set(dial, dial.least)
-    :most(dial) => thresholds.set(dial, dial.most)
-  }
+const low_dials: List<(Dial, Amount)> = [
+  (:lead, 5.0),
+  (:recovery, 15.0),
+  (:longest_opening, 15.0),
+  (:long_run, 0.5),
+  (:shortest_defrost, 4.0),
+  (:longest_defrost, 15.0),
+  (:defrost_interval, 2.0),
+  (:shortest_cut, 4.0),
+  (:fewest_bursts, 2.0),
+]
 
-  thresholds.limits(log, :celsius)
+pub fn Visit.dials(self) -> List<(Dial, Amount)> {
+  match @setting {
+    :low => low_dials
+    :least(dial) => low_dials + [(dial, dial.least)]
+    :most(dial) => low_dials + [(dial, dial.most)]
+  }
 }
