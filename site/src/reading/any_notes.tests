@@ -1,15 +1,13 @@
 // Logs of many shapes, each read with and without titles, or comments that aren't headings.
+import ../testing/outcome { Mark, Outcome, outcome_of }
 import ./lack { Lack, find_lack }
-import ./names { Measurement }
 import ./lines { Content }
 import ./log { Log }
+import ./names { Measurement }
 import ./scale { Scale }
 
-table Mark  | symbol: Str {
-  comma     | ","
-  semicolon | ";"
-  tab       | "\t"
-}
+// Spaces would also part the words of a note.
+type Punctuation = Mark where it != :spaces
 
 // Each measurement could be read as any other, so only the heading tells them apart.
 table Shape   | heading: Str                     | row: Str {
@@ -56,18 +54,6 @@ fn Note.write(self, row: Str) -> Text {
   "# {cells.join(",")}"
 }
 
-data Outcome { contents: List<Content>, lack: Lack?, scale: Scale, names: List<List<Text>> }
-
-fn outcome_of(lines: [Text], mark: Mark) -> Outcome {
-  log = Log(lines.join("\n").replace(",", mark.symbol))
-  Outcome {
-    contents: log.lines.map(line => line.content),
-    lack: find_lack(log),
-    scale: Scale.guess(log),
-    names: Measurement.all.map(measurement => log.layout.headings.names_for(measurement)),
-  }
-}
-
 fn Shape.rows(self, count: Int, from: Int = 0) -> List<Text> {
   List.filled_by(count, at => {
     minute = from + at
@@ -78,14 +64,14 @@ fn Shape.rows(self, count: Int, from: Int = 0) -> List<Text> {
 test "a comment that isn't a heading changes nothing but row numbers, wherever it is" (
   parts: [(Shape, Length); 2],
   notes: [Note; 3],
-  mark: Mark,
+  mark: Punctuation,
 ) {
   var lines = List<Text>()
   for (shape, length) in parts {
     lines += [Text(shape.heading)] + shape.rows(length.rows, from: lines.size)
   }
 
-  var expected = outcome_of(lines, mark)
+  var expected = outcome_of(lines.join("\n"), mark)
   for note in notes {
     at = match note.place {
       :top => 0
@@ -99,7 +85,7 @@ test "a comment that isn't a heading changes nothing but row numbers, wherever i
     }
   }
 
-  expect outcome_of(lines, mark) == expected
+  expect outcome_of(lines.join("\n"), mark) == expected
 }
 
 table Stray | line: Str {
@@ -113,12 +99,13 @@ table Stray | line: Str {
 test "a stray line doesn't decide whether a comment has as many cells as its rows" (
   stray: Stray,
   is_later: Bool,
-  mark: Mark,
+  mark: Punctuation,
 ) {
   above: List<Text> = if is_later { [Text(Shape.usual.heading)] + Shape.usual.rows(9) } else { [] }
   below = [Text(stray.line)] + Shape.commented.rows(3, from: 9)
 
-  last = outcome_of(above + ["# time of day,power,temp,door"] + below, mark).contents.last()
+  last =
+    outcome_of((above + ["# time of day,power,temp,door"] + below).join("\n"), mark).contents.last()
   expect if is_later {
     last == :unreadable(:reordered)
   } else {
@@ -126,8 +113,8 @@ test "a stray line doesn't decide whether a comment has as many cells as its row
   }
 
   for note in ["# time,door,temp", "# time,door,temp,power,bye"] {
-    expect outcome_of(above + [Text(note)] + below, mark)
-      == outcome_of(above + ["# ok"] + below, mark)
+    expect outcome_of((above + [Text(note)] + below).join("\n"), mark)
+      == outcome_of((above + ["# ok"] + below).join("\n"), mark)
   }
 }
 
@@ -149,7 +136,7 @@ fn Title.write(self) -> Text {
 test "whatever its titles say, a log is read by the heading below them that names all four" (
   titles: [Title; 3],
   settings: Repeats,
-  mark: Mark,
+  mark: Punctuation,
 ) {
   set_time_limit(120s)
   shape = each(Shape.usual, :power_first, :numbered, :fault_codes)
@@ -157,7 +144,8 @@ test "whatever its titles say, a log is read by the heading below them that name
   for _ in 0..settings.count { above.insert(1, "Alarm,off") }
   lines = [Text(shape.heading)] + shape.rows(3)
 
-  (plain, titled) = (outcome_of(lines, mark), outcome_of(above + lines, mark))
+  (plain, titled) =
+    (outcome_of(lines.join("\n"), mark), outcome_of((above + lines).join("\n"), mark))
   if shape == :fault_codes {
     // The log is refused, so only the reason is ever seen.
     expect titled.lack == plain.lack and titled.contents.last() == plain.contents.last()

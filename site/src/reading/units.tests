@@ -1,25 +1,7 @@
 // The same readings, with their units spelled in each way and put in each place.
-import ./lack { find_lack }
-import ./lines { Content }
+import ../testing/outcome { Mark, outcome_of }
 import ./log { Log }
 import ./scale { Scale }
-
-table Mark | symbol: Str {
-  comma    | ","
-  tab      | "\t"
-  spaces   | " "
-}
-
-data Outcome { contents: List<Content>, scales: List<Scale>, is_refused: Bool }
-
-fn outcome_of(text: Str, mark: Mark = :comma) -> Outcome {
-  log = Log(text.replace(",", mark.symbol))
-  Outcome {
-    contents: log.lines.map(line => line.content),
-    scales: Scale.all.filter(scale => scale.is_named_by(log)),
-    is_refused: find_lack(log) is not none or log.readings.is_empty(),
-  }
-}
 
 test "℃ and ℉ count wherever °C and °F do" (mark: Mark) {
   (sign, usual) = each(("℃", "°C"), ("℉", "°F"))
@@ -32,7 +14,8 @@ test "℃ and ℉ count wherever °C and °F do" (mark: Mark) {
     "10:00,30 #,2,0",
     "time,temp,unit,power,door\n10:00,30,#,2,0",
   ] {
-    expect outcome_of(text.replace("#", sign), mark) == outcome_of(text.replace("#", usual), mark)
+    expect outcome_of(text.replace("#", sign), mark).unquoted()
+      == outcome_of(text.replace("#", usual), mark).unquoted()
   }
 }
 
@@ -50,7 +33,8 @@ test "kilowatts count wherever kW does" (mark: Mark) {
       + ["#h", "#·h", "#-hr", "#_hours", "#hours"].map(
         unit => "time,temp,power_{unit},door\n10:00,4,1,0"
       ) {
-    expect outcome_of(text.replace("#", word), mark) == outcome_of(text.replace("#", "kW"), mark)
+    expect outcome_of(text.replace("#", word), mark).unquoted()
+      == outcome_of(text.replace("#", "kW"), mark).unquoted()
   }
 
   expect Log("time,temp,{word},door\n10:00,4,0.11,0".replace(",", mark.symbol)).readings[0].watts
@@ -103,7 +87,7 @@ test "a lone C or F straight after “temp” names the scale, unless the name h
     []
   }
 
-  expect outcome_of("time,{name},power,door\n10:00,30,2,0").scales == expected
+  expect outcome_of("time,{name},power,door\n10:00,30,2,0").named_scales == expected
 }
 
 table Probe | name: Str {
@@ -140,7 +124,7 @@ test "the units in three names count as they do in four" (
   end = "\n10:00,30,1,0{setting.below}"
   three = outcome_of("{start}{time},{probe.name},{meter.name},{door}{end}")
   four = outcome_of("{start}time,{probe.name},{meter.name},door{end}")
-  expect three.scales == four.scales
+  expect three.named_scales == four.named_scales
   expect three.contents.filter(content => content is :row(_))
     == four.contents.filter(content => content is :row(_))
 
@@ -150,12 +134,12 @@ test "the units in three names count as they do in four" (
 }
 
 test "so do the temperature's or the power's, if it's the other that has no name" {
-  expect outcome_of("time,temp_f,load,door\n10:00,4,2,0").scales == [:fahrenheit]
+  expect outcome_of("time,temp_f,load,door\n10:00,4,2,0").named_scales == [:fahrenheit]
   expect Log("date,time,probe,power_kw,door\n2027-01-04,10:00,4,2,0").readings[0].watts == 2000
 }
 
 test "a title's units don't count, and a later heading's still do if three names gave none" {
-  expect outcome_of("time,temp_f,power_kw,etc\n# time,temp,power,door\n10:00,4,2,0").scales
+  expect outcome_of("time,temp_f,power_kw,etc\n# time,temp,power,door\n10:00,4,2,0").named_scales
     .is_empty()
 
   log = Log("time,temp,power,switch\n10:00,30,1,0\ntime,temp_c,power_kw,door\n10:02,30,1,0")

@@ -1,7 +1,6 @@
-import ../testing/any_log { Visit }
+import ../testing/any_log { Visit, bears_on }
 import ../testing/examine { Examined, examine }
 import ../testing/sketch { Part, ends, garbled, missing, rows, sketch }
-import ./limits { Thresholds }
 
 type Found = List<(Sign, List<(Int, Int)>)>
 
@@ -91,13 +90,6 @@ fn is_tied_to(found: Activity, spike: Span, warm: Span) -> Bool {
   }
 
   not found.gaps.any(gap => from <= gap.first < to)
-}
-
-// Whether a fault overlaps a spell, or ends shortly before it with no clock that goes back between.
-fn bears_on(log: Log, limits: Limits, fault: Span, warm: Span) -> Bool {
-  if warm.first <= fault.last { return fault.first <= warm.last }
-  clocks = log.readings[fault.last..warm.first + 1].map(reading => reading.clock)
-  clocks == clocks.sorted() and clocks[clocks.size - 1] - clocks[0] <= limits.lead
 }
 
 fn cited(account: Account, is_wanted: fn(Sign) -> Bool) -> List<Span> {

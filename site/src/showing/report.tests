@@ -1,5 +1,6 @@
 import ../testing/any_log { Visit }
 import ../testing/examine { examine }
+import ../testing/sketch { sketch }
 import ./events { list_events }
 import ./margin { annotate }
 import ./timeline { Timeline }
@@ -10,7 +11,7 @@ const stray_marks = "0129,.:-+ \t\r\n\"#zF"
 // The claims leave out a call that panics.
 test "however a log is damaged, it's reported and drawn" (visit: Visit, slips: List<(u16, u8)>) {
   var bytes = List<u8>()
-  bytes.extend("time,temp,power,door\n{visit.text()}")
+  bytes.extend("time,temp,power,door\n{sketch(visit.parts())}")
   for (place, mark) in slips {
     bytes[place % bytes.size] = stray_marks[mark % stray_marks.size]
   }

@@ -1,6 +1,6 @@
 import ../rules/ends { find_unreadable_ends }
 import ../rules/limits { Amount, Thresholds }
-import ../testing/any_log { Visit }
+import ../testing/any_log { Step, Visit, bears_on }
 import ../testing/examine { examine }
 import ../testing/sketch { Part, garbled, missing, rows, sketch }
 
@@ -113,31 +113,14 @@ test "a spell is named for its own cause" {
   expect told([rows(30), defrost, long, rows(1)])[0] == "Slow to recover from a defrost"
 }
 
-table Lasting | minutes: Int {
-  brief       | 5
-  middling    | 20
-  long        | 41
-  hour        | 60
-}
-
-type Step = shut(Lasting, Bool) | open(Lasting, Bool) | bad_row | silence
-
-fn part_for(step: Step) -> Part {
-  match step {
-    :shut(lasting, is_warm) => rows(lasting.minutes, 110, if is_warm { "8.0" } else { "4.0" })
-    :open(lasting, is_warm) =>
-      rows(lasting.minutes, 110, if is_warm { "8.0" } else { "4.0" }, "open")
-    :bad_row => garbled(1)
-    :silence => missing(14)
-  }
-}
-
 // A sketch's rows are a minute apart, unless there's unknown time between them.
 fn is_known_minute(log: Log, at: Int) -> Bool {
-  0 <= at < log.readings.size - 1 and log.readings[at + 1].clock - log.readings[at].clock == 60
+  0 <= at < log.readings.size - 1
+    and log.readings[at + 1].clock - log.readings[at].clock == 60
+    and not log.readings[at + 1].follows_unreadable
 }
 
-fn reads_open_over_an_hour(log: Log, at: Int) -> Bool {
+fn reads_open_too_long(log: Log, at: Int) -> Bool {
   if not log.readings[at].is_door_open { return false }
 
   var row = at, minutes = 0
@@ -147,35 +130,39 @@ fn reads_open_over_an_hour(log: Log, at: Int) -> Bool {
     row += 1
   }
 
-  minutes > 60
+  minutes > 15
 }
 
-test "however the door is used, a spell fades or blames it just when it should" (steps: [Step; 7]) {
-  found = examine(sketch(steps.map(part_for) + [rows(5)]))
-  log = found.log
+// At a visit's low thresholds, an opening and a recovery may each last 15 minutes, and a spell 45.
+test "however the door is used, a spell fades or blames it just when it should" (
+  steps: [Step; 14],
+) {
+  // No draw is the heater's, so the door is the only cause. The last rows set the usual step.
+  visit = Visit { steps, setting: :most(:heater_low) }
+  found = examine(sketch(visit.parts() + [rows(15)]), moved: visit.dials())
+  (log, limits) = (found.log, found.limits)
   for story in found.stories() {
     (first, last) = (story.span.first, story.span.last)
 
     var follows_brief = false, follows_long = false
     for at in 0..=first {
-      reading = log.readings[at]
-      if not reading.is_door_open or log.readings[first].clock - reading.clock > 20 * 60 {
-        continue
-      }
+      is_near = bears_on(log, limits, Span.only(at), Span.only(first))
+      if not log.readings[at].is_door_open or not is_near { continue }
 
-      if reads_open_over_an_hour(log, at) {
+      if reads_open_too_long(log, at) {
         follows_long = true
         continue
       }
 
-      if log.readings[first].clock - reading.clock == 60 * (first - at) { follows_brief = true }
+      since = List.filled_by(first - at, offset => at + offset)
+      if since.all(row => is_known_minute(log, row)) { follows_brief = true }
     }
 
     warm = List.filled_by(last - first + 1, offset => first + offset)
     shut = warm.count(at => not log.readings[at].is_door_open)
-    left_open = warm.count(at => reads_open_over_an_hour(log, at))
+    left_open = warm.count(at => reads_open_too_long(log, at))
     is_known = is_known_minute(log, Int(first) - 1) and warm.all(at => is_known_minute(log, at))
-    fades = follows_brief and is_known and shut + left_open <= 45 and warm.size <= 165
+    fades = follows_brief and is_known and shut + left_open <= 15 and warm.size <= 45
 
     expect (story.tone == :faded) == fades
     expect (story.title == "Door left open") == (follows_long and not fades)

@@ -1,6 +1,6 @@
 import ../rules/limits { Thresholds }
 import ../rules/spans { LineRange }
-import ../testing/any_log { Visit }
+import ../testing/any_log { Visit, bears_on }
 import ../testing/examine { Examined, examine }
 import ../testing/sketch { Part, rows, sketch }
 import ./events { list_events }
@@ -84,12 +84,6 @@ fn doors_left_open(log: Log, limits: Limits) -> List<Span> {
   )
 }
 
-fn leads_to(log: Log, limits: Limits, fault: Span, start: Size) -> Bool {
-  if start <= fault.last { return fault.first <= start }
-  clocks = log.readings[fault.last..start + 1].map(reading => reading.clock)
-  clocks == clocks.sorted() and clocks[clocks.size - 1] - clocks[0] <= limits.lead
-}
-
 test "every stuck heater and door left open is listed, and names the spells it leads to" (
   visit: Visit,
 ) {
@@ -104,8 +98,9 @@ test "every stuck heater and door left open is listed, and names the spells it l
   for story in found.stories() {
     if story.tone == :faded { continue }
 
-    follows_door = doors.any(door => leads_to(log, limits, door, story.span.first))
-    follows_heater = heaters.any(heater => leads_to(log, limits, heater, story.span.first))
+    start = Span.only(story.span.first)
+    follows_door = doors.any(door => bears_on(log, limits, door, start))
+    follows_heater = heaters.any(heater => bears_on(log, limits, heater, start))
     expect (story.title == "Door left open") == follows_door
     expect (story.title == "Heater stuck on") == (follows_heater and not follows_door)
   }

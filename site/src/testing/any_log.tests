@@ -1,6 +1,8 @@
 // Generated logs and thresholds, for tests. The thresholds are low, so that a short log can have
 // every kind of finding.
-import ../rules/limits { Amount, Dial }
+import ../reading/log { Log }
+import ../rules/limits { Amount, Dial, Limits }
+import ../rules/spans { Span }
 import ./examine { Examined, examine }
 import ./sketch { Part, missing, rows, sketch }
 
@@ -35,9 +37,9 @@ pub type Setting = low | least(Dial) | most(Dial)
 
 pub data Visit { steps: [Step; 14], setting: Setting }
 
-pub fn Visit.examine(self) -> Examined { examine(@text(), moved: @dials()) }
+pub fn Visit.examine(self) -> Examined { examine(sketch(@parts()), moved: @dials()) }
 
-pub fn Visit.text(self) -> Text { sketch([Part.jump(1000)] + @steps.flat_map(parts_for)) }
+pub fn Visit.parts(self) -> List<Part> { [Part.jump(1000)] + @steps.flat_map(parts_for) }
 
 fn parts_for(step: Step) -> List<Part> {
   match step {
@@ -81,4 +83,12 @@ pub fn Visit.dials(self) -> List<(Dial, Amount)> {
     :least(dial) => low_dials + [(dial, dial.least)]
     :most(dial) => low_dials + [(dial, dial.most)]
   }
+}
+
+// Whether a fault overlaps a spell, or ends shortly before it with no clock that goes back between.
+// This is a slow model, so keep it apart from the code.
+pub fn bears_on(log: Log, limits: Limits, fault: Span, warm: Span) -> Bool {
+  if warm.first <= fault.last { return fault.first <= warm.last }
+  clocks = log.readings[fault.last..warm.first + 1].map(reading => reading.clock)
+  clocks == clocks.sorted() and clocks[clocks.size - 1] - clocks[0] <= limits.lead
 }
