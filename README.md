@@ -82,7 +82,7 @@ These are the starting thresholds, and each can be moved.
 | Short cycling | 5 or more bursts in a row, parted only by rests of at most 10 min. A burst is a run or an unclear draw of at most 5 min, with a row below 50 W on each side. No unknown time may touch it |
 | Defrost | 250 to 600 W for at least 10 min |
 | Heater stuck on | That power for over an hour of known time. It excuses nothing. It gives its name to a highlighted spell that began during it or within 20 min after, unless a door left open does |
-| Skipped defrost | Over 14 h of unbroken log without one, less its power cuts. The count pauses in a cut, and goes on after it. The rows and the length that are given still take in the cuts |
+| Overdue defrost | Over 14 h of unbroken log without one, less its power cuts. The count pauses in a cut, and goes on after it. The rows and the length that are given still take in the cuts |
 | Unknown time | An unreadable line, a clock that goes back, or a silence of over 1.5 times the logger's usual step, or 1.5 times the longest of ten steady steps just before or just after it. Over 20 min is always unknown |
 
 A power cut or short cycling is evidence for a highlighted spell that it overlaps, or precedes by at
@@ -124,7 +124,7 @@ all three are. The rhythm changes no spell, suspect, event or headline.
 Some things follow that may surprise you.
 
 - One bad cell makes its whole row unreadable. One such row keeps a spell highlighted, restarts the
-  count toward a skipped defrost, and splits a run in two, neither of which the rhythm measures.
+  count toward an overdue defrost, and splits a run in two, neither of which the rhythm measures.
 - A step is the time from one readable row to the next. Ten in a row are steady if the longest is
   under twice the shortest, passing over those that don't move the clock forward. So a change of rate
   may cost one unknown step.
@@ -168,15 +168,15 @@ No row is read if the nearest heading above it was found to be reordered, or to 
 row that can be read is kept, unless its time was judged to be out of order.
 
 **It finds just what the thresholds call for.** That's proved of runs, rests, power cuts, failed
-starts, short cycling, defrosts, skipped defrosts, door openings, stuck heaters, doors left open and
+starts, short cycling, defrosts, overdue defrosts, door openings, stuck heaters, doors left open and
 unclear draws, each from its first row to its last. `rules/definitions.stet` defines each kind.
 
 **All unknown time is listed, and no more.** For any log with a readable row, it's proved that every
 unreadable line, overlong silence and clock that goes back is in an unknown stretch. A stretch is
 just the two rows on either side of one of those, or the unreadable lines at an end of the log.
 
-**Unknown time never passes for a resting compressor, a skipped defrost, a power cut or short
-cycling.** It's proved that none of them has any in it. A skipped defrost's rows hold no defrost, nor
+**Unknown time never passes for a resting compressor, an overdue defrost, a power cut or short
+cycling.** It's proved that none of them has any in it. An overdue defrost's rows hold no defrost, nor
 what may be part of one, and are too close together for one to fit between them. Short cycling has no
 unknown time at either edge, and no stopped clock in it.
 
@@ -202,7 +202,7 @@ becomes its title where several are true, "Heater stuck on" among them, is only 
 
 **The headline is never green while the readable rows show a fault.** It's proved that the all-clear
 is given just when no spell is highlighted, the unreadable rows don't outnumber the read ones, and
-there's no failed start, skipped defrost, stuck heater, door left open, power cut or short cycling.
+there's no failed start, overdue defrost, stuck heater, door left open, power cut or short cycling.
 Green says nothing of missing or unreadable rows, even if they cover most of the time.
 
 **Every finding points to the exact rows behind it.** It's proved that each piece of a spell's
@@ -237,7 +237,7 @@ built, and isn't proved.
 - **A silence is only unknown time if it's long for the logger.** Working out the logger's usual step,
   and its steady steps nearby, is only tested. Missing rows that leave no such silence aren't noticed.
 - **A stopped clock isn't unknown time in these rules,** though a spell's evidence calls it that. So
-  a rest, a power cut, a skipped defrost or a line of the rhythm may have one in it. Working out how
+  a rest, a power cut, an overdue defrost or a line of the rhythm may have one in it. Working out how
   many rows usually share a time, which decides what counts as stopped, is only tested.
 - **What you set and see** is only tested: turning the dials into thresholds; all wording, with its
   figures and row numbers; the headline's color, and its ending ", but there's more to check"; the

@@ -24,7 +24,7 @@
 [data-kind=defrost] { --ink: var(--defrost) }
 [data-kind=power_cut] { --ink: var(--cut) }
 [data-kind=door] { --ink: var(--door) }
-[data-kind=failed_start], [data-kind=short_cycling], [data-kind=skipped_defrost] { --ink: var(--alarm) }
+[data-kind=failed_start], [data-kind=short_cycling], [data-kind=overdue_defrost] { --ink: var(--alarm) }
 [data-tone=unexplained] { --ink: var(--alarm) }
 [data-kind=unclear], [data-tone=uncertain] { --ink: var(--doubt) }
 [data-kind=unknown], [data-kind=rest], [data-tone=faded] { --ink: var(--unknown) }

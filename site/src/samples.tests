@@ -13,18 +13,18 @@ test "the healthy fridge gets warm, but leaves nothing to explain" {
   expect found.activity.failed_starts.is_empty()
 
   // It defrosts nine times in three days, once while the logger is off.
-  expect found.activity.defrosts.size == 8 and found.activity.skipped_defrosts.is_empty()
+  expect found.activity.defrosts.size == 8 and found.activity.overdue_defrosts.is_empty()
 }
 
 test "the fridge with a bad relay stalls twice, and a gap hides why it warmed a third time" {
   found = examine(Sample.start_relay.text())
   expect open_verdicts(found) == [:no_cause, :no_cause, :uncertain]
   expect found.activity.failed_starts.size == 3 + 1 + 3
-  expect found.activity.skipped_defrosts.is_empty()
+  expect found.activity.overdue_defrosts.is_empty()
 }
 
 test "the fridge with a dead heater stops defrosting, and then can't keep cold" {
   found = examine(Sample.defrost_heater.text())
-  expect found.activity.defrosts.size == 2 and found.activity.skipped_defrosts.size == 1
+  expect found.activity.defrosts.size == 2 and found.activity.overdue_defrosts.size == 1
   expect found.accounts.last() is some(last) and last.evidence.any(item => item.sign == :long_run)
 }

@@ -5,9 +5,9 @@ import ./clock { find_stopped_clocks, is_stopped_clock }
 import ./cycling { find_short_cycling, is_brief }
 import ./definitions {
   is_at_heater_power, is_burst, is_defrost, is_door_open, is_draw, is_failed_start, is_idle,
-  is_left_open, is_lull, is_opening, is_power_cut, is_rest, is_resting, is_run, is_short_cycling,
-  is_skipped_defrost, is_stuck_on, is_unclear, may_be_defrost, may_be_defrosting, rest_holds_no_cut,
-  skipped_defrost_holds_none,
+  is_left_open, is_lull, is_opening, is_overdue_defrost, is_power_cut, is_rest, is_resting, is_run,
+  is_short_cycling, is_stuck_on, is_unclear, may_be_defrost, may_be_defrosting,
+  overdue_defrost_holds_none, rest_holds_no_cut,
 }
 import ./ends { UnreadableEnd, find_unreadable_ends, is_unreadable_end }
 import ./harms { is_logged_and_timed, short_cycling_is_all_known }
@@ -32,7 +32,7 @@ pub data Activity {
   power_cuts: List<Span>,
   // The rests and the power cuts, joined where they meet. Failed starts are judged by these.
   lulls: List<Span>,
-  skipped_defrosts: List<Span>,
+  overdue_defrosts: List<Span>,
   openings: List<Span>,
   // Unlike the others, these two go on through unknown time.
   stuck_heaters: List<Span>,
@@ -51,7 +51,7 @@ pub table Kind    | label: Str {
   failed_start    | "Failed start"
   short_cycling   | "Short cycling"
   defrost         | "Defrost"
-  skipped_defrost | "No defrost"
+  overdue_defrost | "No defrost"
   unclear         | "Unclear draw"
   door            | "Door open"
   unknown         | "Unknown"
@@ -65,7 +65,7 @@ pub fn Activity.spans(self, kind: Kind) -> [Span] {
     :failed_start => @failed_starts
     :short_cycling => @short_cycling
     :defrost => @defrosts
-    :skipped_defrost => @skipped_defrosts
+    :overdue_defrost => @overdue_defrosts
     :unclear => @unclear
     :door => @openings
     :unknown => @gaps
@@ -82,7 +82,7 @@ pub spec fn is_activity_of(log: Log, limits: Limits, found: Activity) -> Bool {
   are_all(found.runs, span => is_run(log, limits, span))
     and are_all(found.failed_starts, span => is_failed_start(log, limits, span))
     and are_all(found.defrosts, span => is_defrost(log, limits, span))
-    and are_all(found.skipped_defrosts, span => is_skipped_defrost(log, limits, span))
+    and are_all(found.overdue_defrosts, span => is_overdue_defrost(log, limits, span))
     and are_all(found.bursts, span => is_burst(log, limits, span))
     and are_all(found.short_cycling, span => is_short_cycling(log, limits, span))
     and are_all(found.rests, span => is_rest(log, limits, span))
@@ -134,8 +134,8 @@ pub fn find_activity(log: Log, limits: Limits) -> Activity {
       and every at in rest.first..=rest.last { log.readings[at].watts < limits.running }
   }
 
-  // Nor does it pass for a skipped defrost, and no defrost could fit between two of those rows.
-  claim every span in result.skipped_defrosts {
+  // Nor does it pass for an overdue defrost, and no defrost could fit between two of those rows.
+  claim every span in result.overdue_defrosts {
     is_fully_logged(log, span, limits.longest_step.at_most(limits.shortest_defrost))
       and log.readings[span.last].clock - log.readings[span.first].clock > limits.defrost_interval
   }
@@ -185,11 +185,11 @@ pub fn find_activity(log: Log, limits: Limits) -> Activity {
   }
 
   // A heater is never blamed for rows in which it defrosted.
-  claim every skipped in result.skipped_defrosts {
-    every defrost in result.defrosts { not defrost.overlaps(skipped) }
+  claim every overdue in result.overdue_defrosts {
+    every defrost in result.defrosts { not defrost.overlaps(overdue) }
   }
 
-  proof skipped_defrost_holds_none(log, limits)
+  proof overdue_defrost_holds_none(log, limits)
   heating = find_heating(log, limits)
   draws = find_draws(log, limits, heating)
   power_cuts = find_power_cuts(log, limits)
@@ -208,7 +208,7 @@ pub fn find_activity(log: Log, limits: Limits) -> Activity {
     rests,
     power_cuts,
     lulls: find_lulls(log, limits),
-    skipped_defrosts: find_skipped_defrosts(log, limits, heating, power_cuts),
+    overdue_defrosts: find_overdue_defrosts(log, limits, heating, power_cuts),
     openings: find_openings(log, limits),
     stuck_heaters: find_overlong_heatings(log, limits),
     doors_left_open: classify_openings(log, limits).overlong,
@@ -347,10 +347,10 @@ fn fits_burst(log: Log, limits: Limits, stops: [Span], span: Span) -> Bool {
     and classify(log, limits, span) != :failed_start
 }
 
-fn find_skipped_defrosts(log: Log, limits: Limits, heating: [Span], cuts: [Span]) -> List<Span> {
+fn find_overdue_defrosts(log: Log, limits: Limits, heating: [Span], cuts: [Span]) -> List<Span> {
   proved require are_all(heating, span => may_be_defrost(log, limits, span))
   proved require are_all(cuts, span => is_power_cut(log, limits, span))
-  claim are_all(result, span => is_skipped_defrost(log, limits, span))
+  claim are_all(result, span => is_overdue_defrost(log, limits, span))
 
   is_unheated = List.filled_by(log.readings.size, at => span_at(heating, at) is none)
   step = limits.longest_step.at_most(limits.shortest_defrost)

@@ -55,9 +55,9 @@ test "unknown time is no part of a rest" {
   expect ends(activity_of([rows(5), hole, rows(5)]).rests) == [(0, 4), (5, 9)]
 }
 
-test "a defrost is skipped after more than 14 hours without one" {
-  expect activity_of([rows(841)]).skipped_defrosts.is_empty()
-  expect ends(activity_of([rows(10, watts: 400), rows(842)]).skipped_defrosts) == [(10, 851)]
+test "a defrost is overdue after more than 14 hours without one" {
+  expect activity_of([rows(841)]).overdue_defrosts.is_empty()
+  expect ends(activity_of([rows(10, watts: 400), rows(842)]).overdue_defrosts) == [(10, 851)]
 }
 
 type Minutes = Int where 0 <= it <= 30
@@ -80,20 +80,20 @@ test "those 14 hours leave out each power cut, and no other rows at 0 W" (
     rows(last, 0),
     rows(1),
   ])
-  expect ends(found.skipped_defrosts)
+  expect ends(found.overdue_defrosts)
     == if is_overdue { [(0, powered + outages.sum())] } else { [] }
 }
 
-test "a defrost isn't called skipped if unknown time could hide it" {
+test "a defrost isn't called overdue if unknown time could hide it" {
   hole = each(missing(30), garbled(30))
-  expect activity_of([rows(600), hole, rows(600)]).skipped_defrosts.is_empty()
-  expect activity_of([rows(840), rows(5, watts: 400), hole, rows(1)]).skipped_defrosts.is_empty()
+  expect activity_of([rows(600), hole, rows(600)]).overdue_defrosts.is_empty()
+  expect activity_of([rows(840), rows(5, watts: 400), hole, rows(1)]).overdue_defrosts.is_empty()
 }
 
-test "a slow logger can show a failed start, but not that a defrost was skipped" {
+test "a slow logger can show a failed start, but not that a defrost is overdue" {
   found = activity_of([:apart(15), rows(2), rows(1, watts: 700), rows(80)])
   expect ends(found.failed_starts) == [(2, 2)]
-  expect found.gaps.is_empty() and found.skipped_defrosts.is_empty()
+  expect found.gaps.is_empty() and found.overdue_defrosts.is_empty()
 }
 
 test "each reading is in exactly one kind of activity" (steps: List<(u8, u8)>) {

@@ -182,7 +182,7 @@ fn cite_faults(log: Log, limits: Limits, activity: Activity, spell: Spell) -> Li
     })
     + cite(:rested, rests.filter(rest => rest.known_seconds(log, step) >= telling_rest))
     + cite(:long_run, runs.filter(run => run.known_seconds(log, step) > limits.long_run))
-    + cite(:skipped_defrost, touching(activity.skipped_defrosts, warm))
+    + cite(:overdue_defrost, touching(activity.overdue_defrosts, warm))
 }
 
 fn rests_within(log: Log, limits: Limits, rests: [Span], warm: Span) -> List<Span> {

@@ -58,7 +58,7 @@ test "a rest is evidence from 15 minutes, and a run after 3 hours" {
 test "an iced-up fridge runs on, without a defrost, until the log ends" {
   expected: Found = [
     (:long_run, [(600, 899)]),
-    (:skipped_defrost, [(0, 899)]),
+    (:overdue_defrost, [(0, 899)]),
     (:no_cause, [(780, 800)]),
     (:log_ends, [(899, 899)]),
   ]
@@ -110,8 +110,8 @@ test "no evidence is left out, or given twice" (visit: Visit) {
       .map(rest => Span { first: max(rest.first, warm.first), last: min(rest.last, warm.last) })
     faults = rests.filter(rest => seconds_in(log, found, rest) >= 15 * 60)
       + found.runs.filter(run => seconds_in(log, found, run) > limits.long_run)
-      + found.skipped_defrosts
-    expect cited(account, sign => sign is :rested | :long_run | :skipped_defrost)
+      + found.overdue_defrosts
+    expect cited(account, sign => sign is :rested | :long_run | :overdue_defrost)
       == faults.filter(span => spell.needs_explaining() and span.overlaps(warm))
 
     expect cited(account, sign => sign is :power_cut | :short_cycling(_))

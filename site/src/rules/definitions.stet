@@ -131,7 +131,7 @@ pub spec fn time_in_cuts(log: Log, limits: Limits, from: Int, to: Int) -> Int {
 }
 
 // Its rows are too close together for a defrost to fit between two of them.
-pub spec fn is_skipped_defrost(log: Log, limits: Limits, span: Span) -> Bool {
+pub spec fn is_overdue_defrost(log: Log, limits: Limits, span: Span) -> Bool {
   opaque
 
   step = limits.longest_step.at_most(limits.shortest_defrost)
@@ -142,17 +142,17 @@ pub spec fn is_skipped_defrost(log: Log, limits: Limits, span: Span) -> Bool {
       > limits.defrost_interval
 }
 
-pub proof fn skipped_defrost_holds_none(log: Log, limits: Limits) {
-  claim every skipped: Span {
+pub proof fn overdue_defrost_holds_none(log: Log, limits: Limits) {
+  claim every overdue: Span {
     every defrost: Span {
-      if is_skipped_defrost(log, limits, skipped) and is_defrost(log, limits, defrost) {
-        not defrost.overlaps(skipped)
+      if is_overdue_defrost(log, limits, overdue) and is_defrost(log, limits, defrost) {
+        not defrost.overlaps(overdue)
       }
     }
   } by {
     // If they shared a row, this would be one.
-    prove if defrost.overlaps(skipped) {
-      may_be_defrosting(log, limits, max(defrost.first, skipped.first))
+    prove if defrost.overlaps(overdue) {
+      may_be_defrosting(log, limits, max(defrost.first, overdue.first))
     }
   }
 }

@@ -4,7 +4,7 @@ import ../reading/log { Log }
 import ./clock { is_stopped_clock }
 import ./definitions {
   is_at_heater_power, is_cycling, is_defrosting_normally, is_door_open, is_failed_start,
-  is_in_burst, is_left_open, is_power_cut, is_short_cycling, is_skipped_defrost, is_stuck_on,
+  is_in_burst, is_left_open, is_overdue_defrost, is_power_cut, is_short_cycling, is_stuck_on,
   is_whole_heating, length_of, time_in_cuts,
 }
 import ./limits { Limits }
@@ -17,7 +17,7 @@ import ./spells { Spell, is_judged_fairly, is_logged_around, should_fade, unexcu
 pub spec fn has_fault(log: Log, limits: Limits) -> Bool {
   any span: Span {
     is_failed_start(log, limits, span)
-      or is_skipped_defrost(log, limits, span)
+      or is_overdue_defrost(log, limits, span)
       or is_stuck_on(log, limits, span)
       or is_left_open(log, limits, span)
       or is_power_cut(log, limits, span)
@@ -70,13 +70,13 @@ proof fn cycling_row_is_known(log: Log, limits: Limits, at: Int) {
 }
 
 // A sound heater isn't blamed for the time that it had no power.
-pub proof fn cut_makes_no_defrost_overdue(log: Log, limits: Limits, skipped: Span, cut: Span) {
-  require is_skipped_defrost(log, limits, skipped) and is_power_cut(log, limits, cut)
-  require skipped.first <= cut.first and cut.last < skipped.last
-  claim skipped.seconds_across(log) - length_of(log, limits, cut) > limits.defrost_interval
+pub proof fn cut_makes_no_defrost_overdue(log: Log, limits: Limits, overdue: Span, cut: Span) {
+  require is_overdue_defrost(log, limits, overdue) and is_power_cut(log, limits, cut)
+  require overdue.first <= cut.first and cut.last < overdue.last
+  claim overdue.seconds_across(log) - length_of(log, limits, cut) > limits.defrost_interval
 
-  prove every to in cut.first..skipped.last + 1 {
-    time_in_cuts(log, limits, skipped.first, to)
+  prove every to in cut.first..overdue.last + 1 {
+    time_in_cuts(log, limits, overdue.first, to)
       >= known_time(log, cut.first, min(to, cut.last + 1), limits.longest_step)
   }
 }

@@ -47,7 +47,7 @@ fn breaks_from(nearest_first: [Int], step: Int, tenths: Int) -> Bool {
   ten.all(one => 10 * step > tenths * one and ten.all(other => one < 2 * other))
 }
 
-test "at any mix of rates, just the silences are unknown, and no rest or skipped defrost has one" (
+test "at any mix of rates, just the silences are unknown, and no rest or overdue defrost has one" (
   parts: [(Pace, Length); 8],
   ratio: Ratio?,
   is_mostly_slow: Bool,
@@ -68,6 +68,6 @@ test "at any mix of rates, just the silences are unknown, and no rest or skipped
 
     expect found.gaps.any(gap => gap.first == at) == is_unknown
     expect found.rests.any(rest => rest.first <= at < rest.last) != is_unknown
-    expect not (is_unknown and found.skipped_defrosts.any(span => span.first <= at < span.last))
+    expect not (is_unknown and found.overdue_defrosts.any(span => span.first <= at < span.last))
   }
 }

@@ -3,8 +3,8 @@ import ../reading/log { Log }
 import ../reading/stamps { minute }
 import ./clock { is_stopped_clock }
 import ./definitions {
-  bursts_among, is_defrost, is_failed_start, is_left_open, is_opening, is_power_cut, is_resting,
-  is_run, is_short_cycling, is_skipped_defrost, is_stuck_on, length_of,
+  bursts_among, is_defrost, is_failed_start, is_left_open, is_opening, is_overdue_defrost,
+  is_power_cut, is_resting, is_run, is_short_cycling, is_stuck_on, length_of,
 }
 import ./ends { End, UnreadableEnd, is_unreadable_end }
 import ./limits { Limits }
@@ -20,7 +20,7 @@ pub type Sign =
   | short_cycling(bursts: Int)
   | rested
   | long_run
-  | skipped_defrost
+  | overdue_defrost
   | door_left_open
   | door_open
   | heater_stuck_on
@@ -50,7 +50,7 @@ pub spec fn shows(log: Log, limits: Limits, spell: Spell, sign: Sign, span: Span
     :long_run => is_run(log, limits, span)
       and span.overlaps(warm)
       and length_of(log, limits, span) > limits.long_run
-    :skipped_defrost => is_skipped_defrost(log, limits, span) and span.overlaps(warm)
+    :overdue_defrost => is_overdue_defrost(log, limits, span) and span.overlaps(warm)
     :door_left_open => is_left_open(log, limits, span) and spell.overlong_openings.has(span)
     :door_open => is_opening(log, limits, span) and spell.is_near(span)
     :heater_stuck_on =>

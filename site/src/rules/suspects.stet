@@ -2,7 +2,7 @@
 import ../reading/log { Log }
 import ./analysis { Account, is_borne_out }
 import ./definitions {
-  is_failed_start, is_left_open, is_power_cut, is_run, is_short_cycling, is_skipped_defrost,
+  is_failed_start, is_left_open, is_overdue_defrost, is_power_cut, is_run, is_short_cycling,
   is_stuck_on, length_of,
 }
 import ./limits { Limits }
@@ -28,7 +28,7 @@ table points_to(sign: Sign) -> Suspect? {
   :heater_stuck_on  => :defrost_control
   :failed_starts(_) => :start_relay
   :short_cycling(_) => :overload
-  :skipped_defrost  => :defrost_heater
+  :overdue_defrost  => :defrost_heater
   :rested           => :thermostat
   :long_run         => :refrigerant
   else              => none
@@ -74,7 +74,7 @@ pub spec fn calls_for(account: Account, suspect: Suspect) -> Bool {
   stuck_on = evidence.any(item => item.sign == :heater_stuck_on)
   failed = evidence.any(item => item.sign is :failed_starts(_))
   cycled = evidence.any(item => item.sign is :short_cycling(_))
-  overdue = evidence.any(item => item.sign == :skipped_defrost)
+  overdue = evidence.any(item => item.sign == :overdue_defrost)
   rested = evidence.any(item => item.sign == :rested)
   ran_long = evidence.any(item => item.sign == :long_run)
   has_other = cut or left_open or stuck_on or failed or cycled or overdue or rested
@@ -99,7 +99,7 @@ pub spec fn is_ground_for(log: Log, limits: Limits, suspect: Suspect, span: Span
     :defrost_control => is_stuck_on(log, limits, span)
     :start_relay => is_failed_start(log, limits, span)
     :overload => is_short_cycling(log, limits, span)
-    :defrost_heater => is_skipped_defrost(log, limits, span)
+    :defrost_heater => is_overdue_defrost(log, limits, span)
     :thermostat =>
       rests_throughout(log, limits, span) and length_of(log, limits, span) >= telling_rest
     :refrigerant => is_run(log, limits, span) and length_of(log, limits, span) > limits.long_run

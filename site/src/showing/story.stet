@@ -105,7 +105,7 @@ fn describe(log: Log, limits: Limits, spell: Spell, evidence: Evidence) -> Text 
     :short_cycling(bursts) => "The compressor short cycled for {length}, in {bursts} bursts"
     :rested => "While it was warm, the compressor rested {how_long}"
     :long_run => "The compressor ran without a break {how_long}"
-    :skipped_defrost => "Fully logged, it went without a defrost {how_long}"
+    :overdue_defrost => "Fully logged, it went without a defrost {how_long}"
     :door_left_open => "The door was open for {length_of(log, limits, spell, spans[0])}, which is too long to excuse anything"
     :door_open => "The door was open {how_long}"
     :heater_stuck_on => "The defrost heater was on for {length_of(log, limits, spell, spans[0])}, which is too long to excuse anything"

@@ -19,7 +19,7 @@ pub fn is_all_clear(log: Log, activity: Activity, stories: [Story]) -> Bool {
   }
 
   faults = activity.failed_starts
-    + activity.skipped_defrosts
+    + activity.overdue_defrosts
     + activity.stuck_heaters
     + activity.doors_left_open
     + activity.power_cuts
@@ -62,7 +62,7 @@ pub fn other_findings(log: Log, activity: Activity) -> List<Remark> {
     Remark.about(log, cuts, cuts.size.with_noun("power cut", "power cuts")),
     Remark.about(log, starts, starts.size.with_noun("failed start", "failed starts")),
     stretches_with(log, activity.short_cycling, "short cycling"),
-    stretches_with(log, activity.skipped_defrosts, "a defrost overdue"),
+    stretches_with(log, activity.overdue_defrosts, "a defrost overdue"),
     stretches_with(log, activity.stuck_heaters, "the heater stuck on"),
     stretches_with(log, activity.doors_left_open, "the door left open"),
     Remark {

@@ -60,7 +60,7 @@ pub view Help(on.close) {
         "One that's over {duration(limits.longest_defrost)} of known time is a stuck heater, and excuses "
         "nothing. For that, it lasts until a row shows the heater off."
       </dd>
-      <dt data-kind="skipped_defrost">"No defrost"</dt>
+      <dt data-kind="overdue_defrost">"No defrost"</dt>
       <dd>
         "Over {duration(limits.defrost_interval)} of unbroken log without one, less its power cuts. "
         "The count pauses in a cut, though the rows and the length that are given take it in. Rows at "
