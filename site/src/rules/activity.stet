@@ -1,6 +1,5 @@
 // What the machine was doing, judged by its power draw and its door.
 import ../reading/log { Log }
-import ./causes { classify_openings, find_overlong_heatings }
 import ./clock { find_stopped_clocks, is_stopped_clock }
 import ./cycling { find_short_cycling, is_brief }
 import ./definitions {
@@ -12,6 +11,7 @@ import ./definitions {
 import ./ends { UnreadableEnd, find_unreadable_ends, is_unreadable_end }
 import ./harms { is_logged_and_timed, short_cycling_is_all_known }
 import ./limits { Limits }
+import ./overlong { find_doors_left_open, find_stuck_heaters, leave_brief_openings }
 import ./spans {
   LineRange, Span, are_all, covers, find_gaps, is_fully_logged, is_gap, is_known_after,
   never_go_back, same_stretches, span_at, stretches,
@@ -34,9 +34,10 @@ pub data Activity {
   lulls: List<Span>,
   overdue_defrosts: List<Span>,
   openings: List<Span>,
-  // Unlike the others, these two go on through unknown time.
+  // Unlike the others, these three go on through unknown time.
   stuck_heaters: List<Span>,
   doors_left_open: List<Span>,
+  stopped_clocks: List<Span>,
   // Unknown time is either between two readings, or at an end of the log.
   gaps: List<Span>,
   unreadable_ends: List<UnreadableEnd>,
@@ -97,6 +98,8 @@ pub spec fn is_activity_of(log: Log, limits: Limits, found: Activity) -> Bool {
     and are_all(found.openings, span => is_opening(log, limits, span))
     and are_all(found.stuck_heaters, span => is_stuck_on(log, limits, span))
     and are_all(found.doors_left_open, span => is_left_open(log, limits, span))
+    and leave_brief_openings(log, limits, found.doors_left_open)
+    and are_all(found.stopped_clocks, span => is_stopped_clock(log, span))
     and every span: Span { found.unclear.has(span) == is_unclear(log, limits, span) }
     and every span: Span {
       found.gaps.has(span) == is_gap(log, span, limits.longest_step)
@@ -210,8 +213,9 @@ pub fn find_activity(log: Log, limits: Limits) -> Activity {
     lulls: find_lulls(log, limits),
     overdue_defrosts: find_overdue_defrosts(log, limits, heating, power_cuts),
     openings: find_openings(log, limits),
-    stuck_heaters: find_overlong_heatings(log, limits),
-    doors_left_open: classify_openings(log, limits).overlong,
+    stuck_heaters: find_stuck_heaters(log, limits),
+    doors_left_open: find_doors_left_open(log, limits),
+    stopped_clocks: stops,
     gaps,
     unreadable_ends,
     unknown_stretches: list_unknown(log, gaps, unreadable_ends),

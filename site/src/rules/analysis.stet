@@ -116,7 +116,7 @@ pub fn analyze(log: Log, limits: Limits) -> Analysis {
   }
 
   activity = find_activity(log, limits)
-  spells = find_spells(log, limits, activity.defrosts)
+  spells = find_spells(log, limits, activity)
   accounts =
     spells.map(spell => Account { spell, evidence: gather_evidence(log, limits, activity, spell) })
   prove accounts.map(account => account.spell.span) == spells.map(spell => spell.span)
@@ -201,13 +201,13 @@ fn cite_causes(log: Log, limits: Limits, activity: Activity, spell: Spell) -> Li
 
   whole = Span { first: spell.lead_up.first, last: spell.span.last }
   brief = touching(activity.openings, whole)
-    .filter(opening => span_at(spell.overlong_openings, opening.first) is none)
+    .filter(opening => span_at(spell.doors_left_open, opening.first) is none)
   normal = touching(activity.defrosts, whole)
-    .filter(defrost => span_at(spell.overlong_heatings, defrost.first) is none)
+    .filter(defrost => span_at(spell.stuck_heaters, defrost.first) is none)
 
-  spell.overlong_openings.map(opening => Evidence { sign: :door_left_open, spans: [opening] })
+  spell.doors_left_open.map(opening => Evidence { sign: :door_left_open, spans: [opening] })
     + cite(:door_open, brief)
-    + spell.overlong_heatings.map(heating => Evidence { sign: :heater_stuck_on, spans: [heating] })
+    + spell.stuck_heaters.map(heating => Evidence { sign: :heater_stuck_on, spans: [heating] })
     + cite(:defrost, normal)
     + cite(:no_cause, if spell.verdict == :no_cause { [spell.lead_up] } else { [] })
 }

@@ -119,13 +119,13 @@ test "no evidence is left out, or given twice" (visit: Visit) {
         span => spell.needs_explaining() and bears_on(log, limits, span, warm)
       )
 
-    expect cited(account, sign => sign == :door_left_open) == spell.overlong_openings
+    expect cited(account, sign => sign == :door_left_open) == spell.doors_left_open
     expect cited(account, sign => sign == :door_open) == found.openings.filter(
-      span => span.overlaps(near) and not is_in(spell.overlong_openings, span.last)
+      span => span.overlaps(near) and not is_in(spell.doors_left_open, span.last)
     )
-    expect cited(account, sign => sign == :heater_stuck_on) == spell.overlong_heatings
+    expect cited(account, sign => sign == :heater_stuck_on) == spell.stuck_heaters
     expect cited(account, sign => sign == :defrost) == found.defrosts.filter(
-      span => span.overlaps(near) and not is_in(spell.overlong_heatings, span.last)
+      span => span.overlaps(near) and not is_in(spell.stuck_heaters, span.last)
     )
     expect cited(account, sign => sign == :no_cause).is_empty() == (spell.verdict != :no_cause)
 

@@ -51,7 +51,7 @@ pub spec fn shows(log: Log, limits: Limits, spell: Spell, sign: Sign, span: Span
       and span.overlaps(warm)
       and length_of(log, limits, span) > limits.long_run
     :overdue_defrost => is_overdue_defrost(log, limits, span) and span.overlaps(warm)
-    :door_left_open => is_left_open(log, limits, span) and spell.overlong_openings.has(span)
+    :door_left_open => is_left_open(log, limits, span) and spell.doors_left_open.has(span)
     :door_open => is_opening(log, limits, span) and spell.is_near(span)
     :heater_stuck_on =>
       is_stuck_on(log, limits, span) and is_in_or_shortly_before(log, limits, span, warm)

@@ -1,9 +1,8 @@
 // Finds the warm spells, and decides which of them are accounted for.
 import ../reading/log { Log }
-import ./causes {
-  Heatings, Openings, are_heatings_of, are_openings_of, classify_heatings, classify_openings,
-}
-import ./clock { find_stopped_clocks, is_stopped_clock }
+import ./activity { Activity, is_activity_of }
+import ./causes { Cause, find_cause, shows_cause }
+import ./clock { is_stopped_clock }
 import ./definitions {
   is_briefly_open, is_defrost, is_defrosting_normally, is_door_open, is_left_open, is_stuck_on,
   length_of,
@@ -14,8 +13,6 @@ import ./spans {
   seconds_after, span_at, touching,
 }
 
-pub type Cause = door | defrost
-
 // A spell is uncertain if unknown time, or an end of the log, hides what would decide it.
 pub type Verdict = accounted(Cause) | door_left_open | slow(Cause) | too_long | no_cause | uncertain
 
@@ -23,11 +20,9 @@ pub data Spell {
   span: Span,
   // The readings in which a cause was looked for. They end with the spell's first.
   lead_up: Span,
-  // The times that the door was left open during the spell, or shortly before it.
-  overlong_openings: List<Span>,
-  // The times that the heater was stuck on during the spell, or shortly before it.
-  overlong_heatings: List<Span>,
-  // The times that the clock stood still during the spell, or shortly before it.
+  // Those of the Activity's that are in the spell, or shortly before it.
+  doors_left_open: List<Span>,
+  stuck_heaters: List<Span>,
   stopped_clocks: List<Span>,
   // The known seconds that it was warm with the door left open, or shut with no normal defrost.
   recovery: Int,
@@ -40,7 +35,7 @@ pub fn Spell.needs_explaining(self) -> Bool { @verdict is not :accounted(_) }
 pub fn Spell.blames_heater(self) -> Bool {
   @needs_explaining()
     and @verdict != :door_left_open
-    and @overlong_heatings.any(heating => heating.first <= @span.first)
+    and @stuck_heaters.any(heating => heating.first <= @span.first)
 }
 
 // A spell fades just when it follows a brief opening or a normal defrost, recovers promptly, isn't
@@ -121,7 +116,7 @@ pub spec fn has_fair_title(log: Log, limits: Limits, spell: Spell) -> Bool {
     :accounted(cause) => follows(log, limits, spell.span, cause)
     :slow(cause) => follows(log, limits, spell.span, cause) and spell.recovery > limits.recovery
     :too_long => is_too_long(log, limits, spell.span)
-    :door_left_open => any opening in spell.overlong_openings { opening.first <= spell.span.first }
+    :door_left_open => any opening in spell.doors_left_open { opening.first <= spell.span.first }
     :no_cause => shows_no_cause(log, limits, spell.lead_up)
     :uncertain => not is_logged_around(log, spell.span, limits.longest_step)
       or not is_known_after(log, spell.lead_up.first - 1, limits.longest_step)
@@ -144,7 +139,7 @@ pub spec fn has_its_faults(log: Log, limits: Limits, spell: Spell) -> Bool {
 
   spell.span.last < log.readings.size
     and are_all(
-      spell.overlong_heatings,
+      spell.stuck_heaters,
       span => is_stuck_on(log, limits, span)
         and is_in_or_shortly_before(log, limits, span, spell.span),
     )
@@ -153,8 +148,8 @@ pub spec fn has_its_faults(log: Log, limits: Limits, spell: Spell) -> Bool {
       span => is_stopped_clock(log, span)
         and is_in_or_shortly_before(log, limits, span, spell.span),
     )
-    and are_in_order(spell.overlong_openings)
-    and every opening in spell.overlong_openings {
+    and are_in_order(spell.doors_left_open)
+    and every opening in spell.doors_left_open {
       is_left_open(log, limits, opening)
         and opening.first <= spell.span.last
         and (opening.last >= spell.span.first
@@ -162,7 +157,7 @@ pub spec fn has_its_faults(log: Log, limits: Limits, spell: Spell) -> Bool {
     }
     and every at in spell.lead_up.first..=spell.span.last {
       if is_door_open(log, at) {
-        covers(spell.overlong_openings, at) != is_briefly_open(log, limits, at)
+        covers(spell.doors_left_open, at) != is_briefly_open(log, limits, at)
       }
     }
 }
@@ -172,8 +167,8 @@ pub spec fn Spell.is_near(self, span: Span) -> Bool {
   @lead_up.first <= span.last and span.first <= @span.last
 }
 
-pub fn find_spells(log: Log, limits: Limits, defrosts: [Span]) -> List<Spell> {
-  proved require are_all(defrosts, span => is_defrost(log, limits, span))
+pub fn find_spells(log: Log, limits: Limits, activity: Activity) -> List<Spell> {
+  proved require is_activity_of(log, limits, activity)
 
   // Whatever the verdicts are, every warm reading is in a spell.
   claim every at in 0..log.readings.size {
@@ -183,10 +178,7 @@ pub fn find_spells(log: Log, limits: Limits, defrosts: [Span]) -> List<Spell> {
   claim are_in_order(result.map(spell => spell.span))
   claim every spell in result { is_judged_fairly(log, limits, spell) }
 
-  heatings = classify_heatings(log, limits, defrosts)
-  openings = classify_openings(log, limits)
-  stops = find_stopped_clocks(log)
-  warm_spans(log, limits).map(span => judge(log, limits, openings, heatings, stops, span))
+  warm_spans(log, limits).map(span => judge(log, limits, activity, span))
 }
 
 // A spell begins above the warm limit, and lasts until the fridge is seen to have recovered.
@@ -233,18 +225,9 @@ fn spell_from(log: Log, limits: Limits, first: Size) -> Span {
   Span { first, last }
 }
 
-fn judge(
-  log: Log,
-  limits: Limits,
-  openings: Openings,
-  heatings: Heatings,
-  stops: [Span],
-  span: Span,
-) -> Spell {
+fn judge(log: Log, limits: Limits, activity: Activity, span: Span) -> Spell {
   require span.last < log.readings.size
-  proved require are_openings_of(log, limits, openings) and are_heatings_of(log, limits, heatings)
-  proved require are_all(stops, stop => is_stopped_clock(log, stop))
-  proved require is_spell(log, limits, span)
+  proved require is_activity_of(log, limits, activity) and is_spell(log, limits, span)
   claim result.span == span
   claim (result.verdict is :accounted(_)) == should_fade(log, limits, span)
   claim has_its_faults(log, limits, result)
@@ -253,25 +236,25 @@ fn judge(
 
   lead_up = lead_up_to(log, limits, span.first)
   nearby = Span { first: earliest_within_lead(log, limits, span.first), last: span.last }
-  overlong_openings = touching(openings.overlong, nearby)
-  overlong_heatings = in_or_shortly_before(log, limits, heatings.overlong, span)
-  stopped_clocks = in_or_shortly_before(log, limits, stops, span)
+  doors_left_open = touching(activity.doors_left_open, nearby)
+  stuck_heaters = in_or_shortly_before(log, limits, activity.stuck_heaters, span)
+  stopped_clocks = in_or_shortly_before(log, limits, activity.stopped_clocks, span)
   prove stopped_clocks.is_empty() or is_stopped_clock(log, stopped_clocks[0])
   prove stopped_clocks.is_empty() != has_stopped_clock(log, limits, span)
-  recovery = recovery_seconds(log, limits, openings, heatings, span)
+  recovery = recovery_seconds(log, limits, activity, span)
   is_prompt = recovery <= limits.recovery
   is_short = span.known_seconds(log, limits.longest_step) <= limits.longest_excused()
   is_timed = is_seen_whole(log, limits, span) and stopped_clocks.is_empty()
-  verdict: Verdict = match find_cause(openings.brief, heatings.normal_defrosts, lead_up) {
+  verdict: Verdict = match find_cause(log, limits, activity, lead_up) {
     some(cause) if is_prompt and is_short and is_timed => :accounted(cause)
-    _ if overlong_openings.any(opening => opening.first <= span.first) => :door_left_open
+    _ if doors_left_open.any(opening => opening.first <= span.first) => :door_left_open
     some(cause) if not is_prompt => :slow(cause)
     some(_) if not is_short => :too_long
     none if is_known_after(log, Int(lead_up.first) - 1, limits.longest_step) => :no_cause
     else => :uncertain
   }
 
-  Spell { span, lead_up, overlong_openings, overlong_heatings, stopped_clocks, recovery, verdict }
+  Spell { span, lead_up, doors_left_open, stuck_heaters, stopped_clocks, recovery, verdict }
 }
 
 // Goes back as far as a cause may be from its spell, but not through unknown time.
@@ -321,41 +304,17 @@ fn earliest_within_lead(log: Log, limits: Limits, last: Size) -> Size {
   first
 }
 
-fn find_cause(openings: [Span], defrosts: [Span], lead_up: Span) -> Cause? {
-  proved require are_in_order(openings) and are_in_order(defrosts)
-  spec has_defrost = any at in lead_up.first..=lead_up.last { covers(defrosts, at) }
-  spec has_opening = any at in lead_up.first..=lead_up.last { covers(openings, at) }
-  claim (result == :defrost) == has_defrost
-  claim (result == :door) == (has_opening and not has_defrost)
-
-  for at in lead_up.first..=lead_up.last {
-    if span_at(defrosts, at) is not none { return :defrost }
-  }
-
-  for at in lead_up.first..=lead_up.last {
-    if span_at(openings, at) is not none { return :door }
-  }
-
-  none
-}
-
 // All of the unexcused time counts, so a door that opens late in a long spell can't hide it.
-fn recovery_seconds(
-  log: Log,
-  limits: Limits,
-  openings: Openings,
-  heatings: Heatings,
-  span: Span,
-) -> Int {
+fn recovery_seconds(log: Log, limits: Limits, activity: Activity, span: Span) -> Int {
   require span.last < log.readings.size
-  proved require are_openings_of(log, limits, openings) and are_heatings_of(log, limits, heatings)
+  proved require is_activity_of(log, limits, activity)
   claim result == unexcused_seconds(log, limits, span.first, span.last + 1)
 
   var seconds = 0
   for at in span.first..=span.last {
     // Not even a defrost excuses the time that the door is left open.
-    excuses = if log.readings[at].is_door_open { openings.brief } else { heatings.normal_defrosts }
-    if span_at(excuses, at) is not none { continue }
+    excuse: Cause = if log.readings[at].is_door_open { :door } else { :defrost }
+    if shows_cause(log, limits, activity, excuse, at) { continue }
     seconds += seconds_after(log, at, limits.longest_step)
   }
 

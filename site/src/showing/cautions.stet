@@ -1,6 +1,6 @@
 // Signs that the log is being misread, or that the thresholds don't suit the machine.
-import ../reading/names { Measurement }
 import ../reading/log { Log }
+import ../reading/names { Measurement }
 import ../reading/scale { Scale }
 import ../rules/activity { Activity }
 import ../rules/clock { find_stopped_clocks }
@@ -22,7 +22,7 @@ pub fn cautions(log: Log, limits: Limits, activity: Activity, chosen_scale: Scal
     )
   }
 
-  if find_stopped_clocks(log).sorted_by(stop => stop.readings(log).size).last() is some(span) {
+  if activity.stopped_clocks.sorted_by(stop => stop.readings(log).size).last() is some(span) {
     found.push(
       "The clock stands still in {words.rows(span.lines(log))}. If it had stopped, a warm spell there may have lasted far longer than is said."
     )

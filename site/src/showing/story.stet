@@ -136,9 +136,9 @@ fn describe_recovery(limits: Limits, spell: Spell) -> Text {
   if spell.verdict is :door_left_open | :too_long | :no_cause | :uncertain { return back }
 
   after = "{back} after {words.duration(spell.recovery)}"
-  if spell.overlong_openings.any(opening => opening.overlaps(spell.span)) {
+  if spell.doors_left_open.any(opening => opening.overlaps(spell.span)) {
     "{after}, counting the time that the door was left open"
-  } else if spell.overlong_heatings.any(heating => heating.overlaps(spell.span)) {
+  } else if spell.stuck_heaters.any(heating => heating.overlaps(spell.span)) {
     "{after}, counting the time that the heater was stuck on"
   } else {
     "{after} with the door shut and no defrost"
