@@ -73,6 +73,26 @@ pub fn Activity.spans(self, kind: Kind) -> [Span] {
   }
 }
 
+// These need looking into, however cold the fridge stayed. The page lists them in this order.
+pub type Fault =
+  | power_cut
+  | failed_start
+  | short_cycling
+  | overdue_defrost
+  | heater_stuck_on
+  | door_left_open
+
+pub fn Activity.faults(self, fault: Fault) -> [Span] {
+  match fault {
+    :power_cut => @power_cuts
+    :failed_start => @failed_starts
+    :short_cycling => @short_cycling
+    :overdue_defrost => @overdue_defrosts
+    :heater_stuck_on => @stuck_heaters
+    :door_left_open => @doors_left_open
+  }
+}
+
 type Draw = run | failed_start | unclear
 
 // Everything that happened is found, from its first row to its last, and nothing else is. That goes

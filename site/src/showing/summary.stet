@@ -1,6 +1,6 @@
 // What the whole log comes to, in a few sentences.
 import ../reading/log { Log }
-import ../rules/activity { Activity, Kind, is_activity_of }
+import ../rules/activity { Activity, Fault, Kind, is_activity_of }
 import ../rules/harms { has_fault, is_mostly_unreadable }
 import ../rules/limits { Limits }
 import ../rules/spans { Span }
@@ -18,13 +18,7 @@ pub fn is_all_clear(log: Log, activity: Activity, stories: [Story]) -> Bool {
     }
   }
 
-  faults = activity.failed_starts
-    + activity.overdue_defrosts
-    + activity.stuck_heaters
-    + activity.doors_left_open
-    + activity.power_cuts
-    + activity.short_cycling
-  faults.is_empty()
+  Fault.all.all(fault => activity.faults(fault).is_empty())
     and count_unreadable(log) <= log.readings.size
     and stories.all(story => story.tone == :faded)
 }
@@ -57,23 +51,29 @@ pub fn other_findings(log: Log, activity: Activity) -> List<Remark> {
   claim activity.unknown_stretches.is_empty()
     or any remark in result { remark.rows == activity.unknown_stretches }
 
-  (starts, cuts) = (activity.failed_starts, activity.power_cuts)
-  [
-    Remark.about(log, cuts, cuts.size.with_noun("power cut", "power cuts")),
-    Remark.about(log, starts, starts.size.with_noun("failed start", "failed starts")),
-    stretches_with(log, activity.short_cycling, "short cycling"),
-    stretches_with(log, activity.overdue_defrosts, "a defrost overdue"),
-    stretches_with(log, activity.stuck_heaters, "the heater stuck on"),
-    stretches_with(log, activity.doors_left_open, "the door left open"),
-    Remark {
-      text: "Unknown time: {unknown_in_all(log, activity)}",
-      rows: activity.unknown_stretches,
-    },
-  ].filter(remark => not remark.rows.is_empty())
+  faults = Fault.all.map(fault => {
+    spans = activity.faults(fault)
+    Remark.about(log, spans, count_of(fault, spans.size))
+  })
+
+  unknown = Remark {
+    text: "Unknown time: {unknown_in_all(log, activity)}",
+    rows: activity.unknown_stretches,
+  }
+
+  (faults + [unknown]).filter(remark => not remark.rows.is_empty())
 }
 
-fn stretches_with(log: Log, spans: [Span], fault: Str) -> Remark {
-  Remark.about(log, spans, "{spans.size.with_noun("stretch", "stretches")} with {fault}")
+fn count_of(fault: Fault, count: Size) -> Text {
+  stretches = count.with_noun("stretch", "stretches")
+  match fault {
+    :power_cut => count.with_noun("power cut", "power cuts")
+    :failed_start => count.with_noun("failed start", "failed starts")
+    :short_cycling => "{stretches} with short cycling"
+    :overdue_defrost => "{stretches} with a defrost overdue"
+    :heater_stuck_on => "{stretches} with the heater stuck on"
+    :door_left_open => "{stretches} with the door left open"
+  }
 }
 
 pub fn unknown_in_all(log: Log, activity: Activity) -> Text {
@@ -93,7 +93,7 @@ pub fn tallies(log: Log, limits: Limits, activity: Activity) -> List<(Kind, Text
       "{activity.runs.size.with_noun("run", "runs")}, {percent_running(log, limits, activity)}% of known time",
     ),
     (:defrost, activity.defrosts.size.with_noun("defrost", "defrosts")),
-    (:failed_start, activity.failed_starts.size.with_noun("failed start", "failed starts")),
+    (:failed_start, count_of(:failed_start, activity.failed_starts.size)),
     (:door, activity.openings.size.with_noun("door opening", "door openings")),
     (:unknown, activity.unknown_stretches.size.with_noun("unknown stretch", "unknown stretches")),
   ]
@@ -101,9 +101,7 @@ pub fn tallies(log: Log, limits: Limits, activity: Activity) -> List<(Kind, Text
   // This is the key to the overview's mark. "0 power cuts" would say too much without a standby
   // draw.
   cuts = activity.power_cuts.size
-  if cuts > 0 {
-    counts.push((:power_cut, cuts.with_noun("power cut", "power cuts")))
-  }
+  if cuts > 0 { counts.push((:power_cut, count_of(:power_cut, cuts))) }
 
   counts
 }

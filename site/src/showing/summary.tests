@@ -105,3 +105,17 @@ test "every stuck heater and door left open is listed, and names the spells it l
     expect (story.title == "Heater stuck on") == (follows_heater and not follows_door)
   }
 }
+
+test "the six faults are listed in one order, whatever their order in the log" {
+  bursts = List.filled_by(10, at => rows(2, if at % 2 == 0 { 110 } else { 2 }))
+  parts = [rows(61, door: "open"), rows(61, 400), rows(900)][..] + bursts
+  found = examine(sketch(parts + [rows(1, 700), rows(1), rows(10, 0), rows(1)]))
+  expect other_findings(found.log, found.activity).map(remark => remark.text) == [
+    "1 power cut",
+    "1 failed start",
+    "1 stretch with short cycling",
+    "1 stretch with a defrost overdue",
+    "1 stretch with the heater stuck on",
+    "1 stretch with the door left open",
+  ]
+}
