@@ -1,7 +1,7 @@
 // The log that's open, and all that follows from it and the thresholds.
 import storage
 import ./reading/log { Log }
-import ./reading/scale { Scale }
+import ./reading/scale { guess_scale }
 import ./rules/analysis { analyze }
 import ./rules/limits { Amount, Dial, Thresholds }
 import ./showing/report { write_report }
@@ -14,7 +14,7 @@ pub live thresholds = @saved.value
 pub live dials_moved = Dial.all.count(dial => @thresholds.is_moved(dial))
 
 pub live log = Log(source.text, is_door_reversed: source.is_door_reversed)
-pub live limits = @thresholds.limits(@log, source.chosen_scale else Scale.guess(@log))
+pub live limits = @thresholds.limits(@log, source.chosen_scale else guess_scale(@log))
 pub live axes = Axes(@log, @limits)
 live analysis = analyze(@log, @limits)
 pub live activity = @analysis.activity

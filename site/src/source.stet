@@ -2,7 +2,7 @@
 import json { Json }
 import page { Storage }
 import widgets/toasts
-import ./reading/scale { Scale }
+import ./reading/units { Scale }
 import ./samples { Sample }
 
 // The scale is none until the technician overrules the page's guess.

@@ -4,7 +4,7 @@ import ./lack { Lack, find_lack }
 import ./lines { Content }
 import ./log { Log }
 import ./names { Measurement }
-import ./scale { Scale }
+import ./units { Scale }
 
 // Spaces would also part the words of a note.
 type Punctuation = Mark where it != :spaces

@@ -1,5 +1,5 @@
 // Reads the three measurements on a row. Whatever is doubtful is none, and never a zero.
-import ./units { respell }
+import ./units { PowerUnit, cut_power_unit, without_scale }
 
 // A temperature in tenths of a degree, on whichever scale the log uses. Probes report a fault by a
 // number such as -88.8, -127 or 999, which is outside this range.
@@ -8,20 +8,16 @@ pub type Tenths = Int where -600 <= it <= 2000
 pub type Watts = Int where 0 <= it <= 50_000
 
 pub fn read_temperature(cell: Str) -> Tenths? {
-  text = respell(cell.trim())
-  degrees = try read_number(text.trim_suffix("c").trim_suffix("f").trim_suffix("°"))
+  degrees = try read_number(without_scale(cell))
   Tenths.of(try (degrees * 10.0).round().to_int())
 }
 
 // A unit in the cell wins over the one in the column's heading.
-pub fn read_power(cell: Str, is_in_kilowatts: Bool, decimal_mark: u8? = none) -> Watts? {
-  text = respell(cell.trim())
-  is_large = if text.ends_with("w") { text.ends_with("kw") } else { is_in_kilowatts }
-  number = text.trim_suffix("kw").trim_suffix("w").trim()
-  watts = if is_large {
-    1000.0 * try read_number(number)
-  } else {
-    try read_number(without_thousands_mark(number, decimal_mark))
+pub fn read_power(cell: Str, column_unit: PowerUnit, decimal_mark: u8? = none) -> Watts? {
+  (number, unit) = cut_power_unit(cell)
+  watts = match unit else column_unit {
+    :kilowatts => 1000.0 * try read_number(number)
+    :watts => try read_number(without_thousands_mark(number, decimal_mark))
   }
 
   Watts.of(try watts.round().to_int())

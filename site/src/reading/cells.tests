@@ -2,10 +2,10 @@ expect read_temperature(" 4.25 °C") == 43
 expect read_temperature("39F") == 390
 expect read_temperature("−18,5") == -185
 
-expect read_power("112.4", false) == 112
-expect read_power("0.112", true) == 112
-expect read_power("0,112 kW", false) == 112
-expect read_power("112 W", true) == 112
+expect read_power("112.4", :watts) == 112
+expect read_power("0.112", :kilowatts) == 112
+expect read_power("0,112 kW", :watts) == 112
+expect read_power("112 W", :kilowatts) == 112
 
 expect read_door(" OPEN") == true
 expect read_door("1") == true
@@ -15,7 +15,7 @@ expect read_door("0") == false
 test "a blank, an error or a probe's fault code is no measurement" {
   cell = each("", " ", "-", "ERR", "NaN", "inf", "1e2", "4.1.2", "-127", "-99", "65535")
   expect read_temperature(cell) is none
-  expect read_power(cell, false) is none
+  expect read_power(cell, :watts) is none
   expect read_door(cell) is none
 }
 

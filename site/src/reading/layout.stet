@@ -60,7 +60,7 @@ fn find_decimal_mark(format: RowFormat, sample: [Str]) -> u8? {
 
   // No fridge draws over a kilowatt all the time, so a mark that's never left out is a decimal one.
   for mark in ".,".bytes {
-    if rows.all(cells => cells.power.has(mark) or read_power(cells.power, false) is none) {
+    if rows.all(cells => cells.power.has(mark) or read_power(cells.power, :watts) is none) {
       return mark
     }
   }

@@ -1,6 +1,6 @@
 import ./rows { Row }
-import ./scale { Scale }
 import ./stamps { Stamp, read_stamp }
+import ./units { Scale }
 
 fn last_row(text: Str) -> Row {
   lines = text.split_inclusive('\n')

@@ -1,10 +1,10 @@
 // Which of a line's names fit the time, the temperature, the power and the door.
-import ./units { is_energy }
+import ./units { degree_clues, is_energy, watt_clues }
 
 pub type Measurement = temperature | power | door
 
-const temperature_clues = ["temp", "°", "℃", "℉"]
-const power_clues = ["power", "watt", "draw", "(w)", "(kw)"]
+const temperature_clues = ["temp"] + degree_clues
+const power_clues = ["power", "draw"] + watt_clues
 
 pub fn time_columns(names: [Text]) -> List<Size> {
   date = find_columns(names, ["date"]).first()

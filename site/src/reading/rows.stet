@@ -1,9 +1,8 @@
 // Reads one line as a row, and tells a damaged row from a line that was never meant as one.
 import ./cells { Tenths, Watts, read_door, read_power, read_temperature }
-import ./scale { Scale }
 import ./splitting { Separator, is_comment, split }
 import ./stamps { DateOrder, Stamp, is_time, read_stamp }
-import ./units { PowerUnit }
+import ./units { PowerUnit, Scale }
 
 // A row only has a scale if it names one itself.
 pub data Row {
@@ -47,7 +46,7 @@ pub data RowFormat {
 
 pub fn RowFormat.read_row(self, line: Str) -> Row {
   cells = @cells_of(line) else fail Problem.columns
-  watts = read_power(cells.power, @power_unit == :kilowatts, decimal_mark: @decimal_mark)
+  watts = read_power(cells.power, @power_unit, decimal_mark: @decimal_mark)
   Row {
     stamp: read_stamp(cells.time, @date_order) else fail Problem.time,
     temperature: read_temperature(cells.temperature) else fail Problem.temperature,

@@ -2,6 +2,7 @@
 import csv
 import ./cells { read_power }
 import ./names { mentions_power }
+import ./units { is_kilowatts_in_full, is_symbol }
 
 pub type Separator = tab | semicolon | comma | bar | spaces
 
@@ -45,11 +46,9 @@ fn continues(previous: Str, word: Str) -> Bool {
   if previous == "date" and word == "time" { return true }
 
   // Unlike kW, this may be a column's whole name.
-  if word is "kilowatt" | "kilowatts" {
-    return read_power(previous, true) is not none or mentions_power(previous)
+  if is_kilowatts_in_full(word) {
+    return read_power(previous, :kilowatts) is not none or mentions_power(previous)
   }
 
-  word.has(':')
-    or word.starts_with("(")
-    or word is "am" | "pm" | "°c" | "°f" | "℃" | "℉" | "w" | "kw"
+  word.has(':') or word.starts_with("(") or word is "am" | "pm" or is_symbol(word)
 }

@@ -1,7 +1,8 @@
 // The same readings, with their units spelled in each way and put in each place.
 import ../testing/outcome { Mark, outcome_of }
 import ./log { Log }
-import ./scale { Scale }
+import ./scale { guess_scale }
+import ./units { Scale }
 
 test "℃ and ℉ count wherever °C and °F do" (mark: Mark) {
   (sign, usual) = each(("℃", "°C"), ("℉", "°F"))
@@ -143,5 +144,5 @@ test "a title's units don't count, and a later heading's still do if three names
     .is_empty()
 
   log = Log("time,temp,power,switch\n10:00,30,1,0\ntime,temp_c,power_kw,door\n10:02,30,1,0")
-  expect Scale.guess(log) == :celsius and log.readings[1].watts == 1000
+  expect guess_scale(log) == :celsius and log.readings[1].watts == 1000
 }

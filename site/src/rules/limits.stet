@@ -1,8 +1,8 @@
 // The thresholds, as the technician sets them and as the rules use them.
 import json { Json }
 import ../reading/log { Log }
-import ../reading/scale { Scale }
 import ../reading/stamps { hour, minute }
+import ../reading/units { Scale }
 
 // However slowly a logger writes, a longer silence than this is unknown time.
 pub const longest_step_ever = 20 * minute

@@ -1,7 +1,8 @@
 // Signs that the log is being misread, or that the thresholds don't suit the machine.
 import ../reading/log { Log }
 import ../reading/names { Measurement }
-import ../reading/scale { Scale }
+import ../reading/scale { names_scale }
+import ../reading/units { Scale }
 import ../rules/activity { Activity }
 import ../rules/clock { find_stopped_clocks }
 import ../rules/limits { Limits }
@@ -10,13 +11,13 @@ import ./words
 pub fn cautions(log: Log, limits: Limits, activity: Activity, chosen_scale: Scale?) -> List<Text> {
   // These come first, since a wrong column may be the reason for the others.
   var found = Measurement.all.filter_map(measurement => rival_columns(log, measurement))
-  if Scale.all.all(scale => scale.is_named_by(log)) {
+  if Scale.all.all(scale => names_scale(log, scale)) {
     found.push(
       "The log gives temperatures in both °C and °F, and all were read as {limits.scale.symbol}. Paste each part by itself."
     )
   }
 
-  if limits.scale == :fahrenheit and chosen_scale is none and not limits.scale.is_named_by(log) {
+  if limits.scale == :fahrenheit and chosen_scale is none and not names_scale(log, limits.scale) {
     found.push(
       "No scale was found in the log, so °F is only a guess. In °C, this fridge would be warm throughout. Choose °C or °F under Thresholds."
     )

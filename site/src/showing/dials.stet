@@ -1,5 +1,5 @@
 // What each threshold is called.
-import ../reading/scale { Scale }
+import ../reading/units { Scale }
 import ../rules/limits { Dial }
 
 pub table dial_label(dial: Dial) -> Str {

@@ -1,6 +1,6 @@
 // The findings as plain text, for a job sheet or a message.
 import ../reading/log { Log }
-import ../reading/scale { Scale }
+import ../reading/units { Scale }
 import ../rules/activity { Activity }
 import ../rules/limits { Limits, Thresholds }
 import ./cautions { cautions }

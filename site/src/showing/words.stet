@@ -1,8 +1,8 @@
 // How times, temperatures and rows are written on the page.
 import time
 import ../reading/log { Log }
-import ../reading/scale { Scale }
 import ../reading/stamps { day, hour, minute }
+import ../reading/units { Scale }
 import ../rules/ends { UnreadableEnd }
 import ../rules/spans { LineRange }
 

@@ -3,7 +3,8 @@ import ../reading/lack { Lack, find_lack }
 import ../reading/lines { Content }
 import ../reading/log { Log }
 import ../reading/names { Measurement }
-import ../reading/scale { Scale }
+import ../reading/scale { guess_scale, names_scale }
+import ../reading/units { Scale }
 
 pub table Mark | symbol: Str {
   comma        | ","
@@ -29,8 +30,8 @@ pub fn outcome_of(text: Str, mark: Mark = :comma) -> Outcome {
     contents: log.lines.map(line => line.content),
     is_refused: lack is not none or log.readings.is_empty(),
     lack,
-    scale: Scale.guess(log),
-    named_scales: Scale.all.filter(scale => scale.is_named_by(log)),
+    scale: guess_scale(log),
+    named_scales: Scale.all.filter(scale => names_scale(log, scale)),
     names: Measurement.all.map(measurement => log.layout.headings.names_for(measurement)),
   }
 }

@@ -1,5 +1,5 @@
 // The thresholds. Each change marks the log up again at once.
-import ../reading/scale { Scale }
+import ../reading/units { Scale }
 import ../rules/limits { Amount, Dial }
 import ../session
 import ../showing/dials { dial_groups, dial_label, dial_unit }
