@@ -18,7 +18,8 @@ test "the healthy fridge gets warm, but leaves nothing to explain" {
 
 test "the fridge with a bad relay stalls twice, and a gap hides why it warmed a third time" {
   found = examine(Sample.start_relay.text())
-  expect open_verdicts(found) == [:no_cause, :no_cause, :uncertain]
+  expect open_verdicts(found)
+    == [:unaccounted(:no_cause), :unaccounted(:no_cause), :unaccounted(:uncertain)]
   expect found.activity.failed_starts.size == 3 + 1 + 3
   expect found.activity.overdue_defrosts.is_empty()
 }

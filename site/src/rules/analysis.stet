@@ -209,7 +209,7 @@ fn cite_causes(log: Log, limits: Limits, activity: Activity, spell: Spell) -> Li
     + cite(:door_open, brief)
     + spell.stuck_heaters.map(heating => Evidence { sign: :heater_stuck_on, spans: [heating] })
     + cite(:defrost, normal)
-    + cite(:no_cause, if spell.verdict == :no_cause { [spell.lead_up] } else { [] })
+    + cite(:no_cause, if spell.verdict.reason() == :no_cause { [spell.lead_up] } else { [] })
 }
 
 // How much of the spell the log shows, and how it ended.

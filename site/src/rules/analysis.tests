@@ -127,7 +127,8 @@ test "no evidence is left out, or given twice" (visit: Visit) {
     expect cited(account, sign => sign == :defrost) == found.defrosts.filter(
       span => span.overlaps(near) and not is_in(spell.stuck_heaters, span.last)
     )
-    expect cited(account, sign => sign == :no_cause).is_empty() == (spell.verdict != :no_cause)
+    expect cited(account, sign => sign == :no_cause).is_empty()
+      == (spell.verdict.reason() != :no_cause)
 
     expect cited(account, sign => sign == :unknown_time)
       == found.gaps.filter(gap => gap.overlaps(near))

@@ -13,8 +13,20 @@ import ./spans {
   seconds_after, span_at, touching,
 }
 
-// A spell is uncertain if unknown time, or an end of the log, hides what would decide it.
-pub type Verdict = accounted(Cause) | door_left_open | slow(Cause) | too_long | no_cause | uncertain
+// Why a spell didn't fade. It's uncertain if unknown time, or an end of the log, hides what would
+// decide it.
+pub type Reason = slow(Cause) | too_long | no_cause | uncertain
+
+// A door left open is reason enough. A stuck heater names the spell too, but the evidence still
+// gives the reason that it would have had.
+pub type Verdict = accounted(Cause) | door_left_open | heater_stuck_on(Reason) | unaccounted(Reason)
+
+pub fn Verdict.reason(self) -> Reason? {
+  match self {
+    :heater_stuck_on(reason) | :unaccounted(reason) => reason
+    :accounted(_) | :door_left_open => none
+  }
+}
 
 pub data Spell {
   span: Span,
@@ -30,13 +42,6 @@ pub data Spell {
 }
 
 pub fn Spell.needs_explaining(self) -> Bool { @verdict is not :accounted(_) }
-
-// A stuck heater gives its name to the spell, whose verdict still says why it didn't fade.
-pub fn Spell.blames_heater(self) -> Bool {
-  @needs_explaining()
-    and @verdict != :door_left_open
-    and @stuck_heaters.any(heating => heating.first <= @span.first)
-}
 
 // A spell fades just when it follows a brief opening or a normal defrost, recovers promptly, isn't
 // too long in all, and has no unknown time for a fault to hide in, even at either end. Nor may the
@@ -114,9 +119,17 @@ pub spec fn has_fair_title(log: Log, limits: Limits, spell: Spell) -> Bool {
 
   match spell.verdict {
     :accounted(cause) => follows(log, limits, spell.span, cause)
+    :door_left_open => any opening in spell.doors_left_open { opening.first <= spell.span.first }
+    :heater_stuck_on(reason) => is_true_of(log, limits, spell, reason)
+      and any heating in spell.stuck_heaters { heating.first <= spell.span.first }
+    :unaccounted(reason) => is_true_of(log, limits, spell, reason)
+  }
+}
+
+pub spec fn is_true_of(log: Log, limits: Limits, spell: Spell, reason: Reason) -> Bool {
+  match reason {
     :slow(cause) => follows(log, limits, spell.span, cause) and spell.recovery > limits.recovery
     :too_long => is_too_long(log, limits, spell.span)
-    :door_left_open => any opening in spell.doors_left_open { opening.first <= spell.span.first }
     :no_cause => shows_no_cause(log, limits, spell.lead_up)
     :uncertain => not is_logged_around(log, spell.span, limits.longest_step)
       or not is_known_after(log, spell.lead_up.first - 1, limits.longest_step)
@@ -245,13 +258,19 @@ fn judge(log: Log, limits: Limits, activity: Activity, span: Span) -> Spell {
   is_prompt = recovery <= limits.recovery
   is_short = span.known_seconds(log, limits.longest_step) <= limits.longest_excused()
   is_timed = is_seen_whole(log, limits, span) and stopped_clocks.is_empty()
-  verdict: Verdict = match find_cause(log, limits, activity, lead_up) {
-    some(cause) if is_prompt and is_short and is_timed => :accounted(cause)
-    _ if doors_left_open.any(opening => opening.first <= span.first) => :door_left_open
+  found = find_cause(log, limits, activity, lead_up)
+  reason: Reason = match found {
     some(cause) if not is_prompt => :slow(cause)
     some(_) if not is_short => :too_long
     none if is_known_after(log, Int(lead_up.first) - 1, limits.longest_step) => :no_cause
     else => :uncertain
+  }
+
+  verdict: Verdict = match found {
+    some(cause) if is_prompt and is_short and is_timed => :accounted(cause)
+    _ if doors_left_open.any(opening => opening.first <= span.first) => :door_left_open
+    _ if stuck_heaters.any(heating => heating.first <= span.first) => :heater_stuck_on(reason)
+    else => :unaccounted(reason)
   }
 
   Spell { span, lead_up, doors_left_open, stuck_heaters, stopped_clocks, recovery, verdict }

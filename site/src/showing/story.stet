@@ -48,8 +48,8 @@ pub fn tell(log: Log, limits: Limits, account: Account) -> Story {
   spell = account.spell
   Story {
     span: spell.span,
-    tone: if spell.blames_heater() { :unexplained } else { tone_of(spell.verdict) },
-    title: if spell.blames_heater() { "Heater stuck on" } else { title_of(spell.verdict) },
+    tone: tone_of(spell.verdict),
+    title: title_of(spell.verdict),
     start: words.moment(log, spell.span.first),
     extent: extent_of(log, limits, spell),
     remarks: account.evidence.map(item => Remark {
@@ -61,20 +61,21 @@ pub fn tell(log: Log, limits: Limits, account: Account) -> Story {
 }
 
 table tone_of(verdict: Verdict) -> Tone {
-  :accounted(_) => :faded
-  :uncertain    => :uncertain
-  else          => :unexplained
+  :accounted(_)            => :faded
+  :unaccounted(:uncertain) => :uncertain
+  else                     => :unexplained
 }
 
 table title_of(verdict: Verdict) -> Str {
-  :accounted(:door)    => "After an open door"
-  :accounted(:defrost) => "After a defrost"
-  :door_left_open      => "Door left open"
-  :slow(:door)         => "Slow to recover from an open door"
-  :slow(:defrost)      => "Slow to recover from a defrost"
-  :too_long            => "Too long for a door or defrost"
-  :no_cause            => "No door or defrost explains it"
-  :uncertain           => "Partly hidden by unknown time"
+  :accounted(:door)             => "After an open door"
+  :accounted(:defrost)          => "After a defrost"
+  :door_left_open               => "Door left open"
+  :heater_stuck_on(_)           => "Heater stuck on"
+  :unaccounted(:slow(:door))    => "Slow to recover from an open door"
+  :unaccounted(:slow(:defrost)) => "Slow to recover from a defrost"
+  :unaccounted(:too_long)       => "Too long for a door or defrost"
+  :unaccounted(:no_cause)       => "No door or defrost explains it"
+  :unaccounted(:uncertain)      => "Partly hidden by unknown time"
 }
 
 fn extent_of(log: Log, limits: Limits, spell: Spell) -> Text {
@@ -133,7 +134,7 @@ fn describe_spikes(log: Log, spikes: [Span], quiet_after: Int) -> Text {
 
 fn describe_recovery(limits: Limits, spell: Spell) -> Text {
   back = "Back to {words.degrees(limits.recovered, limits.scale)} or below"
-  if spell.verdict is :door_left_open | :too_long | :no_cause | :uncertain { return back }
+  if spell.needs_explaining() and spell.verdict.reason() is not some(:slow(_)) { return back }
 
   after = "{back} after {words.duration(spell.recovery)}"
   if spell.doors_left_open.any(opening => opening.overlaps(spell.span)) {

@@ -60,6 +60,12 @@ test "a stuck heater is named for 20 minutes, even past a bad row, unless the do
   expect told([rows(30), warm, rows(62, 400, "8.0")])[0] == "No door or defrost explains it"
 }
 
+test "a spell that's named for a stuck heater is never shown as uncertain" {
+  (hidden, warm) = ([rows(5), garbled(1)], [rows(5, degrees: "8.0")])
+  expect examine(sketch([rows(61, 400)][..] + hidden + warm)).stories()[0].tone == :unexplained
+  expect examine(sketch([rows(61, 110)][..] + hidden + warm)).stories()[0].tone == :uncertain
+}
+
 test "a slow recovery with the heater stuck on isn't said to have had no defrost" {
   parts = [rows(30), rows(2, door: "open"), rows(70, 400, "8.0"), rows(1)]
   expect told(parts)[2..] == [
