@@ -1,10 +1,6 @@
 // Logs of many shapes, each read with and without titles, or comments that aren't headings.
 import ../testing/outcome { Mark, Outcome, outcome_of }
-import ./lack { Lack, find_lack }
 import ./lines { Content }
-import ./log { Log }
-import ./names { Measurement }
-import ./units { Scale }
 
 // Spaces would also part the words of a note.
 type Punctuation = Mark where it != :spaces

@@ -1,7 +1,7 @@
 // What the machine was doing, judged by its power draw and its door.
 import ../reading/log { Log }
 import ./clock { find_stopped_clocks, is_stopped_clock }
-import ./cycling { find_short_cycling, is_brief }
+import ./cycling { find_short_cycling, is_brief, is_logged_and_timed, short_cycling_is_all_known }
 import ./definitions {
   is_at_heater_power, is_burst, is_defrost, is_door_open, is_draw, is_failed_start, is_idle,
   is_left_open, is_lull, is_opening, is_overdue_defrost, is_power_cut, is_rest, is_resting, is_run,
@@ -9,7 +9,6 @@ import ./definitions {
   overdue_defrost_holds_none, rest_holds_no_cut,
 }
 import ./ends { UnreadableEnd, find_unreadable_ends, is_unreadable_end }
-import ./harms { is_logged_and_timed, short_cycling_is_all_known }
 import ./limits { Limits }
 import ./overlong { find_doors_left_open, find_stuck_heaters, leave_brief_openings }
 import ./spans {

@@ -6,7 +6,10 @@ import ./definitions {
   lasts_at_most,
 }
 import ./limits { Limits }
-import ./spans { Span, are_all, are_in_order, same_stretches, span_at, stretches, touching }
+import ./spans {
+  Span, are_all, are_in_order, is_known_after, is_logged_around, same_stretches, span_at, stretches,
+  touching, unbroken_is_fully_logged,
+}
 
 pub fn find_short_cycling(
   log: Log,
@@ -95,5 +98,43 @@ proof fn bursts_are_counted(log: Log, limits: Limits, bursts: [Span], from: Int,
     bursts_are_counted(log, limits, bursts, from, to - 1)
     (earlier, later) = (begun_before(bursts, to - 1), begun_before(bursts, to))
     prove if earlier < later { bursts[earlier].first == to - 1 }
+  }
+}
+
+// No line is unreadable and no row is missing in it or beside it, and the clock never stops in it.
+pub spec fn is_logged_and_timed(log: Log, limits: Limits, span: Span) -> Bool {
+  opaque
+
+  is_logged_around(log, span, limits.longest_step)
+    and not any stop: Span { is_stopped_clock(log, stop) and stop.overlaps(span) }
+}
+
+pub proof fn short_cycling_is_all_known(log: Log, limits: Limits, span: Span) {
+  require is_short_cycling(log, limits, span)
+  claim is_logged_and_timed(log, limits, span)
+
+  prove every at in span.first..=span.last { is_timed_at(log, limits, at) } by {
+    cycling_row_is_known(log, limits, at)
+  }
+
+  unbroken_is_fully_logged(
+    log,
+    Span { first: span.first - 1, last: span.last + 1 },
+    limits.longest_step,
+  )
+}
+
+spec fn is_timed_at(log: Log, limits: Limits, at: Int) -> Bool {
+  is_known_after(log, at - 1, limits.longest_step)
+    and is_known_after(log, at, limits.longest_step)
+    and not any stop: Span { is_stopped_clock(log, stop) and stop.has(at) }
+}
+
+proof fn cycling_row_is_known(log: Log, limits: Limits, at: Int) {
+  require is_cycling(log, limits, at)
+  claim is_timed_at(log, limits, at)
+
+  prove every row: Int {
+    if is_in_burst(log, limits, row) { is_timed_at(log, limits, row) }
   }
 }

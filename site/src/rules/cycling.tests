@@ -1,7 +1,7 @@
 import ../testing/examine { examine }
 import ../testing/sketch { Part, ends, garbled, missing, rows, sketch }
 import ../testing/usual_log { cycles }
-import ./limits { Amount, Thresholds }
+import ./limits { Amount }
 
 fn cycling_in(text: Str, fewest: Int = 5) -> List<(Int, Int)> {
   ends(examine(text, moved: [(:fewest_bursts, Amount.units(10 * fewest))]).activity.short_cycling)

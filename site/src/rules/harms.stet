@@ -1,17 +1,13 @@
 // All-clears that would send the technician away from a broken fridge. They're worded from the rows
 // alone, so that a mistake in the rule for fading can't hide them.
 import ../reading/log { Log }
-import ./clock { is_stopped_clock }
 import ./definitions {
-  is_at_heater_power, is_cycling, is_defrosting_normally, is_door_open, is_failed_start,
-  is_in_burst, is_left_open, is_overdue_defrost, is_power_cut, is_short_cycling, is_stuck_on,
-  is_whole_heating, length_of, time_in_cuts,
+  is_at_heater_power, is_defrosting_normally, is_door_open, is_failed_start, is_left_open,
+  is_overdue_defrost, is_power_cut, is_short_cycling, is_stuck_on, is_whole_heating, length_of,
 }
 import ./limits { Limits }
-import ./spans {
-  Span, fully_logged_is_unbroken, is_known_after, known_time, unbroken_is_fully_logged,
-}
-import ./spells { Spell, is_judged_fairly, is_logged_around, should_fade, unexcused_seconds }
+import ./spans { Span, fully_logged_is_unbroken, known_time }
+import ./spells { Spell, is_judged_fairly, should_fade, unexcused_seconds }
 
 // These need looking into, however cold the fridge stayed.
 pub spec fn has_fault(log: Log, limits: Limits) -> Bool {
@@ -29,56 +25,6 @@ pub spec fn has_fault(log: Log, limits: Limits) -> Bool {
 pub spec fn is_mostly_unreadable(log: Log) -> Bool {
   log.lines.count(line => line.content is :unreadable(_))
     > log.lines.count(line => line.content is :row(_))
-}
-
-// No line is unreadable and no row is missing in it or beside it, and the clock never stops in it.
-pub spec fn is_logged_and_timed(log: Log, limits: Limits, span: Span) -> Bool {
-  opaque
-
-  is_logged_around(log, span, limits.longest_step)
-    and not any stop: Span { is_stopped_clock(log, stop) and stop.overlaps(span) }
-}
-
-pub proof fn short_cycling_is_all_known(log: Log, limits: Limits, span: Span) {
-  require is_short_cycling(log, limits, span)
-  claim is_logged_and_timed(log, limits, span)
-
-  prove every at in span.first..=span.last { is_timed_at(log, limits, at) } by {
-    cycling_row_is_known(log, limits, at)
-  }
-
-  unbroken_is_fully_logged(
-    log,
-    Span { first: span.first - 1, last: span.last + 1 },
-    limits.longest_step,
-  )
-}
-
-spec fn is_timed_at(log: Log, limits: Limits, at: Int) -> Bool {
-  is_known_after(log, at - 1, limits.longest_step)
-    and is_known_after(log, at, limits.longest_step)
-    and not any stop: Span { is_stopped_clock(log, stop) and stop.has(at) }
-}
-
-proof fn cycling_row_is_known(log: Log, limits: Limits, at: Int) {
-  require is_cycling(log, limits, at)
-  claim is_timed_at(log, limits, at)
-
-  prove every row: Int {
-    if is_in_burst(log, limits, row) { is_timed_at(log, limits, row) }
-  }
-}
-
-// A sound heater isn't blamed for the time that it had no power.
-pub proof fn cut_makes_no_defrost_overdue(log: Log, limits: Limits, overdue: Span, cut: Span) {
-  require is_overdue_defrost(log, limits, overdue) and is_power_cut(log, limits, cut)
-  require overdue.first <= cut.first and cut.last < overdue.last
-  claim overdue.seconds_across(log) - length_of(log, limits, cut) > limits.defrost_interval
-
-  prove every to in cut.first..overdue.last + 1 {
-    time_in_cuts(log, limits, overdue.first, to)
-      >= known_time(log, cut.first, min(to, cut.last + 1), limits.longest_step)
-  }
 }
 
 pub spec fn follows_brief_heating(log: Log, limits: Limits, spell: Spell) -> Bool {

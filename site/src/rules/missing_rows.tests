@@ -1,7 +1,5 @@
 // Unknown time in logs whose rate changes, compared with a slow reading of the rule.
-import ../reading/log { Log }
 import ../testing/examine { Examined, examine }
-import ./activity { find_activity }
 import ./limits { Amount, Dial }
 
 table Pace | seconds: Int {

@@ -3,15 +3,14 @@
 import ../reading/log { Log }
 import ./activity { Activity, is_activity_of, is_cut_off }
 import ./definitions {
-  begins_defrost, is_defrost, is_defrost_to_defrost, is_failed_start, is_idle, is_in_power_cut,
-  is_power_cut, is_rest, is_rest_between_runs, is_run, is_unclear, is_whole_run, length_of,
-  may_be_defrosting,
+  is_defrost, is_defrost_to_defrost, is_failed_start, is_idle, is_in_power_cut, is_power_cut,
+  is_rest, is_rest_between_runs, is_run, is_unclear, is_whole_run, length_of, may_be_defrosting,
 }
 import ./limits { Limits }
 import ./spans {
-  Span, are_all, are_in_order, is_fully_logged, span_at, touching, unbroken_is_fully_logged,
+  Span, are_all, are_in_order, is_fully_logged, is_logged_around, span_at, touching,
+  unbroken_is_fully_logged,
 }
-import ./spells { is_logged_around }
 
 // The lines of "Rhythm", in order.
 pub table Beat     | label: Str {

@@ -2,7 +2,6 @@ import ../testing/any_log { Visit }
 import ../testing/examine { Examined, examine }
 import ../testing/sketch { Part, garbled, missing, rows, sketch }
 import ../testing/usual_log { Change, four_defrosts, four_runs, up_to_row }
-import ./activity { find_activity }
 
 // The usual and the longest length in minutes, and the longest's first and last row on the page.
 fn figures(parts: [Part], beat: Beat) -> (Int, Int, Int, Int)? {
@@ -80,7 +79,7 @@ test "nor through unknown time, which could hide a defrost" {
   expect figures(hidden, :between_defrosts) is none
 }
 
-// What the ticket says to count, going by what Events lists.
+// What README.md says to count, going by what Events lists.
 fn counted_slowly(log: Log, found: Activity, beat: Beat) -> List<Span> {
   var spans = List<Span>()
   match beat {

@@ -1,5 +1,5 @@
-// Stretches of readings, and the unknown time between them. Whatever is said to have lasted a while
-// is found by `stretches`, which never reaches across unknown time.
+// Stretches of readings, and the unknown time between them. What `stretches` finds never reaches
+// across unknown time. The spans that may are found in overlong.stet, clock.stet and spells.stet.
 import ../reading/log { Log, Reading }
 import ./limits { StepLimit }
 
@@ -74,6 +74,14 @@ pub spec fn is_fully_logged(log: Log, span: Span, longest_step: StepLimit) -> Bo
     and every at in span.first..span.last {
       0 <= log.readings[at + 1].clock - log.readings[at].clock <= longest_step.after(log, at)
     }
+}
+
+pub spec fn is_logged_around(log: Log, span: Span, longest_step: StepLimit) -> Bool {
+  opaque
+
+  span.first > 0
+    and span.last + 1 < log.readings.size
+    and is_fully_logged(log, Span { first: span.first - 1, last: span.last + 1 }, longest_step)
 }
 
 pub proof fn unbroken_is_fully_logged(log: Log, span: Span, longest_step: StepLimit) {

@@ -4,13 +4,12 @@ import ./activity { Activity, is_activity_of }
 import ./causes { Cause, find_cause, shows_cause }
 import ./clock { is_stopped_clock }
 import ./definitions {
-  is_briefly_open, is_defrost, is_defrosting_normally, is_door_open, is_left_open, is_stuck_on,
-  length_of,
+  is_briefly_open, is_defrosting_normally, is_door_open, is_left_open, is_stuck_on, length_of,
 }
-import ./limits { Limits, StepLimit }
+import ./limits { Limits }
 import ./spans {
-  Span, are_all, are_in_order, covers, fully_logged_is_unbroken, is_fully_logged, is_known_after,
-  seconds_after, span_at, touching,
+  Span, are_all, are_in_order, covers, fully_logged_is_unbroken, is_known_after, is_logged_around,
+  seconds_after, touching,
 }
 
 // Why a spell didn't fade. It's uncertain if unknown time, or an end of the log, hides what would
@@ -358,14 +357,6 @@ pub spec fn unexcused_seconds(log: Log, limits: Limits, from: Int, to: Int) -> I
   unexcused_seconds(log, limits, from, to - 1) + step
 }
 
-pub spec fn is_logged_around(log: Log, span: Span, longest_step: StepLimit) -> Bool {
-  opaque
-
-  span.first > 0
-    and span.last + 1 < log.readings.size
-    and is_fully_logged(log, Span { first: span.first - 1, last: span.last + 1 }, longest_step)
-}
-
 // Whether the log runs unbroken from the reading before a spell to the one after it.
 pub fn is_seen_whole(log: Log, limits: Limits, span: Span) -> Bool {
   claim if result {
@@ -377,7 +368,5 @@ pub fn is_seen_whole(log: Log, limits: Limits, span: Span) -> Bool {
   if span.first == 0 or span.last + 1 >= log.readings.size { return false }
   around = Span { first: span.first - 1, last: span.last + 1 }
   proof fully_logged_is_unbroken(log, around, limits.longest_step)
-  if not around.is_unbroken(log, limits.longest_step) { return false }
-
-  true
+  around.is_unbroken(log, limits.longest_step)
 }

@@ -1,8 +1,13 @@
 // Tells a power cut from a compressor that's resting.
 import ../reading/log { Log }
-import ./definitions { is_on_standby, is_power_cut, is_unpowered, shows_standby, time_in_cuts }
+import ./definitions {
+  is_on_standby, is_overdue_defrost, is_power_cut, is_unpowered, length_of, shows_standby,
+  time_in_cuts,
+}
 import ./limits { Limits, shortest_standby }
-import ./spans { Span, are_all, is_fully_logged, same_stretches, seconds_after, span_at, stretches }
+import ./spans {
+  Span, are_all, is_fully_logged, known_time, same_stretches, seconds_after, span_at, stretches,
+}
 
 pub fn find_power_cuts(log: Log, limits: Limits) -> List<Span> {
   claim are_all(result, span => is_power_cut(log, limits, span))
@@ -37,4 +42,16 @@ fn has_standby(log: Log, limits: Limits) -> Bool {
   proof same_stretches(log, limits.longest_step, chosen, at => is_on_standby(log, limits, at))
   stretches(log, limits.longest_step, chosen)
     .any(span => span.known_seconds(log, limits.longest_step) >= shortest_standby)
+}
+
+// A sound heater isn't blamed for the time that it had no power.
+pub proof fn cut_makes_no_defrost_overdue(log: Log, limits: Limits, overdue: Span, cut: Span) {
+  require is_overdue_defrost(log, limits, overdue) and is_power_cut(log, limits, cut)
+  require overdue.first <= cut.first and cut.last < overdue.last
+  claim overdue.seconds_across(log) - length_of(log, limits, cut) > limits.defrost_interval
+
+  prove every to in cut.first..overdue.last + 1 {
+    time_in_cuts(log, limits, overdue.first, to)
+      >= known_time(log, cut.first, min(to, cut.last + 1), limits.longest_step)
+  }
 }

@@ -4,7 +4,6 @@ import ../reading/names { Measurement }
 import ../reading/scale { names_scale }
 import ../reading/units { Scale }
 import ../rules/activity { Activity }
-import ../rules/clock { find_stopped_clocks }
 import ../rules/limits { Limits }
 import ./words
 

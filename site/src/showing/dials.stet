@@ -27,11 +27,10 @@ pub table dial_label(dial: Dial) -> Str {
 pub fn dial_unit(dial: Dial, scale: Scale) -> Str {
   match dial {
     :warm_celsius | :warm_fahrenheit | :margin => scale.symbol
-    :lead | :recovery | :longest_opening | :shortest_cut => "min"
-    :longest_failed_start | :shortest_defrost | :longest_defrost => "min"
+    :lead | :recovery | :longest_opening | :longest_failed_start | :shortest_defrost
+      | :longest_defrost | :shortest_cut | :longest_burst | :longest_pause => "min"
     :running | :spike | :heater_low | :heater_high => "W"
     :long_run | :defrost_interval => "h"
-    :longest_burst | :longest_pause => "min"
     :fewest_bursts => "bursts"
     :step_ratio => "steps"
   }

@@ -1,4 +1,3 @@
-import ../rules/activity { find_activity }
 import ../testing/any_log { Visit }
 import ../testing/examine { Examined, examine }
 

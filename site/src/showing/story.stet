@@ -82,10 +82,10 @@ fn extent_of(log: Log, limits: Limits, spell: Spell) -> Text {
   span = spell.span
   peak =
     span.readings(log).map(reading => reading.temperature).max() else panic("a span is never empty")
-  "{length_of(log, limits, spell, span)}, up to {words.degrees(peak, limits.scale)}"
+  "{describe_length(log, limits, spell, span)}, up to {words.degrees(peak, limits.scale)}"
 }
 
-fn length_of(log: Log, limits: Limits, spell: Spell, span: Span) -> Text {
+fn describe_length(log: Log, limits: Limits, spell: Spell, span: Span) -> Text {
   length = words.duration(span.known_seconds(log, limits.longest_step))
   has_stop = spell.stopped_clocks.any(stop => stop.overlaps(span))
   if is_seen_whole(log, limits, span) and not has_stop { length } else { "at least {length}" }
@@ -102,14 +102,14 @@ fn describe(log: Log, limits: Limits, spell: Spell, evidence: Evidence) -> Text 
 
   match evidence.sign {
     :failed_starts(quiet_after) => describe_spikes(log, spans, quiet_after)
-    :power_cut => "The power was cut for {length_of(log, limits, spell, spans[0])}"
+    :power_cut => "The power was cut for {describe_length(log, limits, spell, spans[0])}"
     :short_cycling(bursts) => "The compressor short cycled for {length}, in {bursts} bursts"
     :rested => "While it was warm, the compressor rested {how_long}"
     :long_run => "The compressor ran without a break {how_long}"
     :overdue_defrost => "Fully logged, it went without a defrost {how_long}"
-    :door_left_open => "The door was open for {length_of(log, limits, spell, spans[0])}, which is too long to excuse anything"
+    :door_left_open => "The door was open for {describe_length(log, limits, spell, spans[0])}, which is too long to excuse anything"
     :door_open => "The door was open {how_long}"
-    :heater_stuck_on => "The defrost heater was on for {length_of(log, limits, spell, spans[0])}, which is too long to excuse anything"
+    :heater_stuck_on => "The defrost heater was on for {describe_length(log, limits, spell, spans[0])}, which is too long to excuse anything"
     :defrost => "The defrost heater was on {how_long}"
     :no_cause =>
       "No open door or normal defrost in the {words.duration(limits.lead)} before it got warm"

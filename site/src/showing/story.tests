@@ -1,5 +1,5 @@
 import ../rules/ends { find_unreadable_ends }
-import ../rules/limits { Amount, Thresholds }
+import ../rules/limits { Amount }
 import ../testing/any_log { Step, Visit, bears_on }
 import ../testing/examine { examine }
 import ../testing/sketch { Part, garbled, missing, rows, sketch }

@@ -1,4 +1,3 @@
-import ../rules/limits { Thresholds }
 import ../rules/spans { LineRange }
 import ../testing/any_log { Visit, bears_on }
 import ../testing/examine { Examined, examine }
